@@ -1,0 +1,15 @@
+# Notes
+
+## Open questions
+- **May a recipient of weight 0 get more than their floor?** Here they never do, since no rate gives them more. So a fund that could only be used up by paying them more is refused, even if their caps would allow it. The same goes for a district of weight 0.
+- **Should a repeated identifier be refused?** Here it isn't. Identifiers only break ties, each entry is paid as a recipient of its own, and of two tied entries with one identifier the earlier wins. A caller whose list may name someone twice has to check that first.
+- **Where does a district's weight come from?** Here the caller gives it, and it needn't be the total of its members' weights.
+
+## Rules that must always hold
+1. The amounts add up to the fund, to the coin, and a district's members get exactly what the district got.
+2. Nobody, and no district, gets less than their floor or more than their cap.
+3. A request is refused only if no rate can use up the fund within the limits.
+4. Everyone in a district is paid at the same rate: their weight times the rate, held within their limits, and off by less than one coin.
+5. Two people with identical terms in one district differ by at most one coin.
+6. The leftover coins go to the largest remainders, and a tie goes to the lower identifier.
+7. The number of threads never changes what anyone gets. Nor does the order of the list, if identifiers are distinct.
