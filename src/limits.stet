@@ -1,0 +1,56 @@
+// Decides whether a request is possible.
+
+import ./slices { map_slices }
+import ./terms { Coins, Recipient }
+
+// Why a fund can't be divided.
+pub type Impossible =
+  | floor_above_cap(Recipient)  // The first such recipient in the list.
+  | fund_too_small(i128)        // What the floors need.
+  | fund_too_large(i128)        // The most that can be paid.
+
+Impossible is Shown {
+  fn text(self) -> Text {
+    match self {
+      :floor_above_cap(recipient) =>
+        "recipient {recipient.id} has a floor of {recipient.floor} but a cap of {recipient.cap}"
+      :fund_too_small(least) => "the fund is too small: the floors need {least}"
+      :fund_too_large(most) => "the fund is too large: at most {most} can be paid"
+    }
+  }
+}
+
+// The smallest and largest funds that some recipients can share.
+pub data Capacity { least: i128 = 0, most: i128 = 0 }
+
+pub fn capacity_of(recipients: [Recipient]) -> Capacity fails Impossible {
+  var total = Capacity {}
+  for part in map_slices(recipients, slice => slice_capacity(slice)) {
+    total.least += part.least
+    total.most += part.most
+  }
+
+  total
+}
+
+fn slice_capacity(recipients: [Recipient]) -> Capacity fails Impossible {
+  claim fails == recipients.any(recipient => recipient.floor > recipient.cap)
+  claim if succeeds { result.least == recipients.sum(recipient => recipient.floor) }
+  claim if succeeds { result.most == recipients.sum(recipient => recipient.most()) }
+
+  var least: i128 = 0, most: i128 = 0
+  for recipient in recipients {
+    if recipient.floor > recipient.cap { fail :floor_above_cap(recipient) }
+    least += recipient.floor
+    most += recipient.most()
+  }
+
+  Capacity { least, most }
+}
+
+pub fn Capacity.check(self, fund: Coins) fails Impossible {
+  claim succeeds == (@least <= fund <= @most)
+
+  if fund < @least { fail :fund_too_small(@least) }
+  if fund > @most { fail :fund_too_large(@most) }
+}
