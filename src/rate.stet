@@ -1,0 +1,64 @@
+// The exact arithmetic of paying at a rate.
+
+import ./terms { Coins, Weight }
+
+// So many coins for so much weight. The weight is wide because it starts as a total.
+pub data Rate { coins: Coins, weight: i128 where it > 0 }
+
+Rate is Shown {
+  fn text(self) -> Text {
+    if @weight == 1 { "{@coins}" } else { "{@coins}/{@weight}" }
+  }
+}
+
+pub fn Rate.in_lowest_terms(self) -> Rate {
+  if @coins == 0 { return Rate { coins: 0, weight: 1 } }
+
+  common = @coins.gcd(Int(@weight % @coins))
+  Rate { coins: @coins / common, weight: @weight / common }
+}
+
+// Whole coins, and the part of one more that's `remainder` over the rate's weight.
+pub data Share { whole: i128, remainder: i128 }
+
+// A rate that's been divided out once, to 64 binary places, so that no recipient needs a division.
+pub type Multiplier { divisor: i128, whole: Coins, rest: Coins, fraction: u64 }
+  claim @fraction * @divisor <= @rest * (1 << 64) < (@fraction + 1) * @divisor
+
+pub fn Multiplier.new(rate: Rate) -> Multiplier {
+  rest = Int(rate.coins % rate.weight)
+  Multiplier {
+    divisor: rate.weight,
+    whole: Int(rate.coins / rate.weight),
+    rest,
+    fraction: u64((i128(rest) << 64) / rate.weight),
+  }
+}
+
+// The rate times a weight, exactly.
+pub inline fn Multiplier.times(self, weight: Weight) -> Share {
+  claim 0 <= result.remainder < @divisor
+
+  // The fraction is short by less than 2^-64 and a weight is under 2^63, so this is right or one
+  // low.
+  estimate = Int(@fraction.mul_high(u64(weight)))
+  prove estimate * (1 << 64) <= @fraction * weight < (estimate + 1) * (1 << 64)
+  prove estimate * (1 << 64) * @divisor <= @fraction * weight * @divisor
+  prove @fraction * weight * @divisor < (estimate + 1) * (1 << 64) * @divisor
+  prove @fraction * @divisor * weight <= @rest * (1 << 64) * weight
+  prove @rest * (1 << 64) * weight <= (@fraction + 1) * @divisor * weight
+  prove @divisor * weight < @divisor * (1 << 64)
+
+  whole = i128(@whole) * weight + estimate
+  remainder = i128(@rest) * weight - @divisor * estimate
+  if remainder < @divisor { return Share { whole, remainder } }
+
+  Share { whole: whole + 1, remainder: remainder - @divisor }
+}
+
+pub proof fn multiplying_is_exact(rate: Rate, weight: Weight) {
+  spec share = Multiplier.new(rate).times(weight)
+
+  claim share.whole * rate.weight + share.remainder == rate.coins * weight
+  claim 0 <= share.remainder < rate.weight
+}
