@@ -1,0 +1,154 @@
+// Finds the common rate.
+//
+// What a rate pays in all never falls as the rate rises, and it's a straight line between
+// thresholds, the rates at which someone leaves their floor or reaches their cap. So the search
+// closes a bracket around the answer until no threshold is left inside, and then solves that line.
+// Each round only visits the recipients who still have a threshold inside the bracket.
+
+import random
+import ./rate { Rate }
+import ./slices { map_slices }
+import ./terms { Coins, Recipient, Weight }
+
+// Choosing among this many thresholds takes four passes, and leaves about an eighth of the rest.
+const pivot_count = 15
+
+// A floor or a cap over a weight. It's narrower than a Rate, so that cross products fit an i128.
+data Threshold { coins: Coins, weight: Weight }
+
+const zero = Threshold { coins: 0, weight: 1 }
+const infinity = Threshold { coins: 1, weight: 0 }
+
+fn floor_threshold(recipient: Recipient) -> Threshold {
+  Threshold { coins: recipient.floor, weight: recipient.weight }
+}
+
+fn cap_threshold(recipient: Recipient) -> Threshold {
+  Threshold { coins: recipient.cap, weight: recipient.weight }
+}
+
+// Without weight this is never true, so a weightless recipient never leaves their floor.
+fn Threshold.is_below(self, other: Threshold) -> Bool {
+  i128(@coins) * other.weight < i128(other.coins) * @weight
+}
+
+// What some recipients are paid: `fixed` coins at their limits, and the rate times `weight`.
+data Line { fixed: i128 = 0, weight: i128 = 0 }
+
+fn Line.plus(self, other: Line) -> Line {
+  Line { fixed: @fixed + other.fixed, weight: @weight + other.weight }
+}
+
+inline fn Line.add(edit self, recipient: Recipient, has_left_floor: Bool, has_reached_cap: Bool) {
+  if not has_left_floor {
+    @fixed += recipient.floor
+  } else if has_reached_cap {
+    @fixed += recipient.cap
+  } else {
+    @weight += recipient.weight
+  }
+}
+
+fn Line.uses_up(self, fund: Coins, rate: Threshold) -> Bool {
+  claim if @weight >= 0 {
+    result == (@fixed * rate.weight + @weight * rate.coins >= fund * rate.weight)
+  }
+
+  if @fixed >= fund { return true }
+
+  // A product that doesn't fit is larger than one that does.
+  needed = (fund - @fixed) * rate.weight
+  paid = @weight.checked_mul(rate.coins) else return true
+  paid >= needed
+}
+
+// The line that the recipients' total is on at this rate.
+fn line_at(recipients: [Recipient], rate: Threshold) -> Line {
+  var total = Line {}
+  for line in map_slices(recipients, slice => slice_line_at(slice, rate)) {
+    total = total.plus(line)
+  }
+
+  total
+}
+
+fn slice_line_at(recipients: [Recipient], rate: Threshold) -> Line {
+  var line = Line {}
+  for recipient in recipients {
+    has_left_floor = floor_threshold(recipient).is_below(rate)
+    line.add(recipient, has_left_floor, cap_threshold(recipient).is_below(rate))
+  }
+
+  line
+}
+
+// It holds the answer if `high` uses up the fund and `low` doesn't.
+data Bracket { low: Threshold = zero, high: Threshold = infinity }
+
+fn Bracket.surrounds(self, threshold: Threshold) -> Bool {
+  @low.is_below(threshold) and threshold.is_below(@high)
+}
+
+// Those with a threshold inside the bracket are `pending`, and all the others are in `settled`.
+data Search { bracket: Bracket, settled: Line, pending: List<Recipient> }
+
+fn Search.new(bracket: Bracket, settled: Line, recipients: [Recipient]) -> Search {
+  var search = Search { bracket, settled, pending: [] }
+  for part in map_slices(recipients, slice => settle_slice(slice, bracket)) {
+    search.settled = search.settled.plus(part.settled)
+    search.pending.extend(part.pending)
+  }
+
+  search
+}
+
+fn settle_slice(recipients: [Recipient], bracket: Bracket) -> Search {
+  var settled = Line {}, pending = List<Recipient>()
+  for recipient in recipients {
+    (floor, cap) = (floor_threshold(recipient), cap_threshold(recipient))
+    if bracket.surrounds(floor) or bracket.surrounds(cap) {
+      pending.push(recipient)
+    } else {
+      settled.add(recipient, floor.is_below(bracket.high), cap.is_below(bracket.high))
+    }
+  }
+
+  Search { bracket, settled, pending }
+}
+
+// Some thresholds inside the bracket, in order. Which ones decides only how fast the search is.
+fn choose_pivots(pending: [Recipient], bracket: Bracket) -> List<Threshold> {
+  var rng = random.new(pending.size), pivots = List<Threshold>()
+  for _ in 0..pivot_count {
+    recipient = pending[rng.below(pending.size)]
+    for threshold in [floor_threshold(recipient), cap_threshold(recipient)] {
+      if pivots.size < pivot_count and bracket.surrounds(threshold) { pivots.push(threshold) }
+    }
+  }
+
+  pivots.sort_with(Threshold.is_below)
+  pivots
+}
+
+// One round of the search, which moves the bracket's ends to two neighboring pivots.
+fn narrow(fund: Coins, bracket: Bracket, settled: Line, pending: [Recipient]) -> Search {
+  pivots = choose_pivots(pending, bracket)
+  too_low = pivots.partition_point(pivot => {
+    not settled.plus(line_at(pending, pivot)).uses_up(fund, pivot)
+  })
+
+  low = pivots[..too_low].last() else bracket.low
+  high = pivots[too_low..].first() else bracket.high
+  Search(Bracket { low, high }, settled, pending)
+}
+
+// The lowest rate at which the limited shares add up to the fund. The fund has to be more than
+// the floors need, and no more than the recipients can take.
+pub fn find_rate(fund: Coins, recipients: [Recipient]) -> Rate {
+  var search = narrow(fund, Bracket {}, Line {}, recipients)
+  while not search.pending.is_empty() {
+    search = narrow(fund, search.bracket, search.settled, search.pending)
+  }
+
+  Rate { coins: Int(fund - search.settled.fixed), weight: search.settled.weight }.in_lowest_terms()
+}

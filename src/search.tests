@@ -1,0 +1,32 @@
+import ../tests/model
+import ../tests/samples { Kind }
+import ./slices { slice_size }
+
+fn expect_the_models_rate(kind: Kind, count: Size, seed: Int) {
+  var rng = random.new(seed)
+  recipients = samples.recipients(kind, count, edit rng)
+  fund = samples.possible_fund(recipients, edit rng)
+  if fund == recipients.sum(recipient => recipient.floor) { return }
+
+  expect "{find_rate(fund, recipients)}" == model.common_rate(fund, recipients)?.lowest_terms()
+}
+
+test "it finds the model's rate" (kind: Kind, count: u8, seed: Int) {
+  expect_the_models_rate(kind, count, seed)
+}
+
+test "it finds the model's rate over several slices" {
+  expect_the_models_rate(each(Kind.all), slice_size + 100, 1)
+}
+
+test "what a cap holds back raises the rate, and a floor lowers it" {
+  free = Recipient { id: 1, weight: 2 }
+  expect "{find_rate(12, [free, Recipient { id: 2, weight: 2 }])}" == "3"
+  expect "{find_rate(12, [free, Recipient { id: 2, weight: 2, cap: 1 }])}" == "11/2"
+  expect "{find_rate(12, [free, Recipient { id: 2, weight: 2, floor: 11 }])}" == "1/2"
+}
+
+test "of several rates that use up the fund, it finds the lowest" {
+  recipients = [Recipient { id: 1, weight: 1, cap: 2 }, Recipient { id: 2, weight: 1, floor: 9 }]
+  expect "{find_rate(11, recipients)}" == "2"
+}

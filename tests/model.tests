@@ -1,0 +1,65 @@
+// The slow and obvious way to divide a fund, by sorting and with unbounded integers. It shares only
+// types with the package.
+
+import big { Integer }
+import ../src/terms { Recipient }
+
+pub data Fraction { top: Integer, bottom: Integer }
+
+fn fraction(top: Int, bottom: Int) -> Fraction {
+  Fraction { top: Integer.from_int(top), bottom: Integer.from_int(bottom) }
+}
+
+fn Fraction.is_less(self, other: Fraction) -> Bool {
+  @top.mul(other.bottom).compare(other.top.mul(@bottom)) < 0
+}
+
+fn Fraction.split(self) -> big.Division { @top.div_rem_floor(@bottom) else panic("divided by 0") }
+
+// As "5/2" or "3".
+pub fn Fraction.lowest_terms(self) -> Text {
+  common = @top.magnitude.gcd(@bottom.magnitude).to_integer()
+  top = Fraction { top: @top, bottom: common }.split().quotient
+  bottom = Fraction { top: @bottom, bottom: common }.split().quotient
+  if bottom.to_int() == 1 { "{top}" } else { "{top}/{bottom}" }
+}
+
+// The share within its limits, times the rate's bottom.
+fn limited_share(recipient: Recipient, rate: Fraction) -> Integer {
+  share = rate.top.mul_int(recipient.weight)
+  floor = rate.bottom.mul_int(recipient.floor)
+  cap = rate.bottom.mul_int(recipient.cap)
+  if share.compare(floor) < 0 { floor } else if share.compare(cap) > 0 { cap } else { share }
+}
+
+// What the limited shares leave of the fund, times the rate's bottom.
+fn unspent(fund: Int, recipients: [Recipient], rate: Fraction) -> Integer {
+  var left = rate.bottom.mul_int(fund)
+  for recipient in recipients { left = left.sub(limited_share(recipient, rate)) }
+  left
+}
+
+// The lowest rate that spends exactly the fund, if any does.
+pub fn common_rate(fund: Int, recipients: [Recipient]) -> Fraction? {
+  if recipients.any(recipient => recipient.floor > recipient.cap) { return none }
+
+  var corners: List<Fraction> = [fraction(0, 1)]
+  for recipient in recipients.filter(recipient => recipient.weight > 0) {
+    corners.push(fraction(recipient.floor, recipient.weight))
+    corners.push(fraction(recipient.cap, recipient.weight))
+  }
+
+  corners.sort_with(Fraction.is_less)
+  at = corners.partition_point(rate => unspent(fund, recipients, rate).sign() > 0)
+  high = try corners.get(at)
+  over = unspent(fund, recipients, high).neg()
+  if over.is_zero() { return high }
+
+  // Spending is linear between two corners, so this mix of them cancels `under` against `over`.
+  low = try corners.get(at - 1)
+  under = unspent(fund, recipients, low)
+  Fraction {
+    top: low.top.mul(over).add(high.top.mul(under)),
+    bottom: low.bottom.mul(over).add(high.bottom.mul(under)),
+  }
+}

@@ -1,0 +1,50 @@
+// Requests for the tests to try.
+
+import random { Rng }
+import ../src/terms { Coins, Recipient }
+
+pub type Kind =
+  | tiny  // Thresholds, remainders and identifiers often tie, and some weights are 0.
+  | varied
+  | identical
+  | huge    // Totals pass 64 bits.
+  | skewed  // Numbers of every magnitude, so a few recipients outweigh all the others.
+
+pub fn recipients(kind: Kind, count: Size, edit rng: Rng) -> List<Recipient> {
+  List.filled_by(count, _ => recipient(kind, count, edit rng))
+}
+
+// The floors of `count` of these always fit in some fund.
+fn recipient(kind: Kind, count: Size, edit rng: Rng) -> Recipient {
+  top = Int.max_value()
+  (weight, floor, room) = match kind {
+    :tiny => (rng.below(4), rng.below(4), rng.below(5))
+    :varied => (rng.below(100_000), rng.below(5000), rng.below(20_000))
+    :identical => (7, 2, 1000)
+    :huge => (top - rng.below(top / 2), rng.below(top / count / 2), rng.below(top / count / 2))
+    :skewed => (
+      any_magnitude(top, edit rng),
+      any_magnitude(top / count / 2, edit rng),
+      any_magnitude(top / 2, edit rng),
+    )
+  }
+
+  id = if kind is :tiny { rng.below(7) - 3 } else { Int.wrap(rng.next()) }
+  Recipient { id, weight, floor, cap: floor + room }
+}
+
+fn any_magnitude(limit: Int, edit rng: Rng) -> Int { rng.below(limit) >> rng.below(63) }
+
+// A fund that the recipients can share, which is often near one end of what they can.
+pub fn possible_fund(recipients: [Recipient], edit rng: Rng) -> Coins {
+  least = recipients.sum(recipient => recipient.floor)
+  most = recipients.sum(each => i128(if each.weight > 0 { each.cap } else { each.floor }))
+  room = Int(min(most, Int.max_value())) - least
+  if room == 0 { return least }
+
+  least + match rng.below(4) {
+    0 => any_magnitude(room, edit rng)
+    1 => room - any_magnitude(room, edit rng)
+    else => rng.below(room)
+  }
+}
