@@ -5,6 +5,8 @@ import ./terms { Coins, Weight }
 // So many coins for so much weight. The weight is wide because it starts as a total.
 pub data Rate { coins: Coins, weight: i128 where it > 0 }
 
+pub const zero = Rate { coins: 0, weight: 1 }
+
 Rate is Shown {
   fn text(self) -> Text {
     if @weight == 1 { "{@coins}" } else { "{@coins}/{@weight}" }
@@ -12,7 +14,7 @@ Rate is Shown {
 }
 
 pub fn Rate.in_lowest_terms(self) -> Rate {
-  if @coins == 0 { return Rate { coins: 0, weight: 1 } }
+  if @coins == 0 { return zero }
 
   common = @coins.gcd(Int(@weight % @coins))
   Rate { coins: @coins / common, weight: @weight / common }

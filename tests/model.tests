@@ -63,3 +63,19 @@ pub fn common_rate(fund: Int, recipients: [Recipient]) -> Fraction? {
     bottom: low.bottom.mul(over).add(high.bottom.mul(under)),
   }
 }
+
+// Returns none if the request is impossible.
+pub fn amounts(fund: Int, recipients: [Recipient]) -> List<Int>? {
+  rate = try common_rate(fund, recipients)
+  shares = recipients.map(recipient => {
+    Fraction { top: limited_share(recipient, rate), bottom: rate.bottom }.split()
+  })
+
+  var queue = List.filled_by(recipients.size, at => at).sorted_by(at => recipients[at].id)
+  queue.sort_with((a, b) => shares[a].remainder.compare(shares[b].remainder) > 0)
+
+  var paid = shares.map(share => share.quotient.to_int() else panic("a share is over its cap"))
+  leftover = fund - paid.sum()
+  for at in queue[..leftover] { paid[at] += 1 }
+  paid
+}

@@ -1,0 +1,90 @@
+import random
+import ./src/slices { slice_size }
+import ./tests/model
+import ./tests/samples { Kind }
+
+const top = Int.max_value()
+
+fn amounts_or_none(fund: Coins, recipients: [Recipient]) -> List<Int>? {
+  division = divide(fund, recipients) catch _ { return none }
+  division.amounts
+}
+
+test "shares follow the weights, within the limits" {
+  division = divide(100, [
+    Recipient { id: 1, weight: 1, floor: 20 },
+    Recipient { id: 2, weight: 3 },
+    Recipient { id: 3, weight: 4 },
+    Recipient { id: 4, weight: 9, cap: 30 },
+  ])
+
+  expect division.amounts == [20, 21, 29, 30]
+}
+
+test "a tie goes to the lower identifier, and then to the earlier entry" {
+  recipients = [top, 5, Int.min_value(), 5, -1].map(id => Recipient { id, weight: 1 })
+  expect divide(1, recipients).amounts == [0, 0, 1, 0, 0]
+  expect divide(2, recipients).amounts == [0, 0, 1, 0, 1]
+  expect divide(3, recipients).amounts == [0, 1, 1, 0, 1]
+  expect divide(4, recipients).amounts == [0, 1, 1, 1, 1]
+}
+
+test "an empty list can share only an empty fund" {
+  expect divide(0, []).amounts == []
+  expect divide(1, []) fails :fund_too_large(0)
+}
+
+test "the largest fund tells apart weights that differ in their last bit" {
+  recipients = [top - 1, top - 1, top].map(weight => Recipient { id: weight, weight })
+  expect divide(top, recipients).amounts == [top / 3, top / 3, top / 3 + 1]
+  expect divide(top, [Recipient { id: 1, weight: each(1, top) }]).amounts == [top]
+}
+
+test "every small request is paid or refused as the model says" {
+  var choices = List<Recipient>()
+  for weight in 0..3 {
+    for (floor, cap) in [(0, 1), (0, 4), (1, 1), (2, 3), (1, 0)] {
+      choices.push(Recipient { id: choices.size % 4, weight, floor, cap })
+    }
+  }
+
+  fund = each(0..10)
+  for at, first in choices {
+    for second in choices[at..] {
+      for third in choices {
+        recipients = [first, second, third]
+        expect amounts_or_none(fund, recipients) == model.amounts(fund, recipients)
+      }
+    }
+  }
+}
+
+test "any request is paid or refused as the model says" (fund: Coins, recipients: List<Recipient>) {
+  expect amounts_or_none(fund, recipients) == model.amounts(fund, recipients)
+}
+
+test "a possible request is paid as the model says" (kind: Kind, count: u8, seed: Int) {
+  var rng = random.new(seed)
+  recipients = samples.recipients(kind, count, edit rng)
+  fund = samples.possible_fund(recipients, edit rng)
+  expect divide(fund, recipients).amounts == model.amounts(fund, recipients)
+}
+
+test "a list of several slices is paid as the model says" {
+  var rng = random.new(2)
+  recipients = samples.recipients(each(Kind.all), 2 * slice_size + 7, edit rng)
+  fund = samples.possible_fund(recipients, edit rng)
+  expect divide(fund, recipients).amounts == model.amounts(fund, recipients)
+}
+
+test "identical terms differ by at most a coin, in any order" (kind: Kind, count: u8, seed: Int) {
+  var rng = random.new(seed)
+  drawn = samples.recipients(kind, count, edit rng)
+  var recipients = List.filled_by(count, id => Recipient { ..drawn[id % 5], id })
+  fund = samples.possible_fund(recipients, edit rng)
+  by_id = divide(fund, recipients).amounts
+  for id in 5..by_id.size { expect by_id[id % 5] - 1 <= by_id[id] <= by_id[id - 5] }
+
+  rng.shuffle(edit recipients)
+  expect divide(fund, recipients).amounts == recipients.map(recipient => by_id[recipient.id])
+}

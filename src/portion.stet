@@ -1,0 +1,43 @@
+// The rules for one recipient: how their limits apply, and how they rank for a leftover coin.
+
+import ./rate { Share }
+import ./selection { SortKey }
+import ./terms { Coins, Recipient }
+
+// What a recipient has before the leftover coins are given out. Only someone with a remainder can
+// get one of those.
+pub data Portion { coins: Coins, remainder: i128, is_raised: Bool, is_capped: Bool }
+
+pub inline fn Portion.new(share: Share, recipient: Recipient) -> Portion {
+  spec may_round_up = result.remainder > 0
+
+  claim if recipient.floor <= recipient.cap {
+    recipient.floor <= result.coins and result.coins + Int(may_round_up) <= recipient.cap
+  }
+
+  claim if recipient.floor <= share.whole < recipient.cap {
+    result.coins == share.whole and result.remainder == share.remainder
+  }
+
+  if share.whole < recipient.floor {
+    Portion { coins: recipient.floor, remainder: 0, is_raised: true, is_capped: false }
+  } else if share.whole + Int(share.remainder > 0) > recipient.cap {
+    Portion { coins: recipient.cap, remainder: 0, is_raised: false, is_capped: true }
+  } else {
+    Portion {
+      coins: Int(share.whole),
+      remainder: share.remainder,
+      is_raised: false,
+      is_capped: false,
+    }
+  }
+}
+
+// A place in the queue for leftover coins. The larger remainder goes first, then the lower
+// identifier, and then the earlier position in the list.
+pub data Priority { remainder: i128, id: Int, position: Size }
+
+// Whoever goes first has the larger key.
+pub inline fn Priority.key(self) -> SortKey {
+  [u64(@remainder >> 64), u64.wrap(@remainder), u64(i128(Int.max_value()) - @id), ~u64(@position)]
+}

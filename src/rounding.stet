@@ -1,0 +1,73 @@
+// Turns the common rate into whole coins.
+
+import parallel
+import u128
+import ./portion { Portion, Priority }
+import ./rate { Multiplier, Rate }
+import ./selection { Contender, Histogram, digit_bits }
+import ./slices { slice_count, slice_size }
+import ./terms { Coins, Recipient }
+
+// The amounts are in the recipients' order.
+pub data Division { amounts: List<Int>, rate: Rate }
+
+// Rounds each limited share down, and gives the coins that this leaves to the largest remainders.
+// The rate has to be one that uses up the fund.
+pub fn pay(fund: Coins, recipients: [Recipient], rate: Rate) -> Division {
+  multiplier = Multiplier(rate)
+  shift = max(u128.wrap(rate.weight - 1).bit_width() - digit_bits, 0)
+  slices = slice_count(recipients.size)
+
+  var amounts = List.filled(recipients.size, 0)
+  var contenders = List.filled(recipients.size, Contender {})
+  var histograms = List.filled(slices, Histogram()), paid = List.filled(slices, 0)
+  parallel.each_index(slices, k => {
+    (paid[k], histograms[k]) = round_down(
+      recipients.chunk_up_to(k, slice_size),
+      multiplier,
+      shift,
+      edit amounts.chunk_up_to(k, slice_size),
+      edit contenders.chunk_up_to(k, slice_size),
+    )
+  })
+
+  leftover = fund - paid.sum()
+  if leftover != 0 {
+    _ = selection.award(leftover, edit amounts, edit contenders, edit histograms, position => {
+      priority_at(recipients, position, multiplier).key()
+    })
+  }
+
+  Division { amounts, rate }
+}
+
+// Fills in one slice's amounts, and enters everyone who has a remainder under its top digit, which
+// is what `shift` leaves of it.
+fn round_down(
+  recipients: [Recipient],
+  multiplier: Multiplier,
+  shift: Int,
+  edit amounts: [Int],
+  edit contenders: [Contender],
+) -> (Int, Histogram) {
+  require recipients.size <= slice_size, 0 <= shift < 128
+  require amounts.size == recipients.size, contenders.size == recipients.size
+
+  var paid = 0, histogram = Histogram()
+  for offset, recipient in recipients {
+    portion = Portion(multiplier.times(recipient.weight), recipient)
+    amounts[offset] = portion.coins
+    paid += portion.coins
+    if portion.remainder > 0 {
+      digit = u8(portion.remainder >> shift)
+      histogram.enter(edit contenders, Contender { offset: u16(offset), digit })
+    }
+  }
+
+  (paid, histogram)
+}
+
+inline fn priority_at(recipients: [Recipient], position: Int, multiplier: Multiplier) -> Priority {
+  recipient = recipients[position]
+  Priority { remainder: multiplier.times(recipient.weight).remainder, id: recipient.id, position }
+}
