@@ -2,7 +2,9 @@
 
 pub module
 
+import ./src/explanation
 import ./src/limits
+import ./src/portion
 import ./src/rate
 import ./src/rounding
 import ./src/search
@@ -12,8 +14,15 @@ pub type Coins = terms.Coins
 pub type Weight = terms.Weight
 pub type Recipient = terms.Recipient
 pub type Impossible = limits.Impossible
-pub type Rate = rate.Rate
+
 pub type Division = rounding.Division
+pub type Explanation = explanation.Explanation
+pub type Rate = rate.Rate
+pub type Priority = portion.Priority
+
+pub type Reason = explanation.Reason
+pub type Outcome = explanation.Outcome
+pub type Share = rate.Share
 
 // Each recipient's share is their weight times a common rate, held between their floor and cap, and
 // the rate is the lowest at which the shares add up to the fund. Shares are rounded down, and the

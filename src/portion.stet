@@ -37,6 +37,11 @@ pub inline fn Portion.new(share: Share, recipient: Recipient) -> Portion {
 // identifier, and then the earlier position in the list.
 pub data Priority { remainder: i128, id: Int, position: Size }
 
+pub fn Priority.is_ahead_of(self, other: Priority) -> Bool {
+  if @remainder != other.remainder { return @remainder > other.remainder }
+  (@id, @position) < (other.id, other.position)
+}
+
 // Whoever goes first has the larger key.
 pub inline fn Priority.key(self) -> SortKey {
   [u64(@remainder >> 64), u64.wrap(@remainder), u64(i128(Int.max_value()) - @id), ~u64(@position)]

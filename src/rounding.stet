@@ -2,6 +2,7 @@
 
 import parallel
 import u128
+import ./explanation { Explanation }
 import ./portion { Portion, Priority }
 import ./rate { Multiplier, Rate }
 import ./selection { Contender, Histogram, digit_bits }
@@ -9,7 +10,10 @@ import ./slices { slice_count, slice_size }
 import ./terms { Coins, Recipient }
 
 // The amounts are in the recipients' order.
-pub data Division { amounts: List<Int>, rate: Rate }
+pub data Division { amounts: List<Int>, explanation: Explanation }
+
+// What rounding down did to one slice.
+data Tally { paid: Int = 0, raised: Int = 0, capped: Int = 0 }
 
 // Rounds each limited share down, and gives the coins that this leaves to the largest remainders.
 // The rate has to be one that uses up the fund.
@@ -20,9 +24,9 @@ pub fn pay(fund: Coins, recipients: [Recipient], rate: Rate) -> Division {
 
   var amounts = List.filled(recipients.size, 0)
   var contenders = List.filled(recipients.size, Contender {})
-  var histograms = List.filled(slices, Histogram()), paid = List.filled(slices, 0)
+  var histograms = List.filled(slices, Histogram()), tallies = List.filled(slices, Tally {})
   parallel.each_index(slices, k => {
-    (paid[k], histograms[k]) = round_down(
+    (tallies[k], histograms[k]) = round_down(
       recipients.chunk_up_to(k, slice_size),
       multiplier,
       shift,
@@ -31,14 +35,19 @@ pub fn pay(fund: Coins, recipients: [Recipient], rate: Rate) -> Division {
     )
   })
 
-  leftover = fund - paid.sum()
+  leftover = fund - tallies.sum(tally => tally.paid)
+  var cutoff: Priority? = none
   if leftover != 0 {
-    _ = selection.award(leftover, edit amounts, edit contenders, edit histograms, position => {
+    last = selection.award(leftover, edit amounts, edit contenders, edit histograms, position => {
       priority_at(recipients, position, multiplier).key()
     })
+
+    cutoff = priority_at(recipients, last, multiplier)
   }
 
-  Division { amounts, rate }
+  raised = tallies.sum(tally => tally.raised)
+  capped = tallies.sum(tally => tally.capped)
+  Division { amounts, explanation: Explanation { rate, raised, capped, leftover, cutoff } }
 }
 
 // Fills in one slice's amounts, and enters everyone who has a remainder under its top digit, which
@@ -49,22 +58,24 @@ fn round_down(
   shift: Int,
   edit amounts: [Int],
   edit contenders: [Contender],
-) -> (Int, Histogram) {
+) -> (Tally, Histogram) {
   require recipients.size <= slice_size, 0 <= shift < 128
   require amounts.size == recipients.size, contenders.size == recipients.size
 
-  var paid = 0, histogram = Histogram()
+  var tally = Tally {}, histogram = Histogram()
   for offset, recipient in recipients {
     portion = Portion(multiplier.times(recipient.weight), recipient)
     amounts[offset] = portion.coins
-    paid += portion.coins
+    tally.paid += portion.coins
+    tally.raised += Int(portion.is_raised)
+    tally.capped += Int(portion.is_capped)
     if portion.remainder > 0 {
       digit = u8(portion.remainder >> shift)
       histogram.enter(edit contenders, Contender { offset: u16(offset), digit })
     }
   }
 
-  (paid, histogram)
+  (tally, histogram)
 }
 
 inline fn priority_at(recipients: [Recipient], position: Int, multiplier: Multiplier) -> Priority {

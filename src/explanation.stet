@@ -1,0 +1,62 @@
+// Says how a fund was divided, and why each recipient got what they did.
+
+import ./portion { Portion, Priority }
+import ./rate { Multiplier, Rate, Share }
+import ./terms { Coins, Recipient }
+
+// With this, anyone can work out their own amount without seeing anyone else's terms.
+pub data Explanation {
+  rate: Rate,         // In lowest terms.
+  raised: Size,       // How many had a share below their floor.
+  capped: Size,       // How many had a share above their cap.
+  leftover: Size,     // The coins left by rounding down, and so how many were rounded up.
+  cutoff: Priority?,  // The last in line to get a leftover coin.
+}
+
+Explanation is Shown {
+  fn text(self) -> Text {
+    limits = "The rate is {@rate} per unit of weight. "
+      + "Raised to a floor: {@raised}. Held to a cap: {@capped}."
+    cutoff = @cutoff else return "{limits} No coins were left over."
+    "{limits} Leftover coins: {@leftover}, the last to recipient {cutoff.id} for a remainder of "
+      + "{cutoff.remainder}/{@rate.weight}."
+  }
+}
+
+pub table Outcome | phrase: Str {
+  raised          | "raised to the floor"
+  capped          | "held to the cap"
+  exact           | "paid exactly"
+  rounded_down    | "rounded down"
+  rounded_up      | "rounded up"
+}
+
+// The share is the recipient's weight times the rate, before any limit or rounding.
+pub data Reason { amount: Coins, outcome: Outcome, share: Share, rate: Rate }
+
+Reason is Shown {
+  fn text(self) -> Text {
+    fraction: Text = if @share.remainder == 0 { "" } else { " + {@share.remainder}/{@rate.weight}" }
+    "{@amount}, from a share of {@share.whole}{fraction}, {@outcome.phrase}"
+  }
+}
+
+// Works out the amount of the recipient who was at `position` in the list that was divided.
+pub fn Explanation.reason(self, recipient: Recipient, position: Size) -> Reason {
+  share = Multiplier(@rate).times(recipient.weight)
+  portion = Portion(share, recipient)
+  priority = Priority { remainder: portion.remainder, id: recipient.id, position }
+  outcome: Outcome = if portion.is_raised {
+    :raised
+  } else if portion.is_capped {
+    :capped
+  } else if portion.remainder == 0 {
+    :exact
+  } else if @cutoff is some(cutoff) and not cutoff.is_ahead_of(priority) {
+    :rounded_up
+  } else {
+    :rounded_down
+  }
+
+  Reason { amount: portion.coins + Int(outcome is :rounded_up), outcome, share, rate: @rate }
+}
