@@ -1,7 +1,7 @@
 # Notes
 
 ## Open questions
-- **May a recipient of weight 0 get more than their floor?** Here they never do, since no rate gives them more. So a fund that could only be used up by paying them more is refused, even if their caps would allow it. The same goes for a district of weight 0.
+- **May a recipient of weight 0 get more than their floor?** Here they never do, since no rate gives them more. So a fund that could only be used up by paying them more is refused, even if their caps would allow it. A district of weight 0 likewise gets only its floor, or its members' floors if they need more.
 - **Should a repeated identifier be refused?** Here it isn't. Identifiers only break ties, each entry is paid as a recipient of its own, and of two tied entries with one identifier the earlier wins. A caller whose list may name someone twice has to check that first.
 - **Where does a district's weight come from?** Here the caller gives it, and it needn't be the total of its members' weights.
 

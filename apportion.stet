@@ -2,6 +2,8 @@
 
 pub module
 
+import parallel
+import ./src/district
 import ./src/explanation
 import ./src/limits
 import ./src/portion
@@ -24,6 +26,13 @@ pub type Reason = explanation.Reason
 pub type Outcome = explanation.Outcome
 pub type Share = rate.Share
 
+pub type District = district.District
+pub type ImpossibleDistrict = district.ImpossibleDistrict
+pub type Conflict = district.Conflict
+
+// `members[k]` divides `districts.amounts[k]`.
+pub data Distribution { districts: Division, members: List<Division> }
+
 // Each recipient's share is their weight times a common rate, held between their floor and cap, and
 // the rate is the lowest at which the shares add up to the fund. Shares are rounded down, and the
 // coins that are left go one each to the largest remainders. A tie goes to the lower identifier.
@@ -33,8 +42,30 @@ pub fn divide(fund: Coins, recipients: [Recipient]) -> Division fails Impossible
     every at, recipient in recipients { recipient.floor <= result.amounts[at] <= recipient.cap }
   }
 
-  capacity = limits.capacity_of(recipients)
+  capacity = limits.capacity_of(recipients) catch e { fail :floor_above_cap(e.recipient) }
   capacity.check(fund)
   common_rate = if fund == capacity.least { rate.zero } else { search.find_rate(fund, recipients) }
   rounding.pay(fund, recipients, common_rate)
+}
+
+// Divides the fund among the districts, and then each district's amount among its members. A
+// district is held within what its members can share, as well as its own floor and cap.
+pub fn divide_among_districts(fund: Coins, districts: [District]) -> Distribution
+    fails Impossible | ImpossibleDistrict {
+  tested claim if succeeds { result.districts.amounts.sum() == fund }
+  tested claim if succeeds {
+    every at, amount in result.districts.amounts {
+      districts[at].floor <= amount <= districts[at].cap
+        and result.members[at].amounts.sum() == amount
+    }
+  }
+
+  upper = divide(fund, parallel.map(districts, district.as_recipient))
+  members = parallel.filled_by(districts.size, at => {
+    divide(upper.amounts[at], districts[at].members) catch _ {
+      panic("a district's amount is one that its members can share")
+    }
+  })
+
+  Distribution { districts: upper, members }
 }

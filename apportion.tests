@@ -34,6 +34,11 @@ test "an empty list can share only an empty fund" {
   expect divide(1, []) fails :fund_too_large(0)
 }
 
+test "a floor above its cap is refused, though the totals would allow the fund" {
+  recipients = [Recipient { id: 1, weight: 1 }, Recipient { id: 2, weight: 1, floor: 3, cap: 2 }]
+  expect divide(9, recipients) fails :floor_above_cap(Recipient { id: 2, .. })
+}
+
 test "the largest fund tells apart weights that differ in their last bit" {
   recipients = [top - 1, top - 1, top].map(weight => Recipient { id: weight, weight })
   expect divide(top, recipients).amounts == [top / 3, top / 3, top / 3 + 1]

@@ -23,7 +23,10 @@ Impossible is Shown {
 // The smallest and largest funds that some recipients can share.
 pub data Capacity { least: i128 = 0, most: i128 = 0 }
 
-pub fn capacity_of(recipients: [Recipient]) -> Capacity fails Impossible {
+// The first recipient whose floor is above their cap.
+pub data CrossedLimits { recipient: Recipient }
+
+pub fn capacity_of(recipients: [Recipient]) -> Capacity fails CrossedLimits {
   var total = Capacity {}
   for part in map_slices(recipients, slice => slice_capacity(slice)) {
     total.least += part.least
@@ -33,14 +36,14 @@ pub fn capacity_of(recipients: [Recipient]) -> Capacity fails Impossible {
   total
 }
 
-fn slice_capacity(recipients: [Recipient]) -> Capacity fails Impossible {
+fn slice_capacity(recipients: [Recipient]) -> Capacity fails CrossedLimits {
   claim fails == recipients.any(recipient => recipient.floor > recipient.cap)
   claim if succeeds { result.least == recipients.sum(recipient => recipient.floor) }
   claim if succeeds { result.most == recipients.sum(recipient => recipient.most()) }
 
   var least: i128 = 0, most: i128 = 0
   for recipient in recipients {
-    if recipient.floor > recipient.cap { fail :floor_above_cap(recipient) }
+    if recipient.floor > recipient.cap { fail CrossedLimits { recipient } }
     least += recipient.floor
     most += recipient.most()
   }

@@ -27,7 +27,7 @@ test "the first floor above its cap is the one reported" {
   var recipients = List.filled_by(3 * slice_size, id => Recipient { id, weight: 1, cap: 4 })
   recipients[slice_size].floor = 5
   recipients[2 * slice_size].floor = 5
-  expect capacity_of(recipients) fails :floor_above_cap(Recipient { id: slice_size, .. })
+  expect capacity_of(recipients) fails CrossedLimits { recipient: Recipient { id: slice_size, .. } }
 }
 
 test "a refusal says what's wrong" {

@@ -1,0 +1,91 @@
+import apportion { District, Impossible, ImpossibleDistrict, Recipient, divide_among_districts }
+import random
+import ./model
+import ./samples
+
+const modest = [
+  Recipient { id: 1, weight: 1, floor: 2, cap: 4 },
+  Recipient { id: 2, weight: 1, floor: 3, cap: 6 },
+]
+
+const unlimited = [Recipient { id: 4, weight: 1 }, Recipient { id: 3, weight: 1 }]
+
+fn members_amounts(fund: Int, districts: [District]) -> List<List<Int>> {
+  divide_among_districts(fund, districts).members.map(division => division.amounts)
+}
+
+test "what one district's members can't take goes to the others" {
+  districts = [
+    District { id: 1, weight: 9, members: modest },
+    District { id: 2, weight: 1, members: unlimited },
+  ]
+  expect members_amounts(101, districts) == [[4, 6], [45, 46]]
+}
+
+test "a district gets what its members' floors need, whatever its weight" {
+  districts = [
+    District { id: 1, weight: each(0, 1), members: modest },
+    District { id: 2, weight: 99, members: unlimited },
+  ]
+  expect members_amounts(7, districts) == [[2, 3], [1, 1]]
+  expect members_amounts(4, districts) fails Impossible.fund_too_small(5)
+}
+
+fn refusal(district: District) -> Text {
+  _ = divide_among_districts(5, [district]) catch e { return "{e}" }
+  "accepted"
+}
+
+test "a district that can't be satisfied is named" {
+  expect refusal(District { id: 8, weight: 1, floor: 7, cap: 6, members: modest })
+    == "district 8 has a floor above its cap"
+  expect refusal(District { id: 8, weight: 1, cap: 4, members: modest })
+    == "district 8's cap is too low: its members' floors need 5"
+  expect refusal(District { id: 8, weight: 1, floor: 11, members: modest })
+    == "district 8's floor is too high: its members can take only 10"
+
+  crossed = [Recipient { id: 3, weight: 1, floor: 2, cap: 1 }]
+  expect refusal(District { id: 8, weight: 1, members: crossed })
+    == "recipient 3 of district 8 has a floor above their cap"
+}
+
+// Finds the amounts that each district could take by trying them all.
+fn model_amounts(fund: Int, districts: [District]) -> List<List<Int>>? {
+  var terms = List<Recipient>(), paid = List<List<Int>>()
+  for district in districts {
+    possible = List.filled_by(district.cap + 1, amount => amount).filter(amount => {
+      amount >= district.floor and model.common_rate(amount, district.members) is not none
+    })
+
+    (floor, cap) = (try possible.min(), try possible.max())
+    terms.push(Recipient { id: district.id, weight: district.weight, floor, cap })
+  }
+
+  for at, amount in try model.amounts(fund, terms) {
+    paid.push(try model.amounts(amount, districts[at].members))
+  }
+
+  paid
+}
+
+fn amounts_or_none(fund: Int, districts: [District]) -> List<List<Int>>? {
+  members_amounts(fund, districts) catch _ { return none }
+}
+
+test "districts are paid or refused as the model says" (seed: Int) {
+  var rng = random.new(seed), districts = List<District>()
+  people = samples.recipients(:tiny, 16, edit rng)
+  for at in 0..rng.below(5) {
+    districts.push(District {
+      id: rng.below(3),
+      weight: rng.below(4),
+      floor: rng.below(2) * rng.below(8),
+      cap: 5 + rng.below(15),
+      members: people.chunk(at, 4)[..rng.below(5)],
+    })
+  }
+
+  for fund in 0..30 {
+    expect amounts_or_none(fund, districts) == model_amounts(fund, districts)
+  }
+}
