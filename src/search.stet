@@ -3,8 +3,10 @@
 // What a rate pays in all never falls as the rate rises, and it's a straight line between
 // thresholds, the rates at which someone leaves their floor or reaches their cap. So the search
 // closes a bracket around the answer until no threshold is left inside, and then solves that line.
-// Each round only visits the recipients who still have a threshold inside the bracket.
+// Each round only visits the recipients who still have a threshold inside the bracket. For a
+// long list, samples usually supply a first bracket that leaves only a few percent of them.
 
+import parallel
 import random
 import ./rate { Rate }
 import ./slices { map_slices }
@@ -12,6 +14,13 @@ import ./terms { Coins, Recipient, Weight }
 
 // Choosing among this many thresholds takes four passes, and leaves about an eighth of the rest.
 const pivot_count = 15
+
+// Each sample's rate is about as likely to be too high as too low, so all of them are on one side
+// of the answer about once in 128 lists.
+const sample_count = 8
+
+// Below this size, searching the samples costs more than it saves.
+const min_sampled_size = 2048
 
 // A floor or a cap over a weight. It's narrower than a Rate, so that cross products fit an i128.
 data Threshold { coins: Coins, weight: Weight }
@@ -82,6 +91,10 @@ fn slice_line_at(recipients: [Recipient], rate: Threshold) -> Line {
   line
 }
 
+fn is_enough(rate: Threshold, fund: Coins, settled: Line, pending: [Recipient]) -> Bool {
+  settled.plus(line_at(pending, rate)).uses_up(fund, rate)
+}
+
 // It holds the answer if `high` uses up the fund and `low` doesn't.
 data Bracket { low: Threshold = zero, high: Threshold = infinity }
 
@@ -133,22 +146,59 @@ fn choose_pivots(pending: [Recipient], bracket: Bracket) -> List<Threshold> {
 // One round of the search, which moves the bracket's ends to two neighboring pivots.
 fn narrow(fund: Coins, bracket: Bracket, settled: Line, pending: [Recipient]) -> Search {
   pivots = choose_pivots(pending, bracket)
-  too_low = pivots.partition_point(pivot => {
-    not settled.plus(line_at(pending, pivot)).uses_up(fund, pivot)
-  })
-
+  too_low = pivots.partition_point(pivot => not is_enough(pivot, fund, settled, pending))
   low = pivots[..too_low].last() else bracket.low
   high = pivots[too_low..].first() else bracket.high
   Search(Bracket { low, high }, settled, pending)
 }
 
-// The lowest rate at which the limited shares add up to the fund. The fund has to be more than
-// the floors need, and no more than the recipients can take.
-pub fn find_rate(fund: Coins, recipients: [Recipient]) -> Rate {
-  var search = narrow(fund, Bracket {}, Line {}, recipients)
+// The bracket around the rates that some samples need for their part of the fund.
+fn guess_bracket(fund: Coins, recipients: [Recipient]) -> Bracket {
+  size = recipients.size.isqrt()
+  sample_fund = Int(i128(fund) * size / recipients.size)
+  brackets = parallel.filled_by(sample_count, k => {
+    var rng = random.stream(recipients.size, k)
+    sample = List.filled_by(size, _ => recipients[rng.below(recipients.size)])
+    finish(sample_fund, narrow(sample_fund, Bracket {}, Line {}, sample)).bracket
+  })
+
+  var guess = brackets[0]
+  for bracket in brackets {
+    if bracket.low.is_below(guess.low) { guess.low = bracket.low }
+    if guess.high.is_below(bracket.high) { guess.high = bracket.high }
+  }
+
+  guess
+}
+
+// Starts from any bracket, in one pass. Returns none if it turns out not to hold the answer.
+fn try_bracket(fund: Coins, bracket: Bracket, recipients: [Recipient]) -> Search? {
+  search = Search(bracket, Line {}, recipients)
+  if is_enough(bracket.low, fund, search.settled, search.pending) { return none }
+  if is_enough(bracket.high, fund, search.settled, search.pending) { search } else { none }
+}
+
+fn begin(fund: Coins, recipients: [Recipient]) -> Search {
+  guessed = if recipients.size < min_sampled_size {
+    none
+  } else {
+    try_bracket(fund, guess_bracket(fund, recipients), recipients)
+  }
+
+  guessed else narrow(fund, Bracket {}, Line {}, recipients)
+}
+
+fn finish(fund: Coins, take search: Search) -> Search {
   while not search.pending.is_empty() {
     search = narrow(fund, search.bracket, search.settled, search.pending)
   }
 
-  Rate { coins: Int(fund - search.settled.fixed), weight: search.settled.weight }.in_lowest_terms()
+  search
+}
+
+// The lowest rate at which the limited shares add up to the fund. The fund has to be more than
+// the floors need, and no more than the recipients can take.
+pub fn find_rate(fund: Coins, recipients: [Recipient]) -> Rate {
+  line = finish(fund, begin(fund, recipients)).settled
+  Rate { coins: Int(fund - line.fixed), weight: line.weight }.in_lowest_terms()
 }

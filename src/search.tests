@@ -30,3 +30,24 @@ test "of several rates that use up the fund, it finds the lowest" {
   recipients = [Recipient { id: 1, weight: 1, cap: 2 }, Recipient { id: 2, weight: 1, floor: 9 }]
   expect "{find_rate(11, recipients)}" == "2"
 }
+
+test "a guess is kept just when it holds the answer" {
+  recipients = [Recipient { id: 1, weight: 1, cap: 2 }, Recipient { id: 2, weight: 2, floor: 2 }]
+  low = each(0..5)
+  high = low + each(1..5)
+  bracket = Bracket {
+    low: Threshold { coins: low, weight: 1 },
+    high: Threshold { coins: high, weight: 1 },
+  }
+
+  expect (try_bracket(8, bracket, recipients) is not none) == (low < 3 <= high)
+}
+
+test "one recipient whom the samples miss can move the rate far from the guess" {
+  var rng = random.new(1)
+  var recipients = samples.recipients(:varied, min_sampled_size, edit rng)
+  fund = recipients.size * 9000
+  recipients.push(Recipient { id: 0, weight: 1, floor: fund / 2 })
+  expect try_bracket(fund, guess_bracket(fund, recipients), recipients) is none
+  expect "{find_rate(fund, recipients)}" == model.common_rate(fund, recipients)?.lowest_terms()
+}
