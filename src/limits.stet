@@ -1,6 +1,6 @@
 // Decides whether a request is possible.
 
-import ./slices { map_slices }
+import ./slices { map_slices, read_ahead }
 import ./terms { Coins, Recipient }
 
 // Why a fund can't be divided.
@@ -42,7 +42,8 @@ fn slice_capacity(recipients: [Recipient]) -> Capacity fails CrossedLimits {
   claim if succeeds { result.most == recipients.sum(recipient => recipient.most()) }
 
   var least: i128 = 0, most: i128 = 0
-  for recipient in recipients {
+  for at, recipient in recipients {
+    read_ahead(recipients, at)
     if recipient.floor > recipient.cap { fail CrossedLimits { recipient } }
     least += recipient.floor
     most += recipient.most()

@@ -19,18 +19,12 @@ pub inline fn Portion.new(share: Share, recipient: Recipient) -> Portion {
     result.coins == share.whole and result.remainder == share.remainder
   }
 
-  if share.whole < recipient.floor {
-    Portion { coins: recipient.floor, remainder: 0, is_raised: true, is_capped: false }
-  } else if share.whole + Int(share.remainder > 0) > recipient.cap {
-    Portion { coins: recipient.cap, remainder: 0, is_raised: false, is_capped: true }
-  } else {
-    Portion {
-      coins: Int(share.whole),
-      remainder: share.remainder,
-      is_raised: false,
-      is_capped: false,
-    }
-  }
+  // This has no branches, since the cases come in no pattern that a processor could predict.
+  under_cap = Int(min(share.whole, recipient.cap))
+  is_raised = under_cap < recipient.floor
+  is_capped = share.whole > recipient.cap - Int(share.remainder > 0)
+  remainder = share.remainder * Int(not (is_raised | is_capped))
+  Portion { coins: max(under_cap, recipient.floor), remainder, is_raised, is_capped }
 }
 
 // A place in the queue for leftover coins. The larger remainder goes first, then the lower

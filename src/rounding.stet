@@ -6,7 +6,7 @@ import ./explanation { Explanation }
 import ./portion { Portion, Priority }
 import ./rate { Multiplier, Rate }
 import ./selection { Contender, Histogram, digit_bits }
-import ./slices { slice_count, slice_size }
+import ./slices { read_ahead, slice_count, slice_size }
 import ./terms { Coins, Recipient }
 
 // The amounts are in the recipients' order.
@@ -64,15 +64,14 @@ fn round_down(
 
   var tally = Tally {}, histogram = Histogram()
   for offset, recipient in recipients {
+    read_ahead(recipients, offset)
     portion = Portion(multiplier.times(recipient.weight), recipient)
     amounts[offset] = portion.coins
     tally.paid += portion.coins
     tally.raised += Int(portion.is_raised)
     tally.capped += Int(portion.is_capped)
-    if portion.remainder > 0 {
-      digit = u8(portion.remainder >> shift)
-      histogram.enter(edit contenders, Contender { offset: u16(offset), digit })
-    }
+    contender = Contender { offset: u16(offset), digit: u8(portion.remainder >> shift) }
+    histogram.enter(edit contenders, contender, portion.remainder != 0)
   }
 
   (tally, histogram)

@@ -9,7 +9,7 @@
 import parallel
 import random
 import ./rate { Rate }
-import ./slices { map_slices }
+import ./slices { map_slices, read_ahead }
 import ./terms { Coins, Recipient, Weight }
 
 // Choosing among this many thresholds takes four passes, and leaves about an eighth of the rest.
@@ -48,14 +48,17 @@ fn Line.plus(self, other: Line) -> Line {
   Line { fixed: @fixed + other.fixed, weight: @weight + other.weight }
 }
 
+// This has no branches, since the cases come in no pattern that a processor could predict.
 inline fn Line.add(edit self, recipient: Recipient, has_left_floor: Bool, has_reached_cap: Bool) {
-  if not has_left_floor {
-    @fixed += recipient.floor
-  } else if has_reached_cap {
-    @fixed += recipient.cap
-  } else {
-    @weight += recipient.weight
+  claim match (has_left_floor, has_reached_cap) {
+    (false, false) => @fixed == old @fixed + recipient.floor and @weight == old @weight
+    (true, false) => @fixed == old @fixed and @weight == old @weight + recipient.weight
+    (true, true) => @fixed == old @fixed + recipient.cap and @weight == old @weight
+    (false, true) => true  // A floor above its cap is refused before the search.
   }
+
+  @fixed += max(recipient.floor * Int(not has_left_floor), recipient.cap * Int(has_reached_cap))
+  @weight += recipient.weight * Int(has_left_floor != has_reached_cap)
 }
 
 fn Line.uses_up(self, fund: Coins, rate: Threshold) -> Bool {
@@ -83,7 +86,8 @@ fn line_at(recipients: [Recipient], rate: Threshold) -> Line {
 
 fn slice_line_at(recipients: [Recipient], rate: Threshold) -> Line {
   var line = Line {}
-  for recipient in recipients {
+  for at, recipient in recipients {
+    read_ahead(recipients, at)
     has_left_floor = floor_threshold(recipient).is_below(rate)
     line.add(recipient, has_left_floor, cap_threshold(recipient).is_below(rate))
   }
@@ -117,12 +121,14 @@ fn Search.new(bracket: Bracket, settled: Line, recipients: [Recipient]) -> Searc
 
 fn settle_slice(recipients: [Recipient], bracket: Bracket) -> Search {
   var settled = Line {}, pending = List<Recipient>()
-  for recipient in recipients {
+  for at, recipient in recipients {
+    read_ahead(recipients, at)
     (floor, cap) = (floor_threshold(recipient), cap_threshold(recipient))
-    if bracket.surrounds(floor) or bracket.surrounds(cap) {
+    (leaves_floor, reaches_cap) = (floor.is_below(bracket.high), cap.is_below(bracket.high))
+    if (leaves_floor & bracket.low.is_below(floor)) | (reaches_cap & bracket.low.is_below(cap)) {
       pending.push(recipient)
     } else {
-      settled.add(recipient, floor.is_below(bracket.high), cap.is_below(bracket.high))
+      settled.add(recipient, leaves_floor, reaches_cap)
     }
   }
 

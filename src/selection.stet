@@ -23,10 +23,16 @@ pub type Histogram { size: Size = 0, counts: [u16; digit_count] = [0; digit_coun
 
 pub fn Histogram.new() -> Histogram { Histogram {} }
 
-pub inline fn Histogram.enter(edit self, edit slice: [Contender], contender: Contender) {
+// One who isn't eligible is overwritten by the next, which saves the caller a branch.
+pub inline fn Histogram.enter(
+  edit self,
+  edit slice: [Contender],
+  contender: Contender,
+  is_eligible: Bool,
+) {
   slice[@size] = contender
-  @size += 1
-  @counts[contender.digit] += 1
+  @size += Int(is_eligible)
+  @counts[contender.digit] += u16(Int(is_eligible))
 }
 
 // Adds 1 to the amounts of the `coins` contenders with the largest keys, and returns the position

@@ -10,11 +10,12 @@ fn expect_the_largest_to_win(count: Size, mask: u64, seed: Int) {
 
   var contenders = List.filled(count, Contender {})
   var histograms = List.filled(slice_count(count), Histogram())
-  for at in entered {
+  for at in 0..count {
     contender = Contender { offset: u16(at % slice_size), digit: u8(keys[at][0] >> 56) }
     histograms[at / slice_size].enter(
       edit contenders.chunk_up_to(at / slice_size, slice_size),
       contender,
+      at % 3 != 2,
     )
   }
 

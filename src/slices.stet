@@ -13,3 +13,6 @@ pub fn map_slices<T, U: Owned, E>(items: [T], summarize: pure fn([T]) -> U fails
     fails E {
   parallel.filled_by(slice_count(items.size), k => summarize(items.chunk_up_to(k, slice_size)))
 }
+
+// The processor's own prefetching stops at each page, and doesn't keep up with a pass.
+pub inline fn read_ahead<T>(items: [T], at: Size) { items.prefetch(at + 64) }
