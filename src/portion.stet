@@ -40,3 +40,16 @@ pub fn Priority.is_ahead_of(self, other: Priority) -> Bool {
 pub inline fn Priority.key(self) -> SortKey {
   [u64(@remainder >> 64), u64.wrap(@remainder), u64(i128(Int.max_value()) - @id), ~u64(@position)]
 }
+
+spec fn is_larger(a: SortKey, b: SortKey) -> Bool {
+  if a[0] != b[0] { return a[0] > b[0] }
+  if a[1] != b[1] { return a[1] > b[1] }
+  if a[2] != b[2] { return a[2] > b[2] }
+  a[3] > b[3]
+}
+
+// The selection goes by keys, and the explanation by the queue.
+pub proof fn keys_follow_the_queue(a: Priority, b: Priority) {
+  require a.remainder >= 0, b.remainder >= 0
+  claim is_larger(a.key(), b.key()) == a.is_ahead_of(b)
+}

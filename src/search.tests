@@ -51,3 +51,8 @@ test "one recipient whom the samples miss can move the rate far from the guess" 
   expect try_bracket(fund, guess_bracket(fund, recipients), recipients) is none
   expect "{find_rate(fund, recipients)}" == model.common_rate(fund, recipients)?.lowest_terms()
 }
+
+test "it finds the model's rate in a list long enough to sample" (kind: Kind, seed: Int) {
+  set_time_limit(120s)
+  expect_the_models_rate(kind, min_sampled_size, seed)
+}
