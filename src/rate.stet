@@ -46,10 +46,7 @@ pub inline fn Multiplier.times(self, weight: Weight) -> Share {
   estimate = Int(@fraction.mul_high(u64(weight)))
   prove estimate * (1 << 64) <= @fraction * weight < (estimate + 1) * (1 << 64)
   prove estimate * (1 << 64) * @divisor <= @fraction * weight * @divisor
-  prove @fraction * weight * @divisor < (estimate + 1) * (1 << 64) * @divisor
-  prove @fraction * @divisor * weight <= @rest * (1 << 64) * weight
   prove @rest * (1 << 64) * weight <= (@fraction + 1) * @divisor * weight
-  prove @divisor * weight < @divisor * (1 << 64)
 
   whole = i128(@whole) * weight + estimate
   remainder = i128(@rest) * weight - @divisor * estimate
