@@ -1,6 +1,6 @@
 // Checks a division in one plain pass, for lists that are too long for the tests' model.
 
-import apportion { Division, Recipient }
+import apportion { Distribution, District, Division, Recipient }
 
 pub type Fault = wrong_total | outside_limits | wrong_share | wrong_rate | queue_jumped
 
@@ -32,4 +32,17 @@ pub fn check(fund: Int, recipients: [Recipient], division: Division) fails Fault
 
   if remainders != rate.weight * winners { fail :wrong_rate }
   if first_loser < last_winner { fail :queue_jumped }
+}
+
+pub fn check_districts(fund: Int, districts: [District], distribution: Distribution) fails Fault {
+  if distribution.districts.amounts.sum() != fund { fail :wrong_total }
+  for at, division in distribution.members {
+    check(distribution.districts.amounts[at], districts[at].members, division)
+  }
+}
+
+pub fn checksum(start: u64, amounts: [Int]) -> u64 {
+  var sum = start
+  for amount in amounts { sum = sum *% 0x100_0000_01b3 +% u64(amount) }
+  sum
 }

@@ -3,7 +3,7 @@
 
 import apportion { District, Recipient }
 import random { Rng }
-import ./audit
+import ./audit { checksum }
 
 type Shape =
   | varied     // Floors and caps both bind, in no pattern.
@@ -24,12 +24,6 @@ fn Shape.recipient(self, edit rng: Rng) -> Recipient {
 }
 
 fn fund_for(count: Size) -> Int { 10_000 * count + count / 3 }
-
-fn checksum(start: u64, amounts: [Int]) -> u64 {
-  var sum = start
-  for amount in amounts { sum = sum *% 0x100_0000_01b3 +% u64(amount) }
-  sum
-}
 
 fn time_one_list(shape: Shape, recipients: [Recipient]) {
   fund = fund_for(recipients.size)
@@ -56,14 +50,23 @@ fn time_districts(recipients: [Recipient], district_size: Size) {
   distribution = apportion.divide_among_districts(fund, districts)
   Log.line("districts of {district_size}: {(Clock.monotonic() - start).ms()} ms")
 
-  if distribution.districts.amounts.sum() != fund { fail audit.Fault.wrong_total }
+  audit.check_districts(fund, districts, distribution)
   var sum: u64 = 0
-  for at, division in distribution.members {
-    audit.check(distribution.districts.amounts[at], districts[at].members, division)
-    sum = checksum(sum, division.amounts)
+  for division in distribution.members { sum = checksum(sum, division.amounts) }
+  Console.print("districts of {district_size}: {sum.hex(16)}")
+}
+
+// Each call divides among a handful, so this shows what a call costs before any real work.
+fn time_tiny_lists(recipients: [Recipient]) {
+  start = Clock.monotonic()
+  var sum: u64 = 0
+  for few in recipients.first_items(500_000).chunks(5) {
+    fund = few.sum(recipient => recipient.floor + 500)
+    sum = checksum(sum, apportion.divide(fund, few).amounts)
   }
 
-  Console.print("districts of {district_size}: {sum.hex(16)}")
+  Log.line("up to 100,000 lists of 5: {(Clock.monotonic() - start).ms()} ms")
+  Console.print("lists of 5: {sum.hex(16)}")
 }
 
 fn main() -> u8 {
@@ -79,6 +82,7 @@ fn main() -> u8 {
     time_one_list(shape, recipients)
     if shape is :varied {
       for district_size in [count / 2, 100_000, 100] { time_districts(recipients, district_size) }
+      time_tiny_lists(recipients)
     }
   }
 

@@ -5,12 +5,14 @@ set -e
 # is audited, and has to be the same on any number of them.
 work=$(mktemp -d)
 trap 'rm -r "$work"' EXIT
-stet build bench/main.stet -o "$work/bench"
 
-STET_CORES=1 "$work/bench" 1000003 > "$work/one"
-for cores in 2 3 8; do
-  STET_CORES=$cores "$work/bench" 1000003 > "$work/several"
-  cmp "$work/one" "$work/several"
+for bench in main national; do
+  stet build "bench/$bench.stet" -o "$work/$bench"
+  STET_CORES=1 "$work/$bench" 1000003 > "$work/one"
+  for cores in 2 3 8; do
+    STET_CORES=$cores "$work/$bench" 1000003 > "$work/several"
+    cmp "$work/one" "$work/several"
+  done
 done
 
-"$work/bench" 20000000
+"$work/main" 20000000
