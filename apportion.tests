@@ -5,9 +5,8 @@ import ./tests/samples { Kind }
 
 const top = Int.max_value()
 
-fn amounts_or_none(fund: Coins, recipients: [Recipient]) -> List<Int>? {
-  division = divide(fund, recipients) catch _ { return none }
-  division.amounts
+fn division_or_none(fund: Coins, recipients: [Recipient]) -> Division? {
+  divide(fund, recipients) catch _ { return none }
 }
 
 test "shares follow the weights, within the limits" {
@@ -58,28 +57,28 @@ test "every small request is paid or refused as the model says" {
     for second in choices[at..] {
       for third in choices {
         recipients = [first, second, third]
-        expect amounts_or_none(fund, recipients) == model.amounts(fund, recipients)
+        expect division_or_none(fund, recipients) == model.division(fund, recipients)
       }
     }
   }
 }
 
 test "any request is paid or refused as the model says" (fund: Coins, recipients: List<Recipient>) {
-  expect amounts_or_none(fund, recipients) == model.amounts(fund, recipients)
+  expect division_or_none(fund, recipients) == model.division(fund, recipients)
 }
 
 test "a possible request is paid as the model says" (kind: Kind, count: u8, seed: Int) {
   var rng = random.new(seed)
   recipients = samples.recipients(kind, count, edit rng)
   fund = samples.possible_fund(recipients, edit rng)
-  expect divide(fund, recipients).amounts == model.amounts(fund, recipients)
+  expect divide(fund, recipients) == model.division(fund, recipients)
 }
 
 test "a list of several slices is paid as the model says" {
   var rng = random.new(2)
   recipients = samples.recipients(each(Kind.all), 2 * slice_size + 7, edit rng)
   fund = samples.possible_fund(recipients, edit rng)
-  expect divide(fund, recipients).amounts == model.amounts(fund, recipients)
+  expect divide(fund, recipients) == model.division(fund, recipients)
 }
 
 test "identical terms differ by at most a coin, in any order" (kind: Kind, count: u8, seed: Int) {

@@ -2,6 +2,10 @@
 // types with the package.
 
 import big { Integer }
+import ../src/explanation { Explanation }
+import ../src/portion { Priority }
+import ../src/rate { Rate }
+import ../src/rounding { Division }
 import ../src/terms { Recipient }
 
 pub data Fraction { top: Integer, bottom: Integer }
@@ -16,13 +20,21 @@ fn Fraction.is_less(self, other: Fraction) -> Bool {
 
 fn Fraction.split(self) -> big.Division { @top.div_rem_floor(@bottom) else panic("divided by 0") }
 
+fn Fraction.reduced(self) -> Fraction {
+  common = @top.magnitude.gcd(@bottom.magnitude).to_integer()
+  Fraction {
+    top: Fraction { top: @top, bottom: common }.split().quotient,
+    bottom: Fraction { top: @bottom, bottom: common }.split().quotient,
+  }
+}
+
 // As "5/2" or "3".
 pub fn Fraction.lowest_terms(self) -> Text {
-  common = @top.magnitude.gcd(@bottom.magnitude).to_integer()
-  top = Fraction { top: @top, bottom: common }.split().quotient
-  bottom = Fraction { top: @bottom, bottom: common }.split().quotient
+  Fraction { top, bottom } = @reduced()
   if bottom.to_int() == 1 { "{top}" } else { "{top}/{bottom}" }
 }
+
+fn wide(number: Integer) -> i128 { number.to_i128() else panic("a number is over 128 bits") }
 
 // The share within its limits, times the rate's bottom.
 fn limited_share(recipient: Recipient, rate: Fraction) -> Integer {
@@ -30,6 +42,11 @@ fn limited_share(recipient: Recipient, rate: Fraction) -> Integer {
   floor = rate.bottom.mul_int(recipient.floor)
   cap = rate.bottom.mul_int(recipient.cap)
   if share.compare(floor) < 0 { floor } else if share.compare(cap) > 0 { cap } else { share }
+}
+
+// Whether the share, before any limit, is under, at or over these coins.
+fn compare_share(recipient: Recipient, rate: Fraction, coins: Int) -> Int {
+  rate.top.mul_int(recipient.weight).compare(rate.bottom.mul_int(coins))
 }
 
 // What the limited shares leave of the fund, times the rate's bottom.
@@ -65,8 +82,8 @@ pub fn common_rate(fund: Int, recipients: [Recipient]) -> Fraction? {
 }
 
 // Returns none if the request is impossible.
-pub fn amounts(fund: Int, recipients: [Recipient]) -> List<Int>? {
-  rate = try common_rate(fund, recipients)
+pub fn division(fund: Int, recipients: [Recipient]) -> Division? {
+  rate = (try common_rate(fund, recipients)).reduced()
   shares = recipients.map(recipient => {
     Fraction { top: limited_share(recipient, rate), bottom: rate.bottom }.split()
   })
@@ -77,5 +94,24 @@ pub fn amounts(fund: Int, recipients: [Recipient]) -> List<Int>? {
   var paid = shares.map(share => share.quotient.to_int() else panic("a share is over its cap"))
   leftover = fund - paid.sum()
   for at in queue[..leftover] { paid[at] += 1 }
-  paid
+
+  explanation = Explanation {
+    rate: Rate { coins: Int(wide(rate.top)), weight: wide(rate.bottom) },
+    raised: recipients.count(each => compare_share(each, rate, each.floor) < 0),
+    capped: recipients.count(each => compare_share(each, rate, each.cap) > 0),
+    leftover,
+    cutoff: queue[..leftover].last().map(position => {
+      Priority {
+        remainder: wide(shares[position].remainder),
+        id: recipients[position].id,
+        position,
+      }
+    }),
+  }
+
+  Division { amounts: paid, explanation }
+}
+
+pub fn amounts(fund: Int, recipients: [Recipient]) -> List<Int>? {
+  (try division(fund, recipients)).amounts
 }
