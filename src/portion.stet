@@ -52,4 +52,5 @@ spec fn is_larger(a: SortKey, b: SortKey) -> Bool {
 pub proof fn keys_follow_the_queue(a: Priority, b: Priority) {
   require a.remainder >= 0, b.remainder >= 0
   claim is_larger(a.key(), b.key()) == a.is_ahead_of(b)
+  claim selection.is_larger(a.key(), b.key()) == a.is_ahead_of(b)
 }

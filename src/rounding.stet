@@ -5,7 +5,7 @@ import u128
 import ./explanation { Explanation }
 import ./portion { Portion, Priority }
 import ./rate { Multiplier, Rate }
-import ./selection { Contender, Histogram, digit_bits }
+import ./selection { Contender, digit_bits }
 import ./slices { read_ahead, slice_count, slice_size }
 import ./terms { Coins, Recipient }
 
@@ -23,22 +23,20 @@ pub fn pay(fund: Coins, recipients: [Recipient], rate: Rate) -> Division {
   slices = slice_count(recipients.size)
 
   var amounts = List.filled(recipients.size, 0)
-  var contenders = List.filled(recipients.size, Contender {})
-  var histograms = List.filled(slices, Histogram()), tallies = List.filled(slices, Tally {})
+  var groups = List.filled(slices, List<Contender>()), tallies = List.filled(slices, Tally {})
   parallel.each_index(slices, k => {
-    (tallies[k], histograms[k]) = round_down(
+    (tallies[k], groups[k]) = round_down(
       recipients.chunk_up_to(k, slice_size),
       multiplier,
       shift,
       edit amounts.chunk_up_to(k, slice_size),
-      edit contenders.chunk_up_to(k, slice_size),
     )
   })
 
   leftover = fund - tallies.sum(tally => tally.paid)
   var cutoff: Priority? = none
   if leftover != 0 {
-    last = selection.award(leftover, edit amounts, edit contenders, edit histograms, position => {
+    last = selection.award(leftover, edit amounts, edit groups, position => {
       priority_at(recipients, position, multiplier).key()
     })
 
@@ -57,12 +55,11 @@ fn round_down(
   multiplier: Multiplier,
   shift: Int,
   edit amounts: [Int],
-  edit contenders: [Contender],
-) -> (Tally, Histogram) {
+) -> (Tally, List<Contender>) {
   require recipients.size <= slice_size, 0 <= shift < 128
-  require amounts.size == recipients.size, contenders.size == recipients.size
+  require amounts.size == recipients.size
 
-  var tally = Tally {}, histogram = Histogram()
+  var tally = Tally {}, contenders = List.filled(recipients.size, Contender {}), entered: Size = 0
   for offset, recipient in recipients {
     read_ahead(recipients, offset)
     portion = Portion(multiplier.times(recipient.weight), recipient)
@@ -70,11 +67,14 @@ fn round_down(
     tally.paid += portion.coins
     tally.raised += Int(portion.is_raised)
     tally.capped += Int(portion.is_capped)
-    contender = Contender { offset: u16(offset), digit: u8(portion.remainder >> shift) }
-    histogram.enter(edit contenders, contender, portion.remainder != 0)
+
+    // Someone with no remainder is overwritten by the next, which saves a branch.
+    contenders[entered] = Contender { offset: u16(offset), digit: u8(portion.remainder >> shift) }
+    entered += Int(portion.remainder != 0)
   }
 
-  (tally, histogram)
+  contenders.truncate(entered)
+  (tally, contenders)
 }
 
 inline fn priority_at(recipients: [Recipient], position: Int, multiplier: Multiplier) -> Priority {

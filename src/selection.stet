@@ -2,6 +2,7 @@
 //
 // Each round counts the contenders by one digit of their keys, and finds the digit at which the
 // coins run out. Those above it win, those below it lose, and the rest go on to the next round.
+// The last few are just ranked.
 
 import parallel
 import ./slices { slice_count, slice_size }
@@ -11,6 +12,12 @@ pub const digit_bits = 8
 const digit_count = 1 << digit_bits
 const key_words = 4
 
+// Ranking this many costs about as much as a round.
+const max_ranked = 12
+
+// Each thread's share of the counting is at least this many slices.
+const slices_per_histogram = 64
+
 // The most significant word is first.
 pub type SortKey = [u64; key_words]
 
@@ -18,71 +25,60 @@ pub type SortKey = [u64; key_words]
 // are decided by their first digit.
 pub data Contender { offset: u16 = 0, digit: u8 = 0 }
 
-// Counts one slice's contenders, which are kept at the start of that slice of their list.
-pub type Histogram { size: Size = 0, counts: [u16; digit_count] = [0; digit_count] }
-
-pub fn Histogram.new() -> Histogram { Histogram {} }
-
-// One who isn't eligible is overwritten by the next, which saves the caller a branch.
-pub inline fn Histogram.enter(
-  edit self,
-  edit slice: [Contender],
-  contender: Contender,
-  is_eligible: Bool,
-) {
-  slice[@size] = contender
-  @size += Int(is_eligible)
-  @counts[contender.digit] += u16(Int(is_eligible))
-}
-
 // Adds 1 to the amounts of the `coins` contenders with the largest keys, and returns the position
-// of the one whose key is the smallest of those. Keys have to be distinct, and a contender who was
-// entered with a larger digit has to have a larger key.
+// of the one whose key is the smallest of those. There's a group of contenders for each slice. Keys
+// have to be distinct, and a contender with a larger digit has to have a larger key.
 pub fn award(
   coins: Size,
   edit amounts: [Int],
-  edit contenders: [Contender],
-  edit histograms: [Histogram],
+  edit groups: [List<Contender>],
   key_at: pure fn(Int) -> SortKey,
 ) -> Size {
-  require coins > 0, contenders.size == amounts.size, histograms.size == slice_count(amounts.size)
+  require coins > 0, groups.size == slice_count(amounts.size)
 
-  var left: Int = coins, tied = List<Size>.filled(histograms.size, 0)
-  loop {
-    cut = find_cut(histograms, left)
-    left -= cut.above
-    parallel.each_index(tied.size, k => {
-      edit slice = contenders.chunk_up_to(k, slice_size)
-      tied[k] =
-        decide(edit slice[..histograms[k].size], cut.digit, edit amounts.chunk_up_to(k, slice_size))
-    })
-
-    first = first_position(contenders, tied)
-    if cut.tied == 1 {
-      amounts[first] += 1
-      return first
+  var left: Int = coins, tied = groups.sum(group => group.size)
+  while tied > max_ranked {
+    cut = find_cut(count_digits(groups), left)
+    if cut.tied < tied {
+      parallel.each_index(groups.size, k => {
+        decide(edit groups[k], cut.digit, edit amounts.chunk_up_to(k, slice_size))
+      })
     }
 
-    place = next_place(contenders, tied, key_at(first), key_at)
-    parallel.each_index(tied.size, k => {
-      edit slice = contenders.chunk_up_to(k, slice_size)
-      histograms[k] = recount(edit slice[..tied[k]], k * slice_size, place, key_at)
-    })
+    (left, tied) = (left - cut.above, cut.tied)
+    if tied > max_ranked {
+      place = next_place(groups, key_at)
+      groups.parallel_each(
+        (k, edit group) => next_digits(edit group, k * slice_size, place, key_at)
+      )
+    }
   }
+
+  award_by_rank(left, edit amounts, groups, key_at)
+}
+
+type Histogram = [Int; digit_count]
+
+fn count_digits(groups: [List<Contender>]) -> Histogram {
+  parallel.fold(
+    groups.size,
+    max(groups.size / slices_per_histogram, 1),
+    [0; digit_count],
+    (edit counts, k) => {
+      for contender in groups[k] { counts[contender.digit] += 1 }
+    },
+    (edit counts, take part) => {
+      for digit in 0..digit_count { counts[digit] += part[digit] }
+    },
+  )
 }
 
 // The digit at which the coins run out, and how many contenders are above it and at it.
 data Cut { digit: u8, above: Int, tied: Int }
 
-fn find_cut(histograms: [Histogram], coins: Int) -> Cut {
-  var totals = [0; digit_count]
-  for histogram in histograms {
-    if histogram.size == 0 { continue }
-    for digit in 0..digit_count { totals[digit] += histogram.counts[digit] }
-  }
-
+fn find_cut(counts: Histogram, coins: Int) -> Cut {
   var above = 0
-  for digit, tied in reverse totals {
+  for digit, tied in reverse counts {
     if above + tied >= coins { return Cut { digit: u8(digit), above, tied } }
     above += tied
   }
@@ -90,40 +86,30 @@ fn find_cut(histograms: [Histogram], coins: Int) -> Cut {
   panic("there are more coins than contenders")
 }
 
-// Pays those above the digit, moves those at it to the front, and returns how many it moved.
-fn decide(edit contenders: [Contender], digit: u8, edit amounts: [Int]) -> Size {
+// Pays those above the digit, and keeps only those at it.
+fn decide(edit contenders: List<Contender>, digit: u8, edit amounts: [Int]) {
   var tied: Size = 0
   for at in 0..contenders.size {
     contender = contenders[at]
     amounts[contender.offset] += Int(contender.digit > digit)
-    if contender.digit == digit {
-      contenders[tied] = contender
-      tied += 1
-    }
+    contenders[tied] = contender
+    tied += Int(contender.digit == digit)
   }
 
-  tied
-}
-
-fn first_position(contenders: [Contender], sizes: [Size]) -> Size {
-  k = sizes.find_where(size => size > 0) else panic("some contender has the cut's digit")
-  k * slice_size + contenders[k * slice_size].offset
+  contenders.truncate(tied)
 }
 
 // Where a digit is in a key.
 data Place { word: Int where 0 <= it < key_words, shift: Int where 0 <= it < 64 }
 
-// The highest digit in which any contender's key differs from `sample`. Skipping the bits that
-// they share saves some twenty rounds when millions have one remainder.
-fn next_place(
-  contenders: [Contender],
-  sizes: [Size],
-  sample: SortKey,
-  key_at: pure fn(Int) -> SortKey,
-) -> Place {
-  differences = parallel.filled_by(sizes.size, k => {
+// The highest digit in which the contenders' keys differ. Skipping the bits that they share saves
+// some twenty rounds when millions have one remainder.
+fn next_place(groups: [List<Contender>], key_at: pure fn(Int) -> SortKey) -> Place {
+  first = groups.find_where(group => not group.is_empty()) else panic("nobody is tied")
+  sample = key_at(first * slice_size + groups[first][0].offset)
+  differences = parallel.filled_by(groups.size, k => {
     var bits: SortKey = [0; key_words]
-    for contender in contenders.chunk_up_to(k, slice_size)[..sizes[k]] {
+    for contender in groups[k] {
       key = key_at(k * slice_size + contender.offset)
       for word in 0..key_words { bits[word] |= key[word] ^ sample[word] }
     }
@@ -142,18 +128,51 @@ fn next_place(
   panic("two contenders have the same key")
 }
 
-// Gives a slice's contenders their next digits.
-fn recount(
+fn next_digits(
   edit contenders: [Contender],
   start: Int,
   place: Place,
   key_at: pure fn(Int) -> SortKey,
-) -> Histogram {
-  var histogram = Histogram { size: contenders.size }
+) {
   for edit contender in contenders {
     contender.digit = u8.wrap(key_at(start + contender.offset)[place.word] >> place.shift)
-    histogram.counts[contender.digit] += 1
+  }
+}
+
+// This has no branches, since a processor couldn't predict them.
+pub inline fn is_larger(a: SortKey, b: SortKey) -> Bool {
+  var is_ahead = false
+  for word in reverse 0..key_words {
+    is_ahead = (a[word] > b[word]) | ((a[word] == b[word]) & is_ahead)
   }
 
-  histogram
+  is_ahead
+}
+
+// The same as `award`, for a few contenders.
+fn award_by_rank(
+  coins: Int,
+  edit amounts: [Int],
+  groups: [List<Contender>],
+  key_at: pure fn(Int) -> SortKey,
+) -> Size {
+  var positions: [Size; max_ranked] = [0; max_ranked], count: Size = 0
+  var keys: [SortKey; max_ranked] = [[0; key_words]; max_ranked]
+  for k, group in groups {
+    for contender in group {
+      positions[count] = k * slice_size + contender.offset
+      keys[count] = key_at(positions[count])
+      count += 1
+    }
+  }
+
+  var by_rank: [Size; max_ranked] = [0; max_ranked]
+  for at in 0..count {
+    var rank = 0
+    for rival in keys[..count] { rank += Int(is_larger(rival, keys[at])) }
+    amounts[positions[at]] += Int(rank < coins)
+    by_rank[rank] = positions[at]
+  }
+
+  by_rank[..count][coins - 1]
 }

@@ -8,22 +8,17 @@ fn expect_the_largest_to_win(count: Size, mask: u64, seed: Int) {
   entered = List.filled_by(count, at => at).filter(at => at % 3 != 2)
   coins = 1 + rng.below(entered.size)
 
-  var contenders = List.filled(count, Contender {})
-  var histograms = List.filled(slice_count(count), Histogram())
-  for at in 0..count {
+  var groups = List.filled(slice_count(count), List<Contender>())
+  for at in entered {
     contender = Contender { offset: u16(at % slice_size), digit: u8(keys[at][0] >> 56) }
-    histograms[at / slice_size].enter(
-      edit contenders.chunk_up_to(at / slice_size, slice_size),
-      contender,
-      at % 3 != 2,
-    )
+    groups[at / slice_size].push(contender)
   }
 
   winners = entered.sorted_by(at => (keys[at][0], keys[at][1], keys[at][2], at)).last_items(coins)
   var expected = List.filled(count, 0), amounts = List.filled(count, 0)
   for at in winners { expected[at] = 1 }
 
-  expect award(coins, edit amounts, edit contenders, edit histograms, at => keys[at]) == winners[0]
+  expect award(coins, edit amounts, edit groups, at => keys[at]) == winners[0]
   expect amounts == expected
 }
 
