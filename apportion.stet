@@ -4,12 +4,12 @@ pub module
 
 import parallel
 import ./src/district
+import ./src/division { Survey }
 import ./src/explanation
 import ./src/limits
 import ./src/portion
 import ./src/rate
 import ./src/rounding
-import ./src/search
 import ./src/terms
 
 pub type Coins = terms.Coins
@@ -42,10 +42,9 @@ pub fn divide(fund: Coins, recipients: [Recipient]) -> Division fails Impossible
     every at, recipient in recipients { recipient.floor <= result.amounts[at] <= recipient.cap }
   }
 
-  capacity = limits.capacity_of(recipients) catch e { fail :floor_above_cap(e.recipient) }
-  capacity.check(fund)
-  common_rate = if fund == capacity.least { rate.zero } else { search.find_rate(fund, recipients) }
-  rounding.pay(fund, recipients, common_rate)
+  survey = Survey(recipients) catch e { fail :floor_above_cap(e.recipient) }
+  survey.capacity.check(fund)
+  survey.divide(fund, recipients)
 }
 
 // Divides the fund among the districts, and then each district's amount among its members. A

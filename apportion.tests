@@ -44,6 +44,17 @@ test "the largest fund tells apart weights that differ in their last bit" {
   expect divide(top, [Recipient { id: 1, weight: each(1, top) }]).amounts == [top]
 }
 
+test "a share may reach or pass the largest cap that can be packed" {
+  large = 1 << 20
+  recipients = [
+    Recipient { id: 1, weight: 1000, cap: each(large - 1, large, large + 1, top) },
+    Recipient { id: 2, weight: each(0, 1, 1000), cap: each(5000, top) },
+  ]
+
+  fund = large + each(-2..3) + each(0, 1049, 5000, large)
+  expect division_or_none(fund, recipients) == model.division(fund, recipients)
+}
+
 test "every small request is paid or refused as the model says" {
   var choices = List<Recipient>()
   for weight in 0..3 {

@@ -23,15 +23,16 @@ Impossible is Shown {
 // The smallest and largest funds that some recipients can share.
 pub data Capacity { least: i128 = 0, most: i128 = 0 }
 
+pub fn Capacity.plus(self, other: Capacity) -> Capacity {
+  Capacity { least: @least + other.least, most: @most + other.most }
+}
+
 // The first recipient whose floor is above their cap.
 pub data CrossedLimits { recipient: Recipient }
 
 pub fn capacity_of(recipients: [Recipient]) -> Capacity fails CrossedLimits {
   var total = Capacity {}
-  for part in map_slices(recipients, slice => slice_capacity(slice)) {
-    total.least += part.least
-    total.most += part.most
-  }
+  for part in map_slices(recipients, slice => slice_capacity(slice)) { total = total.plus(part) }
 
   total
 }

@@ -12,8 +12,16 @@ import ./terms { Coins, Recipient }
 // The amounts are in the recipients' order.
 pub data Division { amounts: List<Int>, explanation: Explanation }
 
-// What rounding down did to one slice.
-data Tally { paid: Int = 0, raised: Int = 0, capped: Int = 0 }
+// What rounding down did to some recipients.
+pub data Tally { paid: Int = 0, raised: Int = 0, capped: Int = 0 }
+
+pub fn Tally.sum(parts: [Tally]) -> Tally {
+  Tally {
+    paid: parts.sum(part => part.paid),
+    raised: parts.sum(part => part.raised),
+    capped: parts.sum(part => part.capped),
+  }
+}
 
 // Rounds each limited share down, and gives the coins that this leaves to the largest remainders.
 // The rate has to be one that uses up the fund.
@@ -33,19 +41,33 @@ pub fn pay(fund: Coins, recipients: [Recipient], rate: Rate) -> Division {
     )
   })
 
-  leftover = fund - tallies.sum(tally => tally.paid)
+  finish(fund, recipients, rate, Draft { amounts, tally: Tally.sum(tallies), groups })
+}
+
+// A division whose last coins are still to be given out, to some of the contenders in `groups`.
+pub data Draft {
+  amounts: List<Int>,
+  tally: Tally,
+  rounded_up: Int = 0,  // How many already have a leftover coin. They're ahead of every contender.
+  groups: List<List<Contender>>,
+}
+
+pub fn finish(fund: Coins, recipients: [Recipient], rate: Rate, take draft: Draft) -> Division {
+  leftover = fund - draft.tally.paid
   var cutoff: Priority? = none
   if leftover != 0 {
-    last = selection.award(leftover, edit amounts, edit groups, position => {
+    multiplier = Multiplier(rate)
+    coins = leftover - draft.rounded_up
+    last = selection.award(coins, edit draft.amounts, edit draft.groups, position => {
       priority_at(recipients, position, multiplier).key()
     })
 
     cutoff = priority_at(recipients, last, multiplier)
   }
 
-  raised = tallies.sum(tally => tally.raised)
-  capped = tallies.sum(tally => tally.capped)
-  Division { amounts, explanation: Explanation { rate, raised, capped, leftover, cutoff } }
+  Tally { raised, capped, .. } = draft.tally
+  explanation = Explanation { rate, raised, capped, leftover, cutoff }
+  Division { amounts: take draft.amounts, explanation }
 }
 
 // Fills in one slice's amounts, and enters everyone who has a remainder under its top digit, which

@@ -7,8 +7,11 @@ pub type Kind =
   | tiny  // Thresholds, remainders and identifiers often tie, and some weights are 0.
   | varied
   | identical
-  | huge    // Totals pass 64 bits.
-  | skewed  // Numbers of every magnitude, so a few recipients outweigh all the others.
+  | huge        // Totals pass 64 bits.
+  | skewed      // Numbers of every magnitude, so a few recipients outweigh all the others.
+  | months      // A pension roll, where weights and thresholds often tie.
+  | packable    // Every magnitude that can be packed, and some caps that can't.
+  | borderline  // Just within what can be packed, and now and then just outside.
 
 pub fn recipients(kind: Kind, count: Size, edit rng: Rng) -> List<Recipient> {
   List.filled_by(count, _ => recipient(kind, count, edit rng))
@@ -26,6 +29,21 @@ fn recipient(kind: Kind, count: Size, edit rng: Rng) -> Recipient {
       any_magnitude(top, edit rng),
       any_magnitude(top / count / 2, edit rng),
       any_magnitude(top / 2, edit rng),
+    )
+    :months => (
+      rng.between(60, 540),
+      if rng.below(5) == 0 { 8000 } else { 2500 },
+      if rng.below(3) == 0 { rng.below(12_000) } else { 17_500 },
+    )
+    :packable => (
+      rng.below(1 << rng.below(25)),
+      rng.below(1 << rng.below(20)),
+      if rng.below(count) == 0 { 1 << 30 } else { rng.below(1 << rng.below(20)) },
+    )
+    :borderline => (
+      (1 << 24) - 1 - rng.below(4) + Int(rng.below(count) == 0),
+      (1 << 20) - 8 + rng.below(5),
+      rng.below(4) + 8 * Int(rng.below(count) == 0),
     )
   }
 
