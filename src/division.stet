@@ -3,6 +3,7 @@
 
 import ./limits { Capacity, CrossedLimits }
 import ./packed_rounding { LaneRate }
+import ./packed_search
 import ./packing { Roll }
 import ./rate
 import ./rounding { Division }
@@ -23,10 +24,14 @@ pub fn Survey.new(recipients: [Recipient]) -> Survey fails CrossedLimits {
 pub fn Survey.divide(take self, fund: Coins, recipients: [Recipient]) -> Division {
   require @capacity.least <= fund <= @capacity.most
 
-  common_rate = if fund == @capacity.least { rate.zero } else { search.find_rate(fund, recipients) }
-  if take @roll is some(roll) and LaneRate.of(common_rate, roll.summary.cut_weight) is some(lanes) {
-    return packed_rounding.pay(fund, recipients, take roll.words, common_rate, lanes)
+  needs_search = fund > @capacity.least
+  if take @roll is some(roll)
+      and (if needs_search { packed_search.find_rate(fund, roll) } else { rate.zero })
+        is some(found)
+      and LaneRate.of(found, roll.summary.cut_weight) is some(lanes) {
+    return packed_rounding.pay(fund, recipients, take roll.words, found, lanes)
   }
 
-  rounding.pay(fund, recipients, common_rate)
+  found = if needs_search { search.find_rate(fund, recipients) } else { rate.zero }
+  rounding.pay(fund, recipients, found)
 }

@@ -36,15 +36,24 @@ pub inline fn Terms.new(word: Int) -> Terms {
   }
 }
 
+// The search doesn't look at identifiers.
+pub fn Terms.recipient(self) -> Recipient {
+  Recipient { id: 0, weight: @weight, floor: @floor, cap: @cap }
+}
+
 // What packing finds out about some recipients.
 pub data Summary {
   capacity: Capacity = Capacity {},
+  weight: i128 = 0,
+  packed_most: i128 = 0,        // The most that can be paid within the caps as they're packed.
   cut_weight: SmallWeight = 0,  // Nobody whose cap was cut down to `max_coins` weighs more.
 }
 
 fn Summary.plus(self, other: Summary) -> Summary {
   Summary {
     capacity: @capacity.plus(other.capacity),
+    weight: @weight + other.weight,
+    packed_most: @packed_most + other.packed_most,
     cut_weight: max(@cut_weight, other.cut_weight),
   }
 }
@@ -79,7 +88,13 @@ simd fn pack_slice(recipients: [Recipient], edit words: [Int]) -> Summary? {
   simd512.enable()
 
   // Caps can be any size, so their halves are added separately.
-  var misfits = 0, least = 0, most_high = 0, most_low = 0, cut_weight = 0
+  var misfits = 0
+  var least = 0
+  var most_high = 0
+  var most_low = 0
+  var weight = 0
+  var packed_most = 0
+  var cut_weight = 0
   for at, recipient in recipients {
     terms = Terms {
       weight: min(recipient.weight, max_weight),
@@ -90,11 +105,18 @@ simd fn pack_slice(recipients: [Recipient], edit words: [Int]) -> Summary? {
     words[at] = terms.word()
     misfits += Int(not fits(recipient))
     least += terms.floor
+    weight += terms.weight
+    packed_most += min(recipient.most(), max_coins)
     most_high += recipient.most() >> 32
     most_low += recipient.most() & 0xffff_ffff
     cut_weight = max(cut_weight, if recipient.cap > max_coins { terms.weight } else { 0 })
   }
 
   if misfits > 0 { return none }
-  Summary { capacity: Capacity { least, most: (i128(most_high) << 32) + most_low }, cut_weight }
+  Summary {
+    capacity: Capacity { least, most: (i128(most_high) << 32) + most_low },
+    weight,
+    packed_most,
+    cut_weight,
+  }
 }

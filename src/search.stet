@@ -9,7 +9,7 @@
 import parallel
 import random
 import ./rate { Rate }
-import ./slices { map_slices, read_ahead }
+import ./slices { map_slices, read_ahead, slice_size }
 import ./terms { Coins, Recipient, Weight }
 
 // Choosing among this many thresholds takes four passes, and leaves about an eighth of the rest.
@@ -22,8 +22,11 @@ const sample_count = 8
 // Below this size, searching the samples costs more than it saves.
 const min_sampled_size = 2048
 
+// This many are searched one threshold at a time, with nothing allocated.
+const max_few = 12
+
 // A floor or a cap over a weight. It's narrower than a Rate, so that cross products fit an i128.
-data Threshold { coins: Coins, weight: Weight }
+pub data Threshold { coins: Coins, weight: Weight }
 
 const zero = Threshold { coins: 0, weight: 1 }
 const infinity = Threshold { coins: 1, weight: 0 }
@@ -42,9 +45,9 @@ fn Threshold.is_below(self, other: Threshold) -> Bool {
 }
 
 // What some recipients are paid: `fixed` coins at their limits, and the rate times `weight`.
-data Line { fixed: i128 = 0, weight: i128 = 0 }
+pub data Line { fixed: i128 = 0, weight: i128 = 0 }
 
-fn Line.plus(self, other: Line) -> Line {
+pub fn Line.plus(self, other: Line) -> Line {
   Line { fixed: @fixed + other.fixed, weight: @weight + other.weight }
 }
 
@@ -61,7 +64,7 @@ inline fn Line.add(edit self, recipient: Recipient, has_left_floor: Bool, has_re
   @weight += recipient.weight * Int(has_left_floor != has_reached_cap)
 }
 
-fn Line.uses_up(self, fund: Coins, rate: Threshold) -> Bool {
+pub fn Line.uses_up(self, fund: Coins, rate: Threshold) -> Bool {
   claim if @weight >= 0 {
     result == (@fixed * rate.weight + @weight * rate.coins >= fund * rate.weight)
   }
@@ -76,6 +79,8 @@ fn Line.uses_up(self, fund: Coins, rate: Threshold) -> Bool {
 
 // The line that the recipients' total is on at this rate.
 fn line_at(recipients: [Recipient], rate: Threshold) -> Line {
+  if recipients.size <= slice_size { return slice_line_at(recipients, rate) }
+
   var total = Line {}
   for line in map_slices(recipients, slice => slice_line_at(slice, rate)) {
     total = total.plus(line)
@@ -100,13 +105,13 @@ fn is_enough(rate: Threshold, fund: Coins, settled: Line, pending: [Recipient]) 
 }
 
 // It holds the answer if `high` uses up the fund and `low` doesn't.
-data Bracket { low: Threshold = zero, high: Threshold = infinity }
+pub data Bracket { low: Threshold = zero, high: Threshold = infinity }
 
 fn Bracket.surrounds(self, threshold: Threshold) -> Bool {
   @low.is_below(threshold) and threshold.is_below(@high)
 }
 
-// Those with a threshold inside the bracket are `pending`, and all the others are in `settled`.
+// Everyone with a threshold inside the bracket is `pending`, and the others are in `settled`.
 data Search { bracket: Bracket, settled: Line, pending: List<Recipient> }
 
 fn Search.new(bracket: Bracket, settled: Line, recipients: [Recipient]) -> Search {
@@ -117,6 +122,11 @@ fn Search.new(bracket: Bracket, settled: Line, recipients: [Recipient]) -> Searc
   }
 
   search
+}
+
+fn Search.holds_the_answer(self, fund: Coins) -> Bool {
+  not is_enough(@bracket.low, fund, @settled, @pending)
+    and is_enough(@bracket.high, fund, @settled, @pending)
 }
 
 fn settle_slice(recipients: [Recipient], bracket: Bracket) -> Search {
@@ -180,8 +190,7 @@ fn guess_bracket(fund: Coins, recipients: [Recipient]) -> Bracket {
 // Starts from any bracket, in one pass. Returns none if it turns out not to hold the answer.
 fn try_bracket(fund: Coins, bracket: Bracket, recipients: [Recipient]) -> Search? {
   search = Search(bracket, Line {}, recipients)
-  if is_enough(bracket.low, fund, search.settled, search.pending) { return none }
-  if is_enough(bracket.high, fund, search.settled, search.pending) { search } else { none }
+  if search.holds_the_answer(fund) { search } else { none }
 }
 
 fn begin(fund: Coins, recipients: [Recipient]) -> Search {
@@ -195,16 +204,55 @@ fn begin(fund: Coins, recipients: [Recipient]) -> Search {
 }
 
 fn finish(fund: Coins, take search: Search) -> Search {
-  while not search.pending.is_empty() {
+  while search.pending.size > max_few {
     search = narrow(fund, search.bracket, search.settled, search.pending)
   }
 
-  search
+  finish_few(fund, search.bracket, search.settled, search.pending)
+}
+
+fn finish_few(fund: Coins, start: Bracket, settled: Line, pending: [Recipient]) -> Search {
+  var bracket = start
+  for recipient in pending {
+    for threshold in [floor_threshold(recipient), cap_threshold(recipient)] {
+      if not bracket.surrounds(threshold) { continue }
+      if is_enough(threshold, fund, settled, pending) {
+        bracket.high = threshold
+      } else {
+        bracket.low = threshold
+      }
+    }
+  }
+
+  Search { bracket, settled: settled.plus(line_at(pending, bracket.high)), pending: [] }
+}
+
+fn Line.rate_for(self, fund: Coins) -> Rate {
+  Rate { coins: Int(fund - @fixed), weight: @weight }.in_lowest_terms()
 }
 
 // The lowest rate at which the limited shares add up to the fund. The fund has to be more than
 // the floors need, and no more than the recipients can take.
 pub fn find_rate(fund: Coins, recipients: [Recipient]) -> Rate {
-  line = finish(fund, begin(fund, recipients)).settled
-  Rate { coins: Int(fund - line.fixed), weight: line.weight }.in_lowest_terms()
+  search = if recipients.size <= max_few {
+    finish_few(fund, Bracket {}, Line {}, recipients)
+  } else {
+    finish(fund, begin(fund, recipients))
+  }
+
+  search.settled.rate_for(fund)
+}
+
+// The same, from a bracket in which all but the `pending` are paid by the `settled` line. Returns
+// none if the bracket doesn't hold the answer.
+pub fn rate_within(
+  bracket: Bracket,
+  fund: Coins,
+  settled: Line,
+  take pending: List<Recipient>,
+) -> Rate? {
+  search = Search { bracket, settled, pending }
+  if not search.holds_the_answer(fund) { return none }
+
+  finish(fund, search).settled.rate_for(fund)
 }

@@ -1,0 +1,217 @@
+// Finds the common rate of a packed roll.
+//
+// Newton's method guesses a narrow bracket, in floats. One exact pass then totals everyone who has
+// no threshold inside it, and the few who have go to the wide search. That refuses a bracket which
+// doesn't hold the answer, so a bad guess can only cost time.
+
+import masks
+import ./packing { Roll, Terms, max_coins, row_size }
+import ./rate { Rate }
+import ./search { Bracket, Line, Threshold }
+import ./slices { map_slices, slice_size }
+import ./terms { Coins, Recipient }
+
+// Newton's method usually takes two or three passes. After this many, the wide search takes over.
+const max_passes = 48
+
+// No threshold is this high.
+const max_rate = F64(max_coins + 1)
+
+// A guess isn't refined once it's this close, as the next pass would cost more than it saved.
+const close_enough = 1.0 / 1024.0
+
+// A guess is never taken to be closer than this, which is a few times a Pivot's precision.
+const min_margin = 1.0 / F64(1 << 27)
+
+// The wide search takes this many pending recipients as they are. More get a guess of their own.
+const max_handed_over = 32
+
+// A rate of `scaled` over 2 to the power `shift`.
+data Pivot { scaled: u32, shift: Int where 0 <= it < 63 }
+
+// Keeps the rate's first 31 bits.
+fn Pivot.new(rate: F64) -> Pivot {
+  require 0.0 <= rate <= max_rate
+
+  exponent = Int(rate.bits() >> 52 & 0x7ff) - 1023
+  shift = min(30 - exponent, 62)
+  Pivot { scaled: u32((rate * F64(1 << shift)).to_int_clamped()), shift }
+}
+
+fn Pivot.threshold(self) -> Threshold { Threshold { coins: @scaled, weight: 1 << @shift } }
+
+// A share is under a whole number of coins just when its whole part is.
+inline fn Pivot.whole_share(self, terms: Terms) -> Int { (terms.weight * Int(@scaled)) >> @shift }
+
+// The line that these words' total is on at this rate.
+simd fn slice_line_at(words: [Int], pivot: Pivot) -> Line {
+  require words.size <= slice_size
+
+  var fixed = [0; row_size], weight = [0; row_size], at: Size = 0
+  while at + row_size <= words.size {
+    invariant every k in 0..row_size { 0 <= fixed[k] <= at << 20 and 0 <= weight[k] <= at << 24 }
+
+    for k in 0..row_size {
+      terms = Terms(words[at + k])
+      share = pivot.whole_share(terms)
+      is_free = (share >= terms.floor) & (share < terms.cap)
+      fixed[k] = if is_free { fixed[k] } else { fixed[k] + max(min(share, terms.cap), terms.floor) }
+      weight[k] = if is_free { weight[k] + terms.weight } else { weight[k] }
+    }
+
+    at += row_size
+  }
+
+  var total_fixed = 0, total_weight = 0
+  for k in 0..row_size {
+    total_fixed += fixed[k]
+    total_weight += weight[k]
+  }
+
+  Line { fixed: total_fixed, weight: total_weight }
+}
+
+fn line_at(words: [Int], pivot: Pivot) -> Line {
+  if words.size <= slice_size { return slice_line_at(words, pivot) }
+
+  var total = Line {}
+  for line in map_slices(words, slice => slice_line_at(slice, pivot)) { total = total.plus(line) }
+  total
+}
+
+// Those with a threshold between two rates are `pending`, and all the others are in `settled`.
+data Split { settled: Line, pending: List<Int> }
+
+simd fn split_slice(words: [Int], low: Pivot, high: Pivot) -> Split {
+  require words.size <= slice_size
+
+  var fixed = [0; row_size], weight = [0; row_size], at: Size = 0
+  var pending = List<Int>()
+  while at + row_size <= words.size {
+    invariant every k in 0..row_size { 0 <= fixed[k] <= at << 20 and 0 <= weight[k] <= at << 24 }
+
+    var found: u8 = 0
+    for k in 0..row_size {
+      terms = Terms(words[at + k])
+      (least, most) = (low.whole_share(terms), high.whole_share(terms))
+      is_raised = most < terms.floor
+      is_capped = least >= terms.cap
+      is_free = (least >= terms.floor) & (most < terms.cap)
+      fixed[k] = if is_raised | is_capped {
+        fixed[k] + max(min(least, terms.cap), terms.floor)
+      } else {
+        fixed[k]
+      }
+
+      weight[k] = if is_free { weight[k] + terms.weight } else { weight[k] }
+      found |= if is_raised | is_capped | is_free { 0 } else { u8(1) << k }
+    }
+
+    var left = u64(found)
+    while left != 0 {
+      pending.push(words[at + masks.first_set_bit(left)])
+      left = masks.clear_first_set_bit(left)
+    }
+
+    at += row_size
+  }
+
+  var total_fixed = 0, total_weight = 0
+  for k in 0..row_size {
+    total_fixed += fixed[k]
+    total_weight += weight[k]
+  }
+
+  Split { settled: Line { fixed: total_fixed, weight: total_weight }, pending }
+}
+
+fn split(words: [Int], low: Pivot, high: Pivot) -> Split {
+  if words.size <= slice_size { return split_slice(words, low, high) }
+
+  parts = map_slices(words, slice => split_slice(slice, low, high))
+  var whole = Split { settled: Line {}, pending: [] }
+  whole.pending.reserve(parts.sum(part => part.pending.size) + row_size)
+  for part in parts {
+    whole.settled = whole.settled.plus(part.settled)
+    whole.pending.extend(part.pending)
+  }
+
+  whole
+}
+
+// The rates from `low` to `high`, which are only a guess.
+data Range { low: F64 = 0.0, high: F64 = max_rate }
+
+fn Range.around(rate: F64, margin: F64) -> Range {
+  Range { low: max(rate * (1.0 - margin), 0.0), high: min(rate * (1.0 + margin), max_rate) }
+}
+
+// Halfway, in orders of magnitude.
+fn Range.middle(self) -> F64 {
+  if @low == 0.0 { @high / 16.0 } else { (@low * @high).sqrt() }
+}
+
+// Newton's method, which falls back on halving the range if a step would leave it.
+type Newton { rate: F64, known: Range = Range {} }
+
+// Moves to where this line, which is the one at the present rate, uses up the fund. Returns how far
+// off that's likely to be, as a part of the rate.
+fn Newton.step(edit self, fund: F64, line: Line, count: Size) -> F64 {
+  (needed, weight) = (fund - F64(line.fixed), F64(line.weight))
+  if @rate * weight >= needed { @known.high = @rate } else { @known.low = @rate }
+
+  next = needed / weight
+  if not (next > 0.0 and @known.low <= next <= @known.high) {
+    @rate = @known.middle()
+    return max(@known.high / @rate - 1.0, min_margin)
+  }
+
+  // The error comes from the thresholds that the step passed, which count for more in a short list.
+  change = (next - @rate).abs() / next
+  @rate = next
+  change * (3.0 * change + 4.0 / F64(count) + 1.0 / 256.0) + min_margin
+}
+
+// The rate at which these words and those that are `settled` use up the fund. It has to be in the
+// `outer` bracket, since `settled` only holds there.
+fn search_from(start: F64, fund: Coins, settled: Line, words: [Int], outer: Range) -> Rate? {
+  var newton = Newton { rate: start, known: outer }
+  for _ in 0..max_passes {
+    line = settled.plus(line_at(words, Pivot(newton.rate)))
+    margin = newton.step(F64(fund), line, words.size)
+    if margin > close_enough and margin * F64(words.size) > 1.0 { continue }
+
+    guess = Range.around(newton.rate, margin)
+    inner = Range { low: max(guess.low, outer.low), high: min(guess.high, outer.high) }
+    if try_range(inner, fund, settled, words) is some(rate) { return rate }
+  }
+
+  none
+}
+
+// Returns none if the answer isn't in the range.
+fn try_range(range: Range, fund: Coins, settled: Line, words: [Int]) -> Rate? {
+  (low, high) = (Pivot(range.low), Pivot(range.high))
+  var parts = split(words, low, high)
+  line = settled.plus(parts.settled)
+
+  // Many who have the very same threshold can't be told apart by another guess.
+  if max_handed_over < parts.pending.size <= words.size / 2 {
+    parts.pending.grow_to(parts.pending.size.round_up(row_size), 0)
+    if line.plus(line_at(parts.pending, low)).uses_up(fund, low.threshold()) { return none }
+    if not line.plus(line_at(parts.pending, high)).uses_up(fund, high.threshold()) { return none }
+    if search_from(range.middle(), fund, line, parts.pending, range) is some(rate) { return rate }
+  }
+
+  pending = parts.pending.map(word => Terms(word).recipient())
+  search.rate_within(Bracket { low: low.threshold(), high: high.threshold() }, fund, line, pending)
+}
+
+// The lowest rate at which the packed shares add up to the fund, which has to be more than the
+// floors need. Returns none if there's no such rate, or if guessing doesn't find it.
+pub fn find_rate(fund: Coins, roll: Roll) -> Rate? {
+  if fund > roll.summary.packed_most { return none }
+
+  start = min(F64(fund) / F64(roll.summary.weight), max_rate)
+  search_from(start, fund, Line {}, roll.words, Range {})
+}

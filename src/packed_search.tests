@@ -1,0 +1,49 @@
+import random
+import ../tests/model
+import ../tests/samples { Kind }
+
+fn packed(recipients: [Recipient]) -> Roll { packing.pack(recipients) else panic("they don't fit") }
+
+// The wide search would cover for a guess that always failed, so this expects an answer.
+fn expect_the_models_rate(kind: Kind, count: Size, seed: Int) {
+  var rng = random.new(seed)
+  roll = packing.pack(samples.recipients(kind, count, edit rng)) else return
+  recipients = roll.words.map(word => Terms(word).recipient())
+  fund = samples.possible_fund(recipients, edit rng)
+  if fund == roll.summary.capacity.least { return }
+
+  found = find_rate(fund, roll) else panic("no guess held the answer")
+  expect "{found}" == model.common_rate(fund, recipients)?.lowest_terms()
+}
+
+test "it finds the model's rate" (kind: Kind, count: u8, seed: Int) {
+  expect_the_models_rate(kind, count, seed)
+}
+
+test "it finds the model's rate over several slices" {
+  expect_the_models_rate(
+    each(Kind.tiny, :identical, :months, :packable),
+    slice_size + 100,
+    each(1, 2),
+  )
+}
+
+test "a range is kept just when it holds the answer, however many are pending" {
+  copies = each(1, 2 * max_handed_over)
+  pair = [Recipient { id: 1, weight: 1, cap: 2 }, Recipient { id: 2, weight: 2, floor: 2 }]
+  bystanders = List.filled(each(0, 8 * copies), Recipient { id: 3, weight: 0 })
+  roll = packed(pair.repeat(copies) + bystanders)
+  low = each(0..5)
+  high = low + each(1..5)
+  found = try_range(Range { low: F64(low), high: F64(high) }, 8 * copies, Line {}, roll.words)
+  expect found == if low < 3 <= high { Rate { coins: 3, weight: 1 } } else { none }
+}
+
+test "of several rates that use up the fund, it finds the lowest" {
+  recipients = [Recipient { id: 1, weight: 1, cap: 2 }, Recipient { id: 2, weight: 1, floor: 9 }]
+  expect find_rate(11, packed(recipients)) == Rate { coins: 2, weight: 1 }
+}
+
+test "there's no rate for a fund that needs a cap that was cut" {
+  expect find_rate(max_coins + 1, packed([Recipient { id: 1, weight: each(1, 1000) }])) is none
+}
