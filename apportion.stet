@@ -59,11 +59,17 @@ pub fn divide_among_districts(fund: Coins, districts: [District]) -> Distributio
     }
   }
 
-  upper = divide(fund, parallel.map(districts, district.as_recipient))
-  members = parallel.filled_by(districts.size, at => {
-    divide(upper.amounts[at], districts[at].members) catch _ {
-      panic("a district's amount is one that its members can share")
-    }
+  var surveys = List.filled(districts.size, Survey.empty())
+  var narrowed = List.filled(districts.size, Recipient { id: 0, weight: 0 })
+  parallel.each_index(districts.size, at => {
+    narrowed[at] = district.as_recipient(districts[at], edit surveys[at])
+  })
+
+  upper = divide(fund, narrowed)
+  var members = List.filled(districts.size, rounding.no_division())
+  parallel.each_index(districts.size, at => {
+    survey = replace(edit surveys[at], Survey.empty())
+    members[at] = survey.divide(upper.amounts[at], districts[at].members)
   })
 
   Distribution { districts: upper, members }

@@ -1,6 +1,7 @@
 // Turns a district into a recipient of the whole fund.
 
-import ./limits { Capacity, CrossedLimits, capacity_of }
+import ./division { Survey }
+import ./limits { Capacity, CrossedLimits }
 import ./terms { Coins, Recipient, Weight }
 
 // The members are borrowed, so they can be a part of one long list.
@@ -34,17 +35,19 @@ ImpossibleDistrict is Shown {
   }
 }
 
-// The district's terms, with its limits narrowed to the amounts that its members can share.
-// Otherwise it could be given an amount that it can't pay out, when another split would have done.
-pub fn as_recipient(district: District) -> Recipient fails ImpossibleDistrict {
-  members = capacity_of(district.members) catch CrossedLimits(crossed) {
+// Surveys the members, and returns the district's terms, with its limits narrowed to the amounts
+// that they can share. Otherwise it could be given an amount that it can't pay out, when another
+// split would have done.
+pub fn as_recipient(district: District, edit members: Survey) -> Recipient
+    fails ImpossibleDistrict {
+  members = Survey(district.members) catch CrossedLimits(crossed) {
     fail ImpossibleDistrict {
       id: district.id,
       conflict: :member_floor_above_cap(crossed.recipient),
     }
   }
 
-  narrowed(district, members) catch conflict {
+  narrowed(district, members.capacity) catch conflict {
     fail ImpossibleDistrict { id: district.id, conflict }
   }
 }

@@ -13,6 +13,8 @@ import ./terms { Coins, Recipient }
 // What the first pass over a list finds, before its fund has to be known.
 pub type Survey { pub readonly capacity: Capacity, roll: Roll? }
 
+pub fn Survey.empty() -> Survey { Survey { capacity: Capacity {}, roll: none } }
+
 pub fn Survey.new(recipients: [Recipient]) -> Survey fails CrossedLimits {
   roll = packing.pack(recipients)
     else return Survey { capacity: limits.capacity_of(recipients), roll: none }

@@ -12,6 +12,12 @@ import ./terms { Coins, Recipient }
 // The amounts are in the recipients' order.
 pub data Division { amounts: List<Int>, explanation: Explanation }
 
+// Nothing, divided among nobody.
+pub fn no_division() -> Division {
+  explanation = Explanation { rate: rate.zero, raised: 0, capped: 0, leftover: 0, cutoff: none }
+  Division { amounts: [], explanation }
+}
+
 // What rounding down did to some recipients.
 pub data Tally { paid: Int = 0, raised: Int = 0, capped: Int = 0 }
 

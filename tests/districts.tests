@@ -89,3 +89,20 @@ test "districts are paid or refused as the model says" (seed: Int) {
     expect amounts_or_none(fund, districts) == model_amounts(fund, districts)
   }
 }
+
+test "of several districts that can't be satisfied, the first is named" {
+  districts = List.filled_by(8, id => District { id, weight: 1, cap: 7 - id, members: modest })
+  expect divide_among_districts(50, districts) fails ImpossibleDistrict { id: 3, .. }
+}
+
+test "each district is divided as the model says, whatever its neighbors' numbers" (seed: Int) {
+  var rng = random.new(seed)
+  kinds = [samples.Kind.months, :packable, :borderline, :varied, :skewed]
+  rolls = kinds.map(kind => samples.recipients(kind, 1 + rng.below(40), edit rng))
+  districts = List.filled_by(rolls.size, id => District { id, weight: 1, members: rolls[id] })
+  fund = samples.possible_fund(rolls.flatten(), edit rng)
+  distribution = divide_among_districts(fund, districts)
+  for at, amount in distribution.districts.amounts {
+    expect distribution.members[at] == model.division(amount, rolls[at])
+  }
+}
