@@ -7,6 +7,7 @@ import ./packed_search
 import ./packing { Roll }
 import ./rate
 import ./rounding { Division }
+import ./sampling
 import ./search
 import ./terms { Coins, Recipient }
 
@@ -28,12 +29,31 @@ pub fn Survey.divide(take self, fund: Coins, recipients: [Recipient]) -> Divisio
 
   needs_search = fund > @capacity.least
   if take @roll is some(roll)
-      and (if needs_search { packed_search.find_rate(fund, roll) } else { rate.zero })
-        is some(found)
-      and LaneRate.of(found, roll.summary.cut_weight) is some(lanes) {
-    return packed_rounding.pay(fund, recipients, take roll.words, found, lanes)
+      and divide_packed(fund, recipients, roll, needs_search) is some(division) {
+    return division
   }
 
-  found = if needs_search { search.find_rate(fund, recipients) } else { rate.zero }
-  rounding.pay(fund, recipients, found)
+  rounding.pay(
+    fund,
+    recipients,
+    if needs_search { search.find_rate(fund, recipients) } else { rate.zero },
+  )
+}
+
+// Returns none if the wide code has to do it after all.
+fn divide_packed(
+  fund: Coins,
+  recipients: [Recipient],
+  take roll: Roll,
+  needs_search: Bool,
+) -> Division? {
+  sample = sampling.sample_of(roll.words)
+  common_rate = if needs_search {
+    try packed_search.find_rate(fund, roll, sample)
+  } else {
+    rate.zero
+  }
+
+  lanes = try LaneRate.of(common_rate, roll.summary.cut_weight)
+  packed_rounding.pay(fund, recipients, take roll.words, common_rate, lanes)
 }

@@ -23,6 +23,13 @@ const close_enough = 1.0 / 1024.0
 // A guess is never taken to be closer than this, which is a few times a Pivot's precision.
 const min_margin = 1.0 / F64(1 << 27)
 
+// A sample's total is taken to be off by at most this over the square root of its size. That's five
+// standard errors, if amounts typically differ from their mean by two fifths.
+const sample_noise = 2.0
+
+// A sample's guess replaces Newton's passes if it's this close.
+const max_sampled_margin = 0.025
+
 // The wide search takes this many pending recipients as they are. More get a guess of their own.
 const max_handed_over = 32
 
@@ -207,11 +214,36 @@ fn try_range(range: Range, fund: Coins, settled: Line, words: [Int]) -> Rate? {
   search.rate_within(Bracket { low: low.threshold(), high: high.threshold() }, fund, line, pending)
 }
 
+// The rate that a sample needs for its part of the fund, and how far off that's likely to be.
+fn estimate(start: F64, fund: F64, sample: [Int]) -> (F64, F64) {
+  noise = sample_noise / F64(sample.size).sqrt()
+  var newton = Newton { rate: start }
+  for _ in 0..max_passes {
+    line = line_at(sample, Pivot(newton.rate))
+    if newton.step(fund, line, sample.size) < noise / 16.0 {
+      // Only those who aren't at a limit make up for an error in the total.
+      return (newton.rate, noise * fund / (newton.rate * F64(line.weight)))
+    }
+  }
+
+  (newton.rate, F64.infinity())
+}
+
 // The lowest rate at which the packed shares add up to the fund, which has to be more than the
 // floors need. Returns none if there's no such rate, or if guessing doesn't find it.
-pub fn find_rate(fund: Coins, roll: Roll) -> Rate? {
+pub fn find_rate(fund: Coins, roll: Roll, sample: [Int]) -> Rate? {
   if fund > roll.summary.packed_most { return none }
 
   start = min(F64(fund) / F64(roll.summary.weight), max_rate)
-  search_from(start, fund, Line {}, roll.words, Range {})
+  if sample.is_empty() {
+    return search_from(start, fund, Line {}, roll.words, Range {})
+  }
+
+  (guess, margin) = estimate(start, F64(fund) * F64(sample.size) / F64(roll.words.size), sample)
+  if margin <= max_sampled_margin
+      and try_range(Range.around(guess, margin), fund, Line {}, roll.words) is some(rate) {
+    return rate
+  }
+
+  search_from(guess, fund, Line {}, roll.words, Range {})
 }

@@ -1,6 +1,7 @@
 import random
 import ../tests/model
 import ../tests/samples { Kind }
+import ./sampling
 
 fn packed(recipients: [Recipient]) -> Roll { packing.pack(recipients) else panic("they don't fit") }
 
@@ -12,7 +13,7 @@ fn expect_the_models_rate(kind: Kind, count: Size, seed: Int) {
   fund = samples.possible_fund(recipients, edit rng)
   if fund == roll.summary.capacity.least { return }
 
-  found = find_rate(fund, roll) else panic("no guess held the answer")
+  found = find_rate(fund, roll, []) else panic("no guess held the answer")
   expect "{found}" == model.common_rate(fund, recipients)?.lowest_terms()
 }
 
@@ -41,9 +42,23 @@ test "a range is kept just when it holds the answer, however many are pending" {
 
 test "of several rates that use up the fund, it finds the lowest" {
   recipients = [Recipient { id: 1, weight: 1, cap: 2 }, Recipient { id: 2, weight: 1, floor: 9 }]
-  expect find_rate(11, packed(recipients)) == Rate { coins: 2, weight: 1 }
+  expect find_rate(11, packed(recipients), []) == Rate { coins: 2, weight: 1 }
 }
 
 test "there's no rate for a fund that needs a cap that was cut" {
-  expect find_rate(max_coins + 1, packed([Recipient { id: 1, weight: each(1, 1000) }])) is none
+  expect find_rate(max_coins + 1, packed([Recipient { id: 1, weight: each(1, 1000) }]), []) is none
+}
+
+test "a sample changes no answer, whether it's fair or misleading" {
+  var rng = random.new(1)
+  recipients = samples.recipients(:months, 4 * slice_size, edit rng)
+  roll = packed(recipients)
+  sample = each(
+    sampling.sample_of(roll.words),
+    roll.words,
+    packed(List.filled(recipients.size, Recipient { id: 1, weight: each(0, 1, 5000) })).words,
+  )
+
+  fund = recipients.size * each(8000, 12_000)
+  expect find_rate(fund, roll, sample) == search.find_rate(fund, recipients)
 }
