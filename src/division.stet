@@ -55,5 +55,5 @@ fn divide_packed(
   }
 
   lanes = try LaneRate.of(common_rate, roll.summary.cut_weight)
-  packed_rounding.pay(fund, recipients, take roll.words, common_rate, lanes)
+  packed_rounding.pay(fund, recipients, take roll.words, sample, common_rate, lanes)
 }

@@ -2,11 +2,11 @@
 //
 // Each remainder is kept only as a digit, which is 0 for someone who can't get a leftover coin.
 // Counting finds the digit at which the coins run out, and only those at it go to the selection.
+// For a long roll a sample suggests a band of digits beforehand, so one pass does nearly all.
 
 import masks
 import parallel
-import cpu/simd512
-import ./packing { Roll, SmallWeight, Terms, max_coins, row_size }
+import ./packing { Roll, SmallWeight, Terms, max_coins, row_size, words_ahead }
 import ./rate { Rate }
 import ./rounding { Division, Draft, Tally }
 import ./selection { Contender }
@@ -16,6 +16,13 @@ import ./terms { Coins, Recipient }
 // This many digits fill the widest vector.
 const block_size = 64
 const max_digit = 255
+
+// A smaller sample leaves so wide a band that its contenders cost more than another pass would.
+const min_sample_size = 16_384
+
+// A sample's share of winners is taken to be off by at most this over the square root of its
+// contenders, which is about four standard errors.
+const sample_noise = 1.25
 
 const max_divisor = 1 << 62
 
@@ -61,8 +68,9 @@ inline fn LaneRate.times(self, weight: SmallWeight) -> LaneShare {
   }
 }
 
-// Replaces each word by its limited share, rounded down, and sets its digit.
-simd fn round_down(edit words: [Int], edit digits: [u8], rate: LaneRate) -> Tally {
+// Replaces each word by its limited share, rounded down, and sets its digit. One whose digit is
+// above `high` gets a leftover coin too, which the tally doesn't count.
+simd fn round_down(edit words: [Int], edit digits: [u8], rate: LaneRate, high: u8) -> Tally {
   require words.size <= digits.size <= slice_size
 
   var paid = [0; row_size], raised = [0; row_size], capped = [0; row_size]
@@ -72,6 +80,7 @@ simd fn round_down(edit words: [Int], edit digits: [u8], rate: LaneRate) -> Tall
       0 <= paid[k] <= at * max_coins and 0 <= raised[k] <= at and 0 <= capped[k] <= at
     }
 
+    words.prefetch(at + words_ahead)
     var coins = [0; row_size], digit = [0; row_size]
     for k in 0..row_size {
       terms = Terms(words[at + k])
@@ -85,6 +94,7 @@ simd fn round_down(edit words: [Int], edit digits: [u8], rate: LaneRate) -> Tall
         (share.remainder > 0) & (share.whole >= terms.floor) & (share.whole < terms.cap)
       digit[k] = if is_contender { ((share.remainder - 1) >> rate.digit_shift) + 1 } else { 0 }
       digit_bits[k] |= digit[k]
+      coins[k] = if digit[k] > high { coins[k] + 1 } else { coins[k] }
     }
 
     for k in 0..row_size { words[at + k] = coins[k] }
@@ -115,17 +125,37 @@ simd fn count_above(digits: [u8], digit: u8) -> Int {
   count
 }
 
-// Pays a coin to each whose digit is above `high`, and returns those from `low` to `high`.
-simd fn pay_above(edit amounts: [Int], digits: [u8], low: u8, high: u8) -> List<Contender> {
-  require amounts.size <= digits.size <= slice_size
+// The lowest digit that fewer than `count` are above.
+fn cut_for(count: Int, digits: [u8]) -> u8 {
+  u8(max_digit.partition_point(digit => count_above(digits, u8(digit)) >= count))
+}
 
-  simd512.enable()
+simd fn pay_above(edit amounts: [Int], digits: [u8], high: u8) {
+  require amounts.size <= digits.size
 
-  for at in 0..amounts.size { amounts[at] += Int(digits[at] > high) }
+  var at: Size = 0
+  while at + row_size <= amounts.size {
+    var row = [0; row_size]
+    for k in 0..row_size { row[k] = Int(digits[at + k]) }
+    for k in 0..row_size {
+      row[k] = amounts[at + k] + (if row[k] > high { 1 } else { 0 })
+    }
+
+    for k in 0..row_size { amounts[at + k] = row[k] }
+    at += row_size
+  }
+}
+
+// The digits that the selection has to decide. Those above them win, and those below them lose.
+data Band { low: u8, high: u8 }
+
+simd fn contenders_in(band: Band, digits: [u8]) -> List<Contender> {
+  require digits.size <= slice_size
 
   var contenders = List<Contender>(), start: Size = 0
   while start + block_size <= digits.size {
-    var found = masks.bitmask_x64(k => (low <= digits[start + k]) & (digits[start + k] <= high))
+    var found =
+      masks.bitmask_x64(k => (band.low <= digits[start + k]) & (digits[start + k] <= band.high))
     while found != 0 {
       offset = start + masks.first_set_bit(found)
       contenders.push(Contender { offset: u16(offset), digit: digits[offset] })
@@ -138,46 +168,86 @@ simd fn pay_above(edit amounts: [Int], digits: [u8], low: u8, high: u8) -> List<
   contenders
 }
 
+// Rounds every word down and pays no leftover coins. The digits fill whole blocks.
+fn round_all_down(edit words: [Int], rate: LaneRate) -> (Tally, List<u8>) {
+  var digits = List.filled(words.size.round_up(block_size), u8(0))
+  var tallies = List.filled(slice_count(words.size), Tally {})
+  parallel.each_index(tallies.size, k => {
+    tallies[k] = round_down(
+      edit words.chunk_up_to(k, slice_size),
+      edit digits.chunk_up_to(k, slice_size),
+      rate,
+      max_digit,
+    )
+  })
+
+  (Tally.sum(tallies), digits)
+}
+
+fn draft_by_counting(fund: Coins, take words: List<Int>, rate: LaneRate) -> Draft {
+  (tally, digits) = round_all_down(edit words, rate)
+  var groups = List.filled(slice_count(words.size), List<Contender>())
+  if tally.paid == fund { return Draft { amounts: words, tally, groups } }
+
+  cut = cut_for(fund - tally.paid, digits)
+  parallel.each_index(groups.size, k => {
+    pay_above(edit words.chunk_up_to(k, slice_size), digits.chunk_up_to(k, slice_size), cut)
+    groups[k] = contenders_in(Band { low: cut, high: cut }, digits.chunk_up_to(k, slice_size))
+  })
+
+  Draft { amounts: words, tally, rounded_up: count_above(digits, cut), groups }
+}
+
+// The band in which the coins are likely to run out. There are as many leftover coins as the
+// remainders add up to, so the sample's remainders say what part of it should win one.
+fn guess_band(take sample: List<Int>, rate: LaneRate) -> Band {
+  (_, digits) = round_all_down(edit sample, rate)
+  contenders = F64(count_above(digits, 0))
+  step = F64(1 << rate.digit_shift)
+  remainders = F64(digits.sum(digit => Int(digit))) * step - contenders * (step - 1.0) / 2.0
+  winners = remainders / F64(rate.divisor)
+  margin = sample_noise * contenders.sqrt() + 1.0
+  Band {
+    low: max(cut_for((winners + margin).to_int_clamped() + 1, digits), 1),
+    high: cut_for((winners - margin).to_int_clamped(), digits),
+  }
+}
+
+// Returns none if the coins don't run out in the band.
+fn draft_in_band(fund: Coins, take words: List<Int>, rate: LaneRate, band: Band) -> Draft? {
+  slices = slice_count(words.size)
+  var tallies = List.filled(slices, Tally {}), winners = List.filled(slices, 0)
+  var groups = List.filled(slices, List<Contender>())
+  parallel.each_index(slices, k => {
+    var digits = [u8(0); slice_size]
+    tallies[k] = round_down(edit words.chunk_up_to(k, slice_size), edit digits, rate, band.high)
+    winners[k] = count_above(digits, band.high)
+    groups[k] = contenders_in(band, digits)
+  })
+
+  (tally, rounded_up) = (Tally.sum(tallies), winners.sum())
+  left = fund - tally.paid - rounded_up
+  if tally.paid != fund and not (0 < left <= groups.sum(group => group.size)) { return none }
+  Draft { amounts: words, tally, rounded_up, groups }
+}
+
 // The same as `rounding.pay`, for the words that `recipients` were packed into.
 pub fn pay(
   fund: Coins,
   recipients: [Recipient],
   take words: List<Int>,
+  take sample: List<Int>,
   rate: Rate,
   lanes: LaneRate,
 ) -> Division {
-  slices = slice_count(words.size)
-  var digits = List.filled(words.size.round_up(block_size), u8(0))
-  var tallies = List.filled(slices, Tally {})
-  parallel.each_index(slices, k => {
-    tallies[k] = round_down(
-      edit words.chunk_up_to(k, slice_size),
-      edit digits.chunk_up_to(k, slice_size),
-      lanes,
-    )
-  })
-
-  tally = Tally.sum(tallies)
-  leftover = fund - tally.paid
-  var groups = List.filled(slices, List<Contender>()), above = 0
-  if leftover > 0 {
-    cut = u8(max_digit.partition_point(digit => count_above(digits, u8(digit)) >= leftover))
-    above = count_above(digits, cut)
-    parallel.each_index(slices, k => {
-      groups[k] = pay_above(
-        edit words.chunk_up_to(k, slice_size),
-        digits.chunk_up_to(k, slice_size),
-        cut,
-        cut,
-      )
-    })
+  var draft = if sample.size < min_sample_size {
+    draft_by_counting(fund, words, lanes)
+  } else {
+    // A wrong guess has overwritten the words, so the wide code starts again from the recipients.
+    draft_in_band(fund, words, lanes, guess_band(sample, lanes))
+      else return rounding.pay(fund, recipients, rate)
   }
 
-  words.truncate(recipients.size)
-  rounding.finish(fund, recipients, rate, Draft {
-    amounts: words,
-    tally,
-    rounded_up: above,
-    groups,
-  })
+  draft.amounts.truncate(recipients.size)
+  rounding.finish(fund, recipients, rate, draft)
 }

@@ -181,6 +181,7 @@ fn Newton.step(edit self, fund: F64, line: Line, count: Size) -> F64 {
 
 // The rate at which these words and those that are `settled` use up the fund. It has to be in the
 // `outer` bracket, since `settled` only holds there.
+// allow(may-not-terminate): each nested search has about half as many words, or fewer.
 fn search_from(start: F64, fund: Coins, settled: Line, words: [Int], outer: Range) -> Rate? {
   var newton = Newton { rate: start, known: outer }
   for _ in 0..max_passes {

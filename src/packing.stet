@@ -18,6 +18,9 @@ pub const max_coins = (1 << coin_bits) - 1
 // This many words fill the widest vector.
 pub const row_size = 8
 
+// How far ahead a pass asks for its words. The processor's own prefetching doesn't keep up.
+pub const words_ahead = 256
+
 pub type SmallWeight = Int where 0 <= it <= max_weight
 pub type SmallCoins = Int where 0 <= it <= max_coins
 
