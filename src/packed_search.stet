@@ -5,7 +5,7 @@
 // doesn't hold the answer, so a bad guess can only cost time.
 
 import masks
-import ./packing { Roll, Terms, max_coins, row_size }
+import ./packing { Roll, Terms, max_coins, max_weight, row_size, total, words_ahead }
 import ./rate { Rate }
 import ./search { Bracket, Line, Threshold }
 import ./slices { map_slices, slice_size }
@@ -48,42 +48,42 @@ fn Pivot.new(rate: F64) -> Pivot {
 fn Pivot.threshold(self) -> Threshold { Threshold { coins: @scaled, weight: 1 << @shift } }
 
 // A share is under a whole number of coins just when its whole part is.
-inline fn Pivot.whole_share(self, terms: Terms) -> Int { (terms.weight * Int(@scaled)) >> @shift }
+inline fn Pivot.whole_share(self, terms: Terms) -> Int {
+  Int((u64(terms.weight) * u64(@scaled)) >> @shift)
+}
 
 // The line that these words' total is on at this rate.
 simd fn slice_line_at(words: [Int], pivot: Pivot) -> Line {
   require words.size <= slice_size
 
-  var fixed = [0; row_size], weight = [0; row_size], at: Size = 0
+  var floors = [0; row_size], caps = [0; row_size], weight = [0; row_size], at: Size = 0
   while at + row_size <= words.size {
-    invariant every k in 0..row_size { 0 <= fixed[k] <= at << 20 and 0 <= weight[k] <= at << 24 }
+    invariant every k in 0..row_size { 0 <= floors[k] <= at * max_coins }
+    invariant every k in 0..row_size { 0 <= caps[k] <= at * max_coins }
+    invariant every k in 0..row_size { 0 <= weight[k] <= at * max_weight }
 
+    words.prefetch(at + words_ahead)
     for k in 0..row_size {
       terms = Terms(words[at + k])
       share = pivot.whole_share(terms)
+      floors[k] += if share < terms.floor { terms.floor } else { 0 }
+      caps[k] += if share >= terms.cap { terms.cap } else { 0 }
       is_free = (share >= terms.floor) & (share < terms.cap)
-      fixed[k] = if is_free { fixed[k] } else { fixed[k] + max(min(share, terms.cap), terms.floor) }
-      weight[k] = if is_free { weight[k] + terms.weight } else { weight[k] }
+      weight[k] += if is_free { terms.weight } else { 0 }
     }
 
     at += row_size
   }
 
-  var total_fixed = 0, total_weight = 0
-  for k in 0..row_size {
-    total_fixed += fixed[k]
-    total_weight += weight[k]
-  }
-
-  Line { fixed: total_fixed, weight: total_weight }
+  Line { fixed: total(floors) + total(caps), weight: total(weight) }
 }
 
 fn line_at(words: [Int], pivot: Pivot) -> Line {
   if words.size <= slice_size { return slice_line_at(words, pivot) }
 
-  var total = Line {}
-  for line in map_slices(words, slice => slice_line_at(slice, pivot)) { total = total.plus(line) }
-  total
+  var sum = Line {}
+  for line in map_slices(words, slice => slice_line_at(slice, pivot)) { sum = sum.plus(line) }
+  sum
 }
 
 // Those with a threshold between two rates are `pending`, and all the others are in `settled`.
@@ -92,44 +92,52 @@ data Split { settled: Line, pending: List<Int> }
 simd fn split_slice(words: [Int], low: Pivot, high: Pivot) -> Split {
   require words.size <= slice_size
 
-  var fixed = [0; row_size], weight = [0; row_size], at: Size = 0
-  var pending = List<Int>()
+  var floors = [0; row_size], caps = [0; row_size], weight = [0; row_size], at: Size = 0
+  var is_pending = [u8(0); slice_size / row_size]  // A bit for each word.
   while at + row_size <= words.size {
-    invariant every k in 0..row_size { 0 <= fixed[k] <= at << 20 and 0 <= weight[k] <= at << 24 }
+    invariant every k in 0..row_size { 0 <= floors[k] <= at * max_coins }
+    invariant every k in 0..row_size { 0 <= caps[k] <= at * max_coins }
+    invariant every k in 0..row_size { 0 <= weight[k] <= at * max_weight }
 
-    var found: u8 = 0
+    words.prefetch(at + words_ahead)
+    var bits: u8 = 0
     for k in 0..row_size {
       terms = Terms(words[at + k])
       (least, most) = (low.whole_share(terms), high.whole_share(terms))
-      is_raised = most < terms.floor
-      is_capped = least >= terms.cap
+      (is_raised, is_capped) = (most < terms.floor, least >= terms.cap)
       is_free = (least >= terms.floor) & (most < terms.cap)
-      fixed[k] = if is_raised | is_capped {
-        fixed[k] + max(min(least, terms.cap), terms.floor)
-      } else {
-        fixed[k]
-      }
-
-      weight[k] = if is_free { weight[k] + terms.weight } else { weight[k] }
-      found |= if is_raised | is_capped | is_free { 0 } else { u8(1) << k }
+      floors[k] += if is_raised { terms.floor } else { 0 }
+      caps[k] += if is_capped { terms.cap } else { 0 }
+      weight[k] += if is_free { terms.weight } else { 0 }
+      bits |= if is_raised | is_capped | is_free { 0 } else { u8(1) << k }
     }
 
-    var left = u64(found)
-    while left != 0 {
-      pending.push(words[at + masks.first_set_bit(left)])
-      left = masks.clear_first_set_bit(left)
-    }
-
+    is_pending[at / row_size] = bits
     at += row_size
   }
 
-  var total_fixed = 0, total_weight = 0
-  for k in 0..row_size {
-    total_fixed += fixed[k]
-    total_weight += weight[k]
+  Split {
+    settled: Line { fixed: total(floors) + total(caps), weight: total(weight) },
+    pending: selected(words, is_pending),
+  }
+}
+
+// The words whose bits are set.
+inline fn selected(words: [Int], bits: [u8]) -> List<Int> {
+  var count = 0
+  for start in 0..words.size by 64 { count += bits.load_le64(start / 8).count_ones() }
+
+  var found = List<Int>()
+  found.reserve_exact(count)
+  for start in 0..words.size by 64 {
+    var left = bits.load_le64(start / 8)
+    while left != 0 {
+      found.push(words[start + masks.first_set_bit(left)])
+      left = masks.clear_first_set_bit(left)
+    }
   }
 
-  Split { settled: Line { fixed: total_fixed, weight: total_weight }, pending }
+  found
 }
 
 fn split(words: [Int], low: Pivot, high: Pivot) -> Split {

@@ -4,9 +4,7 @@
 // passes read a quarter of the bytes, and work on a row of recipients with each instruction.
 
 import parallel
-import cpu/simd512
 import ./limits { Capacity }
-import ./slices { slice_count, slice_size }
 import ./terms { Recipient }
 
 const weight_bits = 24
@@ -20,6 +18,16 @@ pub const row_size = 8
 
 // How far ahead a pass asks for its words. The processor's own prefetching doesn't keep up.
 pub const words_ahead = 256
+
+// Each thread packs this many at a time. Threads that first touched one huge page together would
+// each have to clear a copy of it, so a part spans a few.
+const part_size = 1 << 19
+
+pub inline fn total(row: [Int; row_size]) -> Int {
+  var sum = 0
+  for k in 0..row_size { sum += row[k] }
+  sum
+}
 
 pub type SmallWeight = Int where 0 <= it <= max_weight
 pub type SmallCoins = Int where 0 <= it <= max_coins
@@ -70,10 +78,9 @@ pub fn pack(recipients: [Recipient]) -> Roll? {
   if recipients.first_items(row_size).any(recipient => not fits(recipient)) { return none }
 
   var words = List.filled(recipients.size.round_up(row_size), 0)
-  var parts = List<Summary?>.filled(slice_count(recipients.size), none)
+  var parts = List<Summary?>.filled(recipients.size.ceil_div(part_size), none)
   parallel.each_index(parts.size, k => {
-    parts[k] =
-      pack_slice(recipients.chunk_up_to(k, slice_size), edit words.chunk_up_to(k, slice_size))
+    parts[k] = pack_part(recipients.chunk_up_to(k, part_size), edit words.chunk_up_to(k, part_size))
   })
 
   var summary = Summary {}
@@ -85,41 +92,65 @@ inline fn fits(recipient: Recipient) -> Bool {
   (recipient.weight <= max_weight) & (recipient.floor <= min(recipient.cap, max_coins))
 }
 
-simd fn pack_slice(recipients: [Recipient], edit words: [Int]) -> Summary? {
-  require recipients.size <= words.size <= slice_size
+fn pack_part(recipients: [Recipient], edit words: [Int]) -> Summary? {
+  whole = recipients.size.round_down(row_size)
+  summary = try pack_rows(recipients[..whole], edit words[..whole])
+  if whole == recipients.size { return summary }
 
-  simd512.enable()
+  var last_row = [Recipient { id: 0, weight: 0, cap: 0 }; row_size]
+  for k, recipient in recipients[whole..] { last_row[k] = recipient }
+  summary.plus(try pack_rows(last_row, edit words[whole..]))
+}
+
+simd fn pack_rows(recipients: [Recipient], edit words: [Int]) -> Summary? {
+  require recipients.size == words.size <= part_size
 
   // Caps can be any size, so their halves are added separately.
-  var misfits = 0
-  var least = 0
-  var most_high = 0
-  var most_low = 0
-  var weight = 0
-  var packed_most = 0
-  var cut_weight = 0
-  for at, recipient in recipients {
-    terms = Terms {
-      weight: min(recipient.weight, max_weight),
-      floor: min(recipient.floor, max_coins),
-      cap: min(recipient.cap, max_coins),
+  var least = [0; row_size], most_high = [0; row_size], most_low = [0; row_size]
+  var weight = [0; row_size], packed_most = [0; row_size], cut_weight = [0; row_size]
+  var misfits = [0; row_size], at: Size = 0
+  while at + row_size <= recipients.size {
+    invariant every k in 0..row_size { 0 <= least[k] <= at * max_coins }
+    invariant every k in 0..row_size { 0 <= packed_most[k] <= at * max_coins }
+    invariant every k in 0..row_size { 0 <= weight[k] <= at * max_weight }
+    invariant every k in 0..row_size { 0 <= most_high[k] <= at * 0xffff_ffff }
+    invariant every k in 0..row_size { 0 <= most_low[k] <= at * 0xffff_ffff }
+
+    for k in 0..row_size by 2 { recipients.prefetch(at + k + 128) }
+    var row = [0; row_size]
+    for k in 0..row_size {
+      recipient = recipients[at + k]
+      terms = Terms {
+        weight: min(recipient.weight, max_weight),
+        floor: min(recipient.floor, max_coins),
+        cap: min(recipient.cap, max_coins),
+      }
+
+      row[k] = terms.word()
+      misfits[k] |= Int(not fits(recipient))
+      least[k] += terms.floor
+      weight[k] += terms.weight
+      packed_most[k] += min(recipient.most(), max_coins)
+      most_high[k] += Int(u64(recipient.most()) >> 32)
+      most_low[k] += recipient.most() & 0xffff_ffff
+      cut_weight[k] = max(cut_weight[k], if recipient.cap > max_coins { terms.weight } else { 0 })
     }
 
-    words[at] = terms.word()
-    misfits += Int(not fits(recipient))
-    least += terms.floor
-    weight += terms.weight
-    packed_most += min(recipient.most(), max_coins)
-    most_high += recipient.most() >> 32
-    most_low += recipient.most() & 0xffff_ffff
-    cut_weight = max(cut_weight, if recipient.cap > max_coins { terms.weight } else { 0 })
+    for k in 0..row_size { words[at + k] = row[k] }
+    at += row_size
   }
 
-  if misfits > 0 { return none }
+  if total(misfits) > 0 { return none }
+
+  var heaviest = 0
+  for k in 0..row_size { heaviest = max(heaviest, cut_weight[k]) }
   Summary {
-    capacity: Capacity { least, most: (i128(most_high) << 32) + most_low },
-    weight,
-    packed_most,
-    cut_weight,
+    capacity: Capacity {
+      least: total(least),
+      most: (i128(total(most_high)) << 32) + total(most_low),
+    },
+    weight: total(weight),
+    packed_most: total(packed_most),
+    cut_weight: heaviest,
   }
 }

@@ -6,7 +6,7 @@ test "terms come out of a word as they went in" (terms: Terms) {
 }
 
 test "a list is packed just when each weight and floor fits" {
-  var recipients = List.filled(slice_size + 3, Recipient { id: 1, weight: 1 })
+  var recipients = List.filled(part_size + 3, Recipient { id: 1, weight: 1 })
   (weight, floor, cap, is_packed) = each(
     (max_weight, max_coins, max_coins, true),
     (0, max_coins, Int.max_value(), true),
@@ -15,7 +15,7 @@ test "a list is packed just when each weight and floor fits" {
     (1, 2, 1, false),
   )
 
-  recipients[each(0, 100, slice_size + 2)] = Recipient { id: 1, weight, floor, cap }
+  recipients[each(0, 100, part_size + 2)] = Recipient { id: 1, weight, floor, cap }
   expect (pack(recipients) is not none) == is_packed
 }
 

@@ -64,9 +64,13 @@ pub fn finish(fund: Coins, recipients: [Recipient], rate: Rate, take draft: Draf
   if leftover != 0 {
     multiplier = Multiplier(rate)
     coins = leftover - draft.rounded_up
-    last = selection.award(coins, edit draft.amounts, edit draft.groups, position => {
-      priority_at(recipients, position, multiplier).key()
-    })
+    last = selection.award(
+      coins,
+      edit draft.amounts,
+      edit draft.groups,
+      position => { priority_at(recipients, position, multiplier).key() },
+      position => recipients.prefetch(position),
+    )
 
     cutoff = priority_at(recipients, last, multiplier)
   }

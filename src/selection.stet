@@ -15,6 +15,8 @@ const key_words = 4
 // Ranking this many costs about as much as a round.
 const max_ranked = 12
 
+const keys_ahead = 32
+
 // Each thread's share of the counting is at least this many slices.
 const slices_per_histogram = 64
 
@@ -27,12 +29,14 @@ pub data Contender { offset: u16 = 0, digit: u8 = 0 }
 
 // Adds 1 to the amounts of the `coins` contenders with the largest keys, and returns the position
 // of the one whose key is the smallest of those. There's a group of contenders for each slice. Keys
-// have to be distinct, and a contender with a larger digit has to have a larger key.
+// have to be distinct, and a contender with a larger digit has to have a larger key. `prefetch` is
+// told of a position before `key_at` is asked about it, so that the cache misses can overlap.
 pub fn award(
   coins: Size,
   edit amounts: [Int],
   edit groups: [List<Contender>],
   key_at: pure fn(Int) -> SortKey,
+  prefetch: pure fn(Int),
 ) -> Size {
   require coins > 0, groups.size == slice_count(amounts.size)
 
@@ -47,11 +51,15 @@ pub fn award(
 
     (left, tied) = (left - cut.above, cut.tied)
     if tied > max_ranked {
-      place = next_place(groups, key_at)
+      place = next_place(groups, key_at, prefetch)
       groups.parallel_each(
         (k, edit group) => next_digits(edit group, k * slice_size, place, key_at)
       )
     }
+  }
+
+  for k, group in groups {
+    for contender in group { prefetch(k * slice_size + contender.offset) }
   }
 
   award_by_rank(left, edit amounts, groups, key_at)
@@ -91,7 +99,10 @@ fn decide(edit contenders: List<Contender>, digit: u8, edit amounts: [Int]) {
   var tied: Size = 0
   for at in 0..contenders.size {
     contender = contenders[at]
-    amounts[contender.offset] += Int(contender.digit > digit)
+
+    // A loser adds nothing to the first amount, which saves both a branch and a cache miss.
+    has_won = Int(contender.digit > digit)
+    amounts[Int(contender.offset) * has_won] += has_won
     contenders[tied] = contender
     tied += Int(contender.digit == digit)
   }
@@ -104,12 +115,21 @@ data Place { word: Int where 0 <= it < key_words, shift: Int where 0 <= it < 64 
 
 // The highest digit in which the contenders' keys differ. Skipping the bits that they share saves
 // some twenty rounds when millions have one remainder.
-fn next_place(groups: [List<Contender>], key_at: pure fn(Int) -> SortKey) -> Place {
+fn next_place(
+  groups: [List<Contender>],
+  key_at: pure fn(Int) -> SortKey,
+  prefetch: pure fn(Int),
+) -> Place {
   first = groups.find_where(group => not group.is_empty()) else panic("nobody is tied")
   sample = key_at(first * slice_size + groups[first][0].offset)
   differences = parallel.filled_by(groups.size, k => {
     var bits: SortKey = [0; key_words]
-    for contender in groups[k] {
+    for contender in groups[k].first_items(keys_ahead) {
+      prefetch(k * slice_size + contender.offset)
+    }
+
+    for at, contender in groups[k] {
+      if groups[k].get(at + keys_ahead) is some(later) { prefetch(k * slice_size + later.offset) }
       key = key_at(k * slice_size + contender.offset)
       for word in 0..key_words { bits[word] |= key[word] ^ sample[word] }
     }
