@@ -6,16 +6,23 @@
 
 import masks
 import parallel
-import ./packing { Roll, SmallWeight, Terms, max_coins, row_size, words_ahead }
+import cpu/simd512
+import ./packing { Roll, SmallWeight, Terms, max_coins, row_size, total, words_ahead }
 import ./rate { Rate }
 import ./rounding { Division, Draft, Tally }
 import ./selection { Contender }
 import ./slices { slice_count, slice_size }
 import ./terms { Coins, Recipient }
 
+// A share is worked out to this many binary places, which make its digit. A 32-bit estimate of the
+// rate allows no more.
+const places = 11
+const max_digit = (1 << places) - 1
+
+type Digit = u16
+
 // This many digits fill the widest vector.
-const block_size = 64
-const max_digit = 255
+const block_size = 32
 
 // A smaller sample leaves so wide a band that its contenders cost more than another pass would.
 const min_sample_size = 16_384
@@ -26,15 +33,13 @@ const sample_noise = 1.25
 
 const max_divisor = 1 << 62
 
-type Shift = Int where 0 <= it < 63
-
-// A rate, in the form that vector lanes can multiply by. `estimate` is its first 32 bits.
+// A rate in the form that vector lanes multiply by. It's in steps, which are twice a share's last
+// place: `steps` over `divisor`, whose first 32 bits are `estimate`.
 pub type LaneRate {
-  coins: Coins,
+  steps: Int,  // Just the low 64 bits.
   divisor: Int where 0 < it <= max_divisor,
   estimate: u32,
-  estimate_shift: Shift,
-  digit_shift: Shift,
+  shift: Int where 0 < it < 63,
 }
 
 // Returns none if the rate is too wide for lanes, or would pay someone past a cap that was cut.
@@ -42,95 +47,83 @@ pub fn LaneRate.of(rate: Rate, cut_weight: SmallWeight) -> LaneRate? {
   if rate.weight > max_divisor { return none }
   if i128(rate.coins) * max(cut_weight, 1) > rate.weight * max_coins { return none }
 
-  divisor = Int(rate.weight)
-  estimate_shift = 32 - (rate.coins / divisor).bit_width()
-  LaneRate {
-    coins: rate.coins,
-    divisor,
-    estimate: u32((i128(rate.coins) << estimate_shift) / divisor),
-    estimate_shift,
-    digit_shift: ((divisor - 1) / max_digit).bit_width(),
-  }
+  (steps, divisor) = (i128(rate.coins) << (places - 1), Int(rate.weight))
+  shift = 32 - Int(steps / divisor).bit_width()
+  LaneRate { steps: Int.wrap(steps), divisor, estimate: u32((steps << shift) / divisor), shift }
 }
 
-data LaneShare { whole: Int, remainder: Int }
-
-// The rate times a weight. It's exact unless the share is far above any packed cap, and then so is
-// `whole`.
-inline fn LaneRate.times(self, weight: SmallWeight) -> LaneShare {
-  // This is right or one low, so the remainder fits a word though the two products may not.
-  estimate = (weight * Int(@estimate)) >> @estimate_shift
-  remainder = weight *% @coins -% estimate *% @divisor
-  is_low = remainder >= @divisor
-  LaneShare {
-    whole: if is_low { estimate + 1 } else { estimate },
-    remainder: if is_low { remainder - @divisor } else { remainder },
-  }
+// A weight's share, to `places` binary places. It's even if that's exact, and otherwise it's the
+// odd number between the even ones on each side. So it compares with whole coins as the exact share
+// does. A share that's far above any packed cap is only roughly right.
+inline fn LaneRate.times(self, weight: SmallWeight) -> Int {
+  // This is less than a step off, so the error fits a word though the two products may not.
+  nearest = Int((u64(weight) * u64(@estimate) + (u64(1) << (@shift - 1))) >> @shift)
+  error = weight *% @steps -% nearest *% @divisor
+  2 * nearest + max(min(error, 1), -1)
 }
 
 // Replaces each word by its limited share, rounded down, and sets its digit. One whose digit is
 // above `high` gets a leftover coin too, which the tally doesn't count.
-simd fn round_down(edit words: [Int], edit digits: [u8], rate: LaneRate, high: u8) -> Tally {
+simd fn round_down(edit words: [Int], edit digits: [Digit], rate: LaneRate, high: Digit) -> Tally {
   require words.size <= digits.size <= slice_size
 
-  var paid = [0; row_size], raised = [0; row_size], capped = [0; row_size]
-  var digit_bits = [0; row_size], at: Size = 0
+  var paid = [0; row_size], raised = [0; row_size], capped = [0; row_size], at: Size = 0
   while at + row_size <= words.size {
-    invariant every k in 0..row_size {
-      0 <= paid[k] <= at * max_coins and 0 <= raised[k] <= at and 0 <= capped[k] <= at
-    }
+    invariant every k in 0..row_size { 0 <= paid[k] <= at * max_coins }
+    invariant every k in 0..row_size { 0 <= raised[k] <= at and 0 <= capped[k] <= at }
 
     words.prefetch(at + words_ahead)
-    var coins = [0; row_size], digit = [0; row_size]
+    var limited = [0; row_size]
     for k in 0..row_size {
       terms = Terms(words[at + k])
       share = rate.times(terms.weight)
-      coins[k] = max(min(share.whole, terms.cap), terms.floor)
-      ceiling = if share.remainder > 0 { share.whole + 1 } else { share.whole }
-      paid[k] += coins[k]
-      raised[k] = if share.whole < terms.floor { raised[k] + 1 } else { raised[k] }
-      capped[k] = if ceiling > terms.cap { capped[k] + 1 } else { capped[k] }
-      is_contender =
-        (share.remainder > 0) & (share.whole >= terms.floor) & (share.whole < terms.cap)
-      digit[k] = if is_contender { ((share.remainder - 1) >> rate.digit_shift) + 1 } else { 0 }
-      digit_bits[k] |= digit[k]
-      coins[k] = if digit[k] > high { coins[k] + 1 } else { coins[k] }
+      (floor, cap) = (terms.floor << places, terms.cap << places)
+      limited[k] = max(min(share, cap), floor)
+      paid[k] += limited[k] >> places
+      raised[k] = if share < floor { raised[k] + 1 } else { raised[k] }
+      capped[k] = if share > cap { capped[k] + 1 } else { capped[k] }
     }
 
-    for k in 0..row_size { words[at + k] = coins[k] }
-    for k in 0..row_size { digits[at + k] = u8.wrap(digit[k]) }
+    for k in 0..row_size {
+      words[at + k] = (limited[k] + (max_digit - Int(high))) >> places
+    }
+
+    for k in 0..row_size { digits[at + k] = Digit(limited[k] & max_digit) }
     at += row_size
   }
 
-  var tally = Tally {}, all_bits = 0
-  for k in 0..row_size {
-    tally.paid += paid[k]
-    tally.raised += raised[k]
-    tally.capped += capped[k]
-    all_bits |= digit_bits[k]
-  }
-
-  // This is checked once for them all, which costs far less than a guard on each.
-  if all_bits > max_digit { panic("a remainder is as large as its divisor") }
-  tally
+  Tally { paid: total(paid), raised: total(raised), capped: total(capped) }
 }
 
-simd fn count_above(digits: [u8], digit: u8) -> Int {
+inline fn count_in_blocks(digits: [Digit], digit: Digit) -> Int {
   var count = 0, at: Size = 0
   while at + block_size <= digits.size {
-    count += masks.bitmask_x64(k => digits[at + k] > digit).count_ones()
+    count += masks.bitmask_x32(k => digits[at + k] > digit).count_ones()
     at += block_size
   }
 
   count
 }
 
-// The lowest digit that fewer than `count` are above.
-fn cut_for(count: Int, digits: [u8]) -> u8 {
-  u8(max_digit.partition_point(digit => count_above(digits, u8(digit)) >= count))
+simd fn count_above(digits: [Digit], digit: Digit) -> Int {
+  simd512.enable()
+  count_in_blocks(digits, digit)
 }
 
-simd fn pay_above(edit amounts: [Int], digits: [u8], high: u8) {
+// The highest digit that at least `count` reach, or 0 if there's none.
+simd fn cut_for(count: Int, digits: [Digit]) -> Digit {
+  simd512.enable()
+
+  var cut: Digit = 0
+  for place in reverse 0..places {
+    is_reached = count_in_blocks(digits, cut | ((Digit(1) << place) - 1)) >= count
+    cut |= Digit(Int(is_reached) << place)
+  }
+
+  cut
+}
+
+simd fn pay_above(edit amounts: [Int], digits: [Digit], high: Digit) {
   require amounts.size <= digits.size
 
   var at: Size = 0
@@ -147,18 +140,25 @@ simd fn pay_above(edit amounts: [Int], digits: [u8], high: u8) {
 }
 
 // The digits that the selection has to decide. Those above them win, and those below them lose.
-data Band { low: u8, high: u8 }
+data Band { low: Digit, high: Digit }
 
-simd fn contenders_in(band: Band, digits: [u8]) -> List<Contender> {
+simd fn contenders_in(band: Band, digits: [Digit]) -> List<Contender> {
   require digits.size <= slice_size
+
+  simd512.enable()
 
   var contenders = List<Contender>(), start: Size = 0
   while start + block_size <= digits.size {
-    var found =
-      masks.bitmask_x64(k => (band.low <= digits[start + k]) & (digits[start + k] <= band.high))
+    var found = u64(
+      masks.bitmask_x32(k => (band.low <= digits[start + k]) & (digits[start + k] <= band.high))
+    )
     while found != 0 {
       offset = start + masks.first_set_bit(found)
-      contenders.push(Contender { offset: u16(offset), digit: digits[offset] })
+      contenders.push(Contender {
+        offset: u16(offset),
+        digit: u8(min(digits[offset] - band.low, 255)),
+      })
+
       found = masks.clear_first_set_bit(found)
     }
 
@@ -169,8 +169,8 @@ simd fn contenders_in(band: Band, digits: [u8]) -> List<Contender> {
 }
 
 // Rounds every word down and pays no leftover coins. The digits fill whole blocks.
-fn round_all_down(edit words: [Int], rate: LaneRate) -> (Tally, List<u8>) {
-  var digits = List.filled(words.size.round_up(block_size), u8(0))
+fn round_all_down(edit words: [Int], rate: LaneRate) -> (Tally, List<Digit>) {
+  var digits = List.filled(words.size.round_up(block_size), Digit(0))
   var tallies = List.filled(slice_count(words.size), Tally {})
   parallel.each_index(tallies.size, k => {
     tallies[k] = round_down(
@@ -203,9 +203,7 @@ fn draft_by_counting(fund: Coins, take words: List<Int>, rate: LaneRate) -> Draf
 fn guess_band(take sample: List<Int>, rate: LaneRate) -> Band {
   (_, digits) = round_all_down(edit sample, rate)
   contenders = F64(count_above(digits, 0))
-  step = F64(1 << rate.digit_shift)
-  remainders = F64(digits.sum(digit => Int(digit))) * step - contenders * (step - 1.0) / 2.0
-  winners = remainders / F64(rate.divisor)
+  winners = F64(digits.sum(digit => Int(digit))) / F64(1 << places)
   margin = sample_noise * contenders.sqrt() + 1.0
   Band {
     low: max(cut_for((winners + margin).to_int_clamped() + 1, digits), 1),
@@ -219,7 +217,7 @@ fn draft_in_band(fund: Coins, take words: List<Int>, rate: LaneRate, band: Band)
   var tallies = List.filled(slices, Tally {}), winners = List.filled(slices, 0)
   var groups = List.filled(slices, List<Contender>())
   parallel.each_index(slices, k => {
-    var digits = [u8(0); slice_size]
+    var digits = [Digit(0); slice_size]
     tallies[k] = round_down(edit words.chunk_up_to(k, slice_size), edit digits, rate, band.high)
     winners[k] = count_above(digits, band.high)
     groups[k] = contenders_in(band, digits)

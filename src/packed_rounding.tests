@@ -1,3 +1,4 @@
+import big
 import random
 import ../tests/samples { Kind }
 import ./packing { max_weight }
@@ -6,12 +7,12 @@ import ./search
 fn expect_an_exact_share(rate: Rate, weight: SmallWeight) {
   lanes = LaneRate.of(rate, 0) else return
   share = lanes.times(weight)
-  product = i128(rate.coins) * weight
-  if product / rate.weight > max_coins {
-    expect share.whole > max_coins
-  } else {
-    expect share.whole == product / rate.weight and share.remainder == product % rate.weight
-  }
+  steps = big.Integer.from_int(rate.coins).mul_int(weight << (places - 1))
+  exact = steps.div_rem_floor(big.Integer.from_i128(rate.weight)) else panic("divided by 0")
+  expected =
+    2 * (exact.quotient.to_int() else panic("too large")) + Int(not exact.remainder.is_zero())
+  over_every_cap = (max_coins << places) + 1
+  expect min(share, over_every_cap) == min(expected, over_every_cap)
 }
 
 test "a lane multiplies exactly, up to the largest cap" (rate: Rate, weight: SmallWeight) {
@@ -57,11 +58,11 @@ fn Request.divide_in(self, band: Band) -> Division? {
 test "a band is kept just when the last coin is in it" (kind: Kind, count: u8, seed: Int) {
   asked = request(kind, count, seed) else return
   cutoff = asked.answer.explanation.cutoff else {
-    expect asked.divide_in(Band { low: 1, high: each(u8(1), max_digit) }) == asked.answer
+    expect asked.divide_in(Band { low: 1, high: each(Digit(1), max_digit) }) == asked.answer
     return
   }
 
-  last = Int((cutoff.remainder - 1) >> asked.lanes.digit_shift) + 1
+  last = asked.lanes.times(asked.recipients[cutoff.position].weight) & max_digit
   for (low, high) in [
     (last, last),
     (1, last),
@@ -70,7 +71,7 @@ test "a band is kept just when the last coin is in it" (kind: Kind, count: u8, s
     (last + 1, max_digit),
   ] {
     if low > high { continue }
-    found = asked.divide_in(Band { low: u8(low), high: u8(high) })
+    found = asked.divide_in(Band { low: Digit(low), high: Digit(high) })
     expect found == if low <= last <= high { asked.answer } else { none }
   }
 }

@@ -18,6 +18,7 @@ pub const row_size = 8
 
 // How far ahead a pass asks for its words. The processor's own prefetching doesn't keep up.
 pub const words_ahead = 256
+const recipients_ahead = 128
 
 // Each thread packs this many at a time. Threads that first touched one huge page together would
 // each have to clear a copy of it, so a part spans a few.
@@ -92,34 +93,32 @@ inline fn fits(recipient: Recipient) -> Bool {
   (recipient.weight <= max_weight) & (recipient.floor <= min(recipient.cap, max_coins))
 }
 
-fn pack_part(recipients: [Recipient], edit words: [Int]) -> Summary? {
-  whole = recipients.size.round_down(row_size)
-  summary = try pack_rows(recipients[..whole], edit words[..whole])
-  if whole == recipients.size { return summary }
+simd fn pack_part(recipients: [Recipient], edit words: [Int]) -> Summary? {
+  require recipients.size <= words.size <= part_size
 
   var last_row = [Recipient { id: 0, weight: 0, cap: 0 }; row_size]
-  for k, recipient in recipients[whole..] { last_row[k] = recipient }
-  summary.plus(try pack_rows(last_row, edit words[whole..]))
-}
-
-simd fn pack_rows(recipients: [Recipient], edit words: [Int]) -> Summary? {
-  require recipients.size == words.size <= part_size
 
   // Caps can be any size, so their halves are added separately.
   var least = [0; row_size], most_high = [0; row_size], most_low = [0; row_size]
   var weight = [0; row_size], packed_most = [0; row_size], cut_weight = [0; row_size]
   var misfits = [0; row_size], at: Size = 0
-  while at + row_size <= recipients.size {
+  while at + row_size <= words.size {
     invariant every k in 0..row_size { 0 <= least[k] <= at * max_coins }
     invariant every k in 0..row_size { 0 <= packed_most[k] <= at * max_coins }
     invariant every k in 0..row_size { 0 <= weight[k] <= at * max_weight }
-    invariant every k in 0..row_size { 0 <= most_high[k] <= at * 0xffff_ffff }
+    invariant every k in 0..row_size { 0 <= most_high[k] <= at * 0x7fff_ffff }
     invariant every k in 0..row_size { 0 <= most_low[k] <= at * 0xffff_ffff }
 
-    for k in 0..row_size by 2 { recipients.prefetch(at + k + 128) }
+    for k in 0..row_size by 2 { recipients.prefetch(at + k + recipients_ahead) }
+    is_short = at + row_size > recipients.size
+    if is_short {
+      for k, recipient in recipients[at..] { last_row[k] = recipient }
+    }
+
+    source = if is_short { last_row[..] } else { recipients[at..at + row_size] }
     var row = [0; row_size]
     for k in 0..row_size {
-      recipient = recipients[at + k]
+      recipient = source[k]
       terms = Terms {
         weight: min(recipient.weight, max_weight),
         floor: min(recipient.floor, max_coins),
@@ -131,8 +130,8 @@ simd fn pack_rows(recipients: [Recipient], edit words: [Int]) -> Summary? {
       least[k] += terms.floor
       weight[k] += terms.weight
       packed_most[k] += min(recipient.most(), max_coins)
-      most_high[k] += Int(u64(recipient.most()) >> 32)
-      most_low[k] += recipient.most() & 0xffff_ffff
+      most_high[k] += recipient.most() >> 32
+      most_low[k] += Int(u32.wrap(recipient.most()))
       cut_weight[k] = max(cut_weight[k], if recipient.cap > max_coins { terms.weight } else { 0 })
     }
 
