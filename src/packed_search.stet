@@ -5,6 +5,7 @@
 // doesn't hold the answer, so a bad guess can only cost time.
 
 import masks
+import parallel
 import ./packing { Roll, Terms, max_coins, max_weight, row_size, total, words_ahead }
 import ./rate { Rate }
 import ./search { Bracket, Line, Threshold }
@@ -189,7 +190,7 @@ fn Newton.step(edit self, fund: F64, line: Line, count: Size) -> F64 {
 
 // The rate at which these words and those that are `settled` use up the fund. It has to be in the
 // `outer` bracket, since `settled` only holds there.
-// allow(may-not-terminate): each nested search has about half as many words, or fewer.
+// allow(may-not-terminate): each nested search has at most half as many words.
 fn search_from(start: F64, fund: Coins, settled: Line, words: [Int], outer: Range) -> Rate? {
   var newton = Newton { rate: start, known: outer }
   for _ in 0..max_passes {
@@ -211,15 +212,19 @@ fn try_range(range: Range, fund: Coins, settled: Line, words: [Int]) -> Rate? {
   var parts = split(words, low, high)
   line = settled.plus(parts.settled)
 
-  // Many who have the very same threshold can't be told apart by another guess.
-  if max_handed_over < parts.pending.size <= words.size / 2 {
+  if parts.pending.size > max_handed_over {
     parts.pending.grow_to(parts.pending.size.round_up(row_size), 0)
     if line.plus(line_at(parts.pending, low)).uses_up(fund, low.threshold()) { return none }
     if not line.plus(line_at(parts.pending, high)).uses_up(fund, high.threshold()) { return none }
-    if search_from(range.middle(), fund, line, parts.pending, range) is some(rate) { return rate }
+
+    // If most are still pending, they have the very same threshold, and no guess will part them.
+    if parts.pending.size <= words.size / 2
+        and search_from(range.middle(), fund, line, parts.pending, range) is some(rate) {
+      return rate
+    }
   }
 
-  pending = parts.pending.map(word => Terms(word).recipient())
+  pending = parallel.map(parts.pending, word => Terms(word).recipient())
   search.rate_within(Bracket { low: low.threshold(), high: high.threshold() }, fund, line, pending)
 }
 
