@@ -1,8 +1,8 @@
 // Finds the common rate of a packed roll.
 //
 // Newton's method guesses a narrow bracket, in floats. One exact pass then totals everyone who has
-// no threshold inside it, and the few who have go to the wide search. That refuses a bracket which
-// doesn't hold the answer, so a bad guess can only cost time.
+// no threshold inside it, and the few who have go to the wide search. A bracket is checked in
+// integers before it's used, so a bad guess can only cost time.
 
 import masks
 import parallel
@@ -129,7 +129,7 @@ inline fn selected(words: [Int], bits: [u8]) -> List<Int> {
   for start in 0..words.size by 64 { count += bits.load_le64(start / 8).count_ones() }
 
   var found = List<Int>()
-  found.reserve_exact(count)
+  found.reserve_exact(count.round_up(row_size))
   for start in 0..words.size by 64 {
     var left = bits.load_le64(start / 8)
     while left != 0 {
@@ -176,8 +176,9 @@ fn Newton.step(edit self, fund: F64, line: Line, count: Size) -> F64 {
   (needed, weight) = (fund - F64(line.fixed), F64(line.weight))
   if @rate * weight >= needed { @known.high = @rate } else { @known.low = @rate }
 
+  // Going back to the range's other end could bounce between the two for ever.
   next = needed / weight
-  if not (next > 0.0 and @known.low <= next <= @known.high) {
+  if next != @rate and not (@known.low < next < @known.high) {
     @rate = @known.middle()
     return max(@known.high / @rate - 1.0, min_margin)
   }
@@ -188,9 +189,16 @@ fn Newton.step(edit self, fund: F64, line: Line, count: Size) -> F64 {
   change * (3.0 * change + 4.0 / F64(count) + 1.0 / 256.0) + min_margin
 }
 
+// Takes in what an exact check has shown, which overrules anything that floats suggested.
+fn Newton.keep_within(edit self, range: Range) {
+  @known = Range { low: max(@known.low, range.low), high: min(@known.high, range.high) }
+  if @known.low >= @known.high { @known = range }
+  @rate = if @rate < @known.low { @known.low } else { @known.high }
+}
+
 // The rate at which these words and those that are `settled` use up the fund. It has to be in the
-// `outer` bracket, since `settled` only holds there.
-// allow(may-not-terminate): each nested search has at most half as many words.
+// `outer` range, since `settled` only holds there.
+// allow(may-not-terminate): each nested search has about half as many words.
 fn search_from(start: F64, fund: Coins, settled: Line, words: [Int], outer: Range) -> Rate? {
   var newton = Newton { rate: start, known: outer }
   for _ in 0..max_passes {
@@ -200,32 +208,35 @@ fn search_from(start: F64, fund: Coins, settled: Line, words: [Int], outer: Rang
 
     guess = Range.around(newton.rate, margin)
     inner = Range { low: max(guess.low, outer.low), high: min(guess.high, outer.high) }
-    if try_range(inner, fund, settled, words) is some(rate) { return rate }
+    match try_range(inner, fund, settled, words) {
+      :found(rate) => return rate
+      :too_low => newton.keep_within(Range { low: inner.high, high: outer.high })
+      :too_high => newton.keep_within(Range { low: outer.low, high: inner.low })
+    }
   }
 
   none
 }
 
-// Returns none if the answer isn't in the range.
-fn try_range(range: Range, fund: Coins, settled: Line, words: [Int]) -> Rate? {
+type Attempt = found(Rate) | too_low | too_high
+
+fn try_range(range: Range, fund: Coins, settled: Line, words: [Int]) -> Attempt {
   (low, high) = (Pivot(range.low), Pivot(range.high))
   var parts = split(words, low, high)
-  line = settled.plus(parts.settled)
+  (line, count) = (settled.plus(parts.settled), parts.pending.size)
+  parts.pending.grow_to(count.round_up(row_size), 0)
+  if line.plus(line_at(parts.pending, low)).uses_up(fund, low.threshold()) { return :too_high }
+  if not line.plus(line_at(parts.pending, high)).uses_up(fund, high.threshold()) { return :too_low }
 
-  if parts.pending.size > max_handed_over {
-    parts.pending.grow_to(parts.pending.size.round_up(row_size), 0)
-    if line.plus(line_at(parts.pending, low)).uses_up(fund, low.threshold()) { return none }
-    if not line.plus(line_at(parts.pending, high)).uses_up(fund, high.threshold()) { return none }
-
-    // If most are still pending, they have the very same threshold, and no guess will part them.
-    if parts.pending.size <= words.size / 2
-        and search_from(range.middle(), fund, line, parts.pending, range) is some(rate) {
-      return rate
-    }
+  // If most are still pending, they have the very same threshold, and no guess will part them.
+  if max_handed_over < count <= words.size / 2
+      and search_from(range.middle(), fund, line, parts.pending, range) is some(rate) {
+    return :found(rate)
   }
 
-  pending = parallel.map(parts.pending, word => Terms(word).recipient())
-  search.rate_within(Bracket { low: low.threshold(), high: high.threshold() }, fund, line, pending)
+  bracket = Bracket { low: low.threshold(), high: high.threshold() }
+  pending = parallel.map(parts.pending[..count], word => Terms(word).recipient())
+  :found(search.rate_within(bracket, fund, line, pending))
 }
 
 // The rate that a sample needs for its part of the fund, and how far off that's likely to be.
@@ -255,7 +266,7 @@ pub fn find_rate(fund: Coins, roll: Roll, sample: [Int]) -> Rate? {
 
   (guess, margin) = estimate(start, F64(fund) * F64(sample.size) / F64(roll.words.size), sample)
   if margin <= max_sampled_margin
-      and try_range(Range.around(guess, margin), fund, Line {}, roll.words) is some(rate) {
+      and try_range(Range.around(guess, margin), fund, Line {}, roll.words) is :found(rate) {
     return rate
   }
 

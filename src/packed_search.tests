@@ -29,6 +29,14 @@ test "it finds the model's rate over several slices" {
   )
 }
 
+test "it finds a rate that Newton's steps alone would jump over, back and forth" {
+  expect_the_models_rate(:packable, 128, 63)
+}
+
+test "it finds the lowest rate after a step lands on the highest that uses up the fund" {
+  expect_the_models_rate(:tiny, 8, 12_001)
+}
+
 test "a range is kept just when it holds the answer, however many are pending" {
   copies = each(1, 2 * max_handed_over)
   pair = [Recipient { id: 1, weight: 1, cap: 2 }, Recipient { id: 2, weight: 2, floor: 2 }]
@@ -37,7 +45,14 @@ test "a range is kept just when it holds the answer, however many are pending" {
   low = each(0..5)
   high = low + each(1..5)
   found = try_range(Range { low: F64(low), high: F64(high) }, 8 * copies, Line {}, roll.words)
-  expect found == if low < 3 <= high { Rate { coins: 3, weight: 1 } } else { none }
+  expect found
+    == if high < 3 {
+      :too_low
+    } else if low >= 3 {
+      :too_high
+    } else {
+      :found(Rate { coins: 3, weight: 1 })
+    }
 }
 
 test "of several rates that use up the fund, it finds the lowest" {

@@ -124,11 +124,6 @@ fn Search.new(bracket: Bracket, settled: Line, recipients: [Recipient]) -> Searc
   search
 }
 
-fn Search.holds_the_answer(self, fund: Coins) -> Bool {
-  not is_enough(@bracket.low, fund, @settled, @pending)
-    and is_enough(@bracket.high, fund, @settled, @pending)
-}
-
 fn settle_slice(recipients: [Recipient], bracket: Bracket) -> Search {
   var settled = Line {}, pending = List<Recipient>()
   for at, recipient in recipients {
@@ -190,7 +185,8 @@ fn guess_bracket(fund: Coins, recipients: [Recipient]) -> Bracket {
 // Starts from any bracket, in one pass. Returns none if it turns out not to hold the answer.
 fn try_bracket(fund: Coins, bracket: Bracket, recipients: [Recipient]) -> Search? {
   search = Search(bracket, Line {}, recipients)
-  if search.holds_the_answer(fund) { search } else { none }
+  if is_enough(bracket.low, fund, search.settled, search.pending) { return none }
+  if is_enough(bracket.high, fund, search.settled, search.pending) { search } else { none }
 }
 
 fn begin(fund: Coins, recipients: [Recipient]) -> Search {
@@ -243,16 +239,12 @@ pub fn find_rate(fund: Coins, recipients: [Recipient]) -> Rate {
   search.settled.rate_for(fund)
 }
 
-// The same, from a bracket in which all but the `pending` are paid by the `settled` line. Returns
-// none if the bracket doesn't hold the answer.
+// The same, from a bracket that holds the answer. All but the `pending` are on the `settled` line.
 pub fn rate_within(
   bracket: Bracket,
   fund: Coins,
   settled: Line,
   take pending: List<Recipient>,
-) -> Rate? {
-  search = Search { bracket, settled, pending }
-  if not search.holds_the_answer(fund) { return none }
-
-  finish(fund, search).settled.rate_for(fund)
+) -> Rate {
+  finish(fund, Search { bracket, settled, pending }).settled.rate_for(fund)
 }
