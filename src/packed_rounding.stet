@@ -123,6 +123,7 @@ simd fn cut_for(count: Int, digits: [Digit]) -> Digit {
   cut
 }
 
+// Pays a coin to each whose digit is above `high`.
 simd fn pay_above(edit amounts: [Int], digits: [Digit], high: Digit) {
   require amounts.size <= digits.size
 
@@ -142,11 +143,11 @@ simd fn pay_above(edit amounts: [Int], digits: [Digit], high: Digit) {
 // The digits that the selection has to decide. Those above them win, and those below them lose.
 data Band { low: Digit, high: Digit }
 
+// The selection gets each one's place in the band, and tells apart any past 255 by their keys.
 simd fn contenders_in(band: Band, digits: [Digit]) -> List<Contender> {
   require digits.size <= slice_size
 
   simd512.enable()
-
   var contenders = List<Contender>(), start: Size = 0
   while start + block_size <= digits.size {
     var found = u64(
@@ -184,15 +185,26 @@ fn round_all_down(edit words: [Int], rate: LaneRate) -> (Tally, List<Digit>) {
   (Tally.sum(tallies), digits)
 }
 
-fn draft_by_counting(fund: Coins, take words: List<Int>, rate: LaneRate) -> Draft {
+fn draft_by_counting(
+  fund: Coins,
+  recipients: [Recipient],
+  take words: List<Int>,
+  rate: LaneRate,
+) -> Draft {
   (tally, digits) = round_all_down(edit words, rate)
   var groups = List.filled(slice_count(words.size), List<Contender>())
   if tally.paid == fund { return Draft { amounts: words, tally, groups } }
 
   cut = cut_for(fund - tally.paid, digits)
   parallel.each_index(groups.size, k => {
-    pay_above(edit words.chunk_up_to(k, slice_size), digits.chunk_up_to(k, slice_size), cut)
     groups[k] = contenders_in(Band { low: cut, high: cut }, digits.chunk_up_to(k, slice_size))
+
+    // The selection will need their identifiers, which can be on their way in the meantime.
+    for contender in groups[k].first_items(row_size) {
+      recipients.prefetch(k * slice_size + contender.offset)
+    }
+
+    pay_above(edit words.chunk_up_to(k, slice_size), digits.chunk_up_to(k, slice_size), cut)
   })
 
   Draft { amounts: words, tally, rounded_up: count_above(digits, cut), groups }
@@ -239,7 +251,7 @@ pub fn pay(
   lanes: LaneRate,
 ) -> Division {
   var draft = if sample.size < min_sample_size {
-    draft_by_counting(fund, words, lanes)
+    draft_by_counting(fund, recipients, words, lanes)
   } else {
     // A wrong guess has overwritten the words, so the wide code starts again from the recipients.
     draft_in_band(fund, words, lanes, guess_band(sample, lanes))
