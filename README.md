@@ -45,35 +45,53 @@ floor. Identifiers only break ties, and aren't checked for repeats.
 A request that can't be met fails with `Impossible` or `ImpossibleDistrict`, which say why.
 
 ## Speed
-Samples suggest a narrow bracket for the rate. Threads total their own slices in 128-bit integers,
+A list is read once. If every weight is under 2^24 and every floor under 2^20, that pass packs each
+recipient into the word that will hold their amount, and the rest is done on those words, in vector
+lanes. Caps can be any size, as long as no share whose cap is 2^20 or more gets that far. Any other
+list takes the wide code, which works on the recipients themselves in 128-bit integers. The two give
+the same answers, and each district goes its own way.
+
+Samples and Newton's method suggest a narrow bracket for the rate. Threads total their own slices,
 and set aside the few recipients who meet a limit inside the bracket. An exact search among those
-gives the rate. A wrong guess costs about five more passes, and never changes the answer. Radix
-selection then finds the largest remainders. No floats are used.
+gives the rate, and radix selection finds the largest remainders. Floats are only used to guess.
+Each guess is checked in integers, so a wrong one costs time and never changes the answer.
 
-| 50 million recipients | 4 cores | 1 core |
+| One fund among 50 million recipients | 4 cores | 1 core |
 |-|-:|-:|
-| Varied terms, in one list or districts of 100,000 | 0.4 to 0.7 s | 1.6 to 2.0 s |
-| Identical terms, so that identifiers decide every coin | 0.8 s | 2.6 s |
-| Districts of 100 | 1.2 s | 4.1 s |
+| A pension roll, as one list or 400 uneven districts | 0.04 to 0.06 s | 0.13 s |
+| The same, as 50,000 towns | 0.06 to 0.07 s | 0.2 s |
+| Districts of 100 | 0.25 s | 0.6 s |
+| Identical terms, so that identifiers decide every coin | 0.2 s | 0.7 s |
+| Numbers that need the wide code | 0.3 s | 1.3 s |
 
-Those runs peak at 2.2 GB, of which the recipients take 1.6 and the amounts 0.4. To repeat them, run
-`stet build bench/main.stet -o tmp/bench && tmp/bench 50000000`. Time is linear in the list's size
-on average, but the samples' seeds are fixed, so a list that's arranged against them could be slow.
+Those are with AVX-512, and without it a pension roll takes about half as long again. A list of five takes 0.5 us. The
+pension roll peaks at 2.1 GB, of which the recipients take 1.6 and the amounts 0.4, and the others
+at 2.2. To repeat the first two rows, run
+`stet build bench/national.stet -o tmp/national && tmp/national 50000000`, and for the rest do the
+same with bench/main.stet.
+
+Time is linear in the list's size on average, but samples are taken at fixed places, so a list
+that's arranged against them could be slow. A fund within a few coins of the least or the most that
+a list can take is slower too, by up to 30 times if millions then meet a limit at one rate.
 `STET_CORES` limits the threads. Inside a server's request, Stet runs the work on one.
 
 ## What's proved, and what's tested
 These steps are proved, for every call that returns:
-- A weight times a rate gives the exact whole coins and remainder.
-- A share that's been limited and rounded down is within the floor and cap, and has room for another
-  coin if it has a remainder.
+- In `reason` and in the wide code, a weight times a rate gives the exact whole coins and remainder.
+- There too, a share that's been limited and rounded down is within the floor and cap, and has room
+  for another coin if it has a remainder.
 - The keys that the selection compares put the larger remainder first, then the lower identifier,
   and then the earlier position.
 - Given the least and the most that some recipients can take, a fund is refused just when it's
   outside them, and a district's narrowed limits allow just the amounts that suit it and its members.
 
-The search, the selection and the code that joins the steps are only tested. So it's tested, and not
-proved, that a whole division adds up to the fund, respects every limit, refuses only what it must,
-keeps identical recipients within a coin and agrees with its explanation. The tests compare it with
-a model that sorts and uses unbounded integers. test/threads.sh audits lists of 20 million, and
-compares the answers for a million on 1, 2, 3 and 8 threads. Overflow and indexes are checked at run
-time wherever they aren't proved.
+The packed code, which most lists take, is only tested, and that includes its totals, its share
+arithmetic and its limits. So are the search, the selection and the code that joins the steps. So
+it's tested, and not proved, that a whole division adds up to the fund, respects every limit,
+refuses only what it must, keeps identical recipients within a coin and agrees with its explanation.
+
+The tests compare amounts and explanations with a model that sorts and uses unbounded integers.
+test/threads.sh audits lists of 20 million, and compares the answers for a million on 1, 2, 3 and 8
+threads. test/national.sh compares 60 divisions of 50 million with checksums from before there was
+any packed code. Overflow and indexes are checked at run time wherever they aren't proved, apart
+from one difference of products in `LaneRate.times`, which is meant to wrap.
