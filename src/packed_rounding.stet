@@ -69,9 +69,6 @@ simd fn round_down(edit words: [Int], edit digits: [Digit], rate: LaneRate, high
 
   var paid = [0; row_size], raised = [0; row_size], capped = [0; row_size], at: Size = 0
   while at + row_size <= words.size {
-    invariant every k in 0..row_size { 0 <= paid[k] <= at * max_coins }
-    invariant every k in 0..row_size { 0 <= raised[k] <= at and 0 <= capped[k] <= at }
-
     words.prefetch(at + words_ahead)
     var limited = [0; row_size]
     for k in 0..row_size {

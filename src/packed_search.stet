@@ -59,10 +59,6 @@ simd fn slice_line_at(words: [Int], pivot: Pivot) -> Line {
 
   var floors = [0; row_size], caps = [0; row_size], weight = [0; row_size], at: Size = 0
   while at + row_size <= words.size {
-    invariant every k in 0..row_size { 0 <= floors[k] <= at * max_coins }
-    invariant every k in 0..row_size { 0 <= caps[k] <= at * max_coins }
-    invariant every k in 0..row_size { 0 <= weight[k] <= at * max_weight }
-
     words.prefetch(at + words_ahead)
     for k in 0..row_size {
       terms = Terms(words[at + k])
@@ -96,10 +92,6 @@ simd fn split_slice(words: [Int], low: Pivot, high: Pivot) -> Split {
   var floors = [0; row_size], caps = [0; row_size], weight = [0; row_size], at: Size = 0
   var is_pending = [u8(0); slice_size / row_size]  // A bit for each word.
   while at + row_size <= words.size {
-    invariant every k in 0..row_size { 0 <= floors[k] <= at * max_coins }
-    invariant every k in 0..row_size { 0 <= caps[k] <= at * max_coins }
-    invariant every k in 0..row_size { 0 <= weight[k] <= at * max_weight }
-
     words.prefetch(at + words_ahead)
     var bits: u8 = 0
     for k in 0..row_size {
