@@ -45,11 +45,11 @@ floor. Identifiers only break ties, and aren't checked for repeats.
 A request that can't be met fails with `Impossible` or `ImpossibleDistrict`, which say why.
 
 ## Speed
-A list is read once. If every weight is under 2^24 and every floor under 2^20, that pass packs each
-recipient into the word that will hold their amount, and the rest is done on those words, in vector
-lanes. Caps can be any size, as long as no share whose cap is 2^20 or more gets that far. Any other
-list takes the wide code, which works on the recipients themselves in 128-bit integers. The two give
-the same answers, and each district goes its own way.
+If every weight is under 2^24 and every floor under 2^20, one pass packs each recipient into the
+word that will hold their amount, and the rest is done on those words, in vector lanes. Caps can be
+any size, as long as no share whose cap is 2^20 or more gets that far. Any other list takes the wide
+code, which works on the recipients themselves in 128-bit integers. The two give the same answers,
+and each district goes its own way.
 
 Samples and Newton's method suggest a narrow bracket for the rate. Threads total their own slices,
 and set aside the few recipients who meet a limit inside the bracket. An exact search among those
@@ -64,9 +64,9 @@ Each guess is checked in integers, so a wrong one costs time and never changes t
 | Identical terms, so that identifiers decide every coin | 0.2 s | 0.7 s |
 | Numbers that need the wide code | 0.3 s | 1.3 s |
 
-Those are with AVX-512, and without it a pension roll takes about half as long again. A list of five takes 0.5 us. The
-pension roll peaks at 2.1 GB, of which the recipients take 1.6 and the amounts 0.4, and the others
-at 2.2. To repeat the first two rows, run
+Those are with AVX-512, and without it a pension roll takes about half as long again. A list of five
+takes 0.5 us. The pension roll peaks at 2.1 GB, of which the recipients take 1.6 and the amounts
+0.4, and the others at 2.2. To repeat the first two rows, run
 `stet build bench/national.stet -o tmp/national && tmp/national 50000000`, and for the rest do the
 same with bench/main.stet.
 
