@@ -37,6 +37,7 @@ pub data Distribution { districts: Division, members: List<Division> }
 // the rate is the lowest at which the shares add up to the fund. Shares are rounded down, and the
 // coins that are left go one each to the largest remainders. A tie goes to the lower identifier.
 pub fn divide(fund: Coins, recipients: [Recipient]) -> Division fails Impossible {
+  claim succeeds == limits.can_share(fund, recipients)
   tested claim if succeeds { result.amounts.sum() == fund }
   tested claim if succeeds {
     every at, recipient in recipients { recipient.floor <= result.amounts[at] <= recipient.cap }
@@ -73,4 +74,16 @@ pub fn divide_among_districts(fund: Coins, districts: [District]) -> Distributio
   })
 
   Distribution { districts: upper, members }
+}
+
+// A request isn't refused if there's any way at all to pay out its fund within the limits, with
+// just the floor for those who have no weight.
+pub proof fn no_payable_fund_is_refused(recipients: [Recipient], amounts: [Int]) {
+  require amounts.size == recipients.size
+  require every at, recipient in recipients {
+    recipient.floor <= amounts[at] <= recipient.cap
+      and (recipient.weight > 0 or amounts[at] == recipient.floor)
+  }
+
+  claim limits.can_share(amounts.sum(), recipients)
 }

@@ -1,10 +1,10 @@
 // Divides a fund over one list, by the packed code if its numbers allow, and else by the wide code.
 // The two give the same answers.
 
-import ./limits { Capacity, CrossedLimits }
+import ./limits { Capacity, CrossedLimits, are_uncrossed }
 import ./packed_rounding { LaneRate }
 import ./packed_search
-import ./packing { Roll }
+import ./packing { Roll, are_words_of }
 import ./rate
 import ./rounding { Division }
 import ./sampling
@@ -16,7 +16,18 @@ pub type Survey { pub readonly capacity: Capacity, roll: Roll? }
 
 pub fn Survey.empty() -> Survey { Survey { capacity: Capacity {}, roll: none } }
 
+pub spec fn Survey.is_of(self, recipients: [Recipient]) -> Bool {
+  are_uncrossed(recipients)
+    and @capacity.is_of(recipients)
+    and if @roll is some(roll) {
+      are_words_of(roll.words, recipients) and roll.summary.is_of(recipients)
+    }
+}
+
 pub fn Survey.new(recipients: [Recipient]) -> Survey fails CrossedLimits {
+  claim succeeds == are_uncrossed(recipients)
+  claim if succeeds { result.is_of(recipients) }
+
   roll = packing.pack(recipients)
     else return Survey { capacity: limits.capacity_of(recipients), roll: none }
 

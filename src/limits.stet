@@ -1,6 +1,6 @@
 // Decides whether a request is possible.
 
-import ./slices { map_slices, read_ahead }
+import ./slices { map_slices, piece, pieces_add_up, read_ahead, slice_size }
 import ./terms { Coins, Recipient }
 
 // Why a fund can't be divided.
@@ -27,12 +27,36 @@ pub fn Capacity.plus(self, other: Capacity) -> Capacity {
   Capacity { least: @least + other.least, most: @most + other.most }
 }
 
+pub spec fn Capacity.is_of(self, recipients: [Recipient]) -> Bool {
+  @least == recipients.sum(recipient => recipient.floor)
+    and @most == recipients.sum(recipient => recipient.most())
+}
+
+pub spec fn are_uncrossed(recipients: [Recipient]) -> Bool {
+  every recipient in recipients { recipient.floor <= recipient.cap }
+}
+
+// Whether a request is possible.
+pub spec fn can_share(fund: Int, recipients: [Recipient]) -> Bool {
+  are_uncrossed(recipients)
+    and recipients.sum(each => each.floor) <= fund <= recipients.sum(each => each.most())
+}
+
 // The first recipient whose floor is above their cap.
 pub data CrossedLimits { recipient: Recipient }
 
 pub fn capacity_of(recipients: [Recipient]) -> Capacity fails CrossedLimits {
+  claim succeeds == are_uncrossed(recipients)
+  claim if succeeds { result.is_of(recipients) }
+
+  parts = map_slices(recipients, slice => slice_capacity(slice))
+  prove every k, part in parts { part.is_of(piece(recipients, k, slice_size)) }
+  prove every k in 0..parts.size { are_uncrossed(piece(recipients, k, slice_size)) }
+  proof pieces_add_up(recipients, slice_size, each => each.floor, parts, part => part.least)
+  proof pieces_add_up(recipients, slice_size, each => each.most(), parts, part => part.most)
+
   var total = Capacity {}
-  for part in map_slices(recipients, slice => slice_capacity(slice)) { total = total.plus(part) }
+  for part in parts { total = total.plus(part) }
 
   total
 }

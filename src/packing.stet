@@ -3,8 +3,11 @@
 // The words go in the list that will hold the amounts, so they take no memory of their own. Later
 // passes read a quarter of the bytes, and work on a row of recipients with each instruction.
 
+part proofs/packing
+
 import parallel
 import ./limits { Capacity }
+import ./slices { piece, pieces_add_up }
 import ./terms { Recipient }
 
 const weight_bits = 24
@@ -25,6 +28,8 @@ const recipients_ahead = 128
 const part_size = 1 << 19
 
 pub inline fn total(row: [Int; row_size]) -> Int {
+  claim result == row.sum()
+
   var sum = 0
   for k in 0..row_size { sum += row[k] }
   sum
@@ -36,6 +41,8 @@ pub type SmallCoins = Int where 0 <= it <= max_coins
 pub data Terms { weight: SmallWeight, floor: SmallCoins, cap: SmallCoins }
 
 pub inline fn Terms.word(self) -> Int {
+  claim Terms(result) == self
+
   Int.wrap(u64(@weight) | u64(@floor) << weight_bits | u64(@cap) << (weight_bits + coin_bits))
 }
 
@@ -53,12 +60,39 @@ pub fn Terms.recipient(self) -> Recipient {
   Recipient { id: 0, weight: @weight, floor: @floor, cap: @cap }
 }
 
+// Whoever a word stands for at this position. Past the list's end, it's someone who can't be paid.
+pub spec fn entry(recipients: [Recipient], at: Int) -> Recipient {
+  if 0 <= at < recipients.size { recipients[at] } else { Recipient { id: 0, weight: 0, cap: 0 } }
+}
+
+// Packing loses nothing but the identifier, and the part of a cap that's over `max_coins`.
+pub spec fn is_word_of(word: Int, recipient: Recipient) -> Bool {
+  terms = Terms(word)
+  terms.weight == recipient.weight
+    and terms.floor == recipient.floor
+    and terms.cap == min(recipient.cap, max_coins)
+    and terms.floor <= terms.cap
+}
+
+pub spec fn are_words_of(words: [Int], recipients: [Recipient]) -> Bool {
+  words.size % row_size == 0
+    and recipients.size <= words.size < recipients.size + row_size
+    and every at, word in words { is_word_of(word, entry(recipients, at)) }
+}
+
 // What packing finds out about some recipients.
 pub data Summary {
   capacity: Capacity = Capacity {},
   weight: i128 = 0,
   packed_most: i128 = 0,        // The most that can be paid within the caps as they're packed.
   cut_weight: SmallWeight = 0,  // Nobody whose cap was cut down to `max_coins` weighs more.
+}
+
+// The other two fields only steer the search.
+pub spec fn Summary.is_of(self, recipients: [Recipient]) -> Bool {
+  @capacity.is_of(recipients) and every recipient in recipients {
+    recipient.cap <= max_coins or recipient.weight <= @cut_weight
+  }
 }
 
 fn Summary.plus(self, other: Summary) -> Summary {
@@ -75,17 +109,37 @@ pub data Roll { words: List<Int>, summary: Summary }
 
 // Returns none if a weight or a floor doesn't fit, or a floor is above its cap.
 pub fn pack(recipients: [Recipient]) -> Roll? {
+  claim (result is not none) == every recipient in recipients { fits(recipient) }
+  claim if result is some(roll) {
+    are_words_of(roll.words, recipients) and roll.summary.is_of(recipients)
+  }
+
   // A list that doesn't fit usually shows it at once, which saves a pass.
   if recipients.first_items(row_size).any(recipient => not fits(recipient)) { return none }
 
   var words = List.filled(recipients.size.round_up(row_size), 0)
   var parts = List<Summary?>.filled(recipients.size.ceil_div(part_size), none)
   parallel.each_index(parts.size, k => {
+    invariant every j in 0..k { describes(parts[j], piece(recipients, j, part_size)) }
+    invariant every at in 0..min(k * part_size, words.size) {
+      parts[at / part_size] is none or is_word_of(words[at], entry(recipients, at))
+    }
+
     parts[k] = pack_part(recipients.chunk_up_to(k, part_size), edit words.chunk_up_to(k, part_size))
   })
 
   var summary = Summary {}
-  for part in parts { summary = summary.plus(try part) }
+  proof parts_cover(recipients, parts)
+  for k, part in parts {
+    invariant summary.capacity.least == parts[..k].sum(each => or_empty(each).capacity.least)
+    invariant summary.capacity.most == parts[..k].sum(each => or_empty(each).capacity.most)
+    invariant every j in 0..k {
+      parts[j] is some(each) and each.cut_weight <= summary.cut_weight
+    }
+
+    summary = summary.plus(try part)
+  }
+
   Roll { words, summary }
 }
 
@@ -95,6 +149,11 @@ inline fn fits(recipient: Recipient) -> Bool {
 
 simd fn pack_part(recipients: [Recipient], edit words: [Int]) -> Summary? {
   require recipients.size <= words.size <= part_size
+  proved require words.size % row_size == 0, words.size < recipients.size + row_size
+  claim (result is not none) == every recipient in recipients { fits(recipient) }
+  claim if result is some(summary) {
+    are_words_of(words, recipients) and summary.is_of(recipients)
+  }
 
   var last_row = [Recipient { id: 0, weight: 0, cap: 0 }; row_size]
 
@@ -108,6 +167,15 @@ simd fn pack_part(recipients: [Recipient], edit words: [Int]) -> Summary? {
     invariant every k in 0..row_size { 0 <= weight[k] <= at * max_weight }
     invariant every k in 0..row_size { 0 <= most_high[k] <= at * 0x7fff_ffff }
     invariant every k in 0..row_size { 0 <= most_low[k] <= at * 0xffff_ffff }
+    invariant at % row_size == 0, at <= words.size
+    invariant least.sum() == before(recipients, at).sum(each => min(each.floor, max_coins))
+    invariant (most_high.sum() << 32) + most_low.sum()
+      == before(recipients, at).sum(each => each.most())
+    invariant are_flagged(misfits, recipients, at), bound_the_cut(cut_weight, recipients, at)
+    invariant every i in 0..at { is_word_if_it_fits(words[i], entry(recipients, i)) }
+    invariant if at <= recipients.size {
+      every k in 0..row_size { last_row[k] == entry(recipients, -1) }
+    }
 
     for k in 0..row_size by 2 { recipients.prefetch(at + k + recipients_ahead) }
     is_short = at + row_size > recipients.size
@@ -116,8 +184,16 @@ simd fn pack_part(recipients: [Recipient], edit words: [Int]) -> Summary? {
     }
 
     source = if is_short { last_row[..] } else { recipients[at..at + row_size] }
+    prove every k in 0..row_size { source[k] == entry(recipients, at + k) }
     var row = [0; row_size]
     for k in 0..row_size {
+      invariant least.sum() == before(recipients, at + k).sum(each => min(each.floor, max_coins))
+      invariant (most_high.sum() << 32) + most_low.sum()
+        == before(recipients, at + k).sum(each => each.most())
+      invariant are_flagged(misfits, recipients, at + k)
+      invariant bound_the_cut(cut_weight, recipients, at + k)
+      invariant every j in 0..k { is_word_if_it_fits(row[j], entry(recipients, at + j)) }
+
       recipient = source[k]
       terms = Terms {
         weight: min(recipient.weight, max_weight),
@@ -143,6 +219,11 @@ simd fn pack_part(recipients: [Recipient], edit words: [Int]) -> Summary? {
 
   var heaviest = 0
   for k in 0..row_size { heaviest = max(heaviest, cut_weight[k]) }
+  prove every k in 0..row_size { cut_weight[k] <= heaviest }
+  prove every i, each in recipients {
+    each == entry(recipients, i) and (each.cap <= max_coins or each.weight <= heaviest)
+  }
+
   Summary {
     capacity: Capacity {
       least: total(least),
