@@ -4,12 +4,15 @@
 // Counting finds the digit at which the coins run out, and only those at it go to the selection.
 // For a long roll a sample suggests a band of digits beforehand, so one pass does nearly all.
 
+part proofs/lanes
+
 import masks
 import parallel
 import cpu/simd512
-import ./packing { Roll, SmallWeight, Terms, max_coins, row_size, total, words_ahead }
+import ./packing { Roll, SmallWeight, Terms, max_coins, row_size, total, unpacked, words_ahead }
 import ./rate { Rate }
 import ./rounding { Division, Draft, Tally }
+import ./rule { is_over_cap, is_under_floor, limited_share, remainder_of, rounded_down }
 import ./selection { Contender }
 import ./slices { slice_count, slice_size }
 import ./terms { Coins, Recipient }
@@ -18,6 +21,8 @@ import ./terms { Coins, Recipient }
 // rate allows no more.
 const places = 11
 const max_digit = (1 << places) - 1
+const steps_per_coin = 1 << (places - 1)
+const over_every_cap = (max_coins << places) + 1
 
 type Digit = u16
 
@@ -31,7 +36,10 @@ const min_sample_size = 16_384
 // contenders, which is about four standard errors.
 const sample_noise = 1.25
 
+// Within these, the error in `LaneRate.times` fits a word. No roll that fits in memory is paid so
+// many coins within its packed caps.
 const max_divisor = 1 << 62
+const max_rate_coins = 1 << 59
 
 // A rate in the form that vector lanes multiply by. It's in steps, which are twice a share's last
 // place: `steps` over `divisor`, whose first 32 bits are `estimate`.
@@ -40,40 +48,106 @@ pub type LaneRate {
   divisor: Int where 0 < it <= max_divisor,
   estimate: u32,
   shift: Int where 0 < it < 63,
+  pub readonly exact: ProofOnly<Rate>,
+}
+  claim @divisor == @exact.weight, @exact.coins <= max_rate_coins
+  claim (@exact.coins * steps_per_coin - @steps) % (1 << 64) == 0
+  claim @estimate == @exact.coins * steps_per_coin * (1 << @shift) / @divisor
+  claim @estimate >= 1 << 31 or @shift == 32
+
+// So many coins, to `places` binary places. It's even if that's exact, and otherwise it's the odd
+// number between the even ones on each side. So it compares with whole coins as the fraction does.
+spec fn to_odd(top: Int, bottom: Int) -> Int {
+  opaque
+
+  require bottom > 0
+
+  2 * (top * steps_per_coin / bottom) + Int(top * steps_per_coin % bottom != 0)
+}
+
+spec fn digit_of(recipient: Recipient, rate: Rate) -> Int {
+  opaque
+
+  to_odd(remainder_of(recipient, rate), rate.weight)
 }
 
 // Returns none if the rate is too wide for lanes, or would pay someone past a cap that was cut.
 pub fn LaneRate.of(rate: Rate, cut_weight: SmallWeight) -> LaneRate? {
-  if rate.weight > max_divisor { return none }
+  claim if result is some(lanes) {
+    lanes.exact == rate and cut_weight * rate.coins <= max_coins * rate.weight
+  }
+
+  if rate.weight > max_divisor or rate.coins > max_rate_coins { return none }
   if i128(rate.coins) * max(cut_weight, 1) > rate.weight * max_coins { return none }
 
   (steps, divisor) = (i128(rate.coins) << (places - 1), Int(rate.weight))
   shift = 32 - Int(steps / divisor).bit_width()
-  LaneRate { steps: Int.wrap(steps), divisor, estimate: u32((steps << shift) / divisor), shift }
+  prove shift == 32 or steps / divisor * (1 << shift) >= 1 << 31 by { cases shift }
+  prove steps / divisor * divisor * (1 << shift) <= steps * (1 << shift)
+  prove steps / divisor * (1 << shift) <= steps * (1 << shift) / divisor
+  estimate = u32((steps << shift) / divisor)
+  LaneRate { steps: Int.wrap(steps), divisor, estimate, shift, exact: proof_only(rate) }
 }
 
-// A weight's share, to `places` binary places. It's even if that's exact, and otherwise it's the
-// odd number between the even ones on each side. So it compares with whole coins as the exact share
-// does. A share that's far above any packed cap is only roughly right.
+// A weight's share, rounded to odd. One that's above every packed cap is only roughly right.
 inline fn LaneRate.times(self, weight: SmallWeight) -> Int {
-  // This is less than a step off, so the error fits a word though the two products may not.
+  claim min(result, over_every_cap)
+    == min(to_odd(weight * @exact.coins, @exact.weight), over_every_cap)
+
   nearest = Int((u64(weight) * u64(@estimate) + (u64(1) << (@shift - 1))) >> @shift)
-  error = weight *% @steps -% nearest *% @divisor
-  2 * nearest + max(min(error, 1), -1)
+  proof nearest_is_near(self, weight, nearest)
+  proof odd_rounding_from_error(weight * @exact.coins, @divisor, nearest)
+  2 * nearest + max(min(@error_of(nearest, weight), 1), -1)
+}
+
+// How far the share is above `nearest` steps, times the divisor. The products may wrap, but their
+// difference is the true one.
+inline fn LaneRate.error_of(self, nearest: Int, weight: SmallWeight) -> Int {
+  spec error = weight * @exact.coins * steps_per_coin - nearest * @divisor
+
+  proved require Int.min_value() <= error <= Int.max_value()
+  claim result == error
+
+  spec wraps = (@exact.coins * steps_per_coin - @steps) / (1 << 64)
+  prove weight * @exact.coins * steps_per_coin == weight * @steps + weight * wraps * (1 << 64)
+  weight *% @steps -% nearest *% @divisor
+}
+
+spec fn is_rounded(word: Int, rate: Rate, high: Int, amount: Int, digit: Int) -> Bool {
+  digit == digit_of(unpacked(word), rate)
+    and amount == rounded_down(unpacked(word), rate) + Int(digit > high)
 }
 
 // Replaces each word by its limited share, rounded down, and sets its digit. One whose digit is
 // above `high` gets a leftover coin too, which the tally doesn't count.
 simd fn round_down(edit words: [Int], edit digits: [Digit], rate: LaneRate, high: Digit) -> Tally {
+  spec packed = old words
+
   require words.size <= digits.size <= slice_size
+  require words.size % row_size == 0, high <= max_digit
+  claim every at, word in packed { is_rounded(word, rate.exact, high, words[at], digits[at]) }
+  claim every at in words.size..digits.size { digits[at] == (old digits)[at] }
+  claim result.paid == packed.sum(word => rounded_down(unpacked(word), rate.exact))
+  claim result.raised == packed.sum(word => Int(is_under_floor(unpacked(word), rate.exact)))
+  claim result.capped == packed.sum(word => Int(is_over_cap(unpacked(word), rate.exact)))
 
   var paid = [0; row_size], raised = [0; row_size], capped = [0; row_size], at: Size = 0
   while at + row_size <= words.size {
+    invariant at % row_size == 0, at <= words.size
+    invariant every i in 0..at { is_rounded(packed[i], rate.exact, high, words[i], digits[i]) }
+    invariant every i in at..words.size { words[i] == packed[i] }
+    invariant every i in at..digits.size { digits[i] == (old digits)[i] }
+    invariant are_tallies_of(packed[..at], rate.exact, paid.sum(), raised.sum(), capped.sum())
+
     words.prefetch(at + words_ahead)
     var limited = [0; row_size]
     for k in 0..row_size {
+      invariant are_tallies_of(packed[..at + k], rate.exact, paid.sum(), raised.sum(), capped.sum())
+      invariant every j in 0..k { is_limited(packed[at + j], rate.exact, limited[j]) }
+
       terms = Terms(words[at + k])
       share = rate.times(terms.weight)
+      proof lane_is_limited(unpacked(packed[at + k]), rate.exact, share)
       (floor, cap) = (terms.floor << places, terms.cap << places)
       limited[k] = max(min(share, cap), floor)
       paid[k] += limited[k] >> places

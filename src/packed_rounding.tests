@@ -21,11 +21,27 @@ test "a lane multiplies exactly, up to the largest cap" (rate: Rate, weight: Sma
 
 test "a lane multiplies exactly at the ends of every range" {
   rate = Rate {
-    coins: each(0, 1, 2, max_coins, 3 * max_coins - 1, max_divisor - 1, Int.max_value()),
+    coins: each(
+      0,
+      1,
+      2,
+      max_coins,
+      3 * max_coins - 1,
+      max_rate_coins - 1,
+      max_rate_coins,
+      max_divisor - 1,
+      Int.max_value(),
+    ),
     weight: each(i128(1), 3, max_weight, 1 << 44, max_divisor - 1, max_divisor),
   }
 
   expect_an_exact_share(rate, each(0, 1, 3, max_coins, max_coins + 1, max_weight))
+}
+
+test "lanes take a rate just when it's within their limits" {
+  (coins, weight) = (max_rate_coins + each(0, 1), max_divisor + each(0, 1))
+  is_taken = LaneRate.of(Rate { coins, weight }, 0) is not none
+  expect is_taken == (coins == max_rate_coins and weight == max_divisor)
 }
 
 // A request that can be packed, and the wide code's answer to it.

@@ -60,6 +60,8 @@ pub fn Terms.recipient(self) -> Recipient {
   Recipient { id: 0, weight: @weight, floor: @floor, cap: @cap }
 }
 
+pub spec fn unpacked(word: Int) -> Recipient { Terms(word).recipient() }
+
 // Whoever a word stands for at this position. Past the list's end, it's someone who can't be paid.
 pub spec fn entry(recipients: [Recipient], at: Int) -> Recipient {
   if 0 <= at < recipients.size { recipients[at] } else { Recipient { id: 0, weight: 0, cap: 0 } }

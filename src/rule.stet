@@ -1,0 +1,51 @@
+// What a division has to be, in the words that the claims use. None of this is built, and its
+// arithmetic is exact.
+
+import ./rate { Rate }
+import ./terms { Recipient }
+
+// A recipient's weight times the rate, held within their limits. It's in parts of a coin, and the
+// rate's weight is how many parts make one.
+pub spec fn limited_share(recipient: Recipient, rate: Rate) -> Int {
+  opaque
+
+  claim result >= 0
+
+  max(
+    min(recipient.weight * rate.coins, recipient.cap * rate.weight),
+    recipient.floor * rate.weight,
+  )
+}
+
+pub spec fn rounded_down(recipient: Recipient, rate: Rate) -> Int {
+  opaque
+
+  limited_share(recipient, rate) / rate.weight
+}
+
+pub spec fn remainder_of(recipient: Recipient, rate: Rate) -> Int {
+  opaque
+
+  claim 0 <= result < rate.weight
+
+  limited_share(recipient, rate) % rate.weight
+}
+
+pub spec fn is_under_floor(recipient: Recipient, rate: Rate) -> Bool {
+  opaque
+
+  recipient.weight * rate.coins < recipient.floor * rate.weight
+}
+
+pub spec fn is_over_cap(recipient: Recipient, rate: Rate) -> Bool {
+  opaque
+
+  recipient.weight * rate.coins > recipient.cap * rate.weight
+}
+
+// A share that's rounded down is within the limits, with room for a coin if it has a remainder.
+pub proof fn rounding_keeps_limits(recipient: Recipient, rate: Rate) {
+  require recipient.floor <= recipient.cap
+  claim recipient.floor <= rounded_down(recipient, rate)
+  claim rounded_down(recipient, rate) + Int(remainder_of(recipient, rate) > 0) <= recipient.cap
+}
