@@ -13,10 +13,20 @@ Rate is Shown {
   }
 }
 
+pub spec fn Rate.is_below(self, other: Rate) -> Bool {
+  @coins * other.weight < other.coins * @weight
+}
+
 pub fn Rate.in_lowest_terms(self) -> Rate {
+  claim result.coins * @weight == @coins * result.weight
+
   if @coins == 0 { return zero }
 
   common = @coins.gcd(Int(@weight % @coins))
+  prove @coins == @coins / common * common
+  spec times = @weight / @coins * (@coins / common) + @weight % @coins / common
+  prove @weight == times * common
+  proof division_is_unique(@weight, common, times, 0)
   Rate { coins: @coins / common, weight: @weight / common }
 }
 

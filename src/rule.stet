@@ -17,6 +17,21 @@ pub spec fn limited_share(recipient: Recipient, rate: Rate) -> Int {
   )
 }
 
+pub spec fn spent(recipients: [Recipient], rate: Rate) -> Int {
+  recipients.sum(recipient => limited_share(recipient, rate))
+}
+
+pub spec fn uses_up(rate: Rate, fund: Int, recipients: [Recipient]) -> Bool {
+  spent(recipients, rate) == fund * rate.weight
+}
+
+// The lowest rate at which the limited shares add up to the fund.
+pub spec fn is_common_rate(rate: Rate, fund: Int, recipients: [Recipient]) -> Bool {
+  uses_up(rate, fund, recipients) and every lower: Rate {
+    if lower.is_below(rate) { spent(recipients, lower) < fund * lower.weight }
+  }
+}
+
 pub spec fn rounded_down(recipient: Recipient, rate: Rate) -> Int {
   opaque
 

@@ -6,10 +6,14 @@
 // Each round only visits the recipients who still have a threshold inside the bracket. For a
 // long list, samples usually supply a first bracket that leaves only a few percent of them.
 
+part proofs/search
+
 import parallel
 import random
+import ./limits { are_uncrossed }
 import ./rate { Rate }
-import ./slices { map_slices, read_ahead, slice_size }
+import ./rule { is_common_rate, limited_share, spent }
+import ./slices { map_slices, piece, pieces_add_up, read_ahead, slice_size }
 import ./terms { Coins, Recipient, Weight }
 
 // Choosing among this many thresholds takes four passes, and leaves about an eighth of the rest.
@@ -31,6 +35,9 @@ pub data Threshold { coins: Coins, weight: Weight }
 const zero = Threshold { coins: 0, weight: 1 }
 const infinity = Threshold { coins: 1, weight: 0 }
 
+// One without weight is infinite, and no claim asks for its rate.
+pub spec fn Threshold.rate(self) -> Rate { Rate { coins: @coins, weight: max(@weight, 1) } }
+
 fn floor_threshold(recipient: Recipient) -> Threshold {
   Threshold { coins: recipient.floor, weight: recipient.weight }
 }
@@ -46,6 +53,33 @@ fn Threshold.is_below(self, other: Threshold) -> Bool {
 
 // What some recipients are paid: `fixed` coins at their limits, and the rate times `weight`.
 pub data Line { fixed: i128 = 0, weight: i128 = 0 }
+
+// Like `limited_share`, this is in parts of a coin.
+pub spec fn Line.at(self, rate: Rate) -> Int { @fixed * rate.weight + @weight * rate.coins }
+
+// What a rate pays a line and some more recipients, beyond the fund.
+pub spec fn excess(fund: Coins, settled: Line, pending: [Recipient], rate: Rate) -> Int {
+  settled.at(rate) + spent(pending, rate) - fund * rate.weight
+}
+
+pub spec fn is_rising(settled: Line, pending: [Recipient]) -> Bool {
+  settled.weight >= 0 and are_uncrossed(pending)
+}
+
+// What `is_common_rate` says, for a search that has settled some of the recipients.
+pub spec fn is_answer(rate: Rate, fund: Coins, settled: Line, pending: [Recipient]) -> Bool {
+  opaque
+
+  excess(fund, settled, pending, rate) == 0 and every lower: Rate {
+    if lower.is_below(rate) { excess(fund, settled, pending, lower) < 0 }
+  }
+}
+
+pub spec fn suffices(rate: Threshold, fund: Coins, settled: Line, pending: [Recipient]) -> Bool {
+  opaque
+
+  rate.weight == 0 or excess(fund, settled, pending, rate.rate()) >= 0
+}
 
 pub fn Line.plus(self, other: Line) -> Line {
   Line { fixed: @fixed + other.fixed, weight: @weight + other.weight }
@@ -79,19 +113,44 @@ pub fn Line.uses_up(self, fund: Coins, rate: Threshold) -> Bool {
 
 // The line that the recipients' total is on at this rate.
 fn line_at(recipients: [Recipient], rate: Threshold) -> Line {
+  claim if are_uncrossed(recipients) { result.is_of(recipients, rate) }
+
   if recipients.size <= slice_size { return slice_line_at(recipients, rate) }
 
-  var total = Line {}
-  for line in map_slices(recipients, slice => slice_line_at(slice, rate)) {
-    total = total.plus(line)
+  lines = map_slices(recipients, slice => slice_line_at(slice, rate))
+  proof if are_uncrossed(recipients) {
+    prove every k, line in lines { line.is_of(piece(recipients, k, slice_size), rate) }
+    pieces_add_up(
+      recipients,
+      slice_size,
+      each => fixed_below(each, rate),
+      lines,
+      line => line.fixed,
+    )
+    pieces_add_up(
+      recipients,
+      slice_size,
+      each => weight_below(each, rate),
+      lines,
+      line => line.weight,
+    )
   }
+
+  var total = Line {}
+  for line in lines { total = total.plus(line) }
+  prove total.fixed == lines.sum(line => line.fixed), total.weight == lines.sum(line => line.weight)
 
   total
 }
 
 fn slice_line_at(recipients: [Recipient], rate: Threshold) -> Line {
+  claim if are_uncrossed(recipients) { result.is_of(recipients, rate) }
+
   var line = Line {}
   for at, recipient in recipients {
+    invariant if are_uncrossed(recipients) { line.is_of(recipients[..at], rate) }
+
+    proof floor_comes_first(recipient, rate)
     read_ahead(recipients, at)
     has_left_floor = floor_threshold(recipient).is_below(rate)
     line.add(recipient, has_left_floor, cap_threshold(recipient).is_below(rate))
@@ -101,11 +160,36 @@ fn slice_line_at(recipients: [Recipient], rate: Threshold) -> Line {
 }
 
 fn is_enough(rate: Threshold, fund: Coins, settled: Line, pending: [Recipient]) -> Bool {
-  settled.plus(line_at(pending, rate)).uses_up(fund, rate)
+  claim if is_rising(settled, pending) { result == suffices(rate, fund, settled, pending) }
+
+  line = line_at(pending, rate)
+  proof if are_uncrossed(pending) and rate.weight > 0 {
+    prove every each in pending { is_on_line(each, rate, rate.rate()) } by {
+      on_line_at_its_end(each, rate)
+    }
+
+    line_is_the_total(line, pending, rate, rate.rate())
+  }
+
+  settled.plus(line).uses_up(fund, rate)
+}
+
+pub data Bracket { low: Threshold = zero, high: Threshold = infinity }
+  where low.weight > 0 and high.coins > 0
+
+pub spec fn Bracket.has(self, rate: Rate) -> Bool {
+  opaque
+
+  @low.coins * rate.weight <= rate.coins * @low.weight
+    and rate.coins * @high.weight <= @high.coins * rate.weight
 }
 
 // It holds the answer if `high` uses up the fund and `low` doesn't.
-pub data Bracket { low: Threshold = zero, high: Threshold = infinity }
+pub spec fn Bracket.holds(self, fund: Coins, settled: Line, pending: [Recipient]) -> Bool {
+  is_rising(settled, pending)
+    and not suffices(@low, fund, settled, pending)
+    and suffices(@high, fund, settled, pending)
+}
 
 fn Bracket.surrounds(self, threshold: Threshold) -> Bool {
   @low.is_below(threshold) and threshold.is_below(@high)
@@ -115,8 +199,20 @@ fn Bracket.surrounds(self, threshold: Threshold) -> Bool {
 data Search { bracket: Bracket, settled: Line, pending: List<Recipient> }
 
 fn Search.new(bracket: Bracket, settled: Line, recipients: [Recipient]) -> Search {
+  claim result.bracket == bracket
+  claim if is_rising(settled, recipients) { result.stands_for(settled, recipients) }
+
   var search = Search { bracket, settled, pending: [] }
-  for part in map_slices(recipients, slice => settle_slice(slice, bracket)) {
+  for k, part in map_slices(recipients, slice => settle_slice(slice, bracket)) {
+    spec done = recipients[..min(k * slice_size, recipients.size)]
+
+    invariant search.bracket == bracket
+    invariant if is_rising(settled, recipients) { search.stands_for(settled, done) }
+
+    prove if are_uncrossed(recipients) {
+      part.bracket == bracket and part.stands_for(Line {}, piece(recipients, k, slice_size))
+    }
+
     search.settled = search.settled.plus(part.settled)
     search.pending.extend(part.pending)
   }
@@ -125,15 +221,34 @@ fn Search.new(bracket: Bracket, settled: Line, recipients: [Recipient]) -> Searc
 }
 
 fn settle_slice(recipients: [Recipient], bracket: Bracket) -> Search {
+  claim result.bracket == bracket
+  claim if are_uncrossed(recipients) { result.stands_for(Line {}, recipients) }
+
   var settled = Line {}, pending = List<Recipient>()
   for at, recipient in recipients {
+    invariant if are_uncrossed(recipients) { is_rising(settled, pending) }
+    invariant every rate: Rate {
+      if are_uncrossed(recipients) and bracket.has(rate) {
+        settled.at(rate) + spent(pending, rate) == spent(recipients[..at], rate)
+      }
+    }
+
     read_ahead(recipients, at)
     (floor, cap) = (floor_threshold(recipient), cap_threshold(recipient))
     (leaves_floor, reaches_cap) = (floor.is_below(bracket.high), cap.is_below(bracket.high))
     if (leaves_floor & bracket.low.is_below(floor)) | (reaches_cap & bracket.low.is_below(cap)) {
       pending.push(recipient)
     } else {
+      spec before = settled
       settled.add(recipient, leaves_floor, reaches_cap)
+      prove every rate: Rate {
+        if recipient.floor <= recipient.cap and bracket.has(rate) {
+          settled.at(rate) == before.at(rate) + limited_share(recipient, rate)
+        }
+      } by {
+        floor_comes_first(recipient, bracket.high)
+        on_line_if_settled(recipient, bracket, rate)
+      }
     }
   }
 
@@ -156,11 +271,21 @@ fn choose_pivots(pending: [Recipient], bracket: Bracket) -> List<Threshold> {
 
 // One round of the search, which moves the bracket's ends to two neighboring pivots.
 fn narrow(fund: Coins, bracket: Bracket, settled: Line, pending: [Recipient]) -> Search {
+  claim if bracket.holds(fund, settled, pending) { result.leads_to(fund, settled, pending) }
+
   pivots = choose_pivots(pending, bracket)
-  too_low = pivots.partition_point(pivot => not is_enough(pivot, fund, settled, pending))
-  low = pivots[..too_low].last() else bracket.low
-  high = pivots[too_low..].first() else bracket.high
-  Search(Bracket { low, high }, settled, pending)
+  var inner = bracket, from: Size = 0, to = pivots.size
+  while from < to {
+    invariant if bracket.holds(fund, settled, pending) { inner.holds(fund, settled, pending) }
+
+    middle = (from + to) / 2
+    inner.exclude(pivots[middle], fund, settled, pending)
+    if pivots[middle].is_below(inner.high) { from = middle + 1 } else { to = middle }
+  }
+
+  search = Search(inner, settled, pending)
+  proof search.is_on_course(fund, settled, pending)
+  search
 }
 
 // The bracket around the rates that some samples need for their part of the fund.
@@ -184,12 +309,21 @@ fn guess_bracket(fund: Coins, recipients: [Recipient]) -> Bracket {
 
 // Starts from any bracket, in one pass. Returns none if it turns out not to hold the answer.
 fn try_bracket(fund: Coins, bracket: Bracket, recipients: [Recipient]) -> Search? {
+  claim if are_uncrossed(recipients) and result is some(found) {
+    found.leads_to(fund, Line {}, recipients)
+  }
+
   search = Search(bracket, Line {}, recipients)
+  proof search.is_on_course(fund, Line {}, recipients)
   if is_enough(bracket.low, fund, search.settled, search.pending) { return none }
   if is_enough(bracket.high, fund, search.settled, search.pending) { search } else { none }
 }
 
 fn begin(fund: Coins, recipients: [Recipient]) -> Search {
+  claim if Bracket {}.holds(fund, Line {}, recipients) {
+    result.leads_to(fund, Line {}, recipients)
+  }
+
   guessed = if recipients.size < min_sampled_size {
     none
   } else {
@@ -200,7 +334,15 @@ fn begin(fund: Coins, recipients: [Recipient]) -> Search {
 }
 
 fn finish(fund: Coins, take search: Search) -> Search {
+  spec start = old search
+  spec is_held = start.bracket.holds(fund, start.settled, start.pending)
+
+  claim result.pending == []
+  claim if is_held { result.leads_to(fund, start.settled, start.pending) }
+
   while search.pending.size > max_few {
+    invariant if is_held { search.leads_to(fund, start.settled, start.pending) }
+
     search = narrow(fund, search.bracket, search.settled, search.pending)
   }
 
@@ -208,28 +350,82 @@ fn finish(fund: Coins, take search: Search) -> Search {
 }
 
 fn finish_few(fund: Coins, start: Bracket, settled: Line, pending: [Recipient]) -> Search {
+  spec is_held = start.holds(fund, settled, pending)
+
+  claim result.pending == []
+  claim if is_held { result.leads_to(fund, settled, pending) }
+
   var bracket = start
-  for recipient in pending {
-    for threshold in [floor_threshold(recipient), cap_threshold(recipient)] {
-      if not bracket.surrounds(threshold) { continue }
-      if is_enough(threshold, fund, settled, pending) {
-        bracket.high = threshold
-      } else {
-        bracket.low = threshold
-      }
-    }
+  for at, recipient in pending {
+    invariant if is_held { bracket.holds(fund, settled, pending) }
+    invariant every i in 0..at { bracket.settles(pending[i]) }
+
+    bracket.exclude(floor_threshold(recipient), fund, settled, pending)
+    bracket.exclude(cap_threshold(recipient), fund, settled, pending)
   }
 
-  Search { bracket, settled: settled.plus(line_at(pending, bracket.high)), pending: [] }
+  line = line_at(pending, bracket.high)
+  search = Search { bracket, settled: settled.plus(line), pending: [] }
+  prove every rate: Rate {
+    if is_held and bracket.has(rate) { line.at(rate) == spent(pending, rate) }
+  } by {
+    prove every each in pending { is_on_line(each, bracket.high, rate) } by {
+      on_line_if_settled(each, bracket, rate)
+    }
+
+    line_is_the_total(line, pending, bracket.high, rate)
+  }
+
+  prove if is_held { search.stands_for(settled, pending) }
+  proof search.is_on_course(fund, settled, pending)
+  search
+}
+
+// If the threshold is inside the bracket, moves one end to it.
+inline fn Bracket.exclude(
+  edit self,
+  threshold: Threshold,
+  fund: Coins,
+  settled: Line,
+  pending: [Recipient],
+) {
+  claim if (old self).holds(fund, settled, pending) { @holds(fund, settled, pending) }
+  claim not @surrounds(threshold)
+  claim every limit: Threshold {
+    if @surrounds(limit) { (old self).surrounds(limit) }
+  }
+
+  claim every each: Recipient {
+    if (old self).settles(each) { @settles(each) }
+  }
+
+  if not @surrounds(threshold) { return }
+
+  proof narrowing_adds_nothing(self, threshold)
+  if is_enough(threshold, fund, settled, pending) { @high = threshold } else { @low = threshold }
 }
 
 fn Line.rate_for(self, fund: Coins) -> Rate {
-  Rate { coins: Int(fund - @fixed), weight: @weight }.in_lowest_terms()
+  claim is_answer(result, fund, self, [])
+
+  rate = Rate { coins: Int(fund - @fixed), weight: @weight }.in_lowest_terms()
+  proof line_meets_the_fund(self, fund, rate)
+  rate
 }
 
 // The lowest rate at which the limited shares add up to the fund. The fund has to be more than
 // the floors need, and no more than the recipients can take.
 pub fn find_rate(fund: Coins, recipients: [Recipient]) -> Rate {
+  claim if are_uncrossed(recipients) and fund > recipients.sum(each => each.floor) {
+    is_common_rate(result, fund, recipients)
+  }
+
+  prove every each in recipients { limited_share(each, zero.rate()) == each.floor }
+  prove spent(recipients, zero.rate()) == recipients.sum(each => each.floor)
+  prove if are_uncrossed(recipients) and fund > recipients.sum(each => each.floor) {
+    Bracket {}.holds(fund, Line {}, recipients)
+  }
+
   search = if recipients.size <= max_few {
     finish_few(fund, Bracket {}, Line {}, recipients)
   } else {
@@ -246,5 +442,7 @@ pub fn rate_within(
   settled: Line,
   take pending: List<Recipient>,
 ) -> Rate {
+  claim if bracket.holds(fund, settled, pending) { is_answer(result, fund, settled, pending) }
+
   finish(fund, Search { bracket, settled, pending }).settled.rate_for(fund)
 }
