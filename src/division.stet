@@ -13,6 +13,9 @@ import ./terms { Coins, Recipient }
 
 // What the first pass over a list finds, before its fund has to be known.
 pub type Survey { pub readonly capacity: Capacity, roll: Roll? }
+  claim if @roll is some(roll) {
+    roll.words.size % packing.row_size == 0 and packing.are_sound(roll.words)
+  }
 
 pub fn Survey.empty() -> Survey { Survey { capacity: Capacity {}, roll: none } }
 
@@ -58,6 +61,8 @@ fn divide_packed(
   take roll: Roll,
   needs_search: Bool,
 ) -> Division? {
+  proved require roll.words.size % packing.row_size == 0, packing.are_sound(roll.words)
+
   sample = sampling.sample_of(roll.words)
   common_rate = if needs_search {
     try packed_search.find_rate(fund, roll, sample)

@@ -4,12 +4,17 @@
 // no threshold inside it, and the few who have go to the wide search. A bracket is checked in
 // integers before it's used, so a bad guess can only cost time.
 
+part proofs/packed_search
+
 import masks
 import parallel
-import ./packing { Roll, Terms, max_coins, max_weight, row_size, total, words_ahead }
+import ./packing {
+  Roll, Terms, are_sound, max_coins, max_weight, members, row_size, total, unpacked, words_ahead,
+}
 import ./rate { Rate }
-import ./search { Bracket, Line, Threshold }
-import ./slices { map_slices, slice_size }
+import ./rule { is_common_rate, limited_share, spent }
+import ./search { Bracket, Line, Threshold, excess, is_answer, suffices }
+import ./slices { map_slices, piece, pieces_add_up, slice_size }
 import ./terms { Coins, Recipient }
 
 // Newton's method usually takes two or three passes. After this many, the wide search takes over.
@@ -56,11 +61,21 @@ inline fn Pivot.whole_share(self, terms: Terms) -> Int {
 // The line that these words' total is on at this rate.
 simd fn slice_line_at(words: [Int], pivot: Pivot) -> Line {
   require words.size <= slice_size
+  claim if words.size % row_size == 0 { is_line_between(result, words, pivot, pivot) }
 
   var floors = [0; row_size], caps = [0; row_size], weight = [0; row_size], at: Size = 0
   while at + row_size <= words.size {
+    invariant at % row_size == 0, at <= words.size
+    invariant floors.sum() + caps.sum()
+      == words[..at].sum(word => fixed_between(word, pivot, pivot))
+    invariant weight.sum() == words[..at].sum(word => weight_between(word, pivot, pivot))
+
     words.prefetch(at + words_ahead)
     for k in 0..row_size {
+      invariant floors.sum() + caps.sum()
+        == words[..at + k].sum(word => fixed_between(word, pivot, pivot))
+      invariant weight.sum() == words[..at + k].sum(word => weight_between(word, pivot, pivot))
+
       terms = Terms(words[at + k])
       share = pivot.whole_share(terms)
       floors[k] += if share < terms.floor { terms.floor } else { 0 }
@@ -76,11 +91,47 @@ simd fn slice_line_at(words: [Int], pivot: Pivot) -> Line {
 }
 
 fn line_at(words: [Int], pivot: Pivot) -> Line {
+  claim if words.size % row_size == 0 { is_line_between(result, words, pivot, pivot) }
+
   if words.size <= slice_size { return slice_line_at(words, pivot) }
 
+  lines = map_slices(words, slice => slice_line_at(slice, pivot))
+  proof if words.size % row_size == 0 {
+    prove every k, line in lines {
+      is_line_between(line, piece(words, k, slice_size), pivot, pivot)
+    }
+
+    pieces_add_up(
+      words,
+      slice_size,
+      word => fixed_between(word, pivot, pivot),
+      lines,
+      line => line.fixed,
+    )
+    pieces_add_up(
+      words,
+      slice_size,
+      word => weight_between(word, pivot, pivot),
+      lines,
+      line => line.weight,
+    )
+  }
+
   var sum = Line {}
-  for line in map_slices(words, slice => slice_line_at(slice, pivot)) { sum = sum.plus(line) }
+  for line in lines { sum = sum.plus(line) }
+  prove sum.fixed == lines.sum(line => line.fixed), sum.weight == lines.sum(line => line.weight)
   sum
+}
+
+fn is_enough(pivot: Pivot, fund: Coins, settled: Line, words: [Int]) -> Bool {
+  proved require words.size % row_size == 0, are_sound(words), settled.weight >= 0
+  claim result == suffices(pivot.threshold(), fund, settled, members(words))
+
+  line = line_at(words, pivot)
+  proof split_is_the_total(line, words, pivot, pivot, pivot.rate())
+  proof filter_none(words, word => has_threshold_between(word, pivot, pivot))
+  prove line.weight >= 0, line.at(pivot.rate()) == spent(members(words), pivot.rate())
+  settled.plus(line).uses_up(fund, pivot.threshold())
 }
 
 // Those with a threshold between two rates are `pending`, and all the others are in `settled`.
@@ -88,13 +139,29 @@ data Split { settled: Line, pending: List<Int> }
 
 simd fn split_slice(words: [Int], low: Pivot, high: Pivot) -> Split {
   require words.size <= slice_size
+  proved require words.size % row_size == 0
+  claim result.is_of(words, low, high)
 
   var floors = [0; row_size], caps = [0; row_size], weight = [0; row_size], at: Size = 0
   var is_pending = [u8(0); slice_size / row_size]  // A bit for each word.
   while at + row_size <= words.size {
+    invariant at % row_size == 0, at <= words.size
+    invariant floors.sum() + caps.sum() == words[..at].sum(word => fixed_between(word, low, high))
+    invariant weight.sum() == words[..at].sum(word => weight_between(word, low, high))
+    invariant every i in 0..at {
+      is_set(is_pending, i) == has_threshold_between(words[i], low, high)
+    }
+
     words.prefetch(at + words_ahead)
     var bits: u8 = 0
     for k in 0..row_size {
+      invariant floors.sum() + caps.sum()
+        == words[..at + k].sum(word => fixed_between(word, low, high))
+      invariant weight.sum() == words[..at + k].sum(word => weight_between(word, low, high))
+      invariant every j in 0..row_size {
+        has_bit(bits, j) == (j < k and has_threshold_between(words[at + j], low, high))
+      }
+
       terms = Terms(words[at + k])
       (least, most) = (low.whole_share(terms), high.whole_share(terms))
       (is_raised, is_capped) = (most < terms.floor, least >= terms.cap)
@@ -109,6 +176,12 @@ simd fn split_slice(words: [Int], low: Pivot, high: Pivot) -> Split {
     at += row_size
   }
 
+  proof marked_is_a_filter(
+    words,
+    is_pending,
+    words.size,
+    word => has_threshold_between(word, low, high),
+  )
   Split {
     settled: Line { fixed: total(floors) + total(caps), weight: total(weight) },
     pending: selected(words, is_pending),
@@ -117,29 +190,57 @@ simd fn split_slice(words: [Int], low: Pivot, high: Pivot) -> Split {
 
 // The words whose bits are set.
 inline fn selected(words: [Int], bits: [u8]) -> List<Int> {
+  claim result == marked(words, bits, words.size)
+
   var count = 0
   for start in 0..words.size by 64 { count += bits.load_le64(start / 8).count_ones() }
 
   var found = List<Int>()
   found.reserve_exact(count.round_up(row_size))
-  for start in 0..words.size by 64 {
+  for block in 0..words.size.ceil_div(64) {
+    invariant found == marked(words, bits, block * 64)
+
+    start = block * 64
     var left = bits.load_le64(start / 8)
+    proof loading_keeps_bits(bits, start)
+    spec var from = start
     while left != 0 {
-      found.push(words[start + masks.first_set_bit(left)])
+      invariant start <= from <= start + 64, found == marked(words, bits, from)
+      invariant every k in 0..64 {
+        has_bit(left, k) == (start + k >= from and is_set(bits, start + k))
+      }
+
+      at = start + masks.first_set_bit(left)
+      prove every i in from..at { not has_bit(left, i - start) and not is_set(bits, i) }
+      proof none_is_marked(words, bits, from, at)
+      found.push(words[at])
       left = masks.clear_first_set_bit(left)
+      spec from = at + 1
     }
+
+    prove every i in from..start + 64 { not has_bit(left, i - start) and not is_set(bits, i) }
+    proof none_is_marked(words, bits, from, start + 64)
   }
 
+  proof none_is_marked(words, bits, words.size, words.size.ceil_div(64) * 64)
   found
 }
 
 fn split(words: [Int], low: Pivot, high: Pivot) -> Split {
+  proved require words.size % row_size == 0
+  claim result.is_of(words, low, high)
+
   if words.size <= slice_size { return split_slice(words, low, high) }
 
   parts = map_slices(words, slice => split_slice(slice, low, high))
   var whole = Split { settled: Line {}, pending: [] }
   whole.pending.reserve(parts.sum(part => part.pending.size) + row_size)
-  for part in parts {
+  for k, part in parts {
+    invariant whole.is_of(words[..min(k * slice_size, words.size)], low, high)
+
+    prove part.is_of(piece(words, k, slice_size), low, high)
+    prove words[..min((k + 1) * slice_size, words.size)]
+      == words[..min(k * slice_size, words.size)] + piece(words, k, slice_size)
     whole.settled = whole.settled.plus(part.settled)
     whole.pending.extend(part.pending)
   }
@@ -192,6 +293,9 @@ fn Newton.keep_within(edit self, range: Range) {
 // `outer` range, since `settled` only holds there.
 // allow(may-not-terminate): each nested search has about half as many words.
 fn search_from(start: F64, fund: Coins, settled: Line, words: [Int], outer: Range) -> Rate? {
+  proved require words.size % row_size == 0, are_sound(words), settled.weight >= 0
+  claim if result is some(rate) { is_answer(rate, fund, settled, members(words)) }
+
   var newton = Newton { rate: start, known: outer }
   for _ in 0..max_passes {
     line = settled.plus(line_at(words, Pivot(newton.rate)))
@@ -213,12 +317,19 @@ fn search_from(start: F64, fund: Coins, settled: Line, words: [Int], outer: Rang
 type Attempt = found(Rate) | too_low | too_high
 
 fn try_range(range: Range, fund: Coins, settled: Line, words: [Int]) -> Attempt {
+  proved require words.size % row_size == 0, are_sound(words), settled.weight >= 0
+  claim if result is :found(rate) { is_answer(rate, fund, settled, members(words)) }
+
   (low, high) = (Pivot(range.low), Pivot(range.high))
   var parts = split(words, low, high)
   (line, count) = (settled.plus(parts.settled), parts.pending.size)
+  spec unpadded = parts
+  prove line.weight >= 0, are_sound(parts.pending)
   parts.pending.grow_to(count.round_up(row_size), 0)
-  if line.plus(line_at(parts.pending, low)).uses_up(fund, low.threshold()) { return :too_high }
-  if not line.plus(line_at(parts.pending, high)).uses_up(fund, high.threshold()) { return :too_low }
+  prove are_sound(parts.pending), parts.pending[..count] == unpadded.pending
+  if is_enough(low, fund, line, parts.pending) { return :too_high }
+  if not is_enough(high, fund, line, parts.pending) { return :too_low }
+  proof unpadded.keeps_the_answer(fund, settled, words, low, high, line, parts.pending)
 
   // If most are still pending, they have the very same threshold, and no guess will part them.
   if max_handed_over < count <= words.size / 2
@@ -228,6 +339,7 @@ fn try_range(range: Range, fund: Coins, settled: Line, words: [Int]) -> Attempt 
 
   bracket = Bracket { low: low.threshold(), high: high.threshold() }
   pending = parallel.map(parts.pending[..count], word => Terms(word).recipient())
+  prove pending == members(unpadded.pending)
   :found(search.rate_within(bracket, fund, line, pending))
 }
 
@@ -249,6 +361,9 @@ fn estimate(start: F64, fund: F64, sample: [Int]) -> (F64, F64) {
 // The lowest rate at which the packed shares add up to the fund, which has to be more than the
 // floors need. Returns none if there's no such rate, or if guessing doesn't find it.
 pub fn find_rate(fund: Coins, roll: Roll, sample: [Int]) -> Rate? {
+  proved require roll.words.size % row_size == 0, are_sound(roll.words)
+  claim if result is some(rate) { is_common_rate(rate, fund, members(roll.words)) }
+
   if fund > roll.summary.packed_most { return none }
 
   start = min(F64(fund) / F64(roll.summary.weight), max_rate)

@@ -62,6 +62,12 @@ pub fn Terms.recipient(self) -> Recipient {
 
 pub spec fn unpacked(word: Int) -> Recipient { Terms(word).recipient() }
 
+pub spec fn members(words: [Int]) -> [Recipient] { words.map(word => unpacked(word)) }
+
+pub spec fn are_sound(words: [Int]) -> Bool {
+  every word in words { Terms(word).floor <= Terms(word).cap }
+}
+
 // Whoever a word stands for at this position. Past the list's end, it's someone who can't be paid.
 pub spec fn entry(recipients: [Recipient], at: Int) -> Recipient {
   if 0 <= at < recipients.size { recipients[at] } else { Recipient { id: 0, weight: 0, cap: 0 } }

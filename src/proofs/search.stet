@@ -29,7 +29,7 @@ spec fn is_on_line(recipient: Recipient, high: Threshold, rate: Rate) -> Bool {
 }
 
 // If a/b <= c/d <= e/f then a/b <= e/f, and strictly so if either step is.
-proof fn fractions_chain(a: Int, b: Int, c: Int, d: Int, e: Int, f: Int) {
+pub proof fn fractions_chain(a: Int, b: Int, c: Int, d: Int, e: Int, f: Int) {
   require b >= 0, d > 0, f >= 0
   claim if a * d <= c * b and c * f <= e * d {
     a * f <= e * b and if (a * d < c * b and f > 0) or (c * f < e * d and b > 0) { a * f < e * b }
@@ -128,7 +128,7 @@ proof fn share_scales(recipient: Recipient, rate: Rate, factor: Int) {
 }
 
 // If a rate falls short of the fund, so does any lower one.
-proof fn lower_falls_short(
+pub proof fn lower_falls_short(
   fund: Coins,
   settled: Line,
   pending: [Recipient],
