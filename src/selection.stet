@@ -4,8 +4,10 @@
 // coins run out. Those above it win, those below it lose, and the rest go on to the next round.
 // The last few are just ranked.
 
+part proofs/selection
+
 import parallel
-import ./slices { slice_count, slice_size }
+import ./slices { piece, pieces_add_up, slice_count, slice_size }
 
 pub const digit_bits = 8
 
@@ -17,7 +19,7 @@ const max_ranked = 12
 
 const keys_ahead = 32
 
-// Each thread's share of the counting is at least this many slices.
+// Each thread's share of the counting is this many slices.
 const slices_per_histogram = 64
 
 // The most significant word is first.
@@ -26,6 +28,42 @@ pub type SortKey = [u64; key_words]
 // The offset is from the start of the contender's slice. Keys aren't stored, since most contenders
 // are decided by their first digit.
 pub data Contender { offset: u16 = 0, digit: u8 = 0 }
+
+// Nobody is in a group twice, or past the end of its slice.
+pub spec fn is_tidy(group: [Contender], size: Int) -> Bool {
+  (every contender in group { contender.offset < size }) and every j in 0..group.size {
+    every i in 0..j { group[i].offset < group[j].offset }
+  }
+}
+
+pub spec fn are_tidy(groups: [List<Contender>], size: Int) -> Bool {
+  groups.size == size.ceil_div(slice_size)
+    and every k, group in groups { is_tidy(group, min(size - k * slice_size, slice_size)) }
+}
+
+// The digit of the contender at this offset, or -1 if there's none.
+pub spec fn digit_in(group: [Contender], offset: Int) -> Int {
+  opaque
+
+  claim -1 <= result < digit_count
+  claim result < 0
+    or any contender in group { contender.offset == offset and contender.digit == result }
+  claim result >= 0 or every contender in group { contender.offset != offset }
+
+  at = group.find_where(contender => contender.offset == offset) else return -1
+  group[at].digit
+}
+
+pub spec fn digit_at(groups: [List<Contender>], position: Int) -> Int {
+  claim -1 <= result < digit_count
+
+  if not (0 <= position < groups.size * slice_size) { return -1 }
+  digit_in(groups[position / slice_size], position % slice_size)
+}
+
+pub spec fn is_entered(groups: [List<Contender>], position: Int) -> Bool {
+  digit_at(groups, position) >= 0
+}
 
 // Adds 1 to the amounts of the `coins` contenders with the largest keys, and returns the position
 // of the one whose key is the smallest of those. There's a group of contenders for each slice. Keys
@@ -42,12 +80,8 @@ pub fn award(
 
   var left: Int = coins, tied = groups.sum(group => group.size)
   while tied > max_ranked {
-    cut = find_cut(count_digits(groups), left)
-    if cut.tied < tied {
-      parallel.each_index(groups.size, k => {
-        decide(edit groups[k], cut.digit, edit amounts.chunk_up_to(k, slice_size))
-      })
-    }
+    cut = find_cut(groups, left)
+    if cut.tied < tied { decide_all(edit groups, cut.digit, edit amounts) }
 
     (left, tied) = (left - cut.above, cut.tied)
     if tied > max_ranked {
@@ -68,25 +102,77 @@ pub fn award(
 type Histogram = [Int; digit_count]
 
 fn count_digits(groups: [List<Contender>]) -> Histogram {
-  parallel.fold(
-    groups.size,
-    max(groups.size / slices_per_histogram, 1),
-    [0; digit_count],
-    (edit counts, k) => {
-      for contender in groups[k] { counts[contender.digit] += 1 }
-    },
-    (edit counts, take part) => {
-      for digit in 0..digit_count { counts[digit] += part[digit] }
-    },
-  )
+  claim is_histogram_of(result, groups)
+
+  if groups.size <= slices_per_histogram { return histogram_of(groups) }
+
+  parts = parallel.filled_by(groups.size.ceil_div(slices_per_histogram), k => {
+    histogram_of(groups.chunk_up_to(k, slices_per_histogram))
+  })
+
+  prove every k, part in parts {
+    is_histogram_of(part, piece(groups, k, slices_per_histogram))
+  }
+
+  prove every digit in 0..digit_count {
+    parts.sum(part => part[digit]) == groups.sum(group => having(group, digit))
+  } by {
+    pieces_add_up(
+      groups,
+      slices_per_histogram,
+      group => having(group, digit),
+      parts,
+      part => part.get(digit) else 0,
+    )
+  }
+
+  var counts = [0; digit_count]
+  for k, part in parts {
+    invariant every digit in 0..digit_count { counts[digit] == parts[..k].sum(each => each[digit]) }
+
+    for digit in 0..digit_count { counts[digit] += part[digit] }
+  }
+
+  counts
+}
+
+fn histogram_of(groups: [List<Contender>]) -> Histogram {
+  claim is_histogram_of(result, groups)
+
+  var counts = [0; digit_count]
+  for k, group in groups {
+    invariant is_histogram_of(counts, groups[..k])
+
+    spec before = counts
+    for at, contender in group {
+      invariant every digit in 0..digit_count {
+        counts[digit] == before[digit] + having(group[..at], digit)
+      }
+
+      counts[contender.digit] += 1
+    }
+  }
+
+  counts
 }
 
 // The digit at which the coins run out, and how many contenders are above it and at it.
 data Cut { digit: u8, above: Int, tied: Int }
 
-fn find_cut(counts: Histogram, coins: Int) -> Cut {
+fn find_cut(groups: [List<Contender>], coins: Int) -> Cut {
+  claim result.above == reaching(groups, result.digit + 1)
+  claim result.tied == groups.sum(group => having(group, result.digit))
+
+  counts = count_digits(groups)
+  prove every group in groups {
+    group.count(contender => contender.digit >= digit_count) == 0
+  }
+
   var above = 0
   for digit, tied in reverse counts {
+    invariant above == reaching(groups, digit)
+
+    proof reaching_steps_down(groups, digit)
     if above + tied >= coins { return Cut { digit: u8(digit), above, tied } }
     above += tied
   }
@@ -95,9 +181,60 @@ fn find_cut(counts: Histogram, coins: Int) -> Cut {
 }
 
 // Pays those above the digit, and keeps only those at it.
+fn decide_all(edit groups: [List<Contender>], digit: u8, edit amounts: [Int]) {
+  spec entered = old groups
+
+  claim if are_tidy(entered, amounts.size) {
+    are_tidy(groups, amounts.size)
+      and amounts.sum() == (old amounts).sum() + reaching(entered, digit + 1)
+      and every at in 0..amounts.size {
+        amounts[at] == (old amounts)[at] + Int(digit_at(entered, at) > digit)
+          and is_entered(groups, at) == (digit_at(entered, at) == digit)
+      }
+  }
+
+  parallel.each_index(groups.size, k => {
+    invariant every j in k..groups.size { groups[j] == entered[j] }
+    invariant every at in k * slice_size..amounts.size { amounts[at] == (old amounts)[at] }
+    invariant if are_tidy(entered, amounts.size) {
+      are_tidy(groups, amounts.size)
+        and amounts.sum() == (old amounts).sum() + reaching(entered[..k], digit + 1)
+        and every at in 0..min(k * slice_size, amounts.size) {
+          amounts[at] == (old amounts)[at] + Int(digit_at(entered, at) > digit)
+            and is_entered(groups, at) == (digit_at(entered, at) == digit)
+        }
+    }
+
+    decide(edit groups[k], digit, edit amounts.chunk_up_to(k, slice_size))
+  })
+}
+
 fn decide(edit contenders: List<Contender>, digit: u8, edit amounts: [Int]) {
+  spec entered = old contenders
+
+  claim amounts.sum() == (old amounts).sum() + entered.count(each => each.digit >= digit + 1)
+  claim if is_tidy(entered, amounts.size) {
+    is_tidy(contenders, amounts.size) and every offset in 0..amounts.size {
+      amounts[offset] == (old amounts)[offset] + Int(digit_in(entered, offset) > digit)
+        and (digit_in(contenders, offset) >= 0) == (digit_in(entered, offset) == digit)
+    }
+  }
+
   var tied: Size = 0
   for at in 0..contenders.size {
+    invariant tied <= at, contenders.size == entered.size
+    invariant contenders[..tied] == entered[..at].filter(each => each.digit == digit)
+    invariant every i in at..entered.size { contenders[i] == entered[i] }
+    invariant amounts.sum()
+      == (old amounts).sum() + entered[..at].count(each => each.digit >= digit + 1)
+    invariant if is_tidy(entered, amounts.size) {
+      every offset in 0..amounts.size {
+        is_done = at > 0 and offset <= entered[at - 1].offset
+        amounts[offset]
+          == (old amounts)[offset] + Int(is_done and digit_in(entered, offset) > digit)
+      }
+    }
+
     contender = contenders[at]
 
     // A loser adds nothing to the first amount, which saves both a branch and a cache miss.
