@@ -1,11 +1,14 @@
 // Turns the common rate into whole coins.
 
+part proofs/rounding
+
 import parallel
 import u128
 import ./explanation { Explanation }
 import ./portion { Portion, Priority }
 import ./rate { Multiplier, Rate }
-import ./selection { Contender, digit_bits }
+import ./rule { remainder_of }
+import ./selection { Contender, SortKey, digit_bits }
 import ./slices { read_ahead, slice_count, slice_size }
 import ./terms { Coins, Recipient }
 
@@ -68,6 +71,7 @@ pub fn finish(fund: Coins, recipients: [Recipient], rate: Rate, take draft: Draf
       coins,
       edit draft.amounts,
       edit draft.groups,
+      proof_only(keys_of(recipients, rate)),
       position => { priority_at(recipients, position, multiplier).key() },
       position => recipients.prefetch(position),
     )

@@ -25,6 +25,15 @@ const slices_per_histogram = 64
 // The most significant word is first.
 pub type SortKey = [u64; key_words]
 
+pub spec fn as_number(key: SortKey) -> Int {
+  opaque
+
+  (key[0] << 192) + (key[1] << 128) + (key[2] << 64) + key[3]
+}
+
+// The key at each position, for claims to name.
+pub type Keys = ProofOnly<List<SortKey>>
+
 // The offset is from the start of the contender's slice. Keys aren't stored, since most contenders
 // are decided by their first digit.
 pub data Contender { offset: u16 = 0, digit: u8 = 0 }
@@ -65,30 +74,77 @@ pub spec fn is_entered(groups: [List<Contender>], position: Int) -> Bool {
   digit_at(groups, position) >= 0
 }
 
+pub spec fn are_distinct(keys: [SortKey]) -> Bool {
+  every j in 0..keys.size {
+    every i in 0..j { as_number(keys[i]) != as_number(keys[j]) }
+  }
+}
+
+// A contender with a larger digit has a larger key.
+pub spec fn digits_follow(keys: [SortKey], groups: [List<Contender>]) -> Bool {
+  every a in 0..keys.size {
+    every b in 0..keys.size {
+      if digit_at(groups, a) > digit_at(groups, b) >= 0 { as_number(keys[a]) > as_number(keys[b]) }
+    }
+  }
+}
+
+// The contender at `last` and those with larger keys got one coin each, and nobody else got any.
+pub spec fn is_paid_down_to(
+  last: Int,
+  before: [Int],
+  amounts: [Int],
+  groups: [List<Contender>],
+  keys: [SortKey],
+) -> Bool {
+  before.size == keys.size
+    and amounts.size == keys.size
+    and 0 <= last < keys.size
+    and is_entered(groups, last)
+    and every at in 0..keys.size {
+      amounts[at]
+        == before[at] + Int(is_entered(groups, at) and as_number(keys[at]) >= as_number(keys[last]))
+    }
+}
+
 // Adds 1 to the amounts of the `coins` contenders with the largest keys, and returns the position
-// of the one whose key is the smallest of those. There's a group of contenders for each slice. Keys
-// have to be distinct, and a contender with a larger digit has to have a larger key. `prefetch` is
-// told of a position before `key_at` is asked about it, so that the cache misses can overlap.
+// of the one whose key is the smallest of those. There's a group of contenders for each slice.
+// `prefetch` is told of a position before `key_at` is asked about it, so that the cache misses can
+// overlap.
 pub fn award(
   coins: Size,
   edit amounts: [Int],
   edit groups: [List<Contender>],
+  keys: Keys,
   key_at: pure fn(Int) -> SortKey,
   prefetch: pure fn(Int),
 ) -> Size {
   require coins > 0, groups.size == slice_count(amounts.size)
+  proved require every at, key in keys {
+    if key_at(at) returns found { found == key }
+  }
+
+  proved require keys.size == amounts.size, are_tidy(groups, keys.size)
+  proved require are_distinct(keys), digits_follow(keys, groups)
+  claim amounts.sum() == (old amounts).sum() + coins
+  claim is_paid_down_to(result, old amounts, amounts, old groups, keys)
 
   var left: Int = coins, tied = groups.sum(group => group.size)
   while tied > max_ranked {
+    invariant are_tidy(groups, keys.size), tied == groups.sum(group => group.size)
+    invariant amounts.sum() + left == (old amounts).sum() + coins
+    invariant is_decided_so_far(old amounts, old groups, amounts, groups, keys)
+    invariant tied <= max_ranked or digits_follow(keys, groups)
+
     cut = find_cut(groups, left)
+    proof if cut.tied >= tied { all_are_tied(groups, cut.digit, keys.size) }
     if cut.tied < tied { decide_all(edit groups, cut.digit, edit amounts) }
+    prove is_decided_so_far(old amounts, old groups, amounts, groups, keys)
 
     (left, tied) = (left - cut.above, cut.tied)
     if tied > max_ranked {
-      place = next_place(groups, key_at, prefetch)
-      groups.parallel_each(
-        (k, edit group) => next_digits(edit group, k * slice_size, place, key_at)
-      )
+      place = next_place(groups, keys, key_at, prefetch)
+      move_to(place, edit groups, keys, key_at)
     }
   }
 
@@ -96,7 +152,7 @@ pub fn award(
     for contender in group { prefetch(k * slice_size + contender.offset) }
   }
 
-  award_by_rank(left, edit amounts, groups, key_at)
+  award_by_rank(left, edit amounts, groups, keys, key_at)
 }
 
 type Histogram = [Int; digit_count]
@@ -186,6 +242,7 @@ fn decide_all(edit groups: [List<Contender>], digit: u8, edit amounts: [Int]) {
 
   claim if are_tidy(entered, amounts.size) {
     are_tidy(groups, amounts.size)
+      and groups.sum(group => group.size) == entered.sum(group => having(group, digit))
       and amounts.sum() == (old amounts).sum() + reaching(entered, digit + 1)
       and every at in 0..amounts.size {
         amounts[at] == (old amounts)[at] + Int(digit_at(entered, at) > digit)
@@ -198,6 +255,7 @@ fn decide_all(edit groups: [List<Contender>], digit: u8, edit amounts: [Int]) {
     invariant every at in k * slice_size..amounts.size { amounts[at] == (old amounts)[at] }
     invariant if are_tidy(entered, amounts.size) {
       are_tidy(groups, amounts.size)
+        and (every j in 0..k { groups[j].size == having(entered[j], digit) })
         and amounts.sum() == (old amounts).sum() + reaching(entered[..k], digit + 1)
         and every at in 0..min(k * slice_size, amounts.size) {
           amounts[at] == (old amounts)[at] + Int(digit_at(entered, at) > digit)
@@ -212,6 +270,7 @@ fn decide_all(edit groups: [List<Contender>], digit: u8, edit amounts: [Int]) {
 fn decide(edit contenders: List<Contender>, digit: u8, edit amounts: [Int]) {
   spec entered = old contenders
 
+  claim contenders.size == having(entered, digit)
   claim amounts.sum() == (old amounts).sum() + entered.count(each => each.digit >= digit + 1)
   claim if is_tidy(entered, amounts.size) {
     is_tidy(contenders, amounts.size) and every offset in 0..amounts.size {
@@ -250,54 +309,186 @@ fn decide(edit contenders: List<Contender>, digit: u8, edit amounts: [Int]) {
 // Where a digit is in a key.
 data Place { word: Int where 0 <= it < key_words, shift: Int where 0 <= it < 64 }
 
+inline fn Place.digit_of(self, key: SortKey) -> u8 { u8.wrap(key[@word] >> @shift) }
+
 // The highest digit in which the contenders' keys differ. Skipping the bits that they share saves
 // some twenty rounds when millions have one remainder.
 fn next_place(
   groups: [List<Contender>],
+  keys: Keys,
   key_at: pure fn(Int) -> SortKey,
   prefetch: pure fn(Int),
 ) -> Place {
-  first = groups.find_where(group => not group.is_empty()) else panic("nobody is tied")
-  sample = key_at(first * slice_size + groups[first][0].offset)
-  differences = parallel.filled_by(groups.size, k => {
-    var bits: SortKey = [0; key_words]
-    for contender in groups[k].first_items(keys_ahead) {
-      prefetch(k * slice_size + contender.offset)
-    }
+  proved require every at, key in keys {
+    if key_at(at) returns found { found == key }
+  }
 
-    for at, contender in groups[k] {
-      if groups[k].get(at + keys_ahead) is some(later) { prefetch(k * slice_size + later.offset) }
-      key = key_at(k * slice_size + contender.offset)
-      for word in 0..key_words { bits[word] |= key[word] ^ sample[word] }
-    }
-
-    bits
-  })
-
-  for word in 0..key_words {
-    var bits: u64 = 0
-    for difference in differences { bits |= difference[word] }
-    if bits != 0 {
-      return Place { word, shift: max(bits.bit_width() - digit_bits, 0) }
+  proved require are_tidy(groups, keys.size)
+  claim every a in 0..keys.size {
+    every b in 0..keys.size {
+      if is_entered(groups, a) and is_entered(groups, b) { result.orders(keys[a], keys[b]) }
     }
   }
 
-  panic("two contenders have the same key")
+  first = groups.find_where(group => not group.is_empty()) else panic("nobody is tied")
+  sample = key_at(first * slice_size + groups[first][0].offset)
+  differences = parallel.filled_by(groups.size, k => {
+    differences_from(sample, groups[k], k * slice_size, keys, key_at, prefetch)
+  })
+
+  var bits: SortKey = [0; key_words]
+  for k, difference in differences {
+    invariant every at in 0..min(k * slice_size, keys.size) {
+      if is_entered(groups, at) { differs_within(keys[at], sample, bits) }
+    }
+
+    prove every each in groups[k] {
+      differs_within(keys[k * slice_size + each.offset], sample, difference)
+    }
+
+    prove every at in k * slice_size..min((k + 1) * slice_size, keys.size) {
+      if is_entered(groups, at) { differs_within(keys[at], sample, difference) }
+    } by {
+      prove at / slice_size == k
+    }
+
+    add_bits(edit bits, difference)
+  }
+
+  place = top_digit(bits)
+  prove every a in 0..keys.size {
+    every b in 0..keys.size {
+      if is_entered(groups, a) and is_entered(groups, b) { place.orders(keys[a], keys[b]) }
+    }
+  } by {
+    top_digit_decides(keys[a], keys[b], sample, bits, place)
+  }
+
+  place
+}
+
+// The bits in which any of a group's keys differ from the sample.
+fn differences_from(
+  sample: SortKey,
+  group: [Contender],
+  start: Int,
+  keys: Keys,
+  key_at: pure fn(Int) -> SortKey,
+  prefetch: pure fn(Int),
+) -> SortKey {
+  proved require keys.size <= Int.max_value()
+  proved require every at, key in keys {
+    if key_at(at) returns found { found == key }
+  }
+
+  claim every each in group {
+    if keys.get(start + each.offset) is some(key) { differs_within(key, sample, result) }
+  }
+
+  var bits: SortKey = [0; key_words]
+  for contender in group.first_items(keys_ahead) { prefetch(start + contender.offset) }
+  for at, contender in group {
+    invariant every i in 0..at {
+      if keys.get(start + group[i].offset) is some(key) { differs_within(key, sample, bits) }
+    }
+
+    if group.get(at + keys_ahead) is some(later) { prefetch(start + later.offset) }
+    key = key_at(start + contender.offset)
+    add_bits(edit bits, difference_of(key, sample))
+  }
+
+  bits
+}
+
+inline fn difference_of(key: SortKey, sample: SortKey) -> SortKey {
+  claim differs_within(key, sample, result)
+
+  var bits = key
+  for word in 0..key_words { bits[word] ^= sample[word] }
+  bits
+}
+
+inline fn add_bits(edit bits: SortKey, more: SortKey) {
+  claim every key: SortKey {
+    every sample: SortKey {
+      if differs_within(key, sample, old bits) or differs_within(key, sample, more) {
+        differs_within(key, sample, bits)
+      }
+    }
+  }
+
+  for word in 0..key_words { bits[word] |= more[word] }
+  prove every word in 0..key_words {
+    every part: u64 {
+      if is_subset(part, (old bits)[word]) or is_subset(part, more[word]) {
+        is_subset(part, bits[word])
+      }
+    }
+  } by {
+    union_has_both((old bits)[word], more[word])
+  }
+}
+
+fn top_digit(bits: SortKey) -> Place {
+  claim result.is_top_of(bits)
+
+  word = bits.find_where(each => each != 0) else panic("two contenders have the same key")
+  Place { word, shift: max(bits[word].bit_width() - digit_bits, 0) }
+}
+
+// Gives each contender the digit that their key has at this place.
+fn move_to(
+  place: Place,
+  edit groups: [List<Contender>],
+  keys: Keys,
+  key_at: pure fn(Int) -> SortKey,
+) {
+  spec entered = old groups
+
+  proved require every at, key in keys {
+    if key_at(at) returns found { found == key }
+  }
+
+  proved require are_tidy(groups, keys.size)
+  claim are_tidy(groups, keys.size),
+    groups.sum(group => group.size) == entered.sum(group => group.size)
+  claim every at, key in keys {
+    digit_at(groups, at) == if is_entered(entered, at) { Int(place.digit_of(key)) } else { -1 }
+  }
+
+  parallel.each_index(groups.size, k => {
+    invariant every j in k..groups.size { groups[j] == entered[j] }
+    invariant every j in 0..k { is_moved(entered[j], groups[j], j * slice_size, place, keys) }
+
+    next_digits(edit groups[k], k * slice_size, place, keys, key_at)
+  })
+
+  proof moving_keeps_contenders(entered, groups, place, keys)
 }
 
 fn next_digits(
   edit contenders: [Contender],
   start: Int,
   place: Place,
+  keys: Keys,
   key_at: pure fn(Int) -> SortKey,
 ) {
+  proved require keys.size <= Int.max_value()
+  proved require every at, key in keys {
+    if key_at(at) returns found { found == key }
+  }
+
+  claim is_moved(old contenders, contenders, start, place, keys)
+
   for edit contender in contenders {
-    contender.digit = u8.wrap(key_at(start + contender.offset)[place.word] >> place.shift)
+    contender.digit = place.digit_of(key_at(start + contender.offset))
   }
 }
 
 // This has no branches, since a processor couldn't predict them.
 pub inline fn is_larger(a: SortKey, b: SortKey) -> Bool {
+  claim result == (as_number(a) > as_number(b))
+
   var is_ahead = false
   for word in reverse 0..key_words {
     is_ahead = (a[word] > b[word]) | ((a[word] == b[word]) & is_ahead)
@@ -311,25 +502,97 @@ fn award_by_rank(
   coins: Int,
   edit amounts: [Int],
   groups: [List<Contender>],
+  keys: Keys,
   key_at: pure fn(Int) -> SortKey,
 ) -> Size {
+  proved require every at, key in keys {
+    if key_at(at) returns found { found == key }
+  }
+
+  proved require keys.size == amounts.size, are_tidy(groups, keys.size), are_distinct(keys)
+  claim amounts.sum() == (old amounts).sum() + coins
+  claim is_paid_down_to(result, old amounts, amounts, groups, keys)
+
+  proof contenders_are_entered(groups, keys.size)
   var positions: [Size; max_ranked] = [0; max_ranked], count: Size = 0
-  var keys: [SortKey; max_ranked] = [[0; key_words]; max_ranked]
+  var rivals: [SortKey; max_ranked] = [[0; key_words]; max_ranked]
   for k, group in groups {
-    for contender in group {
+    invariant count <= max_ranked, are_listed(positions[..count], groups, k * slice_size)
+    invariant every i in 0..count { keys.get(positions[i]) == rivals[i] }
+
+    for at, contender in group {
+      spec end = k * slice_size + if at == 0 { 0 } else { group[at - 1].offset + 1 }
+
+      invariant count <= max_ranked, are_listed(positions[..count], groups, end)
+      invariant every i in 0..count { keys.get(positions[i]) == rivals[i] }
+
       positions[count] = k * slice_size + contender.offset
-      keys[count] = key_at(positions[count])
+      rivals[count] = key_at(positions[count])
       count += 1
     }
   }
 
-  var by_rank: [Size; max_ranked] = [0; max_ranked]
-  for at in 0..count {
-    var rank = 0
-    for rival in keys[..count] { rank += Int(is_larger(rival, keys[at])) }
-    amounts[positions[at]] += Int(rank < coins)
-    by_rank[rank] = positions[at]
+  positions[pay_the_largest(coins, edit amounts, positions[..count], rivals[..count])]
+}
+
+// Pays the positions that go with the largest keys, and returns the index of the last of those.
+inline fn pay_the_largest(
+  coins: Int,
+  edit amounts: [Int],
+  positions: [Size],
+  keys: [SortKey],
+) -> Size {
+  require 0 < coins <= keys.size <= max_ranked, positions.size == keys.size
+  proved require are_distinct(keys),
+    every j in 0..keys.size {
+      every i in 0..j { positions[i] < positions[j] }
+    }
+
+  proved require every position in positions { position < amounts.size }
+  claim result < keys.size, amounts.sum() == (old amounts).sum() + coins
+  claim every i, at in positions {
+    amounts[at] == (old amounts)[at] + Int(as_number(keys[i]) >= as_number(keys[result]))
   }
 
-  by_rank[..count][coins - 1]
+  claim every at in 0..amounts.size {
+    amounts[at] == (old amounts)[at] or any position in positions { position == at }
+  }
+
+  var by_rank: [Size; max_ranked] = [0; max_ranked]
+  for at, key in keys {
+    invariant amounts.sum()
+      == (old amounts).sum() + keys[..at].count(each => rank_of(each, keys) < coins)
+    invariant every i, position in positions {
+      amounts[position] == (old amounts)[position] + Int(i < at and rank_of(keys[i], keys) < coins)
+    }
+
+    invariant every other in 0..amounts.size {
+      amounts[other] == (old amounts)[other] or any position in positions { position == other }
+    }
+
+    invariant by_rank[coins - 1] < keys.size
+    invariant every i in 0..at {
+      if rank_of(keys[i], keys) == coins - 1 {
+        rank_of(keys[by_rank[coins - 1]], keys) == coins - 1
+      }
+    }
+
+    var rank = 0
+    for rival in keys { rank += Int(is_larger(rival, key)) }
+    prove rank == rank_of(key, keys)
+    amounts[positions[at]] += Int(rank < coins)
+    by_rank[rank] = at
+  }
+
+  last = by_rank[coins - 1]
+  proof ranks_count_up(keys, coins)
+  prove rank_of(keys[last], keys) == coins - 1
+  prove every key in keys {
+    (rank_of(key, keys) < coins) == (as_number(key) >= as_number(keys[last]))
+  } by {
+    larger_ranks_earlier(keys, key, keys[last])
+    larger_ranks_earlier(keys, keys[last], key)
+  }
+
+  last
 }

@@ -18,7 +18,8 @@ fn expect_the_largest_to_win(count: Size, mask: u64, seed: Int) {
   var expected = List.filled(count, 0), amounts = List.filled(count, 0)
   for at in winners { expected[at] = 1 }
 
-  expect award(coins, edit amounts, edit groups, at => keys[at], _ => {}) == winners[0]
+  expect award(coins, edit amounts, edit groups, proof_only(keys), at => keys[at], _ => {})
+    == winners[0]
   expect amounts == expected
 }
 

@@ -22,3 +22,196 @@ proof fn reaching_steps_down(groups: [List<Contender>], digit: Int) {
       == group.count(each => each.digit >= digit + 1) + having(group, digit)
   }
 }
+
+// Each contender in a group is entered at their position, under their digit.
+proof fn contenders_are_entered(groups: [List<Contender>], size: Int) {
+  require are_tidy(groups, size)
+  claim every k, group in groups {
+    every each in group {
+      k * slice_size + each.offset < size
+        and digit_at(groups, k * slice_size + each.offset) == each.digit
+    }
+  }
+}
+
+proof fn all_are_tied(groups: [List<Contender>], digit: Int, size: Int) {
+  require groups.sum(group => having(group, digit)) >= groups.sum(group => group.size)
+  claim reaching(groups, digit + 1) == 0
+  claim groups.sum(group => having(group, digit)) == groups.sum(group => group.size)
+  claim every at in 0..size {
+    if is_entered(groups, at) { digit_at(groups, at) == digit }
+  }
+
+  prove every group in groups { having(group, digit) <= group.size }
+  prove every k, group in groups { having(group, digit) == group.size } by {
+    sum_without(groups, k, each => having(each, digit))
+    sum_without(groups, k, each => each.size)
+    sum_le(groups.without(k), each => having(each, digit), each => each.size)
+  }
+
+  prove every group in groups {
+    every each in group { each.digit == digit }
+  }
+
+  prove every group in groups { group.count(each => each.digit >= digit + 1) == 0 }
+}
+
+// Of those who have left the selection, just the ones ahead of whoever is still in it were paid.
+spec fn is_decided_so_far(
+  before: [Int],
+  entered: [List<Contender>],
+  amounts: [Int],
+  groups: [List<Contender>],
+  keys: [SortKey],
+) -> Bool {
+  before.size == keys.size and amounts.size == keys.size and every rival in 0..keys.size {
+    if is_entered(groups, rival) {
+      is_entered(entered, rival) and every at in 0..keys.size {
+        has_left = is_entered(entered, at) and not is_entered(groups, at)
+        amounts[at] == before[at] + Int(has_left and as_number(keys[at]) >= as_number(keys[rival]))
+      }
+    }
+  }
+}
+
+// The key differs from the sample only in these bits.
+spec fn differs_within(key: SortKey, sample: SortKey, bits: SortKey) -> Bool {
+  every word in 0..key_words { is_subset(key[word] ^ sample[word], bits[word]) }
+}
+
+spec fn is_subset(bits: u64, of: u64) -> Bool {
+  opaque
+
+  bits & ~of == 0
+}
+
+proof fn union_has_both(a: u64, b: u64) {
+  claim every bits: u64 {
+    if is_subset(bits, a) or is_subset(bits, b) { is_subset(bits, a | b) }
+  }
+}
+
+// No bit is set above the place's digit.
+spec fn Place.is_top_of(self, bits: SortKey) -> Bool {
+  bits[@word] >> @shift < digit_count and every word in 0..@word { bits[word] == 0 }
+}
+
+spec fn Place.orders(self, a: SortKey, b: SortKey) -> Bool {
+  if @digit_of(a) > @digit_of(b) { as_number(a) > as_number(b) }
+}
+
+proof fn top_digit_decides_a_word(a: u64, b: u64, sample: u64, bits: u64, shift: u8) {
+  require shift < 64, bits >> shift < digit_count
+  require (a ^ sample) & ~bits == 0, (b ^ sample) & ~bits == 0
+  claim if u8.wrap(a >> shift) > u8.wrap(b >> shift) { a > b } by bits
+}
+
+proof fn top_digit_decides(a: SortKey, b: SortKey, sample: SortKey, bits: SortKey, place: Place) {
+  require differs_within(a, sample, bits), differs_within(b, sample, bits), place.is_top_of(bits)
+  claim place.orders(a, b)
+
+  prove every word in 0..place.word { a[word] == sample[word] and b[word] == sample[word] }
+
+  top_digit_decides_a_word(
+    a[place.word],
+    b[place.word],
+    sample[place.word],
+    bits[place.word],
+    u8(place.shift),
+  )
+  cases place.word
+}
+
+// The group has the same contenders as before, each with their key's digit at this place.
+spec fn is_moved(
+  before: [Contender],
+  group: [Contender],
+  start: Int,
+  place: Place,
+  keys: [SortKey],
+) -> Bool {
+  group.size == before.size and every i in 0..group.size {
+    group[i].offset == before[i].offset
+      and if keys.get(start + before[i].offset) is some(key) {
+        group[i].digit == place.digit_of(key)
+      }
+  }
+}
+
+proof fn moving_keeps_contenders(
+  before: [List<Contender>],
+  groups: [List<Contender>],
+  place: Place,
+  keys: [SortKey],
+) {
+  require are_tidy(before, keys.size), groups.size == before.size
+  require every k, group in groups { is_moved(before[k], group, k * slice_size, place, keys) }
+  claim are_tidy(groups, keys.size),
+    groups.sum(group => group.size) == before.sum(group => group.size)
+  claim every at, key in keys {
+    digit_at(groups, at) == if is_entered(before, at) { Int(place.digit_of(key)) } else { -1 }
+  }
+}
+
+// How many of the keys are larger than this one.
+spec fn rank_of(key: SortKey, keys: [SortKey]) -> Int {
+  keys.count(rival => as_number(rival) > as_number(key))
+}
+
+proof fn larger_ranks_earlier(keys: [SortKey], a: SortKey, b: SortKey) {
+  decreases keys.size
+  claim if as_number(a) >= as_number(b) { rank_of(a, keys) <= rank_of(b, keys) }
+  claim if as_number(a) > as_number(b) and keys.has(a) { rank_of(a, keys) < rank_of(b, keys) }
+  claim rank_of(a, keys) + Int(keys.has(a)) <= keys.size
+
+  if keys.size > 0 { larger_ranks_earlier(keys[..keys.size - 1], a, b) }
+}
+
+// Distinct keys have each rank once.
+proof fn ranks_count_up(keys: [SortKey], coins: Int) {
+  require 0 <= coins <= keys.size
+  require every j in 0..keys.size {
+    every i in 0..j { as_number(keys[i]) != as_number(keys[j]) }
+  }
+
+  decreases coins
+  claim keys.count(key => rank_of(key, keys) < coins) == coins
+  claim coins == 0 or any key in keys { rank_of(key, keys) == coins - 1 }
+
+  if coins == 0 { return }
+  ranks_count_up(keys, coins - 1)
+  prove every key in keys { 0 <= rank_of(key, keys) < keys.size } by {
+    larger_ranks_earlier(keys, key, key)
+  }
+
+  prove every j in 0..keys.size {
+    every i in 0..j { rank_of(keys[i], keys) != rank_of(keys[j], keys) }
+  } by {
+    larger_ranks_earlier(keys, keys[i], keys[j])
+    larger_ranks_earlier(keys, keys[j], keys[i])
+  }
+
+  pigeonhole_in_range(keys, key => rank_of(key, keys), 0, keys.size)
+  prove any key in keys { rank_of(key, keys) == coins - 1 }
+  if keys.find_where(key => rank_of(key, keys) == coins - 1) is some(last) {
+    count_differs_at(
+      keys,
+      last,
+      key => rank_of(key, keys) < coins,
+      key => rank_of(key, keys) < coins - 1,
+    )
+  }
+}
+
+// The list has just the contenders before `end`, in order.
+spec fn are_listed(positions: [Size], groups: [List<Contender>], end: Int) -> Bool {
+  (every position in positions { position < end and is_entered(groups, position) })
+    and (every j in 0..positions.size {
+      every i in 0..j { positions[i] < positions[j] }
+    })
+    and every at in 0..end {
+      if is_entered(groups, at) {
+        any position in positions { position == at }
+      }
+    }
+}
