@@ -2,6 +2,7 @@
 
 import ./portion { Portion, Priority }
 import ./rate { Multiplier, Rate, Share }
+import ./rule { remainder_of, rounded_down }
 import ./terms { Coins, Recipient }
 
 // With this, anyone can work out their own amount without seeing anyone else's terms.
@@ -41,8 +42,17 @@ Reason is Shown {
   }
 }
 
+pub spec fn Explanation.rounds_up(self, recipient: Recipient, position: Size) -> Bool {
+  priority = Priority { remainder: remainder_of(recipient, @rate), id: recipient.id, position }
+  priority.remainder > 0 and @cutoff is some(cutoff) and not cutoff.is_ahead_of(priority)
+}
+
 // Works out the amount of the recipient who was at `position` in the list that was divided.
 pub fn Explanation.reason(self, recipient: Recipient, position: Size) -> Reason {
+  claim if recipient.floor <= recipient.cap {
+    result.amount == rounded_down(recipient, @rate) + Int(@rounds_up(recipient, position))
+  }
+
   share = Multiplier(@rate).times(recipient.weight)
   portion = Portion(share, recipient)
   priority = Priority { remainder: portion.remainder, id: recipient.id, position }

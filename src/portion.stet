@@ -1,6 +1,7 @@
 // The rules for one recipient: how their limits apply, and how they rank for a leftover coin.
 
-import ./rate { Share }
+import ./rate { Rate, Share }
+import ./rule { is_over_cap, is_under_floor, limited_share, remainder_of, rounded_down }
 import ./selection { SortKey }
 import ./terms { Coins, Recipient }
 
@@ -19,12 +20,55 @@ pub inline fn Portion.new(share: Share, recipient: Recipient) -> Portion {
     result.coins == share.whole and result.remainder == share.remainder
   }
 
+  claim every rate: Rate {
+    if share.is_of(recipient.weight, rate) and recipient.floor <= recipient.cap {
+      result.is_of(recipient, rate)
+    }
+  } by {
+    whole_coins_decide(share, recipient, rate)
+  }
+
   // This has no branches, since the cases come in no pattern that a processor could predict.
   under_cap = Int(min(share.whole, recipient.cap))
   is_raised = under_cap < recipient.floor
   is_capped = share.whole > recipient.cap - Int(share.remainder > 0)
   remainder = share.remainder * Int(not (is_raised | is_capped))
   Portion { coins: max(under_cap, recipient.floor), remainder, is_raised, is_capped }
+}
+
+pub spec fn Portion.is_of(self, recipient: Recipient, rate: Rate) -> Bool {
+  @coins == rounded_down(recipient, rate)
+    and @remainder == remainder_of(recipient, rate)
+    and @is_raised == is_under_floor(recipient, rate)
+    and @is_capped == is_over_cap(recipient, rate)
+}
+
+// Limiting a share's whole coins does what limiting the exact share does.
+pub proof fn whole_coins_decide(share: Share, recipient: Recipient, rate: Rate) {
+  spec is_free = recipient.floor <= share.whole < recipient.cap
+
+  require share.is_of(recipient.weight, rate), recipient.floor <= recipient.cap
+
+  claim share.remainder >= 0
+  claim rounded_down(recipient, rate) == max(min(share.whole, recipient.cap), recipient.floor)
+  claim remainder_of(recipient, rate) == if is_free { share.remainder } else { 0 }
+  claim is_under_floor(recipient, rate) == (share.whole < recipient.floor)
+  claim is_over_cap(recipient, rate) == (share.whole + Int(share.remainder > 0) > recipient.cap)
+
+  unfold share.is_of(recipient.weight, rate)
+  unfold limited_share(recipient, rate)
+  prove recipient.floor * rate.weight <= recipient.cap * rate.weight
+  prove (recipient.weight * rate.coins < recipient.floor * rate.weight)
+    == (share.whole < recipient.floor)
+  prove (recipient.weight * rate.coins < recipient.cap * rate.weight)
+    == (share.whole < recipient.cap)
+  whole = max(min(share.whole, recipient.cap), recipient.floor)
+  division_is_unique(
+    limited_share(recipient, rate),
+    rate.weight,
+    whole,
+    if is_free { share.remainder } else { 0 },
+  )
 }
 
 // A place in the queue for leftover coins. The larger remainder goes first, then the lower
@@ -53,4 +97,5 @@ pub proof fn keys_follow_the_queue(a: Priority, b: Priority) {
   require a.remainder >= 0, b.remainder >= 0
   claim is_larger(a.key(), b.key()) == a.is_ahead_of(b)
   claim selection.is_larger(a.key(), b.key()) == a.is_ahead_of(b)
+  claim (selection.as_number(a.key()) > selection.as_number(b.key())) == a.is_ahead_of(b)
 }

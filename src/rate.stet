@@ -34,22 +34,39 @@ pub fn Rate.in_lowest_terms(self) -> Rate {
 pub data Share { whole: i128, remainder: i128 }
 
 // A rate that's been divided out once, to 64 binary places, so that no recipient needs a division.
-pub type Multiplier { divisor: i128, whole: Coins, rest: Coins, fraction: u64 }
+pub type Multiplier {
+  divisor: i128,
+  whole: Coins,
+  rest: Coins,
+  fraction: u64,
+  pub readonly exact: ProofOnly<Rate>,
+}
+  claim @divisor == @exact.weight, @whole * @divisor + @rest == @exact.coins
   claim @fraction * @divisor <= @rest * (1 << 64) < (@fraction + 1) * @divisor
 
+pub spec fn Share.is_of(self, weight: Weight, rate: Rate) -> Bool {
+  opaque
+
+  @whole * rate.weight + @remainder == weight * rate.coins and 0 <= @remainder < rate.weight
+}
+
 pub fn Multiplier.new(rate: Rate) -> Multiplier {
+  claim result.exact == rate
+
   rest = Int(rate.coins % rate.weight)
   Multiplier {
     divisor: rate.weight,
     whole: Int(rate.coins / rate.weight),
     rest,
     fraction: u64((i128(rest) << 64) / rate.weight),
+    exact: proof_only(rate),
   }
 }
 
 // The rate times a weight, exactly.
 pub inline fn Multiplier.times(self, weight: Weight) -> Share {
   claim 0 <= result.remainder < @divisor
+  claim result.is_of(weight, @exact)
 
   // The fraction is short by less than 2^-64 and a weight is under 2^63, so this is right or one
   // low.

@@ -5,15 +5,31 @@ part proofs/rounding
 import parallel
 import u128
 import ./explanation { Explanation }
+import ./limits { are_uncrossed }
 import ./portion { Portion, Priority }
 import ./rate { Multiplier, Rate }
-import ./rule { remainder_of }
-import ./selection { Contender, SortKey, digit_bits }
-import ./slices { read_ahead, slice_count, slice_size }
+import ./rule { is_over_cap, is_under_floor, remainder_of, rounded_down, uses_up }
+import ./selection {
+  Contender, SortKey, are_tidy, as_number, digit_at, digit_bits, digit_in, is_entered, is_tidy,
+}
+import ./slices { piece, pieces_add_up, read_ahead, slice_count, slice_size }
 import ./terms { Coins, Recipient }
 
 // The amounts are in the recipients' order.
 pub data Division { amounts: List<Int>, explanation: Explanation }
+
+// The amounts are the shares at this rate, rounded as the explanation says, and they add up.
+pub spec fn Division.is_of(self, fund: Int, recipients: [Recipient], rate: Rate) -> Bool {
+  @amounts.size == recipients.size
+    and @amounts.sum() == fund
+    and @explanation.rate == rate
+    and @explanation.raised == recipients.sum(each => Int(is_under_floor(each, rate)))
+    and @explanation.capped == recipients.sum(each => Int(is_over_cap(each, rate)))
+    and @explanation.leftover == fund - recipients.sum(each => rounded_down(each, rate))
+    and every at, each in recipients {
+      @amounts[at] == rounded_down(each, rate) + Int(@explanation.rounds_up(each, at))
+    }
+}
 
 // Nothing, divided among nobody.
 pub fn no_division() -> Division {
@@ -24,6 +40,12 @@ pub fn no_division() -> Division {
 // What rounding down did to some recipients.
 pub data Tally { paid: Int = 0, raised: Int = 0, capped: Int = 0 }
 
+pub spec fn Tally.is_of(self, recipients: [Recipient], rate: Rate) -> Bool {
+  @paid == recipients.sum(each => rounded_down(each, rate))
+    and @raised == recipients.sum(each => Int(is_under_floor(each, rate)))
+    and @capped == recipients.sum(each => Int(is_over_cap(each, rate)))
+}
+
 pub fn Tally.sum(parts: [Tally]) -> Tally {
   Tally {
     paid: parts.sum(part => part.paid),
@@ -33,8 +55,17 @@ pub fn Tally.sum(parts: [Tally]) -> Tally {
 }
 
 // Rounds each limited share down, and gives the coins that this leaves to the largest remainders.
-// The rate has to be one that uses up the fund.
 pub fn pay(fund: Coins, recipients: [Recipient], rate: Rate) -> Division {
+  proved require are_uncrossed(recipients), uses_up(rate, fund, recipients)
+  claim result.is_of(fund, recipients, rate)
+
+  finish(fund, recipients, rate, draft_at(rate, recipients))
+}
+
+fn draft_at(rate: Rate, recipients: [Recipient]) -> Draft {
+  proved require are_uncrossed(recipients)
+  claim result.is_of(recipients, rate)
+
   multiplier = Multiplier(rate)
   shift = max(u128.wrap(rate.weight - 1).bit_width() - digit_bits, 0)
   slices = slice_count(recipients.size)
@@ -42,6 +73,13 @@ pub fn pay(fund: Coins, recipients: [Recipient], rate: Rate) -> Division {
   var amounts = List.filled(recipients.size, 0)
   var groups = List.filled(slices, List<Contender>()), tallies = List.filled(slices, Tally {})
   parallel.each_index(slices, k => {
+    invariant are_tidy(groups, recipients.size)
+    invariant every j in 0..k { tallies[j].is_of(piece(recipients, j, slice_size), rate) }
+    invariant every at in 0..min(k * slice_size, recipients.size) {
+      amounts[at] == rounded_down(recipients[at], rate)
+        and digit_at(groups, at) == top_digit(recipients[at], rate, shift)
+    }
+
     (tallies[k], groups[k]) = round_down(
       recipients.chunk_up_to(k, slice_size),
       multiplier,
@@ -50,7 +88,30 @@ pub fn pay(fund: Coins, recipients: [Recipient], rate: Rate) -> Division {
     )
   })
 
-  finish(fund, recipients, rate, Draft { amounts, tally: Tally.sum(tallies), groups })
+  proof pieces_add_up(
+    recipients,
+    slice_size,
+    each => rounded_down(each, rate),
+    tallies,
+    part => part.paid,
+  )
+  proof pieces_add_up(
+    recipients,
+    slice_size,
+    each => Int(is_under_floor(each, rate)),
+    tallies,
+    part => part.raised,
+  )
+  proof pieces_add_up(
+    recipients,
+    slice_size,
+    each => Int(is_over_cap(each, rate)),
+    tallies,
+    part => part.capped,
+  )
+  proof top_digits_follow_remainders(rate, shift)
+  prove amounts.sum() == recipients.sum(each => rounded_down(each, rate))
+  Draft { amounts, tally: Tally.sum(tallies), groups }
 }
 
 // A division whose last coins are still to be given out, to some of the contenders in `groups`.
@@ -61,12 +122,47 @@ pub data Draft {
   groups: List<List<Contender>>,
 }
 
+// Those who have a leftover coin stand above every digit, and those who can't get one are at -1.
+pub spec fn Draft.standing(self, at: Int, recipients: [Recipient], rate: Rate) -> Int {
+  require 0 <= at < recipients.size, at < @amounts.size
+
+  if @amounts[at] > rounded_down(recipients[at], rate) {
+    1 << digit_bits
+  } else {
+    digit_at(@groups, at)
+  }
+}
+
+pub spec fn Draft.is_of(self, recipients: [Recipient], rate: Rate) -> Bool {
+  @amounts.size == recipients.size
+    and are_tidy(@groups, recipients.size)
+    and @tally.is_of(recipients, rate)
+    and @amounts.sum() == @tally.paid + @rounded_up
+    and (every at, each in recipients {
+      0 <= @amounts[at] - rounded_down(each, rate) <= Int(not is_entered(@groups, at))
+        and (remainder_of(each, rate) > 0 or @standing(at, recipients, rate) < 0)
+    })
+    and every a, first in recipients {
+      every b, second in recipients {
+        if @standing(a, recipients, rate) > @standing(b, recipients, rate) {
+          remainder_of(first, rate) > remainder_of(second, rate)
+        }
+      }
+    }
+}
+
 pub fn finish(fund: Coins, recipients: [Recipient], rate: Rate, take draft: Draft) -> Division {
+  proved require draft.is_of(recipients, rate), uses_up(rate, fund, recipients)
+  claim result.is_of(fund, recipients, rate)
+
+  proof rule.remainders_make_the_leftover(fund, recipients, rate)
   leftover = fund - draft.tally.paid
   var cutoff: Priority? = none
   if leftover != 0 {
     multiplier = Multiplier(rate)
     coins = leftover - draft.rounded_up
+    spec before = draft
+    proof before.is_ready(recipients, rate)
     last = selection.award(
       coins,
       edit draft.amounts,
@@ -76,6 +172,7 @@ pub fn finish(fund: Coins, recipients: [Recipient], rate: Rate, take draft: Draf
       position => recipients.prefetch(position),
     )
 
+    proof before.ends_at(last, draft.amounts, recipients, rate)
     cutoff = priority_at(recipients, last, multiplier)
   }
 
@@ -92,13 +189,32 @@ fn round_down(
   shift: Int,
   edit amounts: [Int],
 ) -> (Tally, List<Contender>) {
+  spec rate = multiplier.exact
+
   require recipients.size <= slice_size, 0 <= shift < 128
   require amounts.size == recipients.size
+  proved require are_uncrossed(recipients)
+  claim result.0.is_of(recipients, rate), is_tidy(result.1, recipients.size)
+  claim every at, each in recipients {
+    amounts[at] == rounded_down(each, rate)
+      and digit_in(result.1, at) == top_digit(each, rate, shift)
+  }
 
   var tally = Tally {}, contenders = List.filled(recipients.size, Contender {}), entered: Size = 0
   for offset, recipient in recipients {
+    invariant entered <= offset,
+      contenders.size == recipients.size,
+      is_tidy(contenders[..entered], offset)
+    invariant tally.is_of(recipients[..offset], rate)
+    invariant every at in 0..offset {
+      amounts[at] == rounded_down(recipients[at], rate)
+        and digit_in(contenders[..entered], at) == top_digit(recipients[at], rate, shift)
+    }
+
+    spec earlier = contenders[..entered]
     read_ahead(recipients, offset)
     portion = Portion(multiplier.times(recipient.weight), recipient)
+    prove portion.is_of(recipient, rate)
     amounts[offset] = portion.coins
     tally.paid += portion.coins
     tally.raised += Int(portion.is_raised)
@@ -106,6 +222,9 @@ fn round_down(
 
     // Someone with no remainder is overwritten by the next, which saves a branch.
     contenders[entered] = Contender { offset: u16(offset), digit: u8(portion.remainder >> shift) }
+    prove contenders[..entered] == earlier,
+      contenders[..entered + 1] == earlier + [contenders[entered]]
+    proof selection.entering_keeps_the_rest(earlier, contenders[entered])
     entered += Int(portion.remainder != 0)
   }
 
@@ -114,6 +233,9 @@ fn round_down(
 }
 
 inline fn priority_at(recipients: [Recipient], position: Int, multiplier: Multiplier) -> Priority {
+  claim 0 <= position < recipients.size
+    and result == priority_of(recipients[position], position, multiplier.exact)
+
   recipient = recipients[position]
   Priority { remainder: multiplier.times(recipient.weight).remainder, id: recipient.id, position }
 }

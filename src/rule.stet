@@ -64,3 +64,42 @@ pub proof fn rounding_keeps_limits(recipient: Recipient, rate: Rate) {
   claim recipient.floor <= rounded_down(recipient, rate)
   claim rounded_down(recipient, rate) + Int(remainder_of(recipient, rate) > 0) <= recipient.cap
 }
+
+// The coins that rounding down leaves are what the remainders add up to. So there are no more of
+// them than recipients who have a remainder, and none only if nobody has one.
+pub proof fn remainders_make_the_leftover(fund: Int, recipients: [Recipient], rate: Rate) {
+  spec leftover = fund - recipients.sum(each => rounded_down(each, rate))
+
+  require uses_up(rate, fund, recipients)
+
+  claim 0 <= leftover <= recipients.sum(each => Int(remainder_of(each, rate) > 0))
+  claim if leftover == 0 {
+    every each in recipients { remainder_of(each, rate) == 0 }
+  }
+
+  prove every each in recipients {
+    limited_share(each, rate) == rounded_down(each, rate) * rate.weight + remainder_of(each, rate)
+  }
+
+  sum_scaled(
+    recipients,
+    rate.weight,
+    each => rounded_down(each, rate),
+    each => rounded_down(each, rate) * rate.weight,
+  )
+  remainders = recipients.sum(each => remainder_of(each, rate))
+  prove spent(recipients, rate)
+    == recipients.sum(each => rounded_down(each, rate) * rate.weight) + remainders
+  prove remainders == leftover * rate.weight, remainders >= 0
+  sum_scaled(
+    recipients,
+    rate.weight,
+    each => Int(remainder_of(each, rate) > 0),
+    each => if remainder_of(each, rate) > 0 { rate.weight } else { 0 },
+  )
+  sum_le(
+    recipients,
+    each => remainder_of(each, rate),
+    each => if remainder_of(each, rate) > 0 { rate.weight } else { 0 },
+  )
+}

@@ -2,6 +2,13 @@ part of rounding
 
 // This ignores the limits, since nobody who is at one contends.
 spec fn priority_of(recipient: Recipient, position: Size, rate: Rate) -> Priority {
+  opaque
+
+  claim result.id == recipient.id, result.position == position, result.remainder >= 0
+  claim remainder_of(recipient, rate) == 0 or result.remainder == remainder_of(recipient, rate) by {
+    limits_leave_no_remainder(recipient, rate)
+  }
+
   Priority { remainder: recipient.weight * rate.coins % rate.weight, id: recipient.id, position }
 }
 
@@ -15,4 +22,72 @@ spec fn keys_of(recipients: [Recipient], rate: Rate) -> List<SortKey> {
   last = recipients.last() else return []
   keys_of(recipients[..recipients.size - 1], rate)
     + [priority_of(last, recipients.size - 1, rate).key()]
+}
+
+// The digit that `round_down` enters a recipient under, or -1 if it doesn't.
+spec fn top_digit(recipient: Recipient, rate: Rate, shift: Int) -> Int {
+  require 0 <= shift < 128
+
+  remainder = remainder_of(recipient, rate)
+  if remainder == 0 { -1 } else { remainder >> shift }
+}
+
+proof fn top_digits_follow_remainders(rate: Rate, shift: Int) {
+  require 0 <= shift < 128
+  claim every a: Recipient {
+    every b: Recipient {
+      if top_digit(a, rate, shift) > top_digit(b, rate, shift) {
+        remainder_of(a, rate) > remainder_of(b, rate)
+      }
+    }
+  }
+}
+
+proof fn limits_leave_no_remainder(recipient: Recipient, rate: Rate) {
+  claim remainder_of(recipient, rate) == 0
+    or remainder_of(recipient, rate) == recipient.weight * rate.coins % rate.weight
+
+  unfold remainder_of(recipient, rate)
+  unfold rule.limited_share(recipient, rate)
+  division_is_unique(recipient.floor * rate.weight, rate.weight, recipient.floor, 0)
+  division_is_unique(recipient.cap * rate.weight, rate.weight, recipient.cap, 0)
+}
+
+proof fn keys_are_the_queue(recipients: [Recipient], rate: Rate) {
+  spec keys = keys_of(recipients, rate)
+
+  require recipients.size <= 1 << 48
+
+  claim every a, first in recipients {
+    every b, second in recipients {
+      (as_number(keys[a]) > as_number(keys[b]))
+        == priority_of(first, a, rate).is_ahead_of(priority_of(second, b, rate))
+    }
+  } by {
+    portion.keys_follow_the_queue(priority_of(first, a, rate), priority_of(second, b, rate))
+  }
+}
+
+proof fn Draft.is_ready(self, recipients: [Recipient], rate: Rate) {
+  require @is_of(recipients, rate), recipients.size <= 1 << 48
+  claim selection.are_distinct(keys_of(recipients, rate))
+  claim selection.digits_follow(keys_of(recipients, rate), @groups)
+
+  keys_are_the_queue(recipients, rate)
+}
+
+// Once the contenders are paid down to the last, so is the whole queue.
+proof fn Draft.ends_at(self, last: Size, amounts: [Int], recipients: [Recipient], rate: Rate) {
+  require @is_of(recipients, rate), last < recipients.size <= 1 << 48
+  require selection.is_paid_down_to(last, @amounts, amounts, @groups, keys_of(recipients, rate))
+  claim every at, each in recipients {
+    cutoff = priority_of(recipients[last], last, rate)
+    has_won = remainder_of(each, rate) > 0 and not cutoff.is_ahead_of(priority_of(each, at, rate))
+    amounts[at] == rounded_down(each, rate) + Int(has_won)
+  } by {
+    keys_are_the_queue(recipients, rate)
+    prove 0 <= @standing(last, recipients, rate) < 1 << digit_bits,
+      remainder_of(recipients[last], rate) > 0
+    cases is_entered(@groups, at), @standing(at, recipients, rate) < 0
+  }
 }

@@ -215,3 +215,12 @@ spec fn are_listed(positions: [Size], groups: [List<Contender>], end: Int) -> Bo
       }
     }
 }
+
+pub proof fn entering_keeps_the_rest(group: [Contender], next: Contender) {
+  require is_tidy(group, next.offset)
+  claim is_tidy(group + [next], next.offset + 1), digit_in(group, next.offset) == -1
+  claim every offset: Int {
+    digit_in(group + [next], offset)
+      == if offset == next.offset { Int(next.digit) } else { digit_in(group, offset) }
+  }
+}
