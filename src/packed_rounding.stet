@@ -4,17 +4,21 @@
 // Counting finds the digit at which the coins run out, and only those at it go to the selection.
 // For a long roll a sample suggests a band of digits beforehand, so one pass does nearly all.
 
-part proofs/lanes
+part proofs/bands, proofs/lanes
 
 import masks
 import parallel
 import cpu/simd512
-import ./packing { Roll, SmallWeight, Terms, max_coins, row_size, total, unpacked, words_ahead }
+import ./limits { are_uncrossed }
+import ./packing {
+  Roll, SmallWeight, Terms, max_coins, members, row_size, stand_in_for, total, unpacked,
+  words_ahead,
+}
 import ./rate { Rate }
 import ./rounding { Division, Draft, Tally }
-import ./rule { is_over_cap, is_under_floor, limited_share, remainder_of, rounded_down }
-import ./selection { Contender }
-import ./slices { slice_count, slice_size }
+import ./rule { is_over_cap, is_under_floor, limited_share, remainder_of, rounded_down, uses_up }
+import ./selection { Contender, digit_at, digit_in, is_tidy }
+import ./slices { piece, pieces_add_up, slice_count, slice_size }
 import ./terms { Coins, Recipient }
 
 // A share is worked out to this many binary places, which make its digit. A 32-bit estimate of the
@@ -167,9 +171,16 @@ simd fn round_down(edit words: [Int], edit digits: [Digit], rate: LaneRate, high
 }
 
 inline fn count_in_blocks(digits: [Digit], digit: Digit) -> Int {
+  claim if digits.size % block_size == 0 { result == above(digits, digit) }
+
   var count = 0, at: Size = 0
   while at + block_size <= digits.size {
-    count += masks.bitmask_x32(k => digits[at + k] > digit).count_ones()
+    invariant at % block_size == 0, at <= digits.size, count == above(digits[..at], digit)
+
+    mask = masks.bitmask_x32(k => digits[at + k] > digit)
+    proof ones_are_counted(mask)
+    proof ones_stand_for_digits(mask, digits, digit, at, block_size)
+    count += mask.count_ones()
     at += block_size
   }
 
@@ -177,16 +188,24 @@ inline fn count_in_blocks(digits: [Digit], digit: Digit) -> Int {
 }
 
 simd fn count_above(digits: [Digit], digit: Digit) -> Int {
+  claim if digits.size % block_size == 0 { result == above(digits, digit) }
+
   simd512.enable()
   count_in_blocks(digits, digit)
 }
 
 // The highest digit that at least `count` reach, or 0 if there's none.
 simd fn cut_for(count: Int, digits: [Digit]) -> Digit {
+  claim if digits.size % block_size == 0 and above(digits, 0) >= count { result > 0 }
+
   simd512.enable()
 
   var cut: Digit = 0
   for place in reverse 0..places {
+    invariant if place == 0 and digits.size % block_size == 0 and above(digits, 0) >= count {
+      cut > 0
+    }
+
     is_reached = count_in_blocks(digits, cut | ((Digit(1) << place) - 1)) >= count
     cut |= Digit(Int(is_reached) << place)
   }
@@ -197,9 +216,17 @@ simd fn cut_for(count: Int, digits: [Digit]) -> Digit {
 // Pays a coin to each whose digit is above `high`.
 simd fn pay_above(edit amounts: [Int], digits: [Digit], high: Digit) {
   require amounts.size <= digits.size
+  claim if amounts.size % row_size == 0 {
+    every i in 0..amounts.size { amounts[i] == (old amounts)[i] + Int(digits[i] > high) }
+  }
 
   var at: Size = 0
   while at + row_size <= amounts.size {
+    invariant at % row_size == 0
+    invariant every i in 0..amounts.size {
+      amounts[i] == (old amounts)[i] + Int(i < at and digits[i] > high)
+    }
+
     var row = [0; row_size]
     for k in 0..row_size { row[k] = Int(digits[at + k]) }
     for k in 0..row_size {
@@ -217,21 +244,47 @@ data Band { low: Digit, high: Digit }
 // The selection gets each one's place in the band, and tells apart any past 255 by their keys.
 simd fn contenders_in(band: Band, digits: [Digit]) -> List<Contender> {
   require digits.size <= slice_size
+  claim is_tidy(result, digits.size)
+  claim if digits.size % block_size == 0 {
+    every at, digit in digits { digit_in(result, at) == band.place_of(digit) }
+  }
 
   simd512.enable()
   var contenders = List<Contender>(), start: Size = 0
   while start + block_size <= digits.size {
+    invariant start % block_size == 0, start <= digits.size, is_tidy(contenders, start)
+    invariant every at in 0..start { digit_in(contenders, at) == band.place_of(digits[at]) }
+
     var found = u64(
       masks.bitmask_x32(k => (band.low <= digits[start + k]) & (digits[start + k] <= band.high))
     )
+    spec var from = start
     while found != 0 {
-      offset = start + masks.first_set_bit(found)
-      contenders.push(Contender {
-        offset: u16(offset),
-        digit: u8(min(digits[offset] - band.low, 255)),
-      })
+      invariant start <= from <= start + block_size, is_tidy(contenders, from)
+      invariant every at in 0..from { digit_in(contenders, at) == band.place_of(digits[at]) }
+      invariant every k in 0..64 {
+        has_bit(found, k)
+          == (from - start <= k < block_size and band.place_of(digits[start + k]) >= 0)
+      }
 
+      offset = start + masks.first_set_bit(found)
+      next = Contender { offset: u16(offset), digit: u8(min(digits[offset] - band.low, 255)) }
+      prove every at in from..offset {
+        not has_bit(found, at - start)
+          and band.place_of(digits[at]) < 0
+          and digit_in(contenders, at) < 0
+      }
+
+      proof selection.entering_keeps_the_rest(contenders, next)
+      contenders.push(next)
       found = masks.clear_first_set_bit(found)
+      spec from = offset + 1
+    }
+
+    prove every at in from..start + block_size {
+      not has_bit(found, at - start)
+        and band.place_of(digits[at]) < 0
+        and digit_in(contenders, at) < 0
     }
 
     start += block_size
@@ -242,9 +295,32 @@ simd fn contenders_in(band: Band, digits: [Digit]) -> List<Contender> {
 
 // Rounds every word down and pays no leftover coins. The digits fill whole blocks.
 fn round_all_down(edit words: [Int], rate: LaneRate) -> (Tally, List<Digit>) {
+  spec packed = old words
+
+  claim is_tally_of(result.0, packed, rate.exact), result.1.size == packed.size.round_up(block_size)
+  claim every at, word in packed { words[at] == rounded_down(unpacked(word), rate.exact) }
+  claim every at, digit in result.1 { digit == digit_for(packed, at, rate.exact) }
+
   var digits = List.filled(words.size.round_up(block_size), Digit(0))
   var tallies = List.filled(slice_count(words.size), Tally {})
   parallel.each_index(tallies.size, k => {
+    invariant every j in 0..k {
+      is_tally_of(tallies[j], piece(packed, j, slice_size), rate.exact)
+    }
+
+    invariant every at, word in packed {
+      if at < k * slice_size {
+        is_paid(word, rate.exact, max_digit, words[at])
+      } else {
+        words[at] == word
+      }
+    }
+
+    invariant every at, digit in digits {
+      digit == if at < k * slice_size { digit_for(packed, at, rate.exact) } else { 0 }
+    }
+
+    prove piece(words, k, slice_size) == piece(packed, k, slice_size)
     tallies[k] = round_down(
       edit words.chunk_up_to(k, slice_size),
       edit digits.chunk_up_to(k, slice_size),
@@ -253,6 +329,8 @@ fn round_all_down(edit words: [Int], rate: LaneRate) -> (Tally, List<Digit>) {
     )
   })
 
+  proof tallies_add_up(tallies, packed, rate.exact)
+  proof digits_follow_remainders(rate.exact)
   (Tally.sum(tallies), digits)
 }
 
@@ -262,13 +340,32 @@ fn draft_by_counting(
   take words: List<Int>,
   rate: LaneRate,
 ) -> Draft {
+  spec packed = old words
+
+  proved require packed.size % row_size == 0, uses_up(rate.exact, fund, members(packed))
+  claim any band: Band { is_banded(result, packed, rate.exact, band) }
+
   (tally, digits) = round_all_down(edit words, rate)
   var groups = List.filled(slice_count(words.size), List<Contender>())
-  if tally.paid == fund { return Draft { amounts: words, tally, groups } }
+  if tally.paid == fund {
+    draft = Draft { amounts: words, tally, groups }
+    proof digits_follow_remainders(rate.exact)
+    prove is_banded(draft, packed, rate.exact, Band { low: max_digit + 1, high: max_digit })
+    return draft
+  }
 
+  proof enough_have_a_digit(fund, packed, rate.exact)
+  proof digits_count_the_winners(digits, packed, rate.exact, 0)
   cut = cut_for(fund - tally.paid, digits)
+  band = Band { low: cut, high: cut }
   parallel.each_index(groups.size, k => {
-    groups[k] = contenders_in(Band { low: cut, high: cut }, digits.chunk_up_to(k, slice_size))
+    invariant are_entered_up_to(k, groups, packed, rate.exact, band)
+    invariant every at, word in packed {
+      words[at]
+        == rounded_down(unpacked(word), rate.exact) + Int(at < k * slice_size and digits[at] > cut)
+    }
+
+    groups[k] = contenders_in(band, digits.chunk_up_to(k, slice_size))
 
     // The selection will need their identifiers, which can be on their way in the meantime.
     for contender in groups[k].first_items(row_size) {
@@ -278,12 +375,17 @@ fn draft_by_counting(
     pay_above(edit words.chunk_up_to(k, slice_size), digits.chunk_up_to(k, slice_size), cut)
   })
 
-  Draft { amounts: words, tally, rounded_up: count_above(digits, cut), groups }
+  draft = Draft { amounts: words, tally, rounded_up: count_above(digits, cut), groups }
+  proof digits_count_the_winners(digits, packed, rate.exact, cut)
+  prove is_banded(draft, packed, rate.exact, band)
+  draft
 }
 
 // The band in which the coins are likely to run out. There are as many leftover coins as the
 // remainders add up to, so the sample's remainders say what part of it should win one.
 fn guess_band(take sample: List<Int>, rate: LaneRate) -> Band {
+  claim result.low > 0
+
   (_, digits) = round_all_down(edit sample, rate)
   contenders = F64(count_above(digits, 0))
   winners = F64(digits.sum(digit => Int(digit))) / F64(1 << places)
@@ -296,16 +398,48 @@ fn guess_band(take sample: List<Int>, rate: LaneRate) -> Band {
 
 // Returns none if the coins don't run out in the band.
 fn draft_in_band(fund: Coins, take words: List<Int>, rate: LaneRate, band: Band) -> Draft? {
+  spec packed = old words
+
+  claim if band.low > 0 and result is some(draft) { is_banded(draft, packed, rate.exact, band) }
+
   slices = slice_count(words.size)
   var tallies = List.filled(slices, Tally {}), winners = List.filled(slices, 0)
   var groups = List.filled(slices, List<Contender>())
   parallel.each_index(slices, k => {
+    invariant are_entered_up_to(k, groups, packed, rate.exact, band)
+    invariant every j in 0..k {
+      is_tally_of(tallies[j], piece(packed, j, slice_size), rate.exact)
+    }
+
+    invariant every j in 0..k {
+      winners[j] == winners_in(piece(packed, j, slice_size), rate.exact, band.high)
+    }
+
+    invariant every at, word in packed {
+      if at < k * slice_size {
+        is_paid(word, rate.exact, band.high, words[at])
+      } else {
+        words[at] == word
+      }
+    }
+
+    prove piece(words, k, slice_size) == piece(packed, k, slice_size)
     var digits = [Digit(0); slice_size]
     tallies[k] = round_down(edit words.chunk_up_to(k, slice_size), edit digits, rate, band.high)
+    prove every at, digit in digits { digit == digit_for(packed, k * slice_size + at, rate.exact) }
+    proof digits_count_the_winners(digits, piece(packed, k, slice_size), rate.exact, band.high)
     winners[k] = count_above(digits, band.high)
     groups[k] = contenders_in(band, digits)
   })
 
+  proof tallies_add_up(tallies, packed, rate.exact)
+  proof pieces_add_up(
+    packed,
+    slice_size,
+    word => Int(digit_of(unpacked(word), rate.exact) > band.high),
+    winners,
+    count => count,
+  )
   (tally, rounded_up) = (Tally.sum(tallies), winners.sum())
   left = fund - tally.paid - rounded_up
   if tally.paid != fund and not (0 < left <= groups.sum(group => group.size)) { return none }
@@ -321,6 +455,16 @@ pub fn pay(
   rate: Rate,
   lanes: LaneRate,
 ) -> Division {
+  spec packed = old words
+
+  proved require lanes.exact == rate, stand_in_for(packed, recipients, rate)
+  proved require are_uncrossed(recipients), uses_up(rate, fund, recipients)
+  claim result.is_of(fund, recipients, rate)
+
+  prove uses_up(rate, fund, members(packed)) by {
+    packing.words_are_paid_alike(packed, recipients, rate)
+  }
+
   var draft = if sample.size < min_sample_size {
     draft_by_counting(fund, recipients, words, lanes)
   } else {
@@ -329,6 +473,13 @@ pub fn pay(
       else return rounding.pay(fund, recipients, rate)
   }
 
+  spec padded = draft
   draft.amounts.truncate(recipients.size)
+  prove every band: Band {
+    if is_banded(padded, packed, rate, band) { draft.is_of(recipients, rate) }
+  } by {
+    band_makes_a_draft(padded, draft, packed, recipients, rate, band)
+  }
+
   rounding.finish(fund, recipients, rate, draft)
 }

@@ -7,6 +7,10 @@ part proofs/packing
 
 import parallel
 import ./limits { Capacity }
+import ./rate { Rate }
+import ./rule {
+  is_common_rate, is_over_cap, is_under_floor, limited_share, remainder_of, rounded_down, spent,
+}
 import ./slices { piece, pieces_add_up }
 import ./terms { Recipient }
 
@@ -86,6 +90,13 @@ pub spec fn are_words_of(words: [Int], recipients: [Recipient]) -> Bool {
   words.size % row_size == 0
     and recipients.size <= words.size < recipients.size + row_size
     and every at, word in words { is_word_of(word, entry(recipients, at)) }
+}
+
+// The rate pays nobody past a cap that was cut.
+pub spec fn stand_in_for(words: [Int], recipients: [Recipient], rate: Rate) -> Bool {
+  are_words_of(words, recipients) and every each in recipients {
+    each.cap <= max_coins or each.weight * rate.coins <= max_coins * rate.weight
+  }
 }
 
 // What packing finds out about some recipients.

@@ -66,3 +66,56 @@ proof fn parts_cover(recipients: [Recipient], parts: [Summary?]) {
     )
   }
 }
+
+spec fn are_paid_alike(a: Recipient, b: Recipient, rate: Rate) -> Bool {
+  limited_share(a, rate) == limited_share(b, rate)
+    and rounded_down(a, rate) == rounded_down(b, rate)
+    and remainder_of(a, rate) == remainder_of(b, rate)
+    and is_under_floor(a, rate) == is_under_floor(b, rate)
+    and is_over_cap(a, rate) == is_over_cap(b, rate)
+}
+
+proof fn word_is_paid_alike(word: Int, recipient: Recipient, rate: Rate) {
+  require is_word_of(word, recipient)
+  require recipient.cap <= max_coins or recipient.weight * rate.coins <= max_coins * rate.weight
+  claim are_paid_alike(unpacked(word), recipient, rate)
+
+  prove recipient.cap <= max_coins or recipient.cap * rate.weight >= max_coins * rate.weight
+  prove limited_share(unpacked(word), rate) == limited_share(recipient, rate)
+}
+
+proof fn sums_agree(words: [Int], recipients: [Recipient], part: fn(Recipient) -> Int) {
+  require recipients.size <= words.size, part(entry(recipients, -1)) == 0
+  require every at, word in words { part(unpacked(word)) == part(entry(recipients, at)) }
+  claim words.sum(word => part(unpacked(word))) == recipients.sum(part)
+
+  prove words[..recipients.size].sum(word => part(unpacked(word))) == recipients.sum(part)
+  prove words[recipients.size..].sum(word => part(unpacked(word))) == 0
+}
+
+pub proof fn words_are_paid_alike(words: [Int], recipients: [Recipient], rate: Rate) {
+  spec nobody = entry(recipients, -1)
+
+  require stand_in_for(words, recipients, rate)
+
+  claim rounded_down(nobody, rate) == 0, remainder_of(nobody, rate) == 0
+  claim every at, word in words { are_paid_alike(unpacked(word), entry(recipients, at), rate) }
+  claim spent(members(words), rate) == spent(recipients, rate)
+  claim words.sum(word => rounded_down(unpacked(word), rate))
+    == recipients.sum(each => rounded_down(each, rate))
+  claim words.sum(word => Int(is_under_floor(unpacked(word), rate)))
+    == recipients.sum(each => Int(is_under_floor(each, rate)))
+  claim words.sum(word => Int(is_over_cap(unpacked(word), rate)))
+    == recipients.sum(each => Int(is_over_cap(each, rate)))
+
+  prove limited_share(nobody, rate) == 0, rounded_down(nobody, rate) == 0
+  prove not is_under_floor(nobody, rate), not is_over_cap(nobody, rate)
+  prove every at, word in words { are_paid_alike(unpacked(word), entry(recipients, at), rate) } by {
+    word_is_paid_alike(word, entry(recipients, at), rate)
+  }
+
+  sums_agree(words, recipients, each => limited_share(each, rate))
+  sums_agree(words, recipients, each => rounded_down(each, rate))
+  sums_agree(words, recipients, each => Int(is_under_floor(each, rate)))
+  sums_agree(words, recipients, each => Int(is_over_cap(each, rate)))
+}

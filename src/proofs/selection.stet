@@ -224,3 +224,17 @@ pub proof fn entering_keeps_the_rest(group: [Contender], next: Contender) {
       == if offset == next.offset { Int(next.digit) } else { digit_in(group, offset) }
   }
 }
+
+pub proof fn nobody_is_past_the_end(groups: [List<Contender>], size: Int) {
+  require size >= 0,
+    groups.size == size.ceil_div(slice_size),
+    every group in groups { is_tidy(group, slice_size) }
+  require every at in size..groups.size * slice_size { not is_entered(groups, at) }
+  claim are_tidy(groups, size)
+
+  prove every k, group in groups {
+    every each in group { k * slice_size + each.offset < size }
+  } by {
+    prove is_entered(groups, k * slice_size + each.offset)
+  }
+}
