@@ -10,6 +10,7 @@ import ./src/limits
 import ./src/portion
 import ./src/rate
 import ./src/rounding
+import ./src/rule
 import ./src/terms
 
 pub type Coins = terms.Coins
@@ -37,40 +38,96 @@ pub data Distribution { districts: Division, members: List<Division> }
 // the rate is the lowest at which the shares add up to the fund. Shares are rounded down, and the
 // coins that are left go one each to the largest remainders. A tie goes to the lower identifier.
 pub fn divide(fund: Coins, recipients: [Recipient]) -> Division fails Impossible {
+  spec amounts = result.amounts
+  spec common_rate = result.explanation.rate
+
+  // Only an impossible request is refused.
   claim succeeds == limits.can_share(fund, recipients)
-  tested claim if succeeds { result.amounts.sum() == fund }
-  tested claim if succeeds {
-    every at, recipient in recipients { recipient.floor <= result.amounts[at] <= recipient.cap }
+  claim if fails :fund_too_small(least) {
+    fund < least and least == recipients.sum(each => each.floor)
+  }
+
+  claim if fails :fund_too_large(most) {
+    fund > most and most == recipients.sum(each => each.most())
+  }
+
+  claim if succeeds { amounts.size == recipients.size and amounts.sum() == fund }
+  claim if succeeds {
+    every at, recipient in recipients { recipient.floor <= amounts[at] <= recipient.cap }
+  }
+
+  claim if succeeds { rule.is_common_rate(common_rate, fund, recipients) }
+  claim if succeeds { rule.are_at_rate(amounts, recipients, common_rate) }
+  claim if succeeds { rule.treat_equals_alike(amounts, recipients) }
+  claim if succeeds { rule.follow_the_queue(amounts, recipients, common_rate) }
+
+  // The explanation's counts are right, and it gives everyone the amount that they got.
+  claim if succeeds { result.is_of(fund, recipients, common_rate) }
+  claim if succeeds {
+    every at, recipient in recipients {
+      result.explanation.reason(recipient, at).amount == amounts[at]
+    }
   }
 
   survey = Survey(recipients) catch e { fail :floor_above_cap(e.recipient) }
   survey.capacity.check(fund)
-  survey.divide(fund, recipients)
+  answer = survey.divide(fund, recipients)
+  proof answer.fairness_keeps_the_rules(fund, recipients)
+  answer
 }
 
 // Divides the fund among the districts, and then each district's amount among its members. A
 // district is held within what its members can share, as well as its own floor and cap.
 pub fn divide_among_districts(fund: Coins, districts: [District]) -> Distribution
     fails Impossible | ImpossibleDistrict {
-  tested claim if succeeds { result.districts.amounts.sum() == fund }
-  tested claim if succeeds {
-    every at, amount in result.districts.amounts {
-      districts[at].floor <= amount <= districts[at].cap
-        and result.members[at].amounts.sum() == amount
+  spec amounts = result.districts.amounts
+  spec narrowed_terms = districts.map(each => each.narrowed_terms())
+
+  // Only an impossible request is refused.
+  claim succeeds == limits.can_share(fund, narrowed_terms)
+
+  claim if succeeds {
+    amounts.size == districts.size
+      and result.members.size == districts.size
+      and amounts.sum() == fund
+  }
+
+  claim if succeeds {
+    every at, each in districts {
+      each.floor <= amounts[at] <= each.cap and result.members[at].amounts.sum() == amounts[at]
+    }
+  }
+
+  claim if succeeds {
+    every at, each in districts {
+      every k, member in each.members {
+        member.floor <= result.members[at].amounts[k] <= member.cap
+      }
+    }
+  }
+
+  // The fund, and then each district's amount, is divided by the same rules as in `divide`.
+  claim if succeeds { result.districts.keeps_the_rules(fund, narrowed_terms) }
+  claim if succeeds {
+    every at, each in districts {
+      result.members[at].keeps_the_rules(amounts[at], each.members)
     }
   }
 
   var surveys = List.filled(districts.size, Survey.empty())
-  var narrowed = List.filled(districts.size, Recipient { id: 0, weight: 0 })
-  parallel.each_index(districts.size, at => {
-    narrowed[at] = district.as_recipient(districts[at], edit surveys[at])
-  })
-
+  narrowed = district.as_recipients(districts, edit surveys)
+  prove narrowed == narrowed_terms
   upper = divide(fund, narrowed)
   var members = List.filled(districts.size, rounding.no_division())
   parallel.each_index(districts.size, at => {
+    invariant every k in at..districts.size { surveys[k].is_of(districts[k].members) }
+    invariant every k in 0..at {
+      members[k].keeps_the_rules(upper.amounts[k], districts[k].members)
+    }
+
     survey = replace(edit surveys[at], Survey.empty())
     members[at] = survey.divide(upper.amounts[at], districts[at].members)
+    proof members[at].fairness_keeps_the_rules(upper.amounts[at], districts[at].members)
   })
 
   Distribution { districts: upper, members }

@@ -1,7 +1,8 @@
 // Turns a district into a recipient of the whole fund.
 
+import parallel
 import ./division { Survey }
-import ./limits { Capacity, CrossedLimits }
+import ./limits { Capacity, CrossedLimits, are_uncrossed }
 import ./terms { Coins, Recipient, Weight }
 
 // The members are borrowed, so they can be a part of one long list.
@@ -35,11 +36,53 @@ ImpossibleDistrict is Shown {
   }
 }
 
+// The least and the most that suit both a district and its members.
+pub spec fn District.least(self) -> Int { max(@floor, @members.sum(member => member.floor)) }
+pub spec fn District.most(self) -> Int { min(@cap, @members.sum(member => member.most())) }
+
+pub spec fn District.can_be_satisfied(self) -> Bool {
+  are_uncrossed(@members) and @least() <= @most()
+}
+
+// The terms on which a district shares the whole fund. They're crossed if it can't be satisfied.
+pub spec fn District.narrowed_terms(self) -> Recipient {
+  if not @can_be_satisfied() {
+    return Recipient { id: @id, weight: @weight, floor: 1, cap: 0 }
+  }
+
+  Recipient { id: @id, weight: @weight, floor: @least(), cap: @most() }
+}
+
+pub fn as_recipients(districts: [District], edit surveys: [Survey]) -> List<Recipient>
+    fails ImpossibleDistrict {
+  require surveys.size == districts.size
+  claim if fails {
+    any each in districts { not each.can_be_satisfied() }
+  }
+
+  claim if succeeds {
+    result.size == districts.size and every at, each in districts {
+      result[at] == each.narrowed_terms() and surveys[at].is_of(each.members)
+    }
+  }
+
+  var recipients = List.filled(districts.size, Recipient { id: 0, weight: 0 })
+  parallel.each_index(districts.size, at => {
+    (recipients[at], surveys[at]) = as_recipient(districts[at])
+  })
+
+  recipients
+}
+
 // Surveys the members, and returns the district's terms, with its limits narrowed to the amounts
 // that they can share. Otherwise it could be given an amount that it can't pay out, when another
 // split would have done.
-pub fn as_recipient(district: District, edit members: Survey) -> Recipient
-    fails ImpossibleDistrict {
+fn as_recipient(district: District) -> (Recipient, Survey) fails ImpossibleDistrict {
+  claim succeeds == district.can_be_satisfied()
+  claim if succeeds {
+    result.0 == district.narrowed_terms() and result.1.is_of(district.members)
+  }
+
   members = Survey(district.members) catch CrossedLimits(crossed) {
     fail ImpossibleDistrict {
       id: district.id,
@@ -47,9 +90,11 @@ pub fn as_recipient(district: District, edit members: Survey) -> Recipient
     }
   }
 
-  narrowed(district, members.capacity) catch conflict {
+  recipient = narrowed(district, members.capacity) catch conflict {
     fail ImpossibleDistrict { id: district.id, conflict }
   }
+
+  (recipient, members)
 }
 
 fn narrowed(district: District, members: Capacity) -> Recipient fails Conflict {

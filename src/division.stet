@@ -7,15 +7,13 @@ import ./packed_search
 import ./packing { Roll, are_words_of }
 import ./rate
 import ./rounding { Division }
+import ./rule { is_common_rate, limited_share, spent }
 import ./sampling
 import ./search
 import ./terms { Coins, Recipient }
 
 // What the first pass over a list finds, before its fund has to be known.
 pub type Survey { pub readonly capacity: Capacity, roll: Roll? }
-  claim if @roll is some(roll) {
-    roll.words.size % packing.row_size == 0 and packing.are_sound(roll.words)
-  }
 
 pub fn Survey.empty() -> Survey { Survey { capacity: Capacity {}, roll: none } }
 
@@ -37,11 +35,15 @@ pub fn Survey.new(recipients: [Recipient]) -> Survey fails CrossedLimits {
   Survey { capacity: roll.summary.capacity, roll }
 }
 
-// The recipients are those that were surveyed.
 pub fn Survey.divide(take self, fund: Coins, recipients: [Recipient]) -> Division {
   require @capacity.least <= fund <= @capacity.most
+  proved require @is_of(recipients)
+  claim result.is_fair(fund, recipients)
 
   needs_search = fund > @capacity.least
+  prove every each in recipients { limited_share(each, rate.zero) == each.floor }
+  prove spent(recipients, rate.zero) == @capacity.least
+  prove needs_search or is_common_rate(rate.zero, fund, recipients)
   if take @roll is some(roll)
       and divide_packed(fund, recipients, roll, needs_search) is some(division) {
     return division
@@ -61,7 +63,10 @@ fn divide_packed(
   take roll: Roll,
   needs_search: Bool,
 ) -> Division? {
-  proved require roll.words.size % packing.row_size == 0, packing.are_sound(roll.words)
+  proved require are_words_of(roll.words, recipients), roll.summary.is_of(recipients)
+  proved require are_uncrossed(recipients),
+    needs_search or is_common_rate(rate.zero, fund, recipients)
+  claim if result is some(division) { division.is_fair(fund, recipients) }
 
   sample = sampling.sample_of(roll.words)
   common_rate = if needs_search {
@@ -71,5 +76,15 @@ fn divide_packed(
   }
 
   lanes = try LaneRate.of(common_rate, roll.summary.cut_weight)
+  prove every each in recipients {
+    each.cap <= packing.max_coins
+      or each.weight * common_rate.coins <= roll.summary.cut_weight * common_rate.coins
+  }
+
+  prove packing.stand_in_for(roll.words, recipients, common_rate)
+  proof if needs_search {
+    packing.words_have_the_same_rate(roll.words, recipients, fund, common_rate)
+  }
+
   packed_rounding.pay(fund, recipients, take roll.words, sample, common_rate, lanes)
 }

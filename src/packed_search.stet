@@ -11,7 +11,7 @@ import parallel
 import ./packing {
   Roll, Terms, are_sound, max_coins, max_weight, members, row_size, total, unpacked, words_ahead,
 }
-import ./rate { Rate }
+import ./rate { Rate, fractions_chain }
 import ./rule { is_common_rate, limited_share, spent }
 import ./search { Bracket, Line, Threshold, excess, is_answer, suffices }
 import ./slices { map_slices, piece, pieces_add_up, slice_size }

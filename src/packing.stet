@@ -7,7 +7,7 @@ part proofs/packing
 
 import parallel
 import ./limits { Capacity }
-import ./rate { Rate }
+import ./rate { Rate, fractions_chain }
 import ./rule {
   is_common_rate, is_over_cap, is_under_floor, limited_share, remainder_of, rounded_down, spent,
 }

@@ -31,6 +31,19 @@ pub spec fn Division.is_of(self, fund: Int, recipients: [Recipient], rate: Rate)
     }
 }
 
+pub spec fn Division.is_fair(self, fund: Int, recipients: [Recipient]) -> Bool {
+  rule.is_common_rate(@explanation.rate, fund, recipients)
+    and @is_of(fund, recipients, @explanation.rate)
+}
+
+pub spec fn Division.keeps_the_rules(self, fund: Int, recipients: [Recipient]) -> Bool {
+  @is_fair(fund, recipients)
+    and (every at, each in recipients { each.floor <= @amounts[at] <= each.cap })
+    and rule.are_at_rate(@amounts, recipients, @explanation.rate)
+    and rule.treat_equals_alike(@amounts, recipients)
+    and rule.follow_the_queue(@amounts, recipients, @explanation.rate)
+}
+
 // Nothing, divided among nobody.
 pub fn no_division() -> Division {
   explanation = Explanation { rate: rate.zero, raised: 0, capped: 0, leftover: 0, cutoff: none }

@@ -58,6 +58,35 @@ pub spec fn is_over_cap(recipient: Recipient, rate: Rate) -> Bool {
   recipient.weight * rate.coins > recipient.cap * rate.weight
 }
 
+// Each amount is less than a coin from that recipient's limited share.
+pub spec fn are_at_rate(amounts: [Int], recipients: [Recipient], rate: Rate) -> Bool {
+  amounts.size == recipients.size and every at, each in recipients {
+    -rate.weight < amounts[at] * rate.weight - limited_share(each, rate) < rate.weight
+  }
+}
+
+pub spec fn treat_equals_alike(amounts: [Int], recipients: [Recipient]) -> Bool {
+  amounts.size == recipients.size and every i, a in recipients {
+    every j, b in recipients {
+      if a.weight == b.weight and a.floor == b.floor and a.cap == b.cap {
+        amounts[i] - amounts[j] <= 1
+      }
+    }
+  }
+}
+
+// Whoever was rounded up has a larger remainder than anyone who wasn't, or wins the tie.
+pub spec fn follow_the_queue(amounts: [Int], recipients: [Recipient], rate: Rate) -> Bool {
+  amounts.size == recipients.size and every i, winner in recipients {
+    every j, loser in recipients {
+      if amounts[i] > rounded_down(winner, rate) and amounts[j] <= rounded_down(loser, rate) {
+        wins_tie = winner.id < loser.id or (winner.id == loser.id and i < j)
+        remainder_of(winner, rate) + Int(wins_tie) > remainder_of(loser, rate)
+      }
+    }
+  }
+}
+
 // A share that's rounded down is within the limits, with room for a coin if it has a remainder.
 pub proof fn rounding_keeps_limits(recipient: Recipient, rate: Rate) {
   require recipient.floor <= recipient.cap

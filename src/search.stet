@@ -11,7 +11,7 @@ part proofs/search
 import parallel
 import random
 import ./limits { are_uncrossed }
-import ./rate { Rate }
+import ./rate { Rate, fractions_chain }
 import ./rule { is_common_rate, limited_share, spent }
 import ./slices { map_slices, piece, pieces_add_up, read_ahead, slice_size }
 import ./terms { Coins, Recipient, Weight }

@@ -96,8 +96,8 @@ proof fn whole_share_compares(pivot: Pivot, terms: Terms, coins: Int, rate: Rate
   unit = 1 << pivot.shift
   prove pivot.whole_share(terms) == terms.weight * pivot.scaled / unit
   prove (pivot.whole_share(terms) < coins) == (terms.weight * pivot.scaled < coins * unit)
-  search.fractions_chain(coins, terms.weight, pivot.scaled, unit, rate.coins, rate.weight)
-  search.fractions_chain(rate.coins, rate.weight, pivot.scaled, unit, coins, terms.weight)
+  fractions_chain(coins, terms.weight, pivot.scaled, unit, rate.coins, rate.weight)
+  fractions_chain(rate.coins, rate.weight, pivot.scaled, unit, coins, terms.weight)
 }
 
 proof fn word_is_settled_or_pending(word: Int, low: Pivot, high: Pivot, rate: Rate) {

@@ -93,6 +93,29 @@ proof fn sums_agree(words: [Int], recipients: [Recipient], part: fn(Recipient) -
   prove words[recipients.size..].sum(word => part(unpacked(word))) == 0
 }
 
+pub proof fn words_have_the_same_rate(
+  words: [Int],
+  recipients: [Recipient],
+  fund: Int,
+  rate: Rate,
+) {
+  require stand_in_for(words, recipients, rate), is_common_rate(rate, fund, members(words))
+  claim is_common_rate(rate, fund, recipients)
+
+  words_are_paid_alike(words, recipients, rate)
+  prove every lower: Rate {
+    if lower.is_below(rate) { spent(recipients, lower) < fund * lower.weight }
+  } by {
+    prove every each in recipients {
+      each.cap <= max_coins or each.weight * lower.coins <= max_coins * lower.weight
+    } by {
+      fractions_chain(lower.coins, lower.weight, rate.coins, rate.weight, max_coins, each.weight)
+    }
+
+    words_are_paid_alike(words, recipients, lower)
+  }
+}
+
 pub proof fn words_are_paid_alike(words: [Int], recipients: [Recipient], rate: Rate) {
   spec nobody = entry(recipients, -1)
 

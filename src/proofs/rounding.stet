@@ -91,3 +91,22 @@ proof fn Draft.ends_at(self, last: Size, amounts: [Int], recipients: [Recipient]
     cases is_entered(@groups, at), @standing(at, recipients, rate) < 0
   }
 }
+
+pub proof fn Division.fairness_keeps_the_rules(self, fund: Int, recipients: [Recipient]) {
+  require @is_fair(fund, recipients), are_uncrossed(recipients)
+  claim @keeps_the_rules(fund, recipients)
+
+  rate = @explanation.rate
+  prove every each in recipients {
+    rule.limited_share(each, rate)
+      == rounded_down(each, rate) * rate.weight + remainder_of(each, rate)
+  }
+
+  prove every at, each in recipients { each.floor <= @amounts[at] <= each.cap } by {
+    rule.rounding_keeps_limits(each, rate)
+  }
+
+  prove rule.are_at_rate(@amounts, recipients, rate)
+  prove rule.treat_equals_alike(@amounts, recipients)
+  prove rule.follow_the_queue(@amounts, recipients, rate)
+}

@@ -28,18 +28,6 @@ spec fn is_on_line(recipient: Recipient, high: Threshold, rate: Rate) -> Bool {
     == fixed_below(recipient, high) * rate.weight + weight_below(recipient, high) * rate.coins
 }
 
-// If a/b <= c/d <= e/f then a/b <= e/f, and strictly so if either step is.
-pub proof fn fractions_chain(a: Int, b: Int, c: Int, d: Int, e: Int, f: Int) {
-  require b >= 0, d > 0, f >= 0
-  claim if a * d <= c * b and c * f <= e * d {
-    a * f <= e * b and if (a * d < c * b and f > 0) or (c * f < e * d and b > 0) { a * f < e * b }
-  } by {
-    prove a * d * f <= c * b * f <= e * d * b
-    prove if a * d < c * b and f > 0 { a * d * f < c * b * f }
-    prove if c * f < e * d and b > 0 { c * b * f < e * d * b }
-  }
-}
-
 proof fn floor_comes_first(recipient: Recipient, rate: Threshold) {
   claim if recipient.floor <= recipient.cap and cap_threshold(recipient).is_below(rate) {
     floor_threshold(recipient).is_below(rate)
