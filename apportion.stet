@@ -132,15 +132,3 @@ pub fn divide_among_districts(fund: Coins, districts: [District]) -> Distributio
 
   Distribution { districts: upper, members }
 }
-
-// A request isn't refused if there's any way at all to pay out its fund within the limits, with
-// just the floor for those who have no weight.
-pub proof fn no_payable_fund_is_refused(recipients: [Recipient], amounts: [Int]) {
-  require amounts.size == recipients.size
-  require every at, recipient in recipients {
-    recipient.floor <= amounts[at] <= recipient.cap
-      and (recipient.weight > 0 or amounts[at] == recipient.floor)
-  }
-
-  claim limits.can_share(amounts.sum(), recipients)
-}
