@@ -1,9 +1,10 @@
 // Laws that follow from the claims in apportion.stet. `divide` succeeds just when `can_share` is
 // true, and so does `divide_among_districts`, of the districts' narrowed terms.
 
-import ./apportion { District, Rate, Recipient }
+import ./apportion { District, Division, Rate, Recipient }
 import ./src/limits
-import ./src/rule { limited_share }
+import ./src/rule { limited_share, remainder_of, rounded_down }
+import ./src/search
 
 // Each amount is within its limits, and is just the floor for someone who has no weight.
 spec fn are_allowed(amounts: [Int], recipients: [Recipient]) -> Bool {
@@ -56,4 +57,121 @@ pub proof fn no_fund_with_a_rate_is_refused(fund: Int, recipients: [Recipient], 
   sum_scaled(recipients, rate.weight, each => each.most(), each => each.most() * rate.weight)
   sum_le(recipients, each => each.floor * rate.weight, each => limited_share(each, rate))
   sum_le(recipients, each => limited_share(each, rate), each => each.most() * rate.weight)
+}
+
+// If identifiers are distinct, the order of the list doesn't change what anyone gets.
+pub proof fn order_changes_nothing(
+  fund: Int,
+  first: [Recipient],
+  a: Division,
+  second: [Recipient],
+  b: Division,
+) {
+  require is_permutation(first, second), have_distinct_ids(first), have_distinct_ids(second)
+  require a.keeps_the_rules(fund, first), b.keeps_the_rules(fund, second)
+  claim every i, each in first {
+    every j, same in second {
+      if each == same { a.amounts[i] == b.amounts[j] }
+    }
+  }
+
+  nobody_gains(fund, first, a, second, b)
+  nobody_gains(fund, second, b, first, a)
+  amounts_go_by_recipient(fund, first, a)
+  amounts_go_by_recipient(fund, second, b)
+}
+
+spec fn have_distinct_ids(recipients: [Recipient]) -> Bool {
+  every j in 0..recipients.size {
+    every i in 0..j { recipients[i].id != recipients[j].id }
+  }
+}
+
+spec fn paid_to(recipient: Recipient, recipients: [Recipient], division: Division) -> Int {
+  opaque
+
+  at = recipients.find(recipient) else return 0
+  division.amounts.get(at) else 0
+}
+
+proof fn amounts_go_by_recipient(fund: Int, recipients: [Recipient], division: Division) {
+  spec rate = division.explanation.rate
+
+  require have_distinct_ids(recipients), division.keeps_the_rules(fund, recipients)
+
+  claim every at, each in recipients { paid_to(each, recipients, division) == division.amounts[at] }
+  claim recipients.sum(each => paid_to(each, recipients, division)) == fund
+  claim every each in recipients {
+    0 <= paid_to(each, recipients, division) - rounded_down(each, rate) <= 1
+  }
+
+  claim every winner in recipients {
+    every loser in recipients {
+      if paid_to(winner, recipients, division) > rounded_down(winner, rate)
+          and paid_to(loser, recipients, division) == rounded_down(loser, rate) {
+        remainder_of(winner, rate) + Int(winner.id < loser.id) > remainder_of(loser, rate)
+      }
+    }
+  }
+}
+
+// If someone got more the first time, another got less, and then each is ahead of the other.
+proof fn nobody_gains(
+  fund: Int,
+  first: [Recipient],
+  a: Division,
+  second: [Recipient],
+  b: Division,
+) {
+  require is_permutation(first, second), have_distinct_ids(first), have_distinct_ids(second)
+  require a.keeps_the_rules(fund, first), b.keeps_the_rules(fund, second)
+  claim every each in first { paid_to(each, first, a) <= paid_to(each, second, b) }
+
+  (one, other) = (a.explanation.rate, b.explanation.rate)
+  prove not one.is_below(other), not other.is_below(one)
+  amounts_go_by_recipient(fund, first, a)
+  amounts_go_by_recipient(fund, second, b)
+  permutation_sum(first, second, each => paid_to(each, second, b))
+  prove every each in first { second.has(each) }
+  prove every at, gainer in first { paid_to(gainer, first, a) <= paid_to(gainer, second, b) } by {
+    prove every each in first { paid_to(each, second, b) <= paid_to(each, first, a) } by {
+      equal_rates_round_alike(gainer, one, other)
+      equal_rates_round_alike(each, one, other)
+      prove (remainder_of(each, one) < remainder_of(gainer, one))
+        == (remainder_of(each, other) < remainder_of(gainer, other))
+      prove (remainder_of(each, one) > remainder_of(gainer, one))
+        == (remainder_of(each, other) > remainder_of(gainer, other))
+    }
+
+    sum_without(first, at, each => paid_to(each, first, a))
+    sum_without(first, at, each => paid_to(each, second, b))
+    sum_le(first.without(at), each => paid_to(each, second, b), each => paid_to(each, first, a))
+  }
+}
+
+proof fn equal_rates_round_alike(recipient: Recipient, a: Rate, b: Rate) {
+  require a.coins * b.weight == b.coins * a.weight
+  claim rounded_down(recipient, a) == rounded_down(recipient, b)
+  claim remainder_of(recipient, a) * b.weight == remainder_of(recipient, b) * a.weight
+
+  search.share_never_falls(recipient, a, b)
+  search.share_never_falls(recipient, b, a)
+  prove limited_share(recipient, a)
+    == rounded_down(recipient, a) * a.weight + remainder_of(recipient, a)
+  prove limited_share(recipient, b)
+    == rounded_down(recipient, b) * b.weight + remainder_of(recipient, b)
+  prove 0 <= remainder_of(recipient, a) * b.weight < a.weight * b.weight
+  prove 0 <= remainder_of(recipient, b) * a.weight < a.weight * b.weight
+  division_is_unique(
+    limited_share(recipient, a) * b.weight,
+    a.weight * b.weight,
+    rounded_down(recipient, a),
+    remainder_of(recipient, a) * b.weight,
+  )
+  division_is_unique(
+    limited_share(recipient, a) * b.weight,
+    a.weight * b.weight,
+    rounded_down(recipient, b),
+    remainder_of(recipient, b) * a.weight,
+  )
 }

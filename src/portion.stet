@@ -82,6 +82,9 @@ pub fn Priority.is_ahead_of(self, other: Priority) -> Bool {
 
 // Whoever goes first has the larger key.
 pub inline fn Priority.key(self) -> SortKey {
+  require @remainder >= 0
+  claim never panics
+
   [u64(@remainder >> 64), u64.wrap(@remainder), u64(i128(Int.max_value()) - @id), ~u64(@position)]
 }
 

@@ -91,7 +91,7 @@ proof fn line_is_the_total(line: Line, recipients: [Recipient], high: Threshold,
       + recipients.sum(each => weight_below(each, high) * rate.coins)
 }
 
-proof fn share_never_falls(recipient: Recipient, low: Rate, high: Rate) {
+pub proof fn share_never_falls(recipient: Recipient, low: Rate, high: Rate) {
   require not high.is_below(low)
   claim limited_share(recipient, low) * high.weight <= limited_share(recipient, high) * low.weight
 
