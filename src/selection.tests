@@ -31,3 +31,8 @@ test "it picks those that sorting would, over several slices" {
   count = each(slice_size, 2 * slice_size + 1)
   expect_the_largest_to_win(count, each(u64(0), 0x8000_0000_0000_0001, u64.max_value()), 1)
 }
+
+test "it picks those that sorting would, when several threads share the counting" {
+  set_time_limit(120s)
+  expect_the_largest_to_win(slices_per_histogram * slice_size + 1, u64.max_value(), 1)
+}

@@ -106,3 +106,40 @@ test "each district is divided as the model says, whatever its neighbors' number
     expect distribution.members[at] == model.division(amount, rolls[at])
   }
 }
+
+// The claims say nothing about a call that panics, as one would if a total overflowed.
+test "districts with any numbers are paid, from the least that they can take to the most" (
+  kinds: [samples.Kind; 3],
+  seed: Int,
+) {
+  var rng = random.new(seed)
+  top = Int.max_value()
+  rolls = kinds.map(kind => copy samples.recipients(kind, 60, edit rng)[..rng.below(21)])
+  districts = List.filled_by(rolls.size, id => {
+    District { id, weight: top >> rng.below(63), members: rolls[id] }
+  })
+
+  everyone = rolls.flatten()
+  least = everyone.sum(each => each.floor)
+  most =
+    Int(min(everyone.sum(each => i128(if each.weight > 0 { each.cap } else { each.floor })), top))
+  if least > 0 {
+    expect members_amounts(least - 1, districts) fails Impossible.fund_too_small(_)
+  }
+
+  if most < top {
+    expect members_amounts(most + 1, districts) fails Impossible.fund_too_large(_)
+  }
+
+  for fund in [least, min(least + 1, most), max(most - 1, least), most] {
+    paid = members_amounts(fund, districts)
+    expect paid.flatten().sum() == fund
+    for at, amounts in paid { expect amounts == model.amounts(amounts.sum(), rolls[at]) }
+  }
+}
+
+test "a district whose members' floors pass 64 bits is refused" {
+  members = List.filled(3, Recipient { id: 1, weight: 1, floor: Int.max_value() })
+  expect refusal(District { id: 8, weight: 1, members })
+    == "district 8's cap is too low: its members' floors need 27670116110564327421"
+}
