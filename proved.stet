@@ -35,11 +35,7 @@ pub proof fn no_payable_districts_are_refused(districts: [District], payments: [
 
   prove every at, each in districts {
     narrowed[at].floor <= totals[at] <= narrowed[at].cap and each.can_be_satisfied()
-  } by {
-    no_payable_fund_is_refused(each.members, payments[at])
   }
-
-  no_payable_fund_is_refused(narrowed, totals)
 }
 
 // Nor is a request refused if some rate uses up its fund within the limits.
@@ -47,14 +43,7 @@ pub proof fn no_fund_with_a_rate_is_refused(fund: Int, recipients: [Recipient], 
   require limits.are_uncrossed(recipients), rule.uses_up(rate, fund, recipients)
   claim limits.can_share(fund, recipients)
 
-  prove every each in recipients {
-    each.floor * rate.weight <= limited_share(each, rate) <= each.most() * rate.weight
-  } by {
-    unfold limited_share(each, rate)
-  }
-
   sum_scaled(recipients, rate.weight, each => each.floor, each => each.floor * rate.weight)
-  sum_scaled(recipients, rate.weight, each => each.most(), each => each.most() * rate.weight)
   sum_le(recipients, each => each.floor * rate.weight, each => limited_share(each, rate))
   sum_le(recipients, each => limited_share(each, rate), each => each.most() * rate.weight)
 }
@@ -77,7 +66,6 @@ pub proof fn order_changes_nothing(
 
   nobody_gains(fund, first, a, second, b)
   nobody_gains(fund, second, b, first, a)
-  amounts_go_by_recipient(fund, first, a)
   amounts_go_by_recipient(fund, second, b)
 }
 
@@ -131,8 +119,6 @@ proof fn nobody_gains(
   prove not one.is_below(other), not other.is_below(one)
   amounts_go_by_recipient(fund, first, a)
   amounts_go_by_recipient(fund, second, b)
-  permutation_sum(first, second, each => paid_to(each, second, b))
-  prove every each in first { second.has(each) }
   prove every at, gainer in first { paid_to(gainer, first, a) <= paid_to(gainer, second, b) } by {
     prove every each in first { paid_to(each, second, b) <= paid_to(each, first, a) } by {
       equal_rates_round_alike(gainer, one, other)
@@ -143,8 +129,6 @@ proof fn nobody_gains(
         == (remainder_of(each, other) > remainder_of(gainer, other))
     }
 
-    sum_without(first, at, each => paid_to(each, first, a))
-    sum_without(first, at, each => paid_to(each, second, b))
     sum_le(first.without(at), each => paid_to(each, second, b), each => paid_to(each, first, a))
   }
 }

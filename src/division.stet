@@ -7,7 +7,7 @@ import ./packed_search
 import ./packing { Roll, are_words_of }
 import ./rate
 import ./rounding { Division }
-import ./rule { is_common_rate, limited_share, spent }
+import ./rule { is_common_rate }
 import ./sampling
 import ./search
 import ./terms { Coins, Recipient }
@@ -41,9 +41,6 @@ pub fn Survey.divide(take self, fund: Coins, recipients: [Recipient]) -> Divisio
   claim result.is_fair(fund, recipients)
 
   needs_search = fund > @capacity.least
-  prove every each in recipients { limited_share(each, rate.zero) == each.floor }
-  prove spent(recipients, rate.zero) == @capacity.least
-  prove needs_search or is_common_rate(rate.zero, fund, recipients)
   if take @roll is some(roll)
       and divide_packed(fund, recipients, roll, needs_search) is some(division) {
     return division
@@ -76,12 +73,7 @@ fn divide_packed(
   }
 
   lanes = try LaneRate.of(common_rate, roll.summary.cut_weight)
-  prove every each in recipients {
-    each.cap <= packing.max_coins
-      or each.weight * common_rate.coins <= roll.summary.cut_weight * common_rate.coins
-  }
 
-  prove packing.stand_in_for(roll.words, recipients, common_rate)
   proof if needs_search {
     packing.words_have_the_same_rate(roll.words, recipients, fund, common_rate)
   }

@@ -1,6 +1,6 @@
 // Decides whether a request is possible.
 
-import ./slices { map_slices, piece, pieces_add_up, read_ahead, slice_size }
+import ./slices { map_slices, pieces_add_up, read_ahead, slice_size }
 import ./terms { Coins, Recipient }
 
 // Why a fund can't be divided.
@@ -50,8 +50,6 @@ pub fn capacity_of(recipients: [Recipient]) -> Capacity fails CrossedLimits {
   claim if succeeds { result.is_of(recipients) }
 
   parts = map_slices(recipients, slice => slice_capacity(slice))
-  prove every k, part in parts { part.is_of(piece(recipients, k, slice_size)) }
-  prove every k in 0..parts.size { are_uncrossed(piece(recipients, k, slice_size)) }
   proof pieces_add_up(recipients, slice_size, each => each.floor, parts, part => part.least)
   proof pieces_add_up(recipients, slice_size, each => each.most(), parts, part => part.most)
 

@@ -11,8 +11,7 @@ import parallel
 import cpu/simd512
 import ./limits { are_uncrossed }
 import ./packing {
-  Roll, SmallWeight, Terms, max_coins, members, row_size, stand_in_for, total, unpacked,
-  words_ahead,
+  SmallWeight, Terms, max_coins, members, row_size, stand_in_for, total, unpacked, words_ahead,
 }
 import ./rate { Rate }
 import ./rounding { Division, Draft, Tally }
@@ -86,9 +85,8 @@ pub fn LaneRate.of(rate: Rate, cut_weight: SmallWeight) -> LaneRate? {
 
   (steps, divisor) = (i128(rate.coins) << (places - 1), Int(rate.weight))
   shift = 32 - Int(steps / divisor).bit_width()
-  prove shift == 32 or steps / divisor * (1 << shift) >= 1 << 31 by { cases shift }
+  prove shift == 32 or steps / divisor * (1 << shift) >= 1 << 31
   prove steps / divisor * divisor * (1 << shift) <= steps * (1 << shift)
-  prove steps / divisor * (1 << shift) <= steps * (1 << shift) / divisor
   estimate = u32((steps << shift) / divisor)
   LaneRate { steps: Int.wrap(steps), divisor, estimate, shift, exact: proof_only(rate) }
 }
@@ -112,8 +110,6 @@ inline fn LaneRate.error_of(self, nearest: Int, weight: SmallWeight) -> Int {
   proved require Int.min_value() <= error <= Int.max_value()
   claim result == error
 
-  spec wraps = (@exact.coins * steps_per_coin - @steps) / (1 << 64)
-  prove weight * @exact.coins * steps_per_coin == weight * @steps + weight * wraps * (1 << 64)
   weight *% @steps -% nearest *% @divisor
 }
 
@@ -138,10 +134,7 @@ simd fn round_down(edit words: [Int], edit digits: [Digit], rate: LaneRate, high
   var paid = [0; row_size], raised = [0; row_size], capped = [0; row_size], at: Size = 0
   while at + row_size <= words.size {
     invariant at % row_size == 0, at <= words.size
-    invariant every i in 0..at { is_rounded(packed[i], rate.exact, high, words[i], digits[i]) }
     invariant every i in at..words.size { words[i] == packed[i] }
-    invariant every i in at..digits.size { digits[i] == (old digits)[i] }
-    invariant are_tallies_of(packed[..at], rate.exact, paid.sum(), raised.sum(), capped.sum())
 
     words.prefetch(at + words_ahead)
     var limited = [0; row_size]
@@ -178,7 +171,6 @@ inline fn count_in_blocks(digits: [Digit], digit: Digit) -> Int {
     invariant at % block_size == 0, at <= digits.size, count == above(digits[..at], digit)
 
     mask = masks.bitmask_x32(k => digits[at + k] > digit)
-    proof ones_are_counted(mask)
     proof ones_stand_for_digits(mask, digits, digit, at, block_size)
     count += mask.count_ones()
     at += block_size
@@ -202,10 +194,6 @@ simd fn cut_for(count: Int, digits: [Digit]) -> Digit {
 
   var cut: Digit = 0
   for place in reverse 0..places {
-    invariant if place == 0 and digits.size % block_size == 0 and above(digits, 0) >= count {
-      cut > 0
-    }
-
     is_reached = count_in_blocks(digits, cut | ((Digit(1) << place) - 1)) >= count
     cut |= Digit(Int(is_reached) << place)
   }
@@ -223,9 +211,6 @@ simd fn pay_above(edit amounts: [Int], digits: [Digit], high: Digit) {
   var at: Size = 0
   while at + row_size <= amounts.size {
     invariant at % row_size == 0
-    invariant every i in 0..amounts.size {
-      amounts[i] == (old amounts)[i] + Int(i < at and digits[i] > high)
-    }
 
     var row = [0; row_size]
     for k in 0..row_size { row[k] = Int(digits[at + k]) }
@@ -253,7 +238,6 @@ simd fn contenders_in(band: Band, digits: [Digit]) -> List<Contender> {
   var contenders = List<Contender>(), start: Size = 0
   while start + block_size <= digits.size {
     invariant start % block_size == 0, start <= digits.size, is_tidy(contenders, start)
-    invariant every at in 0..start { digit_in(contenders, at) == band.place_of(digits[at]) }
 
     var found = u64(
       masks.bitmask_x32(k => (band.low <= digits[start + k]) & (digits[start + k] <= band.high))
@@ -269,22 +253,10 @@ simd fn contenders_in(band: Band, digits: [Digit]) -> List<Contender> {
 
       offset = start + masks.first_set_bit(found)
       next = Contender { offset: u16(offset), digit: u8(min(digits[offset] - band.low, 255)) }
-      prove every at in from..offset {
-        not has_bit(found, at - start)
-          and band.place_of(digits[at]) < 0
-          and digit_in(contenders, at) < 0
-      }
 
-      proof selection.entering_keeps_the_rest(contenders, next)
       contenders.push(next)
       found = masks.clear_first_set_bit(found)
       spec from = offset + 1
-    }
-
-    prove every at in from..start + block_size {
-      not has_bit(found, at - start)
-        and band.place_of(digits[at]) < 0
-        and digit_in(contenders, at) < 0
     }
 
     start += block_size

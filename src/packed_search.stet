@@ -9,9 +9,9 @@ part proofs/packed_search
 import masks
 import parallel
 import ./packing {
-  Roll, Terms, are_sound, max_coins, max_weight, members, row_size, total, unpacked, words_ahead,
+  Roll, Terms, are_sound, max_coins, members, row_size, total, unpacked, words_ahead,
 }
-import ./rate { Rate, fractions_chain }
+import ./rate { Rate }
 import ./rule { is_common_rate, limited_share, spent }
 import ./search { Bracket, Line, Threshold, excess, is_answer, suffices }
 import ./slices { map_slices, piece, pieces_add_up, slice_size }
@@ -97,10 +97,6 @@ fn line_at(words: [Int], pivot: Pivot) -> Line {
 
   lines = map_slices(words, slice => slice_line_at(slice, pivot))
   proof if words.size % row_size == 0 {
-    prove every k, line in lines {
-      is_line_between(line, piece(words, k, slice_size), pivot, pivot)
-    }
-
     pieces_add_up(
       words,
       slice_size,
@@ -129,8 +125,6 @@ fn is_enough(pivot: Pivot, fund: Coins, settled: Line, words: [Int]) -> Bool {
 
   line = line_at(words, pivot)
   proof split_is_the_total(line, words, pivot, pivot, pivot.rate())
-  proof filter_none(words, word => has_threshold_between(word, pivot, pivot))
-  prove line.weight >= 0, line.at(pivot.rate()) == spent(members(words), pivot.rate())
   settled.plus(line).uses_up(fund, pivot.threshold())
 }
 
@@ -211,14 +205,12 @@ inline fn selected(words: [Int], bits: [u8]) -> List<Int> {
       }
 
       at = start + masks.first_set_bit(left)
-      prove every i in from..at { not has_bit(left, i - start) and not is_set(bits, i) }
       proof none_is_marked(words, bits, from, at)
       found.push(words[at])
       left = masks.clear_first_set_bit(left)
       spec from = at + 1
     }
 
-    prove every i in from..start + 64 { not has_bit(left, i - start) and not is_set(bits, i) }
     proof none_is_marked(words, bits, from, start + 64)
   }
 
@@ -324,9 +316,7 @@ fn try_range(range: Range, fund: Coins, settled: Line, words: [Int]) -> Attempt 
   var parts = split(words, low, high)
   (line, count) = (settled.plus(parts.settled), parts.pending.size)
   spec unpadded = parts
-  prove line.weight >= 0, are_sound(parts.pending)
   parts.pending.grow_to(count.round_up(row_size), 0)
-  prove are_sound(parts.pending), parts.pending[..count] == unpadded.pending
   if is_enough(low, fund, line, parts.pending) { return :too_high }
   if not is_enough(high, fund, line, parts.pending) { return :too_low }
   proof unpadded.keeps_the_answer(fund, settled, words, low, high, line, parts.pending)
@@ -339,7 +329,6 @@ fn try_range(range: Range, fund: Coins, settled: Line, words: [Int]) -> Attempt 
 
   bracket = Bracket { low: low.threshold(), high: high.threshold() }
   pending = parallel.map(parts.pending[..count], word => Terms(word).recipient())
-  prove pending == members(unpadded.pending)
   :found(search.rate_within(bracket, fund, line, pending))
 }
 

@@ -1,7 +1,7 @@
 // The rules for one recipient: how their limits apply, and how they rank for a leftover coin.
 
 import ./rate { Rate, Share }
-import ./rule { is_over_cap, is_under_floor, limited_share, remainder_of, rounded_down }
+import ./rule { is_over_cap, is_under_floor, remainder_of, rounded_down }
 import ./selection { SortKey }
 import ./terms { Coins, Recipient }
 
@@ -24,8 +24,6 @@ pub inline fn Portion.new(share: Share, recipient: Recipient) -> Portion {
     if share.is_of(recipient.weight, rate) and recipient.floor <= recipient.cap {
       result.is_of(recipient, rate)
     }
-  } by {
-    whole_coins_decide(share, recipient, rate)
   }
 
   // This has no branches, since the cases come in no pattern that a processor could predict.
@@ -54,21 +52,6 @@ pub proof fn whole_coins_decide(share: Share, recipient: Recipient, rate: Rate) 
   claim remainder_of(recipient, rate) == if is_free { share.remainder } else { 0 }
   claim is_under_floor(recipient, rate) == (share.whole < recipient.floor)
   claim is_over_cap(recipient, rate) == (share.whole + Int(share.remainder > 0) > recipient.cap)
-
-  unfold share.is_of(recipient.weight, rate)
-  unfold limited_share(recipient, rate)
-  prove recipient.floor * rate.weight <= recipient.cap * rate.weight
-  prove (recipient.weight * rate.coins < recipient.floor * rate.weight)
-    == (share.whole < recipient.floor)
-  prove (recipient.weight * rate.coins < recipient.cap * rate.weight)
-    == (share.whole < recipient.cap)
-  whole = max(min(share.whole, recipient.cap), recipient.floor)
-  division_is_unique(
-    limited_share(recipient, rate),
-    rate.weight,
-    whole,
-    if is_free { share.remainder } else { 0 },
-  )
 }
 
 // A place in the queue for leftover coins. The larger remainder goes first, then the lower

@@ -24,9 +24,6 @@ pub fn Rate.in_lowest_terms(self) -> Rate {
 
   common = @coins.gcd(Int(@weight % @coins))
   prove @coins == @coins / common * common
-  spec times = @weight / @coins * (@coins / common) + @weight % @coins / common
-  prove @weight == times * common
-  proof division_is_unique(@weight, common, times, 0)
   Rate { coins: @coins / common, weight: @weight / common }
 }
 
@@ -73,7 +70,6 @@ pub inline fn Multiplier.times(self, weight: Weight) -> Share {
   estimate = Int(@fraction.mul_high(u64(weight)))
   prove estimate * (1 << 64) <= @fraction * weight < (estimate + 1) * (1 << 64)
   prove estimate * (1 << 64) * @divisor <= @fraction * weight * @divisor
-  prove @rest * (1 << 64) * weight <= (@fraction + 1) * @divisor * weight
 
   whole = i128(@whole) * weight + estimate
   remainder = i128(@rest) * weight - @divisor * estimate
@@ -94,9 +90,5 @@ pub proof fn fractions_chain(a: Int, b: Int, c: Int, d: Int, e: Int, f: Int) {
   require b >= 0, d > 0, f >= 0
   claim if a * d <= c * b and c * f <= e * d {
     a * f <= e * b and if (a * d < c * b and f > 0) or (c * f < e * d and b > 0) { a * f < e * b }
-  } by {
-    prove a * d * f <= c * b * f <= e * d * b
-    prove if a * d < c * b and f > 0 { a * d * f < c * b * f }
-    prove if c * f < e * d and b > 0 { c * b * f < e * d * b }
   }
 }

@@ -224,10 +224,8 @@ fn round_down(
         and digit_in(contenders[..entered], at) == top_digit(recipients[at], rate, shift)
     }
 
-    spec earlier = contenders[..entered]
     read_ahead(recipients, offset)
     portion = Portion(multiplier.times(recipient.weight), recipient)
-    prove portion.is_of(recipient, rate)
     amounts[offset] = portion.coins
     tally.paid += portion.coins
     tally.raised += Int(portion.is_raised)
@@ -235,9 +233,6 @@ fn round_down(
 
     // Someone with no remainder is overwritten by the next, which saves a branch.
     contenders[entered] = Contender { offset: u16(offset), digit: u8(portion.remainder >> shift) }
-    prove contenders[..entered] == earlier,
-      contenders[..entered + 1] == earlier + [contenders[entered]]
-    proof selection.entering_keeps_the_rest(earlier, contenders[entered])
     entered += Int(portion.remainder != 0)
   }
 

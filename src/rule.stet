@@ -110,22 +110,9 @@ pub proof fn remainders_make_the_leftover(fund: Int, recipients: [Recipient], ra
     limited_share(each, rate) == rounded_down(each, rate) * rate.weight + remainder_of(each, rate)
   }
 
-  sum_scaled(
-    recipients,
-    rate.weight,
-    each => rounded_down(each, rate),
-    each => rounded_down(each, rate) * rate.weight,
-  )
   remainders = recipients.sum(each => remainder_of(each, rate))
   prove spent(recipients, rate)
     == recipients.sum(each => rounded_down(each, rate) * rate.weight) + remainders
-  prove remainders == leftover * rate.weight, remainders >= 0
-  sum_scaled(
-    recipients,
-    rate.weight,
-    each => Int(remainder_of(each, rate) > 0),
-    each => if remainder_of(each, rate) > 0 { rate.weight } else { 0 },
-  )
   sum_le(
     recipients,
     each => remainder_of(each, rate),

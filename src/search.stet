@@ -11,7 +11,7 @@ part proofs/search
 import parallel
 import random
 import ./limits { are_uncrossed }
-import ./rate { Rate, fractions_chain }
+import ./rate { Rate }
 import ./rule { is_common_rate, limited_share, spent }
 import ./slices { map_slices, piece, pieces_add_up, read_ahead, slice_size }
 import ./terms { Coins, Recipient, Weight }
@@ -119,7 +119,6 @@ fn line_at(recipients: [Recipient], rate: Threshold) -> Line {
 
   lines = map_slices(recipients, slice => slice_line_at(slice, rate))
   proof if are_uncrossed(recipients) {
-    prove every k, line in lines { line.is_of(piece(recipients, k, slice_size), rate) }
     pieces_add_up(
       recipients,
       slice_size,
@@ -148,9 +147,6 @@ fn slice_line_at(recipients: [Recipient], rate: Threshold) -> Line {
 
   var line = Line {}
   for at, recipient in recipients {
-    invariant if are_uncrossed(recipients) { line.is_of(recipients[..at], rate) }
-
-    proof floor_comes_first(recipient, rate)
     read_ahead(recipients, at)
     has_left_floor = floor_threshold(recipient).is_below(rate)
     line.add(recipient, has_left_floor, cap_threshold(recipient).is_below(rate))
@@ -164,10 +160,6 @@ fn is_enough(rate: Threshold, fund: Coins, settled: Line, pending: [Recipient]) 
 
   line = line_at(pending, rate)
   proof if are_uncrossed(pending) and rate.weight > 0 {
-    prove every each in pending { is_on_line(each, rate, rate.rate()) } by {
-      on_line_at_its_end(each, rate)
-    }
-
     line_is_the_total(line, pending, rate, rate.rate())
   }
 
@@ -206,7 +198,6 @@ fn Search.new(bracket: Bracket, settled: Line, recipients: [Recipient]) -> Searc
   for k, part in map_slices(recipients, slice => settle_slice(slice, bracket)) {
     spec done = recipients[..min(k * slice_size, recipients.size)]
 
-    invariant search.bracket == bracket
     invariant if is_rising(settled, recipients) { search.stands_for(settled, done) }
 
     prove if are_uncrossed(recipients) {
@@ -246,7 +237,6 @@ fn settle_slice(recipients: [Recipient], bracket: Bracket) -> Search {
           settled.at(rate) == before.at(rate) + limited_share(recipient, rate)
         }
       } by {
-        floor_comes_first(recipient, bracket.high)
         on_line_if_settled(recipient, bracket, rate)
       }
     }
@@ -341,8 +331,6 @@ fn finish(fund: Coins, take search: Search) -> Search {
   claim if is_held { result.leads_to(fund, start.settled, start.pending) }
 
   while search.pending.size > max_few {
-    invariant if is_held { search.leads_to(fund, start.settled, start.pending) }
-
     search = narrow(fund, search.bracket, search.settled, search.pending)
   }
 
@@ -376,7 +364,6 @@ fn finish_few(fund: Coins, start: Bracket, settled: Line, pending: [Recipient]) 
     line_is_the_total(line, pending, bracket.high, rate)
   }
 
-  prove if is_held { search.stands_for(settled, pending) }
   proof search.is_on_course(fund, settled, pending)
   search
 }
@@ -401,7 +388,6 @@ inline fn Bracket.exclude(
 
   if not @surrounds(threshold) { return }
 
-  proof narrowing_adds_nothing(self, threshold)
   if is_enough(threshold, fund, settled, pending) { @high = threshold } else { @low = threshold }
 }
 
@@ -409,7 +395,6 @@ fn Line.rate_for(self, fund: Coins) -> Rate {
   claim is_answer(result, fund, self, [])
 
   rate = Rate { coins: Int(fund - @fixed), weight: @weight }.in_lowest_terms()
-  proof line_meets_the_fund(self, fund, rate)
   rate
 }
 
@@ -420,8 +405,6 @@ pub fn find_rate(fund: Coins, recipients: [Recipient]) -> Rate {
     is_common_rate(result, fund, recipients)
   }
 
-  prove every each in recipients { limited_share(each, zero.rate()) == each.floor }
-  prove spent(recipients, zero.rate()) == recipients.sum(each => each.floor)
   prove if are_uncrossed(recipients) and fund > recipients.sum(each => each.floor) {
     Bracket {}.holds(fund, Line {}, recipients)
   }

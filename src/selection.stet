@@ -7,7 +7,7 @@
 part proofs/selection
 
 import parallel
-import ./slices { piece, pieces_add_up, slice_count, slice_size }
+import ./slices { pieces_add_up, slice_count, slice_size }
 
 pub const digit_bits = 8
 
@@ -139,7 +139,6 @@ pub fn award(
     cut = find_cut(groups, left)
     proof if cut.tied >= tied { all_are_tied(groups, cut.digit, keys.size) }
     if cut.tied < tied { decide_all(edit groups, cut.digit, edit amounts) }
-    prove is_decided_so_far(old amounts, old groups, amounts, groups, keys)
 
     (left, tied) = (left - cut.above, cut.tied)
     if tied > max_ranked {
@@ -165,10 +164,6 @@ fn count_digits(groups: [List<Contender>]) -> Histogram {
   parts = parallel.filled_by(groups.size.ceil_div(slices_per_histogram), k => {
     histogram_of(groups.chunk_up_to(k, slices_per_histogram))
   })
-
-  prove every k, part in parts {
-    is_histogram_of(part, piece(groups, k, slices_per_histogram))
-  }
 
   prove every digit in 0..digit_count {
     parts.sum(part => part[digit]) == groups.sum(group => having(group, digit))
@@ -196,9 +191,7 @@ fn histogram_of(groups: [List<Contender>]) -> Histogram {
   claim is_histogram_of(result, groups)
 
   var counts = [0; digit_count]
-  for k, group in groups {
-    invariant is_histogram_of(counts, groups[..k])
-
+  for group in groups {
     spec before = counts
     for at, contender in group {
       invariant every digit in 0..digit_count {
@@ -220,14 +213,9 @@ fn find_cut(groups: [List<Contender>], coins: Int) -> Cut {
   claim result.tied == groups.sum(group => having(group, result.digit))
 
   counts = count_digits(groups)
-  prove every group in groups {
-    group.count(contender => contender.digit >= digit_count) == 0
-  }
 
   var above = 0
   for digit, tied in reverse counts {
-    invariant above == reaching(groups, digit)
-
     proof reaching_steps_down(groups, digit)
     if above + tied >= coins { return Cut { digit: u8(digit), above, tied } }
     above += tied
@@ -251,7 +239,6 @@ fn decide_all(edit groups: [List<Contender>], digit: u8, edit amounts: [Int]) {
   }
 
   parallel.each_index(groups.size, k => {
-    invariant every j in k..groups.size { groups[j] == entered[j] }
     invariant every at in k * slice_size..amounts.size { amounts[at] == (old amounts)[at] }
     invariant if are_tidy(entered, amounts.size) {
       are_tidy(groups, amounts.size)
@@ -281,18 +268,7 @@ fn decide(edit contenders: List<Contender>, digit: u8, edit amounts: [Int]) {
 
   var tied: Size = 0
   for at in 0..contenders.size {
-    invariant tied <= at, contenders.size == entered.size
     invariant contenders[..tied] == entered[..at].filter(each => each.digit == digit)
-    invariant every i in at..entered.size { contenders[i] == entered[i] }
-    invariant amounts.sum()
-      == (old amounts).sum() + entered[..at].count(each => each.digit >= digit + 1)
-    invariant if is_tidy(entered, amounts.size) {
-      every offset in 0..amounts.size {
-        is_done = at > 0 and offset <= entered[at - 1].offset
-        amounts[offset]
-          == (old amounts)[offset] + Int(is_done and digit_in(entered, offset) > digit)
-      }
-    }
 
     contender = contenders[at]
 
@@ -340,16 +316,6 @@ fn next_place(
   for k, difference in differences {
     invariant every at in 0..min(k * slice_size, keys.size) {
       if is_entered(groups, at) { differs_within(keys[at], sample, bits) }
-    }
-
-    prove every each in groups[k] {
-      differs_within(keys[k * slice_size + each.offset], sample, difference)
-    }
-
-    prove every at in k * slice_size..min((k + 1) * slice_size, keys.size) {
-      if is_entered(groups, at) { differs_within(keys[at], sample, difference) }
-    } by {
-      prove at / slice_size == k
     }
 
     add_bits(edit bits, difference)
@@ -424,8 +390,6 @@ inline fn add_bits(edit bits: SortKey, more: SortKey) {
         is_subset(part, bits[word])
       }
     }
-  } by {
-    union_has_both((old bits)[word], more[word])
   }
 }
 
@@ -457,9 +421,6 @@ fn move_to(
   }
 
   parallel.each_index(groups.size, k => {
-    invariant every j in k..groups.size { groups[j] == entered[j] }
-    invariant every j in 0..k { is_moved(entered[j], groups[j], j * slice_size, place, keys) }
-
     next_digits(edit groups[k], k * slice_size, place, keys, key_at)
   })
 
@@ -513,7 +474,6 @@ fn award_by_rank(
   claim amounts.sum() == (old amounts).sum() + coins
   claim is_paid_down_to(result, old amounts, amounts, groups, keys)
 
-  proof contenders_are_entered(groups, keys.size)
   var positions: [Size; max_ranked] = [0; max_ranked], count: Size = 0
   var rivals: [SortKey; max_ranked] = [[0; key_words]; max_ranked]
   for k, group in groups {
@@ -524,7 +484,6 @@ fn award_by_rank(
       spec end = k * slice_size + if at == 0 { 0 } else { group[at - 1].offset + 1 }
 
       invariant count <= max_ranked, are_listed(positions[..count], groups, end)
-      invariant every i in 0..count { keys.get(positions[i]) == rivals[i] }
 
       positions[count] = k * slice_size + contender.offset
       rivals[count] = key_at(positions[count])
@@ -566,11 +525,6 @@ inline fn pay_the_largest(
       amounts[position] == (old amounts)[position] + Int(i < at and rank_of(keys[i], keys) < coins)
     }
 
-    invariant every other in 0..amounts.size {
-      amounts[other] == (old amounts)[other] or any position in positions { position == other }
-    }
-
-    invariant by_rank[coins - 1] < keys.size
     invariant every i in 0..at {
       if rank_of(keys[i], keys) == coins - 1 {
         rank_of(keys[by_rank[coins - 1]], keys) == coins - 1

@@ -84,12 +84,6 @@ spec fn ones_below(mask: u32, end: Int) -> Int {
   if end <= 0 { 0 } else { ones_below(mask, end - 1) + Int(has_bit(mask, end - 1)) }
 }
 
-proof fn ones_are_counted(mask: u32) {
-  claim mask.count_ones() == ones_below(mask, block_size) by {
-    unfold ones_below(mask, block_size) 33
-  }
-}
-
 proof fn ones_stand_for_digits(mask: u32, digits: [Digit], digit: Digit, at: Int, end: Int) {
   require 0 <= at, 0 <= end, at + end <= digits.size
   require every k in 0..end { has_bit(mask, k) == (digits[at + k] > digit) }
@@ -105,36 +99,19 @@ proof fn digits_count_the_winners(digits: [Digit], words: [Int], rate: Rate, hig
   require words.size <= digits.size,
     every at, digit in digits { digit == digit_for(words, at, rate) }
   claim above(digits, high) == winners_in(words, rate, high)
-
-  prove above(digits[..words.size], high) == winners_in(words, rate, high)
-  prove above(digits[words.size..], high) == 0
 }
 
 proof fn digits_follow_remainders(rate: Rate) {
   claim every each: Recipient {
     0 <= digit_of(each, rate) <= max_digit
       and (digit_of(each, rate) > 0) == (remainder_of(each, rate) > 0)
-  } by {
-    odd_rounding_splits(limited_share(each, rate), rate.weight)
   }
 
   claim every a: Recipient {
     every b: Recipient {
       if remainder_of(a, rate) <= remainder_of(b, rate) { digit_of(a, rate) <= digit_of(b, rate) }
     }
-  } by {
-    odd_rounding_never_falls(remainder_of(a, rate), remainder_of(b, rate), rate.weight)
   }
-}
-
-proof fn odd_rounding_never_falls(low: Int, high: Int, bottom: Int) {
-  require 0 <= low <= high, bottom > 0
-  claim to_odd(low, bottom) <= to_odd(high, bottom)
-
-  unfold to_odd(low, bottom)
-  unfold to_odd(high, bottom)
-  prove low * steps_per_coin / bottom <= high * steps_per_coin / bottom
-  cases low * steps_per_coin / bottom == high * steps_per_coin / bottom
 }
 
 proof fn enough_have_a_digit(fund: Coins, words: [Int], rate: Rate) {
@@ -164,23 +141,13 @@ proof fn band_makes_a_draft(
 
   packing.words_are_paid_alike(words, recipients, rate)
   digits_follow_remainders(rate)
-  prove every at in recipients.size..draft.groups.size * slice_size {
-    digit_for(words, at, rate) == 0
-  }
 
   prove every at in recipients.size..words.size { padded.amounts[at] == 0 }
   prove padded.amounts[recipients.size..].sum() == 0
   prove padded.amounts.sum() == words.sum(
     word => rounded_down(unpacked(word), rate) + Int(digit_of(unpacked(word), rate) > band.high)
   )
-  prove padded.amounts.sum() == draft.tally.paid + draft.rounded_up
   prove draft.amounts.sum() == padded.amounts.sum()
   prove draft.tally.is_of(recipients, rate)
   selection.nobody_is_past_the_end(draft.groups, recipients.size)
-  prove every at, each in recipients {
-    digit = digit_of(unpacked(words[at]), rate)
-    remainder_of(unpacked(words[at]), rate) == remainder_of(each, rate)
-      and draft.amounts[at] == rounded_down(each, rate) + Int(digit > band.high)
-      and digit_at(draft.groups, at) == band.place_of(digit)
-  }
 }

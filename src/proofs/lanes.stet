@@ -13,7 +13,6 @@ proof fn nearest_is_near(lanes: LaneRate, weight: SmallWeight, nearest: Int) {
   claim -lanes.divisor < error, error < lanes.divisor or nearest >= 1 << 30
 
   half = 1 << (lanes.shift - 1)
-  prove unit == 2 * half
   error_bounds(weight, steps, lanes.divisor, lanes.estimate, half, nearest)
 }
 
@@ -34,22 +33,13 @@ proof fn error_bounds(
 
   claim -divisor < error < 1 << 63, error < divisor or nearest >= 1 << 30
 
-  prove weight * estimate * divisor <= weight * steps * 2 * half
-  prove weight * steps * 2 * half <= weight * (estimate + 1) * divisor
-  prove nearest * 2 * half * divisor <= (weight * estimate + half) * divisor
-  prove (weight * estimate + half) * divisor < (nearest + 1) * 2 * half * divisor
-  prove -half * divisor <= 2 * half * error < (half + weight) * divisor
-  prove -divisor <= 2 * error
-  if weight <= half {
-    prove weight * divisor <= half * divisor
-    prove error < divisor
-  } else {
-    prove weight * estimate >= half * (1 << 31)
-    prove nearest >= 1 << 30
-    prove divisor * (1 << 31) <= steps * 2 * half <= half * (1 << 70)
-    prove weight * divisor <= divisor * (1 << 24) <= half * (1 << 63)
-    prove 2 * error < divisor + (1 << 63)
-  }
+  // Rounding loses at most half a step, and the estimate's last bit loses `weight` / 2 / `half`.
+  prove nearest * 2 * half * divisor <= (weight * estimate + half) * divisor,
+    -half * divisor <= 2 * half * error < (half + weight) * divisor,
+    -divisor <= 2 * error
+
+  // If those could make a whole step, the estimate has all 32 bits, so the share is huge.
+  if weight > half { prove weight * estimate >= half * (1 << 31) }
 }
 
 proof fn odd_rounding_from_error(top: Int, bottom: Int, nearest: Int) {
@@ -59,14 +49,6 @@ proof fn odd_rounding_from_error(top: Int, bottom: Int, nearest: Int) {
 
   claim if error < bottom { to_odd(top, bottom) == 2 * nearest + max(min(error, 1), -1) }
   claim to_odd(top, bottom) >= 2 * nearest - 1
-
-  unfold to_odd(top, bottom)
-  if error < 0 {
-    prove top * steps_per_coin / bottom == nearest - 1
-  } else {
-    prove top * steps_per_coin / bottom >= nearest
-    prove if error < bottom { top * steps_per_coin / bottom == nearest }
-  }
 }
 
 // Rounding to odd keeps the whole coins, and its digit is 0 just if there's no remainder.
@@ -77,17 +59,6 @@ proof fn odd_rounding_splits(top: Int, bottom: Int) {
 
   claim to_odd(top, bottom) == top / bottom * (1 << places) + digit
   claim 0 <= digit <= max_digit, (digit == 0) == (top % bottom == 0)
-
-  rest = top % bottom * steps_per_coin
-  unfold to_odd(top, bottom)
-  unfold to_odd(top % bottom, bottom)
-  division_is_unique(
-    top * steps_per_coin,
-    bottom,
-    top / bottom * steps_per_coin + rest / bottom,
-    rest % bottom,
-  )
-  prove rest / bottom < steps_per_coin
 }
 
 proof fn odd_rounding_compares(top: Int, bottom: Int, coins: Int) {
@@ -95,11 +66,6 @@ proof fn odd_rounding_compares(top: Int, bottom: Int, coins: Int) {
   claim (to_odd(top, bottom) < coins << places) == (top < coins * bottom)
   claim (to_odd(top, bottom) > coins << places) == (top > coins * bottom)
   claim to_odd(coins * bottom, bottom) == coins << places
-
-  odd_rounding_splits(top, bottom)
-  odd_rounding_splits(coins * bottom, bottom)
-  division_is_unique(coins * bottom, bottom, coins, 0)
-  cases top / bottom < coins, top / bottom > coins
 }
 
 // Limiting a lane's share gives what limiting the exact one does.
@@ -116,11 +82,6 @@ proof fn lane_is_limited(recipient: Recipient, rate: Rate, share: Int) {
   claim (share > recipient.cap << places) == is_over_cap(recipient, rate)
 
   odd_rounding_compares(recipient.weight * rate.coins, rate.weight, recipient.floor)
-  odd_rounding_compares(recipient.weight * rate.coins, rate.weight, recipient.cap)
-  unfold limited_share(recipient, rate)
-  prove (recipient.floor <= recipient.cap)
-    == (recipient.floor * rate.weight <= recipient.cap * rate.weight)
-  prove limited == to_odd(limited_share(recipient, rate), rate.weight)
   odd_rounding_splits(limited_share(recipient, rate), rate.weight)
 }
 

@@ -68,19 +68,13 @@ proof fn marked_is_a_filter(words: [Int], bits: [u8], end: Int, is_kept: fn(Int)
   if end > 0 { marked_is_a_filter(words, bits, end - 1, is_kept) }
 }
 
-proof fn bit_of_byte(word: u64, byte: u8, place: u8, bit: u8) {
-  require place < 8, bit < 8, (word >> (8 * place)) & 255 == byte
-  claim has_bit(word, 8 * place + bit) == has_bit(byte, bit)
-}
-
 proof fn loading_keeps_bits(bits: [u8], start: Size) {
   require start % 8 == 0, start / 8 + 8 <= bits.size
   claim every at in start..start + 64 {
     has_bit(bits.load_le64(start / 8), at - start) == is_set(bits, at)
   } by {
     word = bits.load_le64(start / 8)
-    prove every k in 0..8 { (word >> (8 * k)) & 255 == bits[start / 8 + k] } by { cases k }
-    bit_of_byte(word, bits[at / 8], u8((at - start) / 8), u8(at % 8))
+    prove every k in 0..8 { (word >> (8 * k)) & 255 == bits[start / 8 + k] }
   }
 }
 
@@ -92,12 +86,6 @@ proof fn whole_share_compares(pivot: Pivot, terms: Terms, coins: Int, rate: Rate
   claim if pivot.whole_share(terms) < coins and not pivot.rate().is_below(rate) {
     terms.weight * rate.coins < coins * rate.weight
   }
-
-  unit = 1 << pivot.shift
-  prove pivot.whole_share(terms) == terms.weight * pivot.scaled / unit
-  prove (pivot.whole_share(terms) < coins) == (terms.weight * pivot.scaled < coins * unit)
-  fractions_chain(coins, terms.weight, pivot.scaled, unit, rate.coins, rate.weight)
-  fractions_chain(rate.coins, rate.weight, pivot.scaled, unit, coins, terms.weight)
 }
 
 proof fn word_is_settled_or_pending(word: Int, low: Pivot, high: Pivot, rate: Rate) {
@@ -106,9 +94,6 @@ proof fn word_is_settled_or_pending(word: Int, low: Pivot, high: Pivot, rate: Ra
     == if has_threshold_between(word, low, high) { 0 } else { limited_share(unpacked(word), rate) }
 
   terms = Terms(word)
-  unfold is_between(rate, low, high)
-  unfold limited_share(unpacked(word), rate)
-  prove terms.floor * rate.weight <= terms.cap * rate.weight
   whole_share_compares(low, terms, terms.floor, rate)
   whole_share_compares(low, terms, terms.cap, rate)
   whole_share_compares(high, terms, terms.floor, rate)
@@ -168,11 +153,6 @@ proof fn padding_is_free(words: [Int], count: Int) {
   require 0 <= count <= words.size, every at in count..words.size { words[at] == 0 }
   claim every rate: Rate {
     spent(members(words), rate) == spent(members(words[..count]), rate)
-  } by {
-    prove limited_share(unpacked(0), rate) == 0
-    prove members(words) == members(words[..count]) + members(words[count..])
-    prove every each in members(words[count..]) { limited_share(each, rate) == 0 }
-    prove spent(members(words[count..]), rate) == 0
   }
 }
 

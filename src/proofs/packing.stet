@@ -42,8 +42,6 @@ proof fn parts_cover(recipients: [Recipient], parts: [Summary?]) {
     if parts[at / part_size] is some(summary) {
       fits(recipient) and (recipient.cap <= max_coins or recipient.weight <= summary.cut_weight)
     }
-  } by {
-    prove piece(recipients, at / part_size, part_size)[at % part_size] == recipient
   }
 
   claim if every k in 0..parts.size { parts[k] is not none } {
@@ -79,18 +77,12 @@ proof fn word_is_paid_alike(word: Int, recipient: Recipient, rate: Rate) {
   require is_word_of(word, recipient)
   require recipient.cap <= max_coins or recipient.weight * rate.coins <= max_coins * rate.weight
   claim are_paid_alike(unpacked(word), recipient, rate)
-
-  prove recipient.cap <= max_coins or recipient.cap * rate.weight >= max_coins * rate.weight
-  prove limited_share(unpacked(word), rate) == limited_share(recipient, rate)
 }
 
 proof fn sums_agree(words: [Int], recipients: [Recipient], part: fn(Recipient) -> Int) {
   require recipients.size <= words.size, part(entry(recipients, -1)) == 0
   require every at, word in words { part(unpacked(word)) == part(entry(recipients, at)) }
   claim words.sum(word => part(unpacked(word))) == recipients.sum(part)
-
-  prove words[..recipients.size].sum(word => part(unpacked(word))) == recipients.sum(part)
-  prove words[recipients.size..].sum(word => part(unpacked(word))) == 0
 }
 
 pub proof fn words_have_the_same_rate(
@@ -131,8 +123,6 @@ pub proof fn words_are_paid_alike(words: [Int], recipients: [Recipient], rate: R
   claim words.sum(word => Int(is_over_cap(unpacked(word), rate)))
     == recipients.sum(each => Int(is_over_cap(each, rate)))
 
-  prove limited_share(nobody, rate) == 0, rounded_down(nobody, rate) == 0
-  prove not is_under_floor(nobody, rate), not is_over_cap(nobody, rate)
   prove every at, word in words { are_paid_alike(unpacked(word), entry(recipients, at), rate) } by {
     word_is_paid_alike(word, entry(recipients, at), rate)
   }

@@ -46,11 +46,6 @@ proof fn top_digits_follow_remainders(rate: Rate, shift: Int) {
 proof fn limits_leave_no_remainder(recipient: Recipient, rate: Rate) {
   claim remainder_of(recipient, rate) == 0
     or remainder_of(recipient, rate) == recipient.weight * rate.coins % rate.weight
-
-  unfold remainder_of(recipient, rate)
-  unfold rule.limited_share(recipient, rate)
-  division_is_unique(recipient.floor * rate.weight, rate.weight, recipient.floor, 0)
-  division_is_unique(recipient.cap * rate.weight, rate.weight, recipient.cap, 0)
 }
 
 proof fn keys_are_the_queue(recipients: [Recipient], rate: Rate) {
@@ -63,8 +58,6 @@ proof fn keys_are_the_queue(recipients: [Recipient], rate: Rate) {
       (as_number(keys[a]) > as_number(keys[b]))
         == priority_of(first, a, rate).is_ahead_of(priority_of(second, b, rate))
     }
-  } by {
-    portion.keys_follow_the_queue(priority_of(first, a, rate), priority_of(second, b, rate))
   }
 }
 
@@ -84,11 +77,6 @@ proof fn Draft.ends_at(self, last: Size, amounts: [Int], recipients: [Recipient]
     cutoff = priority_of(recipients[last], last, rate)
     has_won = remainder_of(each, rate) > 0 and not cutoff.is_ahead_of(priority_of(each, at, rate))
     amounts[at] == rounded_down(each, rate) + Int(has_won)
-  } by {
-    keys_are_the_queue(recipients, rate)
-    prove 0 <= @standing(last, recipients, rate) < 1 << digit_bits,
-      remainder_of(recipients[last], rate) > 0
-    cases is_entered(@groups, at), @standing(at, recipients, rate) < 0
   }
 }
 
@@ -101,12 +89,4 @@ pub proof fn Division.fairness_keeps_the_rules(self, fund: Int, recipients: [Rec
     rule.limited_share(each, rate)
       == rounded_down(each, rate) * rate.weight + remainder_of(each, rate)
   }
-
-  prove every at, each in recipients { each.floor <= @amounts[at] <= each.cap } by {
-    rule.rounding_keeps_limits(each, rate)
-  }
-
-  prove rule.are_at_rate(@amounts, recipients, rate)
-  prove rule.treat_equals_alike(@amounts, recipients)
-  prove rule.follow_the_queue(@amounts, recipients, rate)
 }

@@ -28,58 +28,15 @@ spec fn is_on_line(recipient: Recipient, high: Threshold, rate: Rate) -> Bool {
     == fixed_below(recipient, high) * rate.weight + weight_below(recipient, high) * rate.coins
 }
 
-proof fn floor_comes_first(recipient: Recipient, rate: Threshold) {
-  claim if recipient.floor <= recipient.cap and cap_threshold(recipient).is_below(rate) {
-    floor_threshold(recipient).is_below(rate)
-  }
-}
-
-proof fn on_line_at_its_end(recipient: Recipient, high: Threshold) {
-  require recipient.floor <= recipient.cap, high.weight > 0
-  claim is_on_line(recipient, high, high.rate())
-
-  unfold limited_share(recipient, high.rate())
-  prove recipient.floor * high.weight <= recipient.cap * high.weight
-}
-
-// A threshold that isn't inside a bracket is on one side of all its rates.
-proof fn stays_on_its_side(limit: Threshold, bracket: Bracket, rate: Rate) {
-  require not bracket.surrounds(limit), bracket.has(rate)
-  claim if limit.is_below(bracket.high) {
-    limit.coins * rate.weight <= rate.coins * limit.weight
-  } else {
-    limit.coins * rate.weight >= rate.coins * limit.weight
-  }
-
-  (low, high) = (bracket.low, bracket.high)
-  fractions_chain(limit.coins, limit.weight, low.coins, low.weight, rate.coins, rate.weight)
-  if high.weight > 0 {
-    fractions_chain(rate.coins, rate.weight, high.coins, high.weight, limit.coins, limit.weight)
-  } else {
-    prove limit.is_below(high) or limit.weight == 0
-  }
-}
-
 proof fn on_line_if_settled(recipient: Recipient, bracket: Bracket, rate: Rate) {
   require recipient.floor <= recipient.cap, bracket.settles(recipient), bracket.has(rate)
   claim is_on_line(recipient, bracket.high, rate)
-
-  stays_on_its_side(floor_threshold(recipient), bracket, rate)
-  stays_on_its_side(cap_threshold(recipient), bracket, rate)
-  unfold limited_share(recipient, rate)
-  prove recipient.floor * rate.weight <= recipient.cap * rate.weight
 }
 
 proof fn line_is_the_total(line: Line, recipients: [Recipient], high: Threshold, rate: Rate) {
   require line.is_of(recipients, high), every each in recipients { is_on_line(each, high, rate) }
   claim line.at(rate) == spent(recipients, rate)
 
-  sum_scaled(
-    recipients,
-    rate.weight,
-    each => fixed_below(each, high),
-    each => fixed_below(each, high) * rate.weight,
-  )
   sum_scaled(
     recipients,
     rate.coins,
@@ -98,7 +55,6 @@ pub proof fn share_never_falls(recipient: Recipient, low: Rate, high: Rate) {
   prove recipient.weight * low.coins * high.weight <= recipient.weight * high.coins * low.weight
 
   share_scales(recipient, low, high.weight)
-  share_scales(recipient, high, low.weight)
 }
 
 proof fn share_scales(recipient: Recipient, rate: Rate, factor: Int) {
@@ -110,9 +66,6 @@ proof fn share_scales(recipient: Recipient, rate: Rate, factor: Int) {
 
   claim limited_share(recipient, rate) * factor
     == max(min(share * factor, cap * factor), floor * factor)
-
-  unfold limited_share(recipient, rate)
-  cases share <= cap, share <= floor, cap <= floor
 }
 
 // If a rate falls short of the fund, so does any lower one.
@@ -138,22 +91,7 @@ pub proof fn lower_falls_short(
       each => limited_share(each, low) * high.weight,
       each => limited_share(each, high) * low.weight,
     )
-    sum_scaled(
-      pending,
-      high.weight,
-      each => limited_share(each, low),
-      each => limited_share(each, low) * high.weight,
-    )
-    sum_scaled(
-      pending,
-      low.weight,
-      each => limited_share(each, high),
-      each => limited_share(each, high) * low.weight,
-    )
     prove spent(pending, low) * high.weight <= spent(pending, high) * low.weight
-    prove settled.weight * low.coins * high.weight <= settled.weight * high.coins * low.weight
-    prove excess(fund, settled, pending, low) * high.weight
-      <= excess(fund, settled, pending, high) * low.weight
   }
 }
 
@@ -196,58 +134,11 @@ pub proof fn settling_keeps_the_answer(
     if is_answer(rate, fund, settled, pending) { is_answer(rate, fund, line, recipients) }
   } by {
     lower_falls_short(fund, settled, pending, rate, low)
-    prove bracket.high.weight == 0 or not bracket.high.rate().is_below(rate)
-    prove bracket.has(rate)
     prove every lower: Rate {
       if lower.is_below(rate) { excess(fund, line, recipients, lower) < 0 }
     } by {
       lower_falls_short(fund, line, recipients, lower, low)
-      fractions_chain(
-        lower.coins, lower.weight, rate.coins, rate.weight, bracket.high.coins, bracket.high.weight,
-      )
-      prove excess(fund, settled, pending, lower) < 0
-      prove bracket.has(lower) or not low.is_below(lower)
     }
-  }
-}
-
-// With nobody pending, the answer is where the line meets the fund.
-proof fn line_meets_the_fund(line: Line, fund: Coins, rate: Rate) {
-  require line.weight > 0, rate.coins * line.weight == (fund - line.fixed) * rate.weight
-  claim is_answer(rate, fund, line, [])
-
-  prove every lower: Rate {
-    if lower.is_below(rate) { excess(fund, line, [], lower) < 0 }
-  } by {
-    fractions_chain(
-      lower.coins,
-      lower.weight,
-      rate.coins,
-      rate.weight,
-      fund - line.fixed,
-      line.weight,
-    )
-  }
-}
-
-// Moving one end of a bracket inward brings no threshold into it.
-proof fn narrowing_adds_nothing(bracket: Bracket, end: Threshold) {
-  require bracket.surrounds(end)
-  claim end.coins > 0, end.weight > 0
-  claim every limit: Threshold {
-    if limit.is_below(end) { limit.is_below(bracket.high) }
-  } by {
-    fractions_chain(
-      limit.coins, limit.weight, end.coins, end.weight, bracket.high.coins, bracket.high.weight,
-    )
-  }
-
-  claim every limit: Threshold {
-    if end.is_below(limit) { bracket.low.is_below(limit) }
-  } by {
-    fractions_chain(
-      bracket.low.coins, bracket.low.weight, end.coins, end.weight, limit.coins, limit.weight,
-    )
   }
 }
 

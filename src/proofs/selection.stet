@@ -16,22 +16,6 @@ spec fn is_histogram_of(counts: Histogram, groups: [List<Contender>]) -> Bool {
 proof fn reaching_steps_down(groups: [List<Contender>], digit: Int) {
   claim reaching(groups, digit)
     == reaching(groups, digit + 1) + groups.sum(group => having(group, digit))
-
-  prove every group in groups {
-    group.count(each => each.digit >= digit)
-      == group.count(each => each.digit >= digit + 1) + having(group, digit)
-  }
-}
-
-// Each contender in a group is entered at their position, under their digit.
-proof fn contenders_are_entered(groups: [List<Contender>], size: Int) {
-  require are_tidy(groups, size)
-  claim every k, group in groups {
-    every each in group {
-      k * slice_size + each.offset < size
-        and digit_at(groups, k * slice_size + each.offset) == each.digit
-    }
-  }
 }
 
 proof fn all_are_tied(groups: [List<Contender>], digit: Int, size: Int) {
@@ -41,19 +25,6 @@ proof fn all_are_tied(groups: [List<Contender>], digit: Int, size: Int) {
   claim every at in 0..size {
     if is_entered(groups, at) { digit_at(groups, at) == digit }
   }
-
-  prove every group in groups { having(group, digit) <= group.size }
-  prove every k, group in groups { having(group, digit) == group.size } by {
-    sum_without(groups, k, each => having(each, digit))
-    sum_without(groups, k, each => each.size)
-    sum_le(groups.without(k), each => having(each, digit), each => each.size)
-  }
-
-  prove every group in groups {
-    every each in group { each.digit == digit }
-  }
-
-  prove every group in groups { group.count(each => each.digit >= digit + 1) == 0 }
 }
 
 // Of those who have left the selection, just the ones ahead of whoever is still in it were paid.
@@ -85,12 +56,6 @@ spec fn is_subset(bits: u64, of: u64) -> Bool {
   bits & ~of == 0
 }
 
-proof fn union_has_both(a: u64, b: u64) {
-  claim every bits: u64 {
-    if is_subset(bits, a) or is_subset(bits, b) { is_subset(bits, a | b) }
-  }
-}
-
 // No bit is set above the place's digit.
 spec fn Place.is_top_of(self, bits: SortKey) -> Bool {
   bits[@word] >> @shift < digit_count and every word in 0..@word { bits[word] == 0 }
@@ -119,7 +84,6 @@ proof fn top_digit_decides(a: SortKey, b: SortKey, sample: SortKey, bits: SortKe
     bits[place.word],
     u8(place.shift),
   )
-  cases place.word
 }
 
 // The group has the same contenders as before, each with their key's digit at this place.
@@ -180,19 +144,8 @@ proof fn ranks_count_up(keys: [SortKey], coins: Int) {
 
   if coins == 0 { return }
   ranks_count_up(keys, coins - 1)
-  prove every key in keys { 0 <= rank_of(key, keys) < keys.size } by {
-    larger_ranks_earlier(keys, key, key)
-  }
-
-  prove every j in 0..keys.size {
-    every i in 0..j { rank_of(keys[i], keys) != rank_of(keys[j], keys) }
-  } by {
-    larger_ranks_earlier(keys, keys[i], keys[j])
-    larger_ranks_earlier(keys, keys[j], keys[i])
-  }
 
   pigeonhole_in_range(keys, key => rank_of(key, keys), 0, keys.size)
-  prove any key in keys { rank_of(key, keys) == coins - 1 }
   if keys.find_where(key => rank_of(key, keys) == coins - 1) is some(last) {
     count_differs_at(
       keys,
