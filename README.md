@@ -76,22 +76,41 @@ a list can take is slower too, by up to 30 times if millions then meet a limit a
 `STET_CORES` limits the threads. Inside a server's request, Stet runs the work on one.
 
 ## What's proved, and what's tested
-These steps are proved, for every call that returns:
-- In `reason` and in the wide code, a weight times a rate gives the exact whole coins and remainder.
-- There too, a share that's been limited and rounded down is within the floor and cap, and has room
-  for another coin if it has a remainder.
-- The keys that the selection compares put the larger remainder first, then the lower identifier,
-  and then the earlier position.
-- Given the least and the most that some recipients can take, a fund is refused just when it's
-  outside them, and a district's narrowed limits allow just the amounts that suit it and its members.
+These are proved of `divide`, for the packed code and the wide code alike, on every call that returns:
+- The amounts add up to the fund, and each is within its floor and cap.
+- A request is refused just when a floor is above its cap, or the fund is less than the floors need
+  or more than can be paid. So none is refused that some rate could use up, or that could be paid in
+  any other way with just the floor for those of weight 0. A refusal's least or most is the true one.
+- The rate is the lowest at which the limited shares add up to the fund, and each amount is less
+  than a coin from its limited share.
+- Recipients with identical terms differ by at most one coin.
+- The leftover coins go one each to the largest remainders. A tie goes to the lower identifier, and
+  then to the earlier entry.
+- If identifiers are distinct, the list's order doesn't change what anyone gets.
+- The explanation's counts are right, and `reason` gives the amount that was paid.
 
-The packed code, which most lists take, is only tested, and that includes its totals, its share
-arithmetic and its limits. So are the search, the selection and the code that joins the steps. So
-it's tested, and not proved, that a whole division adds up to the fund, respects every limit,
-refuses only what it must, keeps identical recipients within a coin and agrees with its explanation.
+These are proved of `divide_among_districts`, again on every call that returns:
+- The districts' amounts add up to the fund, and each district's members get exactly its amount.
+- Every district and every member is within their own floor and cap.
+- The fund, and then each district's amount, is divided by the rules above for the rate, identical
+  terms and leftover coins. A district's limits are first narrowed to what its members can share.
+- It refuses no request that could be paid, with just the least for a district or member of weight 0.
+
+The claims are in apportion.stet and proved.stet, in words that src/rule.stet defines. They rest on
+claims for each step: the packing and its totals, both searches, the share arithmetic, the rounding
+and the selection. Those include that the wrapping difference in `LaneRate.times` is the true one.
+Nothing is proved of the samples or of Newton's method, and no answer depends on them being right.
+
+These are only tested:
+- **That a call returns.** Overflow and indexes are checked at run time wherever they aren't proved,
+  and the loops aren't proved to end. So a slip could still make a possible request panic or hang.
+- **That the number of threads changes nothing.** The proofs take it from Stet that a parallel loop
+  gives a plain loop's result. test/threads.sh compares the answers for a million on 1, 2, 3 and 8.
+- Which recipient or district a refusal names, and the reason that's given when districts are refused.
+- That the rate is in lowest terms, that the explanation's cutoff is the last winner's own place, a
+  reason's outcome and share, and all the wording.
+- That an ordinary roll takes the packed code.
 
 The tests compare amounts and explanations with a model that sorts and uses unbounded integers.
-test/threads.sh audits lists of 20 million, and compares the answers for a million on 1, 2, 3 and 8
-threads. test/national.sh compares 60 divisions of 50 million with checksums from before there was
-any packed code. Overflow and indexes are checked at run time wherever they aren't proved, apart
-from one difference of products in `LaneRate.times`, which is meant to wrap.
+test/threads.sh also audits lists of 20 million, and test/national.sh compares 60 divisions of 50
+million with checksums from before there was any packed code.
