@@ -10,5 +10,31 @@ trap 'rm -rf "$work"' EXIT
 stet new "$work/office" tool empty
 cd "$work/office"
 stet add "$package" office/apportion
+
+# The program is the README's example, and a claim of its own on each of the package's calls.
 sed -n '/^```stet/,/^```$/p' "$package/README.md" | grep -v '^```' > src/main.stet
+cat >> src/main.stet <<'END'
+
+pub fn pay(fund: apportion.Coins, roll: [Recipient]) -> apportion.Division {
+  claim if succeeds {
+    result.amounts.sum() == fund and every at, each in roll {
+      each.floor <= result.amounts[at] <= each.cap
+        and result.explanation.reason(each, at).amount == result.amounts[at]
+    }
+  }
+
+  apportion.divide(fund, roll)
+}
+
+pub fn pay_all(fund: apportion.Coins, districts: [apportion.District]) -> apportion.Distribution {
+  claim if succeeds {
+    result.districts.amounts.sum() == fund and every at, amount in result.districts.amounts {
+      result.members[at].amounts.sum() == amount
+    }
+  }
+
+  apportion.divide_among_districts(fund, districts)
+}
+END
+
 stet release
