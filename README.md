@@ -3,7 +3,8 @@
 A Stet package that divides a fund exactly among tens of millions of recipients, by weight and
 within each one's floor and cap. It uses every core, and doesn't sort the list.
 
-Add it to a project with `stet add DIR office/apportion`, where DIR is this folder.
+Add it to a project with `stet add DIR office/apportion`, where DIR is this folder. That project's
+first `stet prove` or release proves part of the package again, which takes 15 to 30 s on 4 cores.
 
 ```stet
 import office/apportion { Recipient }
@@ -113,4 +114,5 @@ These are only tested:
 
 The tests compare amounts and explanations with a model that sorts and uses unbounded integers.
 test/threads.sh also audits lists of 20 million, and test/national.sh compares 60 divisions of 50
-million with checksums from before there was any packed code.
+million with checksums from before there was any packed code. test/import.sh releases a program that
+imports the package and relies on its claims.

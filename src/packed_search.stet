@@ -9,7 +9,7 @@ part proofs/packed_search
 import masks
 import parallel
 import ./packing {
-  Roll, Terms, are_sound, max_coins, members, row_size, total, unpacked, words_ahead,
+  Roll, Terms, are_sound, max_coins, members, row_size, terms_of, total, unpacked, words_ahead,
 }
 import ./rate { Rate }
 import ./rule { is_common_rate, limited_share, spent }

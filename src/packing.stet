@@ -51,6 +51,8 @@ pub inline fn Terms.word(self) -> Int {
 }
 
 pub inline fn Terms.new(word: Int) -> Terms {
+  claim result == terms_of(word)
+
   bits = u64.wrap(word)
   Terms {
     weight: Int(bits & max_weight),
@@ -64,12 +66,25 @@ pub fn Terms.recipient(self) -> Recipient {
   Recipient { id: 0, weight: @weight, floor: @floor, cap: @cap }
 }
 
-pub spec fn unpacked(word: Int) -> Recipient { Terms(word).recipient() }
+// What a word holds. A proof's words can be any size, so a spec function mustn't give one to
+// ordinary code. That passes here, but not in an importer's release.
+pub spec fn terms_of(word: Int) -> Terms {
+  Terms {
+    weight: word & max_weight,
+    floor: word >> weight_bits & max_coins,
+    cap: word >> (weight_bits + coin_bits) & max_coins,
+  }
+}
+
+pub spec fn unpacked(word: Int) -> Recipient {
+  terms = terms_of(word)
+  Recipient { id: 0, weight: terms.weight, floor: terms.floor, cap: terms.cap }
+}
 
 pub spec fn members(words: [Int]) -> [Recipient] { words.map(word => unpacked(word)) }
 
 pub spec fn are_sound(words: [Int]) -> Bool {
-  every word in words { Terms(word).floor <= Terms(word).cap }
+  every word in words { terms_of(word).floor <= terms_of(word).cap }
 }
 
 // Whoever a word stands for at this position. Past the list's end, it's someone who can't be paid.
@@ -79,7 +94,7 @@ pub spec fn entry(recipients: [Recipient], at: Int) -> Recipient {
 
 // Packing loses nothing but the identifier, and the part of a cap that's over `max_coins`.
 pub spec fn is_word_of(word: Int, recipient: Recipient) -> Bool {
-  terms = Terms(word)
+  terms = terms_of(word)
   terms.weight == recipient.weight
     and terms.floor == recipient.floor
     and terms.cap == min(recipient.cap, max_coins)

@@ -9,7 +9,7 @@ pub const slice_size = 8192
 pub fn slice_count(size: Size) -> Size { size.ceil_div(slice_size) }
 
 // What `items.chunk_up_to(k, size)` is, or nothing if that would be past the end.
-pub spec fn piece<T: Any>(items: [T], k: Int, size: Int) -> [T] {
+pub spec fn piece<T: Exact>(items: [T], k: Int, size: Int) -> [T] {
   require k >= 0, size > 0
 
   items[min(k * size, items.size)..min(k * size + size, items.size)]
@@ -27,7 +27,7 @@ pub inline fn map_slices<T, U: Owned, E>(
 pub inline fn read_ahead<T>(items: [T], at: Size) { items.prefetch(at + 64) }
 
 // If each part holds the total of one piece of a list, the parts add up to the list's total.
-pub proof fn pieces_add_up<T: Any, U: Exact>(
+pub proof fn pieces_add_up<T: Exact, U: Exact>(
   items: [T],
   size: Int,
   of_item: fn(T) -> Int,

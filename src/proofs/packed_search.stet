@@ -2,6 +2,8 @@ part of packed_search
 
 spec fn Pivot.rate(self) -> Rate { @threshold().rate() }
 
+spec fn Pivot.whole_coins(self, terms: Terms) -> Int { (terms.weight * @scaled) >> @shift }
+
 spec fn is_between(rate: Rate, low: Pivot, high: Pivot) -> Bool {
   opaque
 
@@ -10,22 +12,22 @@ spec fn is_between(rate: Rate, low: Pivot, high: Pivot) -> Bool {
 
 // Between two rates, a word that isn't pending is paid these coins, and the rate times this weight.
 spec fn fixed_between(word: Int, low: Pivot, high: Pivot) -> Int {
-  terms = Terms(word)
-  (if high.whole_share(terms) < terms.floor { terms.floor } else { 0 })
-    + (if low.whole_share(terms) >= terms.cap { terms.cap } else { 0 })
+  terms = terms_of(word)
+  (if high.whole_coins(terms) < terms.floor { terms.floor } else { 0 })
+    + (if low.whole_coins(terms) >= terms.cap { terms.cap } else { 0 })
 }
 
 spec fn weight_between(word: Int, low: Pivot, high: Pivot) -> Int {
   claim result >= 0
 
-  terms = Terms(word)
-  is_free = low.whole_share(terms) >= terms.floor and high.whole_share(terms) < terms.cap
+  terms = terms_of(word)
+  is_free = low.whole_coins(terms) >= terms.floor and high.whole_coins(terms) < terms.cap
   if is_free { terms.weight } else { 0 }
 }
 
 spec fn has_threshold_between(word: Int, low: Pivot, high: Pivot) -> Bool {
-  terms = Terms(word)
-  (least, most) = (low.whole_share(terms), high.whole_share(terms))
+  terms = terms_of(word)
+  (least, most) = (low.whole_coins(terms), high.whole_coins(terms))
   not (most < terms.floor or least >= terms.cap or (least >= terms.floor and most < terms.cap))
 }
 
@@ -79,21 +81,21 @@ proof fn loading_keeps_bits(bits: [u8], start: Size) {
 }
 
 proof fn whole_share_compares(pivot: Pivot, terms: Terms, coins: Int, rate: Rate) {
-  claim if pivot.whole_share(terms) >= coins and not rate.is_below(pivot.rate()) {
+  claim if pivot.whole_coins(terms) >= coins and not rate.is_below(pivot.rate()) {
     terms.weight * rate.coins >= coins * rate.weight
   }
 
-  claim if pivot.whole_share(terms) < coins and not pivot.rate().is_below(rate) {
+  claim if pivot.whole_coins(terms) < coins and not pivot.rate().is_below(rate) {
     terms.weight * rate.coins < coins * rate.weight
   }
 }
 
 proof fn word_is_settled_or_pending(word: Int, low: Pivot, high: Pivot, rate: Rate) {
-  require Terms(word).floor <= Terms(word).cap, is_between(rate, low, high)
+  require terms_of(word).floor <= terms_of(word).cap, is_between(rate, low, high)
   claim fixed_between(word, low, high) * rate.weight + weight_between(word, low, high) * rate.coins
     == if has_threshold_between(word, low, high) { 0 } else { limited_share(unpacked(word), rate) }
 
-  terms = Terms(word)
+  terms = terms_of(word)
   whole_share_compares(low, terms, terms.floor, rate)
   whole_share_compares(low, terms, terms.cap, rate)
   whole_share_compares(high, terms, terms.floor, rate)
