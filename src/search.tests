@@ -56,3 +56,30 @@ test "it finds the model's rate in a list long enough to sample" (kind: Kind, se
   set_time_limit(120s)
   expect_the_models_rate(kind, min_sampled_size, seed)
 }
+
+// Where a round takes its pivots from in a list of this size, in order.
+fn pivot_positions(size: Size) -> List<Int> {
+  numbered = List.filled_by(size, at => Recipient { id: at, weight: 1, cap: at + 1 })
+  var positions = choose_pivots(numbered, Bracket {}).map(pivot => pivot.coins - 1).sorted()
+  positions.dedup()
+  positions
+}
+
+test "a list with its lowest caps wherever each round will look takes only a few passes" {
+  count = 2000
+  var recipients = List.filled_by(count, id => Recipient { id, weight: 1 << 24 })
+  var unplaced = List.filled_by(count, at => at), cap = 0
+  while not unplaced.is_empty() {
+    cap += 1
+    for at in reverse pivot_positions(unplaced.size) { recipients[unplaced.remove(at)].cap = cap }
+  }
+
+  fund = recipients.sum(each => each.cap) - 1
+  var search = Search(Bracket {}, Line {}, recipients), visits = 0
+  while search.pending.size > max_few {
+    visits += search.pending.size
+    search = narrow(fund, search.bracket, search.settled, search.pending)
+  }
+
+  expect visits <= 5 * count
+}
