@@ -83,3 +83,38 @@ test "a list with its lowest caps wherever each round will look takes only a few
 
   expect visits <= 5 * count
 }
+
+// Each pending recipient, and each of their thresholds that's inside the bracket.
+fn Search.work_left(self) -> Int {
+  @pending.sum(each => {
+    1 + [floor_threshold(each), cap_threshold(each)].count(limit => @bracket.surrounds(limit))
+  })
+}
+
+// That keeps the total of all the rounds' sizes linear.
+test "a round does a fixed part of the work, however bad its pivots" (kind: Kind, seed: Int) {
+  var rng = random.new(seed)
+  expect_progress(kind, rng.between(max_few + 1, 1000), edit rng)
+}
+
+test "a round over several slices does a fixed part of the work, however bad its pivots" {
+  var rng = random.new(each(1..4))
+  expect_progress(each(Kind.all), slice_size + each(1, slice_size + 100), edit rng)
+}
+
+fn expect_progress(kind: Kind, count: Size, edit rng: random.Rng) {
+  var recipients = samples.recipients(kind, count, edit rng)
+  if rng.chance(0.5) { recipients.sort_by(each => each.weight) }
+
+  // These leave their floor at once, and reach their cap before anyone else does.
+  for at in pivot_positions(count) {
+    recipients[at] = Recipient { id: at, weight: Int.max_value(), cap: 1 }
+  }
+
+  fund = samples.possible_fund(recipients, edit rng)
+  if fund == recipients.sum(each => each.floor) { return }
+
+  before = Search { bracket: Bracket {}, settled: Line {}, pending: recipients }
+  after = narrow(fund, before.bracket, before.settled, before.pending)
+  expect 12 * after.work_left() <= 11 * before.work_left()
+}
