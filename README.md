@@ -71,9 +71,10 @@ takes 0.5 us. The pension roll peaks at 2.1 GB, of which the recipients take 1.6
 `stet build bench/national.stet -o tmp/national && tmp/national 50000000`, and for the rest do the
 same with bench/main.stet.
 
-Time is linear in the list's size on average, but samples are taken at fixed places, so a list
-that's arranged against them could be slow. A fund within a few coins of the least or the most that
-a list can take is slower too, by up to 30 times if millions then meet a limit at one rate.
+Time is about linear in the list's size, in any order. Samples are taken at fixed places, but the
+search turns to medians when they mislead it, so a million who are arranged against them take 0.15 s.
+A fund within a few coins of the least or the most that a list can take is slower, by up to 30 times
+if millions then meet a limit at one rate.
 `STET_CORES` limits the threads. Inside a server's request, Stet runs the work on one.
 
 ## What's proved, and what's tested

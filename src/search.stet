@@ -10,6 +10,7 @@ part proofs/search
 
 import parallel
 import random
+import sorted
 import ./limits { are_uncrossed }
 import ./rate { Rate }
 import ./rule { is_common_rate, limited_share, spent }
@@ -259,11 +260,45 @@ fn choose_pivots(pending: [Recipient], bracket: Bracket) -> List<Threshold> {
   pivots
 }
 
-// One round of the search, which moves the bracket's ends to two neighboring pivots.
+// The median of each slice's thresholds inside the bracket, in order. At most half of all those
+// thresholds lie between two neighboring medians, however the list is arranged.
+fn slice_medians(pending: [Recipient], bracket: Bracket) -> List<Threshold> {
+  var medians = map_slices(pending, slice => median_inside(bracket, slice)).filter_map(each => each)
+  medians.sort_with(Threshold.is_below)
+  medians
+}
+
+fn median_inside(bracket: Bracket, recipients: [Recipient]) -> Threshold? {
+  var inside = recipients.map(floor_threshold) + recipients.map(cap_threshold)
+  inside.retain(threshold => bracket.surrounds(threshold))
+  if inside.is_empty() { return none }
+
+  middle = inside.size / 2
+  sorted.select_nth(edit inside, middle, Threshold.is_below)
+  inside[middle]
+}
+
+// One round of the search. It settles a quarter of the pending, or else halves their thresholds.
 fn narrow(fund: Coins, bracket: Bracket, settled: Line, pending: [Recipient]) -> Search {
   claim if bracket.holds(fund, settled, pending) { result.leads_to(fund, settled, pending) }
 
-  pivots = choose_pivots(pending, bracket)
+  search = narrow_by(choose_pivots(pending, bracket), fund, bracket, settled, pending)
+  if 4 * search.pending.size <= 3 * pending.size { return search }
+
+  medians = slice_medians(search.pending, search.bracket)
+  narrow_by(medians, fund, search.bracket, search.settled, search.pending)
+}
+
+// Moves the bracket's ends to two neighboring pivots.
+fn narrow_by(
+  pivots: [Threshold],
+  fund: Coins,
+  bracket: Bracket,
+  settled: Line,
+  pending: [Recipient],
+) -> Search {
+  claim if bracket.holds(fund, settled, pending) { result.leads_to(fund, settled, pending) }
+
   var inner = bracket, from: Size = 0, to = pivots.size
   while from < to {
     invariant if bracket.holds(fund, settled, pending) { inner.holds(fund, settled, pending) }
