@@ -143,3 +143,18 @@ test "a district whose members' floors pass 64 bits is refused" {
   expect refusal(District { id: 8, weight: 1, members })
     == "district 8's cap is too low: its members' floors need 27670116110564327421"
 }
+
+test "a district that's held to what its members can take is told so" {
+  districts = [
+    District { id: 1, weight: 9, members: modest },
+    District { id: 2, weight: 1, members: unlimited },
+  ]
+  distribution = divide_among_districts(101, districts)
+  expect "{reason_for(districts, distribution, 0)}" == "10, from a share of 819, held to the cap"
+}
+
+// A district's own terms are the only ones that a caller has.
+fn reason_for(districts: [District], paid: apportion.Distribution, at: Size) -> apportion.Reason {
+  District { id, weight, floor, cap, .. } = districts[at]
+  paid.districts.explanation.reason(Recipient { id, weight, floor, cap }, at)
+}
