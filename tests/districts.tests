@@ -1,4 +1,6 @@
-import apportion { District, Impossible, ImpossibleDistrict, Recipient, divide_among_districts }
+import apportion {
+  District, Division, Impossible, ImpossibleDistrict, Recipient, divide_among_districts,
+}
 import random
 import ./model
 import ./samples
@@ -72,9 +74,8 @@ fn amounts_or_none(fund: Int, districts: [District]) -> List<List<Int>>? {
   members_amounts(fund, districts) catch _ { return none }
 }
 
-test "districts are paid or refused as the model says" (seed: Int) {
-  var rng = random.new(seed), districts = List<District>()
-  people = samples.recipients(:tiny, 16, edit rng)
+fn tiny_districts(people: [Recipient], edit rng: random.Rng) -> List<District> {
+  var districts = List<District>()
   for at in 0..rng.below(5) {
     districts.push(District {
       id: rng.below(3),
@@ -85,8 +86,30 @@ test "districts are paid or refused as the model says" (seed: Int) {
     })
   }
 
+  districts
+}
+
+test "districts are paid or refused as the model says" (seed: Int) {
+  var rng = random.new(seed)
+  people = samples.recipients(:tiny, 16, edit rng)
+  districts = tiny_districts(people, edit rng)
   for fund in 0..30 {
     expect amounts_or_none(fund, districts) == model_amounts(fund, districts)
+  }
+}
+
+test "the districts' reasons account for their amounts and the explanation's counts" (seed: Int) {
+  var rng = random.new(seed)
+  people = samples.recipients(:tiny, 16, edit rng)
+  districts = tiny_districts(people, edit rng)
+  for fund in 0..30 {
+    distribution = divide_among_districts(fund, districts) catch _ { continue }
+    Division { amounts, explanation: why } = distribution.districts
+    reasons = List.filled_by(districts.size, at => reason_for(districts, distribution, at))
+    expect reasons.map(reason => reason.amount) == amounts
+    expect reasons.count(reason => reason.outcome is :raised) == why.raised
+    expect reasons.count(reason => reason.outcome is :capped) == why.capped
+    expect reasons.count(reason => reason.outcome is :rounded_up) == why.leftover
   }
 }
 
