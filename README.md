@@ -40,8 +40,9 @@ floor. Identifiers only break ties, and aren't checked for repeats.
 | Call | What it returns |
 |-|-|
 | `divide(fund, recipients)` | A `Division`, with the `amounts` in the list's order, and an `explanation`: the rate as an exact fraction, how many were raised or capped, the leftover coins, and who got the last. |
-| `explanation.reason(recipient, position)` | One recipient's amount, their exact share, and what was done to it, in constant time. |
+| `explanation.reason(recipient, position)` | One recipient's amount, their exact share, and what was done to it, in constant time. It takes the terms and position on trust, so pass those of the list that was divided. |
 | `divide_among_districts(fund, districts)` | A `Distribution`, with a Division among the `districts`, and one for each district's `members`. A district is held within its own limits, and within what its members can share. |
+| `distribution.district_reason(position)` | A district's reason. It goes by `distribution.terms`, which has those narrowed limits. A district's own would give a wrong answer. |
 
 A request that can't be met fails with `Impossible` or `ImpossibleDistrict`, which say why.
 
@@ -96,6 +97,7 @@ These are proved of `divide_among_districts`, again on every call that returns:
 - Every district and every member is within their own floor and cap.
 - The fund, and then each district's amount, is divided by the rules above for the rate, identical
   terms and leftover coins. A district's limits are first narrowed to what its members can share.
+- `district_reason` gives the amount that the district was paid.
 - It refuses no request that could be paid, with just the least for a district or member of weight 0.
 
 The claims are in apportion.stet and proved.stet, in words that src/rule.stet defines. They rest on

@@ -31,8 +31,18 @@ pub type District = district.District
 pub type ImpossibleDistrict = district.ImpossibleDistrict
 pub type Conflict = district.Conflict
 
-// `members[k]` divides `districts.amounts[k]`.
-pub data Distribution { districts: Division, members: List<Division> }
+pub data Distribution {
+  districts: Division,
+  members: List<Division>,  // `members[k]` divides `districts.amounts[k]`.
+  terms: List<Recipient>,   // Each district's, with limits narrowed to what its members can share.
+}
+
+// Why the district at this position got what it did. Its own limits aren't enough to tell.
+pub fn Distribution.district_reason(self, position: Size) -> Reason {
+  require position < @terms.size
+
+  @districts.explanation.reason(@terms[position], position)
+}
 
 // Each recipient's share is their weight times a common rate, held between their floor and cap, and
 // the rate is the lowest at which the shares add up to the fund. Shares are rounded down, and the
@@ -114,6 +124,12 @@ pub fn divide_among_districts(fund: Coins, districts: [District]) -> Distributio
     }
   }
 
+  // Each district's reason gives the amount that it got.
+  claim if succeeds {
+    result.terms == narrowed_terms
+      and every at, amount in amounts { result.district_reason(at).amount == amount }
+  }
+
   var surveys = List.filled(districts.size, Survey.empty())
   narrowed = district.as_recipients(districts, edit surveys)
   prove narrowed == narrowed_terms
@@ -130,5 +146,5 @@ pub fn divide_among_districts(fund: Coins, districts: [District]) -> Distributio
     proof members[at].fairness_keeps_the_rules(upper.amounts[at], districts[at].members)
   })
 
-  Distribution { districts: upper, members }
+  Distribution { districts: upper, members, terms: narrowed }
 }

@@ -29,7 +29,7 @@ pub fn pay(fund: apportion.Coins, roll: [Recipient]) -> apportion.Division {
 pub fn pay_all(fund: apportion.Coins, districts: [apportion.District]) -> apportion.Distribution {
   claim if succeeds {
     result.districts.amounts.sum() == fund and every at, amount in result.districts.amounts {
-      result.members[at].amounts.sum() == amount
+      result.members[at].amounts.sum() == amount and result.district_reason(at).amount == amount
     }
   }
 

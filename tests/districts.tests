@@ -105,7 +105,7 @@ test "the districts' reasons account for their amounts and the explanation's cou
   for fund in 0..30 {
     distribution = divide_among_districts(fund, districts) catch _ { continue }
     Division { amounts, explanation: why } = distribution.districts
-    reasons = List.filled_by(districts.size, at => reason_for(districts, distribution, at))
+    reasons = List.filled_by(districts.size, at => distribution.district_reason(at))
     expect reasons.map(reason => reason.amount) == amounts
     expect reasons.count(reason => reason.outcome is :raised) == why.raised
     expect reasons.count(reason => reason.outcome is :capped) == why.capped
@@ -173,11 +173,5 @@ test "a district that's held to what its members can take is told so" {
     District { id: 2, weight: 1, members: unlimited },
   ]
   distribution = divide_among_districts(101, districts)
-  expect "{reason_for(districts, distribution, 0)}" == "10, from a share of 819, held to the cap"
-}
-
-// A district's own terms are the only ones that a caller has.
-fn reason_for(districts: [District], paid: apportion.Distribution, at: Size) -> apportion.Reason {
-  District { id, weight, floor, cap, .. } = districts[at]
-  paid.districts.explanation.reason(Recipient { id, weight, floor, cap }, at)
+  expect "{distribution.district_reason(0)}" == "10, from a share of 819, held to the cap"
 }
