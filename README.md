@@ -83,7 +83,8 @@ These are proved of `divide`, for the packed code and the wide code alike, on ev
 - The amounts add up to the fund, and each is within its floor and cap.
 - A request is refused just when a floor is above its cap, or the fund is less than the floors need
   or more than can be paid. So none is refused that some rate could use up, or that could be paid in
-  any other way with just the floor for those of weight 0. A refusal's least or most is the true one.
+  any other way with just the floor for those of weight 0. A refusal's least or most is the true one,
+  and a recipient whom it names is in the list, with a floor above their cap.
 - The rate is the lowest at which the limited shares add up to the fund, and each amount is less
   than a coin from its limited share.
 - Recipients with identical terms differ by at most one coin.
@@ -99,6 +100,7 @@ These are proved of `divide_among_districts`, again on every call that returns:
   terms and leftover coins. A district's limits are first narrowed to what its members can share.
 - `district_reason` gives the amount that the district was paid.
 - It refuses no request that could be paid, with just the least for a district or member of weight 0.
+  What a refusal says of the fund, a district or a member is true.
 
 The claims are in apportion.stet and proved.stet, in words that src/rule.stet defines. They rest on
 claims for each step: the packing and its totals, both searches, the share arithmetic, the rounding
@@ -110,7 +112,7 @@ These are only tested:
   and the loops aren't proved to end. So a slip could still make a possible request panic or hang.
 - **That the number of threads changes nothing.** The proofs take it from Stet that a parallel loop
   gives a plain loop's result. test/threads.sh compares the answers for a million on 1, 2, 3 and 8.
-- Which recipient or district a refusal names, and the reason that's given when districts are refused.
+- That a refusal names the first recipient or district, if several are at fault.
 - That the rate is in lowest terms, that the explanation's cutoff is the last winner's own place, a
   reason's outcome and share, and all the wording.
 - That an ordinary roll takes the packed code.

@@ -51,8 +51,9 @@ pub fn divide(fund: Coins, recipients: [Recipient]) -> Division fails Impossible
   spec amounts = result.amounts
   spec common_rate = result.explanation.rate
 
-  // Only an impossible request is refused.
+  // Only an impossible request is refused, and for a true reason.
   claim succeeds == limits.can_share(fund, recipients)
+  claim if fails :floor_above_cap(named) { limits.is_crossed_in(named, recipients) }
   claim if fails :fund_too_small(least) {
     fund < least and least == recipients.sum(each => each.floor)
   }
@@ -93,8 +94,19 @@ pub fn divide_among_districts(fund: Coins, districts: [District]) -> Distributio
   spec amounts = result.districts.amounts
   spec narrowed_terms = districts.map(each => each.narrowed_terms())
 
-  // Only an impossible request is refused.
+  // Only an impossible request is refused, and for a true reason.
   claim succeeds == limits.can_share(fund, narrowed_terms)
+  claim if fails ImpossibleDistrict(refusal) {
+    any each in districts { refusal.is_true_of(each) }
+  }
+
+  claim if fails Impossible(refusal) {
+    match refusal {
+      :floor_above_cap(_) => false
+      :fund_too_small(least) => fund < least and least == narrowed_terms.sum(each => each.floor)
+      :fund_too_large(most) => fund > most and most == narrowed_terms.sum(each => each.most())
+    }
+  }
 
   claim if succeeds {
     amounts.size == districts.size
@@ -132,7 +144,7 @@ pub fn divide_among_districts(fund: Coins, districts: [District]) -> Distributio
 
   var surveys = List.filled(districts.size, Survey.empty())
   narrowed = district.as_recipients(districts, edit surveys)
-  prove narrowed == narrowed_terms
+  prove narrowed == narrowed_terms, limits.are_uncrossed(narrowed)
   upper = divide(fund, narrowed)
   var members = List.filled(districts.size, rounding.no_division())
   parallel.each_index(districts.size, at => {

@@ -44,6 +44,17 @@ pub spec fn District.can_be_satisfied(self) -> Bool {
   are_uncrossed(@members) and @least() <= @most()
 }
 
+pub spec fn ImpossibleDistrict.is_true_of(self, district: District) -> Bool {
+  @id == district.id and match @conflict {
+    :floor_above_cap => district.floor > district.cap
+    :member_floor_above_cap(member) => limits.is_crossed_in(member, district.members)
+    :cap_too_low(least) =>
+      district.cap < least and least == district.members.sum(member => member.floor)
+    :floor_too_high(most) =>
+      district.floor > most and most == district.members.sum(member => member.most())
+  }
+}
+
 // The terms on which a district shares the whole fund. They're crossed if it can't be satisfied.
 pub spec fn District.narrowed_terms(self) -> Recipient {
   if not @can_be_satisfied() {
@@ -60,9 +71,15 @@ pub fn as_recipients(districts: [District], edit surveys: [Survey]) -> List<Reci
     any each in districts { not each.can_be_satisfied() }
   }
 
+  claim if fails ImpossibleDistrict(refusal) {
+    any each in districts { refusal.is_true_of(each) }
+  }
+
   claim if succeeds {
     result.size == districts.size and every at, each in districts {
-      result[at] == each.narrowed_terms() and surveys[at].is_of(each.members)
+      each.can_be_satisfied()
+        and result[at] == each.narrowed_terms()
+        and surveys[at].is_of(each.members)
     }
   }
 
@@ -79,6 +96,7 @@ pub fn as_recipients(districts: [District], edit surveys: [Survey]) -> List<Reci
 // split would have done.
 fn as_recipient(district: District) -> (Recipient, Survey) fails ImpossibleDistrict {
   claim succeeds == district.can_be_satisfied()
+  claim if fails ImpossibleDistrict(refusal) { refusal.is_true_of(district) }
   claim if succeeds {
     result.0 == district.narrowed_terms() and result.1.is_of(district.members)
   }

@@ -27,6 +27,7 @@ pub spec fn Survey.is_of(self, recipients: [Recipient]) -> Bool {
 
 pub fn Survey.new(recipients: [Recipient]) -> Survey fails CrossedLimits {
   claim succeeds == are_uncrossed(recipients)
+  claim if fails CrossedLimits(found) { limits.is_crossed_in(found.recipient, recipients) }
   claim if succeeds { result.is_of(recipients) }
 
   roll = packing.pack(recipients)

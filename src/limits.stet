@@ -36,6 +36,10 @@ pub spec fn are_uncrossed(recipients: [Recipient]) -> Bool {
   every recipient in recipients { recipient.floor <= recipient.cap }
 }
 
+pub spec fn is_crossed_in(recipient: Recipient, recipients: [Recipient]) -> Bool {
+  recipient.floor > recipient.cap and recipients.has(recipient)
+}
+
 // Whether a request is possible.
 pub spec fn can_share(fund: Int, recipients: [Recipient]) -> Bool {
   are_uncrossed(recipients)
@@ -47,6 +51,7 @@ pub data CrossedLimits { recipient: Recipient }
 
 pub fn capacity_of(recipients: [Recipient]) -> Capacity fails CrossedLimits {
   claim succeeds == are_uncrossed(recipients)
+  claim if fails CrossedLimits(found) { is_crossed_in(found.recipient, recipients) }
   claim if succeeds { result.is_of(recipients) }
 
   parts = map_slices(recipients, slice => slice_capacity(slice))
@@ -61,6 +66,7 @@ pub fn capacity_of(recipients: [Recipient]) -> Capacity fails CrossedLimits {
 
 fn slice_capacity(recipients: [Recipient]) -> Capacity fails CrossedLimits {
   claim fails == recipients.any(recipient => recipient.floor > recipient.cap)
+  claim if fails CrossedLimits(found) { is_crossed_in(found.recipient, recipients) }
   claim if succeeds { result.least == recipients.sum(recipient => recipient.floor) }
   claim if succeeds { result.most == recipients.sum(recipient => recipient.most()) }
 
