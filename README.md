@@ -91,7 +91,8 @@ These are proved of `divide`, for the packed code and the wide code alike, on ev
 - The leftover coins go one each to the largest remainders. A tie goes to the lower identifier, and
   then to the earlier entry.
 - If identifiers are distinct, the list's order doesn't change what anyone gets.
-- The explanation's counts are right, and `reason` gives the amount that was paid.
+- The explanation's counts are right, and it names whoever got the last leftover coin. `reason` gives
+  the amount that was paid, the exact share, and what was really done to it.
 
 These are proved of `divide_among_districts`, again on every call that returns:
 - The districts' amounts add up to the fund, and each district's members get exactly its amount.
@@ -113,8 +114,7 @@ These are only tested:
 - **That the number of threads changes nothing.** The proofs take it from Stet that a parallel loop
   gives a plain loop's result. test/threads.sh compares the answers for a million on 1, 2, 3 and 8.
 - That a refusal names the first recipient or district, if several are at fault.
-- That the rate is in lowest terms, that the explanation's cutoff is the last winner's own place, a
-  reason's outcome and share, and all the wording.
+- That the rate is in lowest terms, and all the wording.
 - That an ordinary roll takes the packed code.
 
 The tests compare amounts and explanations with a model that sorts and uses unbounded integers.

@@ -72,7 +72,7 @@ pub fn divide(fund: Coins, recipients: [Recipient]) -> Division fails Impossible
   claim if succeeds { rule.treat_equals_alike(amounts, recipients) }
   claim if succeeds { rule.follow_the_queue(amounts, recipients, common_rate) }
 
-  // The explanation's counts are right, and it gives everyone the amount that they got.
+  // The explanation's counts and cutoff are right, and it gives everyone the amount that they got.
   claim if succeeds { result.is_of(fund, recipients, common_rate) }
   claim if succeeds {
     every at, recipient in recipients {

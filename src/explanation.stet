@@ -47,11 +47,26 @@ pub spec fn Explanation.rounds_up(self, recipient: Recipient, position: Size) ->
   priority.remainder > 0 and @cutoff is some(cutoff) and not cutoff.is_ahead_of(priority)
 }
 
+spec fn Reason.has_true_outcome(self, recipient: Recipient) -> Bool {
+  (paid, due) = (@amount * @rate.weight, recipient.weight * @rate.coins)
+  is_within_limits = recipient.floor * @rate.weight <= due <= recipient.cap * @rate.weight
+  match @outcome {
+    :raised => @amount == recipient.floor and paid > due
+    :capped => @amount == recipient.cap and paid < due
+    :exact => paid == due
+    :rounded_down => is_within_limits and paid < due
+    :rounded_up => is_within_limits and paid > due
+  }
+}
+
 // Works out the amount of the recipient who was at `position` in the list that was divided.
 pub fn Explanation.reason(self, recipient: Recipient, position: Size) -> Reason {
   claim if recipient.floor <= recipient.cap {
     result.amount == rounded_down(recipient, @rate) + Int(@rounds_up(recipient, position))
   }
+
+  claim result.rate == @rate, result.share.is_of(recipient.weight, @rate)
+  claim if recipient.floor <= recipient.cap { result.has_true_outcome(recipient) }
 
   share = Multiplier(@rate).times(recipient.weight)
   portion = Portion(share, recipient)

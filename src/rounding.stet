@@ -26,9 +26,19 @@ pub spec fn Division.is_of(self, fund: Int, recipients: [Recipient], rate: Rate)
     and @explanation.raised == recipients.sum(each => Int(is_under_floor(each, rate)))
     and @explanation.capped == recipients.sum(each => Int(is_over_cap(each, rate)))
     and @explanation.leftover == fund - recipients.sum(each => rounded_down(each, rate))
+    and names_the_last_winner(@explanation, recipients)
     and every at, each in recipients {
       @amounts[at] == rounded_down(each, rate) + Int(@explanation.rounds_up(each, at))
     }
+}
+
+// The cutoff is the place of someone who was rounded up, and isn't just between two places.
+spec fn names_the_last_winner(why: Explanation, recipients: [Recipient]) -> Bool {
+  cutoff = why.cutoff else return why.leftover == 0
+  cutoff.remainder > 0
+    and cutoff.position < recipients.size
+    and cutoff.id == recipients[cutoff.position].id
+    and cutoff.remainder == remainder_of(recipients[cutoff.position], why.rate)
 }
 
 pub spec fn Division.is_fair(self, fund: Int, recipients: [Recipient]) -> Bool {
