@@ -111,6 +111,7 @@ Nothing is proved of the samples or of Newton's method, and no answer depends on
 These are only tested:
 - **That a call returns.** Overflow and indexes are checked at run time wherever they aren't proved,
   and the loops aren't proved to end. So a slip could still make a possible request panic or hang.
+  test/odd.sh looks for one among a thousand oddly shaped lists.
 - **That the number of threads changes nothing.** The proofs take it from Stet that a parallel loop
   gives a plain loop's result. test/threads.sh compares the answers for a million on 1, 2, 3 and 8.
 - That a refusal names the first recipient or district, if several are at fault.
