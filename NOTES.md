@@ -4,6 +4,7 @@
 - **May a recipient of weight 0 get more than their floor?** Here they never do, since no rate gives them more. So a fund that could only be used up by paying them more is refused, even if their caps would allow it. A district of weight 0 likewise gets only its floor, or its members' floors if they need more.
 - **Should a repeated identifier be refused?** Here it isn't. Identifiers only break ties, each entry is paid as a recipient of its own, and of two tied entries with one identifier the earlier wins. A caller whose list may name someone twice has to check that first.
 - **Where does a district's weight come from?** Here the caller gives it, and it needn't be the total of its members' weights.
+- **Is there a limit on memory?** Here there's none. 50 million usually peak at 2.2 GB, but at 5.7 GB if most of them meet a limit near the common rate. The search could scan them again in place of copying them, which would take more passes.
 
 ## Rules that must always hold
 1. The amounts add up to the fund, to the coin, and a district's members get exactly what the district got.

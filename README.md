@@ -74,8 +74,9 @@ same with bench/main.stet.
 
 Time is about linear in the list's size, in any order. Samples are taken at fixed places, but the
 search turns to medians when they mislead it, so a million who are arranged against them take 0.15 s.
-A fund within a few coins of the least or the most that a list can take is slower, by up to 30 times
-if millions then meet a limit at one rate.
+If most of a list meets a limit at or near the common rate, the search copies them all. Then 50
+million can take 3.5 s and peak at 5.7 GB, as when identical recipients get a coin more than their
+floors need. A fund that pays them all their caps takes as much memory.
 `STET_CORES` limits the threads. Inside a server's request, Stet runs the work on one.
 
 ## What's proved, and what's tested
