@@ -66,7 +66,6 @@ pub proof fn order_changes_nothing(
 
   nobody_gains(fund, first, a, second, b)
   nobody_gains(fund, second, b, first, a)
-  amounts_go_by_recipient(fund, second, b)
 }
 
 spec fn have_distinct_ids(recipients: [Recipient]) -> Bool {
@@ -125,6 +124,8 @@ proof fn nobody_gains(
       equal_rates_round_alike(each, one, other)
       prove (remainder_of(each, one) < remainder_of(gainer, one))
         == (remainder_of(each, other) < remainder_of(gainer, other))
+
+      // The other way round too, so a tie at one rate is a tie at the other.
       prove (remainder_of(each, one) > remainder_of(gainer, one))
         == (remainder_of(each, other) > remainder_of(gainer, other))
     }

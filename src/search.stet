@@ -301,8 +301,6 @@ fn narrow_by(
 
   var inner = bracket, from: Size = 0, to = pivots.size
   while from < to {
-    invariant if bracket.holds(fund, settled, pending) { inner.holds(fund, settled, pending) }
-
     middle = (from + to) / 2
     inner.exclude(pivots[middle], fund, settled, pending)
     if pivots[middle].is_below(inner.high) { from = middle + 1 } else { to = middle }

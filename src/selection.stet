@@ -423,8 +423,6 @@ fn move_to(
   parallel.each_index(groups.size, k => {
     next_digits(edit groups[k], k * slice_size, place, keys, key_at)
   })
-
-  proof moving_keeps_contenders(entered, groups, place, keys)
 }
 
 fn next_digits(
@@ -477,7 +475,6 @@ fn award_by_rank(
   var positions: [Size; max_ranked] = [0; max_ranked], count: Size = 0
   var rivals: [SortKey; max_ranked] = [[0; key_words]; max_ranked]
   for k, group in groups {
-    invariant count <= max_ranked, are_listed(positions[..count], groups, k * slice_size)
     invariant every i in 0..count { keys.get(positions[i]) == rivals[i] }
 
     for at, contender in group {

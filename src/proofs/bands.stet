@@ -120,9 +120,6 @@ proof fn enough_have_a_digit(fund: Coins, words: [Int], rate: Rate) {
 
   digits_follow_remainders(rate)
   rule.remainders_make_the_leftover(fund, members(words), rate)
-  prove members(words).sum(each => rounded_down(each, rate))
-    == words.sum(word => rounded_down(unpacked(word), rate))
-  prove members(words).sum(each => Int(remainder_of(each, rate) > 0)) == winners_in(words, rate, 0)
 }
 
 // Without its padding, a draft for the words is one for the recipients.

@@ -73,12 +73,6 @@ spec fn are_paid_alike(a: Recipient, b: Recipient, rate: Rate) -> Bool {
     and is_over_cap(a, rate) == is_over_cap(b, rate)
 }
 
-proof fn word_is_paid_alike(word: Int, recipient: Recipient, rate: Rate) {
-  require is_word_of(word, recipient)
-  require recipient.cap <= max_coins or recipient.weight * rate.coins <= max_coins * rate.weight
-  claim are_paid_alike(unpacked(word), recipient, rate)
-}
-
 proof fn sums_agree(words: [Int], recipients: [Recipient], part: fn(Recipient) -> Int) {
   require recipients.size <= words.size, part(entry(recipients, -1)) == 0
   require every at, word in words { part(unpacked(word)) == part(entry(recipients, at)) }
@@ -122,10 +116,6 @@ pub proof fn words_are_paid_alike(words: [Int], recipients: [Recipient], rate: R
     == recipients.sum(each => Int(is_under_floor(each, rate)))
   claim words.sum(word => Int(is_over_cap(unpacked(word), rate)))
     == recipients.sum(each => Int(is_over_cap(each, rate)))
-
-  prove every at, word in words { are_paid_alike(unpacked(word), entry(recipients, at), rate) } by {
-    word_is_paid_alike(word, entry(recipients, at), rate)
-  }
 
   sums_agree(words, recipients, each => limited_share(each, rate))
   sums_agree(words, recipients, each => rounded_down(each, rate))

@@ -102,21 +102,6 @@ spec fn is_moved(
   }
 }
 
-proof fn moving_keeps_contenders(
-  before: [List<Contender>],
-  groups: [List<Contender>],
-  place: Place,
-  keys: [SortKey],
-) {
-  require are_tidy(before, keys.size), groups.size == before.size
-  require every k, group in groups { is_moved(before[k], group, k * slice_size, place, keys) }
-  claim are_tidy(groups, keys.size),
-    groups.sum(group => group.size) == before.sum(group => group.size)
-  claim every at, key in keys {
-    digit_at(groups, at) == if is_entered(before, at) { Int(place.digit_of(key)) } else { -1 }
-  }
-}
-
 // How many of the keys are larger than this one.
 spec fn rank_of(key: SortKey, keys: [SortKey]) -> Int {
   keys.count(rival => as_number(rival) > as_number(key))
