@@ -67,6 +67,10 @@ pub fn divide(fund: Coins, recipients: [Recipient]) -> Division fails Impossible
     every at, recipient in recipients { recipient.floor <= amounts[at] <= recipient.cap }
   }
 
+  claim if succeeds {
+    every at, recipient in recipients { recipient.weight > 0 or amounts[at] == recipient.floor }
+  }
+
   claim if succeeds { rule.is_common_rate(common_rate, fund, recipients) }
   claim if succeeds { rule.are_at_rate(amounts, recipients, common_rate) }
   claim if succeeds { rule.treat_equals_alike(amounts, recipients) }
@@ -125,6 +129,12 @@ pub fn divide_among_districts(fund: Coins, districts: [District]) -> Distributio
       every k, member in each.members {
         member.floor <= result.members[at].amounts[k] <= member.cap
       }
+    }
+  }
+
+  claim if succeeds {
+    every at, each in districts {
+      result.terms[at].weight == each.weight and (each.weight > 0 or amounts[at] == each.least())
     }
   }
 

@@ -33,6 +33,16 @@ test "a district gets what its members' floors need, whatever its weight" {
   expect members_amounts(4, districts) fails Impossible.fund_too_small(5)
 }
 
+test "a district goes by the weight that it's given, and with none gets only the least it needs" {
+  districts = [
+    District { id: 1, weight: 0, floor: each(0, 7), members: modest },
+    District { id: 2, weight: 1, cap: 50, members: unlimited },
+  ]
+  least = max(districts[0].floor, 5)
+  expect divide_among_districts(least + 50, districts).districts.amounts == [least, 50]
+  expect members_amounts(least + 51, districts) fails Impossible.fund_too_large(_)
+}
+
 fn refusal(district: District) -> Text {
   _ = divide_among_districts(5, [district]) catch e { return "{e}" }
   "accepted"
