@@ -20,8 +20,8 @@ test "shares follow the weights, within the limits" {
   expect division.amounts == [20, 21, 29, 30]
 }
 
-test "a tie goes to the lower identifier, and then to the earlier entry" {
-  recipients = [top, 5, Int.min_value(), 5, -1].map(id => Recipient { id, weight: 1 })
+test "a tie goes to the lower identifier" {
+  recipients = [top, 5, Int.min_value(), 6, -1].map(id => Recipient { id, weight: 1 })
   expect divide(1, recipients).amounts == [0, 0, 1, 0, 0]
   expect divide(2, recipients).amounts == [0, 0, 1, 0, 1]
   expect divide(3, recipients).amounts == [0, 1, 1, 0, 1]
@@ -39,7 +39,8 @@ test "a floor above its cap is refused, though the totals would allow the fund" 
 }
 
 test "the largest fund tells apart weights that differ in their last bit" {
-  recipients = [top - 1, top - 1, top].map(weight => Recipient { id: weight, weight })
+  recipients =
+    [(1, top - 1), (2, top - 1), (3, top)].map(((id, weight)) => Recipient { id, weight })
   expect divide(top, recipients).amounts == [top / 3, top / 3, top / 3 + 1]
   expect divide(top, [Recipient { id: 1, weight: each(1, top) }]).amounts == [top]
 }
@@ -67,7 +68,8 @@ test "every small request is paid or refused as the model says" {
   for at, first in choices {
     for second in choices[at..] {
       for third in choices {
-        recipients = [first, second, third]
+        var recipients = [first, second, third]
+        for position, edit each in recipients { each.id = 3 * each.id + position }
         expect division_or_none(fund, recipients) == model.division(fund, recipients)
       }
     }

@@ -35,17 +35,17 @@ fn Column.draw(self, at: Int, count: Int, edit rng: Rng) -> Int {
   }
 }
 
-// Two in three can be packed. The floors always fit in some fund.
+// Two in three can be packed. The floors always fit in some fund, and nobody is repeated.
 fn odd_list(count: Int, edit rng: Rng) -> List<Recipient> {
   is_wide = rng.below(3) == 0
   weights = Column(if is_wide { 63 } else { 24 }, edit rng)
   floors = Column(if is_wide { 63 - count.bit_width() } else { 20 }, edit rng)
   caps = Column(if is_wide or rng.chance(0.25) { 63 } else { 20 }, edit rng)
-  ids = Column(63, edit rng)
+  ids = Column(63 - count.bit_width(), edit rng)
   List.filled_by(count, at => {
     floor = floors.draw(at, count, edit rng)
     Recipient {
-      id: ids.draw(at, count, edit rng) - ids.base,
+      id: (ids.draw(at, count, edit rng) - ids.base) * count + at,
       weight: weights.draw(at, count, edit rng),
       floor,
       cap: max(floor, caps.draw(at, count, edit rng)),

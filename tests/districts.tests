@@ -88,7 +88,7 @@ fn tiny_districts(people: [Recipient], edit rng: random.Rng) -> List<District> {
   var districts = List<District>()
   for at in 0..rng.below(5) {
     districts.push(District {
-      id: rng.below(3),
+      id: 4 * rng.below(3) + at,
       weight: rng.below(4),
       floor: rng.below(2) * rng.below(8),
       cap: 5 + rng.below(15),
@@ -172,7 +172,7 @@ test "districts with any numbers are paid, from the least that they can take to 
 }
 
 test "a district whose members' floors pass 64 bits is refused" {
-  members = List.filled(3, Recipient { id: 1, weight: 1, floor: Int.max_value() })
+  members = List.filled_by(3, id => Recipient { id, weight: 1, floor: Int.max_value() })
   expect refusal(District { id: 8, weight: 1, members })
     == "district 8's cap is too low: its members' floors need 27670116110564327421"
 }

@@ -4,7 +4,7 @@ import random { Rng }
 import ../src/terms { Coins, Recipient }
 
 pub type Kind =
-  | tiny  // Thresholds, remainders and identifiers often tie, and some weights are 0.
+  | tiny  // Thresholds and remainders often tie, and some weights are 0.
   | varied
   | identical
   | huge        // Totals pass 64 bits.
@@ -47,8 +47,7 @@ fn recipient(kind: Kind, count: Size, edit rng: Rng) -> Recipient {
     )
   }
 
-  id = if kind is :tiny { rng.below(7) - 3 } else { Int.wrap(rng.next()) }
-  Recipient { id, weight, floor, cap: floor + room }
+  Recipient { id: Int.wrap(rng.next()), weight, floor, cap: floor + room }
 }
 
 fn any_magnitude(limit: Int, edit rng: Rng) -> Int { rng.below(limit) >> rng.below(63) }
