@@ -1,7 +1,6 @@
 # Notes
 
 ## Open questions
-- **Should a repeated identifier be refused?** Here it isn't. Identifiers only break ties, each entry is paid as a recipient of its own, and of two tied entries with one identifier the earlier wins. A caller whose list may name someone twice has to check that first.
 - **Is there a limit on memory?** Here there's none. 50 million usually peak at 2.2 GB, but at 5.7 GB if most of them meet a limit near the common rate. The search could scan them again in place of copying them, which would take more passes.
 
 ## Rules that must always hold
@@ -11,6 +10,8 @@
 4. Everyone in a district is paid at the same rate: their weight times the rate, held within their limits, and off by less than one coin.
 5. Two people with identical terms in one district differ by at most one coin.
 6. The leftover coins go to the largest remainders, and a tie goes to the lower identifier.
-7. The number of threads never changes what anyone gets. Nor does the order of the list, if identifiers are distinct.
+7. The number of threads never changes what anyone gets. Nor does the order of the list.
 8. A recipient of weight 0 gets only their floor, and a district of weight 0 only the least that it and its members need. A fund that could only be used up by paying them more is refused.
 9. A district's weight is the caller's, and needn't be the total of its members' weights.
+10. Nobody is paid twice: a request that repeats a person or a district is always refused.
+11. A refusal for a repeat names two different entries that really share that identifier, and the same two whatever the number of threads.

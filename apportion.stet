@@ -51,8 +51,8 @@ pub fn divide(fund: Coins, recipients: [Recipient]) -> Division fails Impossible
   spec amounts = result.amounts
   spec common_rate = result.explanation.rate
 
-  // Only an impossible request is refused, and for a true reason.
-  claim succeeds == limits.can_share(fund, recipients)
+  // Nobody is paid twice. Otherwise only an impossible request is refused, and for a true reason.
+  claim succeeds == (rule.have_distinct_ids(recipients) and limits.can_share(fund, recipients))
   claim if fails :floor_above_cap(named) { limits.is_crossed_in(named, recipients) }
   claim if fails :fund_too_small(least) {
     fund < least and least == recipients.sum(each => each.floor)
@@ -97,9 +97,11 @@ pub fn divide_among_districts(fund: Coins, districts: [District]) -> Distributio
     fails Impossible | ImpossibleDistrict {
   spec amounts = result.districts.amounts
   spec narrowed_terms = districts.map(each => each.narrowed_terms())
+  spec has_no_repeat =
+    district.are_distinct(districts) and district.have_distinct_members(districts)
 
-  // Only an impossible request is refused, and for a true reason.
-  claim succeeds == limits.can_share(fund, narrowed_terms)
+  // Nobody is paid twice. Otherwise only an impossible request is refused, and for a true reason.
+  claim succeeds == (has_no_repeat and limits.can_share(fund, narrowed_terms))
   claim if fails ImpossibleDistrict(refusal) {
     any each in districts { refusal.is_true_of(each) }
   }

@@ -87,6 +87,18 @@ test "a possible request is paid as the model says" (kind: Kind, count: u8, seed
   expect divide(fund, recipients) == model.division(fund, recipients)
 }
 
+test "a request that may repeat someone is paid or refused as the model says" (
+  kind: Kind,
+  ids: List<u8>,
+  seed: Int,
+) {
+  var rng = random.new(seed)
+  var recipients = samples.recipients(kind, ids.size, edit rng)
+  for at, id in ids { recipients[at].id = id }
+  fund = samples.possible_fund(recipients, edit rng)
+  expect division_or_none(fund, recipients) == model.division(fund, recipients)
+}
+
 test "a list of several slices is paid as the model says" {
   var rng = random.new(2)
   recipients = samples.recipients(each(Kind.all), 2 * slice_size + 7, edit rng)

@@ -1,9 +1,9 @@
-// Laws that follow from the claims in apportion.stet. `divide` succeeds just when `can_share` is
-// true, and so does `divide_among_districts`, of the districts' narrowed terms.
+// Laws that follow from the claims in apportion.stet. If nobody is repeated, `divide` succeeds just
+// when `can_share` is true, and so does `divide_among_districts`, of the districts' narrowed terms.
 
 import ./apportion { District, Division, Rate, Recipient }
 import ./src/limits
-import ./src/rule { limited_share, remainder_of, rounded_down }
+import ./src/rule { have_distinct_ids, limited_share, remainder_of, rounded_down }
 import ./src/search
 
 // Each amount is within its limits, and is just the floor for someone who has no weight.
@@ -66,12 +66,6 @@ pub proof fn order_changes_nothing(
 
   nobody_gains(fund, first, a, second, b)
   nobody_gains(fund, second, b, first, a)
-}
-
-spec fn have_distinct_ids(recipients: [Recipient]) -> Bool {
-  every j in 0..recipients.size {
-    every i in 0..j { recipients[i].id != recipients[j].id }
-  }
 }
 
 spec fn paid_to(recipient: Recipient, recipients: [Recipient], division: Division) -> Int {

@@ -4,6 +4,12 @@
 import ./rate { Rate }
 import ./terms { Recipient }
 
+pub spec fn have_distinct_ids(recipients: [Recipient]) -> Bool {
+  every j in 0..recipients.size {
+    every i in 0..j { recipients[i].id != recipients[j].id }
+  }
+}
+
 // A recipient's weight times the rate, held within their limits. It's in parts of a coin, and the
 // rate's weight is how many parts make one.
 pub spec fn limited_share(recipient: Recipient, rate: Rate) -> Int {

@@ -63,6 +63,10 @@ test "a district that can't be satisfied is named" {
 
 // Finds the amounts that each district could take by trying them all.
 fn model_amounts(fund: Int, districts: [District]) -> List<List<Int>>? {
+  people = districts.flat_map(district => district.members.map(member => member.id))
+  if model.first_repeat(people) is not none { return none }
+  if model.first_repeat(districts.map(district => district.id)) is not none { return none }
+
   var terms = List<Recipient>(), paid = List<List<Int>>()
   for district in districts {
     possible = List.filled_by(district.cap + 1, amount => amount).filter(amount => {
@@ -103,6 +107,18 @@ test "districts are paid or refused as the model says" (seed: Int) {
   var rng = random.new(seed)
   people = samples.recipients(:tiny, 16, edit rng)
   districts = tiny_districts(people, edit rng)
+  for fund in 0..30 {
+    expect amounts_or_none(fund, districts) == model_amounts(fund, districts)
+  }
+}
+
+test "districts and members who may be repeated are paid or refused as the model says" (seed: Int) {
+  var rng = random.new(seed)
+  var people = samples.recipients(:tiny, 16, edit rng)
+  for edit each in people { each.id = rng.below(16) }
+
+  var districts = tiny_districts(people, edit rng)
+  for edit each in districts { each.id = rng.below(16) }
   for fund in 0..30 {
     expect amounts_or_none(fund, districts) == model_amounts(fund, districts)
   }

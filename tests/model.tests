@@ -81,8 +81,21 @@ pub fn common_rate(fund: Int, recipients: [Recipient]) -> Fraction? {
   }
 }
 
-// Returns none if the request is impossible.
+// The first identifier that has already appeared: where it did, and where it's repeated.
+pub fn first_repeat(ids: [Int]) -> (Int, Int)? {
+  var seen = Map<Int, Int>()
+  for at, id in ids {
+    if seen.get(id) is some(earlier) { return (earlier, at) }
+    seen[id] = at
+  }
+
+  none
+}
+
+// Returns none if the request is refused.
 pub fn division(fund: Int, recipients: [Recipient]) -> Division? {
+  if first_repeat(recipients.map(each => each.id)) is not none { return none }
+
   rate = (try common_rate(fund, recipients)).reduced()
   shares = recipients.map(recipient => {
     Fraction { top: limited_share(recipient, rate), bottom: rate.bottom }.split()
