@@ -9,6 +9,7 @@ import ./src/explanation
 import ./src/limits
 import ./src/portion
 import ./src/rate
+import ./src/repeats
 import ./src/rounding
 import ./src/rule
 import ./src/terms
@@ -17,6 +18,7 @@ pub type Coins = terms.Coins
 pub type Weight = terms.Weight
 pub type Recipient = terms.Recipient
 pub type Impossible = limits.Impossible
+pub type Repeat = repeats.Repeat
 
 pub type Division = rounding.Division
 pub type Explanation = explanation.Explanation
@@ -53,6 +55,8 @@ pub fn divide(fund: Coins, recipients: [Recipient]) -> Division fails Impossible
 
   // Nobody is paid twice. Otherwise only an impossible request is refused, and for a true reason.
   claim succeeds == (rule.have_distinct_ids(recipients) and limits.can_share(fund, recipients))
+  claim rule.have_distinct_ids(recipients) or fails :repeated_recipient(_)
+  claim if fails :repeated_recipient(found) { found.is_first_in(recipients.map(each => each.id)) }
   claim if fails :floor_above_cap(named) { limits.is_crossed_in(named, recipients) }
   claim if fails :fund_too_small(least) {
     fund < least and least == recipients.sum(each => each.floor)
@@ -84,6 +88,10 @@ pub fn divide(fund: Coins, recipients: [Recipient]) -> Division fails Impossible
     }
   }
 
+  if repeats.first_repeat(recipients.map(each => each.id)) is some(found) {
+    fail :repeated_recipient(found)
+  }
+
   survey = Survey(recipients) catch e { fail :floor_above_cap(e.recipient) }
   survey.capacity.check(fund)
   answer = survey.divide(fund, recipients)
@@ -108,7 +116,7 @@ pub fn divide_among_districts(fund: Coins, districts: [District]) -> Distributio
 
   claim if fails Impossible(refusal) {
     match refusal {
-      :floor_above_cap(_) => false
+      :repeated_recipient(_) | :floor_above_cap(_) => false
       :fund_too_small(least) => fund < least and least == narrowed_terms.sum(each => each.floor)
       :fund_too_large(most) => fund > most and most == narrowed_terms.sum(each => each.most())
     }

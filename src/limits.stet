@@ -1,10 +1,12 @@
 // Decides whether a request is possible.
 
+import ./repeats { Repeat }
 import ./slices { map_slices, pieces_add_up, read_ahead, slice_size }
 import ./terms { Coins, Recipient }
 
 // Why a fund can't be divided.
 pub type Impossible =
+  | repeated_recipient(Repeat)
   | floor_above_cap(Recipient)  // The first such recipient in the list.
   | fund_too_small(i128)        // What the floors need.
   | fund_too_large(i128)        // The most that can be paid.
@@ -12,6 +14,8 @@ pub type Impossible =
 Impossible is Shown {
   fn text(self) -> Text {
     match self {
+      :repeated_recipient(Repeat { id, first, second }) =>
+        "recipient {id} is listed twice, at positions {first} and {second}"
       :floor_above_cap(recipient) =>
         "recipient {recipient.id} has a floor of {recipient.floor} but a cap of {recipient.cap}"
       :fund_too_small(least) => "the fund is too small: the floors need {least}"
