@@ -7,6 +7,7 @@ import ./src/district
 import ./src/division { Survey }
 import ./src/explanation
 import ./src/limits
+import ./src/membership
 import ./src/portion
 import ./src/rate
 import ./src/repeats
@@ -19,6 +20,8 @@ pub type Weight = terms.Weight
 pub type Recipient = terms.Recipient
 pub type Impossible = limits.Impossible
 pub type Repeat = repeats.Repeat
+pub type MemberRepeat = repeats.MemberRepeat
+pub type Place = repeats.Place
 
 pub type Division = rounding.Division
 pub type Explanation = explanation.Explanation
@@ -105,17 +108,22 @@ pub fn divide_among_districts(fund: Coins, districts: [District]) -> Distributio
     fails Impossible | ImpossibleDistrict {
   spec amounts = result.districts.amounts
   spec narrowed_terms = districts.map(each => each.narrowed_terms())
-  spec has_no_repeat =
-    district.are_distinct(districts) and district.have_distinct_members(districts)
+  spec has_no_repeat = district.are_distinct(districts) and membership.are_distinct(districts)
 
   // Nobody is paid twice. Otherwise only an impossible request is refused, and for a true reason.
   claim succeeds == (has_no_repeat and limits.can_share(fund, narrowed_terms))
+  claim district.are_distinct(districts) or fails Impossible.repeated_district(_)
+  claim has_no_repeat
+    or fails Impossible.repeated_district(_)
+    or fails Impossible.repeated_member(_)
   claim if fails ImpossibleDistrict(refusal) {
     any each in districts { refusal.is_true_of(each) }
   }
 
   claim if fails Impossible(refusal) {
     match refusal {
+      :repeated_district(found) => found.is_first_in(districts.map(each => each.id))
+      :repeated_member(found) => membership.is_first_repeat(found, districts)
       :repeated_recipient(_) | :floor_above_cap(_) => false
       :fund_too_small(least) => fund < least and least == narrowed_terms.sum(each => each.floor)
       :fund_too_large(most) => fund > most and most == narrowed_terms.sum(each => each.most())
@@ -161,6 +169,12 @@ pub fn divide_among_districts(fund: Coins, districts: [District]) -> Distributio
     result.terms == narrowed_terms
       and every at, amount in amounts { result.district_reason(at).amount == amount }
   }
+
+  if repeats.first_repeat(districts.map(each => each.id)) is some(found) {
+    fail Impossible.repeated_district(found)
+  }
+
+  if membership.first_repeat(districts) is some(found) { fail Impossible.repeated_member(found) }
 
   var surveys = List.filled(districts.size, Survey.empty())
   narrowed = district.as_recipients(districts, edit surveys)

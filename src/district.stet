@@ -38,17 +38,6 @@ ImpossibleDistrict is Shown {
 
 pub spec fn are_distinct(districts: [District]) -> Bool { districts.all_distinct(each => each.id) }
 
-// Nobody is listed twice, in one district or in two.
-pub spec fn have_distinct_members(districts: [District]) -> Bool {
-  every a, one in districts {
-    every b, other in districts {
-      every i, first in one.members {
-        every j, second in other.members { first.id != second.id or (a == b and i == j) }
-      }
-    }
-  }
-}
-
 // The least and the most that suit both a district and its members.
 pub spec fn District.least(self) -> Int { max(@floor, @members.sum(member => member.floor)) }
 pub spec fn District.most(self) -> Int { min(@cap, @members.sum(member => member.most())) }

@@ -1,11 +1,13 @@
 // Decides whether a request is possible.
 
-import ./repeats { Repeat }
+import ./repeats { MemberRepeat, Repeat }
 import ./slices { map_slices, pieces_add_up, read_ahead, slice_size }
 import ./terms { Coins, Recipient }
 
-// Why a fund can't be divided.
+// Why a fund can't be divided. If several of these apply, the first is given.
 pub type Impossible =
+  | repeated_district(Repeat)
+  | repeated_member(MemberRepeat)
   | repeated_recipient(Repeat)
   | floor_above_cap(Recipient)  // The first such recipient in the list.
   | fund_too_small(i128)        // What the floors need.
@@ -14,6 +16,10 @@ pub type Impossible =
 Impossible is Shown {
   fn text(self) -> Text {
     match self {
+      :repeated_district(Repeat { id, first, second }) =>
+        "district {id} is listed twice, at positions {first} and {second}"
+      :repeated_member(MemberRepeat { id, first, second }) =>
+        "recipient {id} is listed twice, at {first} and {second}"
       :repeated_recipient(Repeat { id, first, second }) =>
         "recipient {id} is listed twice, at positions {first} and {second}"
       :floor_above_cap(recipient) =>

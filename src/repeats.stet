@@ -3,6 +3,15 @@
 // An identifier, where it first appeared and where it appeared again. Positions count from 0.
 pub data Repeat { id: Int, first: Size, second: Size }
 
+// A district's identifier, and a position among its members.
+pub data Place { district: Int, position: Size }
+
+pub data MemberRepeat { id: Int, first: Place, second: Place }
+
+Place is Shown {
+  fn text(self) -> Text { "position {@position} of district {@district}" }
+}
+
 pub spec fn differ_before(end: Int, ids: [Int]) -> Bool {
   every j in 0..min(end, ids.size) {
     every i in 0..j { ids[i] != ids[j] }

@@ -140,7 +140,8 @@ test "the districts' reasons account for their amounts and the explanation's cou
 }
 
 test "of several districts that can't be satisfied, the first is named" {
-  districts = List.filled_by(8, id => District { id, weight: 1, cap: 7 - id, members: modest })
+  rolls = List.filled_by(8, k => modest.map(each => Recipient { ..each, id: each.id + 2 * k }))
+  districts = List.filled_by(8, id => District { id, weight: 1, cap: 7 - id, members: rolls[id] })
   expect divide_among_districts(50, districts) fails ImpossibleDistrict { id: 3, .. }
 }
 
