@@ -91,7 +91,7 @@ pub fn divide(fund: Coins, recipients: [Recipient]) -> Division fails Impossible
     }
   }
 
-  if repeats.first_repeat(recipients.map(each => each.id)) is some(found) {
+  if repeats.first_repeat(() => parallel.map(recipients, each => each.id)) is some(found) {
     fail :repeated_recipient(found)
   }
 
@@ -170,7 +170,7 @@ pub fn divide_among_districts(fund: Coins, districts: [District]) -> Distributio
       and every at, amount in amounts { result.district_reason(at).amount == amount }
   }
 
-  if repeats.first_repeat(districts.map(each => each.id)) is some(found) {
+  if repeats.first_repeat(() => districts.map(each => each.id)) is some(found) {
     fail Impossible.repeated_district(found)
   }
 

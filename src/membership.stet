@@ -5,6 +5,7 @@ part proofs/membership
 import parallel
 import ./district { District }
 import ./repeats { MemberRepeat, Place }
+import ./slices { read_ahead, slice_size }
 import ./terms { Recipient }
 
 // Nobody is listed twice before this position of the district at `end`.
@@ -49,7 +50,7 @@ pub fn first_repeat(districts: [District]) -> MemberRepeat? {
 
   starts = starts_of(districts)
   spec ids = ids_of(districts, starts)
-  found = try repeats.first_repeat(ids_of(districts, starts))
+  found = try repeats.first_repeat(() => ids_of(districts, starts))
   (a, b) = (district_at(found.first, starts), district_at(found.second, starts))
   proof one_list_is_in_reading_order(ids, districts, starts, b, found.second - starts[b])
   prove districts[a].members[found.first - starts[a]].id == found.id
@@ -83,7 +84,12 @@ fn copy_ids(members: [Recipient], edit ids: [Int]) {
   require ids.size == members.size
   claim every at, member in members { ids[at] == member.id }
 
-  ids.parallel_each((at, edit id) => { id = members[at].id })
+  ids.parallel_chunks(slice_size, (start, edit slice) => {
+    for at, edit id in slice {
+      read_ahead(members, start + at)
+      id = members[start + at].id
+    }
+  })
 }
 
 fn district_at(at: Size, starts: [Int]) -> Size {
