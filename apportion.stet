@@ -3,6 +3,7 @@
 pub module
 
 import parallel
+import ./src/ascending
 import ./src/district
 import ./src/division { Survey }
 import ./src/explanation
@@ -91,11 +92,12 @@ pub fn divide(fund: Coins, recipients: [Recipient]) -> Division fails Impossible
     }
   }
 
-  if repeats.first_repeat(() => parallel.map(recipients, each => each.id)) is some(found) {
-    fail :repeated_recipient(found)
+  survey = Survey(recipients) catch e {
+    refuse_repeated_recipient(recipients, ascending.ids_ascend(recipients))
+    fail :floor_above_cap(e.recipient)
   }
 
-  survey = Survey(recipients) catch e { fail :floor_above_cap(e.recipient) }
+  refuse_repeated_recipient(recipients, survey.ids_ascend)
   survey.capacity.check(fund)
   answer = survey.divide(fund, recipients)
   proof answer.fairness_keeps_the_rules(fund, recipients)
@@ -174,10 +176,13 @@ pub fn divide_among_districts(fund: Coins, districts: [District]) -> Distributio
     fail Impossible.repeated_district(found)
   }
 
-  if membership.first_repeat(districts) is some(found) { fail Impossible.repeated_member(found) }
-
   var surveys = List.filled(districts.size, Survey.empty())
-  narrowed = district.as_recipients(districts, edit surveys)
+  narrowed = district.as_recipients(districts, edit surveys) catch refusal {
+    refuse_repeated_member(districts, districts.all(each => ascending.ids_ascend(each.members)))
+    fail refusal
+  }
+
+  refuse_repeated_member(districts, surveys.all(each => each.ids_ascend))
   prove narrowed == narrowed_terms, limits.are_uncrossed(narrowed)
   upper = divide(fund, narrowed)
   var members = List.filled(districts.size, rounding.no_division())
@@ -193,4 +198,32 @@ pub fn divide_among_districts(fund: Coins, districts: [District]) -> Distributio
   })
 
   Distribution { districts: upper, members, terms: narrowed }
+}
+
+// A repeat is reported before anything that a survey finds. But the survey runs first, since it
+// learns for next to nothing whether the identifiers ascend.
+fn refuse_repeated_recipient(recipients: [Recipient], ids_ascend: Bool) fails Impossible {
+  proved require if ids_ascend { rule.have_ascending_ids(recipients) }
+  claim succeeds == rule.have_distinct_ids(recipients)
+  claim succeeds
+    or (fails :repeated_recipient(found) and found.is_first_in(recipients.map(each => each.id)))
+
+  if ids_ascend { return }
+
+  found = repeats.first_repeat(() => parallel.map(recipients, each => each.id)) else return
+  fail :repeated_recipient(found)
+}
+
+fn refuse_repeated_member(districts: [District], each_ascends: Bool) fails Impossible {
+  proved require if each_ascends {
+    every each in districts { rule.have_ascending_ids(each.members) }
+  }
+
+  claim succeeds == membership.are_distinct(districts)
+  claim succeeds or (fails :repeated_member(found) and membership.is_first_repeat(found, districts))
+
+  if each_ascends and membership.follow_on(districts) { return }
+
+  found = membership.first_repeat(districts) else return
+  fail :repeated_member(found)
 }

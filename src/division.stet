@@ -1,25 +1,29 @@
 // Divides a fund over one list, by the packed code if its numbers allow, and else by the wide code.
 // The two give the same answers.
 
+import ./ascending
 import ./limits { Capacity, CrossedLimits, are_uncrossed }
 import ./packed_rounding { LaneRate }
 import ./packed_search
 import ./packing { Roll, are_words_of }
 import ./rate
 import ./rounding { Division }
-import ./rule { is_common_rate }
+import ./rule { have_ascending_ids, is_common_rate }
 import ./sampling
 import ./search
 import ./terms { Coins, Recipient }
 
 // What the first pass over a list finds, before its fund has to be known.
-pub type Survey { pub readonly capacity: Capacity, roll: Roll? }
+pub type Survey { pub readonly capacity: Capacity, pub readonly ids_ascend: Bool, roll: Roll? }
 
-pub fn Survey.empty() -> Survey { Survey { capacity: Capacity {}, roll: none } }
+pub fn Survey.empty() -> Survey {
+  Survey { capacity: Capacity {}, ids_ascend: true, roll: none }
+}
 
 pub spec fn Survey.is_of(self, recipients: [Recipient]) -> Bool {
   are_uncrossed(recipients)
     and @capacity.is_of(recipients)
+    and (not @ids_ascend or have_ascending_ids(recipients))
     and if @roll is some(roll) {
       are_words_of(roll.words, recipients) and roll.summary.is_of(recipients)
     }
@@ -30,10 +34,12 @@ pub fn Survey.new(recipients: [Recipient]) -> Survey fails CrossedLimits {
   claim if fails CrossedLimits(found) { limits.is_crossed_in(found.recipient, recipients) }
   claim if succeeds { result.is_of(recipients) }
 
-  roll = packing.pack(recipients)
-    else return Survey { capacity: limits.capacity_of(recipients), roll: none }
+  roll = packing.pack(recipients) else {
+    capacity = limits.capacity_of(recipients)
+    return Survey { capacity, ids_ascend: ascending.ids_ascend(recipients), roll: none }
+  }
 
-  Survey { capacity: roll.summary.capacity, roll }
+  Survey { capacity: roll.summary.capacity, ids_ascend: roll.summary.ids_ascend, roll }
 }
 
 pub fn Survey.divide(take self, fund: Coins, recipients: [Recipient]) -> Division {

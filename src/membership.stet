@@ -5,6 +5,7 @@ part proofs/membership
 import parallel
 import ./district { District }
 import ./repeats { MemberRepeat, Place }
+import ./rule { have_ascending_ids }
 import ./slices { read_ahead, slice_size }
 import ./terms { Recipient }
 
@@ -42,6 +43,30 @@ pub spec fn is_first_repeat(found: MemberRepeat, districts: [District]) -> Bool 
         and differ_before(b, found.second.position, districts)
     }
   }
+}
+
+// Whether each district's first identifier is above the last one before it.
+pub fn follow_on(districts: [District]) -> Bool {
+  proved require every each in districts { have_ascending_ids(each.members) }
+  claim if result { are_distinct(districts) }
+
+  var highest: Int? = none
+  for k, each in districts {
+    invariant differ_before(k, 0, districts)
+    invariant every j in 0..k {
+      every member in districts[j].members { highest is some(id) and member.id <= id }
+    }
+
+    first = each.members.first() else continue
+    if highest is some(id) and first.id <= id { return false }
+    prove every j, later in each.members {
+      every i in 0..j { each.members[i].id < later.id }
+    }
+
+    highest = each.members.last()?.id
+  }
+
+  true
 }
 
 pub fn first_repeat(districts: [District]) -> MemberRepeat? {

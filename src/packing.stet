@@ -6,10 +6,12 @@
 part proofs/packing
 
 import parallel
+import ./ascending { ascend_in, is_ascending_in }
 import ./limits { Capacity }
 import ./rate { Rate, fractions_chain }
 import ./rule {
-  is_common_rate, is_over_cap, is_under_floor, limited_share, remainder_of, rounded_down, spent,
+  have_ascending_ids, is_common_rate, is_over_cap, is_under_floor, limited_share, remainder_of,
+  rounded_down, spent,
 }
 import ./slices { piece, pieces_add_up }
 import ./terms { Recipient }
@@ -120,13 +122,16 @@ pub data Summary {
   weight: i128 = 0,
   packed_most: i128 = 0,        // The most that can be paid within the caps as they're packed.
   cut_weight: SmallWeight = 0,  // Nobody whose cap was cut down to `max_coins` weighs more.
+  ids_ascend: Bool = true,
 }
 
 // The other two fields only steer the search.
 pub spec fn Summary.is_of(self, recipients: [Recipient]) -> Bool {
-  @capacity.is_of(recipients) and every recipient in recipients {
-    recipient.cap <= max_coins or recipient.weight <= @cut_weight
-  }
+  @capacity.is_of(recipients)
+    and (not @ids_ascend or have_ascending_ids(recipients))
+    and every recipient in recipients {
+      recipient.cap <= max_coins or recipient.weight <= @cut_weight
+    }
 }
 
 fn Summary.plus(self, other: Summary) -> Summary {
@@ -135,6 +140,7 @@ fn Summary.plus(self, other: Summary) -> Summary {
     weight: @weight + other.weight,
     packed_most: @packed_most + other.packed_most,
     cut_weight: max(@cut_weight, other.cut_weight),
+    ids_ascend: @ids_ascend and other.ids_ascend,
   }
 }
 
@@ -171,7 +177,10 @@ pub fn pack(recipients: [Recipient]) -> Roll? {
       parts[j] is some(each) and each.cut_weight <= summary.cut_weight
     }
 
+    invariant if summary.ids_ascend { is_ascending_in(0, k * part_size, recipients) }
+
     summary = summary.plus(try part)
+    summary.ids_ascend &= ascend_in(k * part_size, k * part_size + 1, recipients)
   }
 
   Roll { words, summary }
@@ -194,7 +203,7 @@ simd fn pack_part(recipients: [Recipient], edit words: [Int]) -> Summary? {
   // Caps can be any size, so their halves are added separately.
   var least = [0; row_size], most_high = [0; row_size], most_low = [0; row_size]
   var weight = [0; row_size], packed_most = [0; row_size], cut_weight = [0; row_size]
-  var misfits = [0; row_size], at: Size = 0
+  var misfits = [0; row_size], ids_ascend = true, at: Size = 0
   while at + row_size <= words.size {
     invariant every k in 0..row_size { 0 <= least[k] <= at * max_coins }
     invariant every k in 0..row_size { 0 <= packed_most[k] <= at * max_coins }
@@ -207,6 +216,7 @@ simd fn pack_part(recipients: [Recipient], edit words: [Int]) -> Summary? {
       == before(recipients, at).sum(each => each.most())
     invariant are_flagged(misfits, recipients, at), bound_the_cut(cut_weight, recipients, at)
     invariant every i in 0..at { is_word_if_it_fits(words[i], entry(recipients, i)) }
+    invariant if ids_ascend { is_ascending_in(0, at, recipients) }
     invariant if at <= recipients.size {
       every k in 0..row_size { last_row[k] == entry(recipients, -1) }
     }
@@ -246,6 +256,9 @@ simd fn pack_part(recipients: [Recipient], edit words: [Int]) -> Summary? {
     }
 
     for k in 0..row_size { words[at + k] = row[k] }
+
+    // A pass of its own would add a third to the time of the whole division.
+    ids_ascend = ids_ascend and ascend_in(at, at + row_size, recipients)
     at += row_size
   }
 
@@ -266,5 +279,6 @@ simd fn pack_part(recipients: [Recipient], edit words: [Int]) -> Summary? {
     weight: total(weight),
     packed_most: total(packed_most),
     cut_weight: heaviest,
+    ids_ascend,
   }
 }

@@ -25,3 +25,11 @@ test "packing finds the capacity that the wide code does" (kind: Kind, count: u8
   roll = pack(recipients) else return
   expect roll.summary.capacity == limits.capacity_of(recipients)
 }
+
+test "identifiers have to ascend from one part to the next" {
+  var recipients = List.filled_by(part_size + 1, id => Recipient { id, weight: 1 })
+  expect pack(recipients)?.summary.ids_ascend == true
+
+  recipients[part_size].id -= 1
+  expect pack(recipients)?.summary.ids_ascend == false
+}

@@ -10,6 +10,10 @@ pub spec fn have_distinct_ids(recipients: [Recipient]) -> Bool {
   }
 }
 
+pub spec fn have_ascending_ids(recipients: [Recipient]) -> Bool {
+  every at in 1..recipients.size { recipients[at - 1].id < recipients[at].id }
+}
+
 // A recipient's weight times the rate, held within their limits. It's in parts of a coin, and the
 // rate's weight is how many parts make one.
 pub spec fn limited_share(recipient: Recipient, rate: Rate) -> Int {
