@@ -96,13 +96,17 @@ fn time_districts(roll: [Recipient], sizes: [Int]) -> Run {
 fn main() -> u8 {
   count = Env.args().first()?.to_int() else 0
   if count < 10_000 {
-    Log.line("usage: national COUNT, with a COUNT of at least 10000")
+    Log.line("usage: national COUNT [ascending], with a COUNT of at least 10000")
     return 2
   }
 
   for weighting in Weighting.all {
     var rng = random.new(1)
-    roll = List.filled_by(count, number => pensioner(weighting, number, edit rng))
+    var roll = List.filled_by(count, number => pensioner(weighting, number, edit rng))
+    if Env.args() is [_, "ascending"] {
+      for number, edit each in roll { each.id = 1_000_000_000 + 7 * number }
+    }
+
     for layout in Layout.all {
       run = match layout {
         :one_list => time_one_list(roll)
