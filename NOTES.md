@@ -1,7 +1,7 @@
 # Notes
 
 ## Open questions
-- **Is there a limit on memory?** Here there's none. 50 million usually peak at 2.2 GB, but at 5.7 GB if most of them meet a limit near the common rate. The search could scan them again in place of copying them, which would take more passes.
+None.
 
 ## Rules that must always hold
 1. The amounts add up to the fund, to the coin, and a district's members get exactly what the district got.
@@ -15,3 +15,4 @@
 9. A district's weight is the caller's, and needn't be the total of its members' weights.
 10. Nobody is paid twice: a request that repeats a person or a district is always refused.
 11. A refusal for a repeat names two different entries that really share that identifier, and the same two whatever the number of threads.
+12. Dividing a fund among 50 million, as one list or in 400 districts, takes under 3 GB. That counts the roll, the amounts and the check for repeats.

@@ -1,0 +1,71 @@
+// Draws oddly shaped lists, and funds that are awkward for them.
+
+import apportion { Recipient }
+import random { Rng }
+
+const top = Int.max_value()
+
+type Pattern = constant | uniform | every_magnitude | two_values | rising | few_outliers | close
+
+// How one of a list's terms varies.
+data Column { pattern: Pattern, base: Int, spread: Int }
+
+pub fn any_magnitude(bits: Int, edit rng: Rng) -> Int {
+  rng.below(top) >> (63 - rng.below(bits + 1))
+}
+
+fn Column.new(bits: Int, edit rng: Rng) -> Column {
+  Column {
+    pattern: Pattern.all[rng.below(Pattern.all.size)],
+    base: if rng.chance(0.25) { top >> (63 - bits) } else { any_magnitude(bits, edit rng) },
+    spread: max(any_magnitude(bits, edit rng), 1),
+  }
+}
+
+fn Column.draw(self, at: Int, count: Int, edit rng: Rng) -> Int {
+  match @pattern {
+    :constant => @base
+    :uniform => rng.below(@spread)
+    :every_magnitude => any_magnitude(@spread.bit_width(), edit rng)
+    :two_values => if rng.chance(0.5) { @base } else { @spread }
+    :rising => Int(i128(@spread) * at / count)
+    :few_outliers => if rng.below(count) < 2 { @spread } else { @base }
+    :close => max(@base - rng.below(3), 0)
+  }
+}
+
+// Two in three can be packed. The floors always fit in some fund, and nobody is repeated.
+pub fn odd_list(count: Int, edit rng: Rng) -> List<Recipient> {
+  is_wide = rng.below(3) == 0
+  weights = Column(if is_wide { 63 } else { 24 }, edit rng)
+  floors = Column(if is_wide { 63 - count.bit_width() } else { 20 }, edit rng)
+  caps = Column(if is_wide or rng.chance(0.25) { 63 } else { 20 }, edit rng)
+  ids = Column(63 - count.bit_width(), edit rng)
+  List.filled_by(count, at => {
+    floor = floors.draw(at, count, edit rng)
+    Recipient {
+      id: (ids.draw(at, count, edit rng) - ids.base) * count + at,
+      weight: weights.draw(at, count, edit rng),
+      floor,
+      cap: max(floor, caps.draw(at, count, edit rng)),
+    }
+  })
+}
+
+// The least and the most that can be paid, one between, and one that brings someone just to their
+// cap, each with its neighbors.
+pub fn awkward_funds(recipients: [Recipient], edit rng: Rng) -> List<Int> {
+  least = recipients.sum(each => i128(each.floor))
+  most = min(recipients.sum(each => i128(each.most())), top)
+  someone = recipients[rng.below(recipients.size)]
+  at_their_cap = recipients.sum(each => {
+    (i128(each.weight) * someone.cap / max(someone.weight, 1)).clamp(each.floor, each.cap)
+  })
+
+  var funds = List<Int>()
+  for fund in [least, most, least + rng.below(max(Int(most - least), 1)), at_their_cap] {
+    for step in -1..=1 { funds.push_unique(Int((fund + step).clamp(least, most))) }
+  }
+
+  funds
+}
