@@ -106,6 +106,14 @@ test "a list of several slices is paid as the model says" {
   expect divide(fund, recipients) == model.division(fund, recipients)
 }
 
+test "a long list that's within a coin of its limits is paid as the model says" {
+  var rng = random.new(2)
+  recipients = samples.recipients(:identical, 3 * slice_size, edit rng)
+  (least, most) = (recipients.sum(one => one.floor), recipients.sum(one => one.cap))
+  fund = each(least + 1, most - 1, most)
+  expect divide(fund, recipients) == model.division(fund, recipients)
+}
+
 test "identical terms differ by at most a coin, in any order" (kind: Kind, count: u8, seed: Int) {
   var rng = random.new(seed)
   drawn = samples.recipients(kind, count, edit rng)

@@ -7,8 +7,9 @@ import unix
 import ./audit
 import ./shapes
 
-// That's 3 GB for 50 million.
-const max_bytes_each = 60
+// These make 3 GB for 50 million. The allocator keeps some freed memory, whatever the roll's size.
+const max_bytes_each = 58
+const spare_bytes = 100_000_000
 
 const district_count = 400
 
@@ -18,7 +19,9 @@ fn check_peak(name: Str, start: MonotonicTime, count: Size) {
   time = Clock.monotonic() - start
   :ok(_, _, peak) = Process.resource_usage() else panic("the peak memory isn't known")
   Log.line("{name}: {time.ms()} ms, and the peak so far is {peak / 1_000_000} MB")
-  if peak >= max_bytes_each * count { fail TooMuchMemory { megabytes: peak / 1_000_000 } }
+  if peak >= max_bytes_each * count + spare_bytes {
+    fail TooMuchMemory { megabytes: peak / 1_000_000 }
+  }
 }
 
 fn pay_list(name: Str, fund: Int, roll: [Recipient]) -> List<Int> {

@@ -218,15 +218,19 @@ inline fn selected(words: [Int], bits: [u8]) -> List<Int> {
   found
 }
 
-fn split(words: [Int], low: Pivot, high: Pivot) -> Split {
+// Returns none if several slices have more pending than there's room for.
+fn split(words: [Int], low: Pivot, high: Pivot, room: Size) -> Split? {
   proved require words.size % row_size == 0
-  claim result.is_of(words, low, high)
+  claim if result is some(whole) { whole.is_of(words, low, high) }
 
   if words.size <= slice_size { return split_slice(words, low, high) }
 
   parts = map_slices(words, slice => split_slice(slice, low, high))
+  count = parts.sum(part => part.pending.size)
+  if count > room { return none }
+
   var whole = Split { settled: Line {}, pending: [] }
-  whole.pending.reserve(parts.sum(part => part.pending.size) + row_size)
+  whole.pending.reserve(count + row_size)
   for k, part in parts {
     invariant whole.is_of(words[..min(k * slice_size, words.size)], low, high)
 
@@ -284,7 +288,14 @@ fn Newton.keep_within(edit self, range: Range) {
 // The rate at which these words and those that are `settled` use up the fund. It has to be in the
 // `outer` range, since `settled` only holds there.
 // allow(may-not-terminate): each nested search has about half as many words.
-fn search_from(start: F64, fund: Coins, settled: Line, words: [Int], outer: Range) -> Rate? {
+fn search_from(
+  start: F64,
+  fund: Coins,
+  settled: Line,
+  words: [Int],
+  outer: Range,
+  room: Size,
+) -> Rate? {
   proved require words.size % row_size == 0, are_sound(words), settled.weight >= 0
   claim if result is some(rate) { is_answer(rate, fund, settled, members(words)) }
 
@@ -296,8 +307,9 @@ fn search_from(start: F64, fund: Coins, settled: Line, words: [Int], outer: Rang
 
     guess = Range.around(newton.rate, margin)
     inner = Range { low: max(guess.low, outer.low), high: min(guess.high, outer.high) }
-    match try_range(inner, fund, settled, words) {
+    match try_range(inner, fund, settled, words, room) {
       :found(rate) => return rate
+      :crowded => return none
       :too_low => newton.keep_within(Range { low: inner.high, high: outer.high })
       :too_high => newton.keep_within(Range { low: outer.low, high: inner.low })
     }
@@ -306,14 +318,15 @@ fn search_from(start: F64, fund: Coins, settled: Line, words: [Int], outer: Rang
   none
 }
 
-type Attempt = found(Rate) | too_low | too_high
+// A range is crowded if more have a threshold in it than there's room to copy.
+type Attempt = found(Rate) | too_low | too_high | crowded
 
-fn try_range(range: Range, fund: Coins, settled: Line, words: [Int]) -> Attempt {
+fn try_range(range: Range, fund: Coins, settled: Line, words: [Int], room: Size) -> Attempt {
   proved require words.size % row_size == 0, are_sound(words), settled.weight >= 0
   claim if result is :found(rate) { is_answer(rate, fund, settled, members(words)) }
 
   (low, high) = (Pivot(range.low), Pivot(range.high))
-  var parts = split(words, low, high)
+  var parts = split(words, low, high, room) else return :crowded
   (line, count) = (settled.plus(parts.settled), parts.pending.size)
   spec unpadded = parts
   parts.pending.grow_to(count.round_up(row_size), 0)
@@ -323,7 +336,7 @@ fn try_range(range: Range, fund: Coins, settled: Line, words: [Int]) -> Attempt 
 
   // If most are still pending, they have the very same threshold, and no guess will part them.
   if max_handed_over < count <= words.size / 2
-      and search_from(range.middle(), fund, line, parts.pending, range) is some(rate) {
+      and search_from(range.middle(), fund, line, parts.pending, range, room) is some(rate) {
     return :found(rate)
   }
 
@@ -348,23 +361,25 @@ fn estimate(start: F64, fund: F64, sample: [Int]) -> (F64, F64) {
 }
 
 // The lowest rate at which the packed shares add up to the fund, which has to be more than the
-// floors need. Returns none if there's no such rate, or if guessing doesn't find it.
+// floors need. Returns none if there's no such rate, if guessing doesn't find it, or if too many
+// meet a limit near it.
 pub fn find_rate(fund: Coins, roll: Roll, sample: [Int]) -> Rate? {
   proved require roll.words.size % row_size == 0, are_sound(roll.words)
   claim if result is some(rate) { is_common_rate(rate, fund, members(roll.words)) }
 
   if fund > roll.summary.packed_most { return none }
 
+  room = search.max_copied(roll.words.size)
   start = min(F64(fund) / F64(roll.summary.weight), max_rate)
   if sample.is_empty() {
-    return search_from(start, fund, Line {}, roll.words, Range {})
+    return search_from(start, fund, Line {}, roll.words, Range {}, room)
   }
 
   (guess, margin) = estimate(start, F64(fund) * F64(sample.size) / F64(roll.words.size), sample)
   if margin <= max_sampled_margin
-      and try_range(Range.around(guess, margin), fund, Line {}, roll.words) is :found(rate) {
+      and try_range(Range.around(guess, margin), fund, Line {}, roll.words, room) is :found(rate) {
     return rate
   }
 
-  search_from(guess, fund, Line {}, roll.words, Range {})
+  search_from(guess, fund, Line {}, roll.words, Range {}, room)
 }

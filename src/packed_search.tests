@@ -44,7 +44,13 @@ test "a range is kept just when it holds the answer, however many are pending" {
   roll = packed(pair.repeat(copies) + bystanders)
   low = each(0..5)
   high = low + each(1..5)
-  found = try_range(Range { low: F64(low), high: F64(high) }, 8 * copies, Line {}, roll.words)
+  found = try_range(
+    Range { low: F64(low), high: F64(high) },
+    8 * copies,
+    Line {},
+    roll.words,
+    roll.words.size,
+  )
   expect found
     == if high < 3 {
       :too_low
@@ -76,4 +82,11 @@ test "a sample changes no answer, whether it's fair or misleading" {
 
   fund = recipients.size * each(8000, 12_000)
   expect find_rate(fund, roll, sample) == search.find_rate(fund, recipients)
+}
+
+test "it gives up in place of copying too many who meet a limit at the rate" {
+  extra = each(0, 1)
+  count = search.max_copied(0) + extra
+  roll = packed(List.filled(count, Recipient { id: 1, weight: 1, cap: 5 }))
+  expect (find_rate(5 * count, roll, []) is none) == (extra == 1)
 }

@@ -5,6 +5,7 @@
 // closes a bracket around the answer until no threshold is left inside, and then solves that line.
 // Each round only visits the recipients who still have a threshold inside the bracket. For a
 // long list, samples usually supply a first bracket that leaves only a few percent of them.
+// They aren't copied out of the list until they're few, so memory hardly depends on the fund.
 
 part proofs/search
 
@@ -20,6 +21,9 @@ import ./terms { Coins, Recipient, Weight }
 // Choosing among this many thresholds takes four passes, and leaves about an eighth of the rest.
 const pivot_count = 15
 
+// This many take eight passes, and nearly always leave few enough of a long list to copy.
+const long_pivot_count = 255
+
 // Each sample's rate is about as likely to be too high as too low, so all of them are on one side
 // of the answer about once in 128 lists.
 const sample_count = 8
@@ -29,6 +33,9 @@ const min_sampled_size = 2048
 
 // This many are searched one threshold at a time, with nothing allocated.
 const max_few = 12
+
+// How many a search may copy out of a list of this size. A round can hold three copies of them.
+pub fn max_copied(size: Size) -> Size { max(size / 16, 2 * slice_size) }
 
 // A floor or a cap over a weight. It's narrower than a Rate, so that cross products fit an i128.
 pub data Threshold { coins: Coins, weight: Weight }
@@ -195,29 +202,76 @@ fn Search.new(bracket: Bracket, settled: Line, recipients: [Recipient]) -> Searc
   claim result.bracket == bracket
   claim if is_rising(settled, recipients) { result.stands_for(settled, recipients) }
 
+  Search.of_parts(bracket, settled, recipients, settle(recipients, bracket))
+}
+
+// A search of a whole list, or none if it would have to copy too many.
+fn Search.if_few(bracket: Bracket, recipients: [Recipient]) -> Search? {
+  claim if result is some(search) { search.bracket == bracket }
+  claim if are_uncrossed(recipients) and result is some(search) {
+    search.stands_for(Line {}, recipients)
+  }
+
+  parts = settle(recipients, bracket)
+  if parts.sum(part => part.offsets.size) > max_copied(recipients.size) { return none }
+  Search.of_parts(bracket, Line {}, recipients, parts)
+}
+
+fn Search.of_parts(
+  bracket: Bracket,
+  settled: Line,
+  recipients: [Recipient],
+  parts: [Part],
+) -> Search {
+  spec is_sound = is_rising(settled, recipients) and are_parts_of(parts, recipients, bracket)
+
+  claim result.bracket == bracket
+  claim if is_sound { result.stands_for(settled, recipients) }
+
   var search = Search { bracket, settled, pending: [] }
-  for k, part in map_slices(recipients, slice => settle_slice(slice, bracket)) {
+  search.pending.reserve_exact(parts.sum(part => part.offsets.size))
+  for k, part in parts {
     spec done = recipients[..min(k * slice_size, recipients.size)]
 
-    invariant if is_rising(settled, recipients) { search.stands_for(settled, done) }
+    invariant if is_sound { search.stands_for(settled, done) }
 
-    prove if are_uncrossed(recipients) {
-      part.bracket == bracket and part.stands_for(Line {}, piece(recipients, k, slice_size))
-    }
-
+    slice = recipients.chunk_up_to(k, slice_size)
+    prove slice == piece(recipients, k, slice_size)
+    prove if is_sound { part.stands_for(slice, bracket) }
     search.settled = search.settled.plus(part.settled)
-    search.pending.extend(part.pending)
+    copy_out(slice, part.offsets, edit search.pending)
   }
 
   search
 }
 
-fn settle_slice(recipients: [Recipient], bracket: Bracket) -> Search {
-  claim result.bracket == bracket
-  claim if are_uncrossed(recipients) { result.stands_for(Line {}, recipients) }
+fn copy_out(recipients: [Recipient], offsets: [u16], edit pending: List<Recipient>) {
+  claim pending == old pending + picked(recipients, offsets)
 
-  var settled = Line {}, pending = List<Recipient>()
+  for at, offset in offsets {
+    invariant pending == old pending + picked(recipients, offsets[..at])
+
+    pending.push(recipients[offset])
+  }
+}
+
+// One slice of a search, with the offsets of its pending in place of copies.
+data Part { settled: Line, offsets: List<u16> }
+
+fn settle(recipients: [Recipient], bracket: Bracket) -> List<Part> {
+  claim if are_uncrossed(recipients) { are_parts_of(result, recipients, bracket) }
+
+  map_slices(recipients, slice => settle_slice(slice, bracket))
+}
+
+fn settle_slice(recipients: [Recipient], bracket: Bracket) -> Part {
+  require recipients.size <= slice_size
+  claim if are_uncrossed(recipients) { result.stands_for(recipients, bracket) }
+
+  var settled = Line {}, offsets = List<u16>()
   for at, recipient in recipients {
+    spec pending = picked(recipients, offsets)
+
     invariant if are_uncrossed(recipients) { is_rising(settled, pending) }
     invariant every rate: Rate {
       if are_uncrossed(recipients) and bracket.has(rate) {
@@ -229,7 +283,8 @@ fn settle_slice(recipients: [Recipient], bracket: Bracket) -> Search {
     (floor, cap) = (floor_threshold(recipient), cap_threshold(recipient))
     (leaves_floor, reaches_cap) = (floor.is_below(bracket.high), cap.is_below(bracket.high))
     if (leaves_floor & bracket.low.is_below(floor)) | (reaches_cap & bracket.low.is_below(cap)) {
-      pending.push(recipient)
+      prove picked(recipients, offsets + [u16(at)]) == picked(recipients, offsets) + [recipient]
+      offsets.push(u16(at))
     } else {
       spec before = settled
       settled.add(recipient, leaves_floor, reaches_cap)
@@ -243,16 +298,20 @@ fn settle_slice(recipients: [Recipient], bracket: Bracket) -> Search {
     }
   }
 
-  Search { bracket, settled, pending }
+  Part { settled, offsets }
 }
 
 // Some thresholds inside the bracket, in order. Which ones decides only how fast the search is.
-fn choose_pivots(pending: [Recipient], bracket: Bracket) -> List<Threshold> {
+fn choose_pivots(
+  pending: [Recipient],
+  bracket: Bracket,
+  count: Size = pivot_count,
+) -> List<Threshold> {
   var rng = random.new(pending.size), pivots = List<Threshold>()
-  for _ in 0..pivot_count {
+  for _ in 0..count {
     recipient = pending[rng.below(pending.size)]
     for threshold in [floor_threshold(recipient), cap_threshold(recipient)] {
-      if pivots.size < pivot_count and bracket.surrounds(threshold) { pivots.push(threshold) }
+      if pivots.size < count and bracket.surrounds(threshold) { pivots.push(threshold) }
     }
   }
 
@@ -290,6 +349,25 @@ fn narrow(fund: Coins, bracket: Bracket, settled: Line, pending: [Recipient]) ->
 }
 
 // Moves the bracket's ends to two neighboring pivots.
+fn Bracket.between(
+  self,
+  pivots: [Threshold],
+  fund: Coins,
+  settled: Line,
+  pending: [Recipient],
+) -> Bracket {
+  claim if @holds(fund, settled, pending) { result.holds(fund, settled, pending) }
+
+  var inner = self, from: Size = 0, to = pivots.size
+  while from < to {
+    middle = (from + to) / 2
+    inner.exclude(pivots[middle], fund, settled, pending)
+    if pivots[middle].is_below(inner.high) { from = middle + 1 } else { to = middle }
+  }
+
+  inner
+}
+
 fn narrow_by(
   pivots: [Threshold],
   fund: Coins,
@@ -299,13 +377,7 @@ fn narrow_by(
 ) -> Search {
   claim if bracket.holds(fund, settled, pending) { result.leads_to(fund, settled, pending) }
 
-  var inner = bracket, from: Size = 0, to = pivots.size
-  while from < to {
-    middle = (from + to) / 2
-    inner.exclude(pivots[middle], fund, settled, pending)
-    if pivots[middle].is_below(inner.high) { from = middle + 1 } else { to = middle }
-  }
-
+  inner = bracket.between(pivots, fund, settled, pending)
   search = Search(inner, settled, pending)
   proof search.is_on_course(fund, settled, pending)
   search
@@ -330,13 +402,14 @@ fn guess_bracket(fund: Coins, recipients: [Recipient]) -> Bracket {
   guess
 }
 
-// Starts from any bracket, in one pass. Returns none if it turns out not to hold the answer.
+// Starts from any bracket, in one pass. Returns none if it turns out not to hold the answer, or
+// leaves too many pending.
 fn try_bracket(fund: Coins, bracket: Bracket, recipients: [Recipient]) -> Search? {
   claim if are_uncrossed(recipients) and result is some(found) {
     found.leads_to(fund, Line {}, recipients)
   }
 
-  search = Search(bracket, Line {}, recipients)
+  search = try Search.if_few(bracket, recipients)
   proof search.is_on_course(fund, Line {}, recipients)
   if is_enough(bracket.low, fund, search.settled, search.pending) { return none }
   if is_enough(bracket.high, fund, search.settled, search.pending) { search } else { none }
@@ -353,7 +426,33 @@ fn begin(fund: Coins, recipients: [Recipient]) -> Search {
     try_bracket(fund, guess_bracket(fund, recipients), recipients)
   }
 
-  guessed else narrow(fund, Bracket {}, Line {}, recipients)
+  if recipients.size <= max_copied(recipients.size) {
+    return guessed else narrow(fund, Bracket {}, Line {}, recipients)
+  }
+
+  guessed else narrow_in_place(fund, recipients)
+}
+
+// Goes over the whole list until few enough are pending to copy. If the pivots don't manage that,
+// each round of medians halves the thresholds that are left, so five rounds do.
+fn narrow_in_place(fund: Coins, recipients: [Recipient]) -> Search {
+  spec is_held = Bracket {}.holds(fund, Line {}, recipients)
+
+  claim if is_held { result.leads_to(fund, Line {}, recipients) }
+
+  var bracket = Bracket {}
+  var pivots = choose_pivots(recipients, bracket, long_pivot_count)
+  loop {
+    invariant if is_held { bracket.holds(fund, Line {}, recipients) }
+
+    bracket = bracket.between(pivots, fund, Line {}, recipients)
+    if Search.if_few(bracket, recipients) is some(search) {
+      proof search.is_on_course(fund, Line {}, recipients)
+      return search
+    }
+
+    pivots = slice_medians(recipients, bracket)
+  }
 }
 
 fn finish(fund: Coins, take search: Search) -> Search {

@@ -58,9 +58,9 @@ test "it finds the model's rate in a list long enough to sample" (kind: Kind, se
 }
 
 // Where a round takes its pivots from in a list of this size, in order.
-fn pivot_positions(size: Size) -> List<Int> {
+fn pivot_positions(size: Size, count: Size = pivot_count) -> List<Int> {
   numbered = List.filled_by(size, at => Recipient { id: at, weight: 1, cap: at + 1 })
-  var positions = choose_pivots(numbered, Bracket {}).map(pivot => pivot.coins - 1).sorted()
+  var positions = choose_pivots(numbered, Bracket {}, count).map(pivot => pivot.coins - 1).sorted()
   positions.dedup()
   positions
 }
@@ -117,4 +117,20 @@ fn expect_progress(kind: Kind, count: Size, edit rng: random.Rng) {
   before = Search { bracket: Bracket {}, settled: Line {}, pending: recipients }
   after = narrow(fund, before.bracket, before.settled, before.pending)
   expect 12 * after.work_left() <= 11 * before.work_left()
+}
+
+test "few are copied out of a long list, wherever its thresholds crowd and however bad the pivots" {
+  var rng = random.new(1)
+  count = 3 * slice_size
+  var recipients = samples.recipients(each(Kind.identical, :tiny, :varied), count, edit rng)
+  if each(false, true) {
+    for at in pivot_positions(count, long_pivot_count) {
+      recipients[at] = Recipient { id: at, weight: Int.max_value(), cap: 1 }
+    }
+  }
+
+  fund = each(recipients.sum(one => one.floor) + 1, recipients.sum(one => one.most()))
+  expect begin(fund, recipients).pending.size <= max_copied(count)
+  expect "{finish(fund, narrow_in_place(fund, recipients)).settled.rate_for(fund)}"
+    == model.common_rate(fund, recipients)?.lowest_terms()
 }

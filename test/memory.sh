@@ -1,8 +1,8 @@
 #!/bin/sh
 set -e
 
-# Funds that are near everyone's limits have to be divided among 50 million in under 3 GB. Drawn rolls
-# of a tenth of that size get a tenth of the memory. slow/memory.sh draws them at full size.
+# Funds that are near everyone's limits have to be divided among 50 million in under 3 GB. Drawn
+# rolls are a tenth of that size here, and slow/memory.sh draws them at full size.
 work=$(mktemp -d)
 trap 'rm -r "$work"' EXIT
 stet build bench/memory.stet -o "$work/memory"
