@@ -124,7 +124,10 @@ fn range_bounds(runs: [Int]) -> List<Int> {
   numbers.sort_ints(edit sample)
 
   var bounds: List<Int> = [Int.min_value()]
-  for at in samples_per_range..sample.size by samples_per_range { bounds.push(sample[at]) }
+  for at in samples_per_range..sample.size by samples_per_range {
+    if bounds.last() != sample[at] { bounds.push(sample[at]) }
+  }
+
   bounds.push(Int.max_value())
   bounds
 }

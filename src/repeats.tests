@@ -60,3 +60,8 @@ test "no numbering crowds a range" {
       <= (samples_per_range + run_count + 1) * sample_gap
   }
 }
+
+// Each of its ranges reads all of its copies in a run.
+test "an identifier is in only two ranges, however often it's repeated" {
+  expect range_bounds(List.filled(8 * max_short, 5)) == [Int.min_value(), 5, Int.max_value()]
+}
