@@ -101,6 +101,8 @@ fn ids_of(districts: [District], starts: [Int]) -> List<Int> {
   claim are_ids_of(result, districts, starts)
 
   var ids = List.filled(starts[districts.size], 0)
+
+  // allow(slow-guard): it reads each start once.
   parallel.parts(edit ids, starts, (k, edit part) => copy_ids(districts[k].members, edit part))
   ids
 }

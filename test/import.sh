@@ -23,6 +23,11 @@ pub fn pay(fund: apportion.Coins, roll: [Recipient]) -> apportion.Division {
     }
   }
 
+  claim if succeeds { roll.all_distinct(each => each.id) }
+  claim if fails :repeated_recipient(found) {
+    found.first < found.second < roll.size and roll[found.first].id == roll[found.second].id
+  }
+
   apportion.divide(fund, roll)
 }
 
@@ -32,6 +37,8 @@ pub fn pay_all(fund: apportion.Coins, districts: [apportion.District]) -> apport
       result.members[at].amounts.sum() == amount and result.district_reason(at).amount == amount
     }
   }
+
+  claim if succeeds { districts.all_distinct(each => each.id) }
 
   apportion.divide_among_districts(fund, districts)
 }
