@@ -72,13 +72,17 @@ fn time_tiny_lists(recipients: [Recipient]) {
 fn main() -> u8 {
   count = Env.args().first()?.to_int() else 0
   if count < 1000 {
-    Log.line("usage: bench COUNT, with a COUNT of at least 1000")
+    Log.line("usage: bench COUNT [ascending], with a COUNT of at least 1000")
     return 2
   }
 
   for shape in Shape.all {
     var rng = random.new(1)
-    recipients = List.filled_by(count, _ => shape.recipient(edit rng))
+    var recipients = List.filled_by(count, _ => shape.recipient(edit rng))
+    if Env.args() is [_, "ascending"] {
+      for at, edit each in recipients { each.id = at }
+    }
+
     time_one_list(shape, recipients)
     if shape is :varied {
       for district_size in [count / 2, 100_000, 100] { time_districts(recipients, district_size) }
