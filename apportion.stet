@@ -187,7 +187,6 @@ pub fn divide_among_districts(fund: Coins, districts: [District]) -> Distributio
   upper = divide(fund, narrowed)
   var members = List.filled(districts.size, rounding.no_division())
   parallel.each_index(districts.size, at => {
-    invariant every k in at..districts.size { surveys[k].is_of(districts[k].members) }
     invariant every k in 0..at {
       members[k].keeps_the_rules(upper.amounts[k], districts[k].members)
     }

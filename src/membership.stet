@@ -52,7 +52,6 @@ pub fn follow_on(districts: [District]) -> Bool {
 
   var highest: Int? = none
   for k, each in districts {
-    invariant differ_before(k, 0, districts)
     invariant every j in 0..k {
       every member in districts[j].members { highest is some(id) and member.id <= id }
     }
@@ -78,7 +77,6 @@ pub fn first_repeat(districts: [District]) -> MemberRepeat? {
   found = try repeats.first_repeat(() => ids_of(districts, starts))
   (a, b) = (district_at(found.first, starts), district_at(found.second, starts))
   proof one_list_is_in_reading_order(ids, districts, starts, b, found.second - starts[b])
-  prove districts[a].members[found.first - starts[a]].id == found.id
   prove districts[b].members[found.second - starts[b]].id == found.id
   MemberRepeat {
     id: found.id,

@@ -106,7 +106,6 @@ fn sort_runs(edit ids: [Int], run_size: Size) {
   claim are_runs_sorted(ids, run_size), have_the_same_runs(ids, old ids, run_size)
 
   parallel.each_index(ids.size.ceil_div(run_size), k => {
-    invariant every at in k * run_size..ids.size { ids[at] == (old ids)[at] }
     invariant every j in 0..k { is_in_order(piece(ids, j, run_size)) }
     invariant every j in 0..k {
       is_permutation(piece(ids, j, run_size), piece(old ids, j, run_size))
@@ -145,7 +144,6 @@ fn clean_runs(runs: [Int], run_size: Size, low: Int, high: Int) -> Size {
     ends.partition_point(end => all_differ(copy found[..end])) - 1
   }
 
-  prove differ_before(ends[clean], found[..ends[clean]])
   prove found[..ends[clean]] == in_range(min(clean * run_size, runs.size), runs, low, high)
   proof range_hides_no_repeat(min(clean * run_size, runs.size), runs, low, high)
   clean
@@ -164,19 +162,18 @@ fn collect(runs: [Int], run_size: Size, low: Int, high: Int) -> (List<Int>, List
   found.reserve(2 * max_short)
   for k in 0..runs.size.ceil_div(run_size) {
     invariant ends.size == k + 1, ends[k] == found.size
+
+    // Each end so far marks off what the runs before it have in the range.
     invariant every j, end in ends {
       end <= found.size and found[..end] == in_range(j * run_size, runs, low, high)
     }
 
     prove is_in_order(piece(runs, k, run_size))
-    prove runs.chunk_up_to(k, run_size) == piece(runs, k, run_size)
     part = between(low, high, runs.chunk_up_to(k, run_size))
 
     // A run that repeats itself isn't clean, and may have millions of copies of one identifier.
     if not rise(part) { break }
 
-    prove runs[..min((k + 1) * run_size, runs.size)]
-      == runs[..min(k * run_size, runs.size)] + piece(runs, k, run_size)
     found.extend(part)
     ends.push(found.size)
   }
@@ -188,10 +185,7 @@ fn between(low: Int, high: Int, run: [Int]) -> [Int] {
   proved require is_in_order(run)
   claim result == in_range(run.size, run, low, high)
 
-  (from, to) = (run.partition_point(id => id < low), run.partition_point(id => id <= high))
-  part = run[from..to]
-  prove run == run[..from] + part + run[to..]
-  part
+  run[run.partition_point(id => id < low)..run.partition_point(id => id <= high)]
 }
 
 // A Set's hash has a random key, so nobody can choose identifiers that slow this down.

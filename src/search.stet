@@ -236,8 +236,6 @@ fn Search.of_parts(
     invariant if is_sound { search.stands_for(settled, done) }
 
     slice = recipients.chunk_up_to(k, slice_size)
-    prove slice == piece(recipients, k, slice_size)
-    prove if is_sound { part.stands_for(slice, bracket) }
     search.settled = search.settled.plus(part.settled)
     copy_out(slice, part.offsets, edit search.pending)
   }
@@ -248,11 +246,7 @@ fn Search.of_parts(
 fn copy_out(recipients: [Recipient], offsets: [u16], edit pending: List<Recipient>) {
   claim pending == old pending + picked(recipients, offsets)
 
-  for at, offset in offsets {
-    invariant pending == old pending + picked(recipients, offsets[..at])
-
-    pending.push(recipients[offset])
-  }
+  for offset in offsets { pending.push(recipients[offset]) }
 }
 
 // One slice of a search, with the offsets of its pending in place of copies.
@@ -273,6 +267,8 @@ fn settle_slice(recipients: [Recipient], bracket: Bracket) -> Part {
     spec pending = picked(recipients, offsets)
 
     invariant if are_uncrossed(recipients) { is_rising(settled, pending) }
+
+    // At any rate in the bracket, the line and the pending are paid what everyone so far is.
     invariant every rate: Rate {
       if are_uncrossed(recipients) and bracket.has(rate) {
         settled.at(rate) + spent(pending, rate) == spent(recipients[..at], rate)
@@ -283,7 +279,6 @@ fn settle_slice(recipients: [Recipient], bracket: Bracket) -> Part {
     (floor, cap) = (floor_threshold(recipient), cap_threshold(recipient))
     (leaves_floor, reaches_cap) = (floor.is_below(bracket.high), cap.is_below(bracket.high))
     if (leaves_floor & bracket.low.is_below(floor)) | (reaches_cap & bracket.low.is_below(cap)) {
-      prove picked(recipients, offsets + [u16(at)]) == picked(recipients, offsets) + [recipient]
       offsets.push(u16(at))
     } else {
       spec before = settled
@@ -443,8 +438,6 @@ fn narrow_in_place(fund: Coins, recipients: [Recipient]) -> Search {
   var bracket = Bracket {}
   var pivots = choose_pivots(recipients, bracket, long_pivot_count)
   loop {
-    invariant if is_held { bracket.holds(fund, Line {}, recipients) }
-
     bracket = bracket.between(pivots, fund, Line {}, recipients)
     if Search.if_few(bracket, recipients) is some(search) {
       proof search.is_on_course(fund, Line {}, recipients)

@@ -62,9 +62,6 @@ proof fn sorting_runs_hides_no_repeat(sorted: [Int], ids: [Int], run_size: Int, 
   if count > 0 {
     sorting_runs_hides_no_repeat(sorted, ids, run_size, count - 1)
     start = min((count - 1) * run_size, ids.size)
-    prove sorted[..end] == sorted[..start] + piece(sorted, count - 1, run_size)
     prove ids[..end] == ids[..start] + piece(ids, count - 1, run_size)
   }
-
-  permutation_distinct(sorted[..end], ids[..end], id => id)
 }
