@@ -6,7 +6,7 @@ None.
 ## Rules that must always hold
 1. The amounts add up to the fund, to the coin, and a district's members get exactly what the district got.
 2. Nobody, and no district, gets less than their floor or more than their cap.
-3. A request is refused only if no rate can use up the fund within the limits.
+3. A request with no repeat is refused only if no rate can use up the fund within the limits.
 4. Everyone in a district is paid at the same rate: their weight times the rate, held within their limits, and off by less than one coin.
 5. Two people with identical terms in one district differ by at most one coin.
 6. The leftover coins go to the largest remainders, and a tie goes to the lower identifier.

@@ -1,7 +1,7 @@
 # apportion
 
 A Stet package that divides a fund exactly among tens of millions of recipients, by weight and
-within each one's floor and cap. It uses every core, and doesn't sort the list.
+within each one's floor and cap. It uses every core, and takes the list in any order.
 
 Add it to a project with `stet add DIR office/apportion`, where DIR is this folder. That project's
 first `stet prove` or release proves part of the package again, which takes 20 to 40 s on 4 cores.
@@ -35,7 +35,8 @@ coins that are left go one each to the largest remainders. A tie goes to the low
 
 Coins and weights are any Int that isn't negative. `Coins.of(n)` and `Weight.of(n)` test a number
 from outside, and a negative one that's used without them panics. Someone of weight 0 gets just their
-floor. Identifiers only break ties, and aren't checked for repeats.
+floor, and a district of weight 0 just the least that it and its members need. A district's weight is
+whatever the caller gives it.
 
 | Call | What it returns |
 |-|-|
@@ -45,6 +46,22 @@ floor. Identifiers only break ties, and aren't checked for repeats.
 | `distribution.district_reason(position)` | A district's reason. It goes by `distribution.terms`, which has those narrowed limits. A district's own would give a wrong answer. |
 
 A request that can't be met fails with `Impossible` or `ImpossibleDistrict`, which say why.
+
+## Repeats
+An identifier is any Int, and names one person in the whole request. Districts have their own, so a
+district and a person may share a number. A request with a repeat fails with one of these cases of
+`Impossible`, whatever its terms and its fund:
+
+| Case | Its text |
+|-|-|
+| `:repeated_district(Repeat)` | district 4 is listed twice, at positions 0 and 1 |
+| `:repeated_member(MemberRepeat)` | recipient 7 is listed twice, at position 0 of district 1 and position 1 of district 2 |
+| `:repeated_recipient(Repeat)`, from `divide` | recipient 7 is listed twice, at positions 0 and 2 |
+
+Each has the `id` and two places. `second` is the first entry, in reading order, whose identifier has
+already appeared, and `first` is where it did. A `Repeat`'s places are positions, counted from 0. A
+`MemberRepeat`'s are each a `Place`, with the `district`'s identifier and a `position` in it. A
+repeated district is reported first, then a repeated person, and only then any other refusal.
 
 ## Speed
 If every weight is under 2^24 and every floor under 2^20, one pass packs each recipient into the
@@ -58,40 +75,50 @@ and set aside the few recipients who meet a limit inside the bracket. An exact s
 gives the rate, and radix selection finds the largest remainders. Floats are only used to guess.
 Each guess is checked in integers, so a wrong one costs time and never changes the answer.
 
-| One fund among 50 million recipients | 4 cores | 1 core |
-|-|-:|-:|
-| A pension roll, as one list or 400 uneven districts | 0.04 to 0.06 s | 0.13 s |
-| The same, as 50,000 towns | 0.06 to 0.07 s | 0.2 s |
-| Districts of 100 | 0.25 s | 0.6 s |
-| Identical terms, so that identifiers decide every coin | 0.2 s | 0.7 s |
-| Numbers that need the wide code | 0.3 s | 1.3 s |
+Packing also sees whether the identifiers ascend, from each district to the next too. If they do,
+none is repeated. That adds about 5 ms for 50 million, or 20 ms in the wide code. Otherwise a copy of
+the identifiers is sorted in 32 runs, and each thread checks a narrow range of them at a time. That
+adds about 0.2 s and 0.4 GB, whatever the identifiers and their order.
 
-Those are with AVX-512, and without it a pension roll takes about half as long again. A list of five
-takes 0.5 us. The pension roll peaks at 2.1 GB, of which the recipients take 1.6 and the amounts
-0.4, and the others at 2.2. To repeat the first two rows, run
-`stet build bench/national.stet -o tmp/national && tmp/national 50000000`, and for the rest do the
-same with bench/main.stet.
+| One fund among 50 million, on 4 cores (and on 1) | Ascending identifiers | Scattered |
+|-|-:|-:|
+| A pension roll, as one list or 400 uneven districts | 0.05 to 0.07 s (0.15) | 0.23 s (0.8) |
+| The same, as 50,000 towns | 0.07 s (0.23) | 0.25 s (0.8) |
+| Districts of 100 | 0.26 s (0.75) | 0.5 s (1.4) |
+| Identical terms, so that identifiers decide every coin | 0.2 s (0.7) | 0.45 s (1.3) |
+| Numbers that need the wide code | 0.35 s (1.3) | 0.55 s (1.8) |
+| The peak memory of any of those | 2.1 to 2.3 GB | 2.4 to 2.6 GB |
+
+Those are with AVX-512, and take longer without it. Refusing 50 million for a repeat takes up to
+0.8 s, and a list of five takes 0.5 us, or 0.8 if it's scattered. To repeat the first two rows, run
+`stet build bench/national.stet -o tmp/national && tmp/national 50000000`, with `ascending` after it
+for that column. For the rest do the same with bench/main.stet.
+
+Any fund among 50 million, as one list or in 400 districts, peaks under 3 GB. The recipients take 1.6
+of that and the amounts 0.4, and the most that's been measured is 2.6. A search copies at most a
+sixteenth of a long list. If more than that meet a limit at or near the common rate, as when arrears
+are paid in full, it makes more passes instead. Such funds have taken up to 1.5 s on 4 cores.
 
 Time is about linear in the list's size, in any order. Samples are taken at fixed places, but the
-search turns to medians when they mislead it, so a million who are arranged against them take 0.15 s.
-If most of a list meets a limit at or near the common rate, the search copies them all. Then 50
-million can take 3.5 s and peak at 5.7 GB, as when identical recipients get a coin more than their
-floors need. A fund that pays them all their caps takes as much memory.
+search turns to medians when they mislead it.
 `STET_CORES` limits the threads. Inside a server's request, Stet runs the work on one.
 
 ## What's proved, and what's tested
 These are proved of `divide`, for the packed code and the wide code alike, on every call that returns:
 - The amounts add up to the fund, and each is within its floor and cap.
-- A request is refused just when a floor is above its cap, or the fund is less than the floors need
+- A list that repeats an identifier is refused, and for that reason. The refusal names two different
+  entries that have its identifier, and nothing is repeated before the second.
+- Any other is refused just when a floor is above its cap, or the fund is less than the floors need
   or more than can be paid. So none is refused that some rate could use up, or that could be paid in
   any other way with just the floor for those of weight 0. A refusal's least or most is the true one,
   and a recipient whom it names is in the list, with a floor above their cap.
+- Someone of weight 0 gets just their floor.
 - The rate is the lowest at which the limited shares add up to the fund, and each amount is less
   than a coin from its limited share.
 - Recipients with identical terms differ by at most one coin.
 - The leftover coins go one each to the largest remainders. A tie goes to the lower identifier, and
   then to the earlier entry.
-- If identifiers are distinct, the list's order doesn't change what anyone gets.
+- The list's order doesn't change what anyone gets.
 - The explanation's counts are right, and it names whoever got the last leftover coin. `reason` gives
   the amount that was paid, the exact share, and what was really done to it.
 
@@ -101,12 +128,17 @@ These are proved of `divide_among_districts`, again on every call that returns:
 - The fund, and then each district's amount, is divided by the rules above for the rate, identical
   terms and leftover coins. A district's limits are first narrowed to what its members can share.
 - `district_reason` gives the amount that the district was paid.
-- It refuses no request that could be paid, with just the least for a district or member of weight 0.
-  What a refusal says of the fund, a district or a member is true.
+- A district goes by the caller's weight, and with none gets just the least that it and its members
+  need.
+- A request that repeats a district is refused for that. Otherwise one that repeats a person, in one
+  district or in two, is refused for that. Either refusal names the first repeat in reading order.
+- It refuses no other request that could be paid, with just the least for a district or member of
+  weight 0. What a refusal says of the fund, a district or a member is true.
 
-The claims are in apportion.stet and proved.stet, in words that src/rule.stet defines. They rest on
-claims for each step: the packing and its totals, both searches, the share arithmetic, the rounding
-and the selection. Those include that the wrapping difference in `LaneRate.times` is the true one.
+The claims are in apportion.stet and proved.stet, in words that src/rule.stet, src/repeats.stet and
+src/membership.stet define. They rest on claims for each step: the check for repeats, the packing and
+its totals, both searches, the share arithmetic, the rounding and the selection. Those include that
+the wrapping difference in `LaneRate.times` is the true one.
 Nothing is proved of the samples or of Newton's method, and no answer depends on them being right.
 
 These are only tested:
@@ -114,10 +146,13 @@ These are only tested:
   and the loops aren't proved to end. So a slip could still make a possible request panic or hang.
   test/odd.sh looks for one among a thousand oddly shaped lists.
 - **That the number of threads changes nothing.** The proofs take it from Stet that a parallel loop
-  gives a plain loop's result. test/threads.sh compares the answers for a million on 1, 2, 3 and 8.
-- That a refusal names the first recipient or district, if several are at fault.
+  gives a plain loop's result. test/threads.sh compares the answers for a million on 1, 2, 3 and 8,
+  and test/repeats.sh the refusals for 50 million on 1, 3 and 8.
+- **That memory stays under 3 GB.** test/memory.sh measures funds at and near everyone's limits, and
+  slow/memory.sh, which takes about 8 minutes, measures 48 drawn rolls of 50 million.
+- That a refusal for their limits names the first recipient or district, if several are at fault.
 - That the rate is in lowest terms, and all the wording.
-- That an ordinary roll takes the packed code.
+- That an ordinary roll takes the packed code, and that ascending identifiers are seen to ascend.
 
 The tests compare amounts and explanations with a model that sorts and uses unbounded integers.
 test/threads.sh also audits lists of 20 million, and test/national.sh compares 60 divisions of 50

@@ -53,6 +53,7 @@ pub fn Distribution.district_reason(self, position: Size) -> Reason {
 // Each recipient's share is their weight times a common rate, held between their floor and cap, and
 // the rate is the lowest at which the shares add up to the fund. Shares are rounded down, and the
 // coins that are left go one each to the largest remainders. A tie goes to the lower identifier.
+// A list that has an identifier twice is refused.
 pub fn divide(fund: Coins, recipients: [Recipient]) -> Division fails Impossible {
   spec amounts = result.amounts
   spec common_rate = result.explanation.rate
@@ -105,7 +106,8 @@ pub fn divide(fund: Coins, recipients: [Recipient]) -> Division fails Impossible
 }
 
 // Divides the fund among the districts, and then each district's amount among its members. A
-// district is held within what its members can share, as well as its own floor and cap.
+// district is held within what its members can share, as well as its own floor and cap. A request
+// that has a district twice, or a person twice in any districts, is refused.
 pub fn divide_among_districts(fund: Coins, districts: [District]) -> Distribution
     fails Impossible | ImpossibleDistrict {
   spec amounts = result.districts.amounts
