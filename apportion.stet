@@ -174,18 +174,8 @@ pub fn divide_among_districts(fund: Coins, districts: [District]) -> Distributio
       and every at, amount in amounts { result.district_reason(at).amount == amount }
   }
 
-  if repeats.first_repeat(() => districts.map(each => each.id)) is some(found) {
-    fail Impossible.repeated_district(found)
-  }
-
   var surveys = List.filled(districts.size, Survey.empty())
-  narrowed = district.as_recipients(districts, edit surveys) catch refusal {
-    refuse_repeated_member(districts, districts.all(each => ascending.ids_ascend(each.members)))
-    fail refusal
-  }
-
-  refuse_repeated_member(districts, surveys.all(each => each.ids_ascend))
-  prove narrowed == narrowed_terms, limits.are_uncrossed(narrowed)
+  narrowed = survey_districts(districts, edit surveys)
   upper = divide(fund, narrowed)
   var members = List.filled(districts.size, rounding.no_division())
   parallel.each_index(districts.size, at => {
@@ -199,6 +189,50 @@ pub fn divide_among_districts(fund: Coins, districts: [District]) -> Distributio
   })
 
   Distribution { districts: upper, members, terms: narrowed }
+}
+
+// Refuses districts that no fund would suit, and otherwise returns their narrowed terms.
+fn survey_districts(districts: [District], edit surveys: [Survey]) -> List<Recipient>
+    fails Impossible | ImpossibleDistrict {
+  spec narrowed_terms = districts.map(each => each.narrowed_terms())
+  spec has_no_repeat = district.are_distinct(districts) and membership.are_distinct(districts)
+
+  require surveys.size == districts.size
+  claim succeeds == (has_no_repeat and limits.are_uncrossed(narrowed_terms))
+  claim district.are_distinct(districts) or fails Impossible.repeated_district(_)
+  claim has_no_repeat
+    or fails Impossible.repeated_district(_)
+    or fails Impossible.repeated_member(_)
+  claim if fails ImpossibleDistrict(refusal) {
+    any each in districts { refusal.is_true_of(each) }
+  }
+
+  claim if fails Impossible(refusal) {
+    match refusal {
+      :repeated_district(found) => found.is_first_in(districts.map(each => each.id))
+      :repeated_member(found) => membership.is_first_repeat(found, districts)
+      else => false
+    }
+  }
+
+  claim if succeeds {
+    result == narrowed_terms and every at, each in districts {
+      each.can_be_satisfied() and surveys[at].is_of(each.members)
+    }
+  }
+
+  if repeats.first_repeat(() => districts.map(each => each.id)) is some(found) {
+    fail Impossible.repeated_district(found)
+  }
+
+  narrowed = district.as_recipients(districts, edit surveys) catch refusal {
+    refuse_repeated_member(districts, districts.all(each => ascending.ids_ascend(each.members)))
+    fail refusal
+  }
+
+  refuse_repeated_member(districts, surveys.all(each => each.ids_ascend))
+  prove narrowed == narrowed_terms, limits.are_uncrossed(narrowed)
+  narrowed
 }
 
 // A repeat is reported before anything that a survey finds. But the survey runs first, since it
