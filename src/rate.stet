@@ -17,6 +17,18 @@ pub spec fn Rate.is_below(self, other: Rate) -> Bool {
   @coins * other.weight < other.coins * @weight
 }
 
+// -1, 0 or 1, as this rate is below, equal to or above the other.
+pub fn Rate.compare(self, other: Rate) -> Int {
+  compare_products(@coins, other.weight, other.coins, @weight)
+}
+
+// The sign of a * b - c * d. The products can take 190 bits, so each is made in two halves.
+pub fn compare_products(a: Coins, b: i128, c: Coins, d: i128) -> Int {
+  low = i128(u64.wrap(b)) * a - i128(u64.wrap(d)) * c
+  high = (b >> 64) * a - (d >> 64) * c + (low >> 64)
+  if high != 0 { Int(high.sign()) } else { Int(u64.wrap(low) != 0) }
+}
+
 pub fn Rate.in_lowest_terms(self) -> Rate {
   claim result.coins * @weight == @coins * result.weight
 

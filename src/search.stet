@@ -46,16 +46,16 @@ const infinity = Threshold { coins: 1, weight: 0 }
 // One without weight is infinite, and no claim asks for its rate.
 pub spec fn Threshold.rate(self) -> Rate { Rate { coins: @coins, weight: max(@weight, 1) } }
 
-fn floor_threshold(recipient: Recipient) -> Threshold {
+pub fn floor_threshold(recipient: Recipient) -> Threshold {
   Threshold { coins: recipient.floor, weight: recipient.weight }
 }
 
-fn cap_threshold(recipient: Recipient) -> Threshold {
+pub fn cap_threshold(recipient: Recipient) -> Threshold {
   Threshold { coins: recipient.cap, weight: recipient.weight }
 }
 
 // Without weight this is never true, so a weightless recipient never leaves their floor.
-fn Threshold.is_below(self, other: Threshold) -> Bool {
+pub fn Threshold.is_below(self, other: Threshold) -> Bool {
   i128(@coins) * other.weight < i128(other.coins) * @weight
 }
 
@@ -120,7 +120,7 @@ pub fn Line.uses_up(self, fund: Coins, rate: Threshold) -> Bool {
 }
 
 // The line that the recipients' total is on at this rate.
-fn line_at(recipients: [Recipient], rate: Threshold) -> Line {
+pub fn line_at(recipients: [Recipient], rate: Threshold) -> Line {
   claim if are_uncrossed(recipients) { result.is_of(recipients, rate) }
 
   if recipients.size <= slice_size { return slice_line_at(recipients, rate) }
@@ -191,12 +191,12 @@ pub spec fn Bracket.holds(self, fund: Coins, settled: Line, pending: [Recipient]
     and suffices(@high, fund, settled, pending)
 }
 
-fn Bracket.surrounds(self, threshold: Threshold) -> Bool {
+pub fn Bracket.surrounds(self, threshold: Threshold) -> Bool {
   @low.is_below(threshold) and threshold.is_below(@high)
 }
 
 // Everyone with a threshold inside the bracket is `pending`, and the others are in `settled`.
-data Search { bracket: Bracket, settled: Line, pending: List<Recipient> }
+pub data Search { bracket: Bracket, settled: Line, pending: List<Recipient> }
 
 fn Search.new(bracket: Bracket, settled: Line, recipients: [Recipient]) -> Search {
   claim result.bracket == bracket
@@ -217,7 +217,7 @@ fn Search.if_few(bracket: Bracket, recipients: [Recipient]) -> Search? {
   Search.of_parts(bracket, Line {}, recipients, parts)
 }
 
-fn Search.of_parts(
+pub fn Search.of_parts(
   bracket: Bracket,
   settled: Line,
   recipients: [Recipient],
@@ -250,9 +250,9 @@ fn copy_out(recipients: [Recipient], offsets: [u16], edit pending: List<Recipien
 }
 
 // One slice of a search, with the offsets of its pending in place of copies.
-data Part { settled: Line, offsets: List<u16> }
+pub data Part { settled: Line, offsets: List<u16> }
 
-fn settle(recipients: [Recipient], bracket: Bracket) -> List<Part> {
+pub fn settle(recipients: [Recipient], bracket: Bracket) -> List<Part> {
   claim if are_uncrossed(recipients) { are_parts_of(result, recipients, bracket) }
 
   map_slices(recipients, slice => settle_slice(slice, bracket))
@@ -516,7 +516,7 @@ inline fn Bracket.exclude(
   if is_enough(threshold, fund, settled, pending) { @high = threshold } else { @low = threshold }
 }
 
-fn Line.rate_for(self, fund: Coins) -> Rate {
+pub fn Line.rate_for(self, fund: Coins) -> Rate {
   claim is_answer(result, fund, self, [])
 
   rate = Rate { coins: Int(fund - @fixed), weight: @weight }.in_lowest_terms()

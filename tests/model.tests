@@ -38,9 +38,11 @@ fn wide(number: Integer) -> i128 { number.to_i128() else panic("a number is over
 
 // The share within its limits, times the rate's bottom.
 fn limited_share(recipient: Recipient, rate: Fraction) -> Integer {
-  share = rate.top.mul_int(recipient.weight)
-  floor = rate.bottom.mul_int(recipient.floor)
-  cap = rate.bottom.mul_int(recipient.cap)
+  held(rate.top.mul_int(recipient.weight), recipient.floor, recipient.cap, rate)
+}
+
+pub fn held(share: Integer, least: Int, most: Int, rate: Fraction) -> Integer {
+  (floor, cap) = (rate.bottom.mul_int(least), rate.bottom.mul_int(most))
   if share.compare(floor) < 0 { floor } else if share.compare(cap) > 0 { cap } else { share }
 }
 
@@ -50,7 +52,7 @@ fn compare_share(recipient: Recipient, rate: Fraction, coins: Int) -> Int {
 }
 
 // What the limited shares leave of the fund, times the rate's bottom.
-fn unspent(fund: Int, recipients: [Recipient], rate: Fraction) -> Integer {
+pub fn unspent(fund: Int, recipients: [Recipient], rate: Fraction) -> Integer {
   var left = rate.bottom.mul_int(fund)
   for recipient in recipients { left = left.sub(limited_share(recipient, rate)) }
   left
@@ -60,21 +62,31 @@ fn unspent(fund: Int, recipients: [Recipient], rate: Fraction) -> Integer {
 pub fn common_rate(fund: Int, recipients: [Recipient]) -> Fraction? {
   if recipients.any(recipient => recipient.floor > recipient.cap) { return none }
 
-  var corners: List<Fraction> = [fraction(0, 1)]
+  lowest_rate(thresholds(recipients), rate => unspent(fund, recipients, rate))
+}
+
+pub fn thresholds(recipients: [Recipient]) -> List<Fraction> {
+  var corners = List<Fraction>()
   for recipient in recipients.filter(recipient => recipient.weight > 0) {
     corners.push(fraction(recipient.floor, recipient.weight))
     corners.push(fraction(recipient.cap, recipient.weight))
   }
 
+  corners
+}
+
+// The lowest rate that leaves nothing, given every rate at which spending bends.
+pub fn lowest_rate(take corners: List<Fraction>, left_at: fn(Fraction) -> Integer) -> Fraction? {
+  corners.push(fraction(0, 1))
   corners.sort_with(Fraction.is_less)
-  at = corners.partition_point(rate => unspent(fund, recipients, rate).sign() > 0)
+  at = corners.partition_point(rate => left_at(rate).sign() > 0)
   high = try corners.get(at)
-  over = unspent(fund, recipients, high).neg()
+  over = left_at(high).neg()
   if over.is_zero() { return high }
 
   // Spending is linear between two corners, so this mix of them cancels `under` against `over`.
   low = try corners.get(at - 1)
-  under = unspent(fund, recipients, low)
+  under = left_at(low)
   Fraction {
     top: low.top.mul(over).add(high.top.mul(under)),
     bottom: low.bottom.mul(over).add(high.bottom.mul(under)),

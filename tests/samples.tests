@@ -1,6 +1,7 @@
 // Requests for the tests to try.
 
 import random { Rng }
+import ../src/district { District }
 import ../src/terms { Coins, Recipient }
 
 pub type Kind =
@@ -64,4 +65,36 @@ pub fn possible_fund(recipients: [Recipient], edit rng: Rng) -> Coins {
     1 => room - any_magnitude(room, edit rng)
     else => rng.below(room)
   }
+}
+
+// Cuts a roll into districts that can each be satisfied. Some are empty, and some have no weight.
+pub fn districts(roll: [Recipient], count: Size, edit rng: Rng) -> List<District> {
+  var cuts = List.filled_by(count + 1, _ => rng.below(roll.size + 1)).sorted()
+  (cuts[0], cuts[count]) = (0, roll.size)
+
+  var drawn = List<District>()
+  for id in 0..count {
+    members = roll[cuts[id]..cuts[id + 1]]
+    (one, other) = (possible_fund(members, edit rng), possible_fund(members, edit rng))
+    drawn.push(District {
+      id,
+      weight: rng.below(8),
+      floor: if rng.chance(0.5) { min(min(one, other), Int.max_value() / count / 2) } else { 0 },
+      cap: if rng.chance(0.5) { max(one, other) } else { Int.max_value() },
+      members,
+    })
+  }
+
+  drawn
+}
+
+pub fn possible_district_fund(request: [District], edit rng: Rng) -> Coins {
+  terms = request.map(each => Recipient {
+    id: each.id,
+    weight: each.weight,
+    floor: max(each.floor, each.members.sum(member => member.floor)),
+    cap: Int(min(each.members.sum(member => i128(member.most())), each.cap)),
+  })
+
+  possible_fund(terms, edit rng)
 }
