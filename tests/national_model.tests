@@ -32,3 +32,27 @@ pub fn national_rate(fund: Int, districts: [District]) -> Fraction? {
 
   model.lowest_rate(corners, rate => unspent(fund, districts, rate))
 }
+
+pub data Purse { floor: Int, cap: Int, paid: Int }
+
+// `homes` has the district of each one in the queue. Returns which of them get a coin.
+pub fn give_out(coins: Int, homes: [Int], edit purses: [Purse]) -> List<Bool> {
+  var left = coins, has_coin = List.filled(homes.size, false)
+  for place, home in homes {
+    if purses[home].paid < purses[home].floor {
+      has_coin[place] = true
+      purses[home].paid += 1
+      left -= 1
+    }
+  }
+
+  for place, home in homes {
+    if left > 0 and not has_coin[place] and purses[home].paid < purses[home].cap {
+      has_coin[place] = true
+      purses[home].paid += 1
+      left -= 1
+    }
+  }
+
+  has_coin
+}
