@@ -6,9 +6,11 @@ import parallel
 import ./src/ascending
 import ./src/district
 import ./src/division { Survey }
+import ./src/due
 import ./src/explanation
 import ./src/limits
 import ./src/membership
+import ./src/national
 import ./src/portion
 import ./src/rate
 import ./src/repeats
@@ -36,6 +38,11 @@ pub type Share = rate.Share
 pub type District = district.District
 pub type ImpossibleDistrict = district.ImpossibleDistrict
 pub type Conflict = district.Conflict
+
+pub type NationalDistribution = national.NationalDistribution
+pub type Allotment = national.Allotment
+pub type Due = due.Due
+pub type Standing = due.Standing
 
 pub data Distribution {
   districts: Division,
@@ -189,6 +196,19 @@ pub fn divide_among_districts(fund: Coins, districts: [District]) -> Distributio
   })
 
   Distribution { districts: upper, members, terms: narrowed }
+}
+
+// Pays everyone at one rate, wherever their district's limits allow. It's the lowest at which the
+// districts' dues, each held within its floor and cap, add up to the fund. A district that's held
+// to a limit divides that as one list, and the others share one queue for the leftover coins. A
+// district's weight only matters if it's 0. This refuses just what `divide_among_districts` does.
+pub fn divide_at_national_rate(fund: Coins, districts: [District]) -> NationalDistribution
+    fails Impossible | ImpossibleDistrict {
+  var surveys = List.filled(districts.size, Survey.empty())
+  narrowed = survey_districts(districts, edit surveys)
+  capacity = limits.capacity_of(narrowed) catch _ { panic("narrowed limits never cross") }
+  capacity.check(fund)
+  national.divide(fund, districts, surveys)
 }
 
 // Refuses districts that no fund would suit, and otherwise returns their narrowed terms.

@@ -78,8 +78,10 @@ pub fn Tally.sum(parts: [Tally]) -> Tally {
 }
 
 // Rounds each limited share down, and gives the coins that this leaves to the largest remainders.
+// The rate needn't use up the fund exactly, but there has to be a remainder for each of those
+// coins.
 pub fn pay(fund: Coins, recipients: [Recipient], rate: Rate) -> Division {
-  proved require are_uncrossed(recipients), uses_up(rate, fund, recipients)
+  proved require are_uncrossed(recipients)
   claim result.is_of(fund, recipients, rate)
 
   finish(fund, recipients, rate, draft_at(rate, recipients))
@@ -87,7 +89,7 @@ pub fn pay(fund: Coins, recipients: [Recipient], rate: Rate) -> Division {
 
 fn draft_at(rate: Rate, recipients: [Recipient]) -> Draft {
   proved require are_uncrossed(recipients)
-  claim result.is_of(recipients, rate)
+  claim result.is_of(recipients, rate), result.rounded_up == 0
 
   multiplier = Multiplier(rate)
   shift = max(u128.wrap(rate.weight - 1).bit_width() - digit_bits, 0)
@@ -175,10 +177,11 @@ pub spec fn Draft.is_of(self, recipients: [Recipient], rate: Rate) -> Bool {
 }
 
 pub fn finish(fund: Coins, recipients: [Recipient], rate: Rate, take draft: Draft) -> Division {
-  proved require draft.is_of(recipients, rate), uses_up(rate, fund, recipients)
+  proved require draft.is_of(recipients, rate)
+  proved require draft.rounded_up == 0 or uses_up(rate, fund, recipients)
   claim result.is_of(fund, recipients, rate)
 
-  proof rule.remainders_make_the_leftover(fund, recipients, rate)
+  proof if draft.rounded_up != 0 { rule.remainders_make_the_leftover(fund, recipients, rate) }
   leftover = fund - draft.tally.paid
   var cutoff: Priority? = none
   if leftover != 0 {
