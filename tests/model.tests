@@ -18,9 +18,11 @@ fn Fraction.is_less(self, other: Fraction) -> Bool {
   @top.mul(other.bottom).compare(other.top.mul(@bottom)) < 0
 }
 
-fn Fraction.split(self) -> big.Division { @top.div_rem_floor(@bottom) else panic("divided by 0") }
+pub fn Fraction.split(self) -> big.Division {
+  @top.div_rem_floor(@bottom) else panic("divided by 0")
+}
 
-fn Fraction.reduced(self) -> Fraction {
+pub fn Fraction.reduced(self) -> Fraction {
   common = @top.magnitude.gcd(@bottom.magnitude).to_integer()
   Fraction {
     top: Fraction { top: @top, bottom: common }.split().quotient,
@@ -34,10 +36,10 @@ pub fn Fraction.lowest_terms(self) -> Text {
   if bottom.to_int() == 1 { "{top}" } else { "{top}/{bottom}" }
 }
 
-fn wide(number: Integer) -> i128 { number.to_i128() else panic("a number is over 128 bits") }
+pub fn wide(number: Integer) -> i128 { number.to_i128() else panic("a number is over 128 bits") }
 
 // The share within its limits, times the rate's bottom.
-fn limited_share(recipient: Recipient, rate: Fraction) -> Integer {
+pub fn limited_share(recipient: Recipient, rate: Fraction) -> Integer {
   held(rate.top.mul_int(recipient.weight), recipient.floor, recipient.cap, rate)
 }
 
