@@ -1,15 +1,28 @@
 // Checks a division in one plain pass, for lists that are too long for the tests' model.
 
-import apportion { Distribution, District, Division, Recipient }
+import apportion {
+  Distribution, District, Division, Due, NationalDistribution, Rate, Recipient, Standing,
+}
 
-pub type Fault = wrong_total | outside_limits | wrong_share | wrong_rate | queue_jumped
+pub type Fault = wrong_total | outside_limits | wrong_share | wrong_rate | queue_jumped | wrong_due
+
+// A smaller place is earlier in the queue for leftover coins.
+type Place = (i128, Int, Int)
+
+data Leftovers { remainders: i128, winners: Int, last_winner: Place, first_loser: Place }
 
 pub fn check(fund: Int, recipients: [Recipient], division: Division) fails Fault {
+  leftovers = check_rounding(fund, recipients, division)
+  if leftovers.remainders != division.explanation.rate.weight * leftovers.winners {
+    fail :wrong_rate
+  }
+}
+
+fn check_rounding(fund: Int, recipients: [Recipient], division: Division) -> Leftovers fails Fault {
   if division.amounts.size != recipients.size or division.amounts.sum() != fund {
     fail :wrong_total
   }
 
-  // A smaller place is earlier in the queue for leftover coins.
   var last_winner = (i128.min_value(), 0, 0), first_loser = (i128.max_value(), 0, 0)
   var remainders: i128 = 0, winners = 0
   rate = division.explanation.rate
@@ -30,8 +43,8 @@ pub fn check(fund: Int, recipients: [Recipient], division: Division) fails Fault
     if extra == 0 and place < first_loser { first_loser = place }
   }
 
-  if remainders != rate.weight * winners { fail :wrong_rate }
   if first_loser < last_winner { fail :queue_jumped }
+  Leftovers { remainders, winners, last_winner, first_loser }
 }
 
 pub fn check_districts(fund: Int, districts: [District], distribution: Distribution) fails Fault {
@@ -39,6 +52,65 @@ pub fn check_districts(fund: Int, districts: [District], distribution: Distribut
   for at, division in distribution.members {
     check(distribution.districts.amounts[at], districts[at].members, division)
   }
+}
+
+fn due_at(rate: Rate, members: [Recipient]) -> Due {
+  var coins: i128 = 0, remainders: i128 = 0
+  for member in members {
+    product = i128(rate.coins) * member.weight
+    whole = product / rate.weight
+    coins += whole.clamp(member.floor, member.cap)
+    if member.floor <= whole < member.cap { remainders += product % rate.weight }
+  }
+
+  Due {
+    whole: coins + remainders / rate.weight,
+    remainder: remainders % rate.weight,
+    divisor: rate.weight,
+  }
+}
+
+// Every district has to have a weight.
+pub fn check_national(fund: Int, districts: [District], paid: NationalDistribution) fails Fault {
+  if paid.districts.sum(allotment => allotment.amount) != fund { fail :wrong_total }
+
+  var last_winner = (i128.min_value(), 0, 0), first_loser = (i128.max_value(), 0, 0)
+  var unpaid: i128 = 0
+  for at, district in districts {
+    (allotment, due) = (paid.districts[at], due_at(paid.rate, district.members))
+    standing: Standing = if due.whole < district.floor {
+      :raised
+    } else if due.whole + due.remainder.sign() > district.cap {
+      :capped
+    } else {
+      :free
+    }
+
+    if allotment.due != due or allotment.standing != standing { fail :wrong_due }
+    if not (district.floor <= allotment.amount <= district.cap) { fail :outside_limits }
+    if standing is not :free {
+      check(
+        if standing is :raised { district.floor } else { district.cap },
+        district.members,
+        paid.members[at],
+      )
+      continue
+    }
+
+    if paid.members[at].explanation.rate != paid.rate { fail :wrong_rate }
+    own = check_rounding(allotment.amount, district.members, paid.members[at])
+    unpaid += own.remainders - paid.rate.weight * own.winners
+    if allotment.amount > district.floor and own.last_winner > last_winner {
+      last_winner = own.last_winner
+    }
+
+    if allotment.amount < district.cap and own.first_loser < first_loser {
+      first_loser = own.first_loser
+    }
+  }
+
+  if unpaid != 0 { fail :wrong_rate }
+  if first_loser < last_winner { fail :queue_jumped }
 }
 
 pub fn checksum(start: u64, amounts: [Int]) -> u64 {

@@ -1,5 +1,3 @@
-import apportion { Rate }
-
 const recipients = [
   Recipient { id: 1, weight: 1, floor: 1 },
   Recipient { id: 2, weight: 1 },
@@ -17,4 +15,25 @@ test "the audit notices each kind of wrong answer" {
   var too_low = copy right
   too_low.explanation.rate = Rate { coins: 13, weight: 4 }
   expect check(10, recipients, too_low) fails :wrong_rate
+}
+
+test "the audit of a national rate notices each kind of wrong answer" {
+  free = [
+    District { id: 1, weight: 1, members: recipients[..1] },
+    District { id: 2, weight: 1, members: recipients[1..] },
+  ]
+  right = apportion.divide_at_national_rate(11, free)
+  expect check_national(11, free, right) succeeds
+  expect check_national(12, free, right) fails :wrong_total
+
+  capped = [District { ..free[0], cap: 2 }, free[1]]
+  expect check_national(11, capped, apportion.divide_at_national_rate(11, capped)) succeeds
+  expect check_national(11, capped, right) fails :wrong_due
+
+  var wrong = copy right
+  (wrong.districts[1].amount, wrong.members[1].amounts) = (8, [4, 4])
+  expect check_national(12, free, wrong) fails :wrong_rate
+
+  (wrong.districts[0].amount, wrong.members[0].amounts) = (3, [3])
+  expect check_national(11, free, wrong) fails :queue_jumped
 }
