@@ -208,7 +208,7 @@ pub fn divide_at_national_rate(fund: Coins, districts: [District]) -> NationalDi
   narrowed = survey_districts(districts, edit surveys)
   capacity = limits.capacity_of(narrowed) catch _ { panic("narrowed limits never cross") }
   capacity.check(fund)
-  national.divide(fund, districts, surveys)
+  national.divide(fund, districts, edit surveys)
 }
 
 // Refuses districts that no fund would suit, and otherwise returns their narrowed terms.

@@ -32,12 +32,8 @@ pub data NationalDistribution {
   members: List<Division>,  // `members[k]` divides `districts[k].amount`.
 }
 
-// The districts have to be able to share the fund.
-pub fn divide(
-  fund: Coins,
-  districts: [District],
-  take surveys: List<Survey>,
-) -> NationalDistribution {
+// The districts have to be able to share the fund. This uses up their surveys.
+pub fn divide(fund: Coins, districts: [District], edit surveys: [Survey]) -> NationalDistribution {
   accounts = List.filled_by(districts.size, at => account_of(districts[at], surveys[at].capacity))
   rate = national_search.find_rate(fund, accounts)
   assessments = parallel.map(accounts, account => assess(account, rate))

@@ -23,6 +23,10 @@ data Span { low: Rate, high: Rate }
 // At this rate, everyone who has a weight has reached their cap.
 const max_rate = Rate { coins: Int.max_value(), weight: 1 }
 
+// Going to where the last line meets the fund usually takes three or four passes, where halving
+// takes eight. But it can crawl, so halving takes over after this many.
+const max_guided_passes = 5
+
 // While any member is pending, the only rates that are tried are thresholds.
 fn as_threshold(tried: Rate) -> Threshold {
   Threshold { coins: tried.coins, weight: Int(tried.weight) }
@@ -65,24 +69,28 @@ fn Ledger.add(edit self, account: Account, span: Span) {
   }
 }
 
-fn Ledger.is_enough(self, tried: Rate, fund: Coins) -> Bool {
+fn Ledger.line_at(self, tried: Rate) -> Line {
   lines = parallel.map(@accounts, account => account.line_at(tried))
 
   var total = @settled
   for line in lines { total = total.plus(line) }
-  versus(total, fund, tried) >= 0
+  total
 }
 
 // Moves the span's ends to two neighbors among these rates, which are in order.
 fn Span.between(self, rates: [Rate], fund: Coins, ledger: Ledger) -> Span {
-  var inner = self, from: Size = 0, to = rates.size
+  var inner = self, from: Size = 0, to = rates.size, next = rates.size / 2, passes = 0
   while from < to {
-    middle = (from + to) / 2
-    if ledger.is_enough(rates[middle], fund) {
-      (inner.high, to) = (rates[middle], middle)
+    line = ledger.line_at(rates[next])
+    if versus(line, fund, rates[next]) >= 0 {
+      (inner.high, to) = (rates[next], next)
     } else {
-      (inner.low, from) = (rates[middle], middle + 1)
+      (inner.low, from) = (rates[next], next + 1)
     }
+
+    passes += 1
+    crossing = from + rates[from..to].count(each => versus(line, fund, each) < 0)
+    next = if passes < max_guided_passes { min(crossing, to - 1) } else { (from + to) / 2 }
   }
 
   inner
@@ -179,6 +187,6 @@ fn search_corners(fund: Coins, start: Span, take ledger: Ledger) -> Rate {
 // have to be able to share the fund.
 pub fn find_rate(fund: Coins, take accounts: List<Account>) -> Rate {
   ledger = Ledger { settled: Line {}, accounts }
-  if ledger.is_enough(rate.zero, fund) { return rate.zero }
+  if versus(ledger.line_at(rate.zero), fund, rate.zero) >= 0 { return rate.zero }
   search_thresholds(fund, Span { low: rate.zero, high: max_rate }, ledger)
 }
