@@ -1,5 +1,6 @@
-// Divides funds over rolls of a given size, as one list and in districts. It audits each answer,
-// and fails if the program's peak memory has passed the limit. It logs the times and the peaks.
+// Divides funds over rolls of a given size, as one list and in districts, and at a national rate
+// too if it's asked to. It audits each answer, and fails if the program's peak memory has passed
+// the limit. It logs the times and the peaks.
 
 import apportion { District, Recipient }
 import random { Rng }
@@ -15,7 +16,7 @@ const district_count = 400
 
 data TooMuchMemory { megabytes: Int }
 
-fn check_peak(name: Str, start: MonotonicTime, count: Size) {
+pub fn check_peak(name: Str, start: MonotonicTime, count: Size) {
   time = Clock.monotonic() - start
   :ok(_, _, peak) = Process.resource_usage() else panic("the peak memory isn't known")
   Log.line("{name}: {time.ms()} ms, and the peak so far is {peak / 1_000_000} MB")
@@ -44,10 +45,23 @@ fn pay_districts(name: Str, fund: Int, roll: [Recipient]) {
   audit.check_districts(fund, districts, distribution)
 }
 
-fn pay_both_ways(name: Str, funds: [Int], roll: [Recipient]) {
+fn pay_national_rate(name: Str, fund: Int, districts: [District]) {
+  start = Clock.monotonic()
+  paid = apportion.divide_at_national_rate(fund, districts)
+  check_peak(
+    "{name}, fund {fund}, at a national rate",
+    start,
+    districts.sum(each => each.members.size),
+  )
+  audit.check_national(fund, districts, paid)
+}
+
+fn pay_every_way(name: Str, funds: [Int], roll: [Recipient]) {
   for fund in funds {
-    _ = pay_list(name, fund, roll)
+    var rng = random.new(fund)
+    districts = shapes.odd_districts(roll, pay_list(name, fund, roll), district_count, edit rng)
     pay_districts(name, fund, roll)
+    if Env.args() is [_, _, "national"] { pay_national_rate(name, fund, districts) }
   }
 }
 
@@ -61,7 +75,7 @@ fn pay_arrears(count: Size) {
   })
 
   total = roll.sum(each => each.cap)
-  pay_both_ways("arrears", [total * 99 / 100, total * 999 / 1000, total], roll)
+  pay_every_way("arrears", [total * 99 / 100, total * 999 / 1000, total], roll)
 }
 
 fn pay_a_coin_from_the_limits(count: Size) {
@@ -94,14 +108,14 @@ fn pay_a_crowd(count: Size, edit rng: Rng) {
   })
 
   fund = roll.sum(each => (each.weight / scale).clamp(each.floor, each.cap))
-  pay_both_ways("crowd of 1 in {one_in}", [fund + if is_at_floor { 1 } else { -1 }], roll)
+  pay_every_way("crowd of 1 in {one_in}", [fund + if is_at_floor { 1 } else { -1 }], roll)
 }
 
 fn main() -> u8 {
   count = Env.args().first()?.to_int() else 0
   draws = Env.args().get(1)?.to_int() else -1
   if count < 1_000_000 or draws < 0 {
-    Log.line("usage: memory COUNT DRAWS, with a COUNT of at least 1000000")
+    Log.line("usage: memory COUNT DRAWS [national], with a COUNT of at least 1000000")
     return 2
   }
 
@@ -109,7 +123,7 @@ fn main() -> u8 {
     var rng = random.new(seed)
     pay_a_crowd(count, edit rng)
     roll = shapes.odd_list(count, edit rng)
-    pay_both_ways("odd list {seed}", shapes.awkward_funds(roll, edit rng), roll)
+    pay_every_way("odd list {seed}", shapes.awkward_funds(roll, edit rng), roll)
   }
 
   pay_arrears(count)

@@ -1,6 +1,6 @@
 // Draws oddly shaped lists, and funds that are awkward for them.
 
-import apportion { Recipient }
+import apportion { District, Recipient }
 import random { Rng }
 
 const top = Int.max_value()
@@ -68,4 +68,37 @@ pub fn awkward_funds(recipients: [Recipient], edit rng: Rng) -> List<Int> {
   }
 
   funds
+}
+
+// Cuts a roll into districts, of which one may have nearly everyone. Their limits allow what their
+// members got as one list, often only just, so they can share the same fund. But where they can,
+// two neighbors have to pass on some coins, which raises or caps them.
+pub fn odd_districts(
+  roll: [Recipient],
+  amounts: [Int],
+  count: Size,
+  edit rng: Rng,
+) -> List<District> {
+  spread = if rng.chance(0.5) { roll.size } else { roll.size / 50 }
+  var cuts = List.filled_by(count + 1, _ => rng.below(spread + 1)).sorted()
+  (cuts[0], cuts[count]) = (0, roll.size)
+
+  var districts = List<District>(), spare = 0
+  for id in 0..count {
+    (members, paid) = (roll[cuts[id]..cuts[id + 1]], amounts[cuts[id]..cuts[id + 1]].sum())
+    var district = District { id, weight: 1, floor: paid, cap: paid, members }
+    if id % 4 == 1 {
+      moved = Int(min(members.sum(each => i128(each.most())) - paid, spare >> rng.below(20)))
+      districts[id - 1].floor -= moved
+      districts[id - 1].cap -= moved
+      (district.floor, district.cap) = (paid + moved, top)
+    }
+
+    if id % 4 == 2 { district.floor = 0 }
+    if id % 4 == 3 { district.cap = top }
+    spare = paid - members.sum(each => each.floor)
+    districts.push(district)
+  }
+
+  districts
 }
