@@ -24,6 +24,8 @@ pub fn Rate.compare(self, other: Rate) -> Int {
 
 // The sign of a * b - c * d. The products can take 190 bits, so each is made in two halves.
 pub fn compare_products(a: Coins, b: i128, c: Coins, d: i128) -> Int {
+  claim (result < 0) == (a * b < c * d), (result > 0) == (a * b > c * d)
+
   low = i128(u64.wrap(b)) * a - i128(u64.wrap(d)) * c
   high = (b >> 64) * a - (d >> 64) * c + (low >> 64)
   if high != 0 { Int(high.sign()) } else { Int(u64.wrap(low) != 0) }

@@ -122,6 +122,11 @@ pub fn Line.uses_up(self, fund: Coins, rate: Threshold) -> Bool {
 // The line that the recipients' total is on at this rate.
 pub fn line_at(recipients: [Recipient], rate: Threshold) -> Line {
   claim if are_uncrossed(recipients) { result.is_of(recipients, rate) }
+  claim if are_uncrossed(recipients) and rate.weight > 0 {
+    result.at(rate.rate()) == spent(recipients, rate.rate())
+  } by {
+    line_is_the_total(result, recipients, rate, rate.rate())
+  }
 
   if recipients.size <= slice_size { return slice_line_at(recipients, rate) }
 
