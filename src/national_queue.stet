@@ -7,10 +7,12 @@
 // the fund.
 
 import parallel
+import ./limits { are_uncrossed }
 import ./pivots
 import ./portion { Portion, Priority }
 import ./rate { Multiplier, Rate }
-import ./slices { map_slices, read_ahead, slice_size }
+import ./rule { remainder_of }
+import ./slices { map_slices, piece, pieces_add_up, read_ahead, slice_size }
 import ./terms { Coins, Recipient }
 
 // A district's limits, the coins that it has so far, and the members who may yet get one more.
@@ -18,8 +20,37 @@ pub data Queue { floor: Coins, cap: Coins, paid: i128, waiting: [Recipient] }
 
 fn Queue.amount_with(self, coins: Int) -> Coins { Int(max(min(@paid + coins, @cap), @floor)) }
 
+// Whether the member has a remainder, and is no later in the queue than the cutoff.
+pub spec fn wins(member: Recipient, rate: Rate, cutoff: Priority) -> Bool {
+  opaque
+
+  remainder = remainder_of(member, rate)
+  remainder > 0 and remainder + Int(member.id <= cutoff.id) > cutoff.remainder
+}
+
+pub spec fn winners_in(members: [Recipient], rate: Rate, cutoff: Priority) -> Int {
+  members.sum(each => Int(wins(each, rate, cutoff)))
+}
+
+pub spec fn Queue.amount_at(self, rate: Rate, cutoff: Priority) -> Int {
+  opaque
+
+  max(min(@paid + winners_in(@waiting, rate, cutoff), @cap), @floor)
+}
+
+spec fn total_at(queues: [Queue], rate: Rate, cutoff: Priority) -> Int {
+  queues.sum(each => each.amount_at(rate, cutoff))
+}
+
+pub spec fn are_sound(queues: [Queue]) -> Bool {
+  every each in queues { are_uncrossed(each.waiting) }
+}
+
 // Nobody is listed twice, so a position never decides.
 inline fn priority_of(member: Recipient, multiplier: Multiplier) -> Priority {
+  claim result.id == member.id
+  claim if member.floor <= member.cap { result.remainder == remainder_of(member, multiplier.exact) }
+
   portion = Portion(multiplier.times(member.weight), member)
   Priority { remainder: portion.remainder, id: member.id, position: 0 }
 }
@@ -30,11 +61,26 @@ inline fn reaches(priority: Priority, cutoff: Priority) -> Bool {
 }
 
 fn count_winners(members: [Recipient], multiplier: Multiplier, cutoff: Priority) -> Int {
+  proved require are_uncrossed(members)
+  claim result == winners_in(members, multiplier.exact, cutoff)
+
   if members.size <= slice_size { return count_in_slice(members, multiplier, cutoff) }
-  map_slices(members, slice => count_in_slice(slice, multiplier, cutoff)).sum()
+
+  counts = map_slices(members, slice => count_in_slice(slice, multiplier, cutoff))
+  proof pieces_add_up(
+    members,
+    slice_size,
+    each => Int(wins(each, multiplier.exact, cutoff)),
+    counts,
+    count => count,
+  )
+  counts.sum()
 }
 
 fn count_in_slice(members: [Recipient], multiplier: Multiplier, cutoff: Priority) -> Int {
+  proved require are_uncrossed(members)
+  claim result == winners_in(members, multiplier.exact, cutoff)
+
   var count = 0
   for at, member in members {
     read_ahead(members, at)
@@ -45,6 +91,12 @@ fn count_in_slice(members: [Recipient], multiplier: Multiplier, cutoff: Priority
 }
 
 fn winners_at(cutoff: Priority, queues: [Queue], multiplier: Multiplier) -> List<Int> {
+  proved require are_sound(queues)
+  claim result.size == queues.size
+  claim every at, each in queues {
+    result[at] == winners_in(each.waiting, multiplier.exact, cutoff)
+  }
+
   parallel.map(queues, queue => count_winners(queue.waiting, multiplier, cutoff))
 }
 
@@ -55,18 +107,48 @@ fn amounts_with(winners: [Int], queues: [Queue]) -> List<Coins> {
 // A cutoff at `first` leaves some of the fund, and one at `last` doesn't.
 data Stretch { first: Priority, last: Priority }
 
+spec fn Stretch.covers(self, cutoff: Priority) -> Bool {
+  opaque
+
+  @first.remainder + Int(@first.id <= cutoff.id) > cutoff.remainder
+    and cutoff.remainder + Int(cutoff.id <= @last.id) > @last.remainder
+}
+
 inline fn Stretch.has(self, priority: Priority) -> Bool {
   reaches(priority, @last) & (not reaches(priority, @first))
 }
 
+fn Stretch.surrounds(self, priority: Priority) -> Bool { @has(priority) and priority != @last }
+
 // How many of some members are ahead of a stretch, and those who are in it.
 data Split { ahead: Int = 0, inside: List<Recipient> = [] }
 
+spec fn Split.stands_for(self, members: [Recipient], rate: Rate, stretch: Stretch) -> Bool {
+  are_uncrossed(@inside) and every cutoff: Priority {
+    if stretch.covers(cutoff) {
+      @ahead + winners_in(@inside, rate, cutoff) == winners_in(members, rate, cutoff)
+    }
+  }
+}
+
 fn split(members: [Recipient], multiplier: Multiplier, stretch: Stretch) -> Split {
+  proved require are_uncrossed(members)
+  claim result.stands_for(members, multiplier.exact, stretch)
+
   if members.size <= slice_size { return split_slice(members, multiplier, stretch) }
 
+  parts = map_slices(members, slice => split_slice(slice, multiplier, stretch))
   var whole = Split {}
-  for part in map_slices(members, slice => split_slice(slice, multiplier, stretch)) {
+  for k, part in parts {
+    invariant whole.stands_for(
+      members[..min(k * slice_size, members.size)],
+      multiplier.exact,
+      stretch,
+    )
+
+    prove part.stands_for(piece(members, k, slice_size), multiplier.exact, stretch)
+    prove members[..min((k + 1) * slice_size, members.size)]
+      == members[..min(k * slice_size, members.size)] + piece(members, k, slice_size)
     whole.ahead += part.ahead
     whole.inside.extend(part.inside)
   }
@@ -75,8 +157,13 @@ fn split(members: [Recipient], multiplier: Multiplier, stretch: Stretch) -> Spli
 }
 
 fn split_slice(members: [Recipient], multiplier: Multiplier, stretch: Stretch) -> Split {
+  proved require are_uncrossed(members)
+  claim result.stands_for(members, multiplier.exact, stretch)
+
   var part = Split {}
   for at, member in members {
+    invariant part.stands_for(members[..at], multiplier.exact, stretch)
+
     read_ahead(members, at)
     priority = priority_of(member, multiplier)
     part.ahead += Int(reaches(priority, stretch.first))
@@ -94,17 +181,30 @@ fn untried_cutoffs(
   stretch: Stretch,
 ) -> List<Priority> {
   priorities = members.map(member => priority_of(member, multiplier))
-  priorities.filter(priority => stretch.has(priority) and priority != stretch.last)
+  priorities.filter(priority => stretch.surrounds(priority))
 }
 
 // Tries cutoffs until one uses up the fund, or few enough are left in the stretch to copy.
 fn narrow(fund: Int, start: Stretch, queues: [Queue], multiplier: Multiplier) -> Progress {
+  proved require are_sound(queues)
+  claim match result {
+    :found(cutoff) => start.covers(cutoff) and total_at(queues, multiplier.exact, cutoff) == fund
+    :narrowed(inner) => every cutoff: Priority {
+      if inner.covers(cutoff) { start.covers(cutoff) }
+    }
+  }
+
   lists = queues.map(queue => queue.waiting)
   size = lists.sum(list => list.size)
 
   var stretch = start, cutoffs = List<Priority>(), is_retry = false
   var winners_at_first = 0, winners_at_last = winners_at(start.last, queues, multiplier).sum()
   while not pivots.are_few(winners_at_last - winners_at_first, size) {
+    invariant every cutoff: Priority {
+      if stretch.covers(cutoff) { start.covers(cutoff) }
+    }
+
+    cutoffs.retain(cutoff => stretch.surrounds(cutoff))
     if cutoffs.is_empty() {
       cutoffs = pivots.choose(
         lists,
@@ -118,18 +218,15 @@ fn narrow(fund: Int, start: Stretch, queues: [Queue], multiplier: Multiplier) ->
       continue
     }
 
-    middle = cutoffs.size / 2
-    cutoff = cutoffs[middle]
+    cutoff = cutoffs[cutoffs.size / 2]
     winners = winners_at(cutoff, queues, multiplier)
     total = amounts_with(winners, queues).sum(amount => i128(amount))
     if total == fund { return :found(cutoff) }
 
     if total < fund {
       (stretch.first, winners_at_first) = (cutoff, winners.sum())
-      cutoffs.remove_range(0, middle + 1)
     } else {
       (stretch.last, winners_at_last) = (cutoff, winners.sum())
-      cutoffs.truncate(middle)
     }
   }
 
@@ -138,6 +235,9 @@ fn narrow(fund: Int, start: Stretch, queues: [Queue], multiplier: Multiplier) ->
 
 // allow(may-not-terminate): each nested search has at most a sixteenth as many members.
 fn find_cutoff(fund: Int, start: Stretch, queues: [Queue], multiplier: Multiplier) -> Priority {
+  proved require are_sound(queues)
+  claim start.covers(result), total_at(queues, multiplier.exact, result) == fund
+
   stretch = match narrow(fund, start, queues, multiplier) {
     :found(cutoff) => return cutoff
     :narrowed(inner) => inner
@@ -146,6 +246,14 @@ fn find_cutoff(fund: Int, start: Stretch, queues: [Queue], multiplier: Multiplie
   splits = parallel.map(queues, queue => split(queue.waiting, multiplier, stretch))
   var rest = List<Queue>(), left = fund
   for at, part in splits {
+    invariant are_sound(rest)
+    invariant every cutoff: Priority {
+      if stretch.covers(cutoff) {
+        total_at(rest, multiplier.exact, cutoff) - left
+          == total_at(queues[..at], multiplier.exact, cutoff) - fund
+      }
+    }
+
     queue = queues[at]
     if part.inside.is_empty() {
       left -= queue.amount_with(part.ahead)
@@ -157,15 +265,24 @@ fn find_cutoff(fund: Int, start: Stretch, queues: [Queue], multiplier: Multiplie
   find_cutoff(left, stretch, rest, multiplier)
 }
 
+pub spec fn are_amounts_at(cutoff: Priority, paid: [Coins], queues: [Queue], rate: Rate) -> Bool {
+  paid.size == queues.size and every at, each in queues { paid[at] == each.amount_at(rate, cutoff) }
+}
+
 // Each district's amount, once the coins that rounding down at this rate left have been given out.
 pub fn amounts(fund: Coins, queues: [Queue], rate: Rate) -> List<Coins> {
-  at_floors = queues.map(queue => queue.amount_with(0))
-  if at_floors.sum() == fund { return at_floors }
+  proved require are_sound(queues)
+  claim result.sum() == fund, result.size == queues.size
+  claim any cutoff: Priority { are_amounts_at(cutoff, result, queues, rate) }
 
   everyone = Stretch {
     first: Priority { remainder: rate.weight, id: 0, position: 0 },
     last: Priority { remainder: 0, id: 0, position: 0 },
   }
+
+  at_floors = queues.map(queue => queue.amount_with(0))
+  prove are_amounts_at(everyone.first, at_floors, queues, rate)
+  if at_floors.sum() == fund { return at_floors }
 
   multiplier = Multiplier(rate)
   cutoff = find_cutoff(fund, everyone, queues, multiplier)
