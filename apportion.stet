@@ -17,6 +17,7 @@ import ./src/repeats
 import ./src/rounding
 import ./src/rule
 import ./src/terms
+import ./src/national_rule
 
 pub type Coins = terms.Coins
 pub type Weight = terms.Weight
@@ -204,11 +205,84 @@ pub fn divide_among_districts(fund: Coins, districts: [District]) -> Distributio
 // district's weight only matters if it's 0. This refuses just what `divide_among_districts` does.
 pub fn divide_at_national_rate(fund: Coins, districts: [District]) -> NationalDistribution
     fails Impossible | ImpossibleDistrict {
+  spec narrowed_terms = districts.map(each => each.narrowed_terms())
+  spec has_no_repeat = district.are_distinct(districts) and membership.are_distinct(districts)
+
+  // Nobody is paid twice. Otherwise only an impossible request is refused, and for a true reason.
+  claim succeeds == (has_no_repeat and limits.can_share(fund, narrowed_terms))
+  claim district.are_distinct(districts) or fails Impossible.repeated_district(_)
+  claim has_no_repeat
+    or fails Impossible.repeated_district(_)
+    or fails Impossible.repeated_member(_)
+  claim if fails ImpossibleDistrict(refusal) {
+    any each in districts { refusal.is_true_of(each) }
+  }
+
+  claim if fails Impossible(refusal) {
+    match refusal {
+      :repeated_district(found) => found.is_first_in(districts.map(each => each.id))
+      :repeated_member(found) => membership.is_first_repeat(found, districts)
+      :repeated_recipient(_) | :floor_above_cap(_) => false
+      :fund_too_small(least) => fund < least and least == narrowed_terms.sum(each => each.floor)
+      :fund_too_large(most) => fund > most and most == narrowed_terms.sum(each => each.most())
+    }
+  }
+
+  // The rate, the dues, the standings and the leftover coins all go by the rule.
+  claim if succeeds { national_rule.is_national_rate(result.rate, fund, districts) }
+  claim if succeeds {
+    result.is_of(districts) and result.follows_the_queue(districts)
+  }
+
+  claim if succeeds { result.districts.sum(each => each.amount) == fund }
+  claim if succeeds {
+    every at, each in districts {
+      amount = result.districts[at].amount
+      each.floor <= amount <= each.cap
+        and (each.weight > 0 or amount == each.least())
+        and result.members[at].amounts.sum() == amount
+    }
+  }
+
+  claim if succeeds {
+    every at, each in districts {
+      every k, member in each.members {
+        member.floor <= result.members[at].amounts[k] <= member.cap
+      }
+    }
+  }
+
+  // Each member's reason gives the amount that they got.
+  claim if succeeds {
+    every at, each in districts {
+      paid = result.members[at]
+      every k, member in each.members {
+        paid.explanation.reason(member, k).amount == paid.amounts[k]
+      }
+    }
+  }
+
+  // Where someone lives costs them at most a coin, unless a district's limit applies.
+  claim if succeeds {
+    every a, one in districts {
+      every b, other in districts {
+        if result.districts[a].standing is :free and result.districts[b].standing is :free {
+          rule.treat_equals_alike(
+            result.members[a].amounts + result.members[b].amounts,
+            one.members + other.members,
+          )
+        }
+      }
+    }
+  }
+
   var surveys = List.filled(districts.size, Survey.empty())
   narrowed = survey_districts(districts, edit surveys)
   capacity = limits.capacity_of(narrowed) catch _ { panic("narrowed limits never cross") }
   capacity.check(fund)
-  national.divide(fund, districts, edit surveys)
+  answer = national.divide(fund, districts, edit surveys)
+  proof answer.keeps_the_limits(districts)
+  answer
 }
 
 // Refuses districts that no fund would suit, and otherwise returns their narrowed terms.

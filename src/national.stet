@@ -1,15 +1,21 @@
 // Pays one national rate wherever the districts' limits allow.
 
+part proofs/national
+
 import parallel
 import ./district { District }
 import ./division { Survey }
 import ./due { Due, Standing, shares_at }
-import ./limits { Capacity }
-import ./national_queue { Queue }
-import ./national_search { Account }
-import ./rate { Rate }
+import ./limits { Capacity, are_uncrossed }
+import ./national_queue { Queue, are_amounts_at, winners_in, wins }
+import ./national_rule { cap_of, held_due, is_national_rate, standing_of, total_held }
+import ./national_search { Account, max_rate, total_at }
+import ./portion { Priority }
+import ./rate { Rate, zero }
 import ./rounding { Division }
-import ./terms { Coins }
+import ./rule { limited_share, remainder_of, rounded_down, spent }
+import ./search { Line }
+import ./terms { Coins, Recipient }
 
 // What a district got, and why.
 pub data Allotment {
@@ -32,16 +38,85 @@ pub data NationalDistribution {
   members: List<Division>,  // `members[k]` divides `districts[k].amount`.
 }
 
-// The districts have to be able to share the fund. This uses up their surveys.
+pub spec fn Allotment.is_of(self, district: District, paid: Division, national_rate: Rate) -> Bool {
+  @due.is_of(district.members, national_rate)
+    and @standing == standing_of(district, national_rate)
+    and district.floor <= @amount <= cap_of(district)
+    and paid.is_of(@amount, district.members, @rate)
+    and match @standing {
+      :raised => @amount == district.floor and paid.is_fair(@amount, district.members)
+      :capped => @amount == cap_of(district) and paid.is_fair(@amount, district.members)
+      :free => @rate == national_rate
+    }
+}
+
+// Each district has its true due and standing at this rate, and was paid accordingly.
+pub spec fn NationalDistribution.is_of(self, districts: [District]) -> Bool {
+  @has_the_shape_of(districts)
+    and every at, each in districts { @districts[at].is_of(each, @members[at], @rate) }
+}
+
+spec fn NationalDistribution.has_the_shape_of(self, districts: [District]) -> Bool {
+  @districts.size == districts.size
+    and @members.size == districts.size
+    and every at, each in districts { @members[at].amounts.size == each.members.size }
+}
+
+// In free districts, whoever was rounded up is ahead of anyone who wasn't, unless the winner's
+// district got just its floor, or the loser's got its cap.
+pub spec fn NationalDistribution.follows_the_queue(self, districts: [District]) -> Bool {
+  opaque
+
+  @has_the_shape_of(districts) and every a, one in districts {
+    every b, other in districts {
+      every i, winner in one.members {
+        every j, loser in other.members {
+          if @districts[a].standing is :free
+              and @districts[a].amount > one.floor
+              and @members[a].amounts[i] > rounded_down(winner, @rate)
+              and @districts[b].standing is :free
+              and @districts[b].amount < cap_of(other)
+              and @members[b].amounts[j] <= rounded_down(loser, @rate) {
+            remainder_of(winner, @rate) + Int(winner.id < loser.id) > remainder_of(loser, @rate)
+          }
+        }
+      }
+    }
+  }
+}
+
+spec fn can_share(fund: Int, districts: [District]) -> Bool {
+  limits.can_share(fund, districts.map(each => each.narrowed_terms()))
+    and every each in districts { each.can_be_satisfied() }
+}
+
+// This uses up the districts' surveys.
 pub fn divide(fund: Coins, districts: [District], edit surveys: [Survey]) -> NationalDistribution {
+  proved require can_share(fund, districts), surveys.size == districts.size
+  proved require every at, each in districts { surveys[at].is_of(each.members) }
+  claim is_national_rate(result.rate, fund, districts)
+  claim result.is_of(districts), result.follows_the_queue(districts)
+  claim result.districts.sum(each => each.amount) == fund
+
   accounts = List.filled_by(districts.size, at => account_of(districts[at], surveys[at].capacity))
+  prove every at, each in districts { is_account_of(accounts[at], each) }
+  proof accounts_stand_for(districts, accounts, fund)
   rate = national_search.find_rate(fund, accounts)
   assessments = parallel.map(accounts, account => assess(account, rate))
+  prove every at, each in districts { assessments[at].is_of(each, rate) }
   queues = List.filled_by(districts.size, at => queue_of(accounts[at], assessments[at]))
+  prove every cutoff: Priority {
+    every at, each in districts {
+      queues[at].amount_at(rate, cutoff) == amount_at(cutoff, each, rate)
+    }
+  }
+
   amounts = national_queue.amounts(fund, queues, rate)
 
   var members = List.filled(districts.size, rounding.no_division())
   parallel.each_index(districts.size, at => {
+    invariant every k in 0..at { is_paid(members[k], amounts[k], districts[k], rate) }
+
     members[at] = if assessments[at].standing is :free {
       surveys[at] = Survey.empty()  // Its packed words make room for the amounts.
       rounding.pay(amounts[at], districts[at].members, rate)
@@ -57,7 +132,21 @@ pub fn divide(fund: Coins, districts: [District], edit surveys: [Survey]) -> Nat
     rate: members[at].explanation.rate,
   })
 
-  NationalDistribution { rate, districts: allotments, members }
+  answer = NationalDistribution { rate, districts: allotments, members }
+  prove every cutoff: Priority {
+    if are_amounts_at(cutoff, amounts, queues, rate) {
+      answer.is_of(districts) and answer.follows_the_queue(districts)
+    }
+  } by {
+    prove every at, each in districts {
+      answer.districts[at].amount == amount_at(cutoff, each, rate)
+    }
+
+    prove every at, each in districts { answer.districts[at].is_of(each, answer.members[at], rate) }
+    answer.one_cutoff_makes_one_queue(cutoff, districts)
+  }
+
+  answer
 }
 
 fn account_of(district: District, members: Capacity) -> Account {
@@ -69,6 +158,8 @@ fn account_of(district: District, members: Capacity) -> Account {
 data Assessment { due: Due, standing: Standing, rounded_down: i128 }
 
 fn assess(account: Account, rate: Rate) -> Assessment {
+  proved require are_uncrossed(account.pending)
+
   shares = shares_at(rate, account.pending)
   total = shares.due(rate)
   Assessment {

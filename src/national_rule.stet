@@ -2,6 +2,7 @@
 // src/rule.stet, shares and dues are in parts of a coin.
 
 import ./district { District }
+import ./due { Standing }
 import ./rate { Rate }
 import ./rule { spent }
 
@@ -10,8 +11,8 @@ pub spec fn cap_of(district: District) -> Int {
   if district.weight == 0 { district.least() } else { district.cap }
 }
 
-pub spec fn held(due: Int, floor: Int, cap: Int, rate: Rate) -> Int {
-  max(min(due, cap * rate.weight), floor * rate.weight)
+pub spec fn held(parts: Int, floor: Int, cap: Int, rate: Rate) -> Int {
+  max(min(parts, cap * rate.weight), floor * rate.weight)
 }
 
 pub spec fn held_due(district: District, rate: Rate) -> Int {
@@ -29,4 +30,12 @@ pub spec fn is_national_rate(rate: Rate, fund: Int, districts: [District]) -> Bo
   total_held(districts, rate) == fund * rate.weight and every lower: Rate {
     if lower.is_below(rate) { total_held(districts, lower) < fund * lower.weight }
   }
+}
+
+pub spec fn standing_of(district: District, rate: Rate) -> Standing {
+  opaque
+
+  parts = spent(district.members, rate)
+  if parts < district.floor * rate.weight { return :raised }
+  if parts > cap_of(district) * rate.weight { :capped } else { :free }
 }
