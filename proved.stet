@@ -1,9 +1,14 @@
 // Laws that follow from the claims in apportion.stet. If nobody is repeated, `divide` succeeds just
-// when `can_share` is true, and so does `divide_among_districts`, of the districts' narrowed terms.
+// when `can_share` is true, and so do both calls for districts, of the districts' narrowed terms.
 
-import ./apportion { District, Division, Rate, Recipient }
+part src/proofs/one_list
+
+import ./apportion { Coins, District, Division, NationalDistribution, Rate, Recipient }
 import ./src/limits
-import ./src/rule { have_distinct_ids, limited_share, remainder_of, rounded_down }
+import ./src/national { difference_shows }
+import ./src/national_rule { held_due, is_national_rate, standing_of, total_held }
+import ./src/national_search
+import ./src/rule { have_distinct_ids, limited_share, remainder_of, rounded_down, spent }
 import ./src/search
 
 // Each amount is within its limits, and is just the floor for someone who has no weight.
@@ -66,6 +71,42 @@ pub proof fn order_changes_nothing(
 
   nobody_gains(fund, first, a, second, b)
   nobody_gains(fund, second, b, first, a)
+}
+
+spec fn have_no_limits(districts: [District]) -> Bool {
+  every each in districts {
+    each.weight > 0 and each.floor == 0 and each.cap == Int.max_value()
+  }
+}
+
+spec fn everyone_in(districts: [District]) -> [Recipient] {
+  districts.flat_map(each => each.members)
+}
+
+spec fn amounts_in(divisions: [Division]) -> [Int] { divisions.flat_map(each => each.amounts) }
+
+// If no district has a floor, a cap or weight 0, a national rate pays just what one list would.
+pub proof fn unlimited_districts_are_one_list(
+  fund: Coins,
+  districts: [District],
+  paid: NationalDistribution,
+  one_list: Division,
+) {
+  spec everyone = everyone_in(districts)
+
+  require have_no_limits(districts), paid.keeps_the_rules(fund, districts)
+  require have_distinct_ids(everyone), one_list.keeps_the_rules(fund, everyone)
+
+  claim amounts_in(paid.members) == one_list.amounts
+
+  the_rates_are_equal(fund, districts, paid.rate, one_list.explanation.rate)
+  amounts_go_by_recipient(fund, everyone, one_list)
+  prove is_rounding(each => paid_to(each, everyone, one_list), everyone, paid.rate) by {
+    equal_rates_queue_alike(paid.rate, one_list.explanation.rate)
+  }
+
+  only_one_rounding_adds_up(fund, districts, paid, each => paid_to(each, everyone, one_list))
+  amounts_join_up(districts, paid.members, each => paid_to(each, everyone, one_list))
 }
 
 spec fn paid_to(recipient: Recipient, recipients: [Recipient], division: Division) -> Int {

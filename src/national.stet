@@ -85,6 +85,13 @@ pub spec fn NationalDistribution.follows_the_queue(self, districts: [District]) 
   }
 }
 
+pub spec fn NationalDistribution.keeps_the_rules(self, fund: Int, districts: [District]) -> Bool {
+  is_national_rate(@rate, fund, districts)
+    and @is_of(districts)
+    and @follows_the_queue(districts)
+    and @districts.sum(each => each.amount) == fund
+}
+
 spec fn can_share(fund: Int, districts: [District]) -> Bool {
   limits.can_share(fund, districts.map(each => each.narrowed_terms()))
     and every each in districts { each.can_be_satisfied() }
@@ -94,9 +101,7 @@ spec fn can_share(fund: Int, districts: [District]) -> Bool {
 pub fn divide(fund: Coins, districts: [District], edit surveys: [Survey]) -> NationalDistribution {
   proved require can_share(fund, districts), surveys.size == districts.size
   proved require every at, each in districts { surveys[at].is_of(each.members) }
-  claim is_national_rate(result.rate, fund, districts)
-  claim result.is_of(districts), result.follows_the_queue(districts)
-  claim result.districts.sum(each => each.amount) == fund
+  claim result.keeps_the_rules(fund, districts)
 
   accounts = List.filled_by(districts.size, at => account_of(districts[at], surveys[at].capacity))
   prove every at, each in districts { is_account_of(accounts[at], each) }

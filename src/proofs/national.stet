@@ -63,28 +63,23 @@ proof fn accounts_stand_for(districts: [District], accounts: [Account], fund: In
   }
 }
 
-// If nobody has less than they're owed, or nobody has more, one person's difference is in the
+// If nobody has less than they're owed, or nobody has more, any one difference is in the
 // total.
-pub proof fn difference_shows(
-  at: Int,
-  amounts: [Int],
-  members: [Recipient],
-  owed: fn(Recipient) -> Int,
-) {
-  spec excess = amounts.sum() - members.sum(owed)
+pub proof fn difference_shows<T: Exact>(at: Int, amounts: [Int], payees: [T], owed: fn(T) -> Int) {
+  spec excess = amounts.sum() - payees.sum(owed)
 
-  require amounts.size == members.size, 0 <= at < members.size
+  require amounts.size == payees.size, 0 <= at < payees.size
 
-  claim if (every k, each in members { amounts[k] >= owed(each) }) {
-    excess >= amounts[at] - owed(members[at])
+  claim if (every k, each in payees { amounts[k] >= owed(each) }) {
+    excess >= amounts[at] - owed(payees[at])
   } by {
-    prove amounts.without(at).sum() >= members.without(at).sum(owed)
+    prove amounts.without(at).sum() >= payees.without(at).sum(owed)
   }
 
-  claim if (every k, each in members { amounts[k] <= owed(each) }) {
-    excess <= amounts[at] - owed(members[at])
+  claim if (every k, each in payees { amounts[k] <= owed(each) }) {
+    excess <= amounts[at] - owed(payees[at])
   } by {
-    prove amounts.without(at).sum() <= members.without(at).sum(owed)
+    prove amounts.without(at).sum() <= payees.without(at).sum(owed)
   }
 }
 
