@@ -107,7 +107,7 @@ pub fn divide(fund: Coins, districts: [District], edit surveys: [Survey]) -> Nat
   prove every at, each in districts { is_account_of(accounts[at], each) }
   proof accounts_stand_for(districts, accounts, fund)
   rate = national_search.find_rate(fund, accounts)
-  assessments = parallel.map(accounts, account => assess(account, rate))
+  assessments = parallel.filled_by(districts.size, at => assess(accounts[at], rate))
   prove every at, each in districts { assessments[at].is_of(each, rate) }
   queues = List.filled_by(districts.size, at => queue_of(accounts[at], assessments[at]))
   prove every cutoff: Priority {

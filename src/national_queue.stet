@@ -97,7 +97,7 @@ fn winners_at(cutoff: Priority, queues: [Queue], multiplier: Multiplier) -> List
     result[at] == winners_in(each.waiting, multiplier.exact, cutoff)
   }
 
-  parallel.map(queues, queue => count_winners(queue.waiting, multiplier, cutoff))
+  parallel.filled_by(queues.size, at => count_winners(queues[at].waiting, multiplier, cutoff))
 }
 
 fn amounts_with(winners: [Int], queues: [Queue]) -> List<Coins> {
@@ -243,7 +243,7 @@ fn find_cutoff(fund: Int, start: Stretch, queues: [Queue], multiplier: Multiplie
     :narrowed(inner) => inner
   }
 
-  splits = parallel.map(queues, queue => split(queue.waiting, multiplier, stretch))
+  splits = parallel.filled_by(queues.size, at => split(queues[at].waiting, multiplier, stretch))
   var rest = List<Queue>(), left = fund
   for at, part in splits {
     invariant are_sound(rest)

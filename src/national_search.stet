@@ -120,7 +120,7 @@ fn Ledger.line_at(self, tried: Rate) -> Line {
   proved require @is_sound()
   claim result.at(tried) == @at(tried), result.weight >= 0
 
-  lines = parallel.map(@accounts, account => account.line_at(tried))
+  lines = parallel.filled_by(@accounts.size, at => @accounts[at].line_at(tried))
 
   var total = @settled
   for at, line in lines {
@@ -175,6 +175,8 @@ fn settle_members(fund: Coins, start: Span, ledger: Ledger) -> (Span, List<Searc
   lists = ledger.accounts.map(account => account.pending)
   var span = start, is_retry = false
   loop {
+    invariant span.holds(fund, ledger)
+
     outer = span.bracket()
     thresholds = pivots.choose(
       lists,

@@ -42,6 +42,19 @@ pub fn pay_all(fund: apportion.Coins, districts: [apportion.District]) -> apport
 
   apportion.divide_among_districts(fund, districts)
 }
+
+pub fn pay_alike(fund: apportion.Coins, districts: [apportion.District])
+    -> apportion.NationalDistribution {
+  claim if succeeds { result.districts.sum(each => each.amount) == fund }
+  claim if succeeds {
+    every at, each in districts {
+      each.floor <= result.districts[at].amount <= each.cap
+        and result.members[at].amounts.sum() == result.districts[at].amount
+    }
+  }
+
+  apportion.divide_at_national_rate(fund, districts)
+}
 END
 
 stet release

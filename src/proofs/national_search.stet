@@ -79,17 +79,25 @@ proof fn holding_scales(due: Int, floor: Int, cap: Int, tried: Rate, factor: Int
     == max(min(due * factor, cap * tried.weight * factor), floor * tried.weight * factor)
 }
 
+proof fn total_never_falls(accounts: [Account], low: Rate, high: Rate) {
+  require are_sound(accounts), not high.is_below(low)
+  claim total_at(low, accounts) * high.weight <= total_at(high, accounts) * low.weight
+
+  prove every each in accounts { each.at(low) * high.weight <= each.at(high) * low.weight } by {
+    amount_never_falls(each, low, high)
+  }
+
+  sum_le(accounts, each => each.at(low) * high.weight, each => each.at(high) * low.weight)
+}
+
 // If a rate falls short of the fund, so does any lower one.
 proof fn Ledger.lower_falls_short(self, fund: Coins, low: Rate, high: Rate) {
   require @is_sound()
   claim if not high.is_below(low) and @falls_short(fund, high) { @falls_short(fund, low) } by {
-    prove every each in @accounts { each.at(low) * high.weight <= each.at(high) * low.weight } by {
-      amount_never_falls(each, low, high)
-    }
-
-    sum_le(@accounts, each => each.at(low) * high.weight, each => each.at(high) * low.weight)
-    prove total_at(low, @accounts) * high.weight <= total_at(high, @accounts) * low.weight
+    total_never_falls(@accounts, low, high)
     prove @settled.at(low) * high.weight <= @settled.at(high) * low.weight
+    prove @at(low) * high.weight <= @at(high) * low.weight
+    rate.fractions_chain(@at(low), low.weight, @at(high), high.weight, fund, 1)
   }
 }
 
