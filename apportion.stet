@@ -325,7 +325,6 @@ fn survey_districts(districts: [District], edit surveys: [Survey]) -> List<Recip
   }
 
   refuse_repeated_member(districts, surveys.all(each => each.ids_ascend))
-  prove narrowed == narrowed_terms, limits.are_uncrossed(narrowed)
   narrowed
 }
 

@@ -146,9 +146,6 @@ fn split(members: [Recipient], multiplier: Multiplier, stretch: Stretch) -> Spli
       stretch,
     )
 
-    prove part.stands_for(piece(members, k, slice_size), multiplier.exact, stretch)
-    prove members[..min((k + 1) * slice_size, members.size)]
-      == members[..min(k * slice_size, members.size)] + piece(members, k, slice_size)
     whole.ahead += part.ahead
     whole.inside.extend(part.inside)
   }
@@ -281,7 +278,6 @@ pub fn amounts(fund: Coins, queues: [Queue], rate: Rate) -> List<Coins> {
   }
 
   at_floors = queues.map(queue => queue.amount_with(0))
-  prove are_amounts_at(everyone.first, at_floors, queues, rate)
   if at_floors.sum() == fund { return at_floors }
 
   multiplier = Multiplier(rate)

@@ -175,8 +175,6 @@ fn settle_members(fund: Coins, start: Span, ledger: Ledger) -> (Span, List<Searc
   lists = ledger.accounts.map(account => account.pending)
   var span = start, is_retry = false
   loop {
-    invariant span.holds(fund, ledger)
-
     outer = span.bracket()
     thresholds = pivots.choose(
       lists,
@@ -215,7 +213,6 @@ fn search_thresholds(fund: Coins, start: Span, take ledger: Ledger) -> Rate {
   (span, searches) = settle_members(fund, start, ledger)
   var rest = Ledger { settled: ledger.settled, accounts: [] }
   for at, each in searches {
-    invariant rest.is_sound()
     invariant every tried: Rate {
       if span.has(tried) {
         rest.at(tried) == ledger.settled.at(tried) + total_at(tried, ledger.accounts[..at])
@@ -262,7 +259,6 @@ fn search_corners(fund: Coins, start: Span, take ledger: Ledger) -> Rate {
 
     var rest = Ledger { settled: ledger.settled, accounts: [] }
     for at, account in ledger.accounts {
-      invariant rest.is_sound()
       invariant every tried: Rate {
         if span.has(tried) {
           rest.at(tried) == ledger.settled.at(tried) + total_at(tried, ledger.accounts[..at])

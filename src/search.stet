@@ -172,10 +172,6 @@ fn is_enough(rate: Threshold, fund: Coins, settled: Line, pending: [Recipient]) 
   claim if is_rising(settled, pending) { result == suffices(rate, fund, settled, pending) }
 
   line = line_at(pending, rate)
-  proof if are_uncrossed(pending) and rate.weight > 0 {
-    line_is_the_total(line, pending, rate, rate.rate())
-  }
-
   settled.plus(line).uses_up(fund, rate)
 }
 

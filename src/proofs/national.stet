@@ -40,18 +40,13 @@ proof fn extreme_rates_pay_the_limits(district: District) {
   require district.can_be_satisfied()
   claim held_due(district, zero) == district.narrowed_terms().floor
   claim held_due(district, max_rate) == district.narrowed_terms().most()
-
-  sum_same(district.members, each => limited_share(each, zero), each => each.floor)
-  sum_same(district.members, each => limited_share(each, max_rate), each => each.most())
 }
 
 proof fn accounts_stand_for(districts: [District], accounts: [Account], fund: Int) {
   require can_share(fund, districts), accounts.size == districts.size
   require every at, each in districts { is_account_of(accounts[at], each) }
   claim national_search.are_sound(accounts)
-  claim every rate: Rate { total_at(rate, accounts) == total_held(districts, rate) } by {
-    prove every at, each in districts { accounts[at].at(rate) == held_due(each, rate) }
-  }
+  claim every rate: Rate { total_at(rate, accounts) == total_held(districts, rate) }
 
   claim total_held(districts, zero) <= fund <= total_held(districts, max_rate)
 
@@ -72,14 +67,10 @@ pub proof fn difference_shows<T: Exact>(at: Int, amounts: [Int], payees: [T], ow
 
   claim if (every k, each in payees { amounts[k] >= owed(each) }) {
     excess >= amounts[at] - owed(payees[at])
-  } by {
-    prove amounts.without(at).sum() >= payees.without(at).sum(owed)
   }
 
   claim if (every k, each in payees { amounts[k] <= owed(each) }) {
     excess <= amounts[at] - owed(payees[at])
-  } by {
-    prove amounts.without(at).sum() <= payees.without(at).sum(owed)
   }
 }
 

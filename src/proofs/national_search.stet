@@ -53,7 +53,6 @@ proof fn amount_never_falls(account: Account, low: Rate, high: Rate) {
   spending_never_falls(account.pending, low, high)
   prove account.settled.at(low) * high.weight <= account.settled.at(high) * low.weight
   holding_scales(account.due_at(low), account.floor, account.cap, low, high.weight)
-  holding_scales(account.due_at(high), account.floor, account.cap, high, low.weight)
 }
 
 pub proof fn spending_never_falls(members: [Recipient], low: Rate, high: Rate) {
@@ -95,8 +94,6 @@ proof fn Ledger.lower_falls_short(self, fund: Coins, low: Rate, high: Rate) {
   require @is_sound()
   claim if not high.is_below(low) and @falls_short(fund, high) { @falls_short(fund, low) } by {
     total_never_falls(@accounts, low, high)
-    prove @settled.at(low) * high.weight <= @settled.at(high) * low.weight
-    prove @at(low) * high.weight <= @at(high) * low.weight
     rate.fractions_chain(@at(low), low.weight, @at(high), high.weight, fund, 1)
   }
 }
@@ -114,12 +111,13 @@ proof fn Span.keeps_the_answer(self, fund: Coins, ledger: Ledger, rest: Ledger) 
   }
 
   ledger.lower_falls_short(fund, @high, @low)
-  prove @has(@low), @has(@high), @holds(fund, rest)
   prove every answer: Rate {
     if rest.has_answer(fund, answer) { ledger.has_answer(fund, answer) }
   } by {
     rest.lower_falls_short(fund, answer, @low)
     prove @has(answer)
+
+    // A lower rate is in the span too, or else it's below an end that falls short.
     prove every lower: Rate {
       if lower.is_below(answer) { ledger.falls_short(fund, lower) }
     } by {

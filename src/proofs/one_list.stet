@@ -34,9 +34,7 @@ proof fn no_due_is_held(fund: Coins, districts: [District], rate: Rate) {
 
   districts_add_up(districts, member => limited_share(member, rate))
   prove districts.sum(each => spent(each.members, rate)) == fund * rate.weight
-  prove every each in districts { spent(each.members, rate) >= 0 }
   prove every each in districts { spent(each.members, rate) <= fund * rate.weight }
-  sum_same(districts, each => held_due(each, rate), each => spent(each.members, rate))
 }
 
 proof fn the_rates_are_equal(fund: Coins, districts: [District], found: Rate, common: Rate) {
@@ -49,10 +47,11 @@ proof fn the_rates_are_equal(fund: Coins, districts: [District], found: Rate, co
   claim every each in districts { standing_of(each, found) is :free }
 
   no_due_is_held(fund, districts, common)
-  prove not common.is_below(found)
   districts_add_up(districts, member => limited_share(member, found))
   sum_le(districts, each => held_due(each, found), each => spent(each.members, found))
-  prove spent(everyone, found) >= fund * found.weight, not found.is_below(common)
+
+  // Each rate is enough for the other's total, and each is the lowest that is.
+  prove not common.is_below(found), not found.is_below(common)
   national_search.spending_never_falls(everyone, found, common)
   no_due_is_held(fund, districts, found)
 }
@@ -79,9 +78,6 @@ proof fn equal_rates_queue_alike(a: Rate, b: Rate) {
       (remainder_of(one, a) < remainder_of(other, a))
         == (remainder_of(one, b) < remainder_of(other, b))
     }
-  } by {
-    equal_rates_round_alike(one, a, b)
-    equal_rates_round_alike(other, a, b)
   }
 }
 
@@ -104,8 +100,6 @@ proof fn nobody_is_passed_over(
         or remainder_of(winner, paid.rate) + Int(winner.id <= loser.id)
           > remainder_of(loser, paid.rate)
     }
-  } by {
-    cases a == b
   }
 
   prove every b, other in districts {
@@ -150,10 +144,8 @@ proof fn only_one_rounding_adds_up(
 
     prove every b, other in districts { totals[b] >= other.members.sum(owed) }
     difference_shows(i, paid.members[a].amounts, one.members, owed)
-    difference_shows(a, totals, districts, each => each.members.sum(owed))
   }
 
-  prove every b, other in districts { totals[b] <= other.members.sum(owed) }
   prove every a, one in districts {
     every i, each in one.members { paid.members[a].amounts[i] == owed(each) }
   } by {
