@@ -44,8 +44,57 @@ whatever the caller gives it.
 | `explanation.reason(recipient, position)` | One recipient's amount, their exact share, and what was done to it, in constant time. It takes the terms and position on trust, so pass those of the list that was divided. |
 | `divide_among_districts(fund, districts)` | A `Distribution`, with a Division among the `districts`, and one for each district's `members`. A district is held within its own limits, and within what its members can share. |
 | `distribution.district_reason(position)` | A district's reason. It goes by `distribution.terms`, which has those narrowed limits. A district's own would give a wrong answer. |
+| `divide_at_national_rate(fund, districts)` | A `NationalDistribution`, with the national `rate`, an `Allotment` for each of the `districts`, and a Division for each district's `members`. |
 
 A request that can't be met fails with `Impossible` or `ImpossibleDistrict`, which say why.
+
+## One national rate
+Choose `divide_at_national_rate` when the same terms should get the same amount in every district,
+but districts have floors or caps to keep. Choose `divide_among_districts` when a district's weight
+should decide its amount, so that each has a rate of its own. The two take the same request, and
+give the same refusals. If no district has a limit or weight 0, `divide` pays what a national rate
+would, and is faster.
+
+```stet
+pub fn pay_three_districts() {
+  coast = [Recipient { id: 1, weight: 1 }, Recipient { id: 2, weight: 1 }]
+  hills = [Recipient { id: 3, weight: 1 }, Recipient { id: 4, weight: 1, cap: 20 }]
+  plain = [Recipient { id: 5, weight: 1 }, Recipient { id: 6, weight: 2 }]
+  paid = apportion.divide_at_national_rate(120, [
+    apportion.District { id: 1, weight: 1, cap: 21, members: coast },
+    apportion.District { id: 2, weight: 1, floor: 50, members: hills },
+    apportion.District { id: 3, weight: 1, members: plain },
+  ])
+
+  Console.print("{paid.rate}: {paid.members.map(division => division.amounts)}")
+  for allotment in paid.districts { Console.print("{allotment}") }
+  Console.print("{paid.members[2].explanation.reason(plain[1], 1)}")
+}
+```
+
+    49/3: [[11, 10], [30, 20], [16, 33]]
+    21, from a due of 32 + 2/3, capped, paid at a rate of 21/2
+    50, from a due of 32 + 2/3, raised, paid at a rate of 30
+    49, from a due of 49, free, paid at a rate of 49/3
+    33, from a share of 32 + 2/3, rounded up
+
+A district's *due* is the exact total of its members' limited shares. The national rate is the lowest
+at which the dues, each held within its district's floor and cap, add up to the fund. A district's
+weight only matters if it's 0, and then the least that it and its members need counts as its cap.
+
+An `Allotment` has the district's `amount`, its `due` at the national rate, its `standing`, and the
+`rate` at which its members were paid. A `Due` is `whole` coins, and `remainder` over `divisor`.
+
+| Standing | Its due is | What it gets |
+|-|-|-|
+| `:raised` | below its floor | Its floor, which its members divide as one list, at their own rate. |
+| `:capped` | above its cap | Its cap, in the same way. |
+| `:free` | within its limits, or equal to one | Whatever its members get at the national rate, which can be a coin or more from its due. |
+
+The free districts' members form one queue for the leftover coins, and get at most one each. A
+district that rounding down left below its floor first gets what it lacks, for its earliest members.
+The other coins go down the queue, passing over anyone whose district has reached its cap. Each
+district's `explanation` counts only its own members, and names the last of them to get a coin.
 
 ## Repeats
 An identifier is any Int, and names one person in the whole request. Districts have their own, so a
@@ -99,6 +148,24 @@ of that and the amounts 0.4, and the most that's been measured is 2.6. A search 
 sixteenth of a long list. If more than that meet a limit at or near the common rate, as when arrears
 are paid in full, it makes more passes instead. Such funds have taken up to 1.5 s on 4 cores.
 
+A national rate is found and paid by the wide code, in some twenty passes, so it takes longer. Only
+raised and capped districts are paid by the packed code. Its time is about linear in the members and
+the districts, however many meet a limit. These times are from a slower machine than those above, so
+the district call's time for the same request is in brackets.
+
+| A national rate for 50 million, on 4 cores | Ascending identifiers | Scattered |
+|-|-:|-:|
+| A pension roll in 400 districts | 2.4 s (0.14) | 2.5 s (0.6) |
+| The same in 50,000 | 2.3 s (0.19) | 2.7 s (0.6) |
+| In 500,000 | 3.1 s (0.5) | 3.1 s (0.9) |
+| In 5 million | 8.2 s (3.0) | 8.3 s (3.4) |
+| Identical terms, in 400 districts | 2.1 s (0.6) | 2.5 s (0.9) |
+| Weights up to 2^63, in 400 districts | 3.6 s (1.0) | 3.7 s (1.4) |
+
+About a third of those districts are raised, and a third capped. To repeat them, build and run
+bench/national_rate.stet as above. In 400 districts, the most that's been measured for any roll is
+2.53 GB and 6.4 s.
+
 Time is about linear in the list's size, in any order. Samples are taken at fixed places, but the
 search turns to medians when they mislead it.
 `STET_CORES` limits the threads. Inside a server's request, Stet runs the work on one.
@@ -135,23 +202,44 @@ These are proved of `divide_among_districts`, again on every call that returns:
 - It refuses no other request that could be paid, with just the least for a district or member of
   weight 0. What a refusal says of the fund, a district or a member is true.
 
-The claims are in apportion.stet and proved.stet, in words that src/rule.stet, src/repeats.stet and
-src/membership.stet define. They rest on claims for each step: the check for repeats, the packing and
-its totals, both searches, the share arithmetic, the rounding and the selection. Those include that
-the wrapping difference in `LaneRate.times` is the true one.
+These are proved of `divide_at_national_rate`, again on every call that returns:
+- The amounts add up to the fund, and each district's members get exactly its amount. Every district
+  and every member is within their own floor and cap, and a district of weight 0 gets just the least.
+- The national rate is the lowest at which the held dues add up to the fund, and each district's due
+  and standing are the true ones at that rate.
+- A raised or capped district gets exactly that limit, and divides it by the rules for one list.
+- In free districts, each member gets their limited share at the national rate, rounded down, and at
+  most one coin more if it has a remainder. Two with identical terms differ by at most one coin.
+- Whoever got such a coin is ahead of anyone in their district who didn't. They're ahead of anyone in
+  another free district who didn't too, unless their own got just its floor or the other its cap.
+- If no district has a floor, a cap or weight 0, everyone gets what `divide` would give them.
+- Each member's reason gives the amount that they were paid.
+- It refuses just the requests that `divide_among_districts` does. It names the same repeat, and what
+  any other refusal says is true.
+
+The claims are in apportion.stet and proved.stet, in words that src/rule.stet, src/national_rule.stet,
+src/national.stet, src/repeats.stet and src/membership.stet define. They rest on claims for each step:
+the check for repeats, the packing and its totals, the searches, the share arithmetic, the rounding
+and the selection. Those include that the wrapping difference in `LaneRate.times` is the true one.
 Nothing is proved of the samples or of Newton's method, and no answer depends on them being right.
 
 These are only tested:
 - **That a call returns.** Overflow and indexes are checked at run time wherever they aren't proved,
   and the loops aren't proved to end. So a slip could still make a possible request panic or hang.
-  test/odd.sh looks for one among a thousand oddly shaped lists.
+  test/odd.sh looks for one among a thousand oddly shaped lists, and test/national_rate.sh does so
+  in districts. In particular, the national queue's search stops when it has checked that a cutoff
+  uses up the fund, and that there always is one is only tested.
 - **That the number of threads changes nothing.** The proofs take it from Stet that a parallel loop
   gives a plain loop's result. test/threads.sh compares the answers for a million on 1, 2, 3 and 8,
-  and test/repeats.sh the refusals for 50 million on 1, 3 and 8.
+  and test/repeats.sh the refusals for 50 million on 1, 3 and 8. test/national_rate.sh checks a
+  national rate for 50 million on those three.
 - **That memory stays under 3 GB.** test/memory.sh measures funds at and near everyone's limits, and
-  slow/memory.sh, which takes about 8 minutes, measures 48 drawn rolls of 50 million.
+  test/national_rate.sh one national rate. slow/memory.sh, which takes about half an hour, measures
+  all three calls on 48 drawn rolls of 50 million.
+- That the order of districts and members changes nothing at a national rate, and that the two calls
+  for districts choose the same refusal if several are true.
 - That a refusal for their limits names the first recipient or district, if several are at fault.
-- That the rate is in lowest terms, and all the wording.
+- That each rate is in lowest terms, and all the wording.
 - That an ordinary roll takes the packed code, and that ascending identifiers are seen to ascend.
 
 The tests compare amounts and explanations with a model that sorts and uses unbounded integers.
