@@ -4,7 +4,8 @@ A Stet package that divides a fund exactly among tens of millions of recipients,
 within each one's floor and cap. It uses every core, and takes the list in any order.
 
 Add it to a project with `stet add DIR office/apportion`, where DIR is this folder. That project's
-first `stet prove` or release proves part of the package again, which takes 20 to 40 s on 4 cores.
+first `stet prove` or release proves part of the package again, which takes up to 2 minutes on
+4 cores.
 
 ```stet
 import office/apportion { Recipient }
