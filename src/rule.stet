@@ -68,6 +68,12 @@ pub spec fn is_over_cap(recipient: Recipient, rate: Rate) -> Bool {
   recipient.weight * rate.coins > recipient.cap * rate.weight
 }
 
+// Whether a smallest payment leaves someone out. It never overrides a floor.
+pub spec fn is_left_out(recipient: Recipient, first_rate: Rate, smallest_payment: Int) -> Bool {
+  recipient.floor == 0
+    and limited_share(recipient, first_rate) < smallest_payment * first_rate.weight
+}
+
 // Each amount is less than a coin from that recipient's limited share.
 pub spec fn are_at_rate(amounts: [Int], recipients: [Recipient], rate: Rate) -> Bool {
   amounts.size == recipients.size and every at, each in recipients {

@@ -142,3 +142,10 @@ pub fn division(fund: Int, recipients: [Recipient]) -> Division? {
 pub fn amounts(fund: Int, recipients: [Recipient]) -> List<Int>? {
   (try division(fund, recipients)).amounts
 }
+
+// Nobody gets less than their floor, so only someone who has none can be left out.
+pub fn is_left_out(recipient: Recipient, first_rate: Fraction, smallest_payment: Int) -> Bool {
+  is_too_small =
+    limited_share(recipient, first_rate).compare(first_rate.bottom.mul_int(smallest_payment)) < 0
+  is_too_small and recipient.floor == 0
+}

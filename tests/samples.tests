@@ -67,6 +67,16 @@ pub fn possible_fund(recipients: [Recipient], edit rng: Rng) -> Coins {
   }
 }
 
+// Only someone with no floor can be left out, so most of these have none.
+pub fn with_few_floors(kind: Kind, count: Size, edit rng: Rng) -> List<Recipient> {
+  var drawn = recipients(kind, count, edit rng)
+  for edit each in drawn {
+    if rng.chance(0.75) { each.floor = 0 }
+  }
+
+  drawn
+}
+
 // Cuts a roll into districts that can each be satisfied. Some are empty, and some have no weight.
 pub fn districts(roll: [Recipient], count: Size, edit rng: Rng) -> List<District> {
   var cuts = List.filled_by(count + 1, _ => rng.below(roll.size + 1)).sorted()
