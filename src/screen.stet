@@ -4,7 +4,7 @@
 // where someone who is left out keeps their place, on terms that can't be paid.
 
 import ./rate { Rate, compare_products }
-import ./rule { limited_share }
+import ./rule
 import ./slices { map_slices }
 import ./terms { Coins, Recipient }
 
@@ -56,6 +56,15 @@ pub fn Screen.copy_of(self, recipients: [Recipient]) -> List<Recipient> {
 // Gives `use` a short list as the screen shows it. It's only copied if there's a smallest payment.
 pub inline fn Screen.show<U: Owned>(self, few: [Recipient], use: fn([Recipient]) -> U) -> U {
   if @smallest_payment == 0 { use(few) } else { use(@copy_of(few)) }
+}
+
+// Returns what `summarize` makes of each slice, as the screen shows it.
+pub inline fn Screen.map_slices<U: Owned>(
+  self,
+  recipients: [Recipient],
+  summarize: pure fn([Recipient]) -> U,
+) -> List<U> {
+  map_slices(recipients, slice => @show(slice, summarize))
 }
 
 // How many a screen leaves out of a list, and the most that the rest can take.

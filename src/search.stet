@@ -6,6 +6,7 @@
 // Each round only visits the recipients who still have a threshold inside the bracket. For a
 // long list, samples usually supply a first bracket that leaves only a few percent of them.
 // They aren't copied out of the list until they're few, so memory hardly depends on the fund.
+// Until then, the list is read through a screen, which hides anyone who has been left out.
 
 part proofs/search
 
@@ -15,7 +16,8 @@ import sorted
 import ./limits { are_uncrossed }
 import ./rate { Rate }
 import ./rule { is_common_rate, limited_share, spent }
-import ./slices { map_slices, piece, pieces_add_up, read_ahead, slice_size }
+import ./screen { Screen, no_screen }
+import ./slices { piece, pieces_add_up, read_ahead, slice_size }
 import ./terms { Coins, Recipient, Weight }
 
 // Choosing among this many thresholds takes four passes, and leaves about an eighth of the rest.
@@ -120,32 +122,24 @@ pub fn Line.uses_up(self, fund: Coins, rate: Threshold) -> Bool {
 }
 
 // The line that the recipients' total is on at this rate.
-pub fn line_at(recipients: [Recipient], rate: Threshold) -> Line {
-  claim if are_uncrossed(recipients) { result.is_of(recipients, rate) }
-  claim if are_uncrossed(recipients) and rate.weight > 0 {
-    result.at(rate.rate()) == spent(recipients, rate.rate())
+pub fn line_at(recipients: [Recipient], rate: Threshold, screen: Screen = no_screen) -> Line {
+  spec seen = screen.view_of(recipients)
+
+  claim if are_uncrossed(seen) { result.is_of(seen, rate) }
+  claim if are_uncrossed(seen) and rate.weight > 0 {
+    result.at(rate.rate()) == spent(seen, rate.rate())
   } by {
-    line_is_the_total(result, recipients, rate, rate.rate())
+    line_is_the_total(result, seen, rate, rate.rate())
   }
 
-  if recipients.size <= slice_size { return slice_line_at(recipients, rate) }
+  if recipients.size <= slice_size {
+    return screen.show(recipients, few => slice_line_at(few, rate))
+  }
 
-  lines = map_slices(recipients, slice => slice_line_at(slice, rate))
-  proof if are_uncrossed(recipients) {
-    pieces_add_up(
-      recipients,
-      slice_size,
-      each => fixed_below(each, rate),
-      lines,
-      line => line.fixed,
-    )
-    pieces_add_up(
-      recipients,
-      slice_size,
-      each => weight_below(each, rate),
-      lines,
-      line => line.weight,
-    )
+  lines = screen.map_slices(recipients, slice => slice_line_at(slice, rate))
+  proof if are_uncrossed(seen) {
+    pieces_add_up(seen, slice_size, each => fixed_below(each, rate), lines, line => line.fixed)
+    pieces_add_up(seen, slice_size, each => weight_below(each, rate), lines, line => line.weight)
   }
 
   var total = Line {}
@@ -168,10 +162,18 @@ fn slice_line_at(recipients: [Recipient], rate: Threshold) -> Line {
   line
 }
 
-fn is_enough(rate: Threshold, fund: Coins, settled: Line, pending: [Recipient]) -> Bool {
-  claim if is_rising(settled, pending) { result == suffices(rate, fund, settled, pending) }
+fn is_enough(
+  rate: Threshold,
+  fund: Coins,
+  settled: Line,
+  pending: [Recipient],
+  screen: Screen = no_screen,
+) -> Bool {
+  spec seen = screen.view_of(pending)
 
-  line = line_at(pending, rate)
+  claim if is_rising(settled, seen) { result == suffices(rate, fund, settled, seen) }
+
+  line = line_at(pending, rate, screen)
   settled.plus(line).uses_up(fund, rate)
 }
 
@@ -207,15 +209,15 @@ fn Search.new(bracket: Bracket, settled: Line, recipients: [Recipient]) -> Searc
 }
 
 // A search of a whole list, or none if it would have to copy too many.
-fn Search.if_few(bracket: Bracket, recipients: [Recipient]) -> Search? {
-  claim if result is some(search) { search.bracket == bracket }
-  claim if are_uncrossed(recipients) and result is some(search) {
-    search.stands_for(Line {}, recipients)
-  }
+fn Search.if_few(bracket: Bracket, recipients: [Recipient], screen: Screen) -> Search? {
+  spec seen = screen.view_of(recipients)
 
-  parts = settle(recipients, bracket)
+  claim if result is some(search) { search.bracket == bracket }
+  claim if are_uncrossed(seen) and result is some(search) { search.stands_for(Line {}, seen) }
+
+  parts = settle(recipients, bracket, screen)
   if parts.sum(part => part.offsets.size) > max_copied(recipients.size) { return none }
-  Search.of_parts(bracket, Line {}, recipients, parts)
+  Search.of_parts(bracket, Line {}, recipients, parts, screen)
 }
 
 pub fn Search.of_parts(
@@ -223,40 +225,49 @@ pub fn Search.of_parts(
   settled: Line,
   recipients: [Recipient],
   parts: [Part],
+  screen: Screen = no_screen,
 ) -> Search {
-  spec is_sound = is_rising(settled, recipients) and are_parts_of(parts, recipients, bracket)
+  spec seen = screen.view_of(recipients)
+  spec is_sound = is_rising(settled, seen) and are_parts_of(parts, seen, bracket)
 
   claim result.bracket == bracket
-  claim if is_sound { result.stands_for(settled, recipients) }
+  claim if is_sound { result.stands_for(settled, seen) }
 
   var search = Search { bracket, settled, pending: [] }
   search.pending.reserve_exact(parts.sum(part => part.offsets.size))
   for k, part in parts {
-    spec done = recipients[..min(k * slice_size, recipients.size)]
+    spec done = seen[..min(k * slice_size, recipients.size)]
 
     invariant if is_sound { search.stands_for(settled, done) }
 
     slice = recipients.chunk_up_to(k, slice_size)
     search.settled = search.settled.plus(part.settled)
-    copy_out(slice, part.offsets, edit search.pending)
+    copy_out(slice, part.offsets, screen, edit search.pending)
   }
 
   search
 }
 
-fn copy_out(recipients: [Recipient], offsets: [u16], edit pending: List<Recipient>) {
-  claim pending == old pending + picked(recipients, offsets)
+fn copy_out(
+  recipients: [Recipient],
+  offsets: [u16],
+  screen: Screen,
+  edit pending: List<Recipient>,
+) {
+  claim pending == old pending + picked(screen.view_of(recipients), offsets)
 
-  for offset in offsets { pending.push(recipients[offset]) }
+  for offset in offsets { pending.push(screen.apply(recipients[offset])) }
 }
 
 // One slice of a search, with the offsets of its pending in place of copies.
 pub data Part { settled: Line, offsets: List<u16> }
 
-pub fn settle(recipients: [Recipient], bracket: Bracket) -> List<Part> {
-  claim if are_uncrossed(recipients) { are_parts_of(result, recipients, bracket) }
+pub fn settle(recipients: [Recipient], bracket: Bracket, screen: Screen = no_screen) -> List<Part> {
+  spec seen = screen.view_of(recipients)
 
-  map_slices(recipients, slice => settle_slice(slice, bracket))
+  claim if are_uncrossed(seen) { are_parts_of(result, seen, bracket) }
+
+  screen.map_slices(recipients, slice => settle_slice(slice, bracket))
 }
 
 fn settle_slice(recipients: [Recipient], bracket: Bracket) -> Part {
@@ -302,10 +313,11 @@ fn choose_pivots(
   pending: [Recipient],
   bracket: Bracket,
   count: Size = pivot_count,
+  screen: Screen = no_screen,
 ) -> List<Threshold> {
   var rng = random.new(pending.size), pivots = List<Threshold>()
   for _ in 0..count {
-    recipient = pending[rng.below(pending.size)]
+    recipient = screen.apply(pending[rng.below(pending.size)])
     for threshold in [floor_threshold(recipient), cap_threshold(recipient)] {
       if pivots.size < count and bracket.surrounds(threshold) { pivots.push(threshold) }
     }
@@ -317,8 +329,13 @@ fn choose_pivots(
 
 // The median of each slice's thresholds inside the bracket, in order. At most half of all those
 // thresholds lie between two neighboring medians, however the list is arranged.
-fn slice_medians(pending: [Recipient], bracket: Bracket) -> List<Threshold> {
-  var medians = map_slices(pending, slice => median_inside(bracket, slice)).filter_map(each => each)
+fn slice_medians(
+  pending: [Recipient],
+  bracket: Bracket,
+  screen: Screen = no_screen,
+) -> List<Threshold> {
+  var medians =
+    screen.map_slices(pending, slice => median_inside(bracket, slice)).filter_map(each => each)
   medians.sort_with(Threshold.is_below)
   medians
 }
@@ -351,13 +368,16 @@ fn Bracket.between(
   fund: Coins,
   settled: Line,
   pending: [Recipient],
+  screen: Screen = no_screen,
 ) -> Bracket {
-  claim if @holds(fund, settled, pending) { result.holds(fund, settled, pending) }
+  spec seen = screen.view_of(pending)
+
+  claim if @holds(fund, settled, seen) { result.holds(fund, settled, seen) }
 
   var inner = self, from: Size = 0, to = pivots.size
   while from < to {
     middle = (from + to) / 2
-    inner.exclude(pivots[middle], fund, settled, pending)
+    inner.exclude(pivots[middle], fund, settled, pending, screen)
     if pivots[middle].is_below(inner.high) { from = middle + 1 } else { to = middle }
   }
 
@@ -380,12 +400,12 @@ fn narrow_by(
 }
 
 // The bracket around the rates that some samples need for their part of the fund.
-fn guess_bracket(fund: Coins, recipients: [Recipient]) -> Bracket {
+fn guess_bracket(fund: Coins, recipients: [Recipient], screen: Screen = no_screen) -> Bracket {
   size = recipients.size.isqrt()
   sample_fund = Int(i128(fund) * size / recipients.size)
   brackets = parallel.filled_by(sample_count, k => {
     var rng = random.stream(recipients.size, k)
-    sample = List.filled_by(size, _ => recipients[rng.below(recipients.size)])
+    sample = List.filled_by(size, _ => screen.apply(recipients[rng.below(recipients.size)]))
     finish(sample_fund, narrow(sample_fund, Bracket {}, Line {}, sample)).bracket
   })
 
@@ -400,52 +420,58 @@ fn guess_bracket(fund: Coins, recipients: [Recipient]) -> Bracket {
 
 // Starts from any bracket, in one pass. Returns none if it turns out not to hold the answer, or
 // leaves too many pending.
-fn try_bracket(fund: Coins, bracket: Bracket, recipients: [Recipient]) -> Search? {
-  claim if are_uncrossed(recipients) and result is some(found) {
-    found.leads_to(fund, Line {}, recipients)
-  }
+fn try_bracket(
+  fund: Coins,
+  bracket: Bracket,
+  recipients: [Recipient],
+  screen: Screen = no_screen,
+) -> Search? {
+  spec seen = screen.view_of(recipients)
 
-  search = try Search.if_few(bracket, recipients)
-  proof search.is_on_course(fund, Line {}, recipients)
+  claim if are_uncrossed(seen) and result is some(found) { found.leads_to(fund, Line {}, seen) }
+
+  search = try Search.if_few(bracket, recipients, screen)
+  proof search.is_on_course(fund, Line {}, seen)
   if is_enough(bracket.low, fund, search.settled, search.pending) { return none }
   if is_enough(bracket.high, fund, search.settled, search.pending) { search } else { none }
 }
 
-fn begin(fund: Coins, recipients: [Recipient]) -> Search {
-  claim if Bracket {}.holds(fund, Line {}, recipients) {
-    result.leads_to(fund, Line {}, recipients)
-  }
+fn begin(fund: Coins, recipients: [Recipient], screen: Screen = no_screen) -> Search {
+  spec seen = screen.view_of(recipients)
+
+  claim if Bracket {}.holds(fund, Line {}, seen) { result.leads_to(fund, Line {}, seen) }
 
   guessed = if recipients.size < min_sampled_size {
     none
   } else {
-    try_bracket(fund, guess_bracket(fund, recipients), recipients)
+    try_bracket(fund, guess_bracket(fund, recipients, screen), recipients, screen)
   }
 
   if recipients.size <= max_copied(recipients.size) {
-    return guessed else narrow(fund, Bracket {}, Line {}, recipients)
+    return guessed else screen.show(recipients, few => narrow(fund, Bracket {}, Line {}, few))
   }
 
-  guessed else narrow_in_place(fund, recipients)
+  guessed else narrow_in_place(fund, recipients, screen)
 }
 
 // Goes over the whole list until few enough are pending to copy. If the pivots don't manage that,
 // each round of medians halves the thresholds that are left, so five rounds do.
-fn narrow_in_place(fund: Coins, recipients: [Recipient]) -> Search {
-  spec is_held = Bracket {}.holds(fund, Line {}, recipients)
+fn narrow_in_place(fund: Coins, recipients: [Recipient], screen: Screen = no_screen) -> Search {
+  spec seen = screen.view_of(recipients)
+  spec is_held = Bracket {}.holds(fund, Line {}, seen)
 
-  claim if is_held { result.leads_to(fund, Line {}, recipients) }
+  claim if is_held { result.leads_to(fund, Line {}, seen) }
 
   var bracket = Bracket {}
-  var pivots = choose_pivots(recipients, bracket, long_pivot_count)
+  var pivots = choose_pivots(recipients, bracket, long_pivot_count, screen)
   loop {
-    bracket = bracket.between(pivots, fund, Line {}, recipients)
-    if Search.if_few(bracket, recipients) is some(search) {
-      proof search.is_on_course(fund, Line {}, recipients)
+    bracket = bracket.between(pivots, fund, Line {}, recipients, screen)
+    if Search.if_few(bracket, recipients, screen) is some(search) {
+      proof search.is_on_course(fund, Line {}, seen)
       return search
     }
 
-    pivots = slice_medians(recipients, bracket)
+    pivots = slice_medians(recipients, bracket, screen)
   }
 }
 
@@ -501,8 +527,11 @@ inline fn Bracket.exclude(
   fund: Coins,
   settled: Line,
   pending: [Recipient],
+  screen: Screen = no_screen,
 ) {
-  claim if (old self).holds(fund, settled, pending) { @holds(fund, settled, pending) }
+  spec seen = screen.view_of(pending)
+
+  claim if (old self).holds(fund, settled, seen) { @holds(fund, settled, seen) }
   claim not @surrounds(threshold)
   claim every limit: Threshold {
     if @surrounds(limit) { (old self).surrounds(limit) }
@@ -514,7 +543,11 @@ inline fn Bracket.exclude(
 
   if not @surrounds(threshold) { return }
 
-  if is_enough(threshold, fund, settled, pending) { @high = threshold } else { @low = threshold }
+  if is_enough(threshold, fund, settled, pending, screen) {
+    @high = threshold
+  } else {
+    @low = threshold
+  }
 }
 
 pub fn Line.rate_for(self, fund: Coins) -> Rate {
@@ -526,19 +559,21 @@ pub fn Line.rate_for(self, fund: Coins) -> Rate {
 
 // The lowest rate at which the limited shares add up to the fund. The fund has to be more than
 // the floors need, and no more than the recipients can take.
-pub fn find_rate(fund: Coins, recipients: [Recipient]) -> Rate {
-  claim if are_uncrossed(recipients) and fund > recipients.sum(each => each.floor) {
-    is_common_rate(result, fund, recipients)
+pub fn find_rate(fund: Coins, recipients: [Recipient], screen: Screen = no_screen) -> Rate {
+  spec seen = screen.view_of(recipients)
+
+  claim if are_uncrossed(seen) and fund > seen.sum(each => each.floor) {
+    is_common_rate(result, fund, seen)
   }
 
-  prove if are_uncrossed(recipients) and fund > recipients.sum(each => each.floor) {
-    Bracket {}.holds(fund, Line {}, recipients)
+  prove if are_uncrossed(seen) and fund > seen.sum(each => each.floor) {
+    Bracket {}.holds(fund, Line {}, seen)
   }
 
   search = if recipients.size <= max_few {
-    finish_few(fund, Bracket {}, Line {}, recipients)
+    screen.show(recipients, few => finish_few(fund, Bracket {}, Line {}, few))
   } else {
-    finish(fund, begin(fund, recipients))
+    finish(fund, begin(fund, recipients, screen))
   }
 
   search.settled.rate_for(fund)

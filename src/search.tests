@@ -134,3 +134,31 @@ test "few are copied out of a long list, wherever its thresholds crowd and howev
   expect "{finish(fund, narrow_in_place(fund, recipients)).settled.rate_for(fund)}"
     == model.common_rate(fund, recipients)?.lowest_terms()
 }
+
+// The screen leaves out about half of those who have no floor.
+fn expect_the_rests_rate(kind: Kind, count: Size, edit rng: random.Rng) {
+  recipients = samples.with_few_floors(kind, count, edit rng)
+  someone = recipients[rng.below(count)]
+  screen = Screen {
+    smallest_payment: someone.cap / 2 + 1,
+    first_rate: Rate { coins: someone.cap / 2 + 1, weight: max(someone.weight, 1) },
+  }
+
+  rest = recipients.filter(one => not screen.leaves_out(one))
+  fund = samples.possible_fund(rest, edit rng)
+  if fund == rest.sum(one => one.floor) { return }
+
+  expected = find_rate(fund, rest)
+  expect find_rate(fund, recipients, screen) == expected
+  expect finish(fund, narrow_in_place(fund, recipients, screen)).settled.rate_for(fund) == expected
+}
+
+test "through a screen, it finds the rate of the rest" (kind: Kind, count: u8, seed: Int) {
+  var rng = random.new(seed)
+  expect_the_rests_rate(kind, Int(count) + 1, edit rng)
+}
+
+test "through a screen, it finds the rate of the rest of a long list" {
+  var rng = random.new(each(1..3))
+  expect_the_rests_rate(each(Kind.all), each(min_sampled_size, 3 * slice_size), edit rng)
+}
