@@ -6,10 +6,11 @@ import ./limits { Capacity, CrossedLimits, are_uncrossed }
 import ./packed_rounding { LaneRate }
 import ./packed_search
 import ./packing { Roll, are_words_of }
-import ./rate
+import ./rate { Rate }
 import ./rounding { Division }
 import ./rule { have_ascending_ids, is_common_rate }
 import ./sampling
+import ./screen { Screen, no_screen }
 import ./search
 import ./terms { Coins, Recipient }
 
@@ -42,10 +43,38 @@ pub fn Survey.new(recipients: [Recipient]) -> Survey fails CrossedLimits {
   Survey { capacity: roll.summary.capacity, ids_ascend: roll.summary.ids_ascend, roll }
 }
 
-pub fn Survey.divide(take self, fund: Coins, recipients: [Recipient]) -> Division {
+// The rate that `divide` would pay.
+pub fn Survey.rate(self, fund: Coins, recipients: [Recipient]) -> Rate {
   require @capacity.least <= fund <= @capacity.most
   proved require @is_of(recipients)
-  claim result.is_fair(fund, recipients)
+  claim is_common_rate(result, fund, recipients)
+
+  if fund > @capacity.least { search.find_rate(fund, recipients) } else { rate.zero }
+}
+
+// Makes this a survey of the list as the screen shows it, and returns how many that leaves out.
+pub fn Survey.leave_out(edit self, recipients: [Recipient], screen: Screen) -> Size {
+  proved require @is_of(recipients)
+  claim @is_of(screen.view_of(recipients)), @capacity.least == old @capacity.least
+  claim result == rule.count_left_out(recipients, screen.first_rate, screen.smallest_payment)
+
+  rest = screen.rest_of(recipients)
+  @capacity.most = rest.most
+  @roll = none
+  rest.left_out
+}
+
+pub fn Survey.divide(
+  take self,
+  fund: Coins,
+  recipients: [Recipient],
+  screen: Screen = no_screen,
+) -> Division {
+  spec seen = screen.view_of(recipients)
+
+  require @capacity.least <= fund <= @capacity.most
+  proved require @is_of(seen)
+  claim result.is_fair(fund, seen)
 
   needs_search = fund > @capacity.least
   if take @roll is some(roll)
@@ -56,7 +85,8 @@ pub fn Survey.divide(take self, fund: Coins, recipients: [Recipient]) -> Divisio
   rounding.pay(
     fund,
     recipients,
-    if needs_search { search.find_rate(fund, recipients) } else { rate.zero },
+    if needs_search { search.find_rate(fund, recipients, screen) } else { rate.zero },
+    screen,
   )
 }
 

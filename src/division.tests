@@ -1,6 +1,6 @@
 import random
 import ../tests/model
-import ../tests/samples
+import ../tests/samples { Kind }
 import ./slices
 
 // The claims would all hold if the packed code always gave up.
@@ -22,4 +22,31 @@ test "a survey sees whether the identifiers ascend, packed or not" {
 
   recipients[edge + each(-1..1)].id += each(1, 2)
   expect not Survey(recipients).ids_ascend
+}
+
+// The smallest payment is about what someone would have got.
+fn expect_the_rest_are_paid(kind: Kind, count: Size, edit rng: random.Rng) {
+  recipients = samples.with_few_floors(kind, count, edit rng)
+  fund = samples.possible_fund(recipients, edit rng)
+  var survey = Survey(recipients)
+  first = Survey(recipients).divide(fund, recipients)
+  expect survey.rate(fund, recipients) == first.explanation.rate
+
+  screen = Screen { smallest_payment: first.amounts[0], first_rate: first.explanation.rate }
+  kept = List.filled_by(count, at => at).filter(at => not screen.leaves_out(recipients[at]))
+  expect survey.leave_out(recipients, screen) == count - kept.size
+
+  expected = model.division_among(kept, fund, recipients)
+  expect (fund <= survey.capacity.most) == (expected is not none)
+  if expected is not none { expect survey.divide(fund, recipients, screen) == expected }
+}
+
+test "through a screen, the rest are paid as if alone" (kind: Kind, count: u8, seed: Int) {
+  var rng = random.new(seed)
+  expect_the_rest_are_paid(kind, Int(count) + 1, edit rng)
+}
+
+test "through a screen, the rest of several slices are paid as if alone" {
+  var rng = random.new(3)
+  expect_the_rest_are_paid(each(Kind.all), 2 * slices.slice_size + 7, edit rng)
 }

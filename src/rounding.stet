@@ -9,6 +9,7 @@ import ./limits { are_uncrossed }
 import ./portion { Portion, Priority }
 import ./rate { Multiplier, Rate }
 import ./rule { is_over_cap, is_under_floor, remainder_of, rounded_down, uses_up }
+import ./screen { Screen, no_screen }
 import ./selection {
   Contender, SortKey, are_tidy, as_number, digit_at, digit_bits, digit_in, is_entered, is_tidy,
 }
@@ -80,16 +81,25 @@ pub fn Tally.sum(parts: [Tally]) -> Tally {
 // Rounds each limited share down, and gives the coins that this leaves to the largest remainders.
 // The rate needn't use up the fund exactly, but there has to be a remainder for each of those
 // coins.
-pub fn pay(fund: Coins, recipients: [Recipient], rate: Rate) -> Division {
-  proved require are_uncrossed(recipients)
-  claim result.is_of(fund, recipients, rate)
+pub fn pay(
+  fund: Coins,
+  recipients: [Recipient],
+  rate: Rate,
+  screen: Screen = no_screen,
+) -> Division {
+  spec seen = screen.view_of(recipients)
 
-  finish(fund, recipients, rate, draft_at(rate, recipients))
+  proved require are_uncrossed(seen)
+  claim result.is_of(fund, seen, rate)
+
+  finish(fund, recipients, rate, draft_at(rate, recipients, screen), screen)
 }
 
-fn draft_at(rate: Rate, recipients: [Recipient]) -> Draft {
-  proved require are_uncrossed(recipients)
-  claim result.is_of(recipients, rate), result.rounded_up == 0
+fn draft_at(rate: Rate, recipients: [Recipient], screen: Screen) -> Draft {
+  spec seen = screen.view_of(recipients)
+
+  proved require are_uncrossed(seen)
+  claim result.is_of(seen, rate), result.rounded_up == 0
 
   multiplier = Multiplier(rate)
   shift = max(u128.wrap(rate.weight - 1).bit_width() - digit_bits, 0)
@@ -99,43 +109,41 @@ fn draft_at(rate: Rate, recipients: [Recipient]) -> Draft {
   var groups = List.filled(slices, List<Contender>()), tallies = List.filled(slices, Tally {})
   parallel.each_index(slices, k => {
     invariant are_tidy(groups, recipients.size)
-    invariant every j in 0..k { tallies[j].is_of(piece(recipients, j, slice_size), rate) }
+    invariant every j in 0..k { tallies[j].is_of(piece(seen, j, slice_size), rate) }
     invariant every at in 0..min(k * slice_size, recipients.size) {
-      amounts[at] == rounded_down(recipients[at], rate)
-        and digit_at(groups, at) == top_digit(recipients[at], rate, shift)
+      amounts[at] == rounded_down(seen[at], rate)
+        and digit_at(groups, at) == top_digit(seen[at], rate, shift)
     }
 
-    (tallies[k], groups[k]) = round_down(
-      recipients.chunk_up_to(k, slice_size),
-      multiplier,
-      shift,
-      edit amounts.chunk_up_to(k, slice_size),
-    )
+    edit paid = amounts.chunk_up_to(k, slice_size)
+    (tallies[k], groups[k]) = screen.show(recipients.chunk_up_to(k, slice_size), slice => {
+      round_down(slice, multiplier, shift, edit paid)
+    })
   })
 
   proof pieces_add_up(
-    recipients,
+    seen,
     slice_size,
     each => rounded_down(each, rate),
     tallies,
     part => part.paid,
   )
   proof pieces_add_up(
-    recipients,
+    seen,
     slice_size,
     each => Int(is_under_floor(each, rate)),
     tallies,
     part => part.raised,
   )
   proof pieces_add_up(
-    recipients,
+    seen,
     slice_size,
     each => Int(is_over_cap(each, rate)),
     tallies,
     part => part.capped,
   )
   proof top_digits_follow_remainders(rate, shift)
-  prove amounts.sum() == recipients.sum(each => rounded_down(each, rate))
+  prove amounts.sum() == seen.sum(each => rounded_down(each, rate))
   Draft { amounts, tally: Tally.sum(tallies), groups }
 }
 
@@ -176,30 +184,38 @@ pub spec fn Draft.is_of(self, recipients: [Recipient], rate: Rate) -> Bool {
     }
 }
 
-pub fn finish(fund: Coins, recipients: [Recipient], rate: Rate, take draft: Draft) -> Division {
-  proved require draft.is_of(recipients, rate)
-  proved require draft.rounded_up == 0 or uses_up(rate, fund, recipients)
-  claim result.is_of(fund, recipients, rate)
+pub fn finish(
+  fund: Coins,
+  recipients: [Recipient],
+  rate: Rate,
+  take draft: Draft,
+  screen: Screen = no_screen,
+) -> Division {
+  spec seen = screen.view_of(recipients)
 
-  proof if draft.rounded_up != 0 { rule.remainders_make_the_leftover(fund, recipients, rate) }
+  proved require draft.is_of(seen, rate)
+  proved require draft.rounded_up == 0 or uses_up(rate, fund, seen)
+  claim result.is_of(fund, seen, rate)
+
+  proof if draft.rounded_up != 0 { rule.remainders_make_the_leftover(fund, seen, rate) }
   leftover = fund - draft.tally.paid
   var cutoff: Priority? = none
   if leftover != 0 {
     multiplier = Multiplier(rate)
     coins = leftover - draft.rounded_up
     spec before = draft
-    proof before.is_ready(recipients, rate)
+    proof before.is_ready(seen, rate)
     last = selection.award(
       coins,
       edit draft.amounts,
       edit draft.groups,
-      proof_only(keys_of(recipients, rate)),
-      position => { priority_at(recipients, position, multiplier).key() },
+      proof_only(keys_of(seen, rate)),
+      position => { priority_at(recipients, position, multiplier, screen).key() },
       position => recipients.prefetch(position),
     )
 
-    proof before.ends_at(last, draft.amounts, recipients, rate)
-    cutoff = priority_at(recipients, last, multiplier)
+    proof before.ends_at(last, draft.amounts, seen, rate)
+    cutoff = priority_at(recipients, last, multiplier, screen)
   }
 
   Tally { raised, capped, .. } = draft.tally
@@ -253,10 +269,15 @@ fn round_down(
   (tally, contenders)
 }
 
-inline fn priority_at(recipients: [Recipient], position: Int, multiplier: Multiplier) -> Priority {
+inline fn priority_at(
+  recipients: [Recipient],
+  position: Int,
+  multiplier: Multiplier,
+  screen: Screen,
+) -> Priority {
   claim 0 <= position < recipients.size
-    and result == priority_of(recipients[position], position, multiplier.exact)
+    and result == priority_of(screen.terms_of(recipients[position]), position, multiplier.exact)
 
-  recipient = recipients[position]
+  recipient = screen.apply(recipients[position])
   Priority { remainder: multiplier.times(recipient.weight).remainder, id: recipient.id, position }
 }

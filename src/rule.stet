@@ -74,6 +74,14 @@ pub spec fn is_left_out(recipient: Recipient, first_rate: Rate, smallest_payment
     and limited_share(recipient, first_rate) < smallest_payment * first_rate.weight
 }
 
+pub spec fn count_left_out(
+  recipients: [Recipient],
+  first_rate: Rate,
+  smallest_payment: Int,
+) -> Int {
+  recipients.sum(each => Int(is_left_out(each, first_rate, smallest_payment)))
+}
+
 // Each amount is less than a coin from that recipient's limited share.
 pub spec fn are_at_rate(amounts: [Int], recipients: [Recipient], rate: Rate) -> Bool {
   amounts.size == recipients.size and every at, each in recipients {

@@ -71,9 +71,8 @@ pub inline fn Screen.map_slices<U: Owned>(
 pub data Rest { left_out: Int, most: i128 }
 
 pub spec fn Rest.is_of(self, recipients: [Recipient], screen: Screen) -> Bool {
-  @left_out == recipients.sum(
-    each => Int(rule.is_left_out(each, screen.first_rate, screen.smallest_payment))
-  ) and @most == recipients.sum(each => screen.terms_of(each).most())
+  @left_out == rule.count_left_out(recipients, screen.first_rate, screen.smallest_payment)
+    and @most == recipients.sum(each => screen.terms_of(each).most())
 }
 
 pub fn Screen.rest_of(self, recipients: [Recipient]) -> Rest {

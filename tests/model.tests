@@ -149,3 +149,13 @@ pub fn is_left_out(recipient: Recipient, first_rate: Fraction, smallest_payment:
     limited_share(recipient, first_rate).compare(first_rate.bottom.mul_int(smallest_payment)) < 0
   is_too_small and recipient.floor == 0
 }
+
+// The fund divided among just those at the `kept` positions, with an entry for everyone.
+pub fn division_among(kept: [Int], fund: Int, recipients: [Recipient]) -> Division? {
+  var rest = try division(fund, kept.map(at => recipients[at]))
+  if edit rest.explanation.cutoff is some(cutoff) { cutoff.position = kept[cutoff.position] }
+
+  var spread = List.filled(recipients.size, 0)
+  for k, at in kept { spread[at] = rest.amounts[k] }
+  Division { amounts: spread, explanation: rest.explanation }
+}
