@@ -16,6 +16,7 @@ import ./src/rate
 import ./src/repeats
 import ./src/rounding
 import ./src/rule
+import ./src/screened
 import ./src/terms
 import ./src/national_rule
 
@@ -35,6 +36,11 @@ pub type Priority = portion.Priority
 pub type Reason = explanation.Reason
 pub type Outcome = explanation.Outcome
 pub type Share = rate.Share
+
+pub type ScreenedDivision = screened.ScreenedDivision
+pub type ScreenedExplanation = screened.ScreenedExplanation
+pub type ScreenedReason = screened.ScreenedReason
+pub type TooManyLeftOut = screened.TooManyLeftOut
 
 pub type District = district.District
 pub type ImpossibleDistrict = district.ImpossibleDistrict
@@ -101,16 +107,20 @@ pub fn divide(fund: Coins, recipients: [Recipient]) -> Division fails Impossible
     }
   }
 
-  survey = Survey(recipients) catch e {
-    refuse_repeated_recipient(recipients, ascending.ids_ascend(recipients))
-    fail :floor_above_cap(e.recipient)
-  }
-
-  refuse_repeated_recipient(recipients, survey.ids_ascend)
-  survey.capacity.check(fund)
-  answer = survey.divide(fund, recipients)
+  answer = survey_list(fund, recipients).divide(fund, recipients)
   proof answer.fairness_keeps_the_rules(fund, recipients)
   answer
+}
+
+// Leaves out anyone with no floor whose exact limited share in `divide` would be less than the
+// smallest payment, and divides the whole fund among the rest. That's done once, so nobody comes
+// back in at the new rate. This refuses what `divide` does, and a fund that the rest can't take.
+pub fn divide_with_smallest_payment(
+  fund: Coins,
+  recipients: [Recipient],
+  smallest_payment: Coins,
+) -> ScreenedDivision fails Impossible | TooManyLeftOut {
+  screened.divide(fund, recipients, smallest_payment, survey_list(fund, recipients))
 }
 
 // Divides the fund among the districts, and then each district's amount among its members. A
@@ -283,6 +293,18 @@ pub fn divide_at_national_rate(fund: Coins, districts: [District]) -> NationalDi
   answer = national.divide(fund, districts, edit surveys)
   proof answer.keeps_the_limits(districts)
   answer
+}
+
+// Refuses a list that repeats someone, or that can't share the fund.
+fn survey_list(fund: Coins, recipients: [Recipient]) -> Survey fails Impossible {
+  survey = Survey(recipients) catch e {
+    refuse_repeated_recipient(recipients, ascending.ids_ascend(recipients))
+    fail :floor_above_cap(e.recipient)
+  }
+
+  refuse_repeated_recipient(recipients, survey.ids_ascend)
+  survey.capacity.check(fund)
+  survey
 }
 
 // Refuses districts that no fund would suit, and otherwise returns their narrowed terms.

@@ -36,10 +36,12 @@ pub table Outcome | phrase: Str {
 pub data Reason { amount: Coins, outcome: Outcome, share: Share, rate: Rate }
 
 Reason is Shown {
-  fn text(self) -> Text {
-    fraction: Text = if @share.remainder == 0 { "" } else { " + {@share.remainder}/{@rate.weight}" }
-    "{@amount}, from a share of {@share.whole}{fraction}, {@outcome.phrase}"
-  }
+  fn text(self) -> Text { sentence(@amount, @share, @rate, @outcome.phrase) }
+}
+
+pub fn sentence(amount: Coins, share: Share, rate: Rate, phrase: Str) -> Text {
+  fraction: Text = if share.remainder == 0 { "" } else { " + {share.remainder}/{rate.weight}" }
+  "{amount}, from a share of {share.whole}{fraction}, {phrase}"
 }
 
 pub spec fn Explanation.rounds_up(self, recipient: Recipient, position: Size) -> Bool {

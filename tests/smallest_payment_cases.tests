@@ -1,0 +1,127 @@
+import apportion {
+  Impossible, Recipient, Repeat, ScreenedDivision, TooManyLeftOut, divide,
+  divide_with_smallest_payment,
+}
+
+const top = Int.max_value()
+
+fn people(weights: [Int]) -> List<Recipient> {
+  List.filled_by(weights.size, at => Recipient { id: at + 1, weight: weights[at] })
+}
+
+fn reasons(paid: ScreenedDivision, recipients: [Recipient]) -> List<Text> {
+  List.filled_by(recipients.size, at => "{paid.explanation.reason(recipients[at], at)}")
+}
+
+test "whoever's share is under the smallest payment is left out, and the rest share the fund" {
+  (smallest, left_out, amounts, rate) = each(
+    (10, 1, [0, 10, 37, 53], "100/19"),
+    (11, 2, [0, 0, 41, 59], "100/17"),
+    (0, 0, [5, 10, 35, 50], "5"),
+  )
+
+  paid = divide_with_smallest_payment(100, people([1, 2, 7, 10]), smallest)
+  expect paid.amounts == amounts
+  expect paid.explanation.left_out == left_out
+  expect "{paid.explanation.first_rate}" == "5"
+  expect "{paid.explanation.rate}" == rate
+}
+
+test "it's the exact share that counts, and not what rounding would make of it" {
+  recipients = people([1, 2, 3, 4])
+  expect divide_with_smallest_payment(99, recipients, 9).amounts == [10, 20, 30, 39]
+
+  paid = divide_with_smallest_payment(99, recipients, 10)
+  expect paid.amounts == [0, 22, 33, 44]
+  expect reasons(paid, recipients)[..2] == [
+    "0, from a share of 9 + 9/10, left out by the smallest payment",
+    "22, from a share of 22, paid exactly",
+  ]
+}
+
+test "nobody comes back in at the new rate" {
+  recipients = people([8, 9, 83])
+  paid = divide_with_smallest_payment(100, recipients, 10)
+  expect paid.amounts == [0, 0, 100]
+  expect "{paid.explanation.rate}" == "100/83"
+  expect reasons(paid, recipients)[1] == "0, from a share of 9, left out by the smallest payment"
+}
+
+test "a cap can leave someone out and a floor can keep them in, and only the rest are counted" {
+  var recipients = people([10, 1, 10, 10, 0])
+  (recipients[0].cap, recipients[1].floor) = (5, 30)
+  paid = divide_with_smallest_payment(100, recipients, 20)
+  expect paid.amounts == [0, 30, 35, 35, 0]
+  expect "{paid.explanation}"
+    == "The rate is 7/2 per unit of weight. Raised to a floor: 1. Held to a cap: 0. "
+      + "No coins were left over. Left out by the smallest payment: 2, at a first rate of 13/4."
+
+  expect reasons(paid, recipients) == [
+    "0, from a share of 32 + 2/4, left out by the smallest payment",
+    "30, from a share of 3 + 1/2, raised to the floor",
+    "35, from a share of 35, paid exactly",
+    "35, from a share of 35, paid exactly",
+    "0, from a share of 0, left out by the smallest payment",
+  ]
+}
+
+test "a fund that the rest can't take is refused, unless a repeat is refused first" {
+  var recipients = people([1, 9])
+  recipients[1].cap = 95
+  expect divide_with_smallest_payment(95, recipients, 20).amounts == [0, 95]
+  expect divide_with_smallest_payment(100, recipients, 20) fails TooManyLeftOut {
+    left_out: 1,
+    most: 95,
+  }
+
+  expect "{TooManyLeftOut { left_out: 1, most: 95 }}"
+    == "the smallest payment leaves out 1, and the rest can take at most 95"
+
+  recipients[1].id = 1
+  expect divide_with_smallest_payment(
+    each(95, 100),
+    recipients,
+    20,
+  ) fails Impossible.repeated_recipient(Repeat { id: 1, first: 0, second: 1 })
+}
+
+test "if everyone is left out, only an empty fund can be divided" {
+  recipients = people([1, 1, 1])
+  expect divide_with_smallest_payment(30, recipients, 10).amounts == [10, 10, 10]
+  expect divide_with_smallest_payment(27, recipients, 10) fails TooManyLeftOut {
+    left_out: 3,
+    most: 0,
+  }
+
+  paid = divide_with_smallest_payment(0, recipients, 10)
+  expect paid.amounts == [0, 0, 0]
+  expect paid.explanation.left_out == 3
+  expect divide_with_smallest_payment(0, [], 10).amounts == []
+}
+
+test "the first rate is exact, though its weight is past 64 bits" {
+  paid = divide_with_smallest_payment(top, people([1, top, top]), 1)
+  expect paid.amounts == [0, 1 << 62, (1 << 62) - 1]
+  expect "{paid.explanation.rate}" == "1/2"
+  expect "{paid.explanation.first_rate}" == "9223372036854775807/18446744073709551615"
+}
+
+test "nobody gets less than their floor, though it's under the smallest payment" {
+  var recipients = people([0, 1, 8, 10, 76])
+  (recipients[0].floor, recipients[1].floor, recipients[2].floor) = (3, 3, 3)
+  paid = divide_with_smallest_payment(100, recipients, 20)
+  expect paid.amounts == [3, 3, 9, 0, 85]
+  expect paid.explanation.left_out == 1
+  expect reasons(paid, recipients)[..2] == [
+    "3, from a share of 0, raised to the floor",
+    "3, from a share of 1 + 5/42, raised to the floor",
+  ]
+}
+
+test "a smallest payment of 0 is explained just as none is" {
+  recipients = people([1, 2, 0, 4])
+  (paid, plain) = (divide_with_smallest_payment(99, recipients, 0), divide(99, recipients))
+  expect "{paid.explanation}" == "{plain.explanation}"
+  expect reasons(paid, recipients)
+    == List.filled_by(4, at => "{plain.explanation.reason(recipients[at], at)}")
+}
