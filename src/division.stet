@@ -49,7 +49,16 @@ pub fn Survey.rate(self, fund: Coins, recipients: [Recipient]) -> Rate {
   proved require @is_of(recipients)
   claim is_common_rate(result, fund, recipients)
 
-  if fund > @capacity.least { search.find_rate(fund, recipients) } else { rate.zero }
+  if fund == @capacity.least { return rate.zero }
+
+  if @roll is some(roll)
+      and packed_search.find_rate(fund, roll, sampling.sample_of(roll.words)) is some(found)
+      and LaneRate.of(found, roll.summary.cut_weight) is not none {
+    proof packing.words_have_the_same_rate(roll.words, recipients, fund, found)
+    return found
+  }
+
+  search.find_rate(fund, recipients)
 }
 
 // Makes this a survey of the list as the screen shows it, and returns how many that leaves out.
@@ -60,7 +69,8 @@ pub fn Survey.leave_out(edit self, recipients: [Recipient], screen: Screen) -> S
 
   rest = screen.rest_of(recipients)
   @capacity.most = rest.most
-  @roll = none
+  if screen.smallest_payment > packing.max_coins { @roll = none }
+  if edit @roll is some(roll) { roll.leave_out(screen, @capacity) }
   rest.left_out
 }
 
@@ -78,7 +88,7 @@ pub fn Survey.divide(
 
   needs_search = fund > @capacity.least
   if take @roll is some(roll)
-      and divide_packed(fund, recipients, roll, needs_search) is some(division) {
+      and divide_packed(fund, recipients, roll, needs_search, screen) is some(division) {
     return division
   }
 
@@ -96,11 +106,13 @@ fn divide_packed(
   recipients: [Recipient],
   take roll: Roll,
   needs_search: Bool,
+  screen: Screen = no_screen,
 ) -> Division? {
-  proved require are_words_of(roll.words, recipients), roll.summary.is_of(recipients)
-  proved require are_uncrossed(recipients),
-    needs_search or is_common_rate(rate.zero, fund, recipients)
-  claim if result is some(division) { division.is_fair(fund, recipients) }
+  spec seen = screen.view_of(recipients)
+
+  proved require are_words_of(roll.words, seen), roll.summary.is_of(seen)
+  proved require are_uncrossed(seen), needs_search or is_common_rate(rate.zero, fund, seen)
+  claim if result is some(division) { division.is_fair(fund, seen) }
 
   sample = sampling.sample_of(roll.words)
   common_rate = if needs_search {
@@ -112,8 +124,8 @@ fn divide_packed(
   lanes = try LaneRate.of(common_rate, roll.summary.cut_weight)
 
   proof if needs_search {
-    packing.words_have_the_same_rate(roll.words, recipients, fund, common_rate)
+    packing.words_have_the_same_rate(roll.words, seen, fund, common_rate)
   }
 
-  packed_rounding.pay(fund, recipients, take roll.words, sample, common_rate, lanes)
+  packed_rounding.pay(fund, recipients, take roll.words, sample, common_rate, lanes, screen)
 }

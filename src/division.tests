@@ -50,3 +50,18 @@ test "through a screen, the rest of several slices are paid as if alone" {
   var rng = random.new(3)
   expect_the_rest_are_paid(each(Kind.all), 2 * slices.slice_size + 7, edit rng)
 }
+
+test "the rest of an ordinary pension roll are divided by the packed code" {
+  var rng = random.new(1)
+  recipients = samples.with_few_floors(:months, each(50, sampling.min_sampled_size + 3), edit rng)
+  fund = recipients.size * 8000
+  var survey = Survey(recipients)
+  screen = Screen { smallest_payment: 4000, first_rate: survey.rate(fund, recipients) }
+  expect survey.leave_out(recipients, screen) > 0
+
+  roll = survey.roll else panic("it isn't packed any more")
+  alone = Survey(screen.copy_of(recipients)).roll else panic("it wasn't packed")
+  expect roll == alone
+  expect divide_packed(fund, recipients, roll, true, screen)
+    == model.division(fund, screen.copy_of(recipients))
+}

@@ -16,6 +16,7 @@ import ./packing {
 import ./rate { Rate }
 import ./rounding { Division, Draft, Tally }
 import ./rule { is_over_cap, is_under_floor, limited_share, remainder_of, rounded_down, uses_up }
+import ./screen { Screen, no_screen }
 import ./selection { Contender, digit_at, digit_in, is_tidy }
 import ./slices { piece, pieces_add_up, slice_count, slice_size }
 import ./terms { Coins, Recipient }
@@ -426,32 +427,32 @@ pub fn pay(
   take sample: List<Int>,
   rate: Rate,
   lanes: LaneRate,
+  screen: Screen = no_screen,
 ) -> Division {
   spec packed = old words
+  spec seen = screen.view_of(recipients)
 
-  proved require lanes.exact == rate, stand_in_for(packed, recipients, rate)
-  proved require are_uncrossed(recipients), uses_up(rate, fund, recipients)
-  claim result.is_of(fund, recipients, rate)
+  proved require lanes.exact == rate, stand_in_for(packed, seen, rate)
+  proved require are_uncrossed(seen), uses_up(rate, fund, seen)
+  claim result.is_of(fund, seen, rate)
 
-  prove uses_up(rate, fund, members(packed)) by {
-    packing.words_are_paid_alike(packed, recipients, rate)
-  }
+  prove uses_up(rate, fund, members(packed)) by { packing.words_are_paid_alike(packed, seen, rate) }
 
   var draft = if sample.size < min_sample_size {
     draft_by_counting(fund, recipients, words, lanes)
   } else {
     // A wrong guess has overwritten the words, so the wide code starts again from the recipients.
     draft_in_band(fund, words, lanes, guess_band(sample, lanes))
-      else return rounding.pay(fund, recipients, rate)
+      else return rounding.pay(fund, recipients, rate, screen)
   }
 
   spec padded = draft
   draft.amounts.truncate(recipients.size)
   prove every band: Band {
-    if is_banded(padded, packed, rate, band) { draft.is_of(recipients, rate) }
+    if is_banded(padded, packed, rate, band) { draft.is_of(seen, rate) }
   } by {
-    band_makes_a_draft(padded, draft, packed, recipients, rate, band)
+    band_makes_a_draft(padded, draft, packed, seen, rate, band)
   }
 
-  rounding.finish(fund, recipients, rate, draft)
+  rounding.finish(fund, recipients, rate, draft, screen)
 }

@@ -13,7 +13,8 @@ import ./rule {
   have_ascending_ids, is_common_rate, is_over_cap, is_under_floor, limited_share, remainder_of,
   rounded_down, spent,
 }
-import ./slices { piece, pieces_add_up }
+import ./screen { Screen }
+import ./slices { piece, pieces_add_up, slice_count, slice_size }
 import ./terms { Recipient }
 
 const weight_bits = 24
@@ -281,4 +282,42 @@ simd fn pack_part(recipients: [Recipient], edit words: [Int]) -> Summary? {
     cut_weight: heaviest,
     ids_ascend,
   }
+}
+
+// Clears the word of everyone whom the screen leaves out. The rest have this capacity.
+pub fn Roll.leave_out(edit self, screen: Screen, capacity: Capacity) {
+  // Past this, a cap that was cut would seem to be under the smallest payment.
+  require screen.smallest_payment <= max_coins
+  claim @words.size == (old @words).size
+  claim every at, word in old @words { @words[at] == screened_word(word, screen) }
+  claim @summary.capacity == capacity
+  claim @summary.cut_weight == old @summary.cut_weight,
+    @summary.ids_ascend == old @summary.ids_ascend
+
+  edit words = @words[..]
+  var totals = List.filled(slice_count(words.size), (0, 0))
+  parallel.each_index(totals.size, k => {
+    totals[k] = leave_out_of_slice(edit words.chunk_up_to(k, slice_size), screen)
+  })
+
+  @summary.capacity = capacity
+  @summary.weight = totals.sum(((weight, _)) => i128(weight))
+  @summary.packed_most = totals.sum(((_, most)) => i128(most))
+}
+
+// Returns the weight of the rest, and the most that they can be paid within their packed caps.
+fn leave_out_of_slice(edit words: [Int], screen: Screen) -> (Int, Int) {
+  require words.size <= slice_size
+  claim every at, word in old words { words[at] == screened_word(word, screen) }
+
+  var weight = 0, most = 0
+  for at in 0..words.size {
+    words.prefetch(at + words_ahead)
+    words[at] *= Int(not screen.leaves_out(Terms(words[at]).recipient()))
+    rest = Terms(words[at]).recipient()
+    weight += rest.weight
+    most += rest.most()
+  }
+
+  (weight, most)
 }

@@ -96,6 +96,21 @@ test "a list of several slices is paid or refused as the model says" {
   Request(each(Kind.all), 2 * slice_size + 7, edit rng).expect_the_models_answer()
 }
 
+test "a share or the smallest payment may reach or pass the largest cap that can be packed" {
+  large = 1 << 20
+  recipients = [
+    Recipient { id: 1, weight: 1000, cap: each(large - 1, large, Int.max_value()) },
+    Recipient { id: 2, weight: each(1, 1000), cap: each(5000, Int.max_value()) },
+  ]
+
+  fund = large + each(-2, 0, 1049, large)
+  Request {
+    fund,
+    recipients,
+    smallest_payment: each(5001, large - 1, large, large + 1),
+  }.expect_the_models_answer()
+}
+
 test "nobody who stays in loses, and the reasons account for all" (
   kind: Kind,
   count: u8,
