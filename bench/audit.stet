@@ -1,24 +1,48 @@
 // Checks a division in one plain pass, for lists that are too long for the tests' model.
 
 import apportion {
-  Distribution, District, Division, Due, NationalDistribution, Rate, Recipient, Standing,
+  Distribution, District, Division, Due, Explanation, NationalDistribution, Rate, Recipient,
+  ScreenedDivision, Standing, TooManyLeftOut,
 }
 
-pub type Fault = wrong_total | outside_limits | wrong_share | wrong_rate | queue_jumped | wrong_due
+pub type Fault =
+  | wrong_total
+  | outside_limits
+  | wrong_share
+  | wrong_rate
+  | queue_jumped
+  | wrong_due
+  | wrong_count
 
 // A smaller place is earlier in the queue for leftover coins.
 type Place = (i128, Int, Int)
 
 data Leftovers { remainders: i128, winners: Int, last_winner: Place, first_loser: Place }
 
-pub fn check(fund: Int, recipients: [Recipient], division: Division) fails Fault {
-  leftovers = check_rounding(fund, recipients, division)
+// A smallest payment, and the rate of an audited division that had none.
+pub data Bar { smallest_payment: Int = 0, first_rate: Rate = Rate { coins: 0, weight: 1 } }
+
+fn Bar.leaves_out(self, recipient: Recipient) -> Bool {
+  if @smallest_payment == 0 or recipient.floor > 0 { return false }
+
+  whole = i128(@first_rate.coins) * recipient.weight / @first_rate.weight
+  min(whole, recipient.cap) < @smallest_payment
+}
+
+pub fn check(fund: Int, recipients: [Recipient], division: Division, bar: Bar = Bar {})
+    fails Fault {
+  leftovers = check_rounding(fund, recipients, division, bar)
   if leftovers.remainders != division.explanation.rate.weight * leftovers.winners {
     fail :wrong_rate
   }
 }
 
-fn check_rounding(fund: Int, recipients: [Recipient], division: Division) -> Leftovers fails Fault {
+fn check_rounding(
+  fund: Int,
+  recipients: [Recipient],
+  division: Division,
+  bar: Bar = Bar {},
+) -> Leftovers fails Fault {
   if division.amounts.size != recipients.size or division.amounts.sum() != fund {
     fail :wrong_total
   }
@@ -29,6 +53,10 @@ fn check_rounding(fund: Int, recipients: [Recipient], division: Division) -> Lef
   for at, recipient in recipients {
     amount = division.amounts[at]
     if not (recipient.floor <= amount <= recipient.cap) { fail :outside_limits }
+    if bar.leaves_out(recipient) {
+      if amount != 0 { fail :wrong_share }
+      continue
+    }
 
     product = i128(rate.coins) * recipient.weight
     whole = product / rate.weight
@@ -45,6 +73,30 @@ fn check_rounding(fund: Int, recipients: [Recipient], division: Division) -> Lef
 
   if first_loser < last_winner { fail :queue_jumped }
   Leftovers { remainders, winners, last_winner, first_loser }
+}
+
+pub fn check_screened(fund: Int, recipients: [Recipient], bar: Bar, take paid: ScreenedDivision)
+    fails Fault {
+  why = paid.explanation
+  if why.first_rate != bar.first_rate { fail :wrong_rate }
+  if why.left_out != recipients.count(each => bar.leaves_out(each)) { fail :wrong_count }
+
+  explanation = Explanation {
+    rate: why.rate,
+    raised: why.raised,
+    capped: why.capped,
+    leftover: why.leftover,
+    cutoff: why.cutoff,
+  }
+
+  check(fund, recipients, Division { amounts: take paid.amounts, explanation }, bar)
+}
+
+pub fn check_refusal(fund: Int, recipients: [Recipient], bar: Bar, refusal: TooManyLeftOut)
+    fails Fault {
+  most = recipients.sum(each => i128(if bar.leaves_out(each) { 0 } else { each.most() }))
+  if refusal.most != most or most >= fund { fail :wrong_total }
+  if refusal.left_out != recipients.count(each => bar.leaves_out(each)) { fail :wrong_count }
 }
 
 pub fn check_districts(fund: Int, districts: [District], distribution: Distribution) fails Fault {

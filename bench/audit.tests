@@ -37,3 +37,21 @@ test "the audit of a national rate notices each kind of wrong answer" {
   (wrong.districts[0].amount, wrong.members[0].amounts) = (3, [3])
   expect check_national(11, free, wrong) fails :queue_jumped
 }
+
+test "the audit of a smallest payment notices each kind of wrong answer" {
+  roll = [1, 2, 7, 10].map(weight => Recipient { id: weight, weight })
+  bar = Bar { smallest_payment: 10, first_rate: Rate { coins: 5, weight: 1 } }
+  right = apportion.divide_with_smallest_payment(100, roll, 10)
+  expect check_screened(100, roll, bar, right) succeeds
+  expect check_screened(100, roll, Bar { ..bar, smallest_payment: 11 }, right) fails :wrong_count
+  expect check_screened(100, roll, Bar { smallest_payment: 10 }, right) fails :wrong_rate
+  expect check_screened(100, roll, bar, ScreenedDivision {
+    ..right,
+    amounts: [1, 10, 37, 52],
+  }) fails :wrong_share
+
+  high = Bar { ..bar, smallest_payment: 51 }
+  expect check_refusal(100, roll, high, TooManyLeftOut { left_out: 4, most: 0 }) succeeds
+  expect check_refusal(100, roll, high, TooManyLeftOut { left_out: 3, most: 0 }) fails :wrong_count
+  expect check_refusal(100, roll, bar, TooManyLeftOut { left_out: 1, most: 0 }) fails :wrong_total
+}

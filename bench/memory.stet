@@ -94,9 +94,8 @@ fn pay_a_coin_from_the_limits(count: Size) {
 }
 
 // Some part of the roll meets a limit at or near the common rate. They may be listed together or
-// spread out, and their numbers may be too wide to pack.
-fn pay_a_crowd(count: Size, edit rng: Rng) {
-  one_in = rng.between(1, rng.between(1, 24))
+// spread out, and their numbers may be too wide to pack. Returns the roll and its fund.
+pub fn crowd(one_in: Int, count: Size, edit rng: Rng) -> (List<Recipient>, Int) {
   (is_together, is_at_floor) = (rng.chance(0.5), rng.chance(0.5))
   (scale, spread) = (1 << (30 * rng.below(2)), 1 << (4 * rng.below(3)))
   roll = List.filled_by(count, at => {
@@ -108,7 +107,13 @@ fn pay_a_crowd(count: Size, edit rng: Rng) {
   })
 
   fund = roll.sum(each => (each.weight / scale).clamp(each.floor, each.cap))
-  pay_every_way("crowd of 1 in {one_in}", [fund + if is_at_floor { 1 } else { -1 }], roll)
+  (roll, fund + if is_at_floor { 1 } else { -1 })
+}
+
+fn pay_a_crowd(count: Size, edit rng: Rng) {
+  one_in = rng.between(1, rng.between(1, 24))
+  (roll, fund) = crowd(one_in, count, edit rng)
+  pay_every_way("crowd of 1 in {one_in}", [fund], roll)
 }
 
 fn main() -> u8 {
