@@ -120,7 +120,57 @@ pub fn divide_with_smallest_payment(
   recipients: [Recipient],
   smallest_payment: Coins,
 ) -> ScreenedDivision fails Impossible | TooManyLeftOut {
-  screened.divide(fund, recipients, smallest_payment, survey_list(fund, recipients))
+  spec amounts = result.amounts
+  spec why = result.explanation
+
+  // It refuses what `divide` does. Otherwise it only refuses a fund that the rest can't take.
+  claim fails Impossible(_)
+    == not (rule.have_distinct_ids(recipients) and limits.can_share(fund, recipients))
+  claim rule.have_distinct_ids(recipients) or fails Impossible.repeated_recipient(_)
+  claim if fails Impossible(refusal) { refusal.is_true_of(fund, recipients) }
+  claim if fails TooManyLeftOut(refusal) { refusal.is_true_of(fund, recipients, smallest_payment) }
+
+  // Just those whom the rule names are left out, and the rest are paid by the rules of `divide`.
+  claim if succeeds { result.keeps_the_rules(fund, recipients, smallest_payment) }
+  claim if succeeds {
+    every at, recipient in recipients {
+      if rule.is_left_out(recipient, why.first_rate, smallest_payment) { amounts[at] == 0 }
+    }
+  }
+
+  claim if succeeds { amounts.size == recipients.size and amounts.sum() == fund }
+  claim if succeeds {
+    every at, recipient in recipients { recipient.floor <= amounts[at] <= recipient.cap }
+  }
+
+  claim if succeeds {
+    every at, recipient in recipients { recipient.weight > 0 or amounts[at] == recipient.floor }
+  }
+
+  claim if succeeds { rule.treat_equals_alike(amounts, recipients) }
+
+  // Whoever's share reached the smallest payment gets that much. Only a floor makes a smaller one.
+  claim if succeeds {
+    every at, recipient in recipients {
+      if rule.limited_share(recipient, why.first_rate) >= smallest_payment * why.first_rate.weight {
+        amounts[at] >= smallest_payment
+      }
+    }
+  }
+
+  claim if succeeds {
+    every at, recipient in recipients {
+      amounts[at] == 0 or amounts[at] >= smallest_payment or recipient.floor > 0
+    }
+  }
+
+  claim if succeeds {
+    every at, recipient in recipients { why.reason(recipient, at).amount == amounts[at] }
+  }
+
+  answer = screened.divide(fund, recipients, smallest_payment, survey_list(fund, recipients))
+  proof answer.spares_the_rest(fund, recipients, smallest_payment)
+  answer
 }
 
 // Divides the fund among the districts, and then each district's amount among its members. A
@@ -297,6 +347,11 @@ pub fn divide_at_national_rate(fund: Coins, districts: [District]) -> NationalDi
 
 // Refuses a list that repeats someone, or that can't share the fund.
 fn survey_list(fund: Coins, recipients: [Recipient]) -> Survey fails Impossible {
+  claim succeeds == (rule.have_distinct_ids(recipients) and limits.can_share(fund, recipients))
+  claim rule.have_distinct_ids(recipients) or fails Impossible.repeated_recipient(_)
+  claim if fails Impossible(refusal) { refusal.is_true_of(fund, recipients) }
+  claim if succeeds { result.is_of(recipients) }
+
   survey = Survey(recipients) catch e {
     refuse_repeated_recipient(recipients, ascending.ids_ascend(recipients))
     fail :floor_above_cap(e.recipient)

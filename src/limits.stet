@@ -56,6 +56,17 @@ pub spec fn can_share(fund: Int, recipients: [Recipient]) -> Bool {
     and recipients.sum(each => each.floor) <= fund <= recipients.sum(each => each.most())
 }
 
+// What a refusal of one list says is so.
+pub spec fn Impossible.is_true_of(self, fund: Int, recipients: [Recipient]) -> Bool {
+  match self {
+    :repeated_district(_) | :repeated_member(_) => false
+    :repeated_recipient(found) => found.is_first_in(recipients.map(each => each.id))
+    :floor_above_cap(named) => is_crossed_in(named, recipients)
+    :fund_too_small(least) => fund < least and least == recipients.sum(each => each.floor)
+    :fund_too_large(most) => fund > most and most == recipients.sum(each => each.most())
+  }
+}
+
 // The first recipient whose floor is above their cap.
 pub data CrossedLimits { recipient: Recipient }
 

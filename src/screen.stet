@@ -5,7 +5,7 @@
 
 import ./rate { Rate, compare_products }
 import ./rule
-import ./slices { map_slices }
+import ./slices { map_slices, pieces_add_up, read_ahead, slice_size }
 import ./terms { Coins, Recipient }
 
 // The first rate is the one at which the whole list would share the fund.
@@ -79,6 +79,20 @@ pub fn Screen.rest_of(self, recipients: [Recipient]) -> Rest {
   claim result.is_of(recipients, self)
 
   parts = map_slices(recipients, slice => @rest_of_slice(slice))
+  proof pieces_add_up(
+    recipients,
+    slice_size,
+    each => Int(rule.is_left_out(each, @first_rate, @smallest_payment)),
+    parts,
+    part => part.left_out,
+  )
+  proof pieces_add_up(
+    recipients,
+    slice_size,
+    each => @terms_of(each).most(),
+    parts,
+    part => part.most,
+  )
   Rest { left_out: parts.sum(part => part.left_out), most: parts.sum(part => part.most) }
 }
 
@@ -87,7 +101,7 @@ fn Screen.rest_of_slice(self, recipients: [Recipient]) -> Rest {
 
   var left_out = 0, most: i128 = 0
   for at, recipient in recipients {
-    slices.read_ahead(recipients, at)
+    read_ahead(recipients, at)
     is_out = @leaves_out(recipient)
     left_out += Int(is_out)
     most += recipient.most() * Int(not is_out)

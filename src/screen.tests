@@ -35,7 +35,7 @@ test "it leaves out whom the model does, however wide the numbers" {
 
 test "it counts who is left out of several slices, and what the rest can take" {
   var rng = random.new(1)
-  recipients = samples.with_few_floors(each(Kind.all), slices.slice_size + 9, edit rng)
+  recipients = samples.with_few_floors(each(Kind.all), slice_size + 9, edit rng)
   screen = Screen { smallest_payment: recipients[0].cap, first_rate: Rate { coins: 3, weight: 2 } }
   rest = recipients.filter(one => not model_leaves_out(screen, one))
   expect screen.rest_of(recipients)

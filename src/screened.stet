@@ -3,13 +3,17 @@
 // These types stand beside the plain ones. A new field or case there would break a program that
 // takes an Explanation apart, or matches every Outcome or every Impossible.
 
+part proofs/screened
+
 import ./division { Survey }
 import ./explanation { Explanation, Outcome }
+import ./limits { are_uncrossed }
 import ./portion { Priority }
 import ./rate { Multiplier, Rate, Share }
 import ./rounding { Division }
-import ./rule
+import ./rule { count_left_out, is_common_rate, is_left_out, limited_share, rounded_down, spent }
 import ./screen { Screen }
+import ./search
 import ./terms { Coins, Recipient }
 
 // The amounts are in the recipients' order, with a 0 for anyone who was left out.
@@ -62,7 +66,7 @@ pub fn ScreenedExplanation.reason(self, recipient: Recipient, position: Size) ->
   spec plain = among_the_rest(self).reason(recipient, position)
 
   claim result.share.is_of(recipient.weight, result.rate)
-  claim if rule.is_left_out(recipient, @first_rate, @smallest_payment) {
+  claim if is_left_out(recipient, @first_rate, @smallest_payment) {
     result.amount == 0 and result.outcome is none and result.rate == @first_rate
   } else {
     result.amount == plain.amount and result.outcome == plain.outcome and result.rate == @rate
@@ -86,14 +90,49 @@ TooManyLeftOut is Shown {
   }
 }
 
+pub spec fn TooManyLeftOut.is_true_of(
+  self,
+  fund: Int,
+  recipients: [Recipient],
+  smallest_payment: Int,
+) -> Bool {
+  fund > @most and any first_rate: Rate {
+    is_common_rate(first_rate, fund, recipients)
+      and @left_out == count_left_out(recipients, first_rate, smallest_payment)
+      and @most == recipients.sum(each => {
+        if is_left_out(each, first_rate, smallest_payment) { 0 } else { each.most() }
+      })
+  }
+}
+
+pub spec fn ScreenedDivision.keeps_the_rules(
+  self,
+  fund: Int,
+  recipients: [Recipient],
+  smallest_payment: Int,
+) -> Bool {
+  rest = Division { amounts: @amounts, explanation: among_the_rest(@explanation) }
+  @explanation.smallest_payment == smallest_payment
+    and is_common_rate(@explanation.first_rate, fund, recipients)
+    and @explanation.left_out
+      == count_left_out(recipients, @explanation.first_rate, smallest_payment)
+    and rest.keeps_the_rules(fund, screen_of(@explanation).view_of(recipients))
+}
+
 pub fn divide(
   fund: Coins,
   recipients: [Recipient],
   smallest_payment: Coins,
   take survey: Survey,
 ) -> ScreenedDivision fails TooManyLeftOut {
+  require survey.capacity.least <= fund <= survey.capacity.most
+  proved require survey.is_of(recipients)
+  claim if fails TooManyLeftOut(refusal) { refusal.is_true_of(fund, recipients, smallest_payment) }
+  claim if succeeds { result.keeps_the_rules(fund, recipients, smallest_payment) }
+
   if smallest_payment == 0 {
     plain = survey.divide(fund, recipients)
+    proof plain.fairness_keeps_the_rules(fund, recipients)
     return explained(plain, Screen { smallest_payment, first_rate: plain.explanation.rate }, 0)
   }
 
@@ -101,7 +140,9 @@ pub fn divide(
   left_out = survey.leave_out(recipients, screen)
   if fund > survey.capacity.most { fail TooManyLeftOut { left_out, most: survey.capacity.most } }
 
-  explained(survey.divide(fund, recipients, screen), screen, left_out)
+  rest = survey.divide(fund, recipients, screen)
+  proof rest.fairness_keeps_the_rules(fund, screen.view_of(recipients))
+  explained(rest, screen, left_out)
 }
 
 fn explained(take rest: Division, screen: Screen, left_out: Size) -> ScreenedDivision {

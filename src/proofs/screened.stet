@@ -1,0 +1,45 @@
+part of screened
+
+// The rest have the whole fund to themselves, so their rate is no lower than the first.
+proof fn the_rate_never_falls(fund: Coins, recipients: [Recipient], screen: Screen, rate: Rate) {
+  spec seen = screen.view_of(recipients)
+
+  require is_common_rate(screen.first_rate, fund, recipients), rule.uses_up(rate, fund, seen)
+
+  claim not rate.is_below(screen.first_rate)
+
+  sum_le(
+    recipients,
+    each => limited_share(screen.terms_of(each), rate),
+    each => limited_share(each, rate),
+  )
+}
+
+proof fn a_higher_rate_pays_no_less(recipient: Recipient, low: Rate, high: Rate, coins: Int) {
+  require not high.is_below(low)
+  claim if limited_share(recipient, low) >= coins * low.weight {
+    rounded_down(recipient, high) >= coins
+  }
+
+  search.share_never_falls(recipient, low, high)
+}
+
+pub proof fn ScreenedDivision.spares_the_rest(
+  self,
+  fund: Coins,
+  recipients: [Recipient],
+  smallest_payment: Coins,
+) {
+  spec first_rate = @explanation.first_rate
+
+  require @keeps_the_rules(fund, recipients, smallest_payment)
+
+  claim every at, each in recipients {
+    if limited_share(each, first_rate) >= smallest_payment * first_rate.weight {
+      @amounts[at] >= smallest_payment
+    }
+  } by {
+    the_rate_never_falls(fund, recipients, screen_of(@explanation), @explanation.rate)
+    a_higher_rate_pays_no_less(each, first_rate, @explanation.rate, smallest_payment)
+  }
+}
