@@ -128,7 +128,9 @@ pub fn divide_with_smallest_payment(
     == not (rule.have_distinct_ids(recipients) and limits.can_share(fund, recipients))
   claim rule.have_distinct_ids(recipients) or fails Impossible.repeated_recipient(_)
   claim if fails Impossible(refusal) { refusal.is_true_of(fund, recipients) }
-  claim if fails TooManyLeftOut(refusal) { refusal.is_true_of(fund, recipients, smallest_payment) }
+  claim if fails TooManyLeftOut(refusal) {
+    refusal.left_out > 0 and refusal.is_true_of(fund, recipients, smallest_payment)
+  }
 
   // Just those whom the rule names are left out, and the rest are paid by the rules of `divide`.
   claim if succeeds { result.keeps_the_rules(fund, recipients, smallest_payment) }

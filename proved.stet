@@ -3,12 +3,15 @@
 
 part src/proofs/one_list
 
-import ./apportion { Coins, District, Division, NationalDistribution, Rate, Recipient }
+import ./apportion {
+  Coins, District, Division, NationalDistribution, Rate, Recipient, ScreenedDivision,
+}
 import ./src/limits
 import ./src/national { difference_shows }
 import ./src/national_rule { held_due, is_national_rate, standing_of, total_held }
 import ./src/national_search
 import ./src/rule { have_distinct_ids, limited_share, remainder_of, rounded_down, spent }
+import ./src/screened
 import ./src/search
 
 // Each amount is within its limits, and is just the floor for someone who has no weight.
@@ -71,6 +74,21 @@ pub proof fn order_changes_nothing(
 
   nobody_gains(fund, first, a, second, b)
   nobody_gains(fund, second, b, first, a)
+}
+
+// A smallest payment of 0 leaves nobody out, and pays just what `divide` does.
+pub proof fn a_smallest_payment_of_0_changes_nothing(
+  fund: Coins,
+  recipients: [Recipient],
+  paid: ScreenedDivision,
+  plain: Division,
+) {
+  require have_distinct_ids(recipients)
+  require paid.keeps_the_rules(fund, recipients, 0), plain.keeps_the_rules(fund, recipients)
+  claim paid.amounts == plain.amounts, paid.explanation.left_out == 0
+
+  rest = Division { amounts: paid.amounts, explanation: screened.among_the_rest(paid.explanation) }
+  order_changes_nothing(fund, recipients, rest, recipients, plain)
 }
 
 spec fn have_no_limits(districts: [District]) -> Bool {
