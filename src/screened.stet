@@ -9,9 +9,9 @@ import ./division { Survey }
 import ./explanation { Explanation, Outcome }
 import ./limits { are_uncrossed }
 import ./portion { Priority }
-import ./rate { Multiplier, Rate, Share }
+import ./rate { Multiplier, Rate, Share, fractions_chain }
 import ./rounding { Division }
-import ./rule { count_left_out, is_common_rate, is_left_out, limited_share, rounded_down, spent }
+import ./rule { count_left_out, is_common_rate, is_left_out, limited_share, rounded_down }
 import ./screen { Screen }
 import ./search
 import ./terms { Coins, Recipient }

@@ -31,6 +31,38 @@ pub fn pay(fund: apportion.Coins, roll: [Recipient]) -> apportion.Division {
   apportion.divide(fund, roll)
 }
 
+pub fn pay_at_least(fund: apportion.Coins, roll: [Recipient], smallest: apportion.Coins)
+    -> apportion.ScreenedDivision {
+  claim if succeeds {
+    result.amounts.sum() == fund and every at, each in roll {
+      amount = result.amounts[at]
+      each.floor <= amount <= each.cap
+        and (amount == 0 or amount >= smallest or each.floor > 0)
+        and result.explanation.reason(each, at).amount == amount
+    }
+  }
+
+  apportion.divide_with_smallest_payment(fund, roll, smallest)
+}
+
+// This names every case and field, so it stops compiling if `divide`'s types gain one.
+pub fn was_limited(fund: apportion.Coins, roll: [Recipient]) -> Bool {
+  division = apportion.divide(fund, roll) catch refusal {
+    return match refusal {
+      :repeated_district(_) | :repeated_member(_) | :repeated_recipient(_) => false
+      :floor_above_cap(_) | :fund_too_small(_) | :fund_too_large(_) => true
+    }
+  }
+
+  apportion.Explanation { rate: _, raised: _, capped: _, leftover: _, cutoff: _ } =
+    division.explanation
+  first = roll.first() else return false
+  match division.explanation.reason(first, 0).outcome {
+    :raised | :capped => true
+    :exact | :rounded_down | :rounded_up => false
+  }
+}
+
 pub fn pay_all(fund: apportion.Coins, districts: [apportion.District]) -> apportion.Distribution {
   claim if succeeds {
     result.districts.amounts.sum() == fund and every at, amount in result.districts.amounts {
