@@ -43,11 +43,47 @@ whatever the caller gives it.
 |-|-|
 | `divide(fund, recipients)` | A `Division`, with the `amounts` in the list's order, and an `explanation`: the rate as an exact fraction, how many were raised or capped, the leftover coins, and who got the last. |
 | `explanation.reason(recipient, position)` | One recipient's amount, their exact share, and what was done to it, in constant time. It takes the terms and position on trust, so pass those of the list that was divided. |
+| `divide_with_smallest_payment(fund, recipients, smallest_payment)` | A `ScreenedDivision`, with `amounts` and an `explanation` like a Division's, in which those whose share is too small get 0. |
 | `divide_among_districts(fund, districts)` | A `Distribution`, with a Division among the `districts`, and one for each district's `members`. A district is held within its own limits, and within what its members can share. |
 | `distribution.district_reason(position)` | A district's reason. It goes by `distribution.terms`, which has those narrowed limits. A district's own would give a wrong answer. |
 | `divide_at_national_rate(fund, districts)` | A `NationalDistribution`, with the national `rate`, an `Allotment` for each of the `districts`, and a Division for each district's `members`. |
 
-A request that can't be met fails with `Impossible` or `ImpossibleDistrict`, which say why.
+A request that can't be met fails with `Impossible`, `ImpossibleDistrict` or `TooManyLeftOut`, which
+say why.
+
+## A smallest payment
+`divide_with_smallest_payment` leaves out payments that are too small to send. It works out each
+limited share exactly, as `divide` would before rounding. Anyone whose share is less than the smallest
+payment gets 0, and the whole fund is divided among the rest. That's done once, so nobody comes back
+in at the new rate.
+
+**Someone with a floor above 0 is never left out,** since they'd get less than their floor. They're
+paid with the rest, and are the only ones who can get a payment that's under the smallest.
+
+```stet
+pub fn pay_at_least_ten() {
+  recipients = [1, 2, 3, 4].map(id => Recipient { id, weight: id })
+  paid = apportion.divide_with_smallest_payment(99, recipients, 10)
+  why = paid.explanation
+
+  Console.print("{paid.amounts}")
+  Console.print("{why.left_out} left out, so the rate went from {why.first_rate} to {why.rate}")
+  for at in 0..2 { Console.print("{why.reason(recipients[at], at)}") }
+}
+```
+
+    [0, 22, 33, 44]
+    1 left out, so the rate went from 99/10 to 11
+    0, from a share of 9 + 9/10, left out by the smallest payment
+    22, from a share of 22, paid exactly
+
+The explanation's `rate`, `raised`, `capped`, `leftover` and `cutoff` are those of the division among
+the rest, and positions are in the whole list. `reason` takes constant time. For someone who was left
+out, its `outcome` is none and its `share` is their weight times the `first_rate`.
+
+Whatever `divide` refuses is refused in the same way. If the rest can't take the whole fund, the call
+fails with `TooManyLeftOut`, which has how many were `left_out` and the `most` that the rest can take.
+A smallest payment of 0 gives `divide`'s answer, as fast.
 
 ## One national rate
 Choose `divide_at_national_rate` when the same terms should get the same amount in every district,
@@ -149,6 +185,12 @@ of that and the amounts 0.4, and the most that's been measured is 2.6. A search 
 sixteenth of a long list. If more than that meet a limit at or near the common rate, as when arrears
 are paid in full, it makes more passes instead. Such funds have taken up to 1.5 s on 4 cores.
 
+A smallest payment adds a second search, and a pass that counts who is left out. The rest are read
+where they are, and aren't copied. With 6% of 50 million left out, that took 0.23 s on 4 cores, or
+0.7 if the identifiers are scattered, where a smallest payment of 0 took 0.08 and 0.4. The wide code
+took 1.4 to 2.5 s. The most that's been measured for any roll is 2.48 GB and 2.6 s. To repeat those,
+build bench/smallest_payment.stet, and run it with `ascending 50000000` or `scattered 50000000`.
+
 A national rate is found and paid by the wide code, in some twenty passes, so it takes longer. Only
 raised and capped districts are paid by the packed code. Its time is about linear in the members and
 the districts, however many meet a limit. These times are from a slower machine than those above, so
@@ -190,6 +232,22 @@ These are proved of `divide`, for the packed code and the wide code alike, on ev
 - The explanation's counts are right, and it names whoever got the last leftover coin. `reason` gives
   the amount that was paid, the exact share, and what was really done to it.
 
+These are proved of `divide_with_smallest_payment`, again on every call that returns:
+- The amounts add up to the fund, and each is within its floor and cap.
+- The first rate is the lowest at which everyone's limited shares add up to the fund. Those with no
+  floor whose limited share at that rate is under the smallest payment get 0, and `left_out` counts
+  them.
+- The rest are paid by the rules above for the rate, weight 0, identical terms, leftover coins and the
+  explanation's counts.
+- Anyone whose limited share at the first rate reached the smallest payment gets at least that. Only
+  someone with a floor can get a payment that's above 0 and under it.
+- `reason` gives the amount that was paid. It says that someone was left out just when they were, and
+  then gives their exact share at the first rate.
+- It fails with `Impossible` just when `divide` does, names the same repeat, and what any other such
+  refusal says is true. Otherwise it's refused only if the rest can't take the fund, and then the
+  count and the most are the true ones.
+- A smallest payment of 0 leaves nobody out, and gives the amounts that `divide` does.
+
 These are proved of `divide_among_districts`, again on every call that returns:
 - The districts' amounts add up to the fund, and each district's members get exactly its amount.
 - Every district and every member is within their own floor and cap.
@@ -219,24 +277,28 @@ These are proved of `divide_at_national_rate`, again on every call that returns:
   any other refusal says is true.
 
 The claims are in apportion.stet and proved.stet, in words that src/rule.stet, src/national_rule.stet,
-src/national.stet, src/repeats.stet and src/membership.stet define. They rest on claims for each step:
-the check for repeats, the packing and its totals, the searches, the share arithmetic, the rounding
-and the selection. Those include that the wrapping difference in `LaneRate.times` is the true one.
+src/national.stet, src/screen.stet, src/screened.stet, src/limits.stet, src/repeats.stet and
+src/membership.stet define. They rest on claims for each step: the check for repeats, the packing and
+its totals, the searches, the share arithmetic, the rounding and the selection. Those include that
+the wrapping difference in `LaneRate.times` is the true one.
 Nothing is proved of the samples or of Newton's method, and no answer depends on them being right.
 
 These are only tested:
 - **That a call returns.** Overflow and indexes are checked at run time wherever they aren't proved,
   and the loops aren't proved to end. So a slip could still make a possible request panic or hang.
   test/odd.sh looks for one among a thousand oddly shaped lists, and test/national_rate.sh does so
-  in districts. In particular, the national queue's search stops when it has checked that a cutoff
-  uses up the fund, and that there always is one is only tested.
+  in districts. test/smallest_payment.sh tries 200 with a smallest payment. In particular, the
+  national queue's search stops when it has checked that a cutoff uses up the fund, and that there
+  always is one is only tested.
 - **That the number of threads changes nothing.** The proofs take it from Stet that a parallel loop
   gives a plain loop's result. test/threads.sh compares the answers for a million on 1, 2, 3 and 8,
   and test/repeats.sh the refusals for 50 million on 1, 3 and 8. test/national_rate.sh checks a
-  national rate for 50 million on those three.
+  national rate for 50 million on those three, and test/smallest_payment.sh a smallest payment.
 - **That memory stays under 3 GB.** test/memory.sh measures funds at and near everyone's limits, and
   test/national_rate.sh one national rate. slow/memory.sh, which takes about half an hour, measures
-  all three calls on 48 drawn rolls of 50 million.
+  `divide` and both calls for districts on 48 drawn rolls of 50 million. With a smallest payment,
+  test/smallest_payment.sh measures one such roll, and slow/smallest_payment.sh 32 in ten minutes.
+- That the list's order changes nothing when there's a smallest payment.
 - That the order of districts and members changes nothing at a national rate, and that the two calls
   for districts choose the same refusal if several are true.
 - That a refusal for their limits names the first recipient or district, if several are at fault.
