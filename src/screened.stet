@@ -7,9 +7,8 @@ part proofs/screened
 
 import ./division { Survey }
 import ./explanation { Explanation, Outcome }
-import ./limits { are_uncrossed }
 import ./portion { Priority }
-import ./rate { Multiplier, Rate, Share, fractions_chain }
+import ./rate { Multiplier, Rate, Share }
 import ./rounding { Division }
 import ./rule { count_left_out, is_common_rate, is_left_out, limited_share, rounded_down }
 import ./screen { Screen }

@@ -19,12 +19,7 @@ proof fn a_higher_rate_pays_no_less(recipient: Recipient, low: Rate, high: Rate,
   require not high.is_below(low), limited_share(recipient, low) >= coins * low.weight
   claim rounded_down(recipient, high) >= coins
 
-  // An importer's release can't find these steps by itself.
-  (before, after) = (limited_share(recipient, low), limited_share(recipient, high))
   search.share_never_falls(recipient, low, high)
-  fractions_chain(coins, 1, before, low.weight, after, high.weight)
-  prove after >= coins * high.weight
-  prove after < (rounded_down(recipient, high) + 1) * high.weight
 }
 
 pub proof fn ScreenedDivision.spares_the_rest(
