@@ -51,6 +51,7 @@ pub fn Survey.rate(self, fund: Coins, recipients: [Recipient]) -> Rate {
 
   if fund == @capacity.least { return rate.zero }
 
+  // The packed rate is only the true one if it pays nobody past a cap that was cut.
   if @roll is some(roll)
       and packed_search.find_rate(fund, roll, sampling.sample_of(roll.words)) is some(found)
       and LaneRate.of(found, roll.summary.cut_weight) is not none {
@@ -69,6 +70,8 @@ pub fn Survey.leave_out(edit self, recipients: [Recipient], screen: Screen) -> S
 
   rest = screen.rest_of(recipients)
   @capacity.most = rest.most
+
+  // Packed caps are cut too short to compare with so large a payment.
   if screen.smallest_payment > packing.max_coins { @roll = none }
   if edit @roll is some(roll) { roll.leave_out(screen, @capacity) }
   rest.left_out
