@@ -214,63 +214,70 @@ search turns to medians when they mislead it.
 `STET_CORES` limits the threads. Inside a server's request, Stet runs the work on one.
 
 ## What's proved, and what's tested
-These are proved of `divide`, for the packed code and the wide code alike, on every call that returns:
+The proofs cover every answer and every refusal, from the packed code and the wide code alike. They
+don't rule out a panic or a hang. A *limited share* is someone's weight times the rate, held within
+their floor and cap. What's proved of `reason` holds only if it's given the person's real terms and
+position.
+
+These are proved of `divide`:
 - The amounts add up to the fund, and each is within its floor and cap.
-- A list that repeats an identifier is refused, and for that reason. The refusal names two different
-  entries that have its identifier, and nothing is repeated before the second.
-- Any other is refused just when a floor is above its cap, or the fund is less than the floors need
-  or more than can be paid. So none is refused that some rate could use up, or that could be paid in
-  any other way with just the floor for those of weight 0. A refusal's least or most is the true one,
-  and a recipient whom it names is in the list, with a floor above their cap.
 - Someone of weight 0 gets just their floor.
+- A list that repeats an identifier is refused for that. The refusal names the first repeat in
+  reading order, and both of its positions.
+- Any other list is refused just when a floor is above its cap, or the fund is less than the floors
+  need or more than the recipients can take. What the refusal says of the fund or a recipient is true.
 - The rate is the lowest at which the limited shares add up to the fund, and each amount is less
   than a coin from its limited share.
 - Recipients with identical terms differ by at most one coin.
-- The leftover coins go one each to the largest remainders. A tie goes to the lower identifier, and
-  then to the earlier entry.
+- The leftover coins go one each to the largest remainders. A tie goes to the lower identifier.
 - The list's order doesn't change what anyone gets.
 - The explanation's counts are right, and it names whoever got the last leftover coin. `reason` gives
   the amount that was paid, the exact share, and what was really done to it.
 
-These are proved of `divide_with_smallest_payment`, again on every call that returns:
+These are proved of `divide_with_smallest_payment`:
 - The amounts add up to the fund, and each is within its floor and cap.
 - The first rate is the lowest at which everyone's limited shares add up to the fund. Those with no
   floor whose limited share at that rate is under the smallest payment get 0, and `left_out` counts
   them.
 - The rest are paid by the rules above for the rate, weight 0, identical terms, leftover coins and the
-  explanation's counts.
+  explanation's counts. They include everyone with a floor, however small their first share, and
+  only their caps limit how much they gain.
 - Anyone whose limited share at the first rate reached the smallest payment gets at least that. Only
   someone with a floor can get a payment that's above 0 and under it.
 - `reason` gives the amount that was paid. It says that someone was left out just when they were, and
   then gives their exact share at the first rate.
-- It fails with `Impossible` just when `divide` does, names the same repeat, and what any other such
-  refusal says is true. Otherwise it's refused only if the rest can't take the fund, and then the
-  count and the most are the true ones.
+- It fails with `Impossible` just when `divide` does. It names the same repeat, and what any other
+  such refusal says is true.
+- It fails with `TooManyLeftOut` only if the rest can't take the fund. That refusal's `left_out` and
+  `most` are right.
 - A smallest payment of 0 leaves nobody out, and gives the amounts that `divide` does.
 
-These are proved of `divide_among_districts`, again on every call that returns:
+These are proved of `divide_among_districts`:
 - The districts' amounts add up to the fund, and each district's members get exactly its amount.
 - Every district and every member is within their own floor and cap.
 - The fund, and then each district's amount, is divided by the rules above for the rate, identical
   terms and leftover coins. A district's limits are first narrowed to what its members can share.
 - `district_reason` gives the amount that the district was paid.
-- A district goes by the caller's weight, and with none gets just the least that it and its members
-  need.
+- A district's share goes by the weight that the caller gave it. One of weight 0 gets just the least
+  that it and its members need.
 - A request that repeats a district is refused for that. Otherwise one that repeats a person, in one
   district or in two, is refused for that. Either refusal names the first repeat in reading order.
-- It refuses no other request that could be paid, with just the least for a district or member of
+- Any other request is refused only if there's no way to pay it within the limits and the rules for
   weight 0. What a refusal says of the fund, a district or a member is true.
 
-These are proved of `divide_at_national_rate`, again on every call that returns:
-- The amounts add up to the fund, and each district's members get exactly its amount. Every district
-  and every member is within their own floor and cap, and a district of weight 0 gets just the least.
-- The national rate is the lowest at which the held dues add up to the fund, and each district's due
-  and standing are the true ones at that rate.
+These are proved of `divide_at_national_rate`:
+- The districts' amounts add up to the fund. That's checked on every call, which would panic if it
+  found no way to give out the leftover coins.
+- Each district's members get exactly its amount. Every district and every member is within their own
+  floor and cap, and a district of weight 0 gets just the least that it and its members need.
+- The national rate is the lowest at which the dues, each held within its district's limits, add up
+  to the fund. Each district's due and standing are right for that rate.
 - A raised or capped district gets exactly that limit, and divides it by the rules for one list.
 - In free districts, each member gets their limited share at the national rate, rounded down, and at
   most one coin more if it has a remainder. Two with identical terms differ by at most one coin.
-- Whoever got such a coin is ahead of anyone in their district who didn't. They're ahead of anyone in
-  another free district who didn't too, unless their own got just its floor or the other its cap.
+- Within a free district, those coins go to the largest remainders, and a tie to the lower identifier.
+  That order holds between free districts too, except that one which got exactly its floor may go
+  first, and one which got its cap may be passed over.
 - If no district has a floor, a cap or weight 0, everyone gets what `divide` would give them.
 - Each member's reason gives the amount that they were paid.
 - It refuses just the requests that `divide_among_districts` does. It names the same repeat, and what
@@ -287,9 +294,7 @@ These are only tested:
 - **That a call returns.** Overflow and indexes are checked at run time wherever they aren't proved,
   and the loops aren't proved to end. So a slip could still make a possible request panic or hang.
   test/odd.sh looks for one among a thousand oddly shaped lists, and test/national_rate.sh does so
-  in districts. test/smallest_payment.sh tries 200 with a smallest payment. In particular, the
-  national queue's search stops when it has checked that a cutoff uses up the fund, and that there
-  always is one is only tested.
+  in districts. test/smallest_payment.sh tries 200 with a smallest payment.
 - **That the number of threads changes nothing.** The proofs take it from Stet that a parallel loop
   gives a plain loop's result. test/threads.sh compares the answers for a million on 1, 2, 3 and 8,
   and test/repeats.sh the refusals for 50 million on 1, 3 and 8. test/national_rate.sh checks a
@@ -299,9 +304,10 @@ These are only tested:
   `divide` and both calls for districts on 48 drawn rolls of 50 million. With a smallest payment,
   test/smallest_payment.sh measures one such roll, and slow/smallest_payment.sh 32 in ten minutes.
 - That the list's order changes nothing when there's a smallest payment.
-- That the order of districts and members changes nothing at a national rate, and that the two calls
-  for districts choose the same refusal if several are true.
-- That a refusal for their limits names the first recipient or district, if several are at fault.
+- That the order of districts and members changes nothing at a national rate.
+- Which refusal is given if several are true and none is a repeat: that it names the first recipient
+  or district at fault, that a smallest payment gets the same one as `divide`, and that the two calls
+  for districts agree.
 - That each rate is in lowest terms, and all the wording.
 - That an ordinary roll takes the packed code, and that ascending identifiers are seen to ascend.
 
