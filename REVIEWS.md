@@ -48,3 +48,50 @@ These are all deliberate, and could hurt a user.
 - The slowest call took 5.4 to 6 s on 4 cores, where README.md's worst for a smallest payment is
   2.6 s. Its weights were all near 2^63, and its caps within a coin or two of the shares.
 - Each sentence that README.md calls proved, against its claims.
+
+## 2027-01-08, a second review, at 977afb5
+**No new bug was found.** The one above is still there. Terms have the same defaults as above, and
+weights are 1 unless they're given.
+
+### For the owner to decide
+None of these breaks a rule.
+1. **The tests "on 8 threads" use only 4 on a machine with 4 cores.** `STET_CORES` is a limit. With
+   1, 3, 4, 8 and 64, a caller had 1, 3, 4, 4 and 4 threads. The tickets' cases ask for 8, and
+   README.md says that 8 are tested, which takes a larger machine. The same goes for the runs on 8
+   and 64 above.
+2. **A free district can be half a coin per member from its due,** where README.md says "a coin or
+   more". Two districts have a million members each, numbered in order, and share 201,000,000 at a
+   national rate. Each is due 100,500,000. The first gets 101,000,000 and the second 100,000,000.
+   If identifiers are issued by district, the same districts win every tie.
+3. **A fund of a refusal's `most` can be refused too.** Weights are 1, 2 (cap 20) and 7 (cap 70), and
+   the smallest payment is 20. A fund of 100 is refused, as "the rest can take at most 90". One of 90
+   is refused, with "at most 70". One of 70 gives 0, 0 and 70. Nothing hints that 110 would pay all
+   three.
+4. **A larger fund can pay someone less.** Weights 6, 6 and 2 share 10 as 4, 4 and 2, but 11 as 5, 5
+   and 1. That comes with largest remainders, and README.md doesn't warn of it.
+5. **Some words could mislead a district.**
+   - `districts.explanation` calls a district a recipient. District 1 has only person 2, district 2
+     has only person 1, and the fund is 101. It says that the last coin went "to recipient 1", though
+     person 1 got 50 and person 2 got 51.
+   - A district with no cap is told of one. An empty district of weight 9, beside one of weight 1
+     with a fund of 100, has the reason "0, from a share of 900, held to the cap".
+
+### What was tried
+- About a million calls, over all four, checked by the project's audit. The 20,672 lists had sizes
+  within 9 of those at which the code changes its method: 600 from 8,192 to 65,536, 60 from 2^18 to
+  2^20, 12 at 2^23, and the rest up to 2,048. They included sorted lists, patterns in step with the
+  samples, a last weight too wide to pack, and up to as many districts as people. Shuffling a list
+  with a smallest payment changed nothing, and nor did reversing districts and members at a national
+  rate.
+- Some of those again without AVX-512, in a development build and as JavaScript, with the same
+  checksums.
+- All four calls from concurrent tasks, from a caller's own parallel loop and inside
+  `tasks.isolated`, with the same answers.
+- 300 lists of 1.2 million with thousands of floors above their caps, where the first is the slowest
+  to reach. All four calls named the first.
+- The benchmarks of 50 million, against the commits before the last two tickets. The checksums were
+  the same, and so were the times of `divide` and the district call, within this machine's noise.
+- Different calls in turn on one roll of 50 million, up to 250 in one process. Memory leveled off,
+  and the highest peak was 2.53 GB. Rolls of 150 million took about three times the time and memory.
+- The slowest smallest payment for 50 million took 7.6 s on 4 cores, where README.md's worst is
+  2.6 s. It was a `crowd` from bench/memory.stet, with one in 16 at a limit.
