@@ -1,23 +1,25 @@
 // Divides funds with a smallest payment, and fails unless every answer and the peak memory are
 // right. It logs the times, and prints a checksum so that runs can be compared.
 
-import apportion { Recipient, TooManyLeftOut }
+import apportion { Coins, Recipient, TooManyLeftOut }
 import random { Rng }
 import ./audit { Bar }
 import ./memory
 import ./shapes
 
 // One in ten is left out, and identifiers decide the two leftover coins.
-fn pay_two_weights() {
-  roll =
-    List.filled_by(50_000_000, id => Recipient { id, weight: if id % 10 == 0 { 1 } else { 100 } })
+fn pay_two_weights(floor: Coins) {
+  roll = List.filled_by(50_000_000, id => {
+    if id % 10 == 0 { Recipient { id, weight: 1, floor } } else { Recipient { id, weight: 100 } }
+  })
+
   start = Clock.monotonic()
-  paid = apportion.divide_with_smallest_payment(45_000_000_002, roll, 100)
-  memory.check_peak("two weights", start, roll.size)
+  paid = apportion.divide_with_smallest_payment(45_000_000_002 + 5_000_000 * floor, roll, 100)
+  memory.check_peak("two weights, and a floor of {floor}", start, roll.size)
 
   if paid.explanation.left_out != 5_000_000 { fail audit.Fault.wrong_count }
   for id, amount in paid.amounts {
-    expected = if id % 10 == 0 { 0 } else { 1000 + Int(id is 1 | 2) }
+    expected = if id % 10 == 0 { floor } else { 1000 + Int(id is 1 | 2) }
     if amount != expected { fail audit.Fault.wrong_share }
   }
 }
@@ -102,7 +104,9 @@ fn main() -> u8 {
   draws = Env.args().get(2)?.to_int() else 0
   var sum: u64 = 0
   match Env.args() {
-    ["two_weights"] => pay_two_weights()
+    ["two_weights"] => {
+      for floor in [0, 3] { pay_two_weights(floor) }
+    }
     ["ascending", _] if count > 0 => sum = pay_a_supplement(count, true)
     ["scattered", _] if count > 0 => sum = pay_a_supplement(count, false)
     ["odd", _, _] if count > 0 => {

@@ -106,16 +106,78 @@ test "the first rate is exact, though its weight is past 64 bits" {
   expect "{paid.explanation.first_rate}" == "9223372036854775807/18446744073709551615"
 }
 
-test "nobody gets less than their floor, though it's under the smallest payment" {
+test "a small floor doesn't take a fund that nobody else can be paid from" {
+  var recipients = people([1] + List.filled(20, 50))
+  recipients[0].floor = 1
+  expect divide_with_smallest_payment(1000, recipients, 100) fails TooManyLeftOut {
+    left_out: 21,
+    most: 0,
+  }
+}
+
+test "if everyone is left out, a fund of just their floors can be divided" {
+  var recipients = people([1, 1, 1])
+  recipients[0].floor = 1
+  expect divide_with_smallest_payment(27, recipients, 10) fails TooManyLeftOut {
+    left_out: 3,
+    most: 0,
+  }
+
+  paid = divide_with_smallest_payment(1, recipients, 10)
+  expect paid.amounts == [1, 0, 0]
+  expect paid.explanation.left_out == 3
+}
+
+test "someone who is left out gets only their floor, and is told so" {
+  var recipients = people([2, 99, 899])
+  recipients[0].floor = 1
+  paid = divide_with_smallest_payment(1000, recipients, 100)
+  expect paid.amounts == [1, 0, 999]
+  expect "{paid.explanation}"
+    == "The rate is 999/899 per unit of weight. Raised to a floor: 0. Held to a cap: 0. "
+      + "No coins were left over. Left out by the smallest payment: 2, at a first rate of 1."
+
+  expect reasons(paid, recipients)[..2] == [
+    "1, from a share of 2, left out by the smallest payment, and paid only the floor",
+    "0, from a share of 99, left out by the smallest payment",
+  ]
+}
+
+test "someone who is left out gets their floor, but isn't counted as raised" {
   var recipients = people([0, 1, 8, 10, 76])
   (recipients[0].floor, recipients[1].floor, recipients[2].floor) = (3, 3, 3)
   paid = divide_with_smallest_payment(100, recipients, 20)
-  expect paid.amounts == [3, 3, 9, 0, 85]
-  expect paid.explanation.left_out == 1
+  expect paid.amounts == [3, 3, 3, 0, 91]
+  expect paid.explanation.left_out == 4
+  expect paid.explanation.raised == 0
   expect reasons(paid, recipients)[..2] == [
-    "3, from a share of 0, raised to the floor",
-    "3, from a share of 1 + 5/42, raised to the floor",
+    "3, from a share of 0, left out by the smallest payment, and paid only the floor",
+    "3, from a share of 1, left out by the smallest payment, and paid only the floor",
   ]
+}
+
+test "the rest have to take the fund less those floors, which a refusal's most leaves out" {
+  var recipients = people([1, 9])
+  (recipients[0].floor, recipients[1].cap) = (5, 95)
+  expect divide_with_smallest_payment(100, recipients, 20).amounts == [5, 95]
+  expect divide_with_smallest_payment(101, recipients, 20) fails TooManyLeftOut {
+    left_out: 1,
+    most: 95,
+  }
+}
+
+test "a floor keeps someone in only if it reaches the smallest payment" {
+  var recipients = people([4, 4, 24])
+  (recipients[0].floor, recipients[2].cap) = (20, 100)
+  paid = divide_with_smallest_payment(130, recipients, 20)
+  expect paid.amounts == [30, 0, 100]
+  expect "{paid.explanation.rate}" == "15/2"
+
+  recipients[0].floor = 19
+  expect divide_with_smallest_payment(130, recipients, 20) fails TooManyLeftOut {
+    left_out: 2,
+    most: 100,
+  }
 }
 
 test "a smallest payment of 0 is explained just as none is" {
