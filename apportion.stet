@@ -151,18 +151,21 @@ pub fn divide_with_smallest_payment(
 
   claim if succeeds { rule.treat_equals_alike(amounts, recipients) }
 
-  // Whoever's share reached the smallest payment gets that much. Only a floor makes a smaller one.
+  // A floor guarantees only itself. Whoever's share reached the smallest payment gets that much.
   claim if succeeds {
     every at, recipient in recipients {
-      if rule.limited_share(recipient, why.first_rate) >= smallest_payment * why.first_rate.weight {
+      if rule.limited_share(recipient, why.first_rate) < smallest_payment * why.first_rate.weight {
+        amounts[at] == recipient.floor
+      } else {
         amounts[at] >= smallest_payment
       }
     }
   }
 
+  // Nothing but a floor is ever sent that's under the smallest payment.
   claim if succeeds {
     every at, recipient in recipients {
-      amounts[at] == 0 or amounts[at] >= smallest_payment or recipient.floor > 0
+      amounts[at] == recipient.floor or amounts[at] >= smallest_payment
     }
   }
 

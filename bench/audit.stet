@@ -23,10 +23,10 @@ data Leftovers { remainders: i128, winners: Int, last_winner: Place, first_loser
 pub data Bar { smallest_payment: Int = 0, first_rate: Rate = Rate { coins: 0, weight: 1 } }
 
 fn Bar.leaves_out(self, recipient: Recipient) -> Bool {
-  if @smallest_payment == 0 or recipient.floor > 0 { return false }
+  if @smallest_payment == 0 { return false }
 
   whole = i128(@first_rate.coins) * recipient.weight / @first_rate.weight
-  min(whole, recipient.cap) < @smallest_payment
+  whole.clamp(recipient.floor, recipient.cap) < @smallest_payment
 }
 
 pub fn check(fund: Int, recipients: [Recipient], division: Division, bar: Bar = Bar {})
@@ -54,7 +54,7 @@ fn check_rounding(
     amount = division.amounts[at]
     if not (recipient.floor <= amount <= recipient.cap) { fail :outside_limits }
     if bar.leaves_out(recipient) {
-      if amount != 0 { fail :wrong_share }
+      if amount != recipient.floor { fail :wrong_share }
       continue
     }
 

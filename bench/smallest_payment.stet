@@ -57,7 +57,7 @@ fn draw_bar(fund: Int, roll: [Recipient], edit rng: Rng) -> Bar {
 fn pay_an_odd_list(count: Size, seed: Int) -> u64 {
   var rng = random.new(seed), sum: u64 = 0
   var roll = shapes.odd_list(count, edit rng)
-  one_in = rng.between(2, 1000)
+  one_in = 1 << rng.below(11)
   for edit each in roll {
     if rng.below(one_in) > 0 { each.floor = 0 }
   }

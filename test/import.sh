@@ -37,7 +37,7 @@ pub fn pay_at_least(fund: apportion.Coins, roll: [Recipient], smallest: apportio
     result.amounts.sum() == fund and every at, each in roll {
       amount = result.amounts[at]
       each.floor <= amount <= each.cap
-        and (amount == 0 or amount >= smallest or each.floor > 0)
+        and (amount == each.floor or amount >= smallest)
         and result.explanation.reason(each, at).amount == amount
     }
   }

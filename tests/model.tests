@@ -143,19 +143,17 @@ pub fn amounts(fund: Int, recipients: [Recipient]) -> List<Int>? {
   (try division(fund, recipients)).amounts
 }
 
-// Nobody gets less than their floor, so only someone who has none can be left out.
 pub fn is_left_out(recipient: Recipient, first_rate: Fraction, smallest_payment: Int) -> Bool {
-  is_too_small =
-    limited_share(recipient, first_rate).compare(first_rate.bottom.mul_int(smallest_payment)) < 0
-  is_too_small and recipient.floor == 0
+  limited_share(recipient, first_rate).compare(first_rate.bottom.mul_int(smallest_payment)) < 0
 }
 
-// The fund divided among just those at the `kept` positions, with an entry for everyone.
+// Those at the `kept` positions divide what's left once all the others have their floors.
 pub fn division_among(kept: [Int], fund: Int, recipients: [Recipient]) -> Division? {
-  var rest = try division(fund, kept.map(at => recipients[at]))
-  if edit rest.explanation.cutoff is some(cutoff) { cutoff.position = kept[cutoff.position] }
+  var paid = recipients.map(each => each.floor)
+  for at in kept { paid[at] = 0 }
 
-  var spread = List.filled(recipients.size, 0)
-  for k, at in kept { spread[at] = rest.amounts[k] }
-  Division { amounts: spread, explanation: rest.explanation }
+  var rest = try division(fund - paid.sum(), kept.map(at => recipients[at]))
+  if edit rest.explanation.cutoff is some(cutoff) { cutoff.position = kept[cutoff.position] }
+  for k, at in kept { paid[at] = rest.amounts[k] }
+  Division { amounts: paid, explanation: rest.explanation }
 }

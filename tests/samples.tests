@@ -67,7 +67,7 @@ pub fn possible_fund(recipients: [Recipient], edit rng: Rng) -> Coins {
   }
 }
 
-// Only someone with no floor can be left out, so most of these have none.
+// Most of these have no floor, so a smallest payment leaves out some with one and some without.
 pub fn with_few_floors(kind: Kind, count: Size, edit rng: Rng) -> List<Recipient> {
   var drawn = recipients(kind, count, edit rng)
   for edit each in drawn {

@@ -100,7 +100,7 @@ test "a share or the smallest payment may reach or pass the largest cap that can
   large = 1 << 20
   recipients = [
     Recipient { id: 1, weight: 1000, cap: each(large - 1, large, Int.max_value()) },
-    Recipient { id: 2, weight: each(1, 1000), cap: each(5000, Int.max_value()) },
+    Recipient { id: 2, weight: each(1, 1000), floor: each(0, 7), cap: each(5000, Int.max_value()) },
   ]
 
   fund = large + each(-2, 0, 1049, large)
@@ -111,7 +111,7 @@ test "a share or the smallest payment may reach or pass the largest cap that can
   }.expect_the_models_answer()
 }
 
-test "nobody who stays in loses, and the reasons account for all" (
+test "no large share loses, no small one gains, and the reasons account for all" (
   kind: Kind,
   count: u8,
   seed: Int,
@@ -126,7 +126,8 @@ test "nobody who stays in loses, and the reasons account for all" (
   for at, amount in paid.amounts {
     expect recipients[at].floor <= amount <= recipients[at].cap
     if before[at] > smallest_payment { expect amount >= before[at] - 1 }
-    if recipients[at].floor == 0 { expect amount == 0 or amount >= smallest_payment }
+    if before[at] < smallest_payment { expect amount <= before[at] }
+    expect amount == recipients[at].floor or amount >= smallest_payment
   }
 }
 
