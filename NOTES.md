@@ -1,12 +1,12 @@
 # Notes
 
 ## Open questions
-- **May a smallest payment override a floor?** The ticket leaves out *anyone* whose limited share is under the smallest payment. Someone with a floor of 5 would then get 0, which SPEC.md and rule 2 forbid, and the ticket doesn't say that floors give way. So for now nobody with a floor above 0 is left out. They're paid with the rest, at the new rate, and may get less than the smallest payment. If floors should give way, change rules 2 and 18, `Screen.leaves_out` and the claims on it.
+None.
 
 ## Rules that must always hold
 1. The amounts add up to the fund, to the coin, and a district's members get exactly what the district got.
 2. Nobody, and no district, gets less than their floor or more than their cap.
-3. A request with no repeat is refused only if no rate can use up the fund within the limits, or if those whom a smallest payment leaves in can't take the whole fund. Any other refusal comes before that one.
+3. A request with no repeat is refused only if no rate can use up the fund within the limits, or if those whom a smallest payment leaves in can't take the fund less the others' floors. Any other refusal comes before that one.
 4. Everyone in a district or a list who isn't left out is paid at the same rate: their weight times the rate, held within their limits, and off by less than one coin.
 5. Two people with identical terms in one district differ by at most one coin. At a national rate, so do two in any free districts.
 6. The leftover coins go to the largest remainders, one each, and a tie goes to the lower identifier. At a national rate, the free districts share one queue. One that rounding down left below its floor first gets what it lacks, and one that has reached its cap is passed over.
@@ -21,10 +21,9 @@
 15. If no district has a floor, a cap or weight 0, a national rate gives everyone exactly what one list would.
 16. The two calls for districts refuse the same requests, with the same refusals.
 17. Every reason gives the amount that was really paid.
-18. With a smallest payment, someone is left out, and gets 0, just when they have no floor and their exact limited share at the first rate is less than that payment. The whole fund is then divided once among the rest, and nobody comes back in.
+18. With a smallest payment, someone is left out just when their exact limited share at the first rate is less than that payment, and then gets exactly their floor. The fund, less those floors, is divided once among the rest, and nobody comes back in.
 19. Anyone whose limited share at the first rate reached the smallest payment gets at least that payment.
 
 ## Other rules
 - A due's fraction of a coin is written over the national rate's denominator and isn't reduced, like the share in a member's reason.
 - Someone with no cap has one of 2^63 - 1, so that's the most that they add to a capped district's due.
-- Someone who was left out isn't counted as raised or capped, and the last leftover coin's position is the one in the whole list.

@@ -43,7 +43,7 @@ whatever the caller gives it.
 |-|-|
 | `divide(fund, recipients)` | A `Division`, with the `amounts` in the list's order, and an `explanation`: the rate as an exact fraction, how many were raised or capped, the leftover coins, and who got the last. |
 | `explanation.reason(recipient, position)` | One recipient's amount, their exact share, and what was done to it, in constant time. It takes the terms and position on trust, so pass those of the list that was divided. |
-| `divide_with_smallest_payment(fund, recipients, smallest_payment)` | A `ScreenedDivision`, with `amounts` and an `explanation` like a Division's, in which those whose share is too small get 0. |
+| `divide_with_smallest_payment(fund, recipients, smallest_payment)` | A `ScreenedDivision`, with `amounts` and an `explanation` like a Division's, in which those whose share is too small get only their floors. |
 | `divide_among_districts(fund, districts)` | A `Distribution`, with a Division among the `districts`, and one for each district's `members`. A district is held within its own limits, and within what its members can share. |
 | `distribution.district_reason(position)` | A district's reason. It goes by `distribution.terms`, which has those narrowed limits. A district's own would give a wrong answer. |
 | `divide_at_national_rate(fund, districts)` | A `NationalDistribution`, with the national `rate`, an `Allotment` for each of the `districts`, and a Division for each district's `members`. |
@@ -54,11 +54,11 @@ say why.
 ## A smallest payment
 `divide_with_smallest_payment` leaves out payments that are too small to send. It works out each
 limited share exactly, as `divide` would before rounding. Anyone whose share is less than the smallest
-payment gets 0, and the whole fund is divided among the rest. That's done once, so nobody comes back
-in at the new rate.
+payment is left out, and gets exactly their floor, or 0 if they have none. The fund, less those
+floors, is divided among the rest. That's done once, so nobody comes back in at the new rate.
 
-**Someone with a floor above 0 is never left out,** since they'd get less than their floor. They're
-paid with the rest, and are the only ones who can get a payment that's under the smallest.
+A smallest payment never overrides a floor, but a floor guarantees only itself. So a floor is the only
+payment that can be under the smallest.
 
 ```stet
 pub fn pay_at_least_ten() {
@@ -78,11 +78,14 @@ pub fn pay_at_least_ten() {
     22, from a share of 22, paid exactly
 
 The explanation's `rate`, `raised`, `capped`, `leftover` and `cutoff` are those of the division among
-the rest, and positions are in the whole list. `reason` takes constant time. For someone who was left
-out, its `outcome` is none and its `share` is their weight times the `first_rate`.
+the rest, so nobody who was left out counts as raised or capped. The cutoff's position is in the whole
+list. `reason` takes constant time. For someone who was left out, its `outcome` is none and its
+`share` is their weight times the `first_rate`. If they have a floor above 0, it ends "left out by
+the smallest payment, and paid only the floor".
 
-Whatever `divide` refuses is refused in the same way. If the rest can't take the whole fund, the call
-fails with `TooManyLeftOut`, which has how many were `left_out` and the `most` that the rest can take.
+Whatever `divide` refuses is refused in the same way. If the rest can't take the fund less those
+floors, the call fails with `TooManyLeftOut`. That has how many were `left_out`, and the `most` that
+the rest can take, which doesn't include those floors.
 A smallest payment of 0 gives `divide`'s answer, as fast.
 
 ## One national rate
@@ -236,20 +239,19 @@ These are proved of `divide`:
 
 These are proved of `divide_with_smallest_payment`:
 - The amounts add up to the fund, and each is within its floor and cap.
-- The first rate is the lowest at which everyone's limited shares add up to the fund. Those with no
-  floor whose limited share at that rate is under the smallest payment get 0, and `left_out` counts
-  them.
-- The rest are paid by the rules above for the rate, weight 0, identical terms, leftover coins and the
-  explanation's counts. They include everyone with a floor, however small their first share, and
-  only their caps limit how much they gain.
-- Anyone whose limited share at the first rate reached the smallest payment gets at least that. Only
-  someone with a floor can get a payment that's above 0 and under it.
+- The first rate is the lowest at which everyone's limited shares add up to the fund. Those whose
+  limited share at that rate is under the smallest payment get exactly their floors, and `left_out`
+  counts them.
+- The rest divide what remains, by the rules above for the rate, weight 0, identical terms, leftover
+  coins and the explanation's counts. Only their caps limit how much they gain.
+- Each of the rest gets at least the smallest payment. So any smaller amount is just that person's
+  floor.
 - `reason` gives the amount that was paid. It says that someone was left out just when they were, and
   then gives their exact share at the first rate.
 - It fails with `Impossible` just when `divide` does. It names the same repeat, and what any other
   such refusal says is true.
-- It fails with `TooManyLeftOut` only if the rest can't take the fund. That refusal's `left_out` and
-  `most` are right.
+- It fails with `TooManyLeftOut` only if the rest can't take the fund less the others' floors. That
+  refusal's `left_out` and `most` are right.
 - A smallest payment of 0 leaves nobody out, and gives the amounts that `divide` does.
 
 These are proved of `divide_among_districts`:

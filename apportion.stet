@@ -112,9 +112,10 @@ pub fn divide(fund: Coins, recipients: [Recipient]) -> Division fails Impossible
   answer
 }
 
-// Leaves out anyone with no floor whose exact limited share in `divide` would be less than the
-// smallest payment, and divides the whole fund among the rest. That's done once, so nobody comes
-// back in at the new rate. This refuses what `divide` does, and a fund that the rest can't take.
+// Leaves out anyone whose exact limited share in `divide` would be less than the smallest payment.
+// They get only their floors, and what remains of the fund is divided among the rest. That's done
+// once, so nobody comes back in at the new rate. This refuses what `divide` does, and a fund of
+// which more remains than the rest can take.
 pub fn divide_with_smallest_payment(
   fund: Coins,
   recipients: [Recipient],
@@ -134,12 +135,6 @@ pub fn divide_with_smallest_payment(
 
   // Just those whom the rule names are left out, and the rest are paid by the rules of `divide`.
   claim if succeeds { result.keeps_the_rules(fund, recipients, smallest_payment) }
-  claim if succeeds {
-    every at, recipient in recipients {
-      if rule.is_left_out(recipient, why.first_rate, smallest_payment) { amounts[at] == 0 }
-    }
-  }
-
   claim if succeeds { amounts.size == recipients.size and amounts.sum() == fund }
   claim if succeeds {
     every at, recipient in recipients { recipient.floor <= amounts[at] <= recipient.cap }

@@ -10,7 +10,7 @@ import ./rate { Rate }
 import ./rounding { Division }
 import ./rule { have_ascending_ids, is_common_rate }
 import ./sampling
-import ./screen { Screen, no_screen }
+import ./screen { Rest, Screen, no_screen }
 import ./search
 import ./terms { Coins, Recipient }
 
@@ -62,19 +62,19 @@ pub fn Survey.rate(self, fund: Coins, recipients: [Recipient]) -> Rate {
   search.find_rate(fund, recipients)
 }
 
-// Makes this a survey of the list as the screen shows it, and returns how many that leaves out.
-pub fn Survey.leave_out(edit self, recipients: [Recipient], screen: Screen) -> Size {
+// Makes this a survey of the list as the screen shows it.
+pub fn Survey.leave_out(edit self, recipients: [Recipient], screen: Screen) -> Rest {
   proved require @is_of(recipients)
   claim @is_of(screen.view_of(recipients)), @capacity.least == old @capacity.least
-  claim result == rule.count_left_out(recipients, screen.first_rate, screen.smallest_payment)
+  claim result.is_of(recipients, screen), @capacity.most == result.floors + result.most
 
   rest = screen.rest_of(recipients)
-  @capacity.most = rest.most
+  @capacity.most = rest.floors + rest.most
 
   // Packed caps are cut too short to compare with so large a payment.
   if screen.smallest_payment > packing.max_coins { @roll = none }
   if edit @roll is some(roll) { roll.leave_out(screen, @capacity) }
-  rest.left_out
+  rest
 }
 
 pub fn Survey.divide(

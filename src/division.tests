@@ -34,11 +34,15 @@ fn expect_the_rest_are_paid(kind: Kind, count: Size, edit rng: random.Rng) {
 
   screen = Screen { smallest_payment: first.amounts[0], first_rate: first.explanation.rate }
   kept = List.filled_by(count, at => at).filter(at => not screen.leaves_out(recipients[at]))
-  expect survey.leave_out(recipients, screen) == count - kept.size
+  rest = survey.leave_out(recipients, screen)
+  expect rest.left_out == count - kept.size
 
-  expected = model.division_among(kept, fund, recipients)
-  expect (fund <= survey.capacity.most) == (expected is not none)
-  if expected is not none { expect survey.divide(fund, recipients, screen) == expected }
+  alone = model.division_among(kept, fund, recipients)
+  expect (fund <= survey.capacity.most) == (alone is not none)
+
+  var expected = alone else return
+  expected.explanation.raised += rest.with_floors
+  expect survey.divide(fund, recipients, screen) == expected
 }
 
 test "through a screen, the rest are paid as if alone" (kind: Kind, count: u8, seed: Int) {
@@ -57,7 +61,7 @@ test "the rest of an ordinary pension roll are divided by the packed code" {
   fund = recipients.size * 8000
   var survey = Survey(recipients)
   screen = Screen { smallest_payment: 4000, first_rate: survey.rate(fund, recipients) }
-  expect survey.leave_out(recipients, screen) > 0
+  expect survey.leave_out(recipients, screen).left_out > 0
 
   roll = survey.roll else panic("it isn't packed any more")
   alone = Survey(screen.copy_of(recipients)).roll else panic("it wasn't packed")

@@ -284,12 +284,12 @@ simd fn pack_part(recipients: [Recipient], edit words: [Int]) -> Summary? {
   }
 }
 
-// Clears the word of everyone whom the screen leaves out. The rest have this capacity.
+// Clears the weight of everyone whom the screen leaves out. The roll then has this capacity.
 pub fn Roll.leave_out(edit self, screen: Screen, capacity: Capacity) {
   // Past this, a cap that was cut would seem to be under the smallest payment.
   require screen.smallest_payment <= max_coins
   claim @words.size == (old @words).size
-  claim every at, word in old @words { @words[at] == screened_word(word, screen) }
+  claim every at, word in old @words { unpacked(@words[at]) == screen.terms_of(unpacked(word)) }
   claim @summary.capacity == capacity
   claim @summary.cut_weight == old @summary.cut_weight,
     @summary.ids_ascend == old @summary.ids_ascend
@@ -305,18 +305,19 @@ pub fn Roll.leave_out(edit self, screen: Screen, capacity: Capacity) {
   @summary.packed_most = totals.sum(((_, most)) => i128(most))
 }
 
-// Returns the weight of the rest, and the most that they can be paid within their packed caps.
+// Returns the weight that's left, and the most that can then be paid within the packed caps.
 fn leave_out_of_slice(edit words: [Int], screen: Screen) -> (Int, Int) {
   require words.size <= slice_size
-  claim every at, word in old words { words[at] == screened_word(word, screen) }
+  claim every at, word in old words { unpacked(words[at]) == screen.terms_of(unpacked(word)) }
 
   var weight = 0, most = 0
   for at in 0..words.size {
     words.prefetch(at + words_ahead)
-    words[at] *= Int(not screen.leaves_out(Terms(words[at]).recipient()))
-    rest = Terms(words[at]).recipient()
-    weight += rest.weight
-    most += rest.most()
+    var terms = Terms(words[at])
+    terms.weight *= Int(not screen.leaves_out(terms.recipient()))
+    words[at] = terms.word()
+    weight += terms.weight
+    most += terms.recipient().most()
   }
 
   (weight, most)

@@ -68,10 +68,9 @@ pub spec fn is_over_cap(recipient: Recipient, rate: Rate) -> Bool {
   recipient.weight * rate.coins > recipient.cap * rate.weight
 }
 
-// Whether a smallest payment leaves someone out. It never overrides a floor.
+// Whether a smallest payment leaves someone out, so that they get only their floor.
 pub spec fn is_left_out(recipient: Recipient, first_rate: Rate, smallest_payment: Int) -> Bool {
-  recipient.floor == 0
-    and limited_share(recipient, first_rate) < smallest_payment * first_rate.weight
+  limited_share(recipient, first_rate) < smallest_payment * first_rate.weight
 }
 
 pub spec fn count_left_out(

@@ -18,9 +18,11 @@ test "a share that equals the smallest payment stays in, and one just under it d
   expect screen.leaves_out(Recipient { id: 1, weight: top, cap: 9 })
 }
 
-test "someone who has a floor stays in" {
+test "a floor keeps someone in just if it reaches the smallest payment" {
   screen = Screen { smallest_payment: 10, first_rate: Rate { coins: 1, weight: 1 } }
-  expect not screen.leaves_out(Recipient { id: 1, weight: each(0, 1), floor: 1, cap: each(1, top) })
+  light = Recipient { id: 1, weight: each(0, 1), cap: each(10, top) }
+  expect screen.leaves_out(Recipient { ..light, floor: each(1, 9) })
+  expect not screen.leaves_out(Recipient { ..light, floor: 10 })
 }
 
 test "it leaves out whom the model does, however wide the numbers" {
@@ -29,8 +31,12 @@ test "it leaves out whom the model does, however wide the numbers" {
     first_rate: Rate { coins: each(0, 1, top), weight: each(1, top, i128(top) * top) },
   }
 
-  recipient = Recipient { id: 1, weight: each(0, 1, top), cap: each(0, 1, top) }
-  expect screen.leaves_out(recipient) == model_leaves_out(screen, recipient)
+  for (floor, cap) in [(0, 0), (0, 1), (0, top), (1, 1), (1, top), (top, top)] {
+    for weight in [0, 1, top] {
+      recipient = Recipient { id: 1, weight, floor, cap }
+      expect screen.leaves_out(recipient) == model_leaves_out(screen, recipient)
+    }
+  }
 }
 
 test "it counts who is left out of several slices, and what the rest can take" {
@@ -38,7 +44,15 @@ test "it counts who is left out of several slices, and what the rest can take" {
   recipients = samples.with_few_floors(each(Kind.all), slice_size + 9, edit rng)
   screen = Screen { smallest_payment: recipients[0].cap, first_rate: Rate { coins: 3, weight: 2 } }
   rest = recipients.filter(one => not model_leaves_out(screen, one))
-  expect screen.rest_of(recipients)
-    == Rest { left_out: recipients.size - rest.size, most: rest.sum(one => i128(one.most())) }
-  expect screen.copy_of(recipients).filter(one => one.cap > 0) == rest.filter(one => one.cap > 0)
+  out = recipients.filter(one => model_leaves_out(screen, one))
+  expect screen.rest_of(recipients) == Rest {
+    left_out: out.size,
+    with_floors: out.count(one => one.floor > 0),
+    floors: out.sum(one => i128(one.floor)),
+    most: rest.sum(one => i128(one.most())),
+  }
+
+  expect screen.copy_of(recipients) == recipients.map(one => {
+    if model_leaves_out(screen, one) { Recipient { ..one, weight: 0 } } else { one }
+  })
 }

@@ -10,12 +10,14 @@ import ./explanation { Explanation, Outcome }
 import ./portion { Priority }
 import ./rate { Multiplier, Rate, Share }
 import ./rounding { Division }
-import ./rule { count_left_out, is_common_rate, is_left_out, limited_share, rounded_down }
-import ./screen { Screen }
+import ./rule {
+  count_left_out, is_common_rate, is_left_out, is_under_floor, limited_share, rounded_down,
+}
+import ./screen { Rest, Screen }
 import ./search
 import ./terms { Coins, Recipient }
 
-// The amounts are in the recipients' order, with a 0 for anyone who was left out.
+// The amounts are in the recipients' order, with just the floor for anyone who was left out.
 pub data ScreenedDivision { amounts: List<Int>, explanation: ScreenedExplanation }
 
 pub data ScreenedExplanation {
@@ -55,7 +57,13 @@ pub data ScreenedReason { amount: Coins, outcome: Outcome?, share: Share, rate: 
 
 ScreenedReason is Shown {
   fn text(self) -> Text {
-    phrase = @outcome?.phrase else "left out by the smallest payment"
+    phrase = @outcome?.phrase
+      else if @amount == 0 {
+        "left out by the smallest payment"
+      } else {
+        "left out by the smallest payment, and paid only the floor"
+      }
+
     explanation.sentence(@amount, @share, @rate, phrase)
   }
 }
@@ -66,21 +74,22 @@ pub fn ScreenedExplanation.reason(self, recipient: Recipient, position: Size) ->
 
   claim result.share.is_of(recipient.weight, result.rate)
   claim if is_left_out(recipient, @first_rate, @smallest_payment) {
-    result.amount == 0 and result.outcome is none and result.rate == @first_rate
+    result.amount == recipient.floor and result.outcome is none and result.rate == @first_rate
   } else {
     result.amount == plain.amount and result.outcome == plain.outcome and result.rate == @rate
   }
 
   if screen_of(self).leaves_out(recipient) {
     share = Multiplier(@first_rate).times(recipient.weight)
-    return ScreenedReason { amount: 0, outcome: none, share, rate: @first_rate }
+    return ScreenedReason { amount: recipient.floor, outcome: none, share, rate: @first_rate }
   }
 
   why = among_the_rest(self).reason(recipient, position)
   ScreenedReason { amount: why.amount, outcome: why.outcome, share: why.share, rate: why.rate }
 }
 
-// Those who weren't left out can take only `most`, which is less than the fund.
+// Those who weren't left out can take only `most`, and more than that remains of the fund once the
+// others have their floors. Another fund may leave out other people, and so have another `most`.
 pub data TooManyLeftOut { left_out: Size, most: i128 }
 
 TooManyLeftOut is Shown {
@@ -96,12 +105,22 @@ pub spec fn TooManyLeftOut.is_true_of(
   smallest_payment: Int,
 ) -> Bool {
   fund > @most and any first_rate: Rate {
+    floors = recipients.sum(each => {
+      if is_left_out(each, first_rate, smallest_payment) { each.floor } else { 0 }
+    })
+
     is_common_rate(first_rate, fund, recipients)
+      and fund - floors > @most
       and @left_out == count_left_out(recipients, first_rate, smallest_payment)
       and @most == recipients.sum(each => {
         if is_left_out(each, first_rate, smallest_payment) { 0 } else { each.most() }
       })
   }
+}
+
+spec fn is_raised_among_the_rest(recipient: Recipient, screen: Screen, rate: Rate) -> Bool {
+  is_under_floor(recipient, rate)
+    and not is_left_out(recipient, screen.first_rate, screen.smallest_payment)
 }
 
 pub spec fn ScreenedDivision.keeps_the_rules(
@@ -110,12 +129,23 @@ pub spec fn ScreenedDivision.keeps_the_rules(
   recipients: [Recipient],
   smallest_payment: Int,
 ) -> Bool {
-  rest = Division { amounts: @amounts, explanation: among_the_rest(@explanation) }
+  ScreenedExplanation { first_rate, rate, .. } = @explanation
+  screen = screen_of(@explanation)
+  seen = screen.view_of(recipients)
+
+  // Through the screen, those who are left out seem to be raised to their floors.
+  raised = Size.of(seen.sum(each => Int(is_under_floor(each, rate)))) else return false
+  as_seen = Division {
+    amounts: @amounts,
+    explanation: Explanation { ..among_the_rest(@explanation), raised },
+  }
+
   @explanation.smallest_payment == smallest_payment
-    and is_common_rate(@explanation.first_rate, fund, recipients)
-    and @explanation.left_out
-      == count_left_out(recipients, @explanation.first_rate, smallest_payment)
-    and rest.keeps_the_rules(fund, screen_of(@explanation).view_of(recipients))
+    and is_common_rate(first_rate, fund, recipients)
+    and @explanation.left_out == count_left_out(recipients, first_rate, smallest_payment)
+    and @explanation.raised
+      == recipients.sum(each => Int(is_raised_among_the_rest(each, screen, rate)))
+    and as_seen.keeps_the_rules(fund, seen)
 }
 
 pub fn divide(
@@ -136,12 +166,18 @@ pub fn divide(
   }
 
   screen = Screen { smallest_payment, first_rate: survey.rate(fund, recipients) }
-  left_out = survey.leave_out(recipients, screen)
-  if fund > survey.capacity.most { fail TooManyLeftOut { left_out, most: survey.capacity.most } }
+  rest = survey.leave_out(recipients, screen)
+  if fund - rest.floors > rest.most {
+    fail TooManyLeftOut { left_out: rest.left_out, most: rest.most }
+  }
 
-  rest = survey.divide(fund, recipients, screen)
-  proof rest.fairness_keeps_the_rules(fund, screen.view_of(recipients))
-  explained(rest, screen, left_out)
+  var paid = survey.divide(fund, recipients, screen)
+  proof paid.fairness_keeps_the_rules(fund, screen.view_of(recipients))
+
+  // Those who were left out have been raised to their floors, but don't count as raised.
+  proof floors_seem_raised(recipients, screen, rest, paid.explanation.rate)
+  paid.explanation.raised -= rest.with_floors
+  explained(paid, screen, rest.left_out)
 }
 
 fn explained(take rest: Division, screen: Screen, left_out: Size) -> ScreenedDivision {

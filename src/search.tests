@@ -145,10 +145,11 @@ fn expect_the_rests_rate(kind: Kind, count: Size, edit rng: random.Rng) {
   }
 
   rest = recipients.filter(one => not screen.leaves_out(one))
-  fund = samples.possible_fund(rest, edit rng)
-  if fund == rest.sum(one => one.floor) { return }
+  fund = samples.possible_fund(screen.copy_of(recipients), edit rng)
+  if fund == recipients.sum(one => one.floor) { return }
 
-  expected = find_rate(fund, rest)
+  floors = recipients.filter(one => screen.leaves_out(one)).sum(one => one.floor)
+  expected = find_rate(fund - floors, rest)
   expect find_rate(fund, recipients, screen) == expected
   expect finish(fund, narrow_in_place(fund, recipients, screen)).settled.rate_for(fund) == expected
 }

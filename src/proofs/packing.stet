@@ -122,11 +122,3 @@ pub proof fn words_are_paid_alike(words: [Int], recipients: [Recipient], rate: R
   sums_agree(words, recipients, each => Int(is_under_floor(each, rate)))
   sums_agree(words, recipients, each => Int(is_over_cap(each, rate)))
 }
-
-spec fn screened_word(word: Int, screen: Screen) -> Int {
-  if rule.is_left_out(unpacked(word), screen.first_rate, screen.smallest_payment) {
-    0
-  } else {
-    word
-  }
-}
