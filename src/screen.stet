@@ -16,8 +16,14 @@ pub const no_screen = Screen { smallest_payment: 0, first_rate: rate.zero }
 pub inline fn Screen.leaves_out(self, recipient: Recipient) -> Bool {
   claim result == rule.is_left_out(recipient, @first_rate, @smallest_payment)
 
+  // Most rates are narrow enough for products of 128 bits, which cost far less.
   Rate { coins, weight } = @first_rate
-  is_light = compare_products(recipient.weight, coins, @smallest_payment, weight) < 0
+  is_light = if Int.of(weight) is some(narrow) {
+    i128(recipient.weight) * coins < i128(@smallest_payment) * narrow
+  } else {
+    compare_products(recipient.weight, coins, @smallest_payment, weight) < 0
+  }
+
   (recipient.floor < @smallest_payment) & (is_light | (recipient.cap < @smallest_payment))
 }
 

@@ -28,7 +28,10 @@ test "a floor keeps someone in just if it reaches the smallest payment" {
 test "it leaves out whom the model does, however wide the numbers" {
   screen = Screen {
     smallest_payment: each(0, 1, 2, top),
-    first_rate: Rate { coins: each(0, 1, top), weight: each(1, top, i128(top) * top) },
+    first_rate: Rate {
+      coins: each(0, 1, top),
+      weight: each(1, top, i128(top) + 1, i128(top) * top),
+    },
   }
 
   for (floor, cap) in [(0, 0), (0, 1), (0, top), (1, 1), (1, top), (top, top)] {
