@@ -103,7 +103,9 @@ pub fn divide(fund: Coins, recipients: [Recipient]) -> Division fails Impossible
   claim if succeeds { result.is_of(fund, recipients, common_rate) }
   claim if succeeds {
     every at, recipient in recipients {
-      result.explanation.reason(recipient, at).amount == amounts[at]
+      every position: Size {
+        result.explanation.reason(recipient, position).amount == amounts[at]
+      }
     }
   }
 
@@ -165,7 +167,9 @@ pub fn divide_with_smallest_payment(
   }
 
   claim if succeeds {
-    every at, recipient in recipients { why.reason(recipient, at).amount == amounts[at] }
+    every at, recipient in recipients {
+      every position: Size { why.reason(recipient, position).amount == amounts[at] }
+    }
   }
 
   answer = screened.divide(fund, recipients, smallest_payment, survey_list(fund, recipients))
@@ -233,6 +237,18 @@ pub fn divide_among_districts(fund: Coins, districts: [District]) -> Distributio
   claim if succeeds {
     every at, each in districts {
       result.members[at].keeps_the_rules(amounts[at], each.members)
+    }
+  }
+
+  // Each member's reason gives the amount that they got.
+  claim if succeeds {
+    every at, each in districts {
+      paid = result.members[at]
+      every k, member in each.members {
+        every position: Size {
+          paid.explanation.reason(member, position).amount == paid.amounts[k]
+        }
+      }
     }
   }
 
@@ -317,7 +333,9 @@ pub fn divide_at_national_rate(fund: Coins, districts: [District]) -> NationalDi
     every at, each in districts {
       paid = result.members[at]
       every k, member in each.members {
-        paid.explanation.reason(member, k).amount == paid.amounts[k]
+        every position: Size {
+          paid.explanation.reason(member, position).amount == paid.amounts[k]
+        }
       }
     }
   }

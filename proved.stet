@@ -4,7 +4,8 @@
 part src/proofs/one_list
 
 import ./apportion {
-  Coins, District, Division, NationalDistribution, Rate, Recipient, ScreenedDivision,
+  Coins, District, Division, Explanation, NationalDistribution, Rate, Recipient, ScreenedDivision,
+  ScreenedExplanation,
 }
 import ./src/limits
 import ./src/national { difference_shows }
@@ -74,6 +75,18 @@ pub proof fn order_changes_nothing(
 
   nobody_gains(fund, first, a, second, b)
   nobody_gains(fund, second, b, first, a)
+}
+
+// Someone's whole reason is the same at any position, in the explanation of any call.
+pub proof fn position_changes_no_reason(
+  plain: Explanation,
+  with_smallest: ScreenedExplanation,
+  recipient: Recipient,
+  a: Size,
+  b: Size,
+) {
+  claim plain.reason(recipient, a) == plain.reason(recipient, b)
+  claim with_smallest.reason(recipient, a) == with_smallest.reason(recipient, b)
 }
 
 // A smallest payment of 0 leaves nobody out, and pays just what `divide` does.

@@ -19,7 +19,7 @@ pub fn pay(fund: apportion.Coins, roll: [Recipient]) -> apportion.Division {
   claim if succeeds {
     result.amounts.sum() == fund and every at, each in roll {
       each.floor <= result.amounts[at] <= each.cap
-        and result.explanation.reason(each, at).amount == result.amounts[at]
+        and every k: Size { result.explanation.reason(each, k).amount == result.amounts[at] }
     }
   }
 
@@ -38,7 +38,7 @@ pub fn pay_at_least(fund: apportion.Coins, roll: [Recipient], smallest: apportio
       amount = result.amounts[at]
       each.floor <= amount <= each.cap
         and (amount == each.floor or amount >= smallest)
-        and result.explanation.reason(each, at).amount == amount
+        and every k: Size { result.explanation.reason(each, k).amount == amount }
     }
   }
 
