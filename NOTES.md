@@ -20,7 +20,7 @@ None.
 14. A district whose due is below its floor (raised) or above its cap (capped) gets exactly that limit, and its members divide it as one list. Any other is free, and its members are paid at the national rate.
 15. If no district has a floor, a cap or weight 0, a national rate gives everyone exactly what one list would.
 16. The two calls for districts refuse the same requests, with the same refusals.
-17. Every reason gives the amount that was really paid.
+17. Every reason gives the amount that was really paid. A person's is the same whatever position is given.
 18. With a smallest payment, someone is left out just when their exact limited share at the first rate is less than that payment, and then gets exactly their floor. The fund, less those floors, is divided once among the rest, and nobody comes back in.
 19. Anyone whose limited share at the first rate reached the smallest payment gets at least that payment.
 

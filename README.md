@@ -42,7 +42,7 @@ whatever the caller gives it.
 | Call | What it returns |
 |-|-|
 | `divide(fund, recipients)` | A `Division`, with the `amounts` in the list's order, and an `explanation`: the rate as an exact fraction, how many were raised or capped, the leftover coins, and who got the last. |
-| `explanation.reason(recipient, position)` | One recipient's amount, their exact share, and what was done to it, in constant time. It takes the terms and position on trust, so pass those of the list that was divided. |
+| `explanation.reason(recipient, position)` | One recipient's amount, their exact share, and what was done to it, in constant time. It's the same at any position, in all four calls. It can't notice a stranger or altered terms, so pass the identifier and terms from the list that was divided. |
 | `divide_with_smallest_payment(fund, recipients, smallest_payment)` | A `ScreenedDivision`, with `amounts` and an `explanation` like a Division's, in which those whose share is too small get only their floors. |
 | `divide_among_districts(fund, districts)` | A `Distribution`, with a Division among the `districts`, and one for each district's `members`. A district is held within its own limits, and within what its members can share. |
 | `distribution.district_reason(position)` | A district's reason. It goes by `distribution.terms`, which has those narrowed limits. A district's own would give a wrong answer. |
@@ -219,8 +219,8 @@ search turns to medians when they mislead it.
 ## What's proved, and what's tested
 The proofs cover every answer and every refusal, from the packed code and the wide code alike. They
 don't rule out a panic or a hang. A *limited share* is someone's weight times the rate, held within
-their floor and cap. What's proved of `reason` holds only if it's given the person's real terms and
-position.
+their floor and cap. What's proved of `reason` holds only if it's given the person's real identifier
+and terms. It's proved to be the same at any position.
 
 These are proved of `divide`:
 - The amounts add up to the fund, and each is within its floor and cap.
@@ -259,6 +259,7 @@ These are proved of `divide_among_districts`:
 - Every district and every member is within their own floor and cap.
 - The fund, and then each district's amount, is divided by the rules above for the rate, identical
   terms and leftover coins. A district's limits are first narrowed to what its members can share.
+- Each member's reason gives the amount that they were paid.
 - `district_reason` gives the amount that the district was paid.
 - A district's share goes by the weight that the caller gave it. One of weight 0 gets just the least
   that it and its members need.

@@ -49,6 +49,13 @@ pub spec fn Explanation.rounds_up(self, recipient: Recipient, position: Size) ->
   priority.remainder > 0 and @cutoff is some(cutoff) and not cutoff.is_ahead_of(priority)
 }
 
+// Whether the leftover coins get as far as someone, going by their terms and identifier alone.
+spec fn Explanation.reaches(self, recipient: Recipient) -> Bool {
+  remainder = remainder_of(recipient, @rate)
+  cutoff = @cutoff else return false
+  remainder > 0 and remainder + Int(recipient.id <= cutoff.id) > cutoff.remainder
+}
+
 spec fn Reason.has_true_outcome(self, recipient: Recipient) -> Bool {
   (paid, due) = (@amount * @rate.weight, recipient.weight * @rate.coins)
   is_within_limits = recipient.floor * @rate.weight <= due <= recipient.cap * @rate.weight
@@ -61,10 +68,12 @@ spec fn Reason.has_true_outcome(self, recipient: Recipient) -> Bool {
   }
 }
 
-// Works out the amount of the recipient who was at `position` in the list that was divided.
+// Works out the amount of someone in the list that was divided. Nobody else there has their
+// identifier, so `position` isn't needed.
+// allow(unread): callers still pass `position`, and may label it by that name.
 pub fn Explanation.reason(self, recipient: Recipient, position: Size) -> Reason {
   claim if recipient.floor <= recipient.cap {
-    result.amount == rounded_down(recipient, @rate) + Int(@rounds_up(recipient, position))
+    result.amount == rounded_down(recipient, @rate) + Int(@reaches(recipient))
   }
 
   claim result.rate == @rate, result.share.is_of(recipient.weight, @rate)
@@ -72,18 +81,21 @@ pub fn Explanation.reason(self, recipient: Recipient, position: Size) -> Reason 
 
   share = Multiplier(@rate).times(recipient.weight)
   portion = Portion(share, recipient)
-  priority = Priority { remainder: portion.remainder, id: recipient.id, position }
   outcome: Outcome = if portion.is_raised {
     :raised
   } else if portion.is_capped {
     :capped
   } else if portion.remainder == 0 {
     :exact
-  } else if @cutoff is some(cutoff) and not cutoff.is_ahead_of(priority) {
+  } else if @cutoff is some(cutoff) and is_within(cutoff, portion.remainder, recipient.id) {
     :rounded_up
   } else {
     :rounded_down
   }
 
   Reason { amount: portion.coins + Int(outcome is :rounded_up), outcome, share, rate: @rate }
+}
+
+fn is_within(cutoff: Priority, remainder: i128, id: Int) -> Bool {
+  if remainder == cutoff.remainder { id <= cutoff.id } else { remainder > cutoff.remainder }
 }

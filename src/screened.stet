@@ -68,7 +68,7 @@ ScreenedReason is Shown {
   }
 }
 
-// Works out the amount of the recipient who was at `position` in the list that was divided.
+// Works out the amount of someone in the list that was divided, whatever `position` is.
 pub fn ScreenedExplanation.reason(self, recipient: Recipient, position: Size) -> ScreenedReason {
   spec plain = among_the_rest(self).reason(recipient, position)
 
