@@ -150,7 +150,7 @@ test "explanations read as sentences" {
   why = divide(184, recipients).explanation
   expect "{why}"
     == "The rate is 50/7 per unit of weight. Raised to a floor: 1. Held to a cap: 1. "
-      + "Leftover coins: 1, the last to recipient 3 for a remainder of 4/7."
+      + "Leftover coins: 1, the last to identifier 3 for a remainder of 4/7."
 
   expect List.filled_by(5, at => "{why.reason(recipients[at], at)}") == [
     "20, from a share of 7 + 1/7, raised to the floor",

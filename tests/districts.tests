@@ -200,5 +200,6 @@ test "a district that's held to what its members can take is told so" {
     District { id: 2, weight: 1, members: unlimited },
   ]
   distribution = divide_among_districts(101, districts)
-  expect "{distribution.district_reason(0)}" == "10, from a share of 819, held to the cap"
+  expect "{distribution.district_reason(0)}"
+    == "10, from a share of 819, held to what its members can take"
 }
