@@ -1,5 +1,5 @@
 import apportion {
-  District, Division, Impossible, ImpossibleDistrict, Recipient, divide_among_districts,
+  District, Division, Impossible, ImpossibleDistrict, Reason, Recipient, divide_among_districts,
 }
 import random
 import ./model
@@ -136,6 +136,36 @@ test "the districts' reasons account for their amounts and the explanation's cou
     expect reasons.count(reason => reason.outcome is :raised) == why.raised
     expect reasons.count(reason => reason.outcome is :capped) == why.capped
     expect reasons.count(reason => reason.outcome is :rounded_up) == why.leftover
+  }
+}
+
+// Whether a reason's last words are true, going by the district as the caller gave it.
+fn is_true_of(district: District, reason: Reason) -> Bool {
+  amount = reason.amount
+  gain = amount * reason.rate.weight - district.weight * reason.rate.coins
+  match "{reason}".cut_last(',').1?.trim() else "" {
+    "raised to the floor" => gain > 0 and amount == district.floor
+    "held to the cap" => gain < 0 and amount == district.cap
+    "raised to what its members need" =>
+      gain > 0 and amount > district.floor and amount == district.members.sum(each => each.floor)
+    "held to what its members can take" =>
+      gain < 0 and amount < district.cap and amount == district.members.sum(each => each.most())
+    "paid exactly" => gain == 0
+    "rounded up" => 0 < gain < reason.rate.weight
+    "rounded down" => 0 < -gain < reason.rate.weight
+    else => false
+  }
+}
+
+test "whatever a district is told is true of its own terms and its members'" (seed: Int) {
+  var rng = random.new(seed)
+  people = samples.recipients(:tiny, 16, edit rng)
+  districts = tiny_districts(people, edit rng)
+  for fund in 0..30 {
+    distribution = divide_among_districts(fund, districts) catch _ { continue }
+    for at, district in districts {
+      expect is_true_of(district, distribution.district_reason(at))
+    }
   }
 }
 
