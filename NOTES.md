@@ -1,7 +1,7 @@
 # Notes
 
 ## Open questions
-None.
+- **May `Reason` and `Distribution` each gain a field?** Programs that read or print answers are to need no change. But a district with a cap of 10 and one with a cap of 40, whose members can take 10, must be told different things, and nothing else in their answers differs. So there are `Reason.is_members_limit` and `Distribution.narrowings`. Code that reads fields, matches an `Outcome`, passes a `Reason` on or prints it is unaffected. A pattern that lists every field of either record needs a `..`, and code that builds its own `Distribution` needs the new field. The other way is a type of its own for a district's reason, which would break code that uses one as a `Reason`.
 
 ## Rules that must always hold
 1. The amounts add up to the fund, to the coin, and a district's members get exactly what the district got.
@@ -23,6 +23,7 @@ None.
 17. Every reason gives the amount that was really paid. A person's is the same whatever position is given.
 18. With a smallest payment, someone is left out just when their exact limited share at the first rate is less than that payment, and then gets exactly their floor. The fund, less those floors, is divided once among the rest, and nobody comes back in.
 19. Anyone whose limited share at the first rate reached the smallest payment gets at least that payment.
+20. A district is never told of a limit that it doesn't have. Its reason names its members' limit just when that raised or capped it, and is strictly tighter than its own.
 
 ## Other rules
 - A due's fraction of a coin is written over the national rate's denominator and isn't reduced, like the share in a member's reason.

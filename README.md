@@ -51,6 +51,12 @@ whatever the caller gives it.
 A request that can't be met fails with `Impossible`, `ImpossibleDistrict` or `TooManyLeftOut`, which
 say why.
 
+If a district's members set a limit that's strictly tighter than its own, and it's held to that, its
+reason ends "held to what its members can take" or "raised to what its members need", and has
+`is_members_limit`. Its `outcome` is still `:capped` or `:raised`, and it's counted as that.
+`distribution.narrowings` says which of each district's limits are its members'. An explanation says
+that the last leftover coin went "to identifier 1", which among districts is a district's.
+
 ## A smallest payment
 `divide_with_smallest_payment` leaves out payments that are too small to send. It works out each
 limited share exactly, as `divide` would before rounding. Anyone whose share is less than the smallest
@@ -260,7 +266,8 @@ These are proved of `divide_among_districts`:
 - The fund, and then each district's amount, is divided by the rules above for the rate, identical
   terms and leftover coins. A district's limits are first narrowed to what its members can share.
 - Each member's reason gives the amount that they were paid.
-- `district_reason` gives the amount that the district was paid.
+- `district_reason` gives the amount that the district was paid. If it names a limit, the district
+  got just that. It names the members' limit only if that's strictly tighter than the district's own.
 - A district's share goes by the weight that the caller gave it. One of weight 0 gets just the least
   that it and its members need.
 - A request that repeats a district is refused for that. Otherwise one that repeats a person, in one

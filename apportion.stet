@@ -45,6 +45,7 @@ pub type TooManyLeftOut = screened.TooManyLeftOut
 pub type District = district.District
 pub type ImpossibleDistrict = district.ImpossibleDistrict
 pub type Conflict = district.Conflict
+pub type Narrowing = district.Narrowing
 
 pub type NationalDistribution = national.NationalDistribution
 pub type Allotment = national.Allotment
@@ -55,13 +56,21 @@ pub data Distribution {
   districts: Division,
   members: List<Division>,  // `members[k]` divides `districts.amounts[k]`.
   terms: List<Recipient>,   // Each district's, with limits narrowed to what its members can share.
+  narrowings: List<Narrowing>,
 }
 
 // Why the district at this position got what it did. Its own limits aren't enough to tell.
 pub fn Distribution.district_reason(self, position: Size) -> Reason {
-  require position < @terms.size
+  require position < @terms.size, @narrowings.size == @terms.size
 
-  @districts.explanation.reason(@terms[position], position)
+  reason = @districts.explanation.reason(@terms[position], position)
+  is_members_limit = match reason.outcome {
+    :raised => @narrowings[position].raises_floor
+    :capped => @narrowings[position].lowers_cap
+    :exact | :rounded_down | :rounded_up => false
+  }
+
+  Reason { ..reason, is_members_limit }
 }
 
 // Each recipient's share is their weight times a common rate, held between their floor and cap, and
@@ -252,10 +261,17 @@ pub fn divide_among_districts(fund: Coins, districts: [District]) -> Distributio
     }
   }
 
-  // Each district's reason gives the amount that it got.
+  // Each district's reason gives the amount that it got, and no limit that it doesn't have.
   claim if succeeds {
     result.terms == narrowed_terms
+      and result.narrowings.size == districts.size
       and every at, amount in amounts { result.district_reason(at).amount == amount }
+  }
+
+  claim if succeeds {
+    every at, each in districts {
+      district.names_the_true_limit(result.district_reason(at), each)
+    }
   }
 
   var surveys = List.filled(districts.size, Survey.empty())
@@ -272,7 +288,8 @@ pub fn divide_among_districts(fund: Coins, districts: [District]) -> Distributio
     proof members[at].fairness_keeps_the_rules(upper.amounts[at], districts[at].members)
   })
 
-  Distribution { districts: upper, members, terms: narrowed }
+  narrowings = List.filled_by(districts.size, at => Narrowing(districts[at], narrowed[at]))
+  Distribution { districts: upper, members, terms: narrowed, narrowings }
 }
 
 // Pays everyone at one rate, wherever their district's limits allow. It's the lowest at which the

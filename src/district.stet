@@ -2,6 +2,7 @@
 
 import parallel
 import ./division { Survey }
+import ./explanation { Reason }
 import ./limits { Capacity, CrossedLimits, are_uncrossed }
 import ./terms { Coins, Recipient, Weight }
 
@@ -64,6 +65,27 @@ pub spec fn District.narrowed_terms(self) -> Recipient {
   }
 
   Recipient { id: @id, weight: @weight, floor: @least(), cap: @most() }
+}
+
+// Which of a district's limits its members make strictly tighter.
+pub data Narrowing { raises_floor: Bool, lowers_cap: Bool }
+
+pub fn Narrowing.new(district: District, terms: Recipient) -> Narrowing {
+  Narrowing { raises_floor: terms.floor > district.floor, lowers_cap: terms.cap < district.cap }
+}
+
+// A district got just the limit that its reason names, and that's its own if the two are equal.
+pub spec fn names_the_true_limit(reason: Reason, district: District) -> Bool {
+  amount = reason.amount
+  match (reason.outcome, reason.is_members_limit) {
+    (:raised, false) => amount == district.floor
+    (:capped, false) => amount == district.cap
+    (:raised, true) =>
+      amount > district.floor and amount == district.members.sum(member => member.floor)
+    (:capped, true) =>
+      amount < district.cap and amount == district.members.sum(member => member.most())
+    else => not reason.is_members_limit
+  }
 }
 
 pub fn as_recipients(districts: [District], edit surveys: [Survey]) -> List<Recipient>

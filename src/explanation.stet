@@ -19,7 +19,7 @@ Explanation is Shown {
     limits = "The rate is {@rate} per unit of weight. "
       + "Raised to a floor: {@raised}. Held to a cap: {@capped}."
     cutoff = @cutoff else return "{limits} No coins were left over."
-    "{limits} Leftover coins: {@leftover}, the last to recipient {cutoff.id} for a remainder of "
+    "{limits} Leftover coins: {@leftover}, the last to identifier {cutoff.id} for a remainder of "
       + "{cutoff.remainder}/{@rate.weight}."
   }
 }
@@ -33,10 +33,27 @@ pub table Outcome | phrase: Str {
 }
 
 // The share is the recipient's weight times the rate, before any limit or rounding.
-pub data Reason { amount: Coins, outcome: Outcome, share: Share, rate: Rate }
+pub data Reason {
+  amount: Coins,
+  outcome: Outcome,
+  share: Share,
+  rate: Rate,
+
+  // Whether a district was raised or capped by its members' limits, and not by its own. A case of
+  // Outcome for that would break a program that matches them all, or counts those that are capped.
+  is_members_limit: Bool = false,
+}
 
 Reason is Shown {
-  fn text(self) -> Text { sentence(@amount, @share, @rate, @outcome.phrase) }
+  fn text(self) -> Text {
+    phrase = match @outcome {
+      :raised if @is_members_limit => "raised to what its members need"
+      :capped if @is_members_limit => "held to what its members can take"
+      else => @outcome.phrase
+    }
+
+    sentence(@amount, @share, @rate, phrase)
+  }
 }
 
 pub fn sentence(amount: Coins, share: Share, rate: Rate, phrase: Str) -> Text {

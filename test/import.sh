@@ -75,6 +75,11 @@ pub fn pay_all(fund: apportion.Coins, districts: [apportion.District]) -> apport
   apportion.divide_among_districts(fund, districts)
 }
 
+// A district's reason has to stay a Reason, so that code which takes a person's takes it too.
+pub fn first_reason(paid: apportion.Distribution) -> apportion.Reason? {
+  if paid.terms.is_empty() { none } else { paid.district_reason(0) }
+}
+
 pub fn pay_alike(fund: apportion.Coins, districts: [apportion.District])
     -> apportion.NationalDistribution {
   claim if succeeds { result.districts.sum(each => each.amount) == fund }
