@@ -135,12 +135,16 @@ An `Allotment` has the district's `amount`, its `due` at the national rate, its 
 |-|-|-|
 | `:raised` | below its floor | Its floor, which its members divide as one list, at their own rate. |
 | `:capped` | above its cap | Its cap, in the same way. |
-| `:free` | within its limits, or equal to one | Whatever its members get at the national rate, which can be a coin or more from its due. |
+| `:free` | within its limits, or equal to one | Whatever its members get at the national rate, which differs from its due by under a coin per member. |
 
 The free districts' members form one queue for the leftover coins, and get at most one each. A
 district that rounding down left below its floor first gets what it lacks, for its earliest members.
 The other coins go down the queue, passing over anyone whose district has reached its cap. Each
 district's `explanation` counts only its own members, and names the last of them to get a coin.
+
+**Where identifiers are issued by district, the same districts win every tie,** and those coins add
+up. Say that two districts each have a million members of weight 1, numbered in order, and share
+201,000,000. Each is due 100,500,000, but the first gets 101,000,000 and the second 100,000,000.
 
 ## Repeats
 An identifier is any Int, and names one person in the whole request. Districts have their own, so a

@@ -151,3 +151,17 @@ test "the largest fund is paid at a rate whose weight is too large for an Int" {
   expect paid.rate.coins == (3 << 61) - 1
   expect paid.rate.weight == (i128(1) << 64) - 3
 }
+
+test "where identifiers are issued by district, one district wins every tie" {
+  set_time_limit(120s)
+  roll = List.filled_by(2_000_000, at => Recipient { id: at + 1, weight: 1 })
+  paid = divide_at_national_rate(201_000_000, [
+    District { id: 1, weight: 1, members: roll[..1_000_000] },
+    District { id: 2, weight: 1, members: roll[1_000_000..] },
+  ])
+
+  expect sentences(paid) == [
+    "101000000, from a due of 100500000, free, paid at a rate of 201/2",
+    "100000000, from a due of 100500000, free, paid at a rate of 201/2",
+  ]
+}
