@@ -92,6 +92,10 @@ the smallest payment, and paid only the floor".
 Whatever `divide` refuses is refused in the same way. If the rest can't take the fund less those
 floors, the call fails with `TooManyLeftOut`. That has how many were `left_out`, and the `most` that
 the rest can take, which doesn't include those floors.
+
+**That `most` holds only for the fund that was asked.** A smaller fund can leave out more people, so
+a fund of `most` may be refused too. A larger fund or a lower smallest payment may succeed.
+
 A smallest payment of 0 gives `divide`'s answer, as fast.
 
 ## One national rate

@@ -85,7 +85,25 @@ test "a fund that the rest can't take is refused, unless a repeat is refused fir
   ) fails Impossible.repeated_recipient(Repeat { id: 1, first: 0, second: 1 })
 }
 
-test "if everyone is left out, only an empty fund can be divided" {
+test "a refusal's most holds only for the fund that was asked" {
+  var recipients = people([1, 2, 7])
+  (recipients[1].cap, recipients[2].cap) = (20, 70)
+  expect divide_with_smallest_payment(100, recipients, 20) fails TooManyLeftOut {
+    left_out: 1,
+    most: 90,
+  }
+
+  expect divide_with_smallest_payment(90, recipients, 20) fails TooManyLeftOut {
+    left_out: 2,
+    most: 70,
+  }
+
+  expect divide_with_smallest_payment(70, recipients, 20).amounts == [0, 0, 70]
+  expect divide_with_smallest_payment(110, recipients, 20).amounts == [20, 20, 70]
+  expect divide_with_smallest_payment(100, recipients, 10).amounts == [10, 20, 70]
+}
+
+test "if everyone is left out and has no floor, only an empty fund can be divided" {
   recipients = people([1, 1, 1])
   expect divide_with_smallest_payment(30, recipients, 10).amounts == [10, 10, 10]
   expect divide_with_smallest_payment(27, recipients, 10) fails TooManyLeftOut {
