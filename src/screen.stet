@@ -79,7 +79,7 @@ pub data Rest {
   most: i128,        // The most that everyone else can take.
 }
 
-pub spec fn Screen.floor_if_out(self, recipient: Recipient) -> Int {
+spec fn Screen.floor_if_out(self, recipient: Recipient) -> Int {
   if rule.is_left_out(recipient, @first_rate, @smallest_payment) { recipient.floor } else { 0 }
 }
 

@@ -4,11 +4,6 @@ proof fn floors_seem_raised(recipients: [Recipient], screen: Screen, rest: Rest,
   require rest.is_of(recipients, screen)
   claim screen.view_of(recipients).sum(each => Int(is_under_floor(each, rate)))
     == rest.with_floors + recipients.sum(each => Int(is_raised_among_the_rest(each, screen, rate)))
-
-  prove every each in recipients {
-    Int(is_under_floor(screen.terms_of(each), rate))
-      == Int(screen.floor_if_out(each) > 0) + Int(is_raised_among_the_rest(each, screen, rate))
-  }
 }
 
 // Nobody who is left out gets more than their share, so the rest's rate is no lower than the first.
