@@ -63,8 +63,8 @@ limited share exactly, as `divide` would before rounding. Anyone whose share is 
 payment is left out, and gets exactly their floor, or 0 if they have none. The fund, less those
 floors, is divided among the rest. That's done once, so nobody comes back in at the new rate.
 
-A smallest payment never overrides a floor, but a floor guarantees only itself. So a floor is the only
-payment that can be under the smallest.
+A smallest payment never overrides a floor, but a floor guarantees only itself. So a floor is the
+only payment that can be under the smallest.
 
 ```stet
 pub fn pay_at_least_ten() {
@@ -83,11 +83,11 @@ pub fn pay_at_least_ten() {
     0, from a share of 9 + 9/10, left out by the smallest payment
     22, from a share of 22, paid exactly
 
-The explanation's `rate`, `raised`, `capped`, `leftover` and `cutoff` are those of the division among
-the rest, so nobody who was left out counts as raised or capped. The cutoff's position is in the whole
-list. `reason` takes constant time. For someone who was left out, its `outcome` is none and its
-`share` is their weight times the `first_rate`. If they have a floor above 0, it ends "left out by
-the smallest payment, and paid only the floor".
+The explanation's `rate`, `raised`, `capped`, `leftover` and `cutoff` are those of the division
+among the rest, so nobody who was left out counts as raised or capped. The cutoff's position is in
+the whole list. `reason` takes constant time. For someone who was left out, its `outcome` is none
+and its `share` is their weight times the `first_rate`. If they have a floor above 0, it ends "left
+out by the smallest payment, and paid only the floor".
 
 Whatever `divide` refuses is refused in the same way. If the rest can't take the fund less those
 floors, the call fails with `TooManyLeftOut`. That has how many were `left_out`, and the `most` that
@@ -205,8 +205,9 @@ are paid in full, it makes more passes instead. Such funds have taken up to 1.5 
 A smallest payment adds a second search, and a pass that counts who is left out. The rest are read
 where they are, and aren't copied. With 6% of 50 million left out, that took 0.23 s on 4 cores, or
 0.7 if the identifiers are scattered, where a smallest payment of 0 took 0.08 and 0.4. The wide code
-took 1.4 to 2.5 s. The most that's been measured for any roll is 2.48 GB and 2.6 s. To repeat those,
-build bench/smallest_payment.stet, and run it with `ascending 50000000` or `scattered 50000000`.
+took 1.4 to 2.5 s. The most that's been measured for any roll is 2.48 GB, and 7.6 s for a crowd at a
+limit. To repeat those, build bench/smallest_payment.stet, and run it with `ascending 50000000` or
+`scattered 50000000`.
 
 A national rate is found and paid by the wide code, in some twenty passes, so it takes longer. Only
 raised and capped districts are paid by the packed code. Its time is about linear in the members and
