@@ -135,7 +135,8 @@ test "few are copied out of a long list, wherever its thresholds crowd and howev
     == model.common_rate(fund, recipients)?.lowest_terms()
 }
 
-// The screen leaves out about half of those who have no floor.
+// The screen leaves out those who are lighter than someone, unless a floor keeps them in, and those
+// whose caps are too low.
 fn expect_the_rests_rate(kind: Kind, count: Size, edit rng: random.Rng) {
   recipients = samples.with_few_floors(kind, count, edit rng)
   someone = recipients[rng.below(count)]

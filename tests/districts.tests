@@ -88,25 +88,10 @@ fn amounts_or_none(fund: Int, districts: [District]) -> List<List<Int>>? {
   members_amounts(fund, districts) catch _ { return none }
 }
 
-fn tiny_districts(people: [Recipient], edit rng: random.Rng) -> List<District> {
-  var districts = List<District>()
-  for at in 0..rng.below(5) {
-    districts.push(District {
-      id: 4 * rng.below(3) + at,
-      weight: rng.below(4),
-      floor: rng.below(2) * rng.below(8),
-      cap: 5 + rng.below(15),
-      members: people.chunk(at, 4)[..rng.below(5)],
-    })
-  }
-
-  districts
-}
-
 test "districts are paid or refused as the model says" (seed: Int) {
   var rng = random.new(seed)
   people = samples.recipients(:tiny, 16, edit rng)
-  districts = tiny_districts(people, edit rng)
+  districts = samples.tiny_districts(people, 5, 19, edit rng)
   for fund in 0..30 {
     expect amounts_or_none(fund, districts) == model_amounts(fund, districts)
   }
@@ -117,7 +102,7 @@ test "districts and members who may be repeated are paid or refused as the model
   var people = samples.recipients(:tiny, 16, edit rng)
   for edit each in people { each.id = rng.below(16) }
 
-  var districts = tiny_districts(people, edit rng)
+  var districts = samples.tiny_districts(people, 5, 19, edit rng)
   for edit each in districts { each.id = rng.below(16) }
   for fund in 0..30 {
     expect amounts_or_none(fund, districts) == model_amounts(fund, districts)
@@ -127,7 +112,7 @@ test "districts and members who may be repeated are paid or refused as the model
 test "the districts' reasons account for their amounts and the explanation's counts" (seed: Int) {
   var rng = random.new(seed)
   people = samples.recipients(:tiny, 16, edit rng)
-  districts = tiny_districts(people, edit rng)
+  districts = samples.tiny_districts(people, 5, 19, edit rng)
   for fund in 0..30 {
     distribution = divide_among_districts(fund, districts) catch _ { continue }
     Division { amounts, explanation: why } = distribution.districts
@@ -160,7 +145,7 @@ fn is_true_of(district: District, reason: Reason) -> Bool {
 test "whatever a district is told is true of its own terms and its members'" (seed: Int) {
   var rng = random.new(seed)
   people = samples.recipients(:tiny, 16, edit rng)
-  districts = tiny_districts(people, edit rng)
+  districts = samples.tiny_districts(people, 5, 19, edit rng)
   for fund in 0..30 {
     distribution = divide_among_districts(fund, districts) catch _ { continue }
     for at, district in districts {

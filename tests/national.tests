@@ -92,14 +92,8 @@ test "any small request gets the district call's refusal, or the model's answer"
     if rng.chance(0.03) { each.cap = 0 }
   }
 
-  districts = List.filled_by(rng.below(5), at => District {
-    id: rng.below(40),
-    weight: rng.below(4),
-    floor: rng.below(2) * rng.below(8),
-    cap: 3 + rng.below(15),
-    members: people.chunk(at, 4)[..rng.below(5)],
-  })
-
+  var districts = samples.tiny_districts(people, 3, 17, edit rng)
+  for edit each in districts { each.id = rng.below(40) }
   for fund in 0..40 {
     refusal = {
       _ = divide_among_districts(fund, districts)

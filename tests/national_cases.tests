@@ -2,12 +2,9 @@ import apportion {
   District, Impossible, MemberRepeat, NationalDistribution, Place, Recipient,
   divide_at_national_rate,
 }
+import ./samples { with_ids }
 
 const top = Int.max_value()
-
-fn people(ids: [Int], weight: Int = 1) -> List<Recipient> {
-  ids.map(id => Recipient { id, weight })
-}
 
 fn amounts(paid: NationalDistribution) -> List<List<Int>> {
   paid.members.map(division => division.amounts)
@@ -19,7 +16,7 @@ fn sentences(paid: NationalDistribution) -> List<Text> {
 
 test "free districts share one rate, whatever their weights" {
   (first, second) =
-    ([Recipient { id: 1, weight: 1, cap: 10 }, Recipient { id: 2, weight: 1 }], people([3, 4]))
+    ([Recipient { id: 1, weight: 1, cap: 10 }, Recipient { id: 2, weight: 1 }], with_ids([3, 4]))
   paid = divide_at_national_rate(100, [
     District { id: 1, weight: 1, members: first },
     District { id: 2, weight: each(1, 1000), members: second },
@@ -31,7 +28,7 @@ test "free districts share one rate, whatever their weights" {
 }
 
 test "a raised or capped district divides its limit at its own rate" {
-  first = people([1, 2])
+  first = with_ids([1, 2])
   second = [Recipient { id: 3, weight: 1 }, Recipient { id: 4, weight: 1, cap: 20 }]
   third = [Recipient { id: 5, weight: 1 }, Recipient { id: 6, weight: 2 }]
   paid = divide_at_national_rate(120, [
@@ -55,7 +52,7 @@ test "a raised or capped district divides its limit at its own rate" {
 }
 
 test "what capped districts can't take may lift another off its floor" {
-  roll = people([1, 2, 3])
+  roll = with_ids([1, 2, 3])
   paid = divide_at_national_rate(90, [
     District { id: 1, weight: 1, cap: 10, members: roll[..1] },
     District { id: 2, weight: 1, floor: 35, members: roll[1..2] },
@@ -68,7 +65,7 @@ test "what capped districts can't take may lift another off its floor" {
 }
 
 test "the queue passes over someone whose district has reached its cap" {
-  (first, second) = (people([1, 2, 3], 5), people([4], 4) + people([5, 6]))
+  (first, second) = (with_ids([1, 2, 3], 5), with_ids([4], 4) + with_ids([5, 6]))
   var districts = [
     District { id: 1, weight: 1, cap: 5, members: first },
     District { id: 2, weight: 1, members: second },
@@ -85,7 +82,7 @@ test "the queue passes over someone whose district has reached its cap" {
 }
 
 test "a free district that's left below its floor gets the first coins" {
-  (first, second) = (people([1, 2, 3, 4], 7), people([7, 6, 5], 4))
+  (first, second) = (with_ids([1, 2, 3, 4], 7), with_ids([7, 6, 5], 4))
   var districts = [
     District { id: 1, weight: 1, members: first },
     District { id: 2, weight: 1, floor: 1, members: second },
@@ -140,7 +137,7 @@ test "a fund that the districts can't share is refused, and a repeat before that
 }
 
 test "the largest fund is paid at a rate whose weight is too large for an Int" {
-  roll = people([1, 2, 4], top) + people([3], top - 1)
+  roll = with_ids([1, 2, 4], top) + with_ids([3], top - 1)
   paid = divide_at_national_rate(top, [
     District { id: 1, weight: 1, cap: 1 << 61, members: roll[..2] },
     District { id: 2, weight: 1, members: roll[2..3] },

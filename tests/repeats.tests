@@ -102,12 +102,7 @@ test "a repeated district comes first, then a repeated member, then any other re
     if rng.chance(0.03) { each.weight = Int.max_value() }
   }
 
-  districts = List.filled_by(rng.below(7), at => District {
-    id: rng.below(40),
-    weight: rng.below(4),
-    cap: rng.below(100),
-    members: people.chunk(at, 4)[..rng.below(5)],
-  })
-
+  var districts = samples.tiny_districts(people, 0, 99, edit rng)
+  for edit each in districts { each.id = rng.below(40) }
   expect repeat_in(rng.below(50), districts) == model_repeat_in(districts)
 }

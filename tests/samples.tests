@@ -4,6 +4,15 @@ import random { Rng }
 import ../src/district { District }
 import ../src/terms { Coins, Recipient }
 
+pub fn with_ids(ids: [Int], weight: Int = 1) -> List<Recipient> {
+  ids.map(id => Recipient { id, weight })
+}
+
+// Their identifiers are 1, 2, 3 and so on.
+pub fn with_weights(weights: [Int]) -> List<Recipient> {
+  List.filled_by(weights.size, at => Recipient { id: at + 1, weight: weights[at] })
+}
+
 pub type Kind =
   | tiny  // Thresholds and remainders often tie, and some weights are 0.
   | varied
@@ -96,6 +105,24 @@ pub fn districts(roll: [Recipient], count: Size, edit rng: Rng) -> List<District
   }
 
   drawn
+}
+
+// Up to one district for each four people, with caps in this range. Many can't be satisfied, and
+// their identifiers are distinct but in no order.
+pub fn tiny_districts(
+  people: [Recipient],
+  min_cap: Coins,
+  max_cap: Coins,
+  edit rng: Rng,
+) -> List<District> {
+  count = people.size / 4
+  List.filled_by(rng.below(count + 1), at => District {
+    id: count * rng.below(3) + at,
+    weight: rng.below(4),
+    floor: rng.below(2) * rng.below(8),
+    cap: min_cap + rng.below(max_cap - min_cap + 1),
+    members: people.chunk(at, 4)[..rng.below(5)],
+  })
 }
 
 pub fn possible_district_fund(request: [District], edit rng: Rng) -> Coins {

@@ -18,7 +18,7 @@ fn answer(fund: Coins, recipients: [Recipient], smallest_payment: Coins) -> Answ
   })
 }
 
-// The ticket's words, by two of the model's divisions.
+// One of the model's divisions decides who is left out, and a second pays the rest.
 fn model_answer(fund: Coins, recipients: [Recipient], smallest_payment: Coins) -> Answer {
   _ = divide(fund, recipients) catch refusal { return :refused(refusal) }
 

@@ -2,12 +2,9 @@ import apportion {
   Impossible, Recipient, Repeat, ScreenedDivision, TooManyLeftOut, divide,
   divide_with_smallest_payment,
 }
+import ./samples { with_weights }
 
 const top = Int.max_value()
-
-fn people(weights: [Int]) -> List<Recipient> {
-  List.filled_by(weights.size, at => Recipient { id: at + 1, weight: weights[at] })
-}
 
 fn reasons(paid: ScreenedDivision, recipients: [Recipient]) -> List<Text> {
   List.filled_by(recipients.size, at => "{paid.explanation.reason(recipients[at], at)}")
@@ -20,7 +17,7 @@ test "whoever's share is under the smallest payment is left out, and the rest sh
     (0, 0, [5, 10, 35, 50], "5"),
   )
 
-  paid = divide_with_smallest_payment(100, people([1, 2, 7, 10]), smallest)
+  paid = divide_with_smallest_payment(100, with_weights([1, 2, 7, 10]), smallest)
   expect paid.amounts == amounts
   expect paid.explanation.left_out == left_out
   expect "{paid.explanation.first_rate}" == "5"
@@ -28,7 +25,7 @@ test "whoever's share is under the smallest payment is left out, and the rest sh
 }
 
 test "it's the exact share that counts, and not what rounding would make of it" {
-  recipients = people([1, 2, 3, 4])
+  recipients = with_weights([1, 2, 3, 4])
   expect divide_with_smallest_payment(99, recipients, 9).amounts == [10, 20, 30, 39]
 
   paid = divide_with_smallest_payment(99, recipients, 10)
@@ -40,7 +37,7 @@ test "it's the exact share that counts, and not what rounding would make of it" 
 }
 
 test "nobody comes back in at the new rate" {
-  recipients = people([8, 9, 83])
+  recipients = with_weights([8, 9, 83])
   paid = divide_with_smallest_payment(100, recipients, 10)
   expect paid.amounts == [0, 0, 100]
   expect "{paid.explanation.rate}" == "100/83"
@@ -48,7 +45,7 @@ test "nobody comes back in at the new rate" {
 }
 
 test "a cap can leave someone out and a floor can keep them in, and only the rest are counted" {
-  var recipients = people([10, 1, 10, 10, 0])
+  var recipients = with_weights([10, 1, 10, 10, 0])
   (recipients[0].cap, recipients[1].floor) = (5, 30)
   paid = divide_with_smallest_payment(100, recipients, 20)
   expect paid.amounts == [0, 30, 35, 35, 0]
@@ -66,7 +63,7 @@ test "a cap can leave someone out and a floor can keep them in, and only the res
 }
 
 test "a fund that the rest can't take is refused, unless a repeat is refused first" {
-  var recipients = people([1, 9])
+  var recipients = with_weights([1, 9])
   recipients[1].cap = 95
   expect divide_with_smallest_payment(95, recipients, 20).amounts == [0, 95]
   expect divide_with_smallest_payment(100, recipients, 20) fails TooManyLeftOut {
@@ -86,7 +83,7 @@ test "a fund that the rest can't take is refused, unless a repeat is refused fir
 }
 
 test "a refusal's most holds only for the fund that was asked" {
-  var recipients = people([1, 2, 7])
+  var recipients = with_weights([1, 2, 7])
   (recipients[1].cap, recipients[2].cap) = (20, 70)
   expect divide_with_smallest_payment(100, recipients, 20) fails TooManyLeftOut {
     left_out: 1,
@@ -104,7 +101,7 @@ test "a refusal's most holds only for the fund that was asked" {
 }
 
 test "if everyone is left out and has no floor, only an empty fund can be divided" {
-  recipients = people([1, 1, 1])
+  recipients = with_weights([1, 1, 1])
   expect divide_with_smallest_payment(30, recipients, 10).amounts == [10, 10, 10]
   expect divide_with_smallest_payment(27, recipients, 10) fails TooManyLeftOut {
     left_out: 3,
@@ -118,14 +115,14 @@ test "if everyone is left out and has no floor, only an empty fund can be divide
 }
 
 test "the first rate is exact, though its weight is past 64 bits" {
-  paid = divide_with_smallest_payment(top, people([1, top, top]), 1)
+  paid = divide_with_smallest_payment(top, with_weights([1, top, top]), 1)
   expect paid.amounts == [0, 1 << 62, (1 << 62) - 1]
   expect "{paid.explanation.rate}" == "1/2"
   expect "{paid.explanation.first_rate}" == "9223372036854775807/18446744073709551615"
 }
 
 test "a small floor doesn't take a fund that nobody else can be paid from" {
-  var recipients = people([1] + List.filled(20, 50))
+  var recipients = with_weights([1] + List.filled(20, 50))
   recipients[0].floor = 1
   expect divide_with_smallest_payment(1000, recipients, 100) fails TooManyLeftOut {
     left_out: 21,
@@ -134,7 +131,7 @@ test "a small floor doesn't take a fund that nobody else can be paid from" {
 }
 
 test "if everyone is left out, a fund of just their floors can be divided" {
-  var recipients = people([1, 1, 1])
+  var recipients = with_weights([1, 1, 1])
   recipients[0].floor = 1
   expect divide_with_smallest_payment(27, recipients, 10) fails TooManyLeftOut {
     left_out: 3,
@@ -147,7 +144,7 @@ test "if everyone is left out, a fund of just their floors can be divided" {
 }
 
 test "someone who is left out gets only their floor, and is told so" {
-  var recipients = people([2, 99, 899])
+  var recipients = with_weights([2, 99, 899])
   recipients[0].floor = 1
   paid = divide_with_smallest_payment(1000, recipients, 100)
   expect paid.amounts == [1, 0, 999]
@@ -162,7 +159,7 @@ test "someone who is left out gets only their floor, and is told so" {
 }
 
 test "someone who is left out gets their floor, but isn't counted as raised" {
-  var recipients = people([0, 1, 8, 10, 76])
+  var recipients = with_weights([0, 1, 8, 10, 76])
   (recipients[0].floor, recipients[1].floor, recipients[2].floor) = (3, 3, 3)
   paid = divide_with_smallest_payment(100, recipients, 20)
   expect paid.amounts == [3, 3, 3, 0, 91]
@@ -175,7 +172,7 @@ test "someone who is left out gets their floor, but isn't counted as raised" {
 }
 
 test "the rest have to take the fund less those floors, which a refusal's most leaves out" {
-  var recipients = people([1, 9])
+  var recipients = with_weights([1, 9])
   (recipients[0].floor, recipients[1].cap) = (5, 95)
   expect divide_with_smallest_payment(100, recipients, 20).amounts == [5, 95]
   expect divide_with_smallest_payment(101, recipients, 20) fails TooManyLeftOut {
@@ -185,7 +182,7 @@ test "the rest have to take the fund less those floors, which a refusal's most l
 }
 
 test "a floor keeps someone in only if it reaches the smallest payment" {
-  var recipients = people([4, 4, 24])
+  var recipients = with_weights([4, 4, 24])
   (recipients[0].floor, recipients[2].cap) = (20, 100)
   paid = divide_with_smallest_payment(130, recipients, 20)
   expect paid.amounts == [30, 0, 100]
@@ -199,7 +196,7 @@ test "a floor keeps someone in only if it reaches the smallest payment" {
 }
 
 test "a smallest payment of 0 is explained just as none is" {
-  recipients = people([1, 2, 0, 4])
+  recipients = with_weights([1, 2, 0, 4])
   (paid, plain) = (divide_with_smallest_payment(99, recipients, 0), divide(99, recipients))
   expect "{paid.explanation}" == "{plain.explanation}"
   expect reasons(paid, recipients)
