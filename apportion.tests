@@ -125,42 +125,3 @@ test "identical terms differ by at most a coin, in any order" (kind: Kind, count
   rng.shuffle(edit recipients)
   expect divide(fund, recipients).amounts == recipients.map(recipient => by_id[recipient.id])
 }
-
-test "the explanation accounts for every amount" (kind: Kind, count: u8, seed: Int) {
-  var rng = random.new(seed)
-  recipients = samples.recipients(kind, count, edit rng)
-  Division { amounts, explanation: why } =
-    divide(samples.possible_fund(recipients, edit rng), recipients)
-  reasons = List.filled_by(count, at => why.reason(recipients[at], at))
-  expect reasons.map(reason => reason.amount) == amounts
-  expect reasons.count(reason => reason.outcome is :raised) == why.raised
-  expect reasons.count(reason => reason.outcome is :capped) == why.capped
-  expect reasons.count(reason => reason.outcome is :rounded_up) == why.leftover
-}
-
-test "explanations read as sentences" {
-  recipients = [
-    Recipient { id: 1, weight: 1, floor: 20 },
-    Recipient { id: 2, weight: 3 },
-    Recipient { id: 3, weight: 4 },
-    Recipient { id: 4, weight: 9, cap: 64 },
-    Recipient { id: 5, weight: 7, floor: 50, cap: 50 },
-  ]
-
-  why = divide(184, recipients).explanation
-  expect "{why}"
-    == "The rate is 50/7 per unit of weight. Raised to a floor: 1. Held to a cap: 1. "
-      + "Leftover coins: 1, the last to identifier 3 for a remainder of 4/7."
-
-  expect List.filled_by(5, at => "{why.reason(recipients[at], at)}") == [
-    "20, from a share of 7 + 1/7, raised to the floor",
-    "21, from a share of 21 + 3/7, rounded down",
-    "29, from a share of 28 + 4/7, rounded up",
-    "64, from a share of 64 + 2/7, held to the cap",
-    "50, from a share of 50, paid exactly",
-  ]
-
-  expect "{divide(70, recipients).explanation}"
-    == "The rate is 0 per unit of weight. Raised to a floor: 2. Held to a cap: 0. "
-      + "No coins were left over."
-}

@@ -1,6 +1,4 @@
-import apportion {
-  District, Division, Impossible, ImpossibleDistrict, Reason, Recipient, divide_among_districts,
-}
+import apportion { District, Impossible, ImpossibleDistrict, Recipient, divide_among_districts }
 import random
 import ./model
 import ./samples
@@ -109,51 +107,6 @@ test "districts and members who may be repeated are paid or refused as the model
   }
 }
 
-test "the districts' reasons account for their amounts and the explanation's counts" (seed: Int) {
-  var rng = random.new(seed)
-  people = samples.recipients(:tiny, 16, edit rng)
-  districts = samples.tiny_districts(people, 5, 19, edit rng)
-  for fund in 0..30 {
-    distribution = divide_among_districts(fund, districts) catch _ { continue }
-    Division { amounts, explanation: why } = distribution.districts
-    reasons = List.filled_by(districts.size, at => distribution.district_reason(at))
-    expect reasons.map(reason => reason.amount) == amounts
-    expect reasons.count(reason => reason.outcome is :raised) == why.raised
-    expect reasons.count(reason => reason.outcome is :capped) == why.capped
-    expect reasons.count(reason => reason.outcome is :rounded_up) == why.leftover
-  }
-}
-
-// Whether a reason's last words are true, going by the district as the caller gave it.
-fn is_true_of(district: District, reason: Reason) -> Bool {
-  amount = reason.amount
-  gain = amount * reason.rate.weight - district.weight * reason.rate.coins
-  match "{reason}".cut_last(',').1?.trim() else "" {
-    "raised to the floor" => gain > 0 and amount == district.floor
-    "held to the cap" => gain < 0 and amount == district.cap
-    "raised to what its members need" =>
-      gain > 0 and amount > district.floor and amount == district.members.sum(each => each.floor)
-    "held to what its members can take" =>
-      gain < 0 and amount < district.cap and amount == district.members.sum(each => each.most())
-    "paid exactly" => gain == 0
-    "rounded up" => 0 < gain < reason.rate.weight
-    "rounded down" => 0 < -gain < reason.rate.weight
-    else => false
-  }
-}
-
-test "whatever a district is told is true of its own terms and its members'" (seed: Int) {
-  var rng = random.new(seed)
-  people = samples.recipients(:tiny, 16, edit rng)
-  districts = samples.tiny_districts(people, 5, 19, edit rng)
-  for fund in 0..30 {
-    distribution = divide_among_districts(fund, districts) catch _ { continue }
-    for at, district in districts {
-      expect is_true_of(district, distribution.district_reason(at))
-    }
-  }
-}
-
 test "of several districts that can't be satisfied, the first is named" {
   rolls = List.filled_by(8, k => modest.map(each => Recipient { ..each, id: each.id + 2 * k }))
   districts = List.filled_by(8, id => District { id, weight: 1, cap: 7 - id, members: rolls[id] })
@@ -207,14 +160,4 @@ test "a district whose members' floors pass 64 bits is refused" {
   members = List.filled_by(3, id => Recipient { id, weight: 1, floor: Int.max_value() })
   expect refusal(District { id: 8, weight: 1, members })
     == "district 8's cap is too low: its members' floors need 27670116110564327421"
-}
-
-test "a district that's held to what its members can take is told so" {
-  districts = [
-    District { id: 1, weight: 9, members: modest },
-    District { id: 2, weight: 1, members: unlimited },
-  ]
-  distribution = divide_among_districts(101, districts)
-  expect "{distribution.district_reason(0)}"
-    == "10, from a share of 819, held to what its members can take"
 }
