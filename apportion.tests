@@ -28,6 +28,12 @@ test "a tie goes to the lower identifier" {
   expect divide(4, recipients).amounts == [0, 1, 1, 1, 1]
 }
 
+test "a larger fund can pay someone a coin less" {
+  recipients = samples.with_weights([6, 6, 2])
+  expect divide(10, recipients).amounts == [4, 4, 2]
+  expect divide(11, recipients).amounts == [5, 5, 1]
+}
+
 test "an empty list can share only an empty fund" {
   expect divide(0, []).amounts == []
   expect divide(1, []) fails :fund_too_large(0)

@@ -1,6 +1,6 @@
 import apportion {
   District, Impossible, MemberRepeat, NationalDistribution, Place, Recipient,
-  divide_at_national_rate,
+  divide_among_districts, divide_at_national_rate,
 }
 import ./samples { with_ids }
 
@@ -62,6 +62,50 @@ test "what capped districts can't take may lift another off its floor" {
   expect amounts(paid) == [[10], [42], [38]]
   expect "{paid.rate}" == "42"
   expect paid.districts.map(one => one.standing) == [:capped, :free, :capped]
+}
+
+test "districts that their own weights would raise or cap can all be free at a national rate" {
+  var roll = samples.with_weights([1, 1, 1, 0, 1, 2])
+  (roll[0].floor, roll[2].cap, roll[3].floor) = (70, 5, 2)
+  districts = [
+    District { id: 1, weight: 0, members: roll[..1] },
+    District { id: 2, weight: 1, cap: 20, members: roll[1..2] },
+    District { id: 3, weight: 1, members: roll[2..4] },
+    District { id: 4, weight: 1, members: roll[4..] },
+  ]
+
+  by_weight = divide_among_districts(140, districts)
+  expect by_weight.members.map(division => division.amounts) == [[70], [20], [5, 2], [14, 29]]
+  expect by_weight.districts.explanation.raised == 1
+  expect by_weight.districts.explanation.capped == 2
+  expect List.filled_by(4, at => "{by_weight.district_reason(at)}") == [
+    "70, from a share of 0, raised to what its members need",
+    "20, from a share of 43, held to the cap",
+    "7, from a share of 43, held to what its members can take",
+    "43, from a share of 43, paid exactly",
+  ]
+
+  paid = divide_at_national_rate(140, districts)
+  expect amounts(paid) == [[70], [16], [5, 2], [16, 31]]
+  expect "{paid.rate}" == "63/4"
+  expect paid.districts.all(one => one.standing is :free)
+  expect paid.districts.map(one => "{one.due}") == ["70", "15 + 3/4", "7", "47 + 1/4"]
+}
+
+test "the national queue goes by identifiers, whatever someone's district and position" {
+  roll = with_ids([5, 1, 4, 2, 6, 3])
+  districts =
+    List.filled_by(3, at => District { id: at + 1, weight: 1, members: roll.chunk(at, 2) })
+  paid = divide_at_national_rate(10, districts)
+  expect amounts(paid) == [[1, 2], [2, 2], [1, 2]]
+  expect paid.districts.map(one => one.amount) == [3, 4, 3]
+
+  cutoffs = paid.members.filter_map(division => division.explanation.cutoff)
+  expect cutoffs.map(cutoff => (cutoff.id, cutoff.position)) == [(1, 1), (4, 0), (3, 1)]
+
+  by_weight = divide_among_districts(10, districts)
+  expect by_weight.districts.amounts == [4, 3, 3]
+  expect by_weight.members.map(division => division.amounts) == [[2, 2], [1, 2], [1, 2]]
 }
 
 test "the queue passes over someone whose district has reached its cap" {

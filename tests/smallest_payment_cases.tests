@@ -44,6 +44,32 @@ test "nobody comes back in at the new rate" {
   expect reasons(paid, recipients)[1] == "0, from a share of 9, left out by the smallest payment"
 }
 
+test "only their caps limit what the rest gain" {
+  recipients = with_weights([100] + List.filled(10, 99))
+  one = divide_with_smallest_payment(1090, recipients, 100)
+  expect one.amounts == [1090] + List.filled(10, 0)
+  expect "{one.explanation.rate}" == "109/10"
+  expect "{one.explanation.first_rate}" == "1"
+  expect one.explanation.left_out == 10
+
+  all = divide_with_smallest_payment(1090, recipients, 99)
+  expect all.amounts == [100] + List.filled(10, 99)
+  expect all.explanation.left_out == 0
+}
+
+test "the counts are of the rest, but the cutoff's position is in the whole list" {
+  recipients = [Recipient { id: 9, weight: 1, floor: 2 }, Recipient { id: 8, weight: 1, floor: 25 }]
+    + samples.with_ids([7, 3, 5], weight: 10)
+    + [Recipient { id: 4, weight: 30, cap: 40 }]
+  paid = divide_with_smallest_payment(168, recipients, 20)
+  expect paid.amounts == [2, 25, 33, 34, 34, 40]
+  expect paid.explanation.cutoff?.position == 4
+  expect "{paid.explanation}"
+    == "The rate is 101/30 per unit of weight. Raised to a floor: 1. Held to a cap: 1. "
+      + "Leftover coins: 2, the last to identifier 5 for a remainder of 20/30. "
+      + "Left out by the smallest payment: 1, at a first rate of 103/31."
+}
+
 test "a cap can leave someone out and a floor can keep them in, and only the rest are counted" {
   var recipients = with_weights([10, 1, 10, 10, 0])
   (recipients[0].cap, recipients[1].floor) = (5, 30)
