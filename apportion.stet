@@ -11,7 +11,7 @@ import ./src/explanation
 import ./src/limits
 import ./src/membership
 import ./src/national
-import ./src/portion
+import ./src/queue
 import ./src/rate
 import ./src/repeats
 import ./src/rounding
@@ -31,7 +31,7 @@ pub type Place = repeats.Place
 pub type Division = rounding.Division
 pub type Explanation = explanation.Explanation
 pub type Rate = rate.Rate
-pub type Priority = portion.Priority
+pub type Priority = queue.Priority
 
 pub type Reason = explanation.Reason
 pub type Outcome = explanation.Outcome

@@ -11,7 +11,9 @@ import ./src/limits
 import ./src/national { difference_shows }
 import ./src/national_rule { held_due, is_national_rate, standing_of, total_held }
 import ./src/national_search
-import ./src/rule { have_distinct_ids, limited_share, remainder_of, rounded_down, spent }
+import ./src/rule {
+  have_distinct_ids, is_ahead, limited_share, remainder_of, rounded_down, spent, turn_of,
+}
 import ./src/screened
 import ./src/search
 
@@ -162,7 +164,7 @@ proof fn amounts_go_by_recipient(fund: Int, recipients: [Recipient], division: D
     every loser in recipients {
       if paid_to(winner, recipients, division) > rounded_down(winner, rate)
           and paid_to(loser, recipients, division) == rounded_down(loser, rate) {
-        remainder_of(winner, rate) + Int(winner.id < loser.id) > remainder_of(loser, rate)
+        is_ahead(turn_of(winner, rate), turn_of(loser, rate))
       }
     }
   }

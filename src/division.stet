@@ -8,7 +8,7 @@ import ./packed_search
 import ./packing { Roll, are_words_of }
 import ./rate { Rate }
 import ./rounding { Division }
-import ./rule { have_ascending_ids, is_common_rate }
+import ./rule { have_ascending_ids, have_distinct_ids, is_common_rate }
 import ./sampling
 import ./screen { Rest, Screen, no_screen }
 import ./search
@@ -86,7 +86,7 @@ pub fn Survey.divide(
   spec seen = screen.view_of(recipients)
 
   require @capacity.least <= fund <= @capacity.most
-  proved require @is_of(seen)
+  proved require @is_of(seen), have_distinct_ids(seen)
   claim result.is_fair(fund, seen)
 
   needs_search = fund > @capacity.least
@@ -113,7 +113,7 @@ fn divide_packed(
 ) -> Division? {
   spec seen = screen.view_of(recipients)
 
-  proved require are_words_of(roll.words, seen), roll.summary.is_of(seen)
+  proved require are_words_of(roll.words, seen), roll.summary.is_of(seen), have_distinct_ids(seen)
   proved require are_uncrossed(seen), needs_search or is_common_rate(rate.zero, fund, seen)
   claim if result is some(division) { division.is_fair(fund, seen) }
 

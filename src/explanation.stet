@@ -1,8 +1,9 @@
 // Says how a fund was divided, and why each recipient got what they did.
 
-import ./portion { Portion, Priority }
+import ./portion { Portion }
+import ./queue { Priority, Turn }
 import ./rate { Multiplier, Rate, Share }
-import ./rule { remainder_of, rounded_down }
+import ./rule { rounded_down, wins }
 import ./terms { Coins, Recipient }
 
 // With this, anyone can work out their own amount without seeing anyone else's terms.
@@ -61,16 +62,10 @@ pub fn sentence(amount: Coins, share: Share, rate: Rate, phrase: Str) -> Text {
   "{amount}, from a share of {share.whole}{fraction}, {phrase}"
 }
 
+// Whether the leftover coins get as far as someone. As in `reason`, `position` isn't needed.
+// allow(unread): callers' claims still pass `position`.
 pub spec fn Explanation.rounds_up(self, recipient: Recipient, position: Size) -> Bool {
-  priority = Priority { remainder: remainder_of(recipient, @rate), id: recipient.id, position }
-  priority.remainder > 0 and @cutoff is some(cutoff) and not cutoff.is_ahead_of(priority)
-}
-
-// Whether the leftover coins get as far as someone, going by their terms and identifier alone.
-spec fn Explanation.reaches(self, recipient: Recipient) -> Bool {
-  remainder = remainder_of(recipient, @rate)
-  cutoff = @cutoff else return false
-  remainder > 0 and remainder + Int(recipient.id <= cutoff.id) > cutoff.remainder
+  @cutoff is some(cutoff) and wins(recipient, @rate, cutoff.turn())
 }
 
 spec fn Reason.has_true_outcome(self, recipient: Recipient) -> Bool {
@@ -90,7 +85,7 @@ spec fn Reason.has_true_outcome(self, recipient: Recipient) -> Bool {
 // allow(unread): callers still pass `position`, and may label it by that name.
 pub fn Explanation.reason(self, recipient: Recipient, position: Size) -> Reason {
   claim if recipient.floor <= recipient.cap {
-    result.amount == rounded_down(recipient, @rate) + Int(@reaches(recipient))
+    result.amount == rounded_down(recipient, @rate) + Int(@rounds_up(recipient, position))
   }
 
   claim result.rate == @rate, result.share.is_of(recipient.weight, @rate)
@@ -98,21 +93,18 @@ pub fn Explanation.reason(self, recipient: Recipient, position: Size) -> Reason 
 
   share = Multiplier(@rate).times(recipient.weight)
   portion = Portion(share, recipient)
+  turn = Turn { remainder: portion.remainder, id: recipient.id }
   outcome: Outcome = if portion.is_raised {
     :raised
   } else if portion.is_capped {
     :capped
   } else if portion.remainder == 0 {
     :exact
-  } else if @cutoff is some(cutoff) and is_within(cutoff, portion.remainder, recipient.id) {
+  } else if @cutoff is some(cutoff) and turn.wins(cutoff.turn()) {
     :rounded_up
   } else {
     :rounded_down
   }
 
   Reason { amount: portion.coins + Int(outcome is :rounded_up), outcome, share, rate: @rate }
-}
-
-fn is_within(cutoff: Priority, remainder: i128, id: Int) -> Bool {
-  if remainder == cutoff.remainder { id <= cutoff.id } else { remainder > cutoff.remainder }
 }

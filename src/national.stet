@@ -7,15 +7,15 @@ import ./district { District }
 import ./division { Survey }
 import ./due { Due, Standing, shares_at }
 import ./limits { Capacity, are_uncrossed }
-import ./national_queue { Queue, are_amounts_at, winners_in, wins }
+import ./national_queue { Queue, are_amounts_at, winners_in }
 import ./national_rule { cap_of, held_due, is_national_rate, standing_of, total_held }
 import ./national_search { Account, max_rate, total_at }
-import ./portion { Priority }
+import ./queue { Turn }
 import ./rate { Rate, zero }
 import ./rounding { Division }
-import ./rule { limited_share, remainder_of, rounded_down, spent }
+import ./rule { have_distinct_ids, is_ahead, rounded_down, turn_of, wins }
 import ./search { Line }
-import ./terms { Coins, Recipient }
+import ./terms { Coins }
 
 // What a district got, and why.
 pub data Allotment {
@@ -77,7 +77,7 @@ pub spec fn NationalDistribution.follows_the_queue(self, districts: [District]) 
               and @districts[b].standing is :free
               and @districts[b].amount < cap_of(other)
               and @members[b].amounts[j] <= rounded_down(loser, @rate) {
-            remainder_of(winner, @rate) + Int(winner.id < loser.id) > remainder_of(loser, @rate)
+            is_ahead(turn_of(winner, @rate), turn_of(loser, @rate))
           }
         }
       }
@@ -101,6 +101,7 @@ spec fn can_share(fund: Int, districts: [District]) -> Bool {
 pub fn divide(fund: Coins, districts: [District], edit surveys: [Survey]) -> NationalDistribution {
   proved require can_share(fund, districts), surveys.size == districts.size
   proved require every at, each in districts { surveys[at].is_of(each.members) }
+  proved require every each in districts { have_distinct_ids(each.members) }
   claim result.keeps_the_rules(fund, districts)
 
   accounts = List.filled_by(districts.size, at => account_of(districts[at], surveys[at].capacity))
@@ -110,7 +111,7 @@ pub fn divide(fund: Coins, districts: [District], edit surveys: [Survey]) -> Nat
   assessments = parallel.filled_by(districts.size, at => assess(accounts[at], rate))
   prove every at, each in districts { assessments[at].is_of(each, rate) }
   queues = List.filled_by(districts.size, at => queue_of(accounts[at], assessments[at]))
-  prove every cutoff: Priority {
+  prove every cutoff: Turn {
     every at, each in districts {
       queues[at].amount_at(rate, cutoff) == amount_at(cutoff, each, rate)
     }
@@ -138,7 +139,7 @@ pub fn divide(fund: Coins, districts: [District], edit surveys: [Survey]) -> Nat
   })
 
   answer = NationalDistribution { rate, districts: allotments, members }
-  prove every cutoff: Priority {
+  prove every cutoff: Turn {
     if are_amounts_at(cutoff, amounts, queues, rate) {
       answer.is_of(districts) and answer.follows_the_queue(districts)
     }

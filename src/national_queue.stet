@@ -9,10 +9,11 @@
 import parallel
 import ./limits { are_uncrossed }
 import ./pivots
-import ./portion { Portion, Priority }
+import ./portion { Portion }
+import ./queue { Turn }
 import ./rate { Multiplier, Rate }
-import ./rule { remainder_of }
-import ./slices { map_slices, piece, pieces_add_up, read_ahead, slice_size }
+import ./rule { is_ahead, turn_of, wins }
+import ./slices { map_slices, pieces_add_up, read_ahead, slice_size }
 import ./terms { Coins, Recipient }
 
 // A district's limits, the coins that it has so far, and the members who may yet get one more.
@@ -20,25 +21,17 @@ pub data Queue { floor: Coins, cap: Coins, paid: i128, waiting: [Recipient] }
 
 fn Queue.amount_with(self, coins: Int) -> Coins { Int(max(min(@paid + coins, @cap), @floor)) }
 
-// Whether the member has a remainder, and is no later in the queue than the cutoff.
-pub spec fn wins(member: Recipient, rate: Rate, cutoff: Priority) -> Bool {
-  opaque
-
-  remainder = remainder_of(member, rate)
-  remainder > 0 and remainder + Int(member.id <= cutoff.id) > cutoff.remainder
-}
-
-pub spec fn winners_in(members: [Recipient], rate: Rate, cutoff: Priority) -> Int {
+pub spec fn winners_in(members: [Recipient], rate: Rate, cutoff: Turn) -> Int {
   members.sum(each => Int(wins(each, rate, cutoff)))
 }
 
-pub spec fn Queue.amount_at(self, rate: Rate, cutoff: Priority) -> Int {
+pub spec fn Queue.amount_at(self, rate: Rate, cutoff: Turn) -> Int {
   opaque
 
   max(min(@paid + winners_in(@waiting, rate, cutoff), @cap), @floor)
 }
 
-spec fn total_at(queues: [Queue], rate: Rate, cutoff: Priority) -> Int {
+spec fn total_at(queues: [Queue], rate: Rate, cutoff: Turn) -> Int {
   queues.sum(each => each.amount_at(rate, cutoff))
 }
 
@@ -46,21 +39,13 @@ pub spec fn are_sound(queues: [Queue]) -> Bool {
   every each in queues { are_uncrossed(each.waiting) }
 }
 
-// Nobody is listed twice, so a position never decides.
-inline fn priority_of(member: Recipient, multiplier: Multiplier) -> Priority {
-  claim result.id == member.id
-  claim if member.floor <= member.cap { result.remainder == remainder_of(member, multiplier.exact) }
+inline fn turn_for(member: Recipient, multiplier: Multiplier) -> Turn {
+  claim if member.floor <= member.cap { result == turn_of(member, multiplier.exact) }
 
-  portion = Portion(multiplier.times(member.weight), member)
-  Priority { remainder: portion.remainder, id: member.id, position: 0 }
+  Turn { remainder: Portion(multiplier.times(member.weight), member).remainder, id: member.id }
 }
 
-// This has no branches, since a processor couldn't predict them.
-inline fn reaches(priority: Priority, cutoff: Priority) -> Bool {
-  (priority.remainder > 0) & (priority.remainder > cutoff.remainder - Int(priority.id <= cutoff.id))
-}
-
-fn count_winners(members: [Recipient], multiplier: Multiplier, cutoff: Priority) -> Int {
+fn count_winners(members: [Recipient], multiplier: Multiplier, cutoff: Turn) -> Int {
   proved require are_uncrossed(members)
   claim result == winners_in(members, multiplier.exact, cutoff)
 
@@ -77,20 +62,20 @@ fn count_winners(members: [Recipient], multiplier: Multiplier, cutoff: Priority)
   counts.sum()
 }
 
-fn count_in_slice(members: [Recipient], multiplier: Multiplier, cutoff: Priority) -> Int {
+fn count_in_slice(members: [Recipient], multiplier: Multiplier, cutoff: Turn) -> Int {
   proved require are_uncrossed(members)
   claim result == winners_in(members, multiplier.exact, cutoff)
 
   var count = 0
   for at, member in members {
     read_ahead(members, at)
-    count += Int(reaches(priority_of(member, multiplier), cutoff))
+    count += Int(turn_for(member, multiplier).wins(cutoff))
   }
 
   count
 }
 
-fn winners_at(cutoff: Priority, queues: [Queue], multiplier: Multiplier) -> List<Int> {
+fn winners_at(cutoff: Turn, queues: [Queue], multiplier: Multiplier) -> List<Int> {
   proved require are_sound(queues)
   claim result.size == queues.size
   claim every at, each in queues {
@@ -105,26 +90,23 @@ fn amounts_with(winners: [Int], queues: [Queue]) -> List<Coins> {
 }
 
 // A cutoff at `first` leaves some of the fund, and one at `last` doesn't.
-data Stretch { first: Priority, last: Priority }
+data Stretch { first: Turn, last: Turn }
 
-spec fn Stretch.covers(self, cutoff: Priority) -> Bool {
+spec fn Stretch.covers(self, cutoff: Turn) -> Bool {
   opaque
 
-  @first.remainder + Int(@first.id <= cutoff.id) > cutoff.remainder
-    and cutoff.remainder + Int(cutoff.id <= @last.id) > @last.remainder
+  not is_ahead(cutoff, @first) and not is_ahead(@last, cutoff)
 }
 
-inline fn Stretch.has(self, priority: Priority) -> Bool {
-  reaches(priority, @last) & (not reaches(priority, @first))
-}
+inline fn Stretch.has(self, turn: Turn) -> Bool { turn.wins(@last) & (not turn.wins(@first)) }
 
-fn Stretch.surrounds(self, priority: Priority) -> Bool { @has(priority) and priority != @last }
+fn Stretch.surrounds(self, turn: Turn) -> Bool { @has(turn) and turn != @last }
 
 // How many of some members are ahead of a stretch, and those who are in it.
 data Split { ahead: Int = 0, inside: List<Recipient> = [] }
 
 spec fn Split.stands_for(self, members: [Recipient], rate: Rate, stretch: Stretch) -> Bool {
-  are_uncrossed(@inside) and every cutoff: Priority {
+  are_uncrossed(@inside) and every cutoff: Turn {
     if stretch.covers(cutoff) {
       @ahead + winners_in(@inside, rate, cutoff) == winners_in(members, rate, cutoff)
     }
@@ -162,23 +144,19 @@ fn split_slice(members: [Recipient], multiplier: Multiplier, stretch: Stretch) -
     invariant part.stands_for(members[..at], multiplier.exact, stretch)
 
     read_ahead(members, at)
-    priority = priority_of(member, multiplier)
-    part.ahead += Int(reaches(priority, stretch.first))
-    if stretch.has(priority) { part.inside.push(member) }
+    turn = turn_for(member, multiplier)
+    part.ahead += Int(turn.wins(stretch.first))
+    if stretch.has(turn) { part.inside.push(member) }
   }
 
   part
 }
 
-type Progress = found(Priority) | narrowed(Stretch)
+type Progress = found(Turn) | narrowed(Stretch)
 
-fn untried_cutoffs(
-  members: [Recipient],
-  multiplier: Multiplier,
-  stretch: Stretch,
-) -> List<Priority> {
-  priorities = members.map(member => priority_of(member, multiplier))
-  priorities.filter(priority => stretch.surrounds(priority))
+fn untried_cutoffs(members: [Recipient], multiplier: Multiplier, stretch: Stretch) -> List<Turn> {
+  turns = members.map(member => turn_for(member, multiplier))
+  turns.filter(turn => stretch.surrounds(turn))
 }
 
 // Tries cutoffs until one uses up the fund, or few enough are left in the stretch to copy.
@@ -186,7 +164,7 @@ fn narrow(fund: Int, start: Stretch, queues: [Queue], multiplier: Multiplier) ->
   proved require are_sound(queues)
   claim match result {
     :found(cutoff) => start.covers(cutoff) and total_at(queues, multiplier.exact, cutoff) == fund
-    :narrowed(inner) => every cutoff: Priority {
+    :narrowed(inner) => every cutoff: Turn {
       if inner.covers(cutoff) { start.covers(cutoff) }
     }
   }
@@ -194,10 +172,10 @@ fn narrow(fund: Int, start: Stretch, queues: [Queue], multiplier: Multiplier) ->
   lists = queues.map(queue => queue.waiting)
   size = lists.sum(list => list.size)
 
-  var stretch = start, cutoffs = List<Priority>(), is_retry = false
+  var stretch = start, cutoffs = List<Turn>(), is_retry = false
   var winners_at_first = 0, winners_at_last = winners_at(start.last, queues, multiplier).sum()
   while not pivots.are_few(winners_at_last - winners_at_first, size) {
-    invariant every cutoff: Priority {
+    invariant every cutoff: Turn {
       if stretch.covers(cutoff) { start.covers(cutoff) }
     }
 
@@ -207,7 +185,7 @@ fn narrow(fund: Int, start: Stretch, queues: [Queue], multiplier: Multiplier) ->
         lists,
         is_retry,
         members => untried_cutoffs(members, multiplier, stretch),
-        Priority.is_ahead_of,
+        Turn.is_ahead_of,
       )
 
       if is_retry and cutoffs.is_empty() { panic("no cutoff uses up the fund") }
@@ -231,7 +209,7 @@ fn narrow(fund: Int, start: Stretch, queues: [Queue], multiplier: Multiplier) ->
 }
 
 // allow(may-not-terminate): each nested search has at most a sixteenth as many members.
-fn find_cutoff(fund: Int, start: Stretch, queues: [Queue], multiplier: Multiplier) -> Priority {
+fn find_cutoff(fund: Int, start: Stretch, queues: [Queue], multiplier: Multiplier) -> Turn {
   proved require are_sound(queues)
   claim start.covers(result), total_at(queues, multiplier.exact, result) == fund
 
@@ -244,7 +222,7 @@ fn find_cutoff(fund: Int, start: Stretch, queues: [Queue], multiplier: Multiplie
   var rest = List<Queue>(), left = fund
   for at, part in splits {
     invariant are_sound(rest)
-    invariant every cutoff: Priority {
+    invariant every cutoff: Turn {
       if stretch.covers(cutoff) {
         total_at(rest, multiplier.exact, cutoff) - left
           == total_at(queues[..at], multiplier.exact, cutoff) - fund
@@ -262,7 +240,7 @@ fn find_cutoff(fund: Int, start: Stretch, queues: [Queue], multiplier: Multiplie
   find_cutoff(left, stretch, rest, multiplier)
 }
 
-pub spec fn are_amounts_at(cutoff: Priority, paid: [Coins], queues: [Queue], rate: Rate) -> Bool {
+pub spec fn are_amounts_at(cutoff: Turn, paid: [Coins], queues: [Queue], rate: Rate) -> Bool {
   paid.size == queues.size and every at, each in queues { paid[at] == each.amount_at(rate, cutoff) }
 }
 
@@ -270,11 +248,11 @@ pub spec fn are_amounts_at(cutoff: Priority, paid: [Coins], queues: [Queue], rat
 pub fn amounts(fund: Coins, queues: [Queue], rate: Rate) -> List<Coins> {
   proved require are_sound(queues)
   claim result.sum() == fund, result.size == queues.size
-  claim any cutoff: Priority { are_amounts_at(cutoff, result, queues, rate) }
+  claim any cutoff: Turn { are_amounts_at(cutoff, result, queues, rate) }
 
   everyone = Stretch {
-    first: Priority { remainder: rate.weight, id: 0, position: 0 },
-    last: Priority { remainder: 0, id: 0, position: 0 },
+    first: Turn { remainder: rate.weight, id: 0 },
+    last: Turn { remainder: 0, id: 0 },
   }
 
   at_floors = queues.map(queue => queue.amount_with(0))

@@ -433,7 +433,7 @@ pub fn pay(
   spec seen = screen.view_of(recipients)
 
   proved require lanes.exact == rate, stand_in_for(packed, seen, rate)
-  proved require are_uncrossed(seen), uses_up(rate, fund, seen)
+  proved require are_uncrossed(seen), rule.have_distinct_ids(seen), uses_up(rate, fund, seen)
   claim result.is_of(fund, seen, rate)
 
   prove uses_up(rate, fund, members(packed)) by { packing.words_are_paid_alike(packed, seen, rate) }

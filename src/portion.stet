@@ -1,8 +1,7 @@
-// The rules for one recipient: how their limits apply, and how they rank for a leftover coin.
+// How one recipient's limits apply to their share.
 
 import ./rate { Rate, Share }
 import ./rule { is_over_cap, is_under_floor, remainder_of, rounded_down }
-import ./selection { SortKey }
 import ./terms { Coins, Recipient }
 
 // What a recipient has before the leftover coins are given out. Only someone with a remainder can
@@ -52,36 +51,4 @@ pub proof fn whole_coins_decide(share: Share, recipient: Recipient, rate: Rate) 
   claim remainder_of(recipient, rate) == if is_free { share.remainder } else { 0 }
   claim is_under_floor(recipient, rate) == (share.whole < recipient.floor)
   claim is_over_cap(recipient, rate) == (share.whole + Int(share.remainder > 0) > recipient.cap)
-}
-
-// A place in the queue for leftover coins. The larger remainder goes first, then the lower
-// identifier, and then the earlier position in the list.
-pub data Priority { remainder: i128, id: Int, position: Size }
-
-pub fn Priority.is_ahead_of(self, other: Priority) -> Bool {
-  if @remainder != other.remainder { return @remainder > other.remainder }
-  (@id, @position) < (other.id, other.position)
-}
-
-// Whoever goes first has the larger key.
-pub inline fn Priority.key(self) -> SortKey {
-  require @remainder >= 0
-  claim never panics
-
-  [u64(@remainder >> 64), u64.wrap(@remainder), u64(i128(Int.max_value()) - @id), ~u64(@position)]
-}
-
-spec fn is_larger(a: SortKey, b: SortKey) -> Bool {
-  if a[0] != b[0] { return a[0] > b[0] }
-  if a[1] != b[1] { return a[1] > b[1] }
-  if a[2] != b[2] { return a[2] > b[2] }
-  a[3] > b[3]
-}
-
-// The selection goes by keys, and the explanation by the queue.
-pub proof fn keys_follow_the_queue(a: Priority, b: Priority) {
-  require a.remainder >= 0, b.remainder >= 0
-  claim is_larger(a.key(), b.key()) == a.is_ahead_of(b)
-  claim selection.is_larger(a.key(), b.key()) == a.is_ahead_of(b)
-  claim (selection.as_number(a.key()) > selection.as_number(b.key())) == a.is_ahead_of(b)
 }

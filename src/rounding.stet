@@ -6,9 +6,12 @@ import parallel
 import u128
 import ./explanation { Explanation }
 import ./limits { are_uncrossed }
-import ./portion { Portion, Priority }
+import ./portion { Portion }
+import ./queue { Priority }
 import ./rate { Multiplier, Rate }
-import ./rule { is_over_cap, is_under_floor, remainder_of, rounded_down, uses_up }
+import ./rule {
+  have_distinct_ids, is_over_cap, is_under_floor, remainder_of, rounded_down, uses_up,
+}
 import ./screen { Screen, no_screen }
 import ./selection {
   Contender, SortKey, are_tidy, as_number, digit_at, digit_bits, digit_in, is_entered, is_tidy,
@@ -89,7 +92,7 @@ pub fn pay(
 ) -> Division {
   spec seen = screen.view_of(recipients)
 
-  proved require are_uncrossed(seen)
+  proved require are_uncrossed(seen), have_distinct_ids(seen)
   claim result.is_of(fund, seen, rate)
 
   finish(fund, recipients, rate, draft_at(rate, recipients, screen), screen)
@@ -193,7 +196,7 @@ pub fn finish(
 ) -> Division {
   spec seen = screen.view_of(recipients)
 
-  proved require draft.is_of(seen, rate)
+  proved require draft.is_of(seen, rate), have_distinct_ids(seen)
   proved require draft.rounded_up == 0 or uses_up(rate, fund, seen)
   claim result.is_of(fund, seen, rate)
 

@@ -1,6 +1,7 @@
 // What a division has to be, in the words that the claims use. None of this is built, and its
 // arithmetic is exact.
 
+import ./queue { Turn }
 import ./rate { Rate }
 import ./terms { Recipient }
 
@@ -98,13 +99,26 @@ pub spec fn treat_equals_alike(amounts: [Int], recipients: [Recipient]) -> Bool 
   }
 }
 
-// Whoever was rounded up has a larger remainder than anyone who wasn't, or wins the tie.
+pub spec fn turn_of(recipient: Recipient, rate: Rate) -> Turn {
+  Turn { remainder: remainder_of(recipient, rate), id: recipient.id }
+}
+
+// The rule of the queue for leftover coins: the larger remainder, and then the lower identifier.
+pub spec fn is_ahead(a: Turn, b: Turn) -> Bool { a.remainder + Int(a.id < b.id) > b.remainder }
+
+// Whether someone has a remainder, and is no later in the queue than the cutoff.
+pub spec fn wins(recipient: Recipient, rate: Rate, cutoff: Turn) -> Bool {
+  opaque
+
+  remainder_of(recipient, rate) > 0 and not is_ahead(cutoff, turn_of(recipient, rate))
+}
+
+// Whoever was rounded up is ahead of anyone who wasn't.
 pub spec fn follow_the_queue(amounts: [Int], recipients: [Recipient], rate: Rate) -> Bool {
   amounts.size == recipients.size and every i, winner in recipients {
     every j, loser in recipients {
       if amounts[i] > rounded_down(winner, rate) and amounts[j] <= rounded_down(loser, rate) {
-        wins_tie = winner.id < loser.id or (winner.id == loser.id and i < j)
-        remainder_of(winner, rate) + Int(wins_tie) > remainder_of(loser, rate)
+        is_ahead(turn_of(winner, rate), turn_of(loser, rate))
       }
     }
   }

@@ -7,7 +7,7 @@ part proofs/screened
 
 import ./division { Survey }
 import ./explanation { Explanation, Outcome }
-import ./portion { Priority }
+import ./queue { Priority }
 import ./rate { Multiplier, Rate, Share }
 import ./rounding { Division }
 import ./rule {
@@ -155,7 +155,7 @@ pub fn divide(
   take survey: Survey,
 ) -> ScreenedDivision fails TooManyLeftOut {
   require survey.capacity.least <= fund <= survey.capacity.most
-  proved require survey.is_of(recipients)
+  proved require survey.is_of(recipients), rule.have_distinct_ids(recipients)
   claim if fails TooManyLeftOut(refusal) { refusal.is_true_of(fund, recipients, smallest_payment) }
   claim if succeeds { result.keeps_the_rules(fund, recipients, smallest_payment) }
 

@@ -3,7 +3,7 @@
 
 import big { Integer }
 import ../src/explanation { Explanation }
-import ../src/portion { Priority }
+import ../src/queue { Priority }
 import ../src/rate { Rate }
 import ../src/rounding { Division }
 import ../src/terms { Recipient }

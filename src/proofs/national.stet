@@ -24,7 +24,7 @@ spec fn is_paid(paid: Division, amount: Int, district: District, rate: Rate) -> 
 }
 
 // What a district gets, if the leftover coins run out at this cutoff.
-spec fn amount_at(cutoff: Priority, district: District, rate: Rate) -> Int {
+spec fn amount_at(cutoff: Turn, district: District, rate: Rate) -> Int {
   opaque
 
   paid = district.members.sum(each => rounded_down(each, rate))
@@ -75,7 +75,7 @@ pub proof fn difference_shows<T: Exact>(at: Int, amounts: [Int], payees: [T], ow
 }
 
 // A free district's coins go by the national cutoff, except as far as one of its limits decided.
-proof fn coins_follow(cutoff: Priority, district: District, paid: Division, rate: Rate, at: Int) {
+proof fn coins_follow(cutoff: Turn, district: District, paid: Division, rate: Rate, at: Int) {
   spec amount = amount_at(cutoff, district, rate)
   spec members = district.members
 
@@ -101,7 +101,7 @@ proof fn coins_follow(cutoff: Priority, district: District, paid: Division, rate
 
 proof fn NationalDistribution.one_cutoff_makes_one_queue(
   self,
-  cutoff: Priority,
+  cutoff: Turn,
   districts: [District],
 ) {
   require @is_of(districts)

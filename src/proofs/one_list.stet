@@ -61,7 +61,7 @@ spec fn is_rounding(owed: fn(Recipient) -> Int, everyone: [Recipient], rate: Rat
   every winner in everyone {
     0 <= owed(winner) - rounded_down(winner, rate) <= 1 and every loser in everyone {
       if owed(winner) > rounded_down(winner, rate) and owed(loser) == rounded_down(loser, rate) {
-        remainder_of(winner, rate) + Int(winner.id < loser.id) > remainder_of(loser, rate)
+        is_ahead(turn_of(winner, rate), turn_of(loser, rate))
       }
     }
   }
@@ -97,8 +97,7 @@ proof fn nobody_is_passed_over(
     every j, loser in other.members {
       winner = districts[a].members[i]
       paid.members[b].amounts[j] > rounded_down(loser, paid.rate)
-        or remainder_of(winner, paid.rate) + Int(winner.id <= loser.id)
-          > remainder_of(loser, paid.rate)
+        or not is_ahead(turn_of(loser, paid.rate), turn_of(winner, paid.rate))
     }
   }
 

@@ -71,12 +71,11 @@ proof fn Draft.is_ready(self, recipients: [Recipient], rate: Rate) {
 
 // Once the contenders are paid down to the last, so is the whole queue.
 proof fn Draft.ends_at(self, last: Size, amounts: [Int], recipients: [Recipient], rate: Rate) {
-  require @is_of(recipients, rate), last < recipients.size <= 1 << 48
+  require @is_of(recipients, rate), have_distinct_ids(recipients), last < recipients.size <= 1 << 48
   require selection.is_paid_down_to(last, @amounts, amounts, @groups, keys_of(recipients, rate))
   claim every at, each in recipients {
-    cutoff = priority_of(recipients[last], last, rate)
-    has_won = remainder_of(each, rate) > 0 and not cutoff.is_ahead_of(priority_of(each, at, rate))
-    amounts[at] == rounded_down(each, rate) + Int(has_won)
+    cutoff = priority_of(recipients[last], last, rate).turn()
+    amounts[at] == rounded_down(each, rate) + Int(rule.wins(each, rate, cutoff))
   }
 }
 
