@@ -15,7 +15,7 @@ import ./src/rule {
   have_distinct_ids, is_ahead, limited_share, remainder_of, rounded_down, spent, turn_of,
 }
 import ./src/screened
-import ./src/search
+import ./src/thresholds
 
 // Each amount is within its limits, and is just the floor for someone who has no weight.
 spec fn are_allowed(amounts: [Int], recipients: [Recipient]) -> Bool {
@@ -207,8 +207,8 @@ proof fn equal_rates_round_alike(recipient: Recipient, a: Rate, b: Rate) {
   claim rounded_down(recipient, a) == rounded_down(recipient, b)
   claim remainder_of(recipient, a) * b.weight == remainder_of(recipient, b) * a.weight
 
-  search.share_never_falls(recipient, a, b)
-  search.share_never_falls(recipient, b, a)
+  thresholds.share_never_falls(recipient, a, b)
+  thresholds.share_never_falls(recipient, b, a)
   prove limited_share(recipient, a)
     == rounded_down(recipient, a) * a.weight + remainder_of(recipient, a)
   prove limited_share(recipient, b)

@@ -14,8 +14,8 @@ import ./queue { Turn }
 import ./rate { Rate, zero }
 import ./rounding { Division }
 import ./rule { have_distinct_ids, is_ahead, rounded_down, turn_of, wins }
-import ./search { Line }
 import ./terms { Coins }
+import ./thresholds { Line }
 
 // What a district got, and why.
 pub data Allotment {

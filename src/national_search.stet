@@ -1,9 +1,10 @@
 // Finds the national rate.
 //
-// As in src/search.stet, the total never falls as the rate rises, and is a straight line between
-// the members' thresholds. But it also bends at each corner, where a district's due meets one of
-// its limits. So the search closes a span around the answer until no threshold is inside. Every due
-// is then a line, whose corners can be worked out, and it goes on until none of those is inside.
+// As in src/thresholds.stet, the total never falls as the rate rises, and is a straight line
+// between the members' thresholds. But it also bends at each corner, where a district's due meets
+// one of its limits. So the search closes a span around the answer until no threshold is inside.
+// Every due is then a line, whose corners can be worked out, and it goes on until none of those is
+// inside.
 
 part proofs/national_search
 
@@ -12,8 +13,9 @@ import ./national_rule { held }
 import ./pivots
 import ./rate { Rate, compare_products }
 import ./rule { limited_share, spent }
-import ./search { Bracket, Line, Search, Threshold, cap_threshold, floor_threshold }
+import ./search { Search }
 import ./terms { Coins, Recipient }
+import ./thresholds { Bracket, Line, Threshold, cap_threshold, floor_threshold }
 
 // A district's limits, and its due, which is what the line and the pending members are paid.
 pub data Account { floor: Coins, cap: Coins, settled: Line = Line {}, pending: [Recipient] }
@@ -30,7 +32,9 @@ pub spec fn total_at(tried: Rate, accounts: [Account]) -> Int {
   accounts.sum(each => each.at(tried))
 }
 
-spec fn Account.is_sound(self) -> Bool { @floor <= @cap and search.is_rising(@settled, @pending) }
+spec fn Account.is_sound(self) -> Bool {
+  @floor <= @cap and thresholds.is_rising(@settled, @pending)
+}
 
 pub spec fn are_sound(accounts: [Account]) -> Bool {
   every each in accounts { each.is_sound() }
@@ -73,7 +77,7 @@ fn Account.line_at(self, tried: Rate) -> Line {
 
   var due = @settled
   if not @pending.is_empty() {
-    due = due.plus(search.line_at(@pending, as_threshold(tried)))
+    due = due.plus(thresholds.line_at(@pending, as_threshold(tried)))
   }
 
   prove due.at(tried) == @due_at(tried)
@@ -176,13 +180,13 @@ fn settle_members(fund: Coins, start: Span, ledger: Ledger) -> (Span, List<Searc
   var span = start, is_retry = false
   loop {
     outer = span.bracket()
-    thresholds = pivots.choose(
+    chosen = pivots.choose(
       lists,
       is_retry,
       members => thresholds_inside(outer, members),
       Threshold.is_below,
     )
-    var rates = thresholds.map(each => Rate { coins: each.coins, weight: each.weight })
+    var rates = chosen.map(each => Rate { coins: each.coins, weight: each.weight })
     rates.dedup()
     span = span.between(rates, fund, ledger)
 

@@ -13,9 +13,10 @@ import ./packing {
 }
 import ./rate { Rate }
 import ./rule { is_common_rate, limited_share, spent }
-import ./search { Bracket, Line, Threshold, excess, is_answer, suffices }
+import ./search
 import ./slices { map_slices, piece, pieces_add_up, slice_size }
 import ./terms { Coins, Recipient }
+import ./thresholds { Bracket, Line, Threshold, excess, is_answer, suffices }
 
 // Newton's method usually takes two or three passes. After this many, the wide search takes over.
 const max_passes = 48

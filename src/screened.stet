@@ -14,8 +14,8 @@ import ./rule {
   count_left_out, is_common_rate, is_left_out, is_under_floor, limited_share, rounded_down,
 }
 import ./screen { Rest, Screen }
-import ./search
 import ./terms { Coins, Recipient }
+import ./thresholds
 
 // The amounts are in the recipients' order, with just the floor for anyone who was left out.
 pub data ScreenedDivision { amounts: List<Int>, explanation: ScreenedExplanation }

@@ -1,8 +1,5 @@
-// Finds the common rate.
+// Finds the common rate of one list, by closing a bracket as src/thresholds.stet describes.
 //
-// What a rate pays in all never falls as the rate rises, and it's a straight line between
-// thresholds, the rates at which someone leaves their floor or reaches their cap. So the search
-// closes a bracket around the answer until no threshold is left inside, and then solves that line.
 // Each round only visits the recipients who still have a threshold inside the bracket. For a
 // long list, samples usually supply a first bracket that leaves only a few percent of them.
 // They aren't copied out of the list until they're few, so memory hardly depends on the fund.
@@ -17,8 +14,12 @@ import ./limits { are_uncrossed }
 import ./rate { Rate }
 import ./rule { is_common_rate, limited_share, spent }
 import ./screen { Screen, no_screen }
-import ./slices { piece, pieces_add_up, read_ahead, slice_size }
-import ./terms { Coins, Recipient, Weight }
+import ./slices { piece, read_ahead, slice_size }
+import ./terms { Coins, Recipient }
+import ./thresholds {
+  Bracket, Line, Threshold, cap_threshold, floor_threshold, is_answer, is_on_line, is_rising,
+  line_at, line_is_the_total, on_line_if_settled, settling_keeps_the_answer, suffices,
+}
 
 // Choosing among this many thresholds takes four passes, and leaves about an eighth of the rest.
 const pivot_count = 15
@@ -39,129 +40,6 @@ const max_few = 12
 // How many a search may copy out of a list of this size. A round can hold three copies of them.
 pub fn max_copied(size: Size) -> Size { max(size / 16, 2 * slice_size) }
 
-// A floor or a cap over a weight. It's narrower than a Rate, so that cross products fit an i128.
-pub data Threshold { coins: Coins, weight: Weight }
-
-const zero = Threshold { coins: 0, weight: 1 }
-const infinity = Threshold { coins: 1, weight: 0 }
-
-// One without weight is infinite, and no claim asks for its rate.
-pub spec fn Threshold.rate(self) -> Rate { Rate { coins: @coins, weight: max(@weight, 1) } }
-
-pub fn floor_threshold(recipient: Recipient) -> Threshold {
-  Threshold { coins: recipient.floor, weight: recipient.weight }
-}
-
-pub fn cap_threshold(recipient: Recipient) -> Threshold {
-  Threshold { coins: recipient.cap, weight: recipient.weight }
-}
-
-// Without weight this is never true, so a weightless recipient never leaves their floor.
-pub fn Threshold.is_below(self, other: Threshold) -> Bool {
-  i128(@coins) * other.weight < i128(other.coins) * @weight
-}
-
-// What some recipients are paid: `fixed` coins at their limits, and the rate times `weight`.
-pub data Line { fixed: i128 = 0, weight: i128 = 0 }
-
-// Like `limited_share`, this is in parts of a coin.
-pub spec fn Line.at(self, rate: Rate) -> Int { @fixed * rate.weight + @weight * rate.coins }
-
-// What a rate pays a line and some more recipients, beyond the fund.
-pub spec fn excess(fund: Coins, settled: Line, pending: [Recipient], rate: Rate) -> Int {
-  settled.at(rate) + spent(pending, rate) - fund * rate.weight
-}
-
-pub spec fn is_rising(settled: Line, pending: [Recipient]) -> Bool {
-  settled.weight >= 0 and are_uncrossed(pending)
-}
-
-// What `is_common_rate` says, for a search that has settled some of the recipients.
-pub spec fn is_answer(rate: Rate, fund: Coins, settled: Line, pending: [Recipient]) -> Bool {
-  opaque
-
-  excess(fund, settled, pending, rate) == 0 and every lower: Rate {
-    if lower.is_below(rate) { excess(fund, settled, pending, lower) < 0 }
-  }
-}
-
-pub spec fn suffices(rate: Threshold, fund: Coins, settled: Line, pending: [Recipient]) -> Bool {
-  opaque
-
-  rate.weight == 0 or excess(fund, settled, pending, rate.rate()) >= 0
-}
-
-pub fn Line.plus(self, other: Line) -> Line {
-  Line { fixed: @fixed + other.fixed, weight: @weight + other.weight }
-}
-
-// This has no branches, since the cases come in no pattern that a processor could predict.
-inline fn Line.add(edit self, recipient: Recipient, has_left_floor: Bool, has_reached_cap: Bool) {
-  claim match (has_left_floor, has_reached_cap) {
-    (false, false) => @fixed == old @fixed + recipient.floor and @weight == old @weight
-    (true, false) => @fixed == old @fixed and @weight == old @weight + recipient.weight
-    (true, true) => @fixed == old @fixed + recipient.cap and @weight == old @weight
-    (false, true) => true  // A floor above its cap is refused before the search.
-  }
-
-  @fixed += max(recipient.floor * Int(not has_left_floor), recipient.cap * Int(has_reached_cap))
-  @weight += recipient.weight * Int(has_left_floor != has_reached_cap)
-}
-
-pub fn Line.uses_up(self, fund: Coins, rate: Threshold) -> Bool {
-  claim if @weight >= 0 {
-    result == (@fixed * rate.weight + @weight * rate.coins >= fund * rate.weight)
-  }
-
-  if @fixed >= fund { return true }
-
-  // A product that doesn't fit is larger than one that does.
-  needed = (fund - @fixed) * rate.weight
-  paid = @weight.checked_mul(rate.coins) else return true
-  paid >= needed
-}
-
-// The line that the recipients' total is on at this rate.
-pub fn line_at(recipients: [Recipient], rate: Threshold, screen: Screen = no_screen) -> Line {
-  spec seen = screen.view_of(recipients)
-
-  claim if are_uncrossed(seen) { result.is_of(seen, rate) }
-  claim if are_uncrossed(seen) and rate.weight > 0 {
-    result.at(rate.rate()) == spent(seen, rate.rate())
-  } by {
-    line_is_the_total(result, seen, rate, rate.rate())
-  }
-
-  if recipients.size <= slice_size {
-    return screen.show(recipients, few => slice_line_at(few, rate))
-  }
-
-  lines = screen.map_slices(recipients, slice => slice_line_at(slice, rate))
-  proof if are_uncrossed(seen) {
-    pieces_add_up(seen, slice_size, each => fixed_below(each, rate), lines, line => line.fixed)
-    pieces_add_up(seen, slice_size, each => weight_below(each, rate), lines, line => line.weight)
-  }
-
-  var total = Line {}
-  for line in lines { total = total.plus(line) }
-  prove total.fixed == lines.sum(line => line.fixed), total.weight == lines.sum(line => line.weight)
-
-  total
-}
-
-fn slice_line_at(recipients: [Recipient], rate: Threshold) -> Line {
-  claim if are_uncrossed(recipients) { result.is_of(recipients, rate) }
-
-  var line = Line {}
-  for at, recipient in recipients {
-    read_ahead(recipients, at)
-    has_left_floor = floor_threshold(recipient).is_below(rate)
-    line.add(recipient, has_left_floor, cap_threshold(recipient).is_below(rate))
-  }
-
-  line
-}
-
 fn is_enough(
   rate: Threshold,
   fund: Coins,
@@ -175,27 +53,6 @@ fn is_enough(
 
   line = line_at(pending, rate, screen)
   settled.plus(line).uses_up(fund, rate)
-}
-
-pub data Bracket { low: Threshold = zero, high: Threshold = infinity }
-  where low.weight > 0 and high.coins > 0
-
-pub spec fn Bracket.has(self, rate: Rate) -> Bool {
-  opaque
-
-  @low.coins * rate.weight <= rate.coins * @low.weight
-    and rate.coins * @high.weight <= @high.coins * rate.weight
-}
-
-// It holds the answer if `high` uses up the fund and `low` doesn't.
-pub spec fn Bracket.holds(self, fund: Coins, settled: Line, pending: [Recipient]) -> Bool {
-  is_rising(settled, pending)
-    and not suffices(@low, fund, settled, pending)
-    and suffices(@high, fund, settled, pending)
-}
-
-pub fn Bracket.surrounds(self, threshold: Threshold) -> Bool {
-  @low.is_below(threshold) and threshold.is_below(@high)
 }
 
 // Everyone with a threshold inside the bracket is `pending`, and the others are in `settled`.
@@ -362,8 +219,8 @@ fn narrow(fund: Coins, bracket: Bracket, settled: Line, pending: [Recipient]) ->
 }
 
 // Moves the bracket's ends to two neighboring pivots.
-fn Bracket.between(
-  self,
+fn close_in(
+  bracket: Bracket,
   pivots: [Threshold],
   fund: Coins,
   settled: Line,
@@ -372,12 +229,12 @@ fn Bracket.between(
 ) -> Bracket {
   spec seen = screen.view_of(pending)
 
-  claim if @holds(fund, settled, seen) { result.holds(fund, settled, seen) }
+  claim if bracket.holds(fund, settled, seen) { result.holds(fund, settled, seen) }
 
-  var inner = self, from: Size = 0, to = pivots.size
+  var inner = bracket, from: Size = 0, to = pivots.size
   while from < to {
     middle = (from + to) / 2
-    inner.exclude(pivots[middle], fund, settled, pending, screen)
+    exclude(edit inner, pivots[middle], fund, settled, pending, screen)
     if pivots[middle].is_below(inner.high) { from = middle + 1 } else { to = middle }
   }
 
@@ -393,7 +250,7 @@ fn narrow_by(
 ) -> Search {
   claim if bracket.holds(fund, settled, pending) { result.leads_to(fund, settled, pending) }
 
-  inner = bracket.between(pivots, fund, settled, pending)
+  inner = close_in(bracket, pivots, fund, settled, pending)
   search = Search(inner, settled, pending)
   proof search.is_on_course(fund, settled, pending)
   search
@@ -465,7 +322,7 @@ fn narrow_in_place(fund: Coins, recipients: [Recipient], screen: Screen = no_scr
   var bracket = Bracket {}
   var pivots = choose_pivots(recipients, bracket, long_pivot_count, screen)
   loop {
-    bracket = bracket.between(pivots, fund, Line {}, recipients, screen)
+    bracket = close_in(bracket, pivots, fund, Line {}, recipients, screen)
     if Search.if_few(bracket, recipients, screen) is some(search) {
       proof search.is_on_course(fund, Line {}, seen)
       return search
@@ -500,8 +357,8 @@ fn finish_few(fund: Coins, start: Bracket, settled: Line, pending: [Recipient]) 
     invariant if is_held { bracket.holds(fund, settled, pending) }
     invariant every i in 0..at { bracket.settles(pending[i]) }
 
-    bracket.exclude(floor_threshold(recipient), fund, settled, pending)
-    bracket.exclude(cap_threshold(recipient), fund, settled, pending)
+    exclude(edit bracket, floor_threshold(recipient), fund, settled, pending)
+    exclude(edit bracket, cap_threshold(recipient), fund, settled, pending)
   }
 
   line = line_at(pending, bracket.high)
@@ -521,8 +378,8 @@ fn finish_few(fund: Coins, start: Bracket, settled: Line, pending: [Recipient]) 
 }
 
 // If the threshold is inside the bracket, moves one end to it.
-inline fn Bracket.exclude(
-  edit self,
+inline fn exclude(
+  edit bracket: Bracket,
   threshold: Threshold,
   fund: Coins,
   settled: Line,
@@ -531,30 +388,23 @@ inline fn Bracket.exclude(
 ) {
   spec seen = screen.view_of(pending)
 
-  claim if (old self).holds(fund, settled, seen) { @holds(fund, settled, seen) }
-  claim not @surrounds(threshold)
+  claim if (old bracket).holds(fund, settled, seen) { bracket.holds(fund, settled, seen) }
+  claim not bracket.surrounds(threshold)
   claim every limit: Threshold {
-    if @surrounds(limit) { (old self).surrounds(limit) }
+    if bracket.surrounds(limit) { (old bracket).surrounds(limit) }
   }
 
   claim every each: Recipient {
-    if (old self).settles(each) { @settles(each) }
+    if (old bracket).settles(each) { bracket.settles(each) }
   }
 
-  if not @surrounds(threshold) { return }
+  if not bracket.surrounds(threshold) { return }
 
   if is_enough(threshold, fund, settled, pending, screen) {
-    @high = threshold
+    bracket.high = threshold
   } else {
-    @low = threshold
+    bracket.low = threshold
   }
-}
-
-pub fn Line.rate_for(self, fund: Coins) -> Rate {
-  claim is_answer(result, fund, self, [])
-
-  rate = Rate { coins: Int(fund - @fixed), weight: @weight }.in_lowest_terms()
-  rate
 }
 
 // The lowest rate at which the limited shares add up to the fund. The fund has to be more than

@@ -29,7 +29,7 @@ spec fn Span.holds(self, fund: Coins, ledger: Ledger) -> Bool {
 
 // Within the span, the search pays what the account's members are due.
 spec fn Span.settles(self, account: Account, found: Search) -> Bool {
-  search.is_rising(found.settled, found.pending) and every tried: Rate {
+  thresholds.is_rising(found.settled, found.pending) and every tried: Rate {
     if @has(tried) {
       found.settled.at(tried) + spent(found.pending, tried)
         == account.settled.at(tried) + spent(account.pending, tried)
@@ -62,7 +62,7 @@ pub proof fn spending_never_falls(members: [Recipient], low: Rate, high: Rate) {
   prove every each in members {
     limited_share(each, low) * high.weight <= limited_share(each, high) * low.weight
   } by {
-    search.share_never_falls(each, low, high)
+    thresholds.share_never_falls(each, low, high)
   }
 
   sum_le(

@@ -190,7 +190,7 @@ proof fn Split.keeps_the_answer(
 
   prove line.weight >= 0, are_sound(@pending), are_sound(padded)
 
-  search.lower_falls_short(fund, line, members(padded), high.rate(), low.rate())
+  thresholds.lower_falls_short(fund, line, members(padded), high.rate(), low.rate())
   prove high.scaled > 0
   bracket = Bracket { low: low.threshold(), high: high.threshold() }
   padding_is_free(padded, @pending.size)
@@ -204,7 +204,28 @@ proof fn Split.keeps_the_answer(
     split_is_the_total(@settled, words, low, high, rate)
   }
 
-  search.settling_keeps_the_answer(bracket, fund, line, members(padded), line, members(@pending))
-  search.settling_keeps_the_answer(bracket, fund, settled, members(words), line, members(padded))
-  search.settling_keeps_the_answer(bracket, fund, settled, members(words), line, members(@pending))
+  thresholds.settling_keeps_the_answer(
+    bracket,
+    fund,
+    line,
+    members(padded),
+    line,
+    members(@pending),
+  )
+  thresholds.settling_keeps_the_answer(
+    bracket,
+    fund,
+    settled,
+    members(words),
+    line,
+    members(padded),
+  )
+  thresholds.settling_keeps_the_answer(
+    bracket,
+    fund,
+    settled,
+    members(words),
+    line,
+    members(@pending),
+  )
 }

@@ -25,7 +25,7 @@ proof fn a_higher_rate_pays_no_less(recipient: Recipient, low: Rate, high: Rate,
   require not high.is_below(low), limited_share(recipient, low) >= coins * low.weight
   claim rounded_down(recipient, high) >= coins
 
-  search.share_never_falls(recipient, low, high)
+  thresholds.share_never_falls(recipient, low, high)
 }
 
 pub proof fn ScreenedDivision.spares_the_rest(
