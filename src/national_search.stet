@@ -15,7 +15,7 @@ import ./rate { Rate, compare_products }
 import ./rule { limited_share, spent }
 import ./search { Search }
 import ./terms { Coins, Recipient }
-import ./thresholds { Bracket, Line, Threshold, cap_threshold, floor_threshold }
+import ./thresholds { Bracket, Line, Threshold }
 
 // A district's limits, and its due, which is what the line and the pending members are paid.
 pub data Account { floor: Coins, cap: Coins, settled: Line = Line {}, pending: [Recipient] }
@@ -164,12 +164,6 @@ fn Span.bracket(self) -> Bracket {
   Bracket { low: as_threshold(@low), high: as_threshold(@high) }
 }
 
-fn thresholds_inside(bracket: Bracket, members: [Recipient]) -> List<Threshold> {
-  (members.map(floor_threshold) + members.map(cap_threshold)).filter(
-    each => bracket.surrounds(each)
-  )
-}
-
 // Narrows the span until few members are pending, and copies those out of each account.
 fn settle_members(fund: Coins, start: Span, ledger: Ledger) -> (Span, List<Search>) {
   proved require ledger.is_sound(), start.holds(fund, ledger)
@@ -183,7 +177,7 @@ fn settle_members(fund: Coins, start: Span, ledger: Ledger) -> (Span, List<Searc
     chosen = pivots.choose(
       lists,
       is_retry,
-      members => thresholds_inside(outer, members),
+      members => outer.thresholds_inside(members),
       Threshold.is_below,
     )
     var rates = chosen.map(each => Rate { coins: each.coins, weight: each.weight })

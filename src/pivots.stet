@@ -1,19 +1,51 @@
-// Chooses the values at which a search over several districts tries its total. Which ones decides
-// only how fast the search is.
+// Chooses the values at which a search tries its total. Which ones decides only how fast it is.
 
 import random
 import sorted
-import ./slices { map_slices }
+import ./screen { Screen, no_screen }
 import ./terms { Recipient }
+import ./thresholds { Bracket, Threshold, cap_threshold, floor_threshold }
 
 // This many take seven or eight passes, and nearly always leave few enough to copy.
 const sample_size = 127
 
-// A search copies those who are still undecided once they're this few, of the `size` that it had.
+// A search over several districts copies those who are still undecided once they're this few, of
+// the `size` that it had.
 pub fn are_few(undecided: Int, size: Int) -> Bool { undecided <= size / 16 }
 
-// Some of the recipients' `candidates`, in order. The first try takes a sample's. A retry takes
-// each slice's median, which halves the candidates however the lists are arranged.
+// Up to `count` thresholds inside the bracket, of people drawn from one list, in order.
+pub fn drawn_thresholds(
+  pending: [Recipient],
+  bracket: Bracket,
+  count: Size,
+  screen: Screen = no_screen,
+) -> List<Threshold> {
+  var rng = random.new(pending.size), chosen = List<Threshold>()
+  for _ in 0..count {
+    recipient = screen.apply(pending[rng.below(pending.size)])
+    for threshold in [floor_threshold(recipient), cap_threshold(recipient)] {
+      if chosen.size < count and bracket.surrounds(threshold) { chosen.push(threshold) }
+    }
+  }
+
+  chosen.sort_with(Threshold.is_below)
+  chosen
+}
+
+// Each slice's median threshold inside the bracket, in order.
+pub fn median_thresholds(
+  pending: [Recipient],
+  bracket: Bracket,
+  screen: Screen = no_screen,
+) -> List<Threshold> {
+  var chosen =
+    slice_medians(pending, slice => bracket.thresholds_inside(slice), Threshold.is_below, screen)
+  chosen.sort_with(Threshold.is_below)
+  chosen
+}
+
+// Some of several lists' `candidates`, in order. The first try takes a sample's, and a retry takes
+// each slice's median.
 pub inline fn choose<T: Plain>(
   lists: [[Recipient]],
   is_retry: Bool,
@@ -21,14 +53,24 @@ pub inline fn choose<T: Plain>(
   before: pure fn(T, T) -> Bool,
 ) -> List<T> {
   var chosen = if is_retry {
-    medians = lists.flat_map(list => map_slices(list, slice => median(candidates(slice), before)))
-    medians.filter_map(each => each)
+    lists.flat_map(list => slice_medians(list, candidates, before))
   } else {
     candidates(sample_of(lists))
   }
 
   chosen.sort_with(before)
   chosen
+}
+
+// At most half of all the candidates lie between two of these that are neighbors in value, however
+// the list is arranged.
+inline fn slice_medians<T: Plain>(
+  list: [Recipient],
+  candidates: pure fn([Recipient]) -> List<T>,
+  before: pure fn(T, T) -> Bool,
+  screen: Screen = no_screen,
+) -> List<T> {
+  screen.map_slices(list, slice => median(candidates(slice), before)).filter_map(each => each)
 }
 
 pub inline fn median<T: Plain>(take items: List<T>, before: pure fn(T, T) -> Bool) -> T? {

@@ -9,8 +9,8 @@ part proofs/search
 
 import parallel
 import random
-import sorted
 import ./limits { are_uncrossed }
+import ./pivots { drawn_thresholds, median_thresholds }
 import ./rate { Rate }
 import ./rule { is_common_rate, limited_share, spent }
 import ./screen { Screen, no_screen }
@@ -165,56 +165,15 @@ fn settle_slice(recipients: [Recipient], bracket: Bracket) -> Part {
   Part { settled, offsets }
 }
 
-// Some thresholds inside the bracket, in order. Which ones decides only how fast the search is.
-fn choose_pivots(
-  pending: [Recipient],
-  bracket: Bracket,
-  count: Size = pivot_count,
-  screen: Screen = no_screen,
-) -> List<Threshold> {
-  var rng = random.new(pending.size), pivots = List<Threshold>()
-  for _ in 0..count {
-    recipient = screen.apply(pending[rng.below(pending.size)])
-    for threshold in [floor_threshold(recipient), cap_threshold(recipient)] {
-      if pivots.size < count and bracket.surrounds(threshold) { pivots.push(threshold) }
-    }
-  }
-
-  pivots.sort_with(Threshold.is_below)
-  pivots
-}
-
-// The median of each slice's thresholds inside the bracket, in order. At most half of all those
-// thresholds lie between two neighboring medians, however the list is arranged.
-fn slice_medians(
-  pending: [Recipient],
-  bracket: Bracket,
-  screen: Screen = no_screen,
-) -> List<Threshold> {
-  var medians =
-    screen.map_slices(pending, slice => median_inside(bracket, slice)).filter_map(each => each)
-  medians.sort_with(Threshold.is_below)
-  medians
-}
-
-fn median_inside(bracket: Bracket, recipients: [Recipient]) -> Threshold? {
-  var inside = recipients.map(floor_threshold) + recipients.map(cap_threshold)
-  inside.retain(threshold => bracket.surrounds(threshold))
-  if inside.is_empty() { return none }
-
-  middle = inside.size / 2
-  sorted.select_nth(edit inside, middle, Threshold.is_below)
-  inside[middle]
-}
-
 // One round of the search. It settles a quarter of the pending, or else halves their thresholds.
 fn narrow(fund: Coins, bracket: Bracket, settled: Line, pending: [Recipient]) -> Search {
   claim if bracket.holds(fund, settled, pending) { result.leads_to(fund, settled, pending) }
 
-  search = narrow_by(choose_pivots(pending, bracket), fund, bracket, settled, pending)
+  search =
+    narrow_by(drawn_thresholds(pending, bracket, pivot_count), fund, bracket, settled, pending)
   if 4 * search.pending.size <= 3 * pending.size { return search }
 
-  medians = slice_medians(search.pending, search.bracket)
+  medians = median_thresholds(search.pending, search.bracket)
   narrow_by(medians, fund, search.bracket, search.settled, search.pending)
 }
 
@@ -320,7 +279,7 @@ fn narrow_in_place(fund: Coins, recipients: [Recipient], screen: Screen = no_scr
   claim if is_held { result.leads_to(fund, Line {}, seen) }
 
   var bracket = Bracket {}
-  var pivots = choose_pivots(recipients, bracket, long_pivot_count, screen)
+  var pivots = drawn_thresholds(recipients, bracket, long_pivot_count, screen)
   loop {
     bracket = close_in(bracket, pivots, fund, Line {}, recipients, screen)
     if Search.if_few(bracket, recipients, screen) is some(search) {
@@ -328,7 +287,7 @@ fn narrow_in_place(fund: Coins, recipients: [Recipient], screen: Screen = no_scr
       return search
     }
 
-    pivots = slice_medians(recipients, bracket, screen)
+    pivots = median_thresholds(recipients, bracket, screen)
   }
 }
 

@@ -60,7 +60,8 @@ test "it finds the model's rate in a list long enough to sample" (kind: Kind, se
 // Where a round takes its pivots from in a list of this size, in order.
 fn pivot_positions(size: Size, count: Size = pivot_count) -> List<Int> {
   numbered = List.filled_by(size, at => Recipient { id: at, weight: 1, cap: at + 1 })
-  var positions = choose_pivots(numbered, Bracket {}, count).map(pivot => pivot.coins - 1).sorted()
+  var positions =
+    drawn_thresholds(numbered, Bracket {}, count).map(pivot => pivot.coins - 1).sorted()
   positions.dedup()
   positions
 }

@@ -168,3 +168,9 @@ pub spec fn Bracket.holds(self, fund: Coins, settled: Line, pending: [Recipient]
 pub fn Bracket.surrounds(self, threshold: Threshold) -> Bool {
   @low.is_below(threshold) and threshold.is_below(@high)
 }
+
+pub fn Bracket.thresholds_inside(self, recipients: [Recipient]) -> List<Threshold> {
+  var inside = recipients.map(floor_threshold) + recipients.map(cap_threshold)
+  inside.retain(threshold => @surrounds(threshold))
+  inside
+}
