@@ -11,6 +11,7 @@ import ./src/explanation
 import ./src/limits
 import ./src/membership
 import ./src/national
+import ./src/national_rule
 import ./src/queue
 import ./src/rate
 import ./src/repeats
@@ -18,7 +19,7 @@ import ./src/rounding
 import ./src/rule
 import ./src/screened
 import ./src/terms
-import ./src/national_rule
+import ./src/view { View }
 
 pub type Coins = terms.Coins
 pub type Weight = terms.Weight
@@ -118,7 +119,7 @@ pub fn divide(fund: Coins, recipients: [Recipient]) -> Division fails Impossible
     }
   }
 
-  answer = survey_list(fund, recipients).divide(fund, recipients)
+  answer = survey_list(fund, recipients).divide(fund, View(recipients))
   proof answer.fairness_keeps_the_rules(fund, recipients)
   answer
 }
@@ -284,7 +285,7 @@ pub fn divide_among_districts(fund: Coins, districts: [District]) -> Distributio
     }
 
     survey = replace(edit surveys[at], Survey.empty())
-    members[at] = survey.divide(upper.amounts[at], districts[at].members)
+    members[at] = survey.divide(upper.amounts[at], View(districts[at].members))
     proof members[at].fairness_keeps_the_rules(upper.amounts[at], districts[at].members)
   })
 

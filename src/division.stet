@@ -10,9 +10,10 @@ import ./rate { Rate }
 import ./rounding { Division }
 import ./rule { have_ascending_ids, have_distinct_ids, is_common_rate }
 import ./sampling
-import ./screen { Rest, Screen, no_screen }
+import ./screen { Rest, Screen }
 import ./search
 import ./terms { Coins, Recipient }
+import ./view { View }
 
 // What the first pass over a list finds, before its fund has to be known.
 pub type Survey { pub readonly capacity: Capacity, pub readonly ids_ascend: Bool, roll: Roll? }
@@ -59,7 +60,7 @@ pub fn Survey.rate(self, fund: Coins, recipients: [Recipient]) -> Rate {
     return found
   }
 
-  search.find_rate(fund, recipients)
+  search.find_rate(fund, View(recipients))
 }
 
 // Makes this a survey of the list as the screen shows it.
@@ -77,41 +78,24 @@ pub fn Survey.leave_out(edit self, recipients: [Recipient], screen: Screen) -> R
   rest
 }
 
-pub fn Survey.divide(
-  take self,
-  fund: Coins,
-  recipients: [Recipient],
-  screen: Screen = no_screen,
-) -> Division {
-  spec seen = screen.view_of(recipients)
+pub fn Survey.divide(take self, fund: Coins, list: View) -> Division {
+  spec seen = list.seen()
 
   require @capacity.least <= fund <= @capacity.most
   proved require @is_of(seen), have_distinct_ids(seen)
   claim result.is_fair(fund, seen)
 
   needs_search = fund > @capacity.least
-  if take @roll is some(roll)
-      and divide_packed(fund, recipients, roll, needs_search, screen) is some(division) {
+  if take @roll is some(roll) and divide_packed(fund, list, roll, needs_search) is some(division) {
     return division
   }
 
-  rounding.pay(
-    fund,
-    recipients,
-    if needs_search { search.find_rate(fund, recipients, screen) } else { rate.zero },
-    screen,
-  )
+  rounding.pay(fund, list, if needs_search { search.find_rate(fund, list) } else { rate.zero })
 }
 
 // Returns none if the wide code has to do it after all.
-fn divide_packed(
-  fund: Coins,
-  recipients: [Recipient],
-  take roll: Roll,
-  needs_search: Bool,
-  screen: Screen = no_screen,
-) -> Division? {
-  spec seen = screen.view_of(recipients)
+fn divide_packed(fund: Coins, list: View, take roll: Roll, needs_search: Bool) -> Division? {
+  spec seen = list.seen()
 
   proved require are_words_of(roll.words, seen), roll.summary.is_of(seen), have_distinct_ids(seen)
   proved require are_uncrossed(seen), needs_search or is_common_rate(rate.zero, fund, seen)
@@ -130,5 +114,5 @@ fn divide_packed(
     packing.words_have_the_same_rate(roll.words, seen, fund, common_rate)
   }
 
-  packed_rounding.pay(fund, recipients, take roll.words, sample, common_rate, lanes, screen)
+  packed_rounding.pay(fund, list, take roll.words, sample, common_rate, lanes)
 }

@@ -9,7 +9,8 @@ test "an ordinary pension roll is divided by the packed code" {
   recipients = samples.recipients(:months, each(5, 1000, sampling.min_sampled_size + 3), edit rng)
   fund = recipients.size * each(8001, 12_000)
   roll = Survey(recipients).roll else panic("it wasn't packed")
-  found = divide_packed(fund, recipients, roll, true) else panic("it was left to the wide code")
+  found =
+    divide_packed(fund, View(recipients), roll, true) else panic("it was left to the wide code")
   expect found == model.division(fund, recipients)
 }
 
@@ -29,7 +30,7 @@ fn expect_the_rest_are_paid(kind: Kind, count: Size, edit rng: random.Rng) {
   recipients = samples.with_few_floors(kind, count, edit rng)
   fund = samples.possible_fund(recipients, edit rng)
   var survey = Survey(recipients)
-  first = Survey(recipients).divide(fund, recipients)
+  first = Survey(recipients).divide(fund, View(recipients))
   expect survey.rate(fund, recipients) == first.explanation.rate
 
   screen = Screen { smallest_payment: first.amounts[0], first_rate: first.explanation.rate }
@@ -42,7 +43,7 @@ fn expect_the_rest_are_paid(kind: Kind, count: Size, edit rng: random.Rng) {
 
   var expected = alone else return
   expected.explanation.raised += rest.with_floors
-  expect survey.divide(fund, recipients, screen) == expected
+  expect survey.divide(fund, View { recipients, screen }) == expected
 }
 
 test "through a screen, the rest are paid as if alone" (kind: Kind, count: u8, seed: Int) {
@@ -66,6 +67,6 @@ test "the rest of an ordinary pension roll are divided by the packed code" {
   roll = survey.roll else panic("it isn't packed any more")
   alone = Survey(screen.copy_of(recipients)).roll else panic("it wasn't packed")
   expect roll == alone
-  expect divide_packed(fund, recipients, roll, true, screen)
+  expect divide_packed(fund, View { recipients, screen }, roll, true)
     == model.division(fund, screen.copy_of(recipients))
 }

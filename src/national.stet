@@ -16,6 +16,7 @@ import ./rounding { Division }
 import ./rule { have_distinct_ids, is_ahead, rounded_down, turn_of, wins }
 import ./terms { Coins }
 import ./thresholds { Line }
+import ./view { View }
 
 // What a district got, and why.
 pub data Allotment {
@@ -123,11 +124,12 @@ pub fn divide(fund: Coins, districts: [District], edit surveys: [Survey]) -> Nat
   parallel.each_index(districts.size, at => {
     invariant every k in 0..at { is_paid(members[k], amounts[k], districts[k], rate) }
 
+    list = View(districts[at].members)
     members[at] = if assessments[at].standing is :free {
       surveys[at] = Survey.empty()  // Its packed words make room for the amounts.
-      rounding.pay(amounts[at], districts[at].members, rate)
+      rounding.pay(amounts[at], list, rate)
     } else {
-      replace(edit surveys[at], Survey.empty()).divide(amounts[at], districts[at].members)
+      replace(edit surveys[at], Survey.empty()).divide(amounts[at], list)
     }
   })
 

@@ -16,6 +16,7 @@ import ./rule { limited_share, spent }
 import ./search { Search }
 import ./terms { Coins, Recipient }
 import ./thresholds { Bracket, Line, Threshold }
+import ./view { View }
 
 // A district's limits, and its due, which is what the line and the pending members are paid.
 pub data Account { floor: Coins, cap: Coins, settled: Line = Line {}, pending: [Recipient] }
@@ -77,7 +78,7 @@ fn Account.line_at(self, tried: Rate) -> Line {
 
   var due = @settled
   if not @pending.is_empty() {
-    due = due.plus(thresholds.line_at(@pending, as_threshold(tried)))
+    due = due.plus(thresholds.line_at(View(@pending), as_threshold(tried)))
   }
 
   prove due.at(tried) == @due_at(tried)
@@ -185,11 +186,11 @@ fn settle_members(fund: Coins, start: Span, ledger: Ledger) -> (Span, List<Searc
     span = span.between(rates, fund, ledger)
 
     bracket = span.bracket()
-    parts = parallel.map(lists, list => search.settle(list, bracket))
+    parts = parallel.map(lists, list => search.settle(View(list), bracket))
     pending = parts.sum(each => each.sum(part => part.offsets.size))
     if pivots.are_few(pending, lists.sum(list => list.size)) {
       searches = parallel.filled_by(lists.size, at => {
-        Search.of_parts(bracket, ledger.accounts[at].settled, lists[at], parts[at])
+        Search.of_parts(bracket, ledger.accounts[at].settled, View(lists[at]), parts[at])
       })
 
       return (span, searches)

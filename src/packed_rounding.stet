@@ -16,10 +16,10 @@ import ./packing {
 import ./rate { Rate }
 import ./rounding { Division, Draft, Tally }
 import ./rule { is_over_cap, is_under_floor, limited_share, remainder_of, rounded_down, uses_up }
-import ./screen { Screen, no_screen }
 import ./selection { Contender, digit_at, digit_in, is_tidy }
 import ./slices { piece, pieces_add_up, slice_count, slice_size }
 import ./terms { Coins, Recipient }
+import ./view { View }
 
 // A share is worked out to this many binary places, which make its digit. A 32-bit estimate of the
 // rate allows no more.
@@ -422,15 +422,14 @@ fn draft_in_band(fund: Coins, take words: List<Int>, rate: LaneRate, band: Band)
 // The same as `rounding.pay`, for the words that `recipients` were packed into.
 pub fn pay(
   fund: Coins,
-  recipients: [Recipient],
+  list: View,
   take words: List<Int>,
   take sample: List<Int>,
   rate: Rate,
   lanes: LaneRate,
-  screen: Screen = no_screen,
 ) -> Division {
   spec packed = old words
-  spec seen = screen.view_of(recipients)
+  spec seen = list.seen()
 
   proved require lanes.exact == rate, stand_in_for(packed, seen, rate)
   proved require are_uncrossed(seen), rule.have_distinct_ids(seen), uses_up(rate, fund, seen)
@@ -439,20 +438,20 @@ pub fn pay(
   prove uses_up(rate, fund, members(packed)) by { packing.words_are_paid_alike(packed, seen, rate) }
 
   var draft = if sample.size < min_sample_size {
-    draft_by_counting(fund, recipients, words, lanes)
+    draft_by_counting(fund, list.recipients, words, lanes)
   } else {
     // A wrong guess has overwritten the words, so the wide code starts again from the recipients.
     draft_in_band(fund, words, lanes, guess_band(sample, lanes))
-      else return rounding.pay(fund, recipients, rate, screen)
+      else return rounding.pay(fund, list, rate)
   }
 
   spec padded = draft
-  draft.amounts.truncate(recipients.size)
+  draft.amounts.truncate(list.size())
   prove every band: Band {
     if is_banded(padded, packed, rate, band) { draft.is_of(seen, rate) }
   } by {
     band_makes_a_draft(padded, draft, packed, seen, rate, band)
   }
 
-  rounding.finish(fund, recipients, rate, draft, screen)
+  rounding.finish(fund, list, rate, draft)
 }

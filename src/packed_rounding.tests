@@ -59,16 +59,16 @@ fn request(kind: Kind, count: Size, seed: Int) -> Request? {
   fund = samples.possible_fund(recipients, edit rng)
   roll = try packing.pack(recipients)
   is_least = fund == roll.summary.capacity.least
-  common_rate = if is_least { rate.zero } else { search.find_rate(fund, recipients) }
+  common_rate = if is_least { rate.zero } else { search.find_rate(fund, View(recipients)) }
   lanes = try LaneRate.of(common_rate, roll.summary.cut_weight)
-  answer = rounding.pay(fund, recipients, common_rate)
+  answer = rounding.pay(fund, View(recipients), common_rate)
   Request { fund, recipients, words: roll.words, lanes, answer }
 }
 
 fn Request.divide_in(self, band: Band) -> Division? {
   var draft = try draft_in_band(@fund, @words, @lanes, band)
   draft.amounts.truncate(@recipients.size)
-  rounding.finish(@fund, @recipients, @answer.explanation.rate, draft)
+  rounding.finish(@fund, View(@recipients), @answer.explanation.rate, draft)
 }
 
 test "a band is kept just when the last coin is in it" (kind: Kind, count: u8, seed: Int) {
@@ -104,5 +104,6 @@ test "a misleading sample changes no answer" {
   sample =
     List.filled(min_sample_size, Terms { weight: each(1..4), floor: 0, cap: max_coins }.word())
   expect asked.divide_in(guess_band(sample, asked.lanes)) is none
-  expect pay(fund, asked.recipients, asked.words, sample, common_rate, asked.lanes) == asked.answer
+  expect pay(fund, View(asked.recipients), asked.words, sample, common_rate, asked.lanes)
+    == asked.answer
 }

@@ -2,6 +2,7 @@ import random
 import ../tests/model
 import ../tests/samples { Kind }
 import ./sampling
+import ./view { View }
 
 fn packed(recipients: [Recipient]) -> Roll { packing.pack(recipients) else panic("they don't fit") }
 
@@ -81,7 +82,7 @@ test "a sample changes no answer, whether it's fair or misleading" {
   )
 
   fund = recipients.size * each(8000, 12_000)
-  expect find_rate(fund, roll, sample) == search.find_rate(fund, recipients)
+  expect find_rate(fund, roll, sample) == search.find_rate(fund, View(recipients))
 }
 
 test "it gives up in place of copying too many who meet a limit at the rate" {

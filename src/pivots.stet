@@ -2,9 +2,9 @@
 
 import random
 import sorted
-import ./screen { Screen, no_screen }
 import ./terms { Recipient }
 import ./thresholds { Bracket, Threshold, cap_threshold, floor_threshold }
+import ./view { View }
 
 // This many take seven or eight passes, and nearly always leave few enough to copy.
 const sample_size = 127
@@ -14,15 +14,10 @@ const sample_size = 127
 pub fn are_few(undecided: Int, size: Int) -> Bool { undecided <= size / 16 }
 
 // Up to `count` thresholds inside the bracket, of people drawn from one list, in order.
-pub fn drawn_thresholds(
-  pending: [Recipient],
-  bracket: Bracket,
-  count: Size,
-  screen: Screen = no_screen,
-) -> List<Threshold> {
-  var rng = random.new(pending.size), chosen = List<Threshold>()
+pub fn drawn_thresholds(pending: View, bracket: Bracket, count: Size) -> List<Threshold> {
+  var rng = random.new(pending.size()), chosen = List<Threshold>()
   for _ in 0..count {
-    recipient = screen.apply(pending[rng.below(pending.size)])
+    recipient = pending.at(rng.below(pending.size()))
     for threshold in [floor_threshold(recipient), cap_threshold(recipient)] {
       if chosen.size < count and bracket.surrounds(threshold) { chosen.push(threshold) }
     }
@@ -33,13 +28,8 @@ pub fn drawn_thresholds(
 }
 
 // Each slice's median threshold inside the bracket, in order.
-pub fn median_thresholds(
-  pending: [Recipient],
-  bracket: Bracket,
-  screen: Screen = no_screen,
-) -> List<Threshold> {
-  var chosen =
-    slice_medians(pending, slice => bracket.thresholds_inside(slice), Threshold.is_below, screen)
+pub fn median_thresholds(pending: View, bracket: Bracket) -> List<Threshold> {
+  var chosen = slice_medians(pending, slice => bracket.thresholds_inside(slice), Threshold.is_below)
   chosen.sort_with(Threshold.is_below)
   chosen
 }
@@ -53,7 +43,7 @@ pub inline fn choose<T: Plain>(
   before: pure fn(T, T) -> Bool,
 ) -> List<T> {
   var chosen = if is_retry {
-    lists.flat_map(list => slice_medians(list, candidates, before))
+    lists.flat_map(list => slice_medians(View(list), candidates, before))
   } else {
     candidates(sample_of(lists))
   }
@@ -65,12 +55,11 @@ pub inline fn choose<T: Plain>(
 // At most half of all the candidates lie between two of these that are neighbors in value, however
 // the list is arranged.
 inline fn slice_medians<T: Plain>(
-  list: [Recipient],
+  list: View,
   candidates: pure fn([Recipient]) -> List<T>,
   before: pure fn(T, T) -> Bool,
-  screen: Screen = no_screen,
 ) -> List<T> {
-  screen.map_slices(list, slice => median(candidates(slice), before)).filter_map(each => each)
+  list.map_slices(slice => median(candidates(slice), before)).filter_map(each => each)
 }
 
 pub inline fn median<T: Plain>(take items: List<T>, before: pure fn(T, T) -> Bool) -> T? {

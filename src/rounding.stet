@@ -12,12 +12,12 @@ import ./rate { Multiplier, Rate }
 import ./rule {
   have_distinct_ids, is_over_cap, is_under_floor, remainder_of, rounded_down, uses_up,
 }
-import ./screen { Screen, no_screen }
 import ./selection {
   Contender, SortKey, are_tidy, as_number, digit_at, digit_bits, digit_in, is_entered, is_tidy,
 }
 import ./slices { piece, pieces_add_up, read_ahead, slice_count, slice_size }
 import ./terms { Coins, Recipient }
+import ./view { View }
 
 // The amounts are in the recipients' order.
 pub data Division { amounts: List<Int>, explanation: Explanation }
@@ -84,44 +84,38 @@ pub fn Tally.sum(parts: [Tally]) -> Tally {
 // Rounds each limited share down, and gives the coins that this leaves to the largest remainders.
 // The rate needn't use up the fund exactly, but there has to be a remainder for each of those
 // coins.
-pub fn pay(
-  fund: Coins,
-  recipients: [Recipient],
-  rate: Rate,
-  screen: Screen = no_screen,
-) -> Division {
-  spec seen = screen.view_of(recipients)
+pub fn pay(fund: Coins, list: View, rate: Rate) -> Division {
+  spec seen = list.seen()
 
   proved require are_uncrossed(seen), have_distinct_ids(seen)
   claim result.is_of(fund, seen, rate)
 
-  finish(fund, recipients, rate, draft_at(rate, recipients, screen), screen)
+  finish(fund, list, rate, draft_at(rate, list))
 }
 
-fn draft_at(rate: Rate, recipients: [Recipient], screen: Screen) -> Draft {
-  spec seen = screen.view_of(recipients)
+fn draft_at(rate: Rate, list: View) -> Draft {
+  spec seen = list.seen()
 
   proved require are_uncrossed(seen)
   claim result.is_of(seen, rate), result.rounded_up == 0
 
   multiplier = Multiplier(rate)
   shift = max(u128.wrap(rate.weight - 1).bit_width() - digit_bits, 0)
-  slices = slice_count(recipients.size)
+  slices = slice_count(list.size())
 
-  var amounts = List.filled(recipients.size, 0)
+  var amounts = List.filled(list.size(), 0)
   var groups = List.filled(slices, List<Contender>()), tallies = List.filled(slices, Tally {})
   parallel.each_index(slices, k => {
-    invariant are_tidy(groups, recipients.size)
+    invariant are_tidy(groups, list.size())
     invariant every j in 0..k { tallies[j].is_of(piece(seen, j, slice_size), rate) }
-    invariant every at in 0..min(k * slice_size, recipients.size) {
+    invariant every at in 0..min(k * slice_size, list.size()) {
       amounts[at] == rounded_down(seen[at], rate)
         and digit_at(groups, at) == top_digit(seen[at], rate, shift)
     }
 
     edit paid = amounts.chunk_up_to(k, slice_size)
-    (tallies[k], groups[k]) = screen.show(recipients.chunk_up_to(k, slice_size), slice => {
-      round_down(slice, multiplier, shift, edit paid)
-    })
+    (tallies[k], groups[k]) =
+      list.slice(k).show(slice => round_down(slice, multiplier, shift, edit paid))
   })
 
   proof pieces_add_up(
@@ -187,14 +181,8 @@ pub spec fn Draft.is_of(self, recipients: [Recipient], rate: Rate) -> Bool {
     }
 }
 
-pub fn finish(
-  fund: Coins,
-  recipients: [Recipient],
-  rate: Rate,
-  take draft: Draft,
-  screen: Screen = no_screen,
-) -> Division {
-  spec seen = screen.view_of(recipients)
+pub fn finish(fund: Coins, list: View, rate: Rate, take draft: Draft) -> Division {
+  spec seen = list.seen()
 
   proved require draft.is_of(seen, rate), have_distinct_ids(seen)
   proved require draft.rounded_up == 0 or uses_up(rate, fund, seen)
@@ -213,12 +201,12 @@ pub fn finish(
       edit draft.amounts,
       edit draft.groups,
       proof_only(keys_of(seen, rate)),
-      position => { priority_at(recipients, position, multiplier, screen).key() },
-      position => recipients.prefetch(position),
+      position => { priority_at(list, position, multiplier).key() },
+      position => list.recipients.prefetch(position),
     )
 
     proof before.ends_at(last, draft.amounts, seen, rate)
-    cutoff = priority_at(recipients, last, multiplier, screen)
+    cutoff = priority_at(list, last, multiplier)
   }
 
   Tally { raised, capped, .. } = draft.tally
@@ -272,15 +260,10 @@ fn round_down(
   (tally, contenders)
 }
 
-inline fn priority_at(
-  recipients: [Recipient],
-  position: Int,
-  multiplier: Multiplier,
-  screen: Screen,
-) -> Priority {
-  claim 0 <= position < recipients.size
-    and result == priority_of(screen.terms_of(recipients[position]), position, multiplier.exact)
+inline fn priority_at(list: View, position: Int, multiplier: Multiplier) -> Priority {
+  claim 0 <= position < list.size()
+    and result == priority_of(list.seen()[position], position, multiplier.exact)
 
-  recipient = screen.apply(recipients[position])
+  recipient = list.at(position)
   Priority { remainder: multiplier.times(recipient.weight).remainder, id: recipient.id, position }
 }

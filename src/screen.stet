@@ -11,8 +11,6 @@ import ./terms { Coins, Recipient }
 // The first rate is the one at which the whole list would share the fund.
 pub data Screen { smallest_payment: Coins, first_rate: Rate }
 
-pub const no_screen = Screen { smallest_payment: 0, first_rate: rate.zero }
-
 pub inline fn Screen.leaves_out(self, recipient: Recipient) -> Bool {
   claim result == rule.is_left_out(recipient, @first_rate, @smallest_payment)
 
@@ -37,15 +35,11 @@ pub spec fn Screen.terms_of(self, recipient: Recipient) -> Recipient {
 }
 
 pub spec fn Screen.view_of(self, recipients: [Recipient]) -> [Recipient] {
-  claim if @smallest_payment == 0 { result == recipients }
-
   recipients.map(each => @terms_of(each))
 }
 
 pub inline fn Screen.apply(self, recipient: Recipient) -> Recipient {
   claim result == @terms_of(recipient)
-
-  if @smallest_payment == 0 { return recipient }
 
   // This has no branches, since the cases come in no pattern that a processor could predict.
   Recipient { ..recipient, weight: recipient.weight * Int(not @leaves_out(recipient)) }
@@ -55,20 +49,6 @@ pub fn Screen.copy_of(self, recipients: [Recipient]) -> List<Recipient> {
   claim result == @view_of(recipients)
 
   recipients.map(each => @apply(each))
-}
-
-// Gives `use` a short list as the screen shows it. It's only copied if there's a smallest payment.
-pub inline fn Screen.show<U: Owned>(self, few: [Recipient], use: fn([Recipient]) -> U) -> U {
-  if @smallest_payment == 0 { use(few) } else { use(@copy_of(few)) }
-}
-
-// Returns what `summarize` makes of each slice, as the screen shows it.
-pub inline fn Screen.map_slices<U: Owned>(
-  self,
-  recipients: [Recipient],
-  summarize: pure fn([Recipient]) -> U,
-) -> List<U> {
-  map_slices(recipients, slice => @show(slice, summarize))
 }
 
 // Whom a screen leaves out of a list, and what the rest can take.

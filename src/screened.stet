@@ -16,6 +16,7 @@ import ./rule {
 import ./screen { Rest, Screen }
 import ./terms { Coins, Recipient }
 import ./thresholds
+import ./view { View }
 
 // The amounts are in the recipients' order, with just the floor for anyone who was left out.
 pub data ScreenedDivision { amounts: List<Int>, explanation: ScreenedExplanation }
@@ -160,7 +161,7 @@ pub fn divide(
   claim if succeeds { result.keeps_the_rules(fund, recipients, smallest_payment) }
 
   if smallest_payment == 0 {
-    plain = survey.divide(fund, recipients)
+    plain = survey.divide(fund, View(recipients))
     proof plain.fairness_keeps_the_rules(fund, recipients)
     return explained(plain, Screen { smallest_payment, first_rate: plain.explanation.rate }, 0)
   }
@@ -171,7 +172,7 @@ pub fn divide(
     fail TooManyLeftOut { left_out: rest.left_out, most: rest.most }
   }
 
-  var paid = survey.divide(fund, recipients, screen)
+  var paid = survey.divide(fund, View { recipients, screen })
   proof paid.fairness_keeps_the_rules(fund, screen.view_of(recipients))
 
   // Those who were left out have been raised to their floors, but don't count as raised.

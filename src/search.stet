@@ -3,7 +3,6 @@
 // Each round only visits the recipients who still have a threshold inside the bracket. For a
 // long list, samples usually supply a first bracket that leaves only a few percent of them.
 // They aren't copied out of the list until they're few, so memory hardly depends on the fund.
-// Until then, the list is read through a screen, which hides anyone who has been left out.
 
 part proofs/search
 
@@ -13,13 +12,13 @@ import ./limits { are_uncrossed }
 import ./pivots { drawn_thresholds, median_thresholds }
 import ./rate { Rate }
 import ./rule { is_common_rate, limited_share, spent }
-import ./screen { Screen, no_screen }
 import ./slices { piece, read_ahead, slice_size }
 import ./terms { Coins, Recipient }
 import ./thresholds {
   Bracket, Line, Threshold, cap_threshold, floor_threshold, is_answer, is_on_line, is_rising,
   line_at, line_is_the_total, on_line_if_settled, settling_keeps_the_answer, suffices,
 }
+import ./view { View }
 
 // Choosing among this many thresholds takes four passes, and leaves about an eighth of the rest.
 const pivot_count = 15
@@ -40,21 +39,6 @@ const max_few = 12
 // How many a search may copy out of a list of this size. A round can hold three copies of them.
 pub fn max_copied(size: Size) -> Size { max(size / 16, 2 * slice_size) }
 
-fn is_enough(
-  rate: Threshold,
-  fund: Coins,
-  settled: Line,
-  pending: [Recipient],
-  screen: Screen = no_screen,
-) -> Bool {
-  spec seen = screen.view_of(pending)
-
-  claim if is_rising(settled, seen) { result == suffices(rate, fund, settled, seen) }
-
-  line = line_at(pending, rate, screen)
-  settled.plus(line).uses_up(fund, rate)
-}
-
 // Everyone with a threshold inside the bracket is `pending`, and the others are in `settled`.
 pub data Search { bracket: Bracket, settled: Line, pending: List<Recipient> }
 
@@ -62,29 +46,24 @@ fn Search.new(bracket: Bracket, settled: Line, recipients: [Recipient]) -> Searc
   claim result.bracket == bracket
   claim if is_rising(settled, recipients) { result.stands_for(settled, recipients) }
 
-  Search.of_parts(bracket, settled, recipients, settle(recipients, bracket))
+  list = View(recipients)
+  Search.of_parts(bracket, settled, list, settle(list, bracket))
 }
 
 // A search of a whole list, or none if it would have to copy too many.
-fn Search.if_few(bracket: Bracket, recipients: [Recipient], screen: Screen) -> Search? {
-  spec seen = screen.view_of(recipients)
+fn Search.if_few(bracket: Bracket, list: View) -> Search? {
+  spec seen = list.seen()
 
   claim if result is some(search) { search.bracket == bracket }
   claim if are_uncrossed(seen) and result is some(search) { search.stands_for(Line {}, seen) }
 
-  parts = settle(recipients, bracket, screen)
-  if parts.sum(part => part.offsets.size) > max_copied(recipients.size) { return none }
-  Search.of_parts(bracket, Line {}, recipients, parts, screen)
+  parts = settle(list, bracket)
+  if parts.sum(part => part.offsets.size) > max_copied(list.size()) { return none }
+  Search.of_parts(bracket, Line {}, list, parts)
 }
 
-pub fn Search.of_parts(
-  bracket: Bracket,
-  settled: Line,
-  recipients: [Recipient],
-  parts: [Part],
-  screen: Screen = no_screen,
-) -> Search {
-  spec seen = screen.view_of(recipients)
+pub fn Search.of_parts(bracket: Bracket, settled: Line, list: View, parts: [Part]) -> Search {
+  spec seen = list.seen()
   spec is_sound = is_rising(settled, seen) and are_parts_of(parts, seen, bracket)
 
   claim result.bracket == bracket
@@ -93,38 +72,32 @@ pub fn Search.of_parts(
   var search = Search { bracket, settled, pending: [] }
   search.pending.reserve_exact(parts.sum(part => part.offsets.size))
   for k, part in parts {
-    spec done = seen[..min(k * slice_size, recipients.size)]
+    spec done = seen[..min(k * slice_size, list.size())]
 
     invariant if is_sound { search.stands_for(settled, done) }
 
-    slice = recipients.chunk_up_to(k, slice_size)
     search.settled = search.settled.plus(part.settled)
-    copy_out(slice, part.offsets, screen, edit search.pending)
+    copy_out(list.slice(k), part.offsets, edit search.pending)
   }
 
   search
 }
 
-fn copy_out(
-  recipients: [Recipient],
-  offsets: [u16],
-  screen: Screen,
-  edit pending: List<Recipient>,
-) {
-  claim pending == old pending + picked(screen.view_of(recipients), offsets)
+fn copy_out(slice: View, offsets: [u16], edit pending: List<Recipient>) {
+  claim pending == old pending + picked(slice.seen(), offsets)
 
-  for offset in offsets { pending.push(screen.apply(recipients[offset])) }
+  for offset in offsets { pending.push(slice.at(offset)) }
 }
 
 // One slice of a search, with the offsets of its pending in place of copies.
 pub data Part { settled: Line, offsets: List<u16> }
 
-pub fn settle(recipients: [Recipient], bracket: Bracket, screen: Screen = no_screen) -> List<Part> {
-  spec seen = screen.view_of(recipients)
+pub fn settle(list: View, bracket: Bracket) -> List<Part> {
+  spec seen = list.seen()
 
   claim if are_uncrossed(seen) { are_parts_of(result, seen, bracket) }
 
-  screen.map_slices(recipients, slice => settle_slice(slice, bracket))
+  list.map_slices(slice => settle_slice(slice, bracket))
 }
 
 fn settle_slice(recipients: [Recipient], bracket: Bracket) -> Part {
@@ -165,15 +138,24 @@ fn settle_slice(recipients: [Recipient], bracket: Bracket) -> Part {
   Part { settled, offsets }
 }
 
+fn is_enough(rate: Threshold, fund: Coins, settled: Line, pending: View) -> Bool {
+  spec seen = pending.seen()
+
+  claim if is_rising(settled, seen) { result == suffices(rate, fund, settled, seen) }
+
+  line = line_at(pending, rate)
+  settled.plus(line).uses_up(fund, rate)
+}
+
 // One round of the search. It settles a quarter of the pending, or else halves their thresholds.
 fn narrow(fund: Coins, bracket: Bracket, settled: Line, pending: [Recipient]) -> Search {
   claim if bracket.holds(fund, settled, pending) { result.leads_to(fund, settled, pending) }
 
-  search =
-    narrow_by(drawn_thresholds(pending, bracket, pivot_count), fund, bracket, settled, pending)
+  drawn = drawn_thresholds(View(pending), bracket, pivot_count)
+  search = narrow_by(drawn, fund, bracket, settled, pending)
   if 4 * search.pending.size <= 3 * pending.size { return search }
 
-  medians = median_thresholds(search.pending, search.bracket)
+  medians = median_thresholds(View(search.pending), search.bracket)
   narrow_by(medians, fund, search.bracket, search.settled, search.pending)
 }
 
@@ -183,17 +165,16 @@ fn close_in(
   pivots: [Threshold],
   fund: Coins,
   settled: Line,
-  pending: [Recipient],
-  screen: Screen = no_screen,
+  pending: View,
 ) -> Bracket {
-  spec seen = screen.view_of(pending)
+  spec seen = pending.seen()
 
   claim if bracket.holds(fund, settled, seen) { result.holds(fund, settled, seen) }
 
   var inner = bracket, from: Size = 0, to = pivots.size
   while from < to {
     middle = (from + to) / 2
-    exclude(edit inner, pivots[middle], fund, settled, pending, screen)
+    exclude(edit inner, pivots[middle], fund, settled, pending)
     if pivots[middle].is_below(inner.high) { from = middle + 1 } else { to = middle }
   }
 
@@ -209,19 +190,19 @@ fn narrow_by(
 ) -> Search {
   claim if bracket.holds(fund, settled, pending) { result.leads_to(fund, settled, pending) }
 
-  inner = close_in(bracket, pivots, fund, settled, pending)
+  inner = close_in(bracket, pivots, fund, settled, View(pending))
   search = Search(inner, settled, pending)
   proof search.is_on_course(fund, settled, pending)
   search
 }
 
 // The bracket around the rates that some samples need for their part of the fund.
-fn guess_bracket(fund: Coins, recipients: [Recipient], screen: Screen = no_screen) -> Bracket {
-  size = recipients.size.isqrt()
-  sample_fund = Int(i128(fund) * size / recipients.size)
+fn guess_bracket(fund: Coins, list: View) -> Bracket {
+  size = list.size().isqrt()
+  sample_fund = Int(i128(fund) * size / list.size())
   brackets = parallel.filled_by(sample_count, k => {
-    var rng = random.stream(recipients.size, k)
-    sample = List.filled_by(size, _ => screen.apply(recipients[rng.below(recipients.size)]))
+    var rng = random.stream(list.size(), k)
+    sample = List.filled_by(size, _ => list.at(rng.below(list.size())))
     finish(sample_fund, narrow(sample_fund, Bracket {}, Line {}, sample)).bracket
   })
 
@@ -236,58 +217,53 @@ fn guess_bracket(fund: Coins, recipients: [Recipient], screen: Screen = no_scree
 
 // Starts from any bracket, in one pass. Returns none if it turns out not to hold the answer, or
 // leaves too many pending.
-fn try_bracket(
-  fund: Coins,
-  bracket: Bracket,
-  recipients: [Recipient],
-  screen: Screen = no_screen,
-) -> Search? {
-  spec seen = screen.view_of(recipients)
+fn try_bracket(fund: Coins, bracket: Bracket, list: View) -> Search? {
+  spec seen = list.seen()
 
   claim if are_uncrossed(seen) and result is some(found) { found.leads_to(fund, Line {}, seen) }
 
-  search = try Search.if_few(bracket, recipients, screen)
+  search = try Search.if_few(bracket, list)
   proof search.is_on_course(fund, Line {}, seen)
-  if is_enough(bracket.low, fund, search.settled, search.pending) { return none }
-  if is_enough(bracket.high, fund, search.settled, search.pending) { search } else { none }
+  if is_enough(bracket.low, fund, search.settled, View(search.pending)) { return none }
+  if is_enough(bracket.high, fund, search.settled, View(search.pending)) { search } else { none }
 }
 
-fn begin(fund: Coins, recipients: [Recipient], screen: Screen = no_screen) -> Search {
-  spec seen = screen.view_of(recipients)
+fn begin(fund: Coins, list: View) -> Search {
+  spec seen = list.seen()
 
   claim if Bracket {}.holds(fund, Line {}, seen) { result.leads_to(fund, Line {}, seen) }
 
-  guessed = if recipients.size < min_sampled_size {
+  guessed = if list.size() < min_sampled_size {
     none
   } else {
-    try_bracket(fund, guess_bracket(fund, recipients, screen), recipients, screen)
+    try_bracket(fund, guess_bracket(fund, list), list)
   }
 
-  if recipients.size <= max_copied(recipients.size) {
-    return guessed else screen.show(recipients, few => narrow(fund, Bracket {}, Line {}, few))
+  if list.size() <= max_copied(list.size()) {
+    return guessed else list.show(few => narrow(fund, Bracket {}, Line {}, few))
   }
 
-  guessed else narrow_in_place(fund, recipients, screen)
+  guessed else narrow_in_place(fund, list)
 }
 
 // Goes over the whole list until few enough are pending to copy. If the pivots don't manage that,
 // each round of medians halves the thresholds that are left, so five rounds do.
-fn narrow_in_place(fund: Coins, recipients: [Recipient], screen: Screen = no_screen) -> Search {
-  spec seen = screen.view_of(recipients)
+fn narrow_in_place(fund: Coins, list: View) -> Search {
+  spec seen = list.seen()
   spec is_held = Bracket {}.holds(fund, Line {}, seen)
 
   claim if is_held { result.leads_to(fund, Line {}, seen) }
 
   var bracket = Bracket {}
-  var pivots = drawn_thresholds(recipients, bracket, long_pivot_count, screen)
+  var pivots = drawn_thresholds(list, bracket, long_pivot_count)
   loop {
-    bracket = close_in(bracket, pivots, fund, Line {}, recipients, screen)
-    if Search.if_few(bracket, recipients, screen) is some(search) {
+    bracket = close_in(bracket, pivots, fund, Line {}, list)
+    if Search.if_few(bracket, list) is some(search) {
       proof search.is_on_course(fund, Line {}, seen)
       return search
     }
 
-    pivots = median_thresholds(recipients, bracket, screen)
+    pivots = median_thresholds(list, bracket)
   }
 }
 
@@ -311,16 +287,17 @@ fn finish_few(fund: Coins, start: Bracket, settled: Line, pending: [Recipient]) 
   claim result.pending == []
   claim if is_held { result.leads_to(fund, settled, pending) }
 
+  list = View(pending)
   var bracket = start
   for at, recipient in pending {
     invariant if is_held { bracket.holds(fund, settled, pending) }
     invariant every i in 0..at { bracket.settles(pending[i]) }
 
-    exclude(edit bracket, floor_threshold(recipient), fund, settled, pending)
-    exclude(edit bracket, cap_threshold(recipient), fund, settled, pending)
+    exclude(edit bracket, floor_threshold(recipient), fund, settled, list)
+    exclude(edit bracket, cap_threshold(recipient), fund, settled, list)
   }
 
-  line = line_at(pending, bracket.high)
+  line = line_at(list, bracket.high)
   search = Search { bracket, settled: settled.plus(line), pending: [] }
   prove every rate: Rate {
     if is_held and bracket.has(rate) { line.at(rate) == spent(pending, rate) }
@@ -342,10 +319,9 @@ inline fn exclude(
   threshold: Threshold,
   fund: Coins,
   settled: Line,
-  pending: [Recipient],
-  screen: Screen = no_screen,
+  pending: View,
 ) {
-  spec seen = screen.view_of(pending)
+  spec seen = pending.seen()
 
   claim if (old bracket).holds(fund, settled, seen) { bracket.holds(fund, settled, seen) }
   claim not bracket.surrounds(threshold)
@@ -359,7 +335,7 @@ inline fn exclude(
 
   if not bracket.surrounds(threshold) { return }
 
-  if is_enough(threshold, fund, settled, pending, screen) {
+  if is_enough(threshold, fund, settled, pending) {
     bracket.high = threshold
   } else {
     bracket.low = threshold
@@ -368,8 +344,8 @@ inline fn exclude(
 
 // The lowest rate at which the limited shares add up to the fund. The fund has to be more than
 // the floors need, and no more than the recipients can take.
-pub fn find_rate(fund: Coins, recipients: [Recipient], screen: Screen = no_screen) -> Rate {
-  spec seen = screen.view_of(recipients)
+pub fn find_rate(fund: Coins, list: View) -> Rate {
+  spec seen = list.seen()
 
   claim if are_uncrossed(seen) and fund > seen.sum(each => each.floor) {
     is_common_rate(result, fund, seen)
@@ -379,10 +355,10 @@ pub fn find_rate(fund: Coins, recipients: [Recipient], screen: Screen = no_scree
     Bracket {}.holds(fund, Line {}, seen)
   }
 
-  search = if recipients.size <= max_few {
-    screen.show(recipients, few => finish_few(fund, Bracket {}, Line {}, few))
+  search = if list.size() <= max_few {
+    list.show(few => finish_few(fund, Bracket {}, Line {}, few))
   } else {
-    finish(fund, begin(fund, recipients, screen))
+    finish(fund, begin(fund, list))
   }
 
   search.settled.rate_for(fund)

@@ -1,5 +1,6 @@
 import ../tests/model
 import ../tests/samples { Kind }
+import ./screen { Screen }
 import ./slices { slice_size }
 
 fn expect_the_models_rate(kind: Kind, count: Size, seed: Int) {
@@ -8,7 +9,8 @@ fn expect_the_models_rate(kind: Kind, count: Size, seed: Int) {
   fund = samples.possible_fund(recipients, edit rng)
   if fund == recipients.sum(recipient => recipient.floor) { return }
 
-  expect "{find_rate(fund, recipients)}" == model.common_rate(fund, recipients)?.lowest_terms()
+  expect "{find_rate(fund, View(recipients))}"
+    == model.common_rate(fund, recipients)?.lowest_terms()
 }
 
 test "it finds the model's rate" (kind: Kind, count: u8, seed: Int) {
@@ -21,14 +23,14 @@ test "it finds the model's rate over several slices" {
 
 test "what a cap holds back raises the rate, and a floor lowers it" {
   free = Recipient { id: 1, weight: 2 }
-  expect "{find_rate(12, [free, Recipient { id: 2, weight: 2 }])}" == "3"
-  expect "{find_rate(12, [free, Recipient { id: 2, weight: 2, cap: 1 }])}" == "11/2"
-  expect "{find_rate(12, [free, Recipient { id: 2, weight: 2, floor: 11 }])}" == "1/2"
+  expect "{find_rate(12, View([free, Recipient { id: 2, weight: 2 }]))}" == "3"
+  expect "{find_rate(12, View([free, Recipient { id: 2, weight: 2, cap: 1 }]))}" == "11/2"
+  expect "{find_rate(12, View([free, Recipient { id: 2, weight: 2, floor: 11 }]))}" == "1/2"
 }
 
 test "of several rates that use up the fund, it finds the lowest" {
   recipients = [Recipient { id: 1, weight: 1, cap: 2 }, Recipient { id: 2, weight: 1, floor: 9 }]
-  expect "{find_rate(11, recipients)}" == "2"
+  expect "{find_rate(11, View(recipients))}" == "2"
 }
 
 test "a guess is kept just when it holds the answer" {
@@ -40,7 +42,7 @@ test "a guess is kept just when it holds the answer" {
     high: Threshold { coins: high, weight: 1 },
   }
 
-  expect (try_bracket(8, bracket, recipients) is not none) == (low < 3 <= high)
+  expect (try_bracket(8, bracket, View(recipients)) is not none) == (low < 3 <= high)
 }
 
 test "one recipient whom the samples miss can move the rate far from the guess" {
@@ -48,8 +50,9 @@ test "one recipient whom the samples miss can move the rate far from the guess" 
   var recipients = samples.recipients(:varied, min_sampled_size, edit rng)
   fund = recipients.size * 9000
   recipients.push(Recipient { id: 0, weight: 1, floor: fund / 2 })
-  expect try_bracket(fund, guess_bracket(fund, recipients), recipients) is none
-  expect "{find_rate(fund, recipients)}" == model.common_rate(fund, recipients)?.lowest_terms()
+  expect try_bracket(fund, guess_bracket(fund, View(recipients)), View(recipients)) is none
+  expect "{find_rate(fund, View(recipients))}"
+    == model.common_rate(fund, recipients)?.lowest_terms()
 }
 
 test "it finds the model's rate in a list long enough to sample" (kind: Kind, seed: Int) {
@@ -61,7 +64,7 @@ test "it finds the model's rate in a list long enough to sample" (kind: Kind, se
 fn pivot_positions(size: Size, count: Size = pivot_count) -> List<Int> {
   numbered = List.filled_by(size, at => Recipient { id: at, weight: 1, cap: at + 1 })
   var positions =
-    drawn_thresholds(numbered, Bracket {}, count).map(pivot => pivot.coins - 1).sorted()
+    drawn_thresholds(View(numbered), Bracket {}, count).map(pivot => pivot.coins - 1).sorted()
   positions.dedup()
   positions
 }
@@ -131,8 +134,8 @@ test "few are copied out of a long list, wherever its thresholds crowd and howev
   }
 
   fund = each(recipients.sum(one => one.floor) + 1, recipients.sum(one => one.most()))
-  expect begin(fund, recipients).pending.size <= max_copied(count)
-  expect "{finish(fund, narrow_in_place(fund, recipients)).settled.rate_for(fund)}"
+  expect begin(fund, View(recipients)).pending.size <= max_copied(count)
+  expect "{finish(fund, narrow_in_place(fund, View(recipients))).settled.rate_for(fund)}"
     == model.common_rate(fund, recipients)?.lowest_terms()
 }
 
@@ -151,9 +154,10 @@ fn expect_the_rests_rate(kind: Kind, count: Size, edit rng: random.Rng) {
   if fund == recipients.sum(one => one.floor) { return }
 
   floors = recipients.filter(one => screen.leaves_out(one)).sum(one => one.floor)
-  expected = find_rate(fund - floors, rest)
-  expect find_rate(fund, recipients, screen) == expected
-  expect finish(fund, narrow_in_place(fund, recipients, screen)).settled.rate_for(fund) == expected
+  expected = find_rate(fund - floors, View(rest))
+  expect find_rate(fund, View { recipients, screen }) == expected
+  expect finish(fund, narrow_in_place(fund, View { recipients, screen })).settled.rate_for(fund)
+    == expected
 }
 
 test "through a screen, it finds the rate of the rest" (kind: Kind, count: u8, seed: Int) {

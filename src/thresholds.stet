@@ -9,9 +9,9 @@ part proofs/thresholds
 import ./limits { are_uncrossed }
 import ./rate { Rate }
 import ./rule { limited_share, spent }
-import ./screen { Screen, no_screen }
 import ./slices { pieces_add_up, read_ahead, slice_size }
 import ./terms { Coins, Recipient, Weight }
+import ./view { View }
 
 // A floor or a cap over a weight. It's narrower than a Rate, so that cross products fit an i128.
 pub data Threshold { coins: Coins, weight: Weight }
@@ -108,8 +108,8 @@ pub fn Line.rate_for(self, fund: Coins) -> Rate {
 }
 
 // The line that the recipients' total is on at this rate.
-pub fn line_at(recipients: [Recipient], rate: Threshold, screen: Screen = no_screen) -> Line {
-  spec seen = screen.view_of(recipients)
+pub fn line_at(list: View, rate: Threshold) -> Line {
+  spec seen = list.seen()
 
   claim if are_uncrossed(seen) { result.is_of(seen, rate) }
   claim if are_uncrossed(seen) and rate.weight > 0 {
@@ -118,11 +118,9 @@ pub fn line_at(recipients: [Recipient], rate: Threshold, screen: Screen = no_scr
     line_is_the_total(result, seen, rate, rate.rate())
   }
 
-  if recipients.size <= slice_size {
-    return screen.show(recipients, few => slice_line_at(few, rate))
-  }
+  if list.size() <= slice_size { return list.show(few => slice_line_at(few, rate)) }
 
-  lines = screen.map_slices(recipients, slice => slice_line_at(slice, rate))
+  lines = list.map_slices(slice => slice_line_at(slice, rate))
   proof if are_uncrossed(seen) {
     pieces_add_up(seen, slice_size, each => fixed_below(each, rate), lines, line => line.fixed)
     pieces_add_up(seen, slice_size, each => weight_below(each, rate), lines, line => line.weight)
