@@ -10,7 +10,7 @@ import ./rate { Rate }
 import ./rounding { Division }
 import ./rule { have_ascending_ids, have_distinct_ids, is_common_rate }
 import ./sampling
-import ./screen { Rest, Screen }
+import ./screen { Partition, Screen }
 import ./search
 import ./terms { Coins, Recipient }
 import ./view { View }
@@ -64,18 +64,18 @@ pub fn Survey.rate(self, fund: Coins, recipients: [Recipient]) -> Rate {
 }
 
 // Makes this a survey of the list as the screen shows it.
-pub fn Survey.leave_out(edit self, recipients: [Recipient], screen: Screen) -> Rest {
+pub fn Survey.leave_out(edit self, recipients: [Recipient], screen: Screen) -> Partition {
   proved require @is_of(recipients)
-  claim @is_of(screen.view_of(recipients)), @capacity.least == old @capacity.least
-  claim result.is_of(recipients, screen), @capacity.most == result.floors + result.most
+  claim @is_of(screen.view_of(recipients)), result.is_of(recipients, screen)
+  claim @capacity.least == old @capacity.least - result.floors, @capacity.most == result.most
 
-  rest = screen.rest_of(recipients)
-  @capacity.most = rest.floors + rest.most
+  partition = screen.partition(recipients)
+  @capacity = Capacity { least: @capacity.least - partition.floors, most: partition.most }
 
   // Packed caps are cut too short to compare with so large a payment.
   if screen.smallest_payment > packing.max_coins { @roll = none }
   if edit @roll is some(roll) { roll.leave_out(screen, @capacity) }
-  rest
+  partition
 }
 
 pub fn Survey.divide(take self, fund: Coins, list: View) -> Division {

@@ -33,17 +33,17 @@ fn expect_the_rest_are_paid(kind: Kind, count: Size, edit rng: random.Rng) {
   first = Survey(recipients).divide(fund, View(recipients))
   expect survey.rate(fund, recipients) == first.explanation.rate
 
-  screen = Screen { smallest_payment: first.amounts[0], first_rate: first.explanation.rate }
+  screen = Screen(first.amounts[0], first.explanation.rate)
   kept = List.filled_by(count, at => at).filter(at => not screen.leaves_out(recipients[at]))
-  rest = survey.leave_out(recipients, screen)
-  expect rest.left_out == count - kept.size
+  partition = survey.leave_out(recipients, screen)
+  expect partition.left_out == count - kept.size
 
-  alone = model.division_among(kept, fund, recipients)
-  expect (fund <= survey.capacity.most) == (alone is not none)
-
-  var expected = alone else return
-  expected.explanation.raised += rest.with_floors
-  expect survey.divide(fund, View { recipients, screen }) == expected
+  remaining = Int(fund - partition.floors)
+  alone = model.division_among(kept, remaining, recipients)
+  expect (remaining <= survey.capacity.most) == (alone is not none)
+  if alone is some(expected) {
+    expect survey.divide(remaining, View { recipients, screen }) == expected
+  }
 }
 
 test "through a screen, the rest are paid as if alone" (kind: Kind, count: u8, seed: Int) {
@@ -61,12 +61,15 @@ test "the rest of an ordinary pension roll are divided by the packed code" {
   recipients = samples.with_few_floors(:months, each(50, sampling.min_sampled_size + 3), edit rng)
   fund = recipients.size * 8000
   var survey = Survey(recipients)
-  screen = Screen { smallest_payment: 4000, first_rate: survey.rate(fund, recipients) }
-  expect survey.leave_out(recipients, screen).left_out > 0
+  screen = Screen(4000, survey.rate(fund, recipients))
+  partition = survey.leave_out(recipients, screen)
+  expect partition.left_out > 0
 
   roll = survey.roll else panic("it isn't packed any more")
   alone = Survey(screen.copy_of(recipients)).roll else panic("it wasn't packed")
   expect roll == alone
-  expect divide_packed(fund, View { recipients, screen }, roll, true)
-    == model.division(fund, screen.copy_of(recipients))
+
+  remaining = Int(fund - partition.floors)
+  expect divide_packed(remaining, View { recipients, screen }, roll, true)
+    == model.division(remaining, screen.copy_of(recipients))
 }

@@ -100,7 +100,7 @@ pub fn Explanation.reason(self, recipient: Recipient, position: Size) -> Reason 
     :capped
   } else if portion.remainder == 0 {
     :exact
-  } else if @cutoff is some(cutoff) and turn.wins(cutoff.turn()) {
+  } else if @cutoff is some(cutoff) and not cutoff.turn().is_ahead_of(turn) {
     :rounded_up
   } else {
     :rounded_down

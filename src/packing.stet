@@ -6,6 +6,7 @@
 part proofs/packing
 
 import parallel
+import cpu/simd512
 import ./ascending { ascend_in, is_ascending_in }
 import ./limits { Capacity }
 import ./rate { Rate, fractions_chain }
@@ -284,7 +285,7 @@ simd fn pack_part(recipients: [Recipient], edit words: [Int]) -> Summary? {
   }
 }
 
-// Clears the weight of everyone whom the screen leaves out. The roll then has this capacity.
+// Clears the word of everyone whom the screen leaves out. The roll then has this capacity.
 pub fn Roll.leave_out(edit self, screen: Screen, capacity: Capacity) {
   // Past this, a cap that was cut would seem to be under the smallest payment.
   require screen.smallest_payment <= max_coins
@@ -306,16 +307,15 @@ pub fn Roll.leave_out(edit self, screen: Screen, capacity: Capacity) {
 }
 
 // Returns the weight that's left, and the most that can then be paid within the packed caps.
-fn leave_out_of_slice(edit words: [Int], screen: Screen) -> (Int, Int) {
+simd fn leave_out_of_slice(edit words: [Int], screen: Screen) -> (Int, Int) {
   require words.size <= slice_size
   claim every at, word in old words { unpacked(words[at]) == screen.terms_of(unpacked(word)) }
 
+  simd512.enable()
   var weight = 0, most = 0
   for at in 0..words.size {
-    words.prefetch(at + words_ahead)
-    var terms = Terms(words[at])
-    terms.weight *= Int(not screen.leaves_out(terms.recipient()))
-    words[at] = terms.word()
+    words[at] = if screen.leaves_out(Terms(words[at]).recipient()) { 0 } else { words[at] }
+    terms = Terms(words[at])
     weight += terms.weight
     most += terms.recipient().most()
   }

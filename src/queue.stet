@@ -7,11 +7,10 @@ import ./selection { SortKey, as_number }
 // A place in the queue. A request with a repeat is refused, so no two people have the same one.
 pub data Turn { remainder: i128, id: Int }
 
-// This has no branches, since a processor couldn't predict them.
 pub inline fn Turn.is_ahead_of(self, other: Turn) -> Bool {
   claim result == rule.is_ahead(self, other)
 
-  (@remainder > other.remainder) | ((@remainder == other.remainder) & (@id < other.id))
+  if @remainder == other.remainder { @id < other.id } else { @remainder > other.remainder }
 }
 
 // Whether this turn gets a coin, if the last one goes to the cutoff.

@@ -12,27 +12,24 @@ fn model_leaves_out(screen: Screen, recipient: Recipient) -> Bool {
 }
 
 test "a share that equals the smallest payment stays in, and one just under it doesn't" {
-  screen = Screen { smallest_payment: 10, first_rate: Rate { coins: 1, weight: 100 } }
+  screen = Screen(10, Rate { coins: 1, weight: 100 })
   expect not screen.leaves_out(Recipient { id: 1, weight: 1000, cap: each(10, top) })
   expect screen.leaves_out(Recipient { id: 1, weight: 999 })
   expect screen.leaves_out(Recipient { id: 1, weight: top, cap: 9 })
 }
 
 test "a floor keeps someone in just if it reaches the smallest payment" {
-  screen = Screen { smallest_payment: 10, first_rate: Rate { coins: 1, weight: 1 } }
+  screen = Screen(10, Rate { coins: 1, weight: 1 })
   light = Recipient { id: 1, weight: each(0, 1), cap: each(10, top) }
   expect screen.leaves_out(Recipient { ..light, floor: each(1, 9) })
   expect not screen.leaves_out(Recipient { ..light, floor: 10 })
 }
 
 test "it leaves out whom the model does, however wide the numbers" {
-  screen = Screen {
-    smallest_payment: each(0, 1, 2, top),
-    first_rate: Rate {
-      coins: each(0, 1, top),
-      weight: each(1, top, i128(top) + 1, i128(top) * top),
-    },
-  }
+  screen = Screen(each(0, 1, 2, top), Rate {
+    coins: each(0, 1, top),
+    weight: each(1, top, i128(top) + 1, i128(top) * top),
+  })
 
   for (floor, cap) in [(0, 0), (0, 1), (0, top), (1, 1), (1, top), (top, top)] {
     for weight in [0, 1, top] {
@@ -42,20 +39,30 @@ test "it leaves out whom the model does, however wide the numbers" {
   }
 }
 
+test "it leaves out whom the model does, at any rate" (
+  smallest_payment: Coins,
+  first_rate: Rate,
+  weight: Weight,
+) {
+  screen = Screen(smallest_payment, first_rate)
+  edge = screen.max_light_weight.clamp(0, top - 1)
+  tried = Recipient { id: 1, weight: each(weight, edge, edge + 1) }
+  expect screen.leaves_out(tried) == model_leaves_out(screen, tried)
+}
+
 test "it counts who is left out of several slices, and what the rest can take" {
   var rng = random.new(1)
   recipients = samples.with_few_floors(each(Kind.all), slice_size + 9, edit rng)
-  screen = Screen { smallest_payment: recipients[0].cap, first_rate: Rate { coins: 3, weight: 2 } }
+  screen = Screen(recipients[0].cap, Rate { coins: 3, weight: 2 })
   rest = recipients.filter(one => not model_leaves_out(screen, one))
   out = recipients.filter(one => model_leaves_out(screen, one))
-  expect screen.rest_of(recipients) == Rest {
+  expect screen.partition(recipients) == Partition {
     left_out: out.size,
-    with_floors: out.count(one => one.floor > 0),
     floors: out.sum(one => i128(one.floor)),
     most: rest.sum(one => i128(one.most())),
   }
 
   expect screen.copy_of(recipients) == recipients.map(one => {
-    if model_leaves_out(screen, one) { Recipient { ..one, weight: 0 } } else { one }
+    if model_leaves_out(screen, one) { Recipient { id: one.id, weight: 0, cap: 0 } } else { one }
   })
 }

@@ -8,12 +8,11 @@ part proofs/screened
 import ./division { Survey }
 import ./explanation { Explanation, Outcome }
 import ./queue { Priority }
-import ./rate { Multiplier, Rate, Share }
+import ./rate { Multiplier, Rate, Share, compare_products }
 import ./rounding { Division }
-import ./rule {
-  count_left_out, is_common_rate, is_left_out, is_under_floor, limited_share, rounded_down,
-}
-import ./screen { Rest, Screen }
+import ./rule { count_left_out, is_common_rate, is_left_out, limited_share, rounded_down }
+import ./screen { Partition, Screen }
+import ./slices { read_ahead, slice_size }
 import ./terms { Coins, Recipient }
 import ./thresholds
 import ./view { View }
@@ -40,8 +39,8 @@ pub fn among_the_rest(why: ScreenedExplanation) -> Explanation {
   Explanation { rate, raised, capped, leftover, cutoff }
 }
 
-pub fn screen_of(why: ScreenedExplanation) -> Screen {
-  Screen { smallest_payment: why.smallest_payment, first_rate: why.first_rate }
+pub spec fn screen_of(why: ScreenedExplanation) -> Screen {
+  Screen(why.smallest_payment, why.first_rate)
 }
 
 ScreenedExplanation is Shown {
@@ -80,13 +79,27 @@ pub fn ScreenedExplanation.reason(self, recipient: Recipient, position: Size) ->
     result.amount == plain.amount and result.outcome == plain.outcome and result.rate == @rate
   }
 
-  if screen_of(self).leaves_out(recipient) {
+  if was_left_out(recipient, self) {
     share = Multiplier(@first_rate).times(recipient.weight)
     return ScreenedReason { amount: recipient.floor, outcome: none, share, rate: @first_rate }
   }
 
   why = among_the_rest(self).reason(recipient, position)
   ScreenedReason { amount: why.amount, outcome: why.outcome, share: why.share, rate: why.rate }
+}
+
+// For one person, multiplying is faster than making a Screen, and most rates need only 128 bits.
+inline fn was_left_out(recipient: Recipient, why: ScreenedExplanation) -> Bool {
+  claim result == is_left_out(recipient, why.first_rate, why.smallest_payment)
+
+  (rate, smallest) = (why.first_rate, why.smallest_payment)
+  is_light = if Int.of(rate.weight) is some(narrow) {
+    i128(recipient.weight) * rate.coins < i128(smallest) * narrow
+  } else {
+    compare_products(recipient.weight, rate.coins, smallest, rate.weight) < 0
+  }
+
+  (recipient.floor < smallest) & (is_light | (recipient.cap < smallest))
 }
 
 // Those who weren't left out can take only `most`, and more than that remains of the fund once the
@@ -105,48 +118,36 @@ pub spec fn TooManyLeftOut.is_true_of(
   recipients: [Recipient],
   smallest_payment: Int,
 ) -> Bool {
-  fund > @most and any first_rate: Rate {
-    floors = recipients.sum(each => {
-      if is_left_out(each, first_rate, smallest_payment) { each.floor } else { 0 }
-    })
-
-    is_common_rate(first_rate, fund, recipients)
-      and fund - floors > @most
-      and @left_out == count_left_out(recipients, first_rate, smallest_payment)
-      and @most == recipients.sum(each => {
-        if is_left_out(each, first_rate, smallest_payment) { 0 } else { each.most() }
-      })
+  fund > @most and any screen: Screen {
+    screen.smallest_payment == smallest_payment
+      and is_common_rate(screen.first_rate, fund, recipients)
+      and @left_out == count_left_out(recipients, screen.first_rate, smallest_payment)
+      and @most == recipients.sum(each => screen.most_if_in(each))
+      and fund - recipients.sum(each => screen.floor_if_out(each)) > @most
   }
 }
 
-spec fn is_raised_among_the_rest(recipient: Recipient, screen: Screen, rate: Rate) -> Bool {
-  is_under_floor(recipient, rate)
-    and not is_left_out(recipient, screen.first_rate, screen.smallest_payment)
-}
-
+// Those who are left out have their floors, and the rest have divided what remains of the fund.
 pub spec fn ScreenedDivision.keeps_the_rules(
   self,
   fund: Int,
   recipients: [Recipient],
   smallest_payment: Int,
 ) -> Bool {
-  ScreenedExplanation { first_rate, rate, .. } = @explanation
   screen = screen_of(@explanation)
-  seen = screen.view_of(recipients)
-
-  // Through the screen, those who are left out seem to be raised to their floors.
-  raised = Size.of(seen.sum(each => Int(is_under_floor(each, rate)))) else return false
-  as_seen = Division {
-    amounts: @amounts,
-    explanation: Explanation { ..among_the_rest(@explanation), raised },
-  }
-
-  @explanation.smallest_payment == smallest_payment
-    and is_common_rate(first_rate, fund, recipients)
-    and @explanation.left_out == count_left_out(recipients, first_rate, smallest_payment)
-    and @explanation.raised
-      == recipients.sum(each => Int(is_raised_among_the_rest(each, screen, rate)))
-    and as_seen.keeps_the_rules(fund, seen)
+  floors = recipients.sum(each => screen.floor_if_out(each))
+  screen.smallest_payment == smallest_payment
+    and is_common_rate(screen.first_rate, fund, recipients)
+    and @explanation.left_out == count_left_out(recipients, screen.first_rate, smallest_payment)
+    and @amounts.size == recipients.size
+    and @amounts.sum() == fund
+    and any rest: Division {
+      rest.explanation == among_the_rest(@explanation)
+        and rest.keeps_the_rules(fund - floors, screen.view_of(recipients))
+        and every at, each in recipients {
+          @amounts[at] == rest.amounts[at] + screen.floor_if_out(each)
+        }
+    }
 }
 
 pub fn divide(
@@ -160,29 +161,43 @@ pub fn divide(
   claim if fails TooManyLeftOut(refusal) { refusal.is_true_of(fund, recipients, smallest_payment) }
   claim if succeeds { result.keeps_the_rules(fund, recipients, smallest_payment) }
 
+  // Nobody can be left out, so one search will do.
   if smallest_payment == 0 {
     plain = survey.divide(fund, View(recipients))
     proof plain.fairness_keeps_the_rules(fund, recipients)
-    return explained(plain, Screen { smallest_payment, first_rate: plain.explanation.rate }, 0)
+    return explained(plain, smallest_payment, plain.explanation.rate, 0)
   }
 
-  screen = Screen { smallest_payment, first_rate: survey.rate(fund, recipients) }
-  rest = survey.leave_out(recipients, screen)
-  if fund - rest.floors > rest.most {
-    fail TooManyLeftOut { left_out: rest.left_out, most: rest.most }
-  }
+  screen = Screen(smallest_payment, survey.rate(fund, recipients))
+  Partition { left_out, floors, most } = survey.leave_out(recipients, screen)
+  remaining = Int(fund - floors)
+  if remaining > most { fail TooManyLeftOut { left_out, most } }
 
-  var paid = survey.divide(fund, View { recipients, screen })
-  proof paid.fairness_keeps_the_rules(fund, screen.view_of(recipients))
-
-  // Those who were left out have been raised to their floors, but don't count as raised.
-  proof floors_seem_raised(recipients, screen, rest, paid.explanation.rate)
-  paid.explanation.raised -= rest.with_floors
-  explained(paid, screen, rest.left_out)
+  var paid = survey.divide(remaining, View { recipients, screen })
+  proof paid.fairness_keeps_the_rules(remaining, screen.view_of(recipients))
+  if floors > 0 { raise_to_floors(edit paid.amounts, recipients) }
+  explained(paid, smallest_payment, screen.first_rate, left_out)
 }
 
-fn explained(take rest: Division, screen: Screen, left_out: Size) -> ScreenedDivision {
-  Screen { smallest_payment, first_rate } = screen
+// Those who were left out have nothing so far, and the rest have their floors already.
+fn raise_to_floors(edit amounts: [Int], recipients: [Recipient]) {
+  require amounts.size == recipients.size
+  claim every at, each in recipients { amounts[at] == max((old amounts)[at], each.floor) }
+
+  amounts.parallel_chunks(slice_size, (start, edit slice) => {
+    for at, edit amount in slice {
+      read_ahead(recipients, start + at)
+      amount = max(amount, recipients[start + at].floor)
+    }
+  })
+}
+
+fn explained(
+  take rest: Division,
+  smallest_payment: Coins,
+  first_rate: Rate,
+  left_out: Size,
+) -> ScreenedDivision {
   Explanation { rate, raised, capped, leftover, cutoff } = rest.explanation
   ScreenedDivision {
     amounts: take rest.amounts,

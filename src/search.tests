@@ -144,17 +144,14 @@ test "few are copied out of a long list, wherever its thresholds crowd and howev
 fn expect_the_rests_rate(kind: Kind, count: Size, edit rng: random.Rng) {
   recipients = samples.with_few_floors(kind, count, edit rng)
   someone = recipients[rng.below(count)]
-  screen = Screen {
-    smallest_payment: someone.cap / 2 + 1,
-    first_rate: Rate { coins: someone.cap / 2 + 1, weight: max(someone.weight, 1) },
-  }
+  screen =
+    Screen(someone.cap / 2 + 1, Rate { coins: someone.cap / 2 + 1, weight: max(someone.weight, 1) })
 
   rest = recipients.filter(one => not screen.leaves_out(one))
-  fund = samples.possible_fund(screen.copy_of(recipients), edit rng)
-  if fund == recipients.sum(one => one.floor) { return }
+  fund = samples.possible_fund(rest, edit rng)
+  if fund == rest.sum(one => one.floor) { return }
 
-  floors = recipients.filter(one => screen.leaves_out(one)).sum(one => one.floor)
-  expected = find_rate(fund - floors, View(rest))
+  expected = find_rate(fund, View(rest))
   expect find_rate(fund, View { recipients, screen }) == expected
   expect finish(fund, narrow_in_place(fund, View { recipients, screen })).settled.rate_for(fund)
     == expected

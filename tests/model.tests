@@ -147,13 +147,12 @@ pub fn is_left_out(recipient: Recipient, first_rate: Fraction, smallest_payment:
   limited_share(recipient, first_rate).compare(first_rate.bottom.mul_int(smallest_payment)) < 0
 }
 
-// Those at the `kept` positions divide what's left once all the others have their floors.
+// Those at the `kept` positions divide the fund, and the others get nothing.
 pub fn division_among(kept: [Int], fund: Int, recipients: [Recipient]) -> Division? {
-  var paid = recipients.map(each => each.floor)
-  for at in kept { paid[at] = 0 }
-
-  var rest = try division(fund - paid.sum(), kept.map(at => recipients[at]))
+  var rest = try division(fund, kept.map(at => recipients[at]))
   if edit rest.explanation.cutoff is some(cutoff) { cutoff.position = kept[cutoff.position] }
+
+  var paid = List.filled(recipients.size, 0)
   for k, at in kept { paid[at] = rest.amounts[k] }
   Division { amounts: paid, explanation: rest.explanation }
 }

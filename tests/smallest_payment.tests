@@ -28,7 +28,10 @@ fn model_answer(fund: Coins, recipients: [Recipient], smallest_payment: Coins) -
     .filled_by(recipients.size, at => at)
     .filter(at => not model.is_left_out(recipients[at], first_rate, smallest_payment))
   left_out = recipients.size - kept.size
-  rest = model.division_among(kept, fund, recipients) else {
+  var floors = recipients.map(each => each.floor)
+  for at in kept { floors[at] = 0 }
+
+  rest = model.division_among(kept, fund - floors.sum(), recipients) else {
     most = kept.sum(at => i128(recipients[at].most()))
     return :too_many_left_out(TooManyLeftOut { left_out, most })
   }
@@ -45,7 +48,8 @@ fn model_answer(fund: Coins, recipients: [Recipient], smallest_payment: Coins) -
     cutoff: why.cutoff,
   }
 
-  :paid(ScreenedDivision { amounts: rest.amounts, explanation })
+  amounts = List.filled_by(recipients.size, at => rest.amounts[at] + floors[at])
+  :paid(ScreenedDivision { amounts, explanation })
 }
 
 data Request { fund: Coins, recipients: List<Recipient>, smallest_payment: Coins }

@@ -141,7 +141,10 @@ test "if everyone is left out and has no floor, only an empty fund can be divide
 }
 
 test "the first rate is exact, though its weight is past 64 bits" {
-  paid = divide_with_smallest_payment(top, with_weights([1, top, top]), 1)
+  recipients = with_weights([1, top, top])
+  paid = divide_with_smallest_payment(top, recipients, 1)
+  expect recipients.map(one => paid.explanation.reason(one, 0).outcome is none)
+    == [true, false, false]
   expect paid.amounts == [0, 1 << 62, (1 << 62) - 1]
   expect "{paid.explanation.rate}" == "1/2"
   expect "{paid.explanation.first_rate}" == "9223372036854775807/18446744073709551615"

@@ -1,11 +1,5 @@
 part of screened
 
-proof fn floors_seem_raised(recipients: [Recipient], screen: Screen, rest: Rest, rate: Rate) {
-  require rest.is_of(recipients, screen)
-  claim screen.view_of(recipients).sum(each => Int(is_under_floor(each, rate)))
-    == rest.with_floors + recipients.sum(each => Int(is_raised_among_the_rest(each, screen, rate)))
-}
-
 // Nobody who is left out gets more than their share, so the rest's rate is no lower than the first.
 proof fn the_rate_never_falls(fund: Coins, recipients: [Recipient], screen: Screen, rate: Rate) {
   spec seen = screen.view_of(recipients)
