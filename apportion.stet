@@ -3,19 +3,18 @@
 pub module
 
 import parallel
-import ./src/ascending
 import ./src/district
 import ./src/division { Survey }
 import ./src/due
 import ./src/explanation
 import ./src/limits
-import ./src/membership
 import ./src/national
 import ./src/national_rule
 import ./src/queue
 import ./src/rate
 import ./src/repeats
-import ./src/rounding
+import ./src/request
+import ./src/rounding { reasons_give_the_amounts }
 import ./src/rule
 import ./src/screened
 import ./src/terms
@@ -53,27 +52,6 @@ pub type Allotment = national.Allotment
 pub type Due = due.Due
 pub type Standing = due.Standing
 
-pub data Distribution {
-  districts: Division,
-  members: List<Division>,  // `members[k]` divides `districts.amounts[k]`.
-  terms: List<Recipient>,   // Each district's, with limits narrowed to what its members can share.
-  narrowings: List<Narrowing>,
-}
-
-// Why the district at this position got what it did. Its own limits aren't enough to tell.
-pub fn Distribution.district_reason(self, position: Size) -> Reason {
-  require position < @terms.size, @narrowings.size == @terms.size
-
-  reason = @districts.explanation.reason(@terms[position], position)
-  is_members_limit = match reason.outcome {
-    :raised => @narrowings[position].raises_floor
-    :capped => @narrowings[position].lowers_cap
-    :exact | :rounded_down | :rounded_up => false
-  }
-
-  Reason { ..reason, is_members_limit }
-}
-
 // Each recipient's share is their weight times a common rate, held between their floor and cap, and
 // the rate is the lowest at which the shares add up to the fund. Shares are rounded down, and the
 // coins that are left go one each to the largest remainders. A tie goes to the lower identifier.
@@ -83,17 +61,8 @@ pub fn divide(fund: Coins, recipients: [Recipient]) -> Division fails Impossible
   spec common_rate = result.explanation.rate
 
   // Nobody is paid twice. Otherwise only an impossible request is refused, and for a true reason.
-  claim succeeds == (rule.have_distinct_ids(recipients) and limits.can_share(fund, recipients))
-  claim rule.have_distinct_ids(recipients) or fails :repeated_recipient(_)
-  claim if fails :repeated_recipient(found) { found.is_first_in(recipients.map(each => each.id)) }
-  claim if fails :floor_above_cap(named) { limits.is_crossed_in(named, recipients) }
-  claim if fails :fund_too_small(least) {
-    fund < least and least == recipients.sum(each => each.floor)
-  }
-
-  claim if fails :fund_too_large(most) {
-    fund > most and most == recipients.sum(each => each.most())
-  }
+  claim succeeds == request.is_possible(fund, recipients)
+  claim if fails Impossible(refusal) { request.is_right_refusal(refusal, fund, recipients) }
 
   claim if succeeds { amounts.size == recipients.size and amounts.sum() == fund }
   claim if succeeds {
@@ -111,15 +80,9 @@ pub fn divide(fund: Coins, recipients: [Recipient]) -> Division fails Impossible
 
   // The explanation's counts and cutoff are right, and it gives everyone the amount that they got.
   claim if succeeds { result.is_of(fund, recipients, common_rate) }
-  claim if succeeds {
-    every at, recipient in recipients {
-      every position: Size {
-        result.explanation.reason(recipient, position).amount == amounts[at]
-      }
-    }
-  }
+  claim if succeeds { reasons_give_the_amounts(result, recipients) }
 
-  answer = survey_list(fund, recipients).divide(fund, View(recipients))
+  answer = request.survey_list(fund, recipients).divide(fund, View(recipients))
   proof answer.fairness_keeps_the_rules(fund, recipients)
   answer
 }
@@ -137,10 +100,8 @@ pub fn divide_with_smallest_payment(
   spec why = result.explanation
 
   // It refuses what `divide` does. Otherwise it only refuses a fund that the rest can't take.
-  claim fails Impossible(_)
-    == not (rule.have_distinct_ids(recipients) and limits.can_share(fund, recipients))
-  claim rule.have_distinct_ids(recipients) or fails Impossible.repeated_recipient(_)
-  claim if fails Impossible(refusal) { refusal.is_true_of(fund, recipients) }
+  claim fails Impossible(_) == not request.is_possible(fund, recipients)
+  claim if fails Impossible(refusal) { request.is_right_refusal(refusal, fund, recipients) }
   claim if fails TooManyLeftOut(refusal) {
     refusal.left_out > 0 and refusal.is_true_of(fund, recipients, smallest_payment)
   }
@@ -182,7 +143,8 @@ pub fn divide_with_smallest_payment(
     }
   }
 
-  answer = screened.divide(fund, recipients, smallest_payment, survey_list(fund, recipients))
+  answer =
+    screened.divide(fund, recipients, smallest_payment, request.survey_list(fund, recipients))
   proof answer.spares_the_rest(fund, recipients, smallest_payment)
   answer
 }
@@ -193,28 +155,12 @@ pub fn divide_with_smallest_payment(
 pub fn divide_among_districts(fund: Coins, districts: [District]) -> Distribution
     fails Impossible | ImpossibleDistrict {
   spec amounts = result.districts.amounts
-  spec narrowed_terms = districts.map(each => each.narrowed_terms())
-  spec has_no_repeat = district.are_distinct(districts) and membership.are_distinct(districts)
+  spec narrowed_terms = request.narrowed_terms(districts)
 
   // Nobody is paid twice. Otherwise only an impossible request is refused, and for a true reason.
-  claim succeeds == (has_no_repeat and limits.can_share(fund, narrowed_terms))
-  claim district.are_distinct(districts) or fails Impossible.repeated_district(_)
-  claim has_no_repeat
-    or fails Impossible.repeated_district(_)
-    or fails Impossible.repeated_member(_)
-  claim if fails ImpossibleDistrict(refusal) {
-    any each in districts { refusal.is_true_of(each) }
-  }
-
-  claim if fails Impossible(refusal) {
-    match refusal {
-      :repeated_district(found) => found.is_first_in(districts.map(each => each.id))
-      :repeated_member(found) => membership.is_first_repeat(found, districts)
-      :repeated_recipient(_) | :floor_above_cap(_) => false
-      :fund_too_small(least) => fund < least and least == narrowed_terms.sum(each => each.floor)
-      :fund_too_large(most) => fund > most and most == narrowed_terms.sum(each => each.most())
-    }
-  }
+  claim succeeds == request.is_possible_among(fund, districts)
+  claim if fails Impossible(refusal) { request.is_right_refusal_among(refusal, fund, districts) }
+  claim if fails ImpossibleDistrict(refusal) { request.is_right_conflict(refusal, districts) }
 
   claim if succeeds {
     amounts.size == districts.size
@@ -252,14 +198,7 @@ pub fn divide_among_districts(fund: Coins, districts: [District]) -> Distributio
 
   // Each member's reason gives the amount that they got.
   claim if succeeds {
-    every at, each in districts {
-      paid = result.members[at]
-      every k, member in each.members {
-        every position: Size {
-          paid.explanation.reason(member, position).amount == paid.amounts[k]
-        }
-      }
-    }
+    every at, each in districts { reasons_give_the_amounts(result.members[at], each.members) }
   }
 
   // Each district's reason gives the amount that it got, and no limit that it doesn't have.
@@ -276,7 +215,7 @@ pub fn divide_among_districts(fund: Coins, districts: [District]) -> Distributio
   }
 
   var surveys = List.filled(districts.size, Survey.empty())
-  narrowed = survey_districts(districts, edit surveys)
+  narrowed = request.survey_districts(districts, edit surveys)
   upper = divide(fund, narrowed)
   var members = List.filled(districts.size, rounding.no_division())
   parallel.each_index(districts.size, at => {
@@ -299,28 +238,10 @@ pub fn divide_among_districts(fund: Coins, districts: [District]) -> Distributio
 // district's weight only matters if it's 0. This refuses just what `divide_among_districts` does.
 pub fn divide_at_national_rate(fund: Coins, districts: [District]) -> NationalDistribution
     fails Impossible | ImpossibleDistrict {
-  spec narrowed_terms = districts.map(each => each.narrowed_terms())
-  spec has_no_repeat = district.are_distinct(districts) and membership.are_distinct(districts)
-
   // Nobody is paid twice. Otherwise only an impossible request is refused, and for a true reason.
-  claim succeeds == (has_no_repeat and limits.can_share(fund, narrowed_terms))
-  claim district.are_distinct(districts) or fails Impossible.repeated_district(_)
-  claim has_no_repeat
-    or fails Impossible.repeated_district(_)
-    or fails Impossible.repeated_member(_)
-  claim if fails ImpossibleDistrict(refusal) {
-    any each in districts { refusal.is_true_of(each) }
-  }
-
-  claim if fails Impossible(refusal) {
-    match refusal {
-      :repeated_district(found) => found.is_first_in(districts.map(each => each.id))
-      :repeated_member(found) => membership.is_first_repeat(found, districts)
-      :repeated_recipient(_) | :floor_above_cap(_) => false
-      :fund_too_small(least) => fund < least and least == narrowed_terms.sum(each => each.floor)
-      :fund_too_large(most) => fund > most and most == narrowed_terms.sum(each => each.most())
-    }
-  }
+  claim succeeds == request.is_possible_among(fund, districts)
+  claim if fails Impossible(refusal) { request.is_right_refusal_among(refusal, fund, districts) }
+  claim if fails ImpossibleDistrict(refusal) { request.is_right_conflict(refusal, districts) }
 
   // The rate, the dues, the standings and the leftover coins all go by the rule.
   claim if succeeds { national_rule.is_national_rate(result.rate, fund, districts) }
@@ -348,14 +269,7 @@ pub fn divide_at_national_rate(fund: Coins, districts: [District]) -> NationalDi
 
   // Each member's reason gives the amount that they got.
   claim if succeeds {
-    every at, each in districts {
-      paid = result.members[at]
-      every k, member in each.members {
-        every position: Size {
-          paid.explanation.reason(member, position).amount == paid.amounts[k]
-        }
-      }
-    }
+    every at, each in districts { reasons_give_the_amounts(result.members[at], each.members) }
   }
 
   // Where someone lives costs them at most a coin, unless a district's limit applies.
@@ -373,7 +287,7 @@ pub fn divide_at_national_rate(fund: Coins, districts: [District]) -> NationalDi
   }
 
   var surveys = List.filled(districts.size, Survey.empty())
-  narrowed = survey_districts(districts, edit surveys)
+  narrowed = request.survey_districts(districts, edit surveys)
   capacity = limits.capacity_of(narrowed) catch _ { panic("narrowed limits never cross") }
   capacity.check(fund)
   answer = national.divide(fund, districts, edit surveys)
@@ -381,90 +295,23 @@ pub fn divide_at_national_rate(fund: Coins, districts: [District]) -> NationalDi
   answer
 }
 
-// Refuses a list that repeats someone, or that can't share the fund.
-fn survey_list(fund: Coins, recipients: [Recipient]) -> Survey fails Impossible {
-  claim succeeds == (rule.have_distinct_ids(recipients) and limits.can_share(fund, recipients))
-  claim rule.have_distinct_ids(recipients) or fails Impossible.repeated_recipient(_)
-  claim if fails Impossible(refusal) { refusal.is_true_of(fund, recipients) }
-  claim if succeeds { result.is_of(recipients) }
-
-  survey = Survey(recipients) catch e {
-    refuse_repeated_recipient(recipients, ascending.ids_ascend(recipients))
-    fail :floor_above_cap(e.recipient)
-  }
-
-  refuse_repeated_recipient(recipients, survey.ids_ascend)
-  survey.capacity.check(fund)
-  survey
+pub data Distribution {
+  districts: Division,
+  members: List<Division>,  // `members[k]` divides `districts.amounts[k]`.
+  terms: List<Recipient>,   // Each district's, with limits narrowed to what its members can share.
+  narrowings: List<Narrowing>,
 }
 
-// Refuses districts that no fund would suit, and otherwise returns their narrowed terms.
-fn survey_districts(districts: [District], edit surveys: [Survey]) -> List<Recipient>
-    fails Impossible | ImpossibleDistrict {
-  spec narrowed_terms = districts.map(each => each.narrowed_terms())
-  spec has_no_repeat = district.are_distinct(districts) and membership.are_distinct(districts)
+// Why the district at this position got what it did. Its own limits aren't enough to tell.
+pub fn Distribution.district_reason(self, position: Size) -> Reason {
+  require position < @terms.size, @narrowings.size == @terms.size
 
-  require surveys.size == districts.size
-  claim succeeds == (has_no_repeat and limits.are_uncrossed(narrowed_terms))
-  claim district.are_distinct(districts) or fails Impossible.repeated_district(_)
-  claim has_no_repeat
-    or fails Impossible.repeated_district(_)
-    or fails Impossible.repeated_member(_)
-  claim if fails ImpossibleDistrict(refusal) {
-    any each in districts { refusal.is_true_of(each) }
+  reason = @districts.explanation.reason(@terms[position], position)
+  is_members_limit = match reason.outcome {
+    :raised => @narrowings[position].raises_floor
+    :capped => @narrowings[position].lowers_cap
+    :exact | :rounded_down | :rounded_up => false
   }
 
-  claim if fails Impossible(refusal) {
-    match refusal {
-      :repeated_district(found) => found.is_first_in(districts.map(each => each.id))
-      :repeated_member(found) => membership.is_first_repeat(found, districts)
-      else => false
-    }
-  }
-
-  claim if succeeds {
-    result == narrowed_terms and every at, each in districts {
-      each.can_be_satisfied() and surveys[at].is_of(each.members)
-    }
-  }
-
-  if repeats.first_repeat(() => districts.map(each => each.id)) is some(found) {
-    fail Impossible.repeated_district(found)
-  }
-
-  narrowed = district.as_recipients(districts, edit surveys) catch refusal {
-    refuse_repeated_member(districts, districts.all(each => ascending.ids_ascend(each.members)))
-    fail refusal
-  }
-
-  refuse_repeated_member(districts, surveys.all(each => each.ids_ascend))
-  narrowed
-}
-
-// A repeat is reported before anything that a survey finds. But the survey runs first, since it
-// learns for next to nothing whether the identifiers ascend.
-fn refuse_repeated_recipient(recipients: [Recipient], ids_ascend: Bool) fails Impossible {
-  proved require if ids_ascend { rule.have_ascending_ids(recipients) }
-  claim succeeds == rule.have_distinct_ids(recipients)
-  claim succeeds
-    or (fails :repeated_recipient(found) and found.is_first_in(recipients.map(each => each.id)))
-
-  if ids_ascend { return }
-
-  found = repeats.first_repeat(() => parallel.map(recipients, each => each.id)) else return
-  fail :repeated_recipient(found)
-}
-
-fn refuse_repeated_member(districts: [District], each_ascends: Bool) fails Impossible {
-  proved require if each_ascends {
-    every each in districts { rule.have_ascending_ids(each.members) }
-  }
-
-  claim succeeds == membership.are_distinct(districts)
-  claim succeeds or (fails :repeated_member(found) and membership.is_first_repeat(found, districts))
-
-  if each_ascends and membership.follow_on(districts) { return }
-
-  found = membership.first_repeat(districts) else return
-  fail :repeated_member(found)
+  Reason { ..reason, is_members_limit }
 }

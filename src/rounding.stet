@@ -58,6 +58,17 @@ pub spec fn Division.keeps_the_rules(self, fund: Int, recipients: [Recipient]) -
     and rule.follow_the_queue(@amounts, recipients, @explanation.rate)
 }
 
+// Everyone's reason gives the amount that they got, whatever position it's asked with.
+pub spec fn reasons_give_the_amounts(paid: Division, recipients: [Recipient]) -> Bool {
+  paid.amounts.size == recipients.size and every at, each in recipients {
+    every position: Size {
+      if paid.explanation.reason(each, position) returns reason {
+        reason.amount == paid.amounts[at]
+      }
+    }
+  }
+}
+
 // Nothing, divided among nobody.
 pub fn no_division() -> Division {
   explanation = Explanation { rate: rate.zero, raised: 0, capped: 0, leftover: 0, cutoff: none }
