@@ -158,7 +158,10 @@ pub fn divide(
 ) -> ScreenedDivision fails TooManyLeftOut {
   require survey.capacity.least <= fund <= survey.capacity.most
   proved require survey.is_of(recipients), rule.have_distinct_ids(recipients)
-  claim if fails TooManyLeftOut(refusal) { refusal.is_true_of(fund, recipients, smallest_payment) }
+  claim if fails TooManyLeftOut(refusal) {
+    refusal.left_out > 0 and refusal.is_true_of(fund, recipients, smallest_payment)
+  }
+
   claim if succeeds { result.keeps_the_rules(fund, recipients, smallest_payment) }
 
   // Nobody can be left out, so one search will do.
@@ -175,7 +178,13 @@ pub fn divide(
 
   var paid = survey.divide(remaining, View { recipients, screen })
   proof paid.fairness_keeps_the_rules(remaining, screen.view_of(recipients))
+  spec rest = paid
   if floors > 0 { raise_to_floors(edit paid.amounts, recipients) }
+  prove every at, each in recipients {
+    paid.amounts[at] == rest.amounts[at] + screen.floor_if_out(each)
+  }
+
+  prove paid.amounts.sum() == fund
   explained(paid, smallest_payment, screen.first_rate, left_out)
 }
 

@@ -2,15 +2,22 @@ part of screened
 
 // Nobody who is left out gets more than their share, so the rest's rate is no lower than the first.
 proof fn the_rate_never_falls(fund: Coins, recipients: [Recipient], screen: Screen, rate: Rate) {
-  spec seen = screen.view_of(recipients)
+  spec floors = recipients.sum(each => screen.floor_if_out(each))
 
-  require is_common_rate(screen.first_rate, fund, recipients), rule.uses_up(rate, fund, seen)
+  require is_common_rate(screen.first_rate, fund, recipients)
+  require rule.uses_up(rate, fund - floors, screen.view_of(recipients))
 
   claim not rate.is_below(screen.first_rate)
 
+  sum_scaled(
+    recipients,
+    rate.weight,
+    each => screen.floor_if_out(each),
+    each => screen.floor_if_out(each) * rate.weight,
+  )
   sum_le(
     recipients,
-    each => limited_share(screen.terms_of(each), rate),
+    each => limited_share(screen.terms_of(each), rate) + screen.floor_if_out(each) * rate.weight,
     each => limited_share(each, rate),
   )
 }
