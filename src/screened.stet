@@ -10,7 +10,9 @@ import ./explanation { Explanation, Outcome }
 import ./queue { Priority }
 import ./rate { Multiplier, Rate, Share, compare_products }
 import ./rounding { Division }
-import ./rule { count_left_out, is_common_rate, is_left_out, limited_share, rounded_down }
+import ./rule {
+  count_left_out, is_common_rate, is_left_out, is_under_floor, limited_share, rounded_down,
+}
 import ./screen { Partition, Screen }
 import ./slices { read_ahead, slice_size }
 import ./terms { Coins, Recipient }
@@ -127,7 +129,13 @@ pub spec fn TooManyLeftOut.is_true_of(
   }
 }
 
-// Those who are left out have their floors, and the rest have divided what remains of the fund.
+spec fn is_raised_among_the_rest(recipient: Recipient, screen: Screen, rate: Rate) -> Bool {
+  is_under_floor(recipient, rate)
+    and not is_left_out(recipient, screen.first_rate, screen.smallest_payment)
+}
+
+// Those who are left out have their floors, and the rest have divided what remains of the fund. The
+// count of those raised follows from that, but callers' proofs need it said of the whole list.
 pub spec fn ScreenedDivision.keeps_the_rules(
   self,
   fund: Int,
@@ -139,8 +147,11 @@ pub spec fn ScreenedDivision.keeps_the_rules(
   screen.smallest_payment == smallest_payment
     and is_common_rate(screen.first_rate, fund, recipients)
     and @explanation.left_out == count_left_out(recipients, screen.first_rate, smallest_payment)
+    and @explanation.raised
+      == recipients.sum(each => Int(is_raised_among_the_rest(each, screen, @explanation.rate)))
     and @amounts.size == recipients.size
     and @amounts.sum() == fund
+    and (every at, each in recipients { each.floor <= @amounts[at] <= each.cap })
     and any rest: Division {
       rest.explanation == among_the_rest(@explanation)
         and rest.keeps_the_rules(fund - floors, screen.view_of(recipients))
@@ -168,6 +179,12 @@ pub fn divide(
   if smallest_payment == 0 {
     plain = survey.divide(fund, View(recipients))
     proof plain.fairness_keeps_the_rules(fund, recipients)
+    proof nobody_is_left_out_by_0(recipients, Screen(0, plain.explanation.rate))
+    proof only_the_rest_are_raised(
+      recipients,
+      Screen(0, plain.explanation.rate),
+      plain.explanation.rate,
+    )
     return explained(plain, smallest_payment, plain.explanation.rate, 0)
   }
 
@@ -178,6 +195,7 @@ pub fn divide(
 
   var paid = survey.divide(remaining, View { recipients, screen })
   proof paid.fairness_keeps_the_rules(remaining, screen.view_of(recipients))
+  proof only_the_rest_are_raised(recipients, screen, paid.explanation.rate)
   spec rest = paid
   if floors > 0 { raise_to_floors(edit paid.amounts, recipients) }
   prove every at, each in recipients {

@@ -42,6 +42,12 @@ pub fn pay_at_least(fund: apportion.Coins, roll: [Recipient], smallest: apportio
     }
   }
 
+  claim if succeeds {
+    result.explanation.raised + result.explanation.left_out <= roll.size
+  }
+
+  claim if fails apportion.TooManyLeftOut(refusal) { refusal.most < fund }
+
   apportion.divide_with_smallest_payment(fund, roll, smallest)
 }
 
@@ -70,7 +76,17 @@ pub fn pay_all(fund: apportion.Coins, districts: [apportion.District]) -> apport
     }
   }
 
+  claim districts.all_distinct(each => each.id) or fails apportion.Impossible.repeated_district(_)
   claim if succeeds { districts.all_distinct(each => each.id) }
+  claim if fails apportion.Impossible.fund_too_small(least) { fund < least }
+  claim if succeeds {
+    every at, each in districts {
+      paid = result.members[at]
+      every k, member in each.members {
+        paid.explanation.reason(member, k).amount == paid.amounts[k]
+      }
+    }
+  }
 
   apportion.divide_among_districts(fund, districts)
 }

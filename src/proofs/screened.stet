@@ -1,5 +1,17 @@
 part of screened
 
+proof fn only_the_rest_are_raised(recipients: [Recipient], screen: Screen, rate: Rate) {
+  claim screen.view_of(recipients).sum(each => Int(is_under_floor(each, rate)))
+    == recipients.sum(each => Int(is_raised_among_the_rest(each, screen, rate)))
+}
+
+proof fn nobody_is_left_out_by_0(recipients: [Recipient], screen: Screen) {
+  require screen.smallest_payment == 0
+  claim screen.view_of(recipients) == recipients
+  claim count_left_out(recipients, screen.first_rate, 0) == 0
+  claim recipients.sum(each => screen.floor_if_out(each)) == 0
+}
+
 // Nobody who is left out gets more than their share, so the rest's rate is no lower than the first.
 proof fn the_rate_never_falls(fund: Coins, recipients: [Recipient], screen: Screen, rate: Rate) {
   spec floors = recipients.sum(each => screen.floor_if_out(each))
