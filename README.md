@@ -194,7 +194,7 @@ adds about 0.2 s and 0.4 GB, whatever the identifiers and their order.
 
 Those are with AVX-512, and take longer without it. Refusing 50 million for a repeat takes up to
 0.8 s, and a list of five takes 0.5 us, or 0.8 if it's scattered. To repeat the first two rows, run
-`stet build bench/national.stet -o tmp/national && tmp/national 50000000`, with `ascending` after it
+`stet build bench/pension_office.stet -o tmp/pension_office && tmp/pension_office 50000000`, with `ascending` after it
 for that column. For the rest do the same with bench/main.stet.
 
 Any fund among 50 million, as one list or in 400 districts, peaks under 3 GB. The recipients take 1.6
@@ -331,6 +331,6 @@ These are only tested:
 - That an ordinary roll takes the packed code, and that ascending identifiers are seen to ascend.
 
 The tests compare amounts and explanations with a model that sorts and uses unbounded integers.
-test/threads.sh also audits lists of 20 million, and test/national.sh compares 60 divisions of 50
+test/threads.sh also audits lists of 20 million, and test/pension_office.sh compares 60 divisions of 50
 million with checksums from before there was any packed code. test/import.sh releases a program that
 imports the package and relies on its claims.

@@ -3,7 +3,7 @@
 
 import apportion { District, Recipient }
 import random { Rng }
-import ./audit { checksum }
+import ../test/support/audit { checksum }
 
 type Shape =
   | varied     // Floors and caps both bind, in no pattern.

@@ -3,7 +3,8 @@
 
 import apportion { District, Recipient, Standing }
 import random { Rng }
-import ./audit
+import ../test/support/audit
+import ../test/support/shapes
 
 type Shape =
   | pensions
@@ -53,10 +54,14 @@ fn main() -> u8 {
     return 2
   }
 
-  step = if Env.args() is [_, "ascending"] { 7 } else { 5_562_305_899 }
+  is_ascending = Env.args() is [_, "ascending"]
   for shape in Shape.all {
     var rng = random.new(1)
-    roll = List.filled_by(count, at => shape.recipient(at * step % 9_000_000_000, edit rng))
+    roll = List.filled_by(count, at => {
+      id = if is_ascending { shapes.ascending_id(at) } else { shapes.scattered_id(at) }
+      shape.recipient(id, edit rng)
+    })
+
     for district_size in [count / 20, count / 400, 1000, 100, 10] {
       districts = cut_up(roll, district_size, edit rng)
       time_both_calls(

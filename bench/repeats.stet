@@ -2,6 +2,7 @@
 // times, and prints what became of each request, so that runs can be compared.
 
 import apportion { District, Recipient }
+import ../test/support/shapes
 
 const district_count = 400
 
@@ -9,8 +10,8 @@ type Numbering = scattered | ascending | descending | high_bits
 
 fn Numbering.id(self, at: Int) -> Int {
   match self {
-    :scattered => 1_000_000_000 + at * 5_562_305_899 % 9_000_000_000
-    :ascending => 1_000_000_000 + 7 * at
+    :scattered => shapes.scattered_id(at)
+    :ascending => shapes.ascending_id(at)
     :descending => Int.max_value() - at
     :high_bits => (at * 123_456_789 % (1 << 27) - (1 << 26)) * (1 << 37)
   }

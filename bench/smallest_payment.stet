@@ -3,9 +3,9 @@
 
 import apportion { Coins, Recipient, TooManyLeftOut }
 import random { Rng }
-import ./audit { Bar }
-import ./memory
-import ./shapes
+import ../test/support/audit { Bar }
+import ../test/support/peak
+import ../test/support/shapes
 
 // One in ten is left out, and identifiers decide the two leftover coins.
 fn pay_two_weights(floor: Coins) {
@@ -15,7 +15,7 @@ fn pay_two_weights(floor: Coins) {
 
   start = Clock.monotonic()
   paid = apportion.divide_with_smallest_payment(45_000_000_002 + 5_000_000 * floor, roll, 100)
-  memory.check_peak("two weights, and a floor of {floor}", start, roll.size)
+  peak.check("two weights, and a floor of {floor}", start, roll.size)
 
   if paid.explanation.left_out != 5_000_000 { fail audit.Fault.wrong_count }
   for id, amount in paid.amounts {
@@ -35,7 +35,7 @@ fn pay(name: Str, fund: Int, roll: [Recipient], bar: Bar) -> u64 {
   }
 
   if roll.size >= 1_000_000 {
-    memory.check_peak("{name}, with {paid.explanation.left_out} left out", start, roll.size)
+    peak.check("{name}, with {paid.explanation.left_out} left out", start, roll.size)
   }
 
   sum = audit.checksum(0, paid.amounts)
@@ -73,7 +73,7 @@ fn pay_an_odd_list(count: Size, seed: Int) -> u64 {
 fn pay_a_crowd(count: Size, seed: Int) -> u64 {
   var rng = random.new(seed)
   one_in = rng.between(12, 20)
-  (roll, fund) = memory.crowd(one_in, count, edit rng)
+  (roll, fund) = shapes.crowd(one_in, count, edit rng)
   pay("crowd of 1 in {one_in}", fund, roll, draw_bar(fund, roll, edit rng))
 }
 
@@ -83,7 +83,7 @@ fn pay_a_supplement(count: Size, is_ascending: Bool) -> u64 {
   for scale in [1, 1 << 30] {
     var rng = random.new(1)
     roll = List.filled_by(count, at => Recipient {
-      id: if is_ascending { at } else { at * 5_562_305_899 % 9_000_000_000 },
+      id: if is_ascending { shapes.ascending_id(at) } else { shapes.scattered_id(at) },
       weight: rng.between(1, 160_000) * scale,
       cap: rng.between(1000, 3000),
     })

@@ -6,7 +6,7 @@ set -e
 work=$(mktemp -d)
 trap 'rm -r "$work"' EXIT
 
-for bench in main national national_rate; do
+for bench in main pension_office national_rate; do
   stet build "bench/$bench.stet" -o "$work/$bench"
   STET_CORES=1 "$work/$bench" 1000003 > "$work/one"
   for cores in 2 3 8; do

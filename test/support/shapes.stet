@@ -1,9 +1,15 @@
-// Draws oddly shaped lists, and funds that are awkward for them.
+// Numbers rolls, and draws oddly shaped lists and funds that are awkward for them.
 
 import apportion { District, Recipient }
 import random { Rng }
 
 const top = Int.max_value()
+
+// Ten-digit identifiers in no order. The multiplier has no factor in common with the modulus, so
+// none is repeated.
+pub fn scattered_id(at: Int) -> Int { 1_000_000_000 + at * 5_562_305_899 % 9_000_000_000 }
+
+pub fn ascending_id(at: Int) -> Int { 1_000_000_000 + 7 * at }
 
 type Pattern = constant | uniform | every_magnitude | two_values | rising | few_outliers | close
 
@@ -101,4 +107,21 @@ pub fn odd_districts(
   }
 
   districts
+}
+
+// Some part of the roll meets a limit at or near the common rate. They may be listed together or
+// spread out, and their numbers may be too wide to pack. Returns the roll and its fund.
+pub fn crowd(one_in: Int, count: Size, edit rng: Rng) -> (List<Recipient>, Int) {
+  (is_together, is_at_floor) = (rng.chance(0.5), rng.chance(0.5))
+  (scale, spread) = (1 << (30 * rng.below(2)), 1 << (4 * rng.below(3)))
+  roll = List.filled_by(count, at => {
+    due = rng.between(100_000, 900_000)
+    limit = due + rng.below(spread) - spread / 2
+    free = Recipient { id: scattered_id(at), weight: due * scale, cap: 1_000_000 }
+    if not (if is_together { at < count / one_in } else { at % one_in == 0 }) { return free }
+    if is_at_floor { Recipient { ..free, floor: limit } } else { Recipient { ..free, cap: limit } }
+  })
+
+  fund = roll.sum(each => (each.weight / scale).clamp(each.floor, each.cap))
+  (roll, fund + if is_at_floor { 1 } else { -1 })
 }

@@ -4,31 +4,16 @@
 
 import apportion { District, Recipient }
 import random { Rng }
-import unix
-import ./audit
-import ./shapes
-
-// These make 3 GB for 50 million. The allocator keeps some freed memory, whatever the roll's size.
-const max_bytes_each = 58
-const spare_bytes = 100_000_000
+import ../support/audit
+import ../support/peak
+import ../support/shapes
 
 const district_count = 400
-
-data TooMuchMemory { megabytes: Int }
-
-pub fn check_peak(name: Str, start: MonotonicTime, count: Size) {
-  time = Clock.monotonic() - start
-  :ok(_, _, peak) = Process.resource_usage() else panic("the peak memory isn't known")
-  Log.line("{name}: {time.ms()} ms, and the peak so far is {peak / 1_000_000} MB")
-  if peak >= max_bytes_each * count + spare_bytes {
-    fail TooMuchMemory { megabytes: peak / 1_000_000 }
-  }
-}
 
 fn pay_list(name: Str, fund: Int, roll: [Recipient]) -> List<Int> {
   start = Clock.monotonic()
   division = apportion.divide(fund, roll)
-  check_peak("{name}, fund {fund}", start, roll.size)
+  peak.check("{name}, fund {fund}", start, roll.size)
   audit.check(fund, roll, division)
   division.amounts
 }
@@ -41,14 +26,14 @@ fn pay_districts(name: Str, fund: Int, roll: [Recipient]) {
 
   start = Clock.monotonic()
   distribution = apportion.divide_among_districts(fund, districts)
-  check_peak("{name}, fund {fund}, in districts", start, roll.size)
+  peak.check("{name}, fund {fund}, in districts", start, roll.size)
   audit.check_districts(fund, districts, distribution)
 }
 
 fn pay_national_rate(name: Str, fund: Int, districts: [District]) {
   start = Clock.monotonic()
   paid = apportion.divide_at_national_rate(fund, districts)
-  check_peak(
+  peak.check(
     "{name}, fund {fund}, at a national rate",
     start,
     districts.sum(each => each.members.size),
@@ -65,13 +50,11 @@ fn pay_every_way(name: Str, funds: [Int], roll: [Recipient]) {
   }
 }
 
-fn scattered_id(at: Int) -> Int { 1_000_000_000 + at * 5_562_305_899 % 9_000_000_000 }
-
 // Everyone reaches their cap at a rate of 1.
 fn pay_arrears(count: Size) {
   roll = List.filled_by(count, at => {
     owed = 1000 + at * 7919 % 19_001
-    Recipient { id: scattered_id(at), weight: owed, cap: owed }
+    Recipient { id: shapes.scattered_id(at), weight: owed, cap: owed }
   })
 
   total = roll.sum(each => each.cap)
@@ -80,7 +63,7 @@ fn pay_arrears(count: Size) {
 
 fn pay_a_coin_from_the_limits(count: Size) {
   roll = List.filled_by(count, at => {
-    Recipient { id: 1_000_000_000 + 7 * at, weight: 1, floor: 2500, cap: 20_000 }
+    Recipient { id: shapes.ascending_id(at), weight: 1, floor: 2500, cap: 20_000 }
   })
 
   for (usual, odd_one, extra) in [(2500, 0, 1), (20_000, count - 1, -1)] {
@@ -93,26 +76,9 @@ fn pay_a_coin_from_the_limits(count: Size) {
   }
 }
 
-// Some part of the roll meets a limit at or near the common rate. They may be listed together or
-// spread out, and their numbers may be too wide to pack. Returns the roll and its fund.
-pub fn crowd(one_in: Int, count: Size, edit rng: Rng) -> (List<Recipient>, Int) {
-  (is_together, is_at_floor) = (rng.chance(0.5), rng.chance(0.5))
-  (scale, spread) = (1 << (30 * rng.below(2)), 1 << (4 * rng.below(3)))
-  roll = List.filled_by(count, at => {
-    due = rng.between(100_000, 900_000)
-    limit = due + rng.below(spread) - spread / 2
-    free = Recipient { id: scattered_id(at), weight: due * scale, cap: 1_000_000 }
-    if not (if is_together { at < count / one_in } else { at % one_in == 0 }) { return free }
-    if is_at_floor { Recipient { ..free, floor: limit } } else { Recipient { ..free, cap: limit } }
-  })
-
-  fund = roll.sum(each => (each.weight / scale).clamp(each.floor, each.cap))
-  (roll, fund + if is_at_floor { 1 } else { -1 })
-}
-
 fn pay_a_crowd(count: Size, edit rng: Rng) {
   one_in = rng.between(1, rng.between(1, 24))
-  (roll, fund) = crowd(one_in, count, edit rng)
+  (roll, fund) = shapes.crowd(one_in, count, edit rng)
   pay_every_way("crowd of 1 in {one_in}", [fund], roll)
 }
 

@@ -2,8 +2,8 @@
 // capped and a quarter raised. It fails unless every amount and the peak memory are right.
 
 import apportion { District, Recipient }
-import ./audit
-import ./memory
+import ../support/audit
+import ../support/peak
 
 const district_count = 400
 const district_size = 125_000
@@ -23,7 +23,7 @@ fn main() {
 
   start = Clock.monotonic()
   paid = apportion.divide_at_national_rate(4_625_000_003, districts)
-  memory.check_peak("limited districts", start, roll.size)
+  peak.check("limited districts", start, roll.size)
 
   for at, district in districts {
     usual = [50, 120, 100, 100][at % 4]

@@ -1,9 +1,10 @@
-// Times a pension office's load: ten funds, each divided over a national roll as one list, among
+// Times a pension office's load: ten funds, each divided over its whole roll as one list, among
 // districts and among towns. It logs the times, and prints checksums so that runs can be compared.
 
 import apportion { District, Division, Recipient }
 import random { Rng }
-import ./audit
+import ../test/support/audit
+import ../test/support/shapes
 
 const fund_count = 10
 const district_count = 400
@@ -15,8 +16,7 @@ data Run { time: Duration, checksum: u64 }
 
 fn pensioner(weighting: Weighting, number: Int, edit rng: Rng) -> Recipient {
   Recipient {
-    // The multiplier has no factor in common with the modulus, so no identifier is repeated.
-    id: 1_000_000_000 + number * 5_562_305_899 % 9_000_000_000,
+    id: shapes.scattered_id(number),
     weight: if weighting is :months { rng.between(60, 540) } else { rng.between(30_000, 330_000) },
     floor: if rng.below(5) == 0 { 8000 } else { 2500 },
     cap: if rng.below(3) == 0 { rng.between(8000, 20_000) } else { 20_000 },
@@ -96,7 +96,7 @@ fn time_districts(roll: [Recipient], sizes: [Int]) -> Run {
 fn main() -> u8 {
   count = Env.args().first()?.to_int() else 0
   if count < 10_000 {
-    Log.line("usage: national COUNT [ascending], with a COUNT of at least 10000")
+    Log.line("usage: pension_office COUNT [ascending], with a COUNT of at least 10000")
     return 2
   }
 
@@ -104,7 +104,7 @@ fn main() -> u8 {
     var rng = random.new(1)
     var roll = List.filled_by(count, number => pensioner(weighting, number, edit rng))
     if Env.args() is [_, "ascending"] {
-      for number, edit each in roll { each.id = 1_000_000_000 + 7 * number }
+      for number, edit each in roll { each.id = shapes.ascending_id(number) }
     }
 
     for layout in Layout.all {

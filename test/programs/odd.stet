@@ -4,8 +4,8 @@
 
 import apportion { Recipient }
 import random
-import ./audit
-import ./shapes
+import ../support/audit
+import ../support/shapes
 
 const list_count = 1000
 
