@@ -95,7 +95,8 @@ pub fn check_screened(fund: Int, recipients: [Recipient], bar: Bar, take paid: S
 pub fn check_refusal(fund: Int, recipients: [Recipient], bar: Bar, refusal: TooManyLeftOut)
     fails Fault {
   most = recipients.sum(each => i128(if bar.leaves_out(each) { 0 } else { each.most() }))
-  if refusal.most != most or most >= fund { fail :wrong_total }
+  floors = recipients.sum(each => if bar.leaves_out(each) { each.floor } else { 0 })
+  if refusal.most != most or most >= fund - floors { fail :wrong_total }
   if refusal.left_out != recipients.count(each => bar.leaves_out(each)) { fail :wrong_count }
 }
 

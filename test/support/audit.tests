@@ -55,3 +55,13 @@ test "the audit of a smallest payment notices each kind of wrong answer" {
   expect check_refusal(100, roll, high, TooManyLeftOut { left_out: 3, most: 0 }) fails :wrong_count
   expect check_refusal(100, roll, bar, TooManyLeftOut { left_out: 1, most: 0 }) fails :wrong_total
 }
+
+test "the audit notices a refusal of a fund that the rest can take, less the others' floors" {
+  roll = [Recipient { id: 1, weight: 1, floor: 5 }, Recipient { id: 2, weight: 9, cap: 95 }]
+  refusal = TooManyLeftOut { left_out: 1, most: 95 }
+  bar = Bar { smallest_payment: 20, first_rate: Rate { coins: 10, weight: 1 } }
+  expect check_refusal(100, roll, bar, refusal) fails :wrong_total
+
+  higher = Bar { ..bar, first_rate: Rate { coins: 101, weight: 10 } }
+  expect check_refusal(101, roll, higher, refusal) succeeds
+}
