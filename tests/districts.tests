@@ -125,6 +125,22 @@ test "each district is divided as the model says, whatever its neighbors' number
   }
 }
 
+test "the order of districts and members changes no amount" (
+  kind: samples.Kind,
+  count: u8,
+  seed: Int,
+) {
+  var rng = random.new(seed)
+  roll = samples.recipients(kind, count, edit rng)
+  districts = samples.districts(roll, rng.between(1, 40), edit rng)
+  fund = samples.possible_district_fund(districts, edit rng)
+
+  rolls = districts.map(each => each.members.reversed())
+  backward = List.filled_by(rolls.size, at => District { ..districts[at], members: rolls[at] })
+  expect members_amounts(fund, backward.reversed()).flatten()
+    == members_amounts(fund, districts).flatten().reversed()
+}
+
 // The claims say nothing about a call that panics, as one would if a total overflowed.
 test "districts with any numbers are paid, from the least that they can take to the most" (
   kinds: [samples.Kind; 3],
