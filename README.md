@@ -1,11 +1,14 @@
 # apportion
 
-A Stet package that divides a fund exactly among tens of millions of recipients, by weight and
-within each one's floor and cap. It uses every core, and takes the list in any order.
+This Stet package divides a fund exactly among recipients, by weight and within each one's floor and
+cap. It's for jobs such as sharing a supplement among a country's pensioners, where every coin has
+to be accounted for and everyone can ask why they got what they did. It handles tens of millions of
+recipients, in any order, and uses every core.
 
-Add it to a project with `stet add DIR office/apportion`, where DIR is this folder. That project's
-first `stet prove` or release proves part of the package again, which takes up to 2 minutes on
-4 cores.
+## Dividing a fund
+Add the package to a project with `stet add DIR office/apportion`, where DIR is this folder. That
+project's first `stet prove` or release proves part of the package again, which has taken up to 2
+minutes. Then put this in src/main.stet, and run it with `stet run src/main.stet`.
 
 ```stet
 import office/apportion { Recipient }
@@ -20,317 +23,179 @@ fn main() {
 
   division = apportion.divide(100, recipients)
   Console.print("{division.amounts}")
-  Console.print("{division.explanation.reason(recipients[2], 2)}")
+  for position, recipient in recipients {
+    Console.print("{recipient.id} gets {division.explanation.reason(recipient, position)}")
+  }
 }
 ```
 
-    [20, 21, 29, 30]
-    29, from a share of 28 + 4/7, rounded up
+```text
+[20, 21, 29, 30]
+1 gets 20, from a share of 7 + 1/7, raised to the floor
+2 gets 21, from a share of 21 + 3/7, rounded down
+3 gets 29, from a share of 28 + 4/7, rounded up
+4 gets 30, from a share of 64 + 2/7, held to the cap
+```
 
-demo/main.stet does the same with districts: `stet build demo/main.stet -o tmp/demo && tmp/demo`.
+Someone's *limited share* is their weight times a common rate, raised to their floor or held to
+their cap. The rate is the lowest at which the limited shares add up to the fund, and here it's
+50/7. The shares are rounded down, and the coins that are left go one each to the largest
+remainders. A tie goes to the lower identifier. Someone of weight 0 gets just their floor.
 
-## The rule
-A recipient's share is their weight times a common rate, raised to their floor or held to their cap.
-The rate is the lowest at which those shares add up to the fund. Shares are rounded down, and the
-coins that are left go one each to the largest remainders. A tie goes to the lower identifier.
+The amounts are in the list's order. The explanation has the rate, how many were raised or capped,
+how many coins were left over and who got the last of them. It works out a reason in constant time.
 
-Coins and weights are any Int that isn't negative. `Coins.of(n)` and `Weight.of(n)` test a number
-from outside, and a negative one that's used without them panics. Someone of weight 0 gets just their
-floor, and a district of weight 0 just the least that it and its members need. A district's weight is
-whatever the caller gives it.
-
-| Call | What it returns |
+## Which call to choose
+| Call | Choose it when |
 |-|-|
-| `divide(fund, recipients)` | A `Division`, with the `amounts` in the list's order, and an `explanation`: the rate as an exact fraction, how many were raised or capped, the leftover coins, and who got the last. |
-| `explanation.reason(recipient, position)` | One recipient's amount, their exact share, and what was done to it, in constant time. It's the same at any position, in all four calls. It can't notice a stranger or altered terms, so pass the identifier and terms from the list that was divided. |
-| `divide_with_smallest_payment(fund, recipients, smallest_payment)` | A `ScreenedDivision`, with `amounts` and an `explanation` like a Division's, in which those whose share is too small get only their floors. |
-| `divide_among_districts(fund, districts)` | A `Distribution`, with a Division among the `districts`, and one for each district's `members`. A district is held within its own limits, and within what its members can share. |
-| `distribution.district_reason(position)` | A district's reason. It goes by `distribution.terms`, which has those narrowed limits. A district's own would give a wrong answer. |
-| `divide_at_national_rate(fund, districts)` | A `NationalDistribution`, with the national `rate`, an `Allotment` for each of the `districts`, and a Division for each district's `members`. |
+| `divide(fund, recipients)` | You have one list. |
+| `divide_with_smallest_payment(fund, recipients, smallest_payment)` | You have one list, and some payments would be too small to send. |
+| `divide_among_districts(fund, districts)` | Each district's weight should decide its amount, so that each has a rate of its own. |
+| `divide_at_national_rate(fund, districts)` | The same terms should get the same amount in every district, but districts have floors or caps to keep. |
 
-A request that can't be met fails with `Impossible`, `ImpossibleDistrict` or `TooManyLeftOut`, which
-say why.
+**With a smallest payment,** anyone whose exact limited share in `divide` would be under that
+payment is left out, and gets just their floor. The fund, less those floors, is divided among the
+rest. That's done once, so nobody comes back in at the new rate. The explanation also has the
+`first_rate`, and how many were `left_out`.
 
-If a district's members set a limit that's strictly tighter than its own, and it's held to that, its
-reason ends "held to what its members can take" or "raised to what its members need", and has
-`is_members_limit`. Its `outcome` is still `:capped` or `:raised`, and it's counted as that.
-`distribution.narrowings` says which of each district's limits are its members'. An explanation says
-that the last leftover coin went "to identifier 1", which among districts is a district's.
+**Among districts,** the fund is divided among the districts, and then each one's amount among its
+members. A `District` has a recipient's terms and its `members`. Its weight is whatever you give it,
+and its limits are narrowed to what its members can share. The answer has a division for the
+`districts`, and one for each district's `members`. demo/main.stet is an example.
 
-## A smallest payment
-`divide_with_smallest_payment` leaves out payments that are too small to send. It works out each
-limited share exactly, as `divide` would before rounding. Anyone whose share is less than the smallest
-payment is left out, and gets exactly their floor, or 0 if they have none. The fund, less those
-floors, is divided among the rest. That's done once, so nobody comes back in at the new rate.
+**At a national rate,** a district's *due* is the exact total of its members' limited shares. The
+rate is the lowest at which the dues, each held within its district's limits, add up to the fund. A
+district that's *raised* to its floor or *capped* divides that limit as one list. The others are
+*free*: their members are paid at the national rate, and share one queue for the leftover coins as
+far as their districts' limits allow. The answer has the `rate`, a division for each district's
+`members`, and for each of the `districts` its `amount`, `due`, `standing` and `rate`. If no
+district has a limit or weight 0, `divide` pays the same and is faster.
 
-A smallest payment never overrides a floor, but a floor guarantees only itself. So a floor is the
-only payment that can be under the smallest.
+In both calls for districts, one of weight 0 gets just the least that it and its members need.
 
-```stet
-pub fn pay_at_least_ten() {
-  recipients = [1, 2, 3, 4].map(id => Recipient { id, weight: id })
-  paid = apportion.divide_with_smallest_payment(99, recipients, 10)
-  why = paid.explanation
+## Refusals
+A request that can't be met fails with a value that says why, and prints as a sentence.
+- `Impossible` means that an identifier is repeated, someone's floor is above their cap, or the fund
+  is too small or too large. A repeat is reported before anything else.
+- `ImpossibleDistrict` names a district that no fund could satisfy.
+- `TooManyLeftOut` means that the rest can't take the fund less the floors of those left out. It has
+  how many were `left_out`, and the `most` that the rest can take, which doesn't include those
+  floors.
 
-  Console.print("{paid.amounts}")
-  Console.print("{why.left_out} left out, so the rate went from {why.first_rate} to {why.rate}")
-  for at in 0..2 { Console.print("{why.reason(recipients[at], at)}") }
-}
-```
-
-    [0, 22, 33, 44]
-    1 left out, so the rate went from 99/10 to 11
-    0, from a share of 9 + 9/10, left out by the smallest payment
-    22, from a share of 22, paid exactly
-
-The explanation's `rate`, `raised`, `capped`, `leftover` and `cutoff` are those of the division
-among the rest, so nobody who was left out counts as raised or capped. The cutoff's position is in
-the whole list. `reason` takes constant time. For someone who was left out, its `outcome` is none
-and its `share` is their weight times the `first_rate`. If they have a floor above 0, it ends "left
-out by the smallest payment, and paid only the floor".
-
-Whatever `divide` refuses is refused in the same way. If the rest can't take the fund less those
-floors, the call fails with `TooManyLeftOut`. That has how many were `left_out`, and the `most` that
-the rest can take, which doesn't include those floors.
-
-**That `most` holds only for the fund that was asked.** A smaller fund can leave out more people, so
-a fund of `most` may be refused too. A larger fund or a lower smallest payment may succeed.
-
-A smallest payment of 0 gives `divide`'s answer, as fast.
-
-## One national rate
-Choose `divide_at_national_rate` when the same terms should get the same amount in every district,
-but districts have floors or caps to keep. Choose `divide_among_districts` when a district's weight
-should decide its amount, so that each has a rate of its own. The two take the same request, and
-give the same refusals. If no district has a limit or weight 0, `divide` pays what a national rate
-would, and is faster.
-
-```stet
-pub fn pay_three_districts() {
-  coast = [Recipient { id: 1, weight: 1 }, Recipient { id: 2, weight: 1 }]
-  hills = [Recipient { id: 3, weight: 1 }, Recipient { id: 4, weight: 1, cap: 20 }]
-  plain = [Recipient { id: 5, weight: 1 }, Recipient { id: 6, weight: 2 }]
-  paid = apportion.divide_at_national_rate(120, [
-    apportion.District { id: 1, weight: 1, cap: 21, members: coast },
-    apportion.District { id: 2, weight: 1, floor: 50, members: hills },
-    apportion.District { id: 3, weight: 1, members: plain },
-  ])
-
-  Console.print("{paid.rate}: {paid.members.map(division => division.amounts)}")
-  for allotment in paid.districts { Console.print("{allotment}") }
-  Console.print("{paid.members[2].explanation.reason(plain[1], 1)}")
-}
-```
-
-    49/3: [[11, 10], [30, 20], [16, 33]]
-    21, from a due of 32 + 2/3, capped, paid at a rate of 21/2
-    50, from a due of 32 + 2/3, raised, paid at a rate of 30
-    49, from a due of 49, free, paid at a rate of 49/3
-    33, from a share of 32 + 2/3, rounded up
-
-A district's *due* is the exact total of its members' limited shares. The national rate is the lowest
-at which the dues, each held within its district's floor and cap, add up to the fund. A district's
-weight only matters if it's 0, and then the least that it and its members need counts as its cap.
-
-An `Allotment` has the district's `amount`, its `due` at the national rate, its `standing`, and the
-`rate` at which its members were paid. A `Due` is `whole` coins, and `remainder` over `divisor`.
-
-| Standing | Its due is | What it gets |
-|-|-|-|
-| `:raised` | below its floor | Its floor, which its members divide as one list, at their own rate. |
-| `:capped` | above its cap | Its cap, in the same way. |
-| `:free` | within its limits, or equal to one | Whatever its members get at the national rate, which differs from its due by under a coin per member. |
-
-The free districts' members form one queue for the leftover coins, and get at most one each. A
-district that rounding down left below its floor first gets what it lacks, for its earliest members.
-The other coins go down the queue, passing over anyone whose district has reached its cap. Each
-district's `explanation` counts only its own members, and names the last of them to get a coin.
-
-**Where identifiers are issued by district, the same districts win every tie,** and those coins add
-up. Say that two districts each have a million members of weight 1, numbered in order, and share
-201,000,000. Each is due 100,500,000, but the first gets 101,000,000 and the second 100,000,000.
-
-## Repeats
 An identifier is any Int, and names one person in the whole request. Districts have their own, so a
-district and a person may share a number. A request with a repeat fails with one of these cases of
-`Impossible`, whatever its terms and its fund:
+district and a person may share a number.
 
-| Case | Its text |
-|-|-|
-| `:repeated_district(Repeat)` | district 4 is listed twice, at positions 0 and 1 |
-| `:repeated_member(MemberRepeat)` | recipient 7 is listed twice, at position 0 of district 1 and position 1 of district 2 |
-| `:repeated_recipient(Repeat)`, from `divide` | recipient 7 is listed twice, at positions 0 and 2 |
+## Before you pay
+- **A larger fund can pay someone a coin less.** Weights of 6, 6 and 2 share 10 as 4, 4 and 2, but
+  they share 11 as 5, 5 and 1.
+- **A negative fund, weight or limit panics.** Test a number from outside with `Coins.of(n)` or
+  `Weight.of(n)`.
+- **`reason` can't notice a stranger or altered terms,** so pass the recipient from the list that
+  was divided. The position that you pass makes no difference.
+- **Ask for a district's reason with `distribution.district_reason(position)`.** That goes by the
+  narrowed limits in `distribution.terms`, and the district's own would give a wrong answer. If its
+  members' limit held it, the outcome is still `:raised` or `:capped`, but the reason has
+  `is_members_limit` and says so in its words.
+- **Only their caps limit what the rest gain from a smallest payment,** so look at `left_out`. One
+  weight of 100 and ten of 99 share 1,090 almost evenly, but with a smallest payment of 100 the
+  first gets it all.
+- **A floor can be under the smallest payment,** and is paid anyway. No other payment can be.
+- **A refusal's `most` holds only for the fund that was asked.** A smaller fund can leave out more
+  people, so a fund of `most` may be refused too. A larger fund or a lower smallest payment may
+  succeed.
+- **A free district can differ from its due by nearly a coin a member.** Where identifiers are
+  issued by district, the same districts win every tie. If two districts each have a million members
+  of weight 1, numbered in order, and share 201,000,000, the first gets 101,000,000 and the second
+  100,000,000.
 
-Each has the `id` and two places. `second` is the first entry, in reading order, whose identifier has
-already appeared, and `first` is where it did. A `Repeat`'s places are positions, counted from 0. A
-`MemberRepeat`'s are each a `Place`, with the `district`'s identifier and a `position` in it. A
-repeated district is reported first, then a repeated person, and only then any other refusal.
+## Speed and memory
+**These times are measurements, and not limits.** Another machine or another roll can take longer.
+They're for one fund among 50 million, on 4 cores with AVX-512.
 
-## Speed
-If every weight is under 2^24 and every floor under 2^20, one pass packs each recipient into the
-word that will hold their amount, and the rest is done on those words, in vector lanes. Caps can be
-any size, as long as no share whose cap is 2^20 or more gets that far. Any other list takes the wide
-code, which works on the recipients themselves in 128-bit integers. The two give the same answers,
-and each district goes its own way.
+| Request | Ascending identifiers | Scattered | Program in bench/ |
+|-|-:|-:|-|
+| A pension roll, as one list or in 400 districts | 0.1 s | 0.5 s | pension_office.stet |
+| A roll in districts of 100 | 0.4 s | 0.7 s | main.stet |
+| Identical terms, so that identifiers decide every coin | 0.5 s | 0.8 s | main.stet |
+| Weights up to 2^63 | 0.8 s | 1.1 s | main.stet |
+| A smallest payment that leaves out 6% | 0.2 s | 0.6 s | smallest_payment.stet |
+| A national rate in 400 districts | 2.0 s | 2.3 s | national_rate.stet |
+| A national rate in 5 million districts | 6.8 s | 7.0 s | national_rate.stet |
 
-Samples and Newton's method suggest a narrow bracket for the rate. Threads total their own slices,
-and set aside the few recipients who meet a limit inside the bracket. An exact search among those
-gives the rate, and radix selection finds the largest remainders. Floats are only used to guess.
-Each guess is checked in integers, so a wrong one costs time and never changes the answer.
+To repeat a row, build its program with `stet build`, and run it with no arguments to see its usage.
+Awkward rolls have taken 7.6 s with a smallest payment, and 7.8 s at a national rate in 400
+districts.
 
-Packing also sees whether the identifiers ascend, from each district to the next too. If they do,
-none is repeated. That adds about 5 ms for 50 million, or 20 ms in the wide code. Otherwise a copy of
-the identifiers is sorted in 32 runs, and each thread checks a narrow range of them at a time. That
-adds about 0.2 s and 0.4 GB, whatever the identifiers and their order.
+Time is about linear in the list's size. A list is fastest if its identifiers ascend, its weights
+are under 2^24 and its amounts are under 2^20. `STET_CORES` limits the threads, and inside a
+server's request Stet runs the work on one.
 
-| One fund among 50 million, on 4 cores (and on 1) | Ascending identifiers | Scattered |
-|-|-:|-:|
-| A pension roll, as one list or 400 uneven districts | 0.05 to 0.07 s (0.15) | 0.23 s (0.8) |
-| The same, as 50,000 towns | 0.07 s (0.23) | 0.25 s (0.8) |
-| Districts of 100 | 0.26 s (0.75) | 0.5 s (1.4) |
-| Identical terms, so that identifiers decide every coin | 0.2 s (0.7) | 0.45 s (1.3) |
-| Numbers that need the wide code | 0.35 s (1.3) | 0.55 s (1.8) |
-| The peak memory of any of those | 2.1 to 2.3 GB | 2.4 to 2.6 GB |
+A fund among 50 million, as one list or in 400 districts, takes under 3 GB. The recipients take 1.6
+of that and the amounts 0.4, and the most that's been measured is 2.6.
 
-Those are with AVX-512, and take longer without it. Refusing 50 million for a repeat takes up to
-0.8 s, and a list of five takes 0.5 us, or 0.8 if it's scattered. To repeat the first two rows, run
-`stet build bench/pension_office.stet -o tmp/pension_office && tmp/pension_office 50000000`, with `ascending` after it
-for that column. For the rest do the same with bench/main.stet.
+## What's proved
+The proofs cover every answer and every refusal, but they don't rule out a panic or a hang.
 
-Any fund among 50 million, as one list or in 400 districts, peaks under 3 GB. The recipients take 1.6
-of that and the amounts 0.4, and the most that's been measured is 2.6. A search copies at most a
-sixteenth of a long list. If more than that meet a limit at or near the common rate, as when arrears
-are paid in full, it makes more passes instead. Such funds have taken up to 1.5 s on 4 cores.
+These are proved of all four calls:
+- The amounts add up to the fund, and each district's members get exactly its amount. At a national
+  rate the total is checked on every call, which would panic if it couldn't give out the last coins.
+- Everyone, and every district, is within their own floor and cap, and the rules for weight 0 hold.
+- A request with a repeat is refused for that, and the refusal names the first repeat. Apart from
+  `TooManyLeftOut`, any other request is refused just when there's no way to pay it within those
+  limits and rules. What a refusal says is true.
+- Given someone's real identifier and terms, `reason` gives the amount that they were paid, their
+  exact share and what was really done to it. It's the same at any position.
 
-A smallest payment adds a second search, and a pass that counts who is left out. The rest are read
-where they are, and aren't copied. With 6% of 50 million left out, that took 0.23 s on 4 cores, or
-0.7 if the identifiers are scattered, where a smallest payment of 0 took 0.08 and 0.4. The wide code
-took 1.4 to 2.5 s. The most that's been measured for any roll is 2.48 GB, and 7.6 s for a crowd at a
-limit. To repeat those, build bench/smallest_payment.stet, and run it with `ascending 50000000` or
-`scattered 50000000`.
+These are proved wherever a list shares an amount. That's the list in `divide`, the rest with a
+smallest payment, the districts and each one's members in `divide_among_districts`, and the members
+of a raised or capped district at a national rate.
+- The rate is the lowest at which the limited shares add up, and each amount is less than a coin
+  from its limited share. Two with identical terms differ by at most one coin.
+- The leftover coins go one each to the largest remainders, and a tie goes to the lower identifier.
+- The explanation's counts are right, and it names whoever got the last leftover coin.
 
-A national rate is found and paid by the wide code, in some twenty passes, so it takes longer. Only
-raised and capped districts are paid by the packed code. Its time is about linear in the members and
-the districts, however many meet a limit. These times are from a slower machine than those above, so
-the district call's time for the same request is in brackets.
+Each call has some more of its own:
+- In `divide`, the list's order doesn't change what anyone gets.
+- A smallest payment leaves out just those whose limited share at the first rate is under it.
+  They're counted, get exactly their floors and are told that they were left out. Everyone else gets
+  at least the smallest payment. `TooManyLeftOut` is given only if the rest can't take what remains,
+  and a smallest payment of 0 gives the amounts that `divide` does.
+- Among districts, `district_reason` gives the amount that was paid. If it names a limit, the
+  district got just that, and it names the members' limit only if that's strictly tighter than the
+  district's.
+- The national rate, and each district's due and standing, are as described above. A raised or
+  capped district gets exactly that limit. In free districts, each member is less than a coin from
+  their limited share, and two with identical terms differ by at most one coin. The leftover coins
+  there go by one queue, except that a district which got just its floor may go first, and one which
+  got its cap may be passed over. With no district limits or weights of 0, everyone gets what
+  `divide` gives.
 
-| A national rate for 50 million, on 4 cores | Ascending identifiers | Scattered |
-|-|-:|-:|
-| A pension roll in 400 districts | 2.4 s (0.14) | 2.5 s (0.6) |
-| The same in 50,000 | 2.3 s (0.19) | 2.7 s (0.6) |
-| In 500,000 | 3.1 s (0.5) | 3.1 s (0.9) |
-| In 5 million | 8.2 s (3.0) | 8.3 s (3.4) |
-| Identical terms, in 400 districts | 2.1 s (0.6) | 2.5 s (0.9) |
-| Weights up to 2^63, in 400 districts | 3.6 s (1.0) | 3.7 s (1.4) |
+The claims are in apportion.stet and proved.stet. Most of their words are defined in src/rule.stet,
+src/national_rule.stet and src/request.stet.
 
-About a third of those districts are raised, and a third capped. To repeat them, build and run
-bench/national_rate.stet as above. In 400 districts, the most that's been measured for any roll is
-2.53 GB and 6.4 s.
+## What's only tested
+- It's only tested that a call returns. Overflow and indexes are checked at run time wherever they
+  aren't proved, and the loops aren't proved to end. The scripts look for a panic or a hang among
+  more than a thousand oddly shaped lists.
+- It's only tested that the number of threads changes nothing, since the proofs take it from Stet
+  that a parallel loop gives a plain loop's result. The scripts compare 1, 2, 3 and 8 threads, but
+  **the tests "on 8 threads" use no more than the machine has cores.**
+- The limit of 3 GB is only measured, on rolls of 50 million.
+- It's only tested that the order of the request changes no amount in the other three calls.
+- If several refusals are true and none is a repeat, it's only tested that the first recipient or
+  district at fault is named, and that the calls agree with each other.
+- All the wording is only tested, and so is that each rate is in lowest terms.
+- It's only tested that an ordinary roll takes the fast path.
 
-Time is about linear in the list's size, in any order. Samples are taken at fixed places, but the
-search turns to medians when they mislead it.
-`STET_CORES` limits the threads. Inside a server's request, Stet runs the work on one.
+## Working on the package
+`stet prove` proves the claims. `stet test` compares answers with a model that sorts and uses
+unbounded integers, and with `--scripts` it also runs the scripts in test/. Those audit long rolls
+with the programs in test/programs and bench/, and release a program that runs the example above and
+relies on the claims. The two scripts in slow/ measure memory on many more rolls, and take about 40
+minutes. NOTES.md has the rules that must always hold.
 
-## What's proved, and what's tested
-The proofs cover every answer and every refusal, from the packed code and the wide code alike. They
-don't rule out a panic or a hang. A *limited share* is someone's weight times the rate, held within
-their floor and cap. What's proved of `reason` holds only if it's given the person's real identifier
-and terms. It's proved to be the same at any position.
-
-These are proved of `divide`:
-- The amounts add up to the fund, and each is within its floor and cap.
-- Someone of weight 0 gets just their floor.
-- A list that repeats an identifier is refused for that. The refusal names the first repeat in
-  reading order, and both of its positions.
-- Any other list is refused just when a floor is above its cap, or the fund is less than the floors
-  need or more than the recipients can take. What the refusal says of the fund or a recipient is true.
-- The rate is the lowest at which the limited shares add up to the fund, and each amount is less
-  than a coin from its limited share.
-- Recipients with identical terms differ by at most one coin.
-- The leftover coins go one each to the largest remainders. A tie goes to the lower identifier.
-- The list's order doesn't change what anyone gets.
-- The explanation's counts are right, and it names whoever got the last leftover coin. `reason` gives
-  the amount that was paid, the exact share, and what was really done to it.
-
-These are proved of `divide_with_smallest_payment`:
-- The amounts add up to the fund, and each is within its floor and cap.
-- The first rate is the lowest at which everyone's limited shares add up to the fund. Those whose
-  limited share at that rate is under the smallest payment get exactly their floors, and `left_out`
-  counts them.
-- The rest divide what remains, by the rules above for the rate, weight 0, identical terms, leftover
-  coins and the explanation's counts. Only their caps limit how much they gain.
-- Each of the rest gets at least the smallest payment. So any smaller amount is just that person's
-  floor.
-- `reason` gives the amount that was paid. It says that someone was left out just when they were, and
-  then gives their exact share at the first rate.
-- It fails with `Impossible` just when `divide` does. It names the same repeat, and what any other
-  such refusal says is true.
-- It fails with `TooManyLeftOut` only if the rest can't take the fund less the others' floors. That
-  refusal's `left_out` and `most` are right.
-- A smallest payment of 0 leaves nobody out, and gives the amounts that `divide` does.
-
-These are proved of `divide_among_districts`:
-- The districts' amounts add up to the fund, and each district's members get exactly its amount.
-- Every district and every member is within their own floor and cap.
-- The fund, and then each district's amount, is divided by the rules above for the rate, identical
-  terms and leftover coins. A district's limits are first narrowed to what its members can share.
-- Each member's reason gives the amount that they were paid.
-- `district_reason` gives the amount that the district was paid. If it names a limit, the district
-  got just that. It names the members' limit only if that's strictly tighter than the district's own.
-- A district's share goes by the weight that the caller gave it. One of weight 0 gets just the least
-  that it and its members need.
-- A request that repeats a district is refused for that. Otherwise one that repeats a person, in one
-  district or in two, is refused for that. Either refusal names the first repeat in reading order.
-- Any other request is refused only if there's no way to pay it within the limits and the rules for
-  weight 0. What a refusal says of the fund, a district or a member is true.
-
-These are proved of `divide_at_national_rate`:
-- The districts' amounts add up to the fund. That's checked on every call, which would panic if it
-  found no way to give out the leftover coins.
-- Each district's members get exactly its amount. Every district and every member is within their own
-  floor and cap, and a district of weight 0 gets just the least that it and its members need.
-- The national rate is the lowest at which the dues, each held within its district's limits, add up
-  to the fund. Each district's due and standing are right for that rate.
-- A raised or capped district gets exactly that limit, and divides it by the rules for one list.
-- In free districts, each member gets their limited share at the national rate, rounded down, and at
-  most one coin more if it has a remainder. Two with identical terms differ by at most one coin.
-- Within a free district, those coins go to the largest remainders, and a tie to the lower identifier.
-  That order holds between free districts too, except that one which got exactly its floor may go
-  first, and one which got its cap may be passed over.
-- If no district has a floor, a cap or weight 0, everyone gets what `divide` would give them.
-- Each member's reason gives the amount that they were paid.
-- It refuses just the requests that `divide_among_districts` does. It names the same repeat, and what
-  any other refusal says is true.
-
-The claims are in apportion.stet and proved.stet, in words that src/rule.stet, src/national_rule.stet,
-src/national.stet, src/screen.stet, src/screened.stet, src/limits.stet, src/repeats.stet and
-src/membership.stet define. They rest on claims for each step: the check for repeats, the packing and
-its totals, the searches, the share arithmetic, the rounding and the selection. Those include that
-the wrapping difference in `LaneRate.times` is the true one.
-Nothing is proved of the samples or of Newton's method, and no answer depends on them being right.
-
-These are only tested:
-- **That a call returns.** Overflow and indexes are checked at run time wherever they aren't proved,
-  and the loops aren't proved to end. So a slip could still make a possible request panic or hang.
-  test/odd.sh looks for one among a thousand oddly shaped lists, and test/national_rate.sh does so
-  in districts. test/smallest_payment.sh tries 200 with a smallest payment.
-- **That the number of threads changes nothing.** The proofs take it from Stet that a parallel loop
-  gives a plain loop's result. test/threads.sh compares the answers for a million on 1, 2, 3 and 8,
-  and test/repeats.sh the refusals for 50 million on 1, 3 and 8. test/national_rate.sh checks a
-  national rate for 50 million on those three, and test/smallest_payment.sh a smallest payment.
-- **That memory stays under 3 GB.** test/memory.sh measures funds at and near everyone's limits, and
-  test/national_rate.sh one national rate. slow/memory.sh, which takes about half an hour, measures
-  `divide` and both calls for districts on 48 drawn rolls of 50 million. With a smallest payment,
-  test/smallest_payment.sh measures one such roll, and slow/smallest_payment.sh 32 in ten minutes.
-- That the list's order changes nothing when there's a smallest payment.
-- That the order of districts and members changes nothing at a national rate.
-- Which refusal is given if several are true and none is a repeat: that it names the first recipient
-  or district at fault, that a smallest payment gets the same one as `divide`, and that the two calls
-  for districts agree.
-- That each rate is in lowest terms, and all the wording.
-- That an ordinary roll takes the packed code, and that ascending identifiers are seen to ascend.
-
-The tests compare amounts and explanations with a model that sorts and uses unbounded integers.
-test/threads.sh also audits lists of 20 million, and test/pension_office.sh compares 60 divisions of 50
-million with checksums from before there was any packed code. test/import.sh releases a program that
-imports the package and relies on its claims.
+In src/, request.stet refuses what can't be paid, and division.stet divides one list. If the numbers
+are small, it packs each recipient into one word and works in vector lanes. Otherwise it uses the
+wide code in search.stet and rounding.stet, which gives the same answers. Either way, a search finds
+the rate, and selection.stet finds the largest remainders without sorting. Samples and floats are
+only used for guesses, which are checked in integers.

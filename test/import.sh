@@ -11,7 +11,7 @@ stet new "$work/office" tool empty
 cd "$work/office"
 stet add "$package" office/apportion
 
-# The program is the README's examples, and a claim of its own on each of the package's calls.
+# The program is the README's example, and a claim of its own on each of the package's calls.
 sed -n '/^```stet/,/^```$/p' "$package/README.md" | grep -v '^```' > src/main.stet
 cat >> src/main.stet <<'END'
 
@@ -111,3 +111,7 @@ pub fn pay_alike(fund: apportion.Coins, districts: [apportion.District])
 END
 
 stet release
+
+# The example has to print what the README shows.
+out/main > "$work/printed"
+sed -n '/^```text/,/^```$/p' "$package/README.md" | grep -v '^```' | diff - "$work/printed"
