@@ -21,12 +21,6 @@ proof fn the_rate_never_falls(fund: Coins, recipients: [Recipient], screen: Scre
 
   claim not rate.is_below(screen.first_rate)
 
-  sum_scaled(
-    recipients,
-    rate.weight,
-    each => screen.floor_if_out(each),
-    each => screen.floor_if_out(each) * rate.weight,
-  )
   sum_le(
     recipients,
     each => limited_share(screen.terms_of(each), rate) + screen.floor_if_out(each) * rate.weight,
