@@ -190,7 +190,7 @@ src/national_rule.stet and src/request.stet.
 ## Working on the package
 `stet prove` proves the claims. `stet test` compares answers with a model that sorts and uses
 unbounded integers, and with `--scripts` it also runs the scripts in test/. Those audit long rolls
-with the programs in test/programs and bench/, and release a program that runs the example above and
+with the programs in tests/programs and bench/, and release a program that runs the example above and
 relies on the claims. The two scripts in slow/ measure memory on many more rolls, and take about 40
 minutes. NOTES.md has the rules that must always hold.
 

@@ -3,7 +3,7 @@
 
 import apportion { District, Recipient }
 import random { Rng }
-import ../test/support/audit { checksum }
+import ../tests/support/audit { checksum }
 
 type Shape =
   | varied     // Floors and caps both bind, in no pattern.

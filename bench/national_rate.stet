@@ -3,8 +3,8 @@
 
 import apportion { District, Recipient, Standing }
 import random { Rng }
-import ../test/support/audit
-import ../test/support/shapes
+import ../tests/support/audit
+import ../tests/support/shapes
 
 type Shape =
   | pensions

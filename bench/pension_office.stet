@@ -3,8 +3,8 @@
 
 import apportion { District, Division, Recipient }
 import random { Rng }
-import ../test/support/audit
-import ../test/support/shapes
+import ../tests/support/audit
+import ../tests/support/shapes
 
 const fund_count = 10
 const district_count = 400

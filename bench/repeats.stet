@@ -2,7 +2,7 @@
 // times, and prints what became of each request, so that runs can be compared.
 
 import apportion { District, Recipient }
-import ../test/support/shapes
+import ../tests/support/shapes
 
 const district_count = 400
 

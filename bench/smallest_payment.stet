@@ -3,9 +3,9 @@
 
 import apportion { Coins, Recipient, TooManyLeftOut }
 import random { Rng }
-import ../test/support/audit { Bar }
-import ../test/support/peak
-import ../test/support/shapes
+import ../tests/support/audit { Bar }
+import ../tests/support/peak
+import ../tests/support/shapes
 
 // One in ten is left out, and identifiers decide the two leftover coins.
 fn pay_two_weights(floor: Coins) {
