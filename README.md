@@ -190,9 +190,9 @@ src/national_rule.stet and src/request.stet.
 ## Working on the package
 `stet prove` proves the claims. `stet test` compares answers with a model that sorts and uses
 unbounded integers, and with `--scripts` it also runs the scripts in test/. Those audit long rolls
-with the programs in tests/programs and bench/, and release a program that runs the example above and
-relies on the claims. The two scripts in slow/ measure memory on many more rolls, and take about 40
-minutes. NOTES.md has the rules that must always hold.
+with the programs in tests/programs and bench/, and release a program that runs the example above
+and relies on the claims. The two scripts in slow/ measure memory on many more rolls, and take about
+40 minutes. NOTES.md has the rules that must always hold.
 
 In src/, request.stet refuses what can't be paid, and division.stet divides one list. If the numbers
 are small, it packs each recipient into one word and works in vector lanes. Otherwise it uses the
